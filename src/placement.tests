@@ -7,14 +7,6 @@ fn leaf(place: Placement, shape: Shape, ratio: F64) -> List<u8> {
   out
 }
 
-fn has(node: [u8], point: Point) -> Bool {
-  if tree.kind(node) is :solid(shape) {
-    tree.read_solid(node, shape).has(point)
-  } else {
-    tree.bounds(node).has(point)
-  }
-}
-
 test "a box that's square to the axes is stored as its bounds alone" {
   place = identity().moved([100.0, 0.0, 0.0]).turned(:z, -270.0).moved([5.0, 0.0, 0.0])
   node = leaf(place.scaled([10.0, -20.0, 30.0]), :box, 0.0)
@@ -60,7 +52,7 @@ test "a placed shape has the points that the placement takes it to" (shape: Shap
     at = arrays.map(place.moved(p).shift, n => i32(n.floor().to_int() else panic("it's finite")))
     gap = clearance(shape, ratio, p)
     if gap.abs() > 0.002 {
-      expect has(node, Point { x: at[0], y: at[1], z: at[2] }) == (gap < 0.0)
+      expect tree.has(node, Point { x: at[0], y: at[1], z: at[2] }) == (gap < 0.0)
     }
   }
 }
@@ -72,7 +64,7 @@ test "there's no crack where two turned boxes meet" {
 
   // The centers of these points are exactly on the shared face.
   for x in i32(-4000)..4000 {
-    expect halves.any(half => has(half, Point { x, y: -x - 1, z: 0 }))
+    expect halves.any(half => tree.has(half, Point { x, y: -x - 1, z: 0 }))
   }
 }
 

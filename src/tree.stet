@@ -184,3 +184,20 @@ pub fn close_group(edit out: List<u8>, start: Size, operation: Operation) {
   for child in children(out[start..]) { joined = operation.join(joined, bounds(child)) }
   write_header(edit out[start..], :group(operation), joined)
 }
+
+// Whether a point is inside a tree. This is what a tree means, written the slow and obvious way: it
+// asks every solid, and ignores the bounds of groups.
+pub fn has(node: [u8], point: Point) -> Bool {
+  match kind(node) {
+    :block => bounds(node).has(point)
+    :solid(shape) => read_solid(node, shape).has(point)
+    :group(operation) => {
+      inside = children(node).map(child => has(child, point))
+      match operation {
+        :add => inside.has(true)
+        :subtract => inside[0] and not inside[1..].has(true)
+        :intersect => not inside.has(false)
+      }
+    }
+  }
+}
