@@ -4,9 +4,9 @@ import cli
 import io
 import system
 import ./model { Model }
+import ./prune
 import ./script
 import ./summary
-import ./tree
 
 // Composes a part from simple solids, and slices it for a simulated 3D printer.
 data Options { command: Command }
@@ -57,7 +57,7 @@ fn build(source: cli.FileOrDash, out: cli.File) {
 
 fn info(part: Model) {
   Console.print(summary.describe(part.tree))
-  Console.print("bounds: {summary.describe_bounds(tree.bounds(part.tree))}")
+  Console.print("bounds: {summary.describe_bounds(prune.tight_bounds(part.tree))}")
 }
 
 fn load(file: cli.File) -> Model {

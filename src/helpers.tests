@@ -1,0 +1,39 @@
+// Random parts, for the tests of several modules.
+
+import random
+import ./script
+
+pub fn tree_of(text: Str) -> List<u8> { script.compile(text).tree }
+
+// Returns a script for a part that's some 20 units across, where a unit is `unit` millimeters. Its
+// numbers are whole, so that faces often coincide.
+pub fn random_script(edit rng: random.Rng, unit: F64) -> Text {
+  "scale {unit} {unit} {unit} {random_group(edit rng, rng.between(0, 3))}"
+}
+
+fn random_group(edit rng: random.Rng, levels: Int) -> Text {
+  var text = ["add", "add", "subtract", "subtract", "intersect"][rng.below(5)] + " \{"
+  for _ in 0..rng.between(2, 4) {
+    text.add(" move {rng.between(-4, 4)} {rng.between(-4, 4)} {rng.between(-4, 4)} ")
+    if rng.chance(0.3) {
+      text.add("turn {["x", "y", "z"][rng.below(3)]} {15 * rng.below(24)} ")
+    }
+
+    if rng.chance(0.15) { text.add("scale 1.5 -1 0.5 ") }
+    is_group = levels > 0 and rng.chance(0.6)
+    text.add(if is_group { random_group(edit rng, levels - 1) } else { random_solid(edit rng) })
+  }
+
+  text + " }"
+}
+
+fn random_solid(edit rng: random.Rng) -> Text {
+  (a, b, c) = (rng.between(1, 8), rng.between(1, 8), rng.between(1, 8))
+  match rng.below(6) {
+    0 | 1 => "box {2 * a} {2 * b} {2 * c}"
+    2 => "sphere {a}"
+    3 => "cylinder {a} {2 * b}"
+    4 => "cone {a} {b - 1} {2 * c}"
+    else => "torus {a} {1 + b / 3}"
+  }
+}

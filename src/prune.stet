@@ -1,0 +1,140 @@
+// Rewrites a tree as a smaller one that means the same within a region.
+
+import ./space { Bounds }
+import ./tree { Operation, header_size }
+
+pub type Pruned =
+  | empty       // no point of the region is inside
+  | full        // every point of it is
+  | kept(Size)  // a tree of this many bytes was written
+
+// Prunes a well-formed tree into the start of `out`. The new tree is never the larger.
+pub fn prune(root: [u8], region: Bounds, edit out: [u8]) -> Pruned {
+  require out.size >= root.size
+  claim never allocates
+
+  prune_node(root, region, edit out)
+}
+
+inline fn prune_node(node: [u8], region: Bounds, edit out: [u8]) -> Pruned {
+  // Most nodes end here, and are stepped over without being read any further.
+  near = region.overlap(tree.bounds(node))
+  if near.is_empty() { return :empty }
+
+  match tree.kind(node) {
+    :block => if near == region { :full } else { keep(node[..header_size], edit out) }
+    :solid(shape) => match tree.read_solid(node, shape).cover(region) {
+      :empty => :empty
+      :full => :full
+      :mixed => keep(node[..tree.solid_size], edit out)
+    }
+    :group(operation) => prune_group(node, operation, region, edit out)
+  }
+}
+
+inline fn keep(leaf: [u8], edit out: [u8]) -> Pruned {
+  out[..leaf.size].copy_from(leaf)
+  :kept(leaf.size)
+}
+
+// What a child that misses or fills the region does to its group.
+type Effect = drop_child | empty_group | fill_group | keep_region
+
+table effect(operation: Operation, is_first: Bool, child_is_full: Bool) -> Effect {
+  :add       | _     | false => :drop_child
+  :add       | _     | true  => :fill_group
+  :intersect | _     | false => :empty_group
+  :intersect | _     | true  => :drop_child
+  :subtract  | true  | false => :empty_group
+  :subtract  | true  | true  => :keep_region
+  :subtract  | false | false => :drop_child
+  :subtract  | false | true  => :empty_group
+}
+
+fn prune_group(group: [u8], operation: Operation, region: Bounds, edit out: [u8]) -> Pruned {
+  // The header is written last, when the length and the bounds are known.
+  var end: Size = header_size, count = 0, joined = region
+  var relevant = region, starts_full = false
+  for child in tree.children(group) {
+    pruned = prune_node(child, relevant, edit out[end..])
+    size = if pruned is :kept(written) {
+      written
+    } else {
+      match effect(operation, count == 0, pruned is :full) {
+        :drop_child => continue
+        :empty_group => return :empty
+        :fill_group => return :full
+        :keep_region => {
+          // There has to be something to subtract from, and no node is smaller than a block.
+          tree.write_header(edit out[end..end + header_size], :block, region)
+          starts_full = true
+          header_size
+        }
+      }
+    }
+
+    bounds = tree.bounds(out[end..])
+    joined = if count == 0 { bounds } else { operation.join(joined, bounds) }
+    end += size
+    count += 1
+
+    // Outside what's been kept so far, a later child has nothing to subtract from or intersect.
+    if operation is not :add { relevant = region.overlap(joined) }
+  }
+
+  if count == 0 {
+    return if operation is :add { :empty } else { :full }
+  }
+
+  if count == 1 and starts_full { return :full }
+  if count == 1 {
+    out.copy_items(header_size, 0, end - header_size)
+    return :kept(end - header_size)
+  }
+
+  tree.write_header(edit out[..end], :group(operation), joined)
+  :kept(end)
+}
+
+// Returns a box around the tree that leaves out what's been cut from its sides, where pruning can
+// tell. The tree's own bounds don't allow for anything that's subtracted.
+pub fn tight_bounds(root: [u8]) -> Bounds {
+  var scratch = List.filled(root.size, u8(0)), bounds = tree.bounds(root)
+
+  // A side may only be seen to be empty after the others have been trimmed.
+  for _ in 0..2 {
+    for side in Side.all {
+      var step: i32 = 1 << 23
+      while step > 0 and not bounds.is_empty() {
+        (shaving, rest) = shave(bounds, side, step)
+        if prune(root, shaving, edit scratch) is :empty { bounds = rest }
+        step /= 2
+      }
+    }
+  }
+
+  bounds
+}
+
+type Side = left | right | front | back | bottom | top
+
+// Cuts a slice of the given thickness off one side, and returns the slice and the rest.
+fn shave(bounds: Bounds, side: Side, thickness: i32) -> (Bounds, Bounds) {
+  var lower = bounds, upper = bounds
+  match side {
+    :left => lower.high.x = bounds.low.x + thickness
+    :front => lower.high.y = bounds.low.y + thickness
+    :bottom => lower.high.z = bounds.low.z + thickness
+    :right => lower.high.x = bounds.high.x - thickness
+    :back => lower.high.y = bounds.high.y - thickness
+    :top => lower.high.z = bounds.high.z - thickness
+  }
+
+  match side {
+    :left | :right => upper.low.x = lower.high.x
+    :front | :back => upper.low.y = lower.high.y
+    :bottom | :top => upper.low.z = lower.high.z
+  }
+
+  if side is :left | :front | :bottom { (lower, upper) } else { (upper, lower) }
+}

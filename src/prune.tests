@@ -1,0 +1,107 @@
+import random
+import ./check
+import ./helpers { random_script, tree_of }
+import ./space { Point }
+
+fn cube(low: i32, high: i32) -> Bounds {
+  Bounds { low: Point { x: low, y: low, z: low }, high: Point { x: high, y: high, z: high } }
+}
+
+// The buffer starts out dirty, and has no room to spare.
+fn pruned(root: [u8], region: Bounds) -> (Pruned, List<u8>) {
+  var out = List.filled(root.size, u8(0xAA))
+  outcome = prune(root, region, edit out)
+  out.truncate(if outcome is :kept(size) { size } else { 0 })
+  (outcome, out)
+}
+
+// The region is 2 mm across, around the origin. `whole` fills it and `away` misses it.
+fn prune_script(text: Str) -> (Pruned, List<u8>) {
+  expanded = text.replace("whole", "sphere 9").replace("away", "move 9 0 0 sphere 1")
+  pruned(tree_of(expanded), cube(-1000, 1000))
+}
+
+test "a group that misses or fills the region leaves no tree" {
+  (text, outcome) = each(
+    ("away away", Pruned.empty),
+    ("sphere 1 whole", Pruned.full),
+    ("torus 5 1", Pruned.empty),
+    ("intersect \{ sphere 1 away }", Pruned.empty),
+    ("intersect \{ whole whole }", Pruned.full),
+    ("subtract \{ away sphere 1 }", Pruned.empty),
+    ("subtract \{ sphere 1 whole }", Pruned.empty),
+    ("subtract \{ whole away }", Pruned.full),
+  )
+
+  expect prune_script(text).0 == outcome
+}
+
+test "branches that can't matter are dropped, and trivial groups collapse" {
+  (text, smaller) = each(
+    ("away sphere 1 away box 1 1 1", "sphere 1 box 1 1 1"),
+    ("intersect \{ whole subtract \{ add \{ away sphere 1 } away } }", "sphere 1"),
+    ("subtract \{ whole away sphere 1 }", "subtract \{ box 2 2 2 sphere 1 }"),
+    ("subtract \{ sphere 0.2 move 0.7 0 0 sphere 0.2 }", "sphere 0.2"),
+    ("intersect \{ sphere 0.2 sphere 0.5 }", "sphere 0.2"),
+  )
+
+  expect prune_script(text).1 == tree_of(smaller)
+}
+
+fn random_range(edit rng: random.Rng, low: i32, high: i32) -> (i32, i32) {
+  size = rng.between((high - low + 2) / 3, high - low)
+  start = rng.between(low, high - size)
+  (i32(start), i32(start + size))
+}
+
+fn random_part(edit rng: random.Rng, of: Bounds) -> Bounds {
+  x = random_range(edit rng, of.low.x, of.high.x)
+  y = random_range(edit rng, of.low.y, of.high.y)
+  z = random_range(edit rng, of.low.z, of.high.z)
+  Bounds { low: Point { x: x.0, y: y.0, z: z.0 }, high: Point { x: x.1, y: y.1, z: z.1 } }
+}
+
+fn points(region: Bounds) -> List<Point> {
+  var all = List<Point>()
+  for x in region.low.x..region.high.x {
+    for y in region.low.y..region.high.y {
+      for z in region.low.z..region.high.z { all.push(Point { x, y, z }) }
+    }
+  }
+
+  all
+}
+
+// The parts are micrometers across, so that every point of a region can be tried.
+test "pruned again and again, a tree stays well-formed and agrees with the whole" (seed: u32) {
+  var rng = random.new(seed)
+  whole = tree_of(random_script(edit rng, 0.001))
+  var region = random_part(edit rng, cube(-8, 8)), current = copy whole
+  for _ in 0..8 {
+    region = random_part(edit rng, region)
+    (outcome, smaller) = pruned(current, region)
+    if outcome is not :kept(_) {
+      for point in points(region) { expect tree.has(whole, point) == (outcome is :full) }
+      return
+    }
+
+    check.check_tree(smaller)
+    for point in points(region) { expect tree.has(smaller, point) == tree.has(whole, point) }
+    current = smaller
+  }
+}
+
+test "tight bounds leave out what's been cut off" {
+  dome = tree_of("subtract \{ sphere 5 move 0 0 -4 box 20 20 10 }")
+  expect tight_bounds(dome).low.z == 1000 and tight_bounds(dome).high.z == 5000
+  expect tight_bounds(tree_of("subtract \{ sphere 1 box 3 3 3 }")).is_empty()
+}
+
+test "tight bounds leave out no point of the part" (seed: u32) {
+  var rng = random.new(seed)
+  whole = tree_of(random_script(edit rng, 0.0004))
+  bounds = tight_bounds(whole)
+  for point in points(random_part(edit rng, cube(-6, 6))) {
+    expect bounds.has(point) or not tree.has(whole, point)
+  }
+}
