@@ -1,0 +1,66 @@
+import random
+import ./helpers { random_script, tree_of }
+import ./tree
+
+fn volume(text: Str) -> F64 {
+  root = tree_of(text)
+  grid = Grid.over(tree.bounds(root), 20, 20)
+  var slicer = Slicer.new(root, grid), picture = grid.new_bitmap(), count = 0
+  for layer in 0..grid.layers {
+    slicer.draw(layer, edit picture)
+    count += picture.count()
+  }
+
+  F64(count) * 0.02.powi(3)
+}
+
+test "the samples of each solid add up to its volume" {
+  (text, expected) = each(
+    ("box 1 2 0.5", 1.0),
+    ("turn x 20 turn z 30 box 1 1 0.5", 0.5),
+    ("sphere 0.6", 0.9048),
+    ("turn y 50 cylinder 0.5 0.5", 0.3927),
+    ("turn x 10 cone 0.2 0.6 0.6", 0.3267),
+    ("torus 0.6 0.2", 0.4737),
+  )
+
+  expect (volume(text) / expected - 1.0).abs() < 0.01
+}
+
+// A pitch of 1 puts samples on faces, and the finest grid has more than one of the largest tiles.
+test "a slice agrees with the whole tree, whichever layer came before" (seed: u32) {
+  var rng = random.new(seed)
+  (unit, pitch) =
+    [(0.002, i32(1)), (1.0, i32(333)), (1.0, i32(100)), (20.0, i32(700))][rng.below(4)]
+  root = tree_of(random_script(edit rng, unit))
+  if tree.bounds(root).is_empty() { return }
+  grid = Grid.over(tree.bounds(root), pitch, pitch)
+  var slicer = Slicer.new(root, grid), picture = grid.new_bitmap()
+  for _ in 0..3 {
+    layer = rng.below(grid.layers)
+    slicer.draw(layer, edit picture)
+
+    // This tries both ends of every run in a few rows, which is where a mistake would show.
+    for _ in 0..6 {
+      y = rng.below(picture.height)
+      for x in 0..picture.width {
+        is_inside = picture.has(x, y)
+        if x % 16 == 0 or is_inside != picture.has(x - 1, y) or is_inside != picture.has(x + 1, y) {
+          expect is_inside == tree.has(root, grid.point(x, y, layer))
+        }
+      }
+    }
+  }
+}
+
+test "a tile's samples agree with a tree that hasn't been pruned" (seed: u32) {
+  var rng = random.new(seed)
+  root = tree_of(random_script(edit rng, 0.003))
+  first = Point { x: -31, y: -31, z: i32(rng.between(-15, 15)) }
+  for row, word in tile.sample(root, Tile { first, pitch: 2 }) {
+    for column in 0..tile.size {
+      point = Point { ..first, x: first.x + 2 * i32(column), y: first.y + 2 * i32(row) }
+      expect ((word >> column) & 1 == 1) == tree.has(root, point)
+    }
+  }
+}
