@@ -5,22 +5,42 @@ import io
 import system
 import ./model { Model }
 import ./prune
+import ./samples
 import ./script
+import ./section
+import ./space { Bounds }
 import ./summary
+import ./units { Millimeters }
 
 // Composes a part from simple solids, and slices it for a simulated 3D printer.
 data Options { command: Command }
 
 type Command =
+  | sample(name: samples.Sample, Seed)     // print a script: rook, gear, basket, lattice or foam
   | build(script: cli.FileOrDash, Output)  // compile a script to a model file
   | info(model: cli.File)                  // check a model file, and describe it
+  | layer(model: cli.File, Layer)          // draw a cross-section as text
+
+data Seed {
+  seed: Int = 1,  // which foam to make
+}
 
 data Output {
   out: cli.File,  // the file to write
 }
 
+data Layer {
+  z: Coordinate,          // its height in the model
+  columns: Columns = 72,  // how wide to draw it
+}
+
+type Coordinate = Millimeters where -8000 <= it <= 8000
+type Columns = i32 where 1 <= it <= 1000
+
 Options is cli.Cli { command as "COMMAND" }
+Seed is cli.Cli { seed as "--seed N" }
 Output is cli.Cli { out as "-o --out FILE" }
+Layer is cli.Cli { z as "-z MM", columns as "--columns N" }
 
 // The input was read, but it's wrong or can't be used.
 data Refused { message: Text }
@@ -39,8 +59,10 @@ fn main() -> u8 {
 
 fn run(command: Command) {
   match command {
+    :sample(name, options) => io.write_stdout(samples.script(name, options.seed))
     :build(source, output) => build(source, output.out)
     :info(file) => info(load(file))
+    :layer(file, layer) => show_layer(load(file), layer)
   }
 }
 
@@ -58,6 +80,16 @@ fn build(source: cli.FileOrDash, out: cli.File) {
 fn info(part: Model) {
   Console.print(summary.describe(part.tree))
   Console.print("bounds: {summary.describe_bounds(prune.tight_bounds(part.tree))}")
+}
+
+fn show_layer(part: Model, layer: Layer) {
+  io.write_stdout(section.draw(part.tree, extent(part), i32(layer.z.units), layer.columns))
+}
+
+fn extent(part: Model) -> Bounds {
+  bounds = prune.tight_bounds(part.tree)
+  if bounds.is_empty() { fail Refused { message: "the part is empty" } }
+  bounds
 }
 
 fn load(file: cli.File) -> Model {

@@ -58,3 +58,29 @@ test "whatever fails during a build, the model is the old one or the new one" wi
     check_all_or_nothing("build ball.txt -o washer.fts", reads: ["info washer.fts"])
   })
 }
+
+test "layer draws a cross-section, with y upward" with scenarios {
+  with_tool(() => {
+    expect run_command("layer washer.fts -z 0 --columns 10").stdout
+      == " ▄▄████▄▄\n▄██▀▀▀▀██▄\n███    ███\n▀██▄▄▄▄██▀\n ▀▀████▀▀\n"
+    expect run_command("layer washer.fts -z -0.6 --columns 4").stdout == "\n\n"
+    _ = run_command("build - -o corner.fts", input: "subtract \{ box 4 4 4 move 2 2 0 box 4 4 4 }")
+    expect run_command("layer corner.fts -z 1 --columns 4").stdout == "██\n████\n"
+  })
+}
+
+test "there's nothing to draw of an empty part" with scenarios {
+  with_tool(() => {
+    _ = run_command("build - -o none.fts", input: "subtract \{ sphere 1 box 2 2 2 }")
+    expect run_command("info none.fts").stdout.ends_with("bounds: empty\n")
+    expect run_command("layer none.fts -z 0") == refusal("the part is empty")
+  })
+}
+
+test "a sample's script can be built" with scenarios {
+  with_tool(() => {
+    rook = run_command("sample rook").stdout
+    expect run_command("build - -o rook.fts", input: rook) == CommandResult {}
+    expect run_command("info rook.fts").stdout.ends_with("z 0 to 48 mm\n")
+  })
+}
