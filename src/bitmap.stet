@@ -42,3 +42,18 @@ pub fn Bitmap.fill(edit self, x: Size, y: Size, width: Size, height: Size) {
 pub inline fn Bitmap.put_square(edit self, x: Size, y: Size, rows: [u32; word_bits]) {
   for row, word in rows { @words[@index(x, y + row)] = word }
 }
+
+// Visits each sample that has nothing above it, in front of it or to its right.
+pub fn Bitmap.each_exposed(self, above: Bitmap, visit: fn(Int, Int)) {
+  for y in 0..@height {
+    for x in 0..@width by word_bits {
+      at = @index(x, y)
+      right = (@words[at] >> 1) | (@words[at + 1] <<% 31)
+      var exposed = @words[at] & ~(above.words[at] & @words[at - @stride] & right)
+      while exposed != 0 {
+        visit(x + exposed.trailing_zeros(), y)
+        exposed &= exposed - 1
+      }
+    }
+  }
+}

@@ -11,6 +11,7 @@ import ./section
 import ./space { Bounds }
 import ./summary
 import ./units { Millimeters }
+import ./view
 
 // Composes a part from simple solids, and slices it for a simulated 3D printer.
 data Options { command: Command }
@@ -20,6 +21,7 @@ type Command =
   | build(script: cli.FileOrDash, Output)  // compile a script to a model file
   | info(model: cli.File)                  // check a model file, and describe it
   | layer(model: cli.File, Layer)          // draw a cross-section as text
+  | view(model: cli.File, Output)          // draw the part as a PNG picture
 
 data Seed {
   seed: Int = 1,  // which foam to make
@@ -63,6 +65,7 @@ fn run(command: Command) {
     :build(source, output) => build(source, output.out)
     :info(file) => info(load(file))
     :layer(file, layer) => show_layer(load(file), layer)
+    :view(file, output) => save_view(file, output.out)
   }
 }
 
@@ -84,6 +87,12 @@ fn info(part: Model) {
 
 fn show_layer(part: Model, layer: Layer) {
   io.write_stdout(section.draw(part.tree, extent(part), i32(layer.z.units), layer.columns))
+}
+
+fn save_view(file: cli.File, out: cli.File) {
+  protect(file, out)
+  part = load(file)
+  io.save(out.path(), view.render(part.tree, extent(part)))
 }
 
 fn extent(part: Model) -> Bounds {

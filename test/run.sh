@@ -4,6 +4,9 @@ set -eu
 
 echo 'subtract { cylinder 4 1  box 3 3 2 }' | "$PROGRAM" build - -o washer.fts
 "$PROGRAM" info washer.fts | grep -q '^2 solids'
+"$PROGRAM" layer washer.fts -z 0 | grep -q '█'
+"$PROGRAM" view washer.fts -o washer.png
+head -c 4 washer.png | grep -aq PNG
 
 head -c 100 washer.fts > cut.fts
 code=0

@@ -1,0 +1,109 @@
+// A shaded picture of many small balls, seen from the front, the right and above. It keeps only how
+// near the nearest thing at each pixel is, and works out the lighting from that.
+
+import arrays
+import ./png
+import ./space { Bounds }
+
+pub const size = 900
+const border = 24
+const nothing = -F32.infinity()
+
+// `nearness` is in pixels, like the other two directions of the picture.
+pub type Canvas { center: [F32; 3], pub readonly pixels_per_micrometer: F32, nearness: List<F32> }
+
+// The directions of the picture's right, its bottom and its viewer.
+const rightward: [F32; 3] = [0.866, 0.5, 0.0]
+const downward: [F32; 3] = [0.25, -0.433, -0.866]
+const outward: [F32; 3] = [0.433, -0.75, 0.5]
+
+// Makes a picture that has room for everything within the bounds.
+pub fn Canvas.new(bounds: Bounds) -> Canvas {
+  Bounds { low, high } = bounds
+  sides = [F32(high.x - low.x), F32(high.y - low.y), F32(high.z - low.z)]
+  width = dot(sides, arrays.map(rightward, n => n.abs()))
+  height = dot(sides, arrays.map(downward, n => n.abs()))
+  Canvas {
+    center: [F32(low.x + high.x) / 2.0, F32(low.y + high.y) / 2.0, F32(low.z + high.z) / 2.0],
+    pixels_per_micrometer: F32(size - 2 * border) / max(width, height),
+    nearness: List.filled(size * size, nothing),
+  }
+}
+
+inline fn dot(a: [F32; 3], b: [F32; 3]) -> F32 { a[0] * b[0] + a[1] * b[1] + a[2] * b[2] }
+
+// The center and the radius are in micrometers. A ball is always drawn large enough to be seen.
+pub fn Canvas.add_ball(edit self, center: [F32; 3], radius: F32) {
+  scale = @pixels_per_micrometer
+  from_center = arrays.map([0, 1, 2], i => (center[i] - @center[i]) * scale)
+  x = dot(from_center, rightward) + F32(size / 2)
+  y = dot(from_center, downward) + F32(size / 2)
+  near = dot(from_center, outward)
+  reach = max(radius * scale, 0.8)
+  for row in pixel(y - reach)..pixel(y + reach) {
+    for column in pixel(x - reach)..pixel(x + reach) {
+      bulge = reach * reach - (F32(column) - x).powi(2) - (F32(row) - y).powi(2)
+      edit nearest = @nearness[row * size + column]
+      if bulge >= 0.0 and near + reach > nearest { nearest = max(nearest, near + bulge.sqrt()) }
+    }
+  }
+}
+
+fn pixel(position: F32) -> Int { (position + 1.0).to_int_clamped(0, size) }
+
+pub fn Canvas.png(self) -> List<u8> {
+  // Color 0 is the background, and the rest run from brown through orange to cream.
+  var palette: List<u8> = [246, 244, 240]
+  for level in 1..256 {
+    palette.extend([
+      u8(min(40 + level * 11 / 10, 255)),
+      u8(16 + level * 3 / 4),
+      u8(10 + level * level / 520),
+    ])
+  }
+
+  pixels = List.filled_by(size * size, at => if @nearness[at] == nothing {
+    u8(0)
+  } else {
+    u8((255.0 * @brightness(at % size, at / size)).to_int_clamped(1, 255))
+  })
+
+  png.encode(size, palette, pixels)
+}
+
+fn Canvas.at(self, x: Int, y: Int) -> F32 {
+  if 0 <= x < size and 0 <= y < size { @nearness[y * size + x] } else { nothing }
+}
+
+// A surface is lit from the upper left, and darkened by whatever stands in front of it nearby.
+fn Canvas.brightness(self, x: Int, y: Int) -> F32 {
+  normal = [-@slope(x, y, 1, 0), -@slope(x, y, 0, 1), 1.0]
+  lit = max(dot(normal, [-0.45, -0.6, 0.66]) / dot(normal, normal).sqrt(), 0.0)
+
+  // Opposite neighbors are averaged, so that a flat surface doesn't darken itself.
+  var blocked: F32 = 0.0
+  for distance in [3, 8, 18] {
+    for (dx, dy) in [(distance, 0), (0, distance), (distance, distance), (distance, -distance)] {
+      rise = (@at(x + dx, y + dy) + @at(x - dx, y - dy)) / 2.0 - @at(x, y)
+      blocked += (rise / F32(distance)).clamp(0.0, 1.0) / 12.0
+    }
+  }
+
+  (0.25 + 0.75 * lit) * (1.0 - 0.75 * blocked)
+}
+
+// Averages the slope in one direction over a small patch, leaving out jumps to other surfaces.
+fn Canvas.slope(self, x: Int, y: Int, dx: Int, dy: Int) -> F32 {
+  var total: F32 = 0.0, count: F32 = 0.0
+  for row in y - 2..=y + 2 {
+    for column in x - 2..=x + 2 {
+      step = @at(column + dx, row + dy) - @at(column, row)
+      if step.abs() < 5.0 and (@at(column, row) - @at(x, y)).abs() < 10.0 {
+        total += step
+        count += 1.0
+      }
+    }
+  }
+
+  if count == 0.0 { 0.0 } else { total / count }
+}
