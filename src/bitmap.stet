@@ -57,3 +57,70 @@ pub fn Bitmap.each_exposed(self, above: Bitmap, visit: fn(Int, Int)) {
     }
   }
 }
+
+// The bitmaps that are passed to the methods below are all of the same size.
+
+pub const shrink_radius = 4
+
+// Becomes the samples of `source` that have a whole disc of its samples around them. The disc is
+// made of three rectangles, which reach 4 by 1, 3 by 3 and 1 by 4 samples from its center.
+pub simd fn Bitmap.shrink_from(edit self, source: Bitmap) {
+  for y in 0..@height {
+    start = @index(0, y)
+    around = source.words[start - shrink_radius * @stride - 1..]
+    shrink_row(around, @stride, edit @words[start..start + @stride - 1])
+  }
+}
+
+// `around` starts one word before the lowest row that the disc reaches.
+inline fn shrink_row(around: [u32], stride: Size, edit out: [u32]) {
+  require out.size < stride < 1 << 32, around.size >= 9 * stride + 1
+
+  for at in 0..out.size {
+    var short = [u32(0); 3], middle = [u32(0); 3], tall = [u32(0); 3]
+    for k in 0..3 {
+      short[k] =
+        around[3 * stride + at + k] & around[4 * stride + at + k] & around[5 * stride + at + k]
+      middle[k] = short[k]
+        & around[stride + at + k]
+        & around[2 * stride + at + k]
+        & around[6 * stride + at + k]
+        & around[7 * stride + at + k]
+      tall[k] = middle[k] & around[at + k] & around[8 * stride + at + k]
+    }
+
+    out[at] = narrowed(short, 4) & narrowed(middle, 3) & narrowed(tall, 1)
+  }
+}
+
+// Returns the bits of the middle word that have `reach` more on each side.
+inline fn narrowed(words: [u32; 3], reach: Int) -> u32 {
+  var kept = words[1]
+  for step in 1..=reach {
+    kept &= (words[1] <<% step) | (words[0] >> (word_bits - step))
+    kept &= (words[1] >> step) | (words[2] <<% (word_bits - step))
+  }
+
+  kept
+}
+
+// Becomes the samples of `source` that have none to their left.
+pub simd fn Bitmap.mark_left_edges(edit self, source: Bitmap) {
+  for at in 1..@words.size {
+    @words[at] = source.words[at] & ~((source.words[at] <<% 1) | (source.words[at - 1] >> 31))
+  }
+}
+
+// Returns the leftmost sample of a row, in the word that has `x` or in a later one.
+pub fn Bitmap.first_in_row(self, x: Size, y: Size) -> Int? {
+  row = @words[@index(0, y)..@index(@width, y)]
+  for at in x / word_bits..row.size {
+    if row[at] != 0 { return at * word_bits + row[at].trailing_zeros() }
+  }
+
+  none
+}
+
+pub inline fn Bitmap.remove(edit self, x: Int, y: Int) {
+  @words[@index(x, y)] &= ~(u32(1) << (x & 31))
+}

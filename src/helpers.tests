@@ -1,6 +1,7 @@
-// Random parts, for the tests of several modules.
+// Parts and bitmaps, for the tests of several modules.
 
 import random
+import ./bitmap { Bitmap }
 import ./script
 
 pub fn tree_of(text: Str) -> List<u8> { script.compile(text).tree }
@@ -36,4 +37,16 @@ fn random_solid(edit rng: random.Rng) -> Text {
     4 => "cone {a} {b - 1} {2 * c}"
     else => "torus {a} {1 + b / 3}"
   }
+}
+
+pub fn bitmap_of(width: Size, height: Size, is_inside: fn(Int, Int) -> Bool) -> Bitmap {
+  var picture = Bitmap.new(width, height)
+  picture.fill(0, 0, picture.width, picture.height)
+  for y in 0..picture.height {
+    for x in 0..picture.width {
+      if x >= width or y >= height or not is_inside(x, y) { picture.remove(x, y) }
+    }
+  }
+
+  picture
 }

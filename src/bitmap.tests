@@ -1,0 +1,21 @@
+import random
+import ./helpers { bitmap_of }
+
+test "shrinking keeps the samples that have a whole disc around them" (seed: u32) {
+  var rng = random.new(seed)
+  source = bitmap_of(64, 32, (_, _) => rng.chance(0.99))
+  var shrunk = Bitmap.new(64, 32)
+  shrunk.shrink_from(source)
+  y = rng.below(32)
+  for x in -1..=64 {
+    var has_disc = true
+    for dy in -4..=4 {
+      for dx in -4..=4 {
+        is_set = 0 <= x + dx < 64 and 0 <= y + dy < 32 and source.has(x + dx, y + dy)
+        if dx * dx + dy * dy <= 18 and not is_set { has_disc = false }
+      }
+    }
+
+    expect shrunk.has(x, y) == has_disc
+  }
+}

@@ -1,0 +1,48 @@
+import random
+import ./helpers { bitmap_of }
+
+fn outlines(area: Bitmap) -> List<List<(Int, Int)>> {
+  var found = List<List<(Int, Int)>>(), tracer = Tracer.new(area.width, area.height)
+  tracer.each_outline(area, path => found.push(path.map(spot => (spot.x, spot.y))))
+  found
+}
+
+test "a frame has a square outline, and a hole that runs the other way" {
+  frame = bitmap_of(64, 32, (x, y) => not (30 <= x < 35 and 5 <= y < 9))
+  expect outlines(frame) == [
+    [(0, 0), (128, 0), (128, 64), (0, 64), (0, 0)],
+    [(70, 10), (60, 10), (60, 18), (70, 18), (70, 10)],
+  ]
+}
+
+test "a single sample still has a path" {
+  expect outlines(bitmap_of(9, 9, (x, y) => x == 3 and y == 4)) == [[(7, 8), (7, 10), (7, 8)]]
+}
+
+test "a disc's outline is round, and has few points" {
+  disc = bitmap_of(100, 100, (x, y) => F64(2 * x - 99).hypot(F64(2 * y - 99)) <= 96.0)
+  [path] = outlines(disc) else panic("a disc has one outline")
+  expect 16 < path.size < 40
+  for (x, y) in path { expect F64(x - 100).hypot(F64(y - 100)).is_near(96.0, 1.0) }
+}
+
+// A missed or repeated outline would change the total.
+test "the outlines of any bitmap enclose exactly its samples" (seed: u32) {
+  var rng = random.new(seed)
+  density = rng.float()
+  area = bitmap_of(40, 12, (_, _) => rng.chance(density))
+  var tracer = Tracer.new(40, 12), twice_area = 0
+  tracer.untraced.mark_left_edges(area)
+  for y in 0..12 {
+    while tracer.untraced.first_in_row(0, y) is some(x) {
+      tracer.follow(area, x, y)
+      for at, a in tracer.corners {
+        b = tracer.corners[(at + 1) % tracer.corners.size]
+        twice_area += a.x * b.y - b.x * a.y
+      }
+    }
+  }
+
+  expect twice_area == 8 * area.count()
+  expect outlines(area).all(path => path.size >= 3 and path.first() == path.last())
+}
