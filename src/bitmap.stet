@@ -124,3 +124,13 @@ pub fn Bitmap.first_in_row(self, x: Size, y: Size) -> Int? {
 pub inline fn Bitmap.remove(edit self, x: Int, y: Int) {
   @words[@index(x, y)] &= ~(u32(1) << (x & 31))
 }
+
+pub fn Bitmap.copy_from(edit self, source: Bitmap) { @words[..].copy_from(source.words) }
+
+pub simd fn Bitmap.intersect(edit self, other: Bitmap) {
+  for at, word in other.words { @words[at] &= word }
+}
+
+pub simd fn Bitmap.subtract_from(edit self, whole: Bitmap) {
+  for at, word in whole.words { @words[at] = word & ~@words[at] }
+}
