@@ -4,11 +4,12 @@ import cli
 import io
 import system
 import ./model { Model }
+import ./printer { Printer }
 import ./prune
 import ./samples
 import ./script
 import ./section
-import ./space { Bounds }
+import ./space { Bounds, Point }
 import ./summary
 import ./units { Millimeters }
 import ./view
@@ -22,6 +23,7 @@ type Command =
   | info(model: cli.File)                  // check a model file, and describe it
   | layer(model: cli.File, Layer)          // draw a cross-section as text
   | view(model: cli.File, Output)          // draw the part as a PNG picture
+  | print(gcode: cli.File, Print)          // run G-code on the simulated printer
 
 data Seed {
   seed: Int = 1,  // which foam to make
@@ -36,6 +38,10 @@ data Layer {
   columns: Columns = 72,  // how wide to draw it
 }
 
+data Print {
+  out: cli.File?,  // draw what was printed as a PNG picture
+}
+
 type Coordinate = Millimeters where -8000 <= it <= 8000
 type Columns = i32 where 1 <= it <= 1000
 
@@ -43,6 +49,7 @@ Options is cli.Cli { command as "COMMAND" }
 Seed is cli.Cli { seed as "--seed N" }
 Output is cli.Cli { out as "-o --out FILE" }
 Layer is cli.Cli { z as "-z MM", columns as "--columns N" }
+Print is cli.Cli { out as "-o --out FILE" }
 
 // The input was read, but it's wrong or can't be used.
 data Refused { message: Text }
@@ -66,6 +73,7 @@ fn run(command: Command) {
     :info(file) => info(load(file))
     :layer(file, layer) => show_layer(load(file), layer)
     :view(file, output) => save_view(file, output.out)
+    :print(file, options) => print(file, options.out)
   }
 }
 
@@ -93,6 +101,40 @@ fn save_view(file: cli.File, out: cli.File) {
   protect(file, out)
   part = load(file)
   io.save(out.path(), view.render(part.tree, extent(part)))
+}
+
+fn print(gcode: cli.File, out: cli.File?) {
+  if out is some(file) { protect(gcode, file) }
+  done = run_printer(gcode, (_, _) => {})
+  printed = done.printed else fail Refused { message: "{gcode.text()}: it prints nothing" }
+  if out is some(file) {
+    // The first run found how much room the picture needs.
+    var picture = view.print_canvas(printed)
+    again = run_printer(gcode, (from, to) => view.add_strand(edit picture, from, to))
+    if again.printed != printed {
+      fail Refused { message: "{gcode.text()}: it can't be read twice" }
+    }
+
+    io.save(file.path(), picture.png())
+  }
+
+  Console.print(summary.describe_print(done))
+}
+
+fn run_printer(gcode: cli.File, lay: fn(Point, Point)) -> Printer {
+  var machine = Printer.new(), line_number = 0
+  {
+    io.reader(gcode.path()).each_line(line => {
+      line_number += 1
+      if machine.obey(line) is some((from, to)) { lay(from, to) }
+    })
+
+    machine.finish()
+  } catch printer.Fault(fault) {
+    fail Refused { message: "{gcode.text()}:{line_number}: {fault.message}" }
+  }
+
+  machine
 }
 
 fn extent(part: Model) -> Bounds {

@@ -84,3 +84,17 @@ test "a sample's script can be built" with scenarios {
     expect run_command("info rook.fts").stdout.ends_with("z 0 to 48 mm\n")
   })
 }
+
+test "print sums up a job, or says where the printer stopped" with scenarios {
+  with_tool(() => {
+    start = "G28\nM109 S200\nG0 Z0.2 F60\nG1 X200 E500\n"
+    write_file("good.gcode", start + "M104 S0\n")
+    expect run_command("print good.gcode").stdout
+      == "printed 1 layer in 0 h 9 min, with 0.50 m of filament (1.20 cm³)\n"
+    write_file("bad.gcode", start + "G0 X251\nM104 S0\n")
+    expect run_command("print bad.gcode")
+      == refusal("bad.gcode:5: the nozzle would leave the printer's space")
+    write_file("idle.gcode", "G28\n")
+    expect run_command("print idle.gcode") == refusal("idle.gcode: it prints nothing")
+  })
+}

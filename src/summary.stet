@@ -1,5 +1,6 @@
-// Describes a tree to a person.
+// Describes a tree or a print to a person.
 
+import ./printer { Printer }
 import ./space { Bounds }
 import ./tree
 import ./units { mm }
@@ -29,4 +30,12 @@ pub fn describe_bounds(bounds: Bounds) -> Text {
   if bounds.is_empty() { return "empty" }
   Bounds { low, high } = bounds
   "x {mm(low.x)} to {mm(high.x)}, y {mm(low.y)} to {mm(high.y)}, z {mm(low.z)} to {mm(high.z)} mm"
+}
+
+pub fn describe_print(done: Printer) -> Text {
+  layers = done.layers.with_noun("layer", "layers")
+  meters = (done.filament_mm / 1000.0).to_fixed(2)
+  volume = (done.filament_mm * printer.filament_area / 1000.0).to_fixed(2)
+  minutes = (done.seconds / 60.0).ceil().to_int() else panic("each move's time is bounded")
+  "printed {layers} in {minutes / 60} h {minutes % 60} min, with {meters} m of filament ({volume} cm³)"
 }
