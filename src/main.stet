@@ -3,6 +3,7 @@
 import cli
 import io
 import system
+import ./gcode
 import ./model { Model }
 import ./printer { Printer }
 import ./prune
@@ -11,6 +12,7 @@ import ./script
 import ./section
 import ./space { Bounds, Point }
 import ./summary
+import ./toolpath
 import ./units { Millimeters }
 import ./view
 
@@ -23,6 +25,7 @@ type Command =
   | info(model: cli.File)                  // check a model file, and describe it
   | layer(model: cli.File, Layer)          // draw a cross-section as text
   | view(model: cli.File, Output)          // draw the part as a PNG picture
+  | slice(model: cli.File, Slicing)        // write G-code for the printer
   | print(gcode: cli.File, Print)          // run G-code on the simulated printer
 
 data Seed {
@@ -38,17 +41,31 @@ data Layer {
   columns: Columns = 72,  // how wide to draw it
 }
 
+data Slicing {
+  out: cli.File,                    // the file to write
+  layer_height: LayerHeight = 0.2,  // from 0.05 to 0.4
+  walls: toolpath.Walls = 2,        // lines around each outline
+  skin: toolpath.Skin = 3,          // solid layers at each top and bottom
+  infill: toolpath.Percent = 20,    // how much of the rest to fill
+}
+
 data Print {
   out: cli.File?,  // draw what was printed as a PNG picture
 }
 
 type Coordinate = Millimeters where -8000 <= it <= 8000
+type LayerHeight = Millimeters where 0.05 <= it <= 0.4
 type Columns = i32 where 1 <= it <= 1000
 
 Options is cli.Cli { command as "COMMAND" }
 Seed is cli.Cli { seed as "--seed N" }
 Output is cli.Cli { out as "-o --out FILE" }
 Layer is cli.Cli { z as "-z MM", columns as "--columns N" }
+
+Slicing is cli.Cli {
+  out as "-o --out FILE", layer_height as "--layer-height MM", infill as "--infill PERCENT"
+}
+
 Print is cli.Cli { out as "-o --out FILE" }
 
 // The input was read, but it's wrong or can't be used.
@@ -69,15 +86,16 @@ fn main() -> u8 {
 fn run(command: Command) {
   match command {
     :sample(name, options) => io.write_stdout(samples.script(name, options.seed))
-    :build(source, output) => build(source, output.out)
+    :build(source, output) => build(source, output.out.path())
     :info(file) => info(load(file))
     :layer(file, layer) => show_layer(load(file), layer)
-    :view(file, output) => save_view(file, output.out)
-    :print(file, options) => print(file, options.out)
+    :view(file, output) => save_view(file, output.out.path())
+    :slice(file, options) => slice(file, options)
+    :print(file, options) => print(file, options.out?.path())
   }
 }
 
-fn build(source: cli.FileOrDash, out: cli.File) {
+fn build(source: cli.FileOrDash, out: Path) {
   if source.file() is some(file) { protect(file, out) }
   bytes = io.reader_or_stdin(source.path()).read_all()
   text = bytes.utf8() else fail Refused { message: "{source.text()}: it isn't UTF-8 text" }
@@ -85,7 +103,7 @@ fn build(source: cli.FileOrDash, out: cli.File) {
     fail Refused { message: "{source.text()}:{e.line}:{e.column}: {e.message}" }
   }
 
-  io.save(out.path(), built.encode())
+  io.save(out, built.encode())
 }
 
 fn info(part: Model) {
@@ -97,41 +115,60 @@ fn show_layer(part: Model, layer: Layer) {
   io.write_stdout(section.draw(part.tree, extent(part), i32(layer.z.units), layer.columns))
 }
 
-fn save_view(file: cli.File, out: cli.File) {
+fn save_view(file: cli.File, out: Path) {
   protect(file, out)
   part = load(file)
-  io.save(out.path(), view.render(part.tree, extent(part)))
+  io.save(out, view.render(part.tree, extent(part)))
 }
 
-fn print(gcode: cli.File, out: cli.File?) {
-  if out is some(file) { protect(gcode, file) }
-  done = run_printer(gcode, (_, _) => {})
-  printed = done.printed else fail Refused { message: "{gcode.text()}: it prints nothing" }
-  if out is some(file) {
+fn slice(file: cli.File, options: Slicing) {
+  protect(file, options.out.path())
+  part = load(file)
+  bounds = extent(part)
+  style = toolpath.Style { walls: options.walls, skin: options.skin, infill: options.infill }
+  var job = gcode.Job { layers: 0, gaps: 0 }
+  io.save_with(options.out.path(), add => {
+    job = gcode.write(part.tree, bounds, i32(options.layer_height.units), style, add)
+  }) catch gcode.Unprintable(reason) {
+    fail Refused { message: reason.message }
+  }
+
+  Console.print("sliced {job.layers.with_noun("layer", "layers")}")
+  if job.gaps > 0 {
+    gaps = job.gaps.with_noun("layer has", "layers have")
+    io.print_error("flatslice: warning: {gaps} nothing to print, so what's above is in midair")
+  }
+}
+
+fn print(job: cli.File, out: Path?) {
+  if out is some(path) { protect(job, path) }
+  done = run_printer(job, (_, _) => {})
+  printed = done.printed else fail Refused { message: "{job.text()}: it prints nothing" }
+  if out is some(path) {
     // The first run found how much room the picture needs.
     var picture = view.print_canvas(printed)
-    again = run_printer(gcode, (from, to) => view.add_strand(edit picture, from, to))
+    again = run_printer(job, (from, to) => view.add_strand(edit picture, from, to))
     if again.printed != printed {
-      fail Refused { message: "{gcode.text()}: it can't be read twice" }
+      fail Refused { message: "{job.text()}: it can't be read twice" }
     }
 
-    io.save(file.path(), picture.png())
+    io.save(path, picture.png())
   }
 
   Console.print(summary.describe_print(done))
 }
 
-fn run_printer(gcode: cli.File, lay: fn(Point, Point)) -> Printer {
+fn run_printer(job: cli.File, lay: fn(Point, Point)) -> Printer {
   var machine = Printer.new(), line_number = 0
   {
-    io.reader(gcode.path()).each_line(line => {
+    io.reader(job.path()).each_line(line => {
       line_number += 1
       if machine.obey(line) is some((from, to)) { lay(from, to) }
     })
 
     machine.finish()
   } catch printer.Fault(fault) {
-    fail Refused { message: "{gcode.text()}:{line_number}: {fault.message}" }
+    fail Refused { message: "{job.text()}:{line_number}: {fault.message}" }
   }
 
   machine
@@ -148,8 +185,8 @@ fn load(file: cli.File) -> Model {
   model.decode(bytes) catch e { fail Refused { message: "{file.text()}: {e.text()}" } }
 }
 
-fn protect(input: cli.File, out: cli.File) {
-  if io.is_same_file(input.path(), out.path()) {
-    fail Refused { message: "{out.text()}: the output would replace the input" }
+fn protect(input: cli.File, out: Path) {
+  if io.is_same_file(input.path(), out) {
+    fail Refused { message: "{input.text()}: the output would replace the input" }
   }
 }

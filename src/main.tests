@@ -98,3 +98,27 @@ test "print sums up a job, or says where the printer stopped" with scenarios {
     expect run_command("print idle.gcode") == refusal("idle.gcode: it prints nothing")
   })
 }
+
+test "what's sliced can be printed" with scenarios {
+  with_tool(() => {
+    expect run_command("slice washer.fts -o job --layer-height 0.25 --infill 100")
+      == CommandResult { stdout: "sliced 4 layers\n" }
+    expect run_command("print job").stdout.ends_with("(0.04 cm³)\n")
+    wrong =
+      each("--layer-height 0.401", "--layer-height 0", "--walls 0", "--infill 101", "--skin -1")
+    expect run_command("slice washer.fts -o job {wrong}").exit_code == 2
+  })
+}
+
+test "slice warns of a gap, and keeps the old file if there's nothing to print" with scenarios {
+  with_tool(() => {
+    _ = run_command("build - -o part.fts", input: "row 2 0 0 1.2 box 2 2 1")
+    expect run_command("slice part.fts -o job").stderr
+      == "flatslice: warning: 1 layer has nothing to print, so what's above is in midair\n"
+    before = read_file_bytes("job")
+    _ = run_command("build - -o part.fts", input: "sphere 0.1")
+    expect run_command("slice part.fts -o job")
+      == refusal("the part has nothing that's thick enough to print")
+    expect read_file_bytes("job") == before
+  })
+}

@@ -7,6 +7,9 @@ echo 'subtract { cylinder 4 1  box 3 3 2 }' | "$PROGRAM" build - -o washer.fts
 "$PROGRAM" layer washer.fts -z 0 | grep -q '█'
 "$PROGRAM" view washer.fts -o washer.png
 head -c 4 washer.png | grep -aq PNG
+"$PROGRAM" slice washer.fts -o washer.gcode | grep -qx 'sliced 5 layers'
+"$PROGRAM" print washer.gcode -o printed.png | grep -q '^printed 5 layers'
+head -c 4 printed.png | grep -aq PNG
 
 head -c 100 washer.fts > cut.fts
 code=0

@@ -1,0 +1,80 @@
+import random
+import ./helpers { random_script, tree_of }
+import ./printer { Printer }
+import ./prune
+
+const solid = Style { walls: 2, skin: 2, infill: 100 }
+
+fn gcode_of(text: Str, layer_height: LayerHeight, style: Style) -> (Text, Job) {
+  root = tree_of(text)
+  bounds = prune.tight_bounds(root)
+  if bounds.is_empty() { fail Unprintable.too_thin }
+  var out = List<u8>()
+  job = write(root, bounds, layer_height, style, bytes => out.extend(bytes))
+  (out.utf8_lossy(), job)
+}
+
+fn print(gcode: Str) -> Printer {
+  var machine = Printer.new()
+  for line in gcode.lines() { _ = machine.obey(line) }
+  machine.finish()
+  machine
+}
+
+// A millimeter of line is 0.08 cubic millimeters, which is 0.03326 mm of filament.
+test "one wall of one layer, worked by hand" {
+  (gcode, _) = gcode_of("move 70 0 9 box 1.4 2.4 0.2", 200, Style { walls: 1, skin: 0, infill: 0 })
+  expect gcode
+    == opening
+      + """
+        ; layer 1
+        G0 Z0.200 F9000
+        G0 X124.500 Y124.000 F9000
+        G1 X125.500 Y124.000 E0.03326 F2400
+        G1 X125.500 Y126.000 E0.06652
+        G1 X124.500 Y126.000 E0.03326
+        G1 X124.500 Y124.000 E0.06652
+
+        """
+      + closing
+}
+
+test "a part with full infill takes its own volume of plastic" {
+  (text, volume) = each(("box 8 6 1", 48.0), ("subtract \{ cylinder 6 1 box 3 3 3 }", 104.1))
+  done = print(gcode_of(text, 200, solid).0)
+  expect (done.filament_mm * printer.filament_area / volume).is_near(1.0, 0.02)
+}
+
+test "a part stands on its lowest printable layer, and gaps are counted" {
+  (gcode, job) = gcode_of("move 0 0 -1 box 0.1 0.1 1  box 2 2 1  move 0 0 2 box 2 2 1", 200, solid)
+  expect job == Job { layers: 15, gaps: 5 }
+  expect gcode.starts_with(opening + "; layer 1\nG0 Z0.200") and print(gcode).layers == 10
+}
+
+test "a part may fill the printer along any axis" {
+  expect print(gcode_of(each("box 250 1 0.4", "box 1 250 0.4", "box 1 1 250"), 400, solid).0).layers
+    > 0
+}
+
+test "a part that's too large or too thin is refused" {
+  expect gcode_of(
+    each("box 250.002 1 1", "box 1 251 1", "box 1 1 250.4"),
+    200,
+    solid,
+  ) fails :too_large
+  expect gcode_of("box 1 1 250", 150, solid) fails :too_large  // Its top layer would end at 250.05.
+  expect gcode_of(each("box 9 0.4 1", "box 9 9 0.05"), 200, solid) fails :too_thin
+}
+
+test "the printer accepts the whole job for any part" (
+  seed: u32,
+  style: Style,
+  height: LayerHeight,
+) {
+  var rng = random.new(seed)
+  text = "scale 1 1 {F64(height) / 1000.0} {random_script(edit rng, 0.2)}"
+  (gcode, job) = gcode_of(text, height, style) catch :too_thin { return }
+  done = print(gcode)
+  expect done.layers == job.layers - job.gaps
+  expect done.printed?.low.z == height
+}
