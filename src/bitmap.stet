@@ -65,16 +65,15 @@ pub const shrink_radius = 4
 // Becomes the samples of `source` that have a whole disc of its samples around them. The disc is
 // made of three rectangles, which reach 4 by 1, 3 by 3 and 1 by 4 samples from its center.
 pub simd fn Bitmap.shrink_from(edit self, source: Bitmap) {
-  for y in 0..@height {
-    start = @index(0, y)
-    around = source.words[start - shrink_radius * @stride - 1..]
-    shrink_row(around, @stride, edit @words[start..start + @stride - 1])
-  }
+  // All the rows are taken as one, since the blank word after each can only shrink to a blank.
+  (start, end) = (@index(0, 0), @index(0, @height))
+  around = source.words[start - shrink_radius * @stride - 1..]
+  shrink_words(around, @stride, edit @words[start..end])
 }
 
 // `around` starts one word before the lowest row that the disc reaches.
-inline fn shrink_row(around: [u32], stride: Size, edit out: [u32]) {
-  require out.size < stride < 1 << 32, around.size >= 9 * stride + 1
+inline fn shrink_words(around: [u32], stride: Size, edit out: [u32]) {
+  require stride < 1 << 32, around.size >= out.size + 8 * stride + 2
 
   for at in 0..out.size {
     var short = [u32(0); 3], middle = [u32(0); 3], tall = [u32(0); 3]

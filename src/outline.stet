@@ -99,13 +99,15 @@ fn Tracer.simplify(edit self) {
 // Finds the point that's farthest from the line between the first and the last, if it's too far.
 fn worst_stray(points: [Spot]) -> Size? {
   (first, last) = (points[0], points[points.size - 1])
-  (dx, dy) = (F64(last.x - first.x), F64(last.y - first.y))
-  per_length = if first == last { 0.0 } else { 1.0 / (dx * dx + dy * dy) }
+  (dx, dy) = (last.x - first.x, last.y - first.y)
+  length_squared = dx * dx + dy * dy
+  per_length = if first == last { 0.0 } else { 1.0 / F64(length_squared) }
   var worst: Size? = none, farthest = tolerance * tolerance
   for at in 1..points.size - 1 {
-    (x, y) = (F64(points[at].x - first.x), F64(points[at].y - first.y))
-    along = ((x * dx + y * dy) * per_length).clamp(0.0, 1.0)
-    distance = (x - along * dx).powi(2) + (y - along * dy).powi(2)
+    (x, y) = (points[at].x - first.x, points[at].y - first.y)
+    along = F64((x * dx + y * dy).clamp(0, length_squared)) * per_length
+    (off_x, off_y) = (F64(x) - along * F64(dx), F64(y) - along * F64(dy))
+    distance = off_x * off_x + off_y * off_y
     if distance > farthest { (worst, farthest) = (at, distance) }
   }
 

@@ -113,7 +113,8 @@ fn draw_area(
   }
 
   if buffers.size == 1 {
-    square = Tile { first: grid.point(area.x, area.y, layer), pitch: grid.pitch }
+    Point { x, y, z } = grid.point(area.x, area.y, layer)
+    square = Tile { x, y, z, pitch: grid.pitch }
     return picture.put_square(area.x, area.y, tile.sample(buffers[0][..size], square))
   }
 

@@ -57,7 +57,7 @@ test "a tile's samples agree with a tree that hasn't been pruned" (seed: u32) {
   var rng = random.new(seed)
   root = tree_of(random_script(edit rng, 0.003))
   first = Point { x: -31, y: -31, z: i32(rng.between(-15, 15)) }
-  for row, word in tile.sample(root, Tile { first, pitch: 2 }) {
+  for row, word in tile.sample(root, Tile { x: first.x, y: first.y, z: first.z, pitch: 2 }) {
     for column in 0..tile.size {
       point = Point { ..first, x: first.x + 2 * i32(column), y: first.y + 2 * i32(row) }
       expect ((word >> column) & 1 == 1) == tree.has(root, point)

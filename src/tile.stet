@@ -2,13 +2,17 @@
 
 import ./bitmap
 import ./solid { Shape, Solid, distance }
-import ./space { Bounds, Point }
+import ./space { Bounds }
 import ./tree
 
 pub const size = bitmap.word_bits
 
-// The samples start at `first`, and are `pitch` apart in x and in y.
-pub data Tile { first: Point, pitch: i32 }
+// These ranges are wider than any grid needs. They show that a sample's position can't overflow.
+pub type Pitch = i32 where 1 <= it <= 1 << 24
+pub type Start = i32 where -(1 << 30) <= it <= 1 << 30
+
+// The samples start at x and y, and are `pitch` apart.
+pub data Tile { x: Start, y: Start, z: i32, pitch: Pitch }
 
 // A word for each row, with a bit for each sample that's inside.
 pub type Mask = [u32; size]
@@ -47,14 +51,14 @@ pub simd fn sample(node: [u8], tile: Tile) -> Mask {
 
 inline fn sample_bounds(bounds: Bounds, tile: Tile) -> Mask {
   var columns: u32 = 0, mask = [u32(0); size]
-  if not (bounds.low.z <= tile.first.z < bounds.high.z) { return mask }
+  if not (bounds.low.z <= tile.z < bounds.high.z) { return mask }
   for column in 0..size {
-    x = tile.first.x + tile.pitch * i32(column)
+    x = tile.x + tile.pitch * i32(column)
     columns |= if (bounds.low.x <= x) & (x < bounds.high.x) { u32(1) << column } else { 0 }
   }
 
   for row in 0..size {
-    y = tile.first.y + tile.pitch * i32(row)
+    y = tile.y + tile.pitch * i32(row)
     mask[row] = if (bounds.low.y <= y) & (y < bounds.high.y) { columns } else { 0 }
   }
 
@@ -64,13 +68,13 @@ inline fn sample_bounds(bounds: Bounds, tile: Tile) -> Mask {
 inline fn sample_solid(leaf: Solid, shape: Shape, tile: Tile) -> Mask {
   var mask = sample_bounds(leaf.bounds, tile), xs = [F32(0); size]
   for column in 0..size {
-    xs[column] = distance(leaf.bounds.low.x, tile.first.x + tile.pitch * i32(column))
+    xs[column] = distance(leaf.bounds.low.x, tile.x + tile.pitch * i32(column))
   }
 
-  z = distance(leaf.bounds.low.z, tile.first.z)
+  z = distance(leaf.bounds.low.z, tile.z)
   for row in 0..size {
     if mask[row] == 0 { continue }
-    y = distance(leaf.bounds.low.y, tile.first.y + tile.pitch * i32(row))
+    y = distance(leaf.bounds.low.y, tile.y + tile.pitch * i32(row))
     var inside: u32 = 0
     for column in 0..size {
       x = xs[column]
