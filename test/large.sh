@@ -1,0 +1,21 @@
+#!/bin/sh
+# Runs the built program, $PROGRAM, on the largest parts. The time limits leave room for a slow,
+# busy machine: each command takes a few seconds at most on an idle one.
+set -eu
+
+"$PROGRAM" sample lattice | "$PROGRAM" build - -o lattice.fts
+"$PROGRAM" info lattice.fts | grep -q '^48,001 solids'
+timeout 45 "$PROGRAM" slice lattice.fts -o lattice.gcode | grep -qx 'sliced 404 layers'
+timeout 45 "$PROGRAM" print lattice.gcode | grep -q '^printed 404 layers'
+timeout 45 "$PROGRAM" view lattice.fts -o lattice.png
+
+# The deepest tree that a script can make has to fit on the stack. Every level has a surface in the
+# same tile, so pruning can't make it shallower.
+awk 'BEGIN {
+  print "sphere 1"
+  for (i = 0; i < 998; i++) print (i % 2 ? "add" : "intersect"), "{ sphere 1"
+  print "sphere 1"
+  for (i = 0; i < 998; i++) print "}"
+}' | "$PROGRAM" build - -o deep.fts
+"$PROGRAM" info deep.fts | grep -q ' 1,\?000 levels'
+"$PROGRAM" slice deep.fts -o deep.gcode | grep -qx 'sliced 10 layers'
