@@ -64,3 +64,20 @@ test "a tile's samples agree with a tree that hasn't been pruned" (seed: u32) {
     }
   }
 }
+
+test "a crowded group is sampled exactly too" {
+  operation = each("add", "subtract", "intersect")
+  var text = "{operation} \{ sphere 12"
+  for n in 0..80 {
+    radius = if operation == "intersect" { 21 } else { 2 }
+    text.add(" turn z {n * 4} move 12 0 0 sphere {radius}")
+  }
+
+  root = tree_of(text + " }")
+  for row, word in tile.sample(root, tile.Tile { x: -15_500, y: -15_500, z: 0, pitch: 1000 }) {
+    for column in 0..tile.size {
+      point = Point { x: i32(1000 * column - 15_500), y: i32(1000 * row - 15_500), z: 0 }
+      expect ((word >> column) & 1 == 1) == tree.has(root, point)
+    }
+  }
+}
