@@ -7,6 +7,8 @@
 // range. Rounding never reverses the order of two numbers, so this allows for rounding exactly.
 // Regrouping a sum on one side alone would break that.
 
+part proofs/solid
+
 must not panic
 
 import ./space { Bounds, Cover, Point }
@@ -64,7 +66,7 @@ pub inline fn Shape.has(self, ratio: F32, u: F32, v: F32, w: F32) -> Bool {
     :box => (u.abs() <= 1.0) & (v.abs() <= 1.0) & (w.abs() <= 1.0)
     :sphere => u * u + v * v + w * w <= 1.0
     :cone => (w.abs() <= 1.0) & (u * u + v * v <= square(cone_radius(ratio, w)))
-    :torus => square((u * u + v * v).sqrt() - ratio) + w * w <= 1.0
+    :torus => square((u * u + v * v).sqrt() + -ratio) + w * w <= 1.0
   }
 }
 
@@ -74,10 +76,16 @@ inline fn square(number: F32) -> F32 { number * number }
 
 // Says whether the solid misses the whole region or fills it, where that's easy to tell.
 pub inline fn Solid.cover(self, region: Bounds) -> Cover {
-  tested claim every point: Point {
+  claim every point: Point {
     if @is_valid() and region.has(point) { agrees(result, @has(point)) }
+  } by {
+    cover_agrees(self, region, point)
   }
 
+  @estimate(region)
+}
+
+inline fn Solid.estimate(self, region: Bounds) -> Cover {
   near = region.overlap(@bounds)
   if near.is_empty() { return :empty }
 
@@ -158,7 +166,10 @@ inline fn Span.squared(self) -> Span {
   Span { low: square(size.low), high: square(size.high) }
 }
 
-inline fn Span.sqrt(self) -> Span { Span { low: @low.sqrt(), high: @high.sqrt() } }
+// The prover only knows a square root to within its rounding, so this leaves a little room.
+inline fn Span.sqrt(self) -> Span {
+  Span { low: @low.sqrt() * 0.999999 - 1e-9, high: @high.sqrt() * 1.000001 + 1e-9 }
+}
 
 // Unlike min and max, these ignore NaN, and so are one instruction each.
 inline fn smaller(a: F32, b: F32) -> F32 {
