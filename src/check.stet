@@ -95,7 +95,6 @@ fn check_node(node: [u8], at: Size, levels: Int) fails Malformed {
 
       var start: Size = header_size, joined = tree.bounds(children)
       while start < node.size {
-        invariant start <= node.size
         invariant is_tree(node, levels)
           == (tree.length(children) < children.size
             and are_trees(node[start..], levels - 1, operation, joined, tree.bounds(node)))

@@ -19,6 +19,8 @@ proof fn cover_agrees(solid: Solid, region: Bounds, point: Point) {
     ys = distances(from.y, near.low.y, near.high.y)
     zs = distances(from.z, near.low.z, near.high.z)
     (x, y, z) = (distance(from.x, point.x), distance(from.y, point.y), distance(from.z, point.z))
+
+    // The argument is the same on each axis, though the prover can find some of it alone.
     distances_hold(from.x, near.low.x, near.high.x, point.x)
     distances_hold(from.y, near.low.y, near.high.y, point.y)
     distances_hold(from.z, near.low.z, near.high.z, point.z)
@@ -47,6 +49,7 @@ proof fn axis_holds(axis: Axis, xs: Span, ys: Span, zs: Span, x: F32, y: F32, z:
   require axis.is_valid(), holds(xs, x, 5e9), holds(ys, y, 5e9), holds(zs, z, 5e9)
   claim holds(axis.over(xs, ys, zs), axis.at(x, y, z), 2e18)
 
+  // Each product stays in its span, and so does each sum, from the innermost out.
   product_holds(xs, x, axis.x)
   product_holds(ys, y, axis.y)
   product_holds(zs, z, axis.z)
@@ -139,8 +142,6 @@ proof fn shape_agrees(
 proof fn cone_narrows(ratio: F32, lower: F32, upper: F32) {
   require 0.0 <= ratio <= 0.5, -1.0 <= lower <= upper <= 1.0
   claim square(cone_radius(ratio, upper)) <= square(cone_radius(ratio, lower))
-
-  prove 0.0 <= cone_radius(ratio, upper) <= cone_radius(ratio, lower) <= 1.0
 }
 
 proof fn total_holds(a_span: Span, a: F32, b_span: Span, b: F32) {
