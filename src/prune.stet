@@ -1,5 +1,6 @@
 // Rewrites a tree as a smaller one that means the same within a region.
 
+import ./check
 import ./space { Bounds }
 import ./tree { Operation, header_size }
 
@@ -10,8 +11,11 @@ pub type Pruned =
 
 // Prunes a well-formed tree into the start of `out`. The new tree is never the larger.
 pub fn prune(root: [u8], region: Bounds, edit out: [u8]) -> Pruned {
-  require out.size >= root.size
+  require header_size <= root.size <= out.size
   claim never allocates
+
+  // Every length in the new tree lands at the end of its subtree.
+  tested claim if result is :kept(size) { check.is_tree(out[..size], check.max_levels) }
 
   prune_node(root, region, edit out)
 }

@@ -1,4 +1,5 @@
 import random
+import ./check
 import ./helpers { random_script, tree_of }
 import ./tree
 
@@ -79,5 +80,29 @@ test "a crowded group is sampled exactly too" {
       point = Point { x: i32(1000 * column - 15_500), y: i32(1000 * row - 15_500), z: 0 }
       expect ((word >> column) & 1 == 1) == tree.has(root, point)
     }
+  }
+}
+
+// A file can hold solids that no script makes, such as flat ones or ones with backward bounds.
+test "any tree that the check accepts is sliced exactly" (seed: u32, changes: List<(u16, u32)>) {
+  var rng = random.new(seed)
+  var root = tree_of(random_script(edit rng, 1.0))
+  for (position, word) in changes {
+    var changed = copy root
+    changed.store_le32(Int(position) * 4 % root.size, word)
+    check.check_tree(changed) catch _ { continue }
+    root = changed
+  }
+
+  bounds = prune.tight_bounds(root)
+  if bounds.is_empty() { return }
+  pitch = max(bounds.high.x - bounds.low.x, bounds.high.y - bounds.low.y).ceil_div(40)
+  grid = Grid.over(bounds, pitch, pitch)
+  var slicer = Slicer.new(root, grid), picture = grid.new_bitmap()
+  layer = rng.below(grid.layers)
+  slicer.draw(layer, edit picture)
+  for _ in 0..200 {
+    (x, y) = (rng.below(grid.columns), rng.below(grid.rows))
+    expect picture.has(x, y) == tree.has(root, grid.point(x, y, layer))
   }
 }
