@@ -106,3 +106,13 @@ test "any tree that the check accepts is sliced exactly" (seed: u32, changes: Li
     expect picture.has(x, y) == tree.has(root, grid.point(x, y, layer))
   }
 }
+
+test "the first and last layers of a slab keep their own solids" {
+  root = tree_of("row 40 0.1 0 0.2 box 0.1 0.1 0.2")
+  grid = Grid.over(tree.bounds(root), 100, 200)
+  var slicer = Slicer.new(root, grid), picture = grid.new_bitmap()
+  for layer in 0..40 {
+    slicer.draw(layer, edit picture)
+    expect picture.count() == 1 and picture.has(layer, 0)
+  }
+}
