@@ -43,7 +43,7 @@ data Layer {
 
 data Slicing {
   out: cli.File,                    // the file to write
-  layer_height: LayerHeight = 0.2,  // from 0.05 to 0.4
+  layer_height: LayerHeight = 0.2,  // how tall each layer is
   walls: toolpath.Walls = 2,        // lines around each outline
   skin: toolpath.Skin = 3,          // solid layers at each top and bottom
   infill: toolpath.Percent = 20,    // how much of the rest to fill
