@@ -1,7 +1,6 @@
 // A shaded picture of many small balls, seen from the front, the right and above. It keeps only how
 // near the nearest thing at each pixel is, and works out the lighting from that.
 
-import arrays
 import ./png
 import ./space { Bounds }
 
@@ -21,8 +20,8 @@ const outward: [F32; 3] = [0.433, -0.75, 0.5]
 pub fn Canvas.new(bounds: Bounds) -> Canvas {
   Bounds { low, high } = bounds
   sides = [F32(high.x - low.x), F32(high.y - low.y), F32(high.z - low.z)]
-  width = dot(sides, arrays.map(rightward, n => n.abs()))
-  height = dot(sides, arrays.map(downward, n => n.abs()))
+  width = shadow(sides, rightward)
+  height = shadow(sides, downward)
   Canvas {
     center: [F32(low.x + high.x) / 2.0, F32(low.y + high.y) / 2.0, F32(low.z + high.z) / 2.0],
     pixels_per_micrometer: F32(size - 2 * border) / max(width, height),
@@ -30,12 +29,22 @@ pub fn Canvas.new(bounds: Bounds) -> Canvas {
   }
 }
 
+// Returns how far a box with these sides extends in a direction.
+fn shadow(sides: [F32; 3], along: [F32; 3]) -> F32 {
+  dot(sides, [along[0].abs(), along[1].abs(), along[2].abs()])
+}
+
 inline fn dot(a: [F32; 3], b: [F32; 3]) -> F32 { a[0] * b[0] + a[1] * b[1] + a[2] * b[2] }
 
 // The center and the radius are in micrometers. A ball is always drawn large enough to be seen.
 pub fn Canvas.add_ball(edit self, center: [F32; 3], radius: F32) {
   scale = @pixels_per_micrometer
-  from_center = arrays.map([0, 1, 2], i => (center[i] - @center[i]) * scale)
+  from_center = [
+    (center[0] - @center[0]) * scale,
+    (center[1] - @center[1]) * scale,
+    (center[2] - @center[2]) * scale,
+  ]
+
   x = dot(from_center, rightward) + F32(size / 2)
   y = dot(from_center, downward) + F32(size / 2)
   near = dot(from_center, outward)

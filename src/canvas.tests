@@ -1,4 +1,3 @@
-import arrays
 import ./space { Point }
 
 const room = Bounds { low: Point { x: 0, y: 0, z: 0 }, high: Point { x: 1000, y: 1000, z: 1000 } }
@@ -14,7 +13,8 @@ test "the nearer of two balls hides the other, whichever is drawn first" {
   var picture = Canvas.new(room)
   distances = each([F32(0), 200.0], [F32(200), 0.0])
   for distance in distances {
-    picture.add_ball(arrays.map(outward, n => 500.0 + n * distance), 50.0)
+    center = outward.map(n => 500.0 + n * distance)
+    picture.add_ball([center[0], center[1], center[2]], 50.0)
   }
 
   expect picture.at(450, 450).is_near(250.0 * picture.pixels_per_micrometer, 1.0)

@@ -1,4 +1,3 @@
-import arrays
 import random
 
 fn leaf(place: Placement, shape: Shape, ratio: F64) -> List<u8> {
@@ -49,7 +48,7 @@ test "a placed shape has the points that the placement takes it to" (shape: Shap
   node = leaf(place, shape, ratio)
   for _ in 0..100 {
     p = vector(_ => (rng.float() - 0.5) * 2.4 * (1.0 + ratio))
-    at = arrays.map(place.moved(p).shift, n => i32(n.floor().to_int() else panic("it's finite")))
+    at = place.moved(p).shift.map(n => i32(n.floor().to_int() else panic("it's finite")))
     gap = clearance(shape, ratio, p)
     if gap.abs() > 0.002 {
       expect tree.has(node, Point { x: at[0], y: at[1], z: at[2] }) == (gap < 0.0)
