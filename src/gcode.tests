@@ -1,5 +1,6 @@
 import random
 import ./helpers { random_script, tree_of }
+import ./plain
 import ./printer { Printer }
 import ./prune
 
@@ -77,4 +78,15 @@ test "the printer accepts the whole job for any part" (
   done = print(gcode)
   expect done.layers == job.layers - job.gaps
   expect done.printed?.low.z == height
+}
+
+test "the G-code of any part is the plain version's" (seed: u32, height: LayerHeight) {
+  var rng = random.new(seed)
+  style = Style { walls: rng.between(1, 3), skin: rng.below(4), infill: rng.below(101) }
+  text = "scale 1 1 {F64(height) / 300.0} {random_script(edit rng, 0.4)}"
+  (gcode, _) = gcode_of(text, height, style) catch :too_thin { return }
+  root = tree_of(text)
+  trace(text)
+  expect gcode
+    == opening + plain.instructions(root, prune.tight_bounds(root), height, style) + closing
 }

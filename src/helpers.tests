@@ -2,6 +2,7 @@
 
 import random
 import ./bitmap { Bitmap }
+import ./plain { Picture }
 import ./script
 
 pub fn tree_of(text: Str) -> List<u8> { script.compile(text).tree }
@@ -49,4 +50,35 @@ pub fn bitmap_of(width: Size, height: Size, is_inside: fn(Int, Int) -> Bool) -> 
   }
 
   picture
+}
+
+// Returns discs and rectangles that cut into each other, with some noise. Many of the rectangles
+// start and end at or beside a multiple of 64.
+pub fn random_picture(edit rng: random.Rng) -> Picture {
+  patches = List.filled_by(rng.between(1, 6), _ => {
+    (x, y) = (random_edge(edit rng), random_edge(edit rng))
+    (rng.chance(0.5), x, y, x + random_edge(edit rng), y + random_edge(edit rng))
+  })
+
+  (is_inverted, noise) = (rng.chance(0.5), [0.0, 0.0, 0.002, 0.4][rng.below(4)])
+  limit = if noise > 0.1 { 80 } else { 200 }
+  Picture.of(rng.between(limit / 2, limit), rng.between(limit / 2, limit), (x, y) => {
+    count = patches.count(((is_disc, left, front, right, back)) => {
+      if is_disc {
+        (x - left) * (x - left) + (y - front) * (y - front) <= (right - left) * (back - front) / 3
+      } else {
+        left <= x < right and front <= y < back
+      }
+    })
+
+    (count + Int(is_inverted) + Int(rng.chance(noise))) % 2 == 1
+  })
+}
+
+fn random_edge(edit rng: random.Rng) -> Int {
+  if rng.chance(0.5) {
+    rng.below(150)
+  } else {
+    64 * rng.below(3) + [0, 0, 0, 1, -1, 4][rng.below(6)]
+  }
 }

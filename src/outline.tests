@@ -1,5 +1,5 @@
 import random
-import ./helpers { bitmap_of }
+import ./helpers { bitmap_of, random_picture }
 
 fn outlines(area: Bitmap) -> List<List<(Int, Int)>> {
   var found = List<List<(Int, Int)>>(), tracer = Tracer.new(area.width, area.height)
@@ -45,4 +45,11 @@ test "the outlines of any bitmap enclose exactly its samples" (seed: u32) {
 
   expect twice_area == 8 * area.count()
   expect outlines(area).all(path => path.size >= 3 and path.first() == path.last())
+}
+
+test "the outlines of any bitmap are the plain version's" (seed: u32) {
+  var rng = random.new(seed)
+  picture = random_picture(edit rng)
+  area = bitmap_of(picture.width, picture.height, (x, y) => picture.has(x, y))
+  expect outlines(area) == picture.outlines()
 }

@@ -1,0 +1,44 @@
+#!/bin/sh
+# Slices large parts with the built program, $PROGRAM. Each checksum is that of the G-code that the
+# first version wrote, which took one sample and one point at a time, on one core.
+set -eu
+
+# Takes a script on standard input.
+check() {
+  "$PROGRAM" build - -o part.fts
+  "$PROGRAM" slice part.fts -o part.gcode > /dev/null
+  test "$(cksum < part.gcode)" = "$2" || { echo "the G-code of the $1 has changed"; exit 1; }
+}
+
+"$PROGRAM" sample rook | check rook '139541977 1073245'
+"$PROGRAM" sample gear | check gear '856183160 2829501'
+"$PROGRAM" sample basket | check basket '4081955864 9035723'
+"$PROGRAM" sample lattice | check lattice '4000732890 47087782'
+"$PROGRAM" sample foam | check foam '3927758428 164883109'
+
+check truss '3554341373 229994426' <<END
+intersect { cylinder 60 100 move -60 -60 -48 row 12 0 0 8.5 row 25 0 5 0 row 25 5 0 0 ring 4
+turn x 35 cylinder 0.6 11 }
+END
+
+check tube '1977209319 34907209' <<END
+subtract { cylinder 60 120 cylinder 57 130 move 0 0 -58 row 100 0 0 1.17 ring 200 move 58.5 0 0
+turn y 90 cylinder 0.4 8 }
+END
+
+check coil '2103692921 5637979' <<END
+spiral 20000 0.1 0.004 move 30 0 0 sphere 5
+END
+
+check ring '2625998723 1595644' <<END
+ring 20000 move 10 0 0 sphere 20
+END
+
+check enclosure '2591427902 8333890' <<END
+subtract { box 200 150 80 move 0 0 2 box 194 144 80 move -80 0 0 row 20 8 0 0 box 3 160 50 move
+0 -55 0 row 12 0 10 0 box 210 4 40 }
+END
+
+check block '1146904136 3339329' <<END
+box 200 200 100
+END

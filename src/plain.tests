@@ -1,0 +1,194 @@
+// The plain way to turn layers of samples into G-code: one sample and one point at a time. The
+// program has to give exactly the same answers. Keep this apart from the code that it checks.
+
+import ./printer
+import ./slicer { Grid, Slicer }
+import ./space { Bounds }
+import ./toolpath { Style }
+
+// A place in halves of a sample's width, and a path through some.
+pub type Place = (Int, Int)
+pub type Route = List<Place>
+
+pub type Picture { pub width: Size, pub height: Size, cells: List<Bool> }
+
+pub fn Picture.of(width: Size, height: Size, is_inside: fn(Int, Int) -> Bool) -> Picture {
+  cells = List.filled_by(width * height, at => is_inside(at % width, at / width))
+  Picture { width, height, cells }
+}
+
+pub fn Picture.has(self, x: Int, y: Int) -> Bool {
+  0 <= x < @width and 0 <= y < @height and @cells[y * @width + x]
+}
+
+pub fn Picture.shrunk(self) -> Picture { Picture.of(@width, @height, (x, y) => @has_disc(x, y)) }
+
+fn Picture.has_disc(self, x: Int, y: Int) -> Bool {
+  for dy in -4..=4 {
+    for dx in -4..=4 {
+      if dx * dx + dy * dy <= 18 and not @has(x + dx, y + dy) { return false }
+    }
+  }
+
+  true
+}
+
+// Returns the corners of each outline, starting from the bottom of its lowest left edge.
+pub fn Picture.corners(self) -> List<Route> {
+  var found = List<Route>(), traced = Set<(Int, Int)>()
+  for y in 0..@height {
+    for x in 0..@width {
+      if @has(x, y) and not @has(x - 1, y) and not traced.has((x, y)) {
+        found.push(@follow(x, y, edit traced))
+      }
+    }
+  }
+
+  found
+}
+
+fn Picture.follow(self, start_x: Int, start_y: Int, edit traced: Set<(Int, Int)>) -> Route {
+  var corners = List<Place>(), x = start_x, y = start_y, dx = 0, dy = -1
+  loop {
+    has_ahead_left = @has(x + ((dx - dy) >> 1), y + ((dy + dx) >> 1))
+    has_ahead_right = @has(x + ((dx + dy) >> 1), y + ((dy - dx) >> 1))
+    if has_ahead_right or not has_ahead_left {
+      corners.push((2 * x, 2 * y))
+      (dx, dy) = if has_ahead_left { (dy, -dx) } else { (-dy, dx) }
+    }
+
+    x += dx
+    y += dy
+    if dy == -1 {
+      traced.add((x, y))
+      if x == start_x and y == start_y { return corners }
+    }
+  }
+}
+
+pub fn Picture.outlines(self) -> List<Route> {
+  @corners().map(corners => simplified(smoothed(corners)))
+}
+
+fn smoothed(corners: [Place]) -> Route {
+  var points = List<Place>()
+  for at, corner in corners {
+    before = corners[(at + corners.size - 1) % corners.size]
+    after = corners[(at + 1) % corners.size]
+    if is_one_step(corner, after) {
+      points.push(((corner.0 + after.0) / 2, (corner.1 + after.1) / 2))
+    } else if not is_one_step(before, corner) {
+      points.push(corner)
+    }
+  }
+
+  points.push(points[0])
+  points
+}
+
+fn is_one_step(a: Place, b: Place) -> Bool { (a.0 - b.0).abs() + (a.1 - b.1).abs() == 2 }
+
+// This is the Douglas-Peucker method. Rounding decides between points that are equally far.
+pub fn simplified(points: [Place]) -> Route {
+  (first, last) = (points[0], points[points.size - 1])
+  (dx, dy) = (last.0 - first.0, last.1 - first.1)
+  length_squared = dx * dx + dy * dy
+  per_length = if first == last { 0.0 } else { 1.0 / F64(length_squared) }
+  var worst: Size? = none, farthest = 1.5 * 1.5
+  for at in 1..points.size - 1 {
+    (x, y) = (points[at].0 - first.0, points[at].1 - first.1)
+    along = F64((x * dx + y * dy).clamp(0, length_squared)) * per_length
+    (off_x, off_y) = (F64(x) - along * F64(dx), F64(y) - along * F64(dy))
+    distance = off_x * off_x + off_y * off_y
+    if distance > farthest { (worst, farthest) = (at, distance) }
+  }
+
+  split = worst else return [first, last]
+  var path = simplified(points[..split + 1])
+  path.extend(simplified(points[split..])[1..])
+  path
+}
+
+// Returns the lines that fill an interior, given the layers around it.
+pub fn fill(interior: Picture, nearby: [Picture], infill: Int, is_along_y: Bool) -> List<Route> {
+  size = max(interior.width, interior.height)
+  var paths = List<Route>(), is_backward = false
+  for line in 0..size.ceil_div(8) {
+    is_infill = (line + 1) * infill / 100 > line * infill / 100
+    across = 8 * line + 4
+    var runs = List<Route>(), start = 0
+    for along in 0..=size {
+      (x, y) = if is_along_y { (across, along) } else { (along, across) }
+      if interior.has(x, y) and (is_infill or not nearby.all(other => other.has(x, y))) { continue }
+      if along - start >= 4 {
+        runs.push([
+          if is_along_y { (2 * x, 2 * start) } else { (2 * start, 2 * y) },
+          (2 * x, 2 * y),
+        ])
+      }
+
+      start = along + 1
+    }
+
+    paths.extend(if is_backward { runs.reversed().map(run => run.reversed()) } else { copy runs })
+    if not runs.is_empty() { is_backward = not is_backward }
+  }
+
+  paths
+}
+
+// Returns each layer's paths. The samples are the slicer's, which its own tests check.
+pub fn plan(root: [u8], grid: Grid, style: Style) -> List<List<Route>> {
+  var slicer = Slicer.new(root, grid), samples = grid.new_bitmap()
+  var pictures = List.filled_by(style.skin, _ => Picture.of(0, 0, (_, _) => false))
+  for layer in 0..grid.layers + style.skin {
+    slicer.draw(layer, edit samples)
+    pictures.push(Picture.of(samples.width, samples.height, (x, y) => samples.has(x, y)))
+  }
+
+  List.filled_by(grid.layers, layer => {
+    var paths = List<Route>(), interior = copy pictures[layer + style.skin]
+    for _ in 0..style.walls {
+      wall = interior.shrunk()
+      paths.append(wall.outlines())
+      interior = wall.shrunk()
+    }
+
+    nearby = pictures[layer..layer + 2 * style.skin + 1]
+    paths + fill(interior, nearby, style.infill, layer % 2 == 1)
+  })
+}
+
+// Returns the G-code of the layers, without the job's opening and closing.
+pub fn instructions(root: [u8], bounds: Bounds, height: i32, style: Style) -> Text {
+  left = (printer.space_size - (bounds.high.x - bounds.low.x)) / 2
+  front = (printer.space_size - (bounds.high.y - bounds.low.y)) / 2
+  filament_per_length = F64(400 * height) / 1e9 / printer.filament_area
+  var text = "", number = 0
+  for paths in plan(root, Grid.over(bounds, 50, height), style) {
+    if number > 0 or not paths.is_empty() { number += 1 }
+    if not paths.is_empty() {
+      text.add("; layer {number}\nG0 Z{mm(number * height)} F9000\n")
+    }
+
+    for path in paths {
+      for at, (x, y) in path {
+        to = "X{mm(left + 25 * x)} Y{mm(front + 25 * y)}"
+        if at == 0 {
+          text.add("G0 {to} F9000\n")
+          continue
+        }
+
+        (dx, dy) = (x - path[at - 1].0, y - path[at - 1].1)
+        filament = F64(dx * dx + dy * dy).sqrt() * 25.0 * filament_per_length
+        units = (filament * 1e5).round().to_int() else panic("a move is on the bed")
+        speed = if at == 1 { " F2400" } else { "" }
+        text.add("G1 {to} E{units / 100_000}.{(units % 100_000).zero_pad(5)}{speed}\n")
+      }
+    }
+  }
+
+  text
+}
+
+fn mm(micrometers: Int) -> Text { "{micrometers / 1000}.{(micrometers % 1000).zero_pad(3)}" }
