@@ -107,17 +107,35 @@ pub fn tight_bounds(root: [u8]) -> Bounds {
 
   // A side may only be seen to be empty after the others have been trimmed.
   for _ in 0..2 {
-    for side in Side.all {
-      var step: i32 = 1 << 23
-      while step > 0 and not bounds.is_empty() {
-        (shaving, rest) = shave(bounds, side, step)
-        if prune(root, shaving, edit scratch) is :empty { bounds = rest }
-        step /= 2
-      }
-    }
+    for side in Side.all { bounds = trimmed(root, bounds, side, edit scratch) }
   }
 
   bounds
+}
+
+// This is about half of the space that a model may take up.
+const thickest_shaving: i32 = 1 << 23
+
+// Tries a shaving of each power of two, from the thickest down, and cuts off those that are empty.
+fn trimmed(root: [u8], bounds: Bounds, side: Side, edit scratch: [u8]) -> Bounds {
+  if bounds.is_empty() { return bounds }
+
+  // Pruning only finds a region empty if it would find every part of it empty. So thin shavings,
+  // which are quick to try, rule out the thick ones.
+  var step: i32 = 1
+  while step <= thickest_shaving
+      and prune(root, shave(bounds, side, step).0, edit scratch) is :empty {
+    step *= 2
+  }
+
+  var kept = bounds
+  while step > 1 and not kept.is_empty() {
+    step /= 2
+    (shaving, rest) = shave(kept, side, step)
+    if prune(root, shaving, edit scratch) is :empty { kept = rest }
+  }
+
+  kept
 }
 
 type Side = left | right | front | back | bottom | top

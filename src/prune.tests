@@ -105,3 +105,24 @@ test "tight bounds leave out no point of the part" (seed: u32) {
     expect bounds.has(point) or not tree.has(whole, point)
   }
 }
+
+fn plain_tight_bounds(root: [u8]) -> Bounds {
+  var bounds = tree.bounds(root)
+  for _ in 0..2 {
+    for side in Side.all {
+      for power in reverse 0..24 {
+        if bounds.is_empty() { return bounds }
+        (shaving, rest) = shave(bounds, side, i32(1 << power))
+        if pruned(root, shaving).0 is :empty { bounds = rest }
+      }
+    }
+  }
+
+  bounds
+}
+
+test "tight bounds are those that trying every shaving gives" (seed: u32) {
+  var rng = random.new(seed)
+  whole = tree_of(random_script(edit rng, [0.001, 0.03, 1.0, 100.0][rng.below(4)]))
+  expect tight_bounds(whole) == plain_tight_bounds(whole)
+}
