@@ -1,6 +1,6 @@
 // Writes a part's paths as instructions for the printer.
 
-import ./outline { Spot }
+import ./path { Spot }
 import ./printer
 import ./slicer { Grid }
 import ./space { Bounds }
@@ -42,7 +42,7 @@ pub fn write<E>(
   }
 
   var lowest: Int? = none, job = Job { layers: 0, gaps: 0 }
-  toolpath.plan(root, Grid.over(bounds, pitch, layer_height), style, (layer, path) => {
+  toolpath.plan(root, Grid.over(bounds, pitch, layer_height), style, (layer, spots) => {
     if lowest is none { lowest = layer }
     number = layer - (lowest else layer) + 1
     if number > job.layers {
@@ -50,7 +50,7 @@ pub fn write<E>(
       writer.start_layer(number, number * layer_height)
     }
 
-    writer.add_path(path)
+    writer.add_path(spots)
     if writer.out.size >= flush_size {
       add(writer.out)
       writer.out.clear()
@@ -80,14 +80,14 @@ fn Writer.start_layer(edit self, number: Int, z: Int) {
   @out.extend("{travel_speed}\n")
 }
 
-fn Writer.add_path(edit self, path: [Spot]) {
-  @start_move("G0", path[0])
+fn Writer.add_path(edit self, spots: [Spot]) {
+  @start_move("G0", spots[0])
   @out.extend(travel_speed)
   @out.push('\n')
-  for at in 1..path.size {
-    (dx, dy) = (path[at].x - path[at - 1].x, path[at].y - path[at - 1].y)
+  for at in 1..spots.size {
+    (dx, dy) = (Int(spots[at].x - spots[at - 1].x), Int(spots[at].y - spots[at - 1].y))
     filament = F64(dx * dx + dy * dy).sqrt() * F64(pitch / 2) * @filament_per_length
-    @start_move("G1", path[at])
+    @start_move("G1", spots[at])
     @out.extend(" E")
     add_decimal<5>(edit @out, (filament * 1e5).round().to_int() else panic("a move is on the bed"))
     if at == 1 { @out.extend(print_speed) }
@@ -98,9 +98,9 @@ fn Writer.add_path(edit self, path: [Spot]) {
 inline fn Writer.start_move(edit self, command: Str, to: Spot) {
   @out.extend(command)
   @out.extend(" X")
-  add_decimal<3>(edit @out, @left + to.x * (pitch / 2))
+  add_decimal<3>(edit @out, @left + Int(to.x) * (pitch / 2))
   @out.extend(" Y")
-  add_decimal<3>(edit @out, @front + to.y * (pitch / 2))
+  add_decimal<3>(edit @out, @front + Int(to.y) * (pitch / 2))
 }
 
 // Writes a whole number of thousandths, or of whatever the last of the places is.

@@ -2,7 +2,8 @@
 
 import random
 import ./bitmap { Bitmap }
-import ./plain { Picture }
+import ./path { Paths }
+import ./plain { Picture, Route }
 import ./script
 
 pub fn tree_of(text: Str) -> List<u8> { script.compile(text).tree }
@@ -81,4 +82,10 @@ fn random_edge(edit rng: random.Rng) -> Int {
   } else {
     64 * rng.below(3) + [0, 0, 0, 1, -1, 4][rng.below(6)]
   }
+}
+
+pub fn routes_of(paths: Paths) -> List<Route> {
+  var routes = List<Route>()
+  paths.each(spots => routes.push(spots.map(spot => (Int(spot.x), Int(spot.y)))))
+  routes
 }

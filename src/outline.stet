@@ -1,28 +1,27 @@
 // Finds the outlines of a bitmap, as closed paths with few points.
 
 import ./bitmap { Bitmap }
+import ./path { Paths, Spot, spot }
+import ./simplify { Simplifier, Stretch }
 
-// A place in a layer, in halves of a sample's width. The sample (0, 0) reaches from 0 to 2.
-pub data Spot { x: Int, y: Int }
-
-// Leaving a point out may move a path by this many halves of a sample.
-const tolerance = 1.5
+// Outlines are simplified in batches of about this many points, which fit in the fastest cache.
+const batch_size = 2048
 
 // This only holds scratch space.
 pub type Tracer {
   untraced: Bitmap,
   corners: List<Spot> = [],
   points: List<Spot> = [],
-  pending: List<Size> = [],
-  path: List<Spot> = [],
+  outlines: List<Stretch> = [],
+  simplifier: Simplifier = Simplifier.new(),
 }
 
 pub fn Tracer.new(width: Size, height: Size) -> Tracer {
   Tracer { untraced: Bitmap.new(width, height) }
 }
 
-// Visits each outline. It ends where it starts, and has the inside on its left.
-pub fn Tracer.each_outline<E>(edit self, area: Bitmap, visit: fn([Spot]) fails E) {
+// Adds each outline. It ends where it starts, and has the inside on its left.
+pub fn Tracer.add_outlines(edit self, area: Bitmap, edit out: Paths) {
   @untraced.mark_left_edges(area)
   for y in 0..area.height {
     var x = 0
@@ -30,10 +29,11 @@ pub fn Tracer.each_outline<E>(edit self, area: Bitmap, visit: fn([Spot]) fails E
       x = found
       @follow(area, x, y)
       @smooth()
-      @simplify()
-      visit(@path)
+      if @points.size >= batch_size { @simplify(edit out) }
     }
   }
+
+  @simplify(edit out)
 }
 
 // Walks between the samples that are inside and those that aren't, and lists the corners. It starts
@@ -45,7 +45,7 @@ fn Tracer.follow(edit self, area: Bitmap, start_x: Int, start_y: Int) {
     has_ahead_left = area.has(x + ((dx - dy) >> 1), y + ((dy + dx) >> 1))
     has_ahead_right = area.has(x + ((dx + dy) >> 1), y + ((dy - dx) >> 1))
     if has_ahead_right or not has_ahead_left {
-      @corners.push(Spot { x: 2 * x, y: 2 * y })
+      @corners.push(spot(2 * x, 2 * y))
       (dx, dy) = if has_ahead_left { (dy, -dx) } else { (-dy, dx) }
     }
 
@@ -61,7 +61,7 @@ fn Tracer.follow(edit self, area: Bitmap, start_x: Int, start_y: Int) {
 // A step of one sample is part of a slope, so it's replaced by its midpoint. Other corners are
 // real.
 fn Tracer.smooth(edit self) {
-  @points.clear()
+  first = @points.size
   var before = @corners[@corners.size - 1]
   for at, corner in @corners {
     after = @corners[if at + 1 == @corners.size { 0 } else { at + 1 }]
@@ -74,42 +74,15 @@ fn Tracer.smooth(edit self) {
     before = corner
   }
 
-  @points.push(@points[0])
+  @outlines.push(Stretch { first: u32(first), last: u32(@points.size) })
+  @points.push(@points[first])
 }
 
 fn is_one_step(a: Spot, b: Spot) -> Bool { (a.x - b.x).abs() + (a.y - b.y).abs() == 2 }
 
-// This is the Douglas-Peucker method: split a line at the point that strays most, until none does.
-fn Tracer.simplify(edit self) {
-  @path.clear()
-  @path.push(@points[0])
-  @pending.push(@points.size - 1)
-  var start = 0
-  while @pending.last() is some(end) {
-    if worst_stray(@points[start..end + 1]) is some(stray) {
-      @pending.push(start + stray)
-    } else {
-      @path.push(@points[end])
-      start = end
-      _ = @pending.pop()
-    }
-  }
-}
-
-// Finds the point that's farthest from the line between the first and the last, if it's too far.
-fn worst_stray(points: [Spot]) -> Size? {
-  (first, last) = (points[0], points[points.size - 1])
-  (dx, dy) = (last.x - first.x, last.y - first.y)
-  length_squared = dx * dx + dy * dy
-  per_length = if first == last { 0.0 } else { 1.0 / F64(length_squared) }
-  var worst: Size? = none, farthest = tolerance * tolerance
-  for at in 1..points.size - 1 {
-    (x, y) = (points[at].x - first.x, points[at].y - first.y)
-    along = F64((x * dx + y * dy).clamp(0, length_squared)) * per_length
-    (off_x, off_y) = (F64(x) - along * F64(dx), F64(y) - along * F64(dy))
-    distance = off_x * off_x + off_y * off_y
-    if distance > farthest { (worst, farthest) = (at, distance) }
-  }
-
-  worst
+fn Tracer.simplify(edit self, edit out: Paths) {
+  @points.grow_by(simplify.padding, spot(0, 0))
+  @simplifier.add_paths(@points, @outlines, edit out)
+  @points.clear()
+  @outlines.clear()
 }

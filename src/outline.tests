@@ -1,10 +1,10 @@
 import random
-import ./helpers { bitmap_of, random_picture }
+import ./helpers { bitmap_of, random_picture, routes_of }
 
 fn outlines(area: Bitmap) -> List<List<(Int, Int)>> {
-  var found = List<List<(Int, Int)>>(), tracer = Tracer.new(area.width, area.height)
-  tracer.each_outline(area, path => found.push(path.map(spot => (spot.x, spot.y))))
-  found
+  var found = Paths.new(), tracer = Tracer.new(area.width, area.height)
+  tracer.add_outlines(area, edit found)
+  routes_of(found)
 }
 
 test "a frame has a square outline, and a hole that runs the other way" {
@@ -21,9 +21,9 @@ test "a single sample still has a path" {
 
 test "a disc's outline is round, and has few points" {
   disc = bitmap_of(100, 100, (x, y) => F64(2 * x - 99).hypot(F64(2 * y - 99)) <= 96.0)
-  [path] = outlines(disc) else panic("a disc has one outline")
-  expect 16 < path.size < 40
-  for (x, y) in path { expect F64(x - 100).hypot(F64(y - 100)).is_near(96.0, 1.0) }
+  [route] = outlines(disc) else panic("a disc has one outline")
+  expect 16 < route.size < 40
+  for (x, y) in route { expect F64(x - 100).hypot(F64(y - 100)).is_near(96.0, 1.0) }
 }
 
 // A missed or repeated outline would change the total.
@@ -38,13 +38,13 @@ test "the outlines of any bitmap enclose exactly its samples" (seed: u32) {
       tracer.follow(area, x, y)
       for at, a in tracer.corners {
         b = tracer.corners[(at + 1) % tracer.corners.size]
-        twice_area += a.x * b.y - b.x * a.y
+        twice_area += Int(a.x) * b.y - Int(b.x) * a.y
       }
     }
   }
 
   expect twice_area == 8 * area.count()
-  expect outlines(area).all(path => path.size >= 3 and path.first() == path.last())
+  expect outlines(area).all(route => route.size >= 3 and route.first() == route.last())
 }
 
 test "the outlines of any bitmap are the plain version's" (seed: u32) {

@@ -2,7 +2,8 @@
 // surfaces, and sparse infill elsewhere.
 
 import ./bitmap { Bitmap }
-import ./outline { Spot, Tracer }
+import ./outline { Tracer }
+import ./path { Paths, Spot }
 import ./slicer { Grid, Slicer }
 
 // Shrinking a layer once gives the center of a line that runs along its edge.
@@ -21,7 +22,7 @@ pub fn plan<E>(root: [u8], grid: Grid, style: Style, visit: fn(Size, [Spot]) fai
   // This is a ring of the layers from `skin` below the current one to `skin` above it.
   var nearby = List.filled(2 * style.skin + 1, grid.new_bitmap())
   var wall = grid.new_bitmap(), interior = grid.new_bitmap(), skin = grid.new_bitmap()
-  var tracer = Tracer.new(wall.width, wall.height)
+  var tracer = Tracer.new(wall.width, wall.height), outlines = Paths.new()
   for highest in 0..grid.layers + style.skin {
     layers.draw(highest, edit nearby[highest % nearby.size])
     layer = highest - style.skin
@@ -30,7 +31,9 @@ pub fn plan<E>(root: [u8], grid: Grid, style: Style, visit: fn(Size, [Spot]) fai
     interior.copy_from(nearby[layer % nearby.size])
     for _ in 0..style.walls {
       wall.shrink_from(interior)
-      tracer.each_outline(wall, path => visit(layer, path))
+      outlines.clear()
+      tracer.add_outlines(wall, edit outlines)
+      outlines.each(spots => visit(layer, spots))
       interior.shrink_from(wall)
     }
 
@@ -38,7 +41,7 @@ pub fn plan<E>(root: [u8], grid: Grid, style: Style, visit: fn(Size, [Spot]) fai
     skin.copy_from(interior)
     for other in nearby { skin.intersect(other) }
     skin.subtract_from(interior)
-    fill(interior, skin, style.infill, layer % 2 == 1, path => visit(layer, path))
+    fill(interior, skin, style.infill, layer % 2 == 1, spots => visit(layer, spots))
   }
 }
 
@@ -77,11 +80,7 @@ fn fill<E>(
 }
 
 fn spot(along: Int, across: Int, is_along_y: Bool) -> Spot {
-  if is_along_y {
-    Spot { x: 2 * across, y: 2 * along }
-  } else {
-    Spot { x: 2 * along, y: 2 * across }
-  }
+  if is_along_y { path.spot(2 * across, 2 * along) } else { path.spot(2 * along, 2 * across) }
 }
 
 // Visits the ends of each run of samples that's long enough to print, in the order that it meets

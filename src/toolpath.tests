@@ -7,7 +7,12 @@ fn paths(text: Str, style: Style) -> List<List<List<(Int, Int)>>> {
   root = tree_of(text)
   grid = Grid.over(tree.bounds(root), 50, 200)
   var layers = List.filled(grid.layers, List<List<(Int, Int)>>())
-  plan(root, grid, style, (layer, path) => layers[layer].push(path.map(at => (at.x, at.y))))
+  plan(
+    root,
+    grid,
+    style,
+    (layer, path) => layers[layer].push(path.map(at => (Int(at.x), Int(at.y)))),
+  )
   layers
 }
 
@@ -49,8 +54,8 @@ test "the nozzle stays within the part, by the whole tree's account" (seed: u32)
       (a, b, share) = (path[at - 1], path[at], rng.below(101))
 
       // A line is 8 samples wide, so a sample that's 2 to either side is still under it.
-      x = (a.x * share + b.x * (100 - share)) / 200 + rng.between(-2, 2)
-      y = (a.y * share + b.y * (100 - share)) / 200
+      x = (Int(a.x) * share + Int(b.x) * (100 - share)) / 200 + rng.between(-2, 2)
+      y = (Int(a.y) * share + Int(b.y) * (100 - share)) / 200
       expect tree.has(root, grid.point(x, y, layer))
     }
   })

@@ -1,0 +1,34 @@
+// Paths for the nozzle.
+
+// This is more than three times as far as the printer's bed reaches.
+pub type Coordinate = i16 where 0 <= it < 1 << 14
+
+// A place in a layer, in halves of a sample's width. The sample (0, 0) reaches from 0 to 2.
+pub data Spot { x: Coordinate, y: Coordinate }
+
+pub inline fn spot(x: Int, y: Int) -> Spot { Spot { x: i16(x), y: i16(y) } }
+
+// Many paths, laid end to end.
+pub type Paths { spots: List<Spot> = [], ends: List<u32> = [] }
+
+pub fn Paths.new() -> Paths { Paths {} }
+
+pub fn Paths.clear(edit self) {
+  @spots.clear()
+  @ends.clear()
+}
+
+pub fn Paths.is_empty(self) -> Bool { @ends.is_empty() }
+
+pub inline fn Paths.push(edit self, next: Spot) { @spots.push(next) }
+
+// Makes a path of the spots that were pushed since the last one ended.
+pub inline fn Paths.end_path(edit self) { @ends.push(u32(@spots.size)) }
+
+pub inline fn Paths.each<E>(self, visit: fn([Spot]) fails E) {
+  var start: u32 = 0
+  for end in @ends {
+    visit(@spots[Int(start)..Int(end)])
+    start = end
+  }
+}
