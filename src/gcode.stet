@@ -1,15 +1,14 @@
 // Writes a part's paths as instructions for the printer.
 
-import ./path { Spot }
+import ./moves { Layout, Writer }
+import ./path
 import ./printer
 import ./slicer { Grid }
 import ./space { Bounds }
 import ./toolpath { Style }
+import ./units { Millimeters }
 
 const pitch = printer.line_width / toolpath.samples_per_line
-const travel_speed = " F9000"  // These are in mm a minute.
-const print_speed = " F2400"
-const flush_size = 1 << 16
 
 const opening = "; sliced by flatslice\nG21\nG90\nM83\nM190 S60\nM109 S205\nG28\n"
 const closing = "M104 S0\nM140 S0\nM84\n"
@@ -34,32 +33,32 @@ pub fn write<E>(
   add: fn([u8]) fails E,
 ) -> Job fails E | Unprintable {
   if not fits(bounds, layer_height) { fail Unprintable.too_large }
-  var writer = Writer {
-    out: copy opening.bytes,
+  grid = Grid.over(bounds, pitch, layer_height)
+  layout = Layout {
     left: (printer.space_size - (bounds.high.x - bounds.low.x)) / 2,
     front: (printer.space_size - (bounds.high.y - bounds.low.y)) / 2,
+    spacing: pitch / 2,
     filament_per_length: F64(printer.line_width * layer_height) / 1e9 / printer.filament_area,
   }
 
+  var writer = Writer.new(layout, path.spot(2 * grid.columns, 2 * grid.rows))
+  writer.add_text(opening, add)
   var lowest: Int? = none, job = Job { layers: 0, gaps: 0 }
-  toolpath.plan(root, Grid.over(bounds, pitch, layer_height), style, (layer, spots) => {
+  toolpath.plan(root, grid, style, (layer, spots) => {
     if lowest is none { lowest = layer }
     number = layer - (lowest else layer) + 1
     if number > job.layers {
       job = Job { layers: number, gaps: job.gaps + number - job.layers - 1 }
-      writer.start_layer(number, number * layer_height)
+      z = Millimeters.units(number * layer_height)
+      writer.add_text("; layer {number}\nG0 Z{z.text()}{moves.travel_speed}", add)
     }
 
-    writer.add_path(spots)
-    if writer.out.size >= flush_size {
-      add(writer.out)
-      writer.out.clear()
-    }
+    writer.add_path(spots, add)
   })
 
   if job.layers == 0 { fail Unprintable.too_thin }
-  writer.out.extend(closing)
-  add(writer.out)
+  writer.add_text(closing, add)
+  writer.flush(add)
   job
 }
 
@@ -69,49 +68,4 @@ fn fits(bounds: Bounds, layer_height: LayerHeight) -> Bool {
   // A layer is printed to its full height if the part reaches its middle.
   height = (high.z - low.z - layer_height / 2).round_up(layer_height)
   max(max(high.x - low.x, high.y - low.y), height) <= printer.space_size
-}
-
-// `left` and `front` are where the part's bounds start on the bed.
-type Writer { out: List<u8>, left: Int, front: Int, filament_per_length: F64 }
-
-fn Writer.start_layer(edit self, number: Int, z: Int) {
-  @out.extend("; layer {number}\nG0 Z")
-  add_decimal<3>(edit @out, z)
-  @out.extend("{travel_speed}\n")
-}
-
-fn Writer.add_path(edit self, spots: [Spot]) {
-  @start_move("G0", spots[0])
-  @out.extend(travel_speed)
-  @out.push('\n')
-  for at in 1..spots.size {
-    (dx, dy) = (Int(spots[at].x - spots[at - 1].x), Int(spots[at].y - spots[at - 1].y))
-    filament = F64(dx * dx + dy * dy).sqrt() * F64(pitch / 2) * @filament_per_length
-    @start_move("G1", spots[at])
-    @out.extend(" E")
-    add_decimal<5>(edit @out, (filament * 1e5).round().to_int() else panic("a move is on the bed"))
-    if at == 1 { @out.extend(print_speed) }
-    @out.push('\n')
-  }
-}
-
-inline fn Writer.start_move(edit self, command: Str, to: Spot) {
-  @out.extend(command)
-  @out.extend(" X")
-  add_decimal<3>(edit @out, @left + Int(to.x) * (pitch / 2))
-  @out.extend(" Y")
-  add_decimal<3>(edit @out, @front + Int(to.y) * (pitch / 2))
-}
-
-// Writes a whole number of thousandths, or of whatever the last of the places is.
-inline fn add_decimal<places>(edit out: List<u8>, units: Size) {
-  var digits = [u8(0); places], rest = units
-  for at in reverse 0..places {
-    digits[at] = '0' + u8(rest % 10)
-    rest /= 10
-  }
-
-  rest.write_digits(10, digit => out.push(digit))
-  out.push('.')
-  out.extend(digits)
 }

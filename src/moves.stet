@@ -1,0 +1,153 @@
+// Writes paths as the text of G-code moves. Most numbers are looked up, and stored as one word.
+
+import ./path { Spot }
+
+// These are in mm a minute.
+pub const travel_speed = " F9000\n"
+const print_speed = " F2400\n"
+
+// Text is passed on in pieces of about this size, while it's still in the processor's cache.
+const flush_size = 1 << 17
+
+// No line is longer than this, even with the whole of the last word that's stored for it.
+const line_room = 64
+
+// The filament is looked up for a move of less than this along each axis.
+const short_move = 64
+
+// Up to seven characters, with the first in the lowest byte, and their number in the highest.
+type Numeral = u64
+
+// Where the spot (0, 0) is on the bed and how far apart spots are, in micrometers, and how many
+// millimeters of filament a micrometer of line takes.
+pub data Layout { left: Size, front: Size, spacing: Size, filament_per_length: F64 }
+
+pub type Writer {
+  layout: Layout,
+  xs: List<Numeral>,
+  ys: List<Numeral>,
+  filaments: List<Numeral>,
+  out: List<u8>,
+  size: Size = 0,
+}
+
+// Spots may reach as far as `corner`.
+pub fn Writer.new(layout: Layout, corner: Spot) -> Writer {
+  Writer {
+    layout,
+    xs: List.filled_by(corner.x + 1, x => numeral<3>(layout.left + x * layout.spacing)),
+    ys: List.filled_by(corner.y + 1, y => numeral<3>(layout.front + y * layout.spacing)),
+    filaments: List.filled_by(
+      short_move * short_move,
+      at => numeral<5>(layout.filament(at % short_move, at / short_move)),
+    ),
+    out: List.filled(flush_size + line_room, 0),
+  }
+}
+
+// This is in hundred-thousandths of a millimeter.
+inline fn Layout.filament(self, dx: Int, dy: Int) -> Size {
+  length = F64(dx * dx + dy * dy).sqrt() * F64(@spacing) * @filament_per_length
+  (length * 1e5).round().to_int(0, 1 << 32) else panic("a move is on the bed")
+}
+
+// Spells a whole number of thousandths, or of whatever the last of the places is.
+inline fn numeral<places>(units: Size) -> Numeral {
+  var text: u64 = 0, rest = units, size = 0
+  for _ in 0..places {
+    text = (text << 8) | u64('0' + rest % 10)
+    rest /= 10
+  }
+
+  text = (text << 8) | '.'
+  while size == 0 or rest > 0 {
+    text = (text << 8) | u64('0' + rest % 10)
+    rest /= 10
+    size += 1
+  }
+
+  if size + 1 + places > 7 { panic("a numeral has at most seven characters") }
+  text | (u64(size + 1 + places) << 56)
+}
+
+// Adds a line or a few, and passes on the text so far if there's enough.
+pub fn Writer.add_text<E>(edit self, text: Str, add: fn([u8]) fails E) {
+  if @size + text.size > flush_size { @flush(add) }
+  @out[@size..@size + text.size].copy_from(text)
+  @size += text.size
+}
+
+pub fn Writer.flush<E>(edit self, add: fn([u8]) fails E) {
+  add(@out[..@size])
+  @size = 0
+}
+
+pub inline fn Writer.add_path<E>(edit self, spots: [Spot], add: fn([u8]) fails E) {
+  var done = 0
+  while done < spots.size {
+    if @size >= flush_size { @flush(add) }
+    done = @add_moves(spots, done)
+  }
+}
+
+// Goes on from one of the spots until the buffer is full, and returns the next spot's position.
+simd fn Writer.add_moves(edit self, spots: [Spot], start: Int) -> Int {
+  edit out = @out[..flush_size + line_room]
+  (xs, ys, filaments) = (@xs[..], @ys[..], @filaments[..short_move * short_move])
+  var size = @size, at = start
+  if at == 0 {
+    edit line = out[size..size + line_room]
+    end = put_target(edit line, "G0 X", xs[spots[0].x], ys[spots[0].y])
+    size += put_text(edit line, end, travel_speed)
+    at = 1
+  }
+
+  var from = spots[at - 1]
+  while at < spots.size and size < flush_size {
+    to = spots[at]
+    edit line = out[size..size + line_room]
+    var end = put_text(edit line, put_target(edit line, "G1 X", xs[to.x], ys[to.y]), " E")
+    (dx, dy) = ((Int(to.x) - from.x).abs(), (Int(to.y) - from.y).abs())
+    if max(dx, dy) < short_move {
+      end = put_numeral(edit line, end, filaments[dy * short_move + dx])
+    } else {
+      end = put_filament(edit line, end, @layout.filament(dx, dy))
+    }
+
+    size += if at == 1 {
+      put_text(edit line, end, print_speed)
+    } else {
+      put_text(edit line, end, "\n")
+    }
+
+    from = to
+    at += 1
+  }
+
+  @size = size
+  at
+}
+
+// Each of these returns where what it wrote ends.
+
+inline fn put_target(edit line: [u8], command: Str, x: Numeral, y: Numeral) -> Size {
+  after_x = put_numeral(edit line, put_text(edit line, 0, command), x)
+  put_numeral(edit line, put_text(edit line, after_x, " Y"), y)
+}
+
+// The longest moves take 10 mm or more, which is one digit too many for a numeral.
+inline fn put_filament(edit line: [u8], at: Size, units: Size) -> Size {
+  (tens, rest) = (units / 1_000_000, units % 1_000_000)
+  line[at] = '0' + u8(tens)
+  put_numeral(edit line, at + Int(tens > 0), numeral<5>(rest))
+}
+
+inline fn put_numeral(edit line: [u8], at: Size, number: Numeral) -> Size {
+  line.store_le64(at, number)
+  at + Int((number >> 56) & 7)
+}
+
+inline fn put_text(edit line: [u8], at: Size, text: Str) -> Size {
+  line[at..at + text.size].copy_from(text)
+  at + text.size
+}
