@@ -27,6 +27,21 @@ pub inline fn Bitmap.has(self, x: Int, y: Int) -> Bool {
 
 inline fn Bitmap.index(self, x: Int, y: Int) -> Int { (y + margin_rows) * @stride + (x >> 5) }
 
+pub const square_size = 64
+
+// A word for each row.
+pub type Square = [u64; square_size]
+
+pub fn Bitmap.square(self, column: Int, row: Int) -> Square {
+  var words = [u64(0); square_size]
+  for k in 0..min(square_size, @height - square_size * row) {
+    at = @index(square_size * column, square_size * row + k)
+    words[k] = u64(@words[at]) | (u64(@words[at + 1]) << 32)
+  }
+
+  words
+}
+
 pub fn Bitmap.count(self) -> Int { @words.sum(word => Int(word.count_ones())) }
 
 pub fn Bitmap.clear(edit self) { @words.fill(0) }
@@ -122,14 +137,4 @@ pub fn Bitmap.first_in_row(self, x: Size, y: Size) -> Int? {
 
 pub inline fn Bitmap.remove(edit self, x: Int, y: Int) {
   @words[@index(x, y)] &= ~(u32(1) << (x & 31))
-}
-
-pub fn Bitmap.copy_from(edit self, source: Bitmap) { @words[..].copy_from(source.words) }
-
-pub simd fn Bitmap.intersect(edit self, other: Bitmap) {
-  for at, word in other.words { @words[at] &= word }
-}
-
-pub simd fn Bitmap.subtract_from(edit self, whole: Bitmap) {
-  for at, word in whole.words { @words[at] = word & ~@words[at] }
 }

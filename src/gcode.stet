@@ -1,14 +1,15 @@
 // Writes a part's paths as instructions for the printer.
 
+import ./infill
 import ./moves { Layout, Writer }
 import ./path
 import ./printer
 import ./slicer { Grid }
 import ./space { Bounds }
-import ./toolpath { Style }
+import ./toolpath { Planner, Style }
 import ./units { Millimeters }
 
-const pitch = printer.line_width / toolpath.samples_per_line
+const pitch = printer.line_width / infill.samples_per_line
 
 const opening = "; sliced by flatslice\nG21\nG90\nM83\nM190 S60\nM109 S205\nG28\n"
 const closing = "M104 S0\nM140 S0\nM84\n"
@@ -44,17 +45,23 @@ pub fn write<E>(
   var writer = Writer.new(layout, path.spot(2 * grid.columns, 2 * grid.rows))
   writer.add_text(opening, add)
   var lowest: Int? = none, job = Job { layers: 0, gaps: 0 }
-  toolpath.plan(root, grid, style, (layer, spots) => {
-    if lowest is none { lowest = layer }
-    number = layer - (lowest else layer) + 1
-    if number > job.layers {
-      job = Job { layers: number, gaps: job.gaps + number - job.layers - 1 }
-      z = Millimeters.units(number * layer_height)
-      writer.add_text("; layer {number}\nG0 Z{z.text()}{moves.travel_speed}", add)
-    }
+  var planner = Planner.new(root, grid, style.walls)
+  toolpath.each_path(
+    grid,
+    style,
+    (number, edit layer) => planner.plan(number, edit layer),
+    (layer, spots) => {
+      if lowest is none { lowest = layer }
+      number = layer - (lowest else layer) + 1
+      if number > job.layers {
+        job = Job { layers: number, gaps: job.gaps + number - job.layers - 1 }
+        z = Millimeters.units(number * layer_height)
+        writer.add_text("; layer {number}\nG0 Z{z.text()}{moves.travel_speed}", add)
+      }
 
-    writer.add_path(spots, add)
-  })
+      writer.add_path(spots, add)
+    },
+  )
 
   if job.layers == 0 { fail Unprintable.too_thin }
   writer.add_text(closing, add)

@@ -4,6 +4,7 @@ import cli
 import io
 import system
 import ./gcode
+import ./infill { Percent }
 import ./model { Model }
 import ./printer { Printer }
 import ./prune
@@ -46,7 +47,7 @@ data Slicing {
   layer_height: LayerHeight = 0.2,  // how tall each layer is
   walls: toolpath.Walls = 2,        // lines around each outline
   skin: toolpath.Skin = 3,          // solid layers at each top and bottom
-  infill: toolpath.Percent = 20,    // how much of the rest to fill
+  infill: Percent = 20,             // how much of the rest to fill
 }
 
 data Print {

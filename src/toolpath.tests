@@ -2,6 +2,11 @@ import random
 import ./helpers { random_script, tree_of }
 import ./tree
 
+fn plan<E>(root: [u8], grid: Grid, style: Style, visit: fn(Size, [Spot]) fails E) {
+  var planner = Planner.new(root, grid, style.walls)
+  each_path(grid, style, (number, edit layer) => planner.plan(number, edit layer), visit)
+}
+
 // Returns each layer's paths. With these samples, a millimeter is 40 in a Spot.
 fn paths(text: Str, style: Style) -> List<List<List<(Int, Int)>>> {
   root = tree_of(text)
