@@ -1,140 +1,177 @@
 // One layer of a part, with a bit for each sample.
 
-pub const word_bits = 32
-
-// Blank rows are kept before and after the picture, and a blank word after each row, so that
-// code that looks at a sample's neighbors needs no special case at an edge.
-const margin_rows = 5
-
-// The width and the height are whole numbers of words, and x = 0 is a word's lowest bit.
-pub type Bitmap {
-  pub readonly width: Size,
-  pub readonly height: Size,
-  stride: Size,
-  words: List<u32>,
-}
-
-pub fn Bitmap.new(columns: Size, rows: Size) -> Bitmap {
-  (width, height) = (columns.round_up(word_bits), rows.round_up(word_bits))
-  stride = width / word_bits + 1
-  Bitmap { width, height, stride, words: List.filled(stride * (height + 2 * margin_rows), 0) }
-}
-
-// The sample may be just outside the picture.
-pub inline fn Bitmap.has(self, x: Int, y: Int) -> Bool {
-  (@words[@index(x, y)] >> (x & 31)) & 1 == 1
-}
-
-inline fn Bitmap.index(self, x: Int, y: Int) -> Int { (y + margin_rows) * @stride + (x >> 5) }
+import ./squares { Squares }
 
 pub const square_size = 64
 
-// A word for each row.
+// A word for each row, whose lowest bit is its leftmost sample.
 pub type Square = [u64; square_size]
 
-pub fn Bitmap.square(self, column: Int, row: Int) -> Square {
-  var words = [u64(0); square_size]
-  for k in 0..min(square_size, @height - square_size * row) {
-    at = @index(square_size * column, square_size * row + k)
-    words[k] = u64(@words[at]) | (u64(@words[at + 1]) << 32)
-  }
-
-  words
+// The width and the height are whole numbers of squares.
+pub type Bitmap {
+  pub readonly width: Size,
+  pub readonly height: Size,
+  pub squares: Squares<square_size>,
 }
 
-pub fn Bitmap.count(self) -> Int { @words.sum(word => Int(word.count_ones())) }
+pub fn Bitmap.new(columns: Size, rows: Size) -> Bitmap {
+  (width, height) = (columns.round_up(square_size), rows.round_up(square_size))
+  Bitmap {
+    width,
+    height,
+    squares: Squares.new<square_size>(width / square_size, height / square_size),
+  }
+}
 
-pub fn Bitmap.clear(edit self) { @words.fill(0) }
+// These three may look just outside the picture.
 
-// Sets every sample of a rectangle that starts and ends on whole words.
+pub inline fn Bitmap.square(self, column: Int, row: Int) -> read Square {
+  @squares.words[@squares.slot(column, row)]
+}
+
+pub inline fn Bitmap.word(self, column: Int, y: Int) -> u64 { @square(column, y >> 6)[y & 63] }
+
+pub inline fn Bitmap.has(self, x: Int, y: Int) -> Bool { (@word(x >> 6, y) >> (x & 63)) & 1 == 1 }
+
+pub fn Bitmap.count(self) -> Int {
+  var total = 0
+  for y in 0..@height {
+    for column in 0..@squares.columns { total += @word(column, y).count_ones() }
+  }
+
+  total
+}
+
+// Sets every sample of a rectangle that's made of whole squares.
 pub fn Bitmap.fill(edit self, x: Size, y: Size, width: Size, height: Size) {
-  for row in y..y + height {
-    @words[@index(x, row)..@index(x + width, row)].fill(u32.max_value())
+  for row in y / square_size..(y + height) / square_size {
+    for column in x / square_size..(x + width) / square_size { @squares.fill(column, row) }
   }
-}
-
-// Stores a square of samples that starts on a whole word.
-pub inline fn Bitmap.put_square(edit self, x: Size, y: Size, rows: [u32; word_bits]) {
-  for row, word in rows { @words[@index(x, y + row)] = word }
 }
 
 // Visits each sample that has nothing above it, in front of it or to its right.
 pub fn Bitmap.each_exposed(self, above: Bitmap, visit: fn(Int, Int)) {
   for y in 0..@height {
-    for x in 0..@width by word_bits {
-      at = @index(x, y)
-      right = (@words[at] >> 1) | (@words[at + 1] <<% 31)
-      var exposed = @words[at] & ~(above.words[at] & @words[at - @stride] & right)
+    for column in 0..@squares.columns {
+      word = @word(column, y)
+      if word == 0 { continue }
+      right = (word >> 1) | (@word(column + 1, y) <<% 63)
+      var exposed = word & ~(above.word(column, y) & @word(column, y - 1) & right)
       while exposed != 0 {
-        visit(x + exposed.trailing_zeros(), y)
+        visit(column * square_size + exposed.trailing_zeros(), y)
         exposed &= exposed - 1
       }
     }
   }
 }
 
-// The bitmaps that are passed to the methods below are all of the same size.
+// Eight rows of a square, which are worked on together.
+pub type Rows = [u64; 8]
+
+pub inline fn rows_at(square: Square, first: Int) -> Rows {
+  require 0 <= first <= square_size - 8
+
+  var rows = [u64(0); 8]
+  for k in 0..8 { rows[k] = square[first + k] }
+  rows
+}
+
+// Returns eight rows that start `step` into `lower`, and go on into `upper`.
+pub inline fn straddling<step>(lower: Rows, upper: Rows) -> Rows {
+  var rows = lower
+  for k in 0..8 {
+    rows[k] = if k + step < 8 { lower[(k + step) & 7] } else { upper[(k + step) & 7] }
+  }
+
+  rows
+}
 
 pub const shrink_radius = 4
 
-// Becomes the samples of `source` that have a whole disc of its samples around them. The disc is
-// made of three rectangles, which reach 4 by 1, 3 by 3 and 1 by 4 samples from its center.
+// Becomes the samples of `source`, which is of the same size, that have a whole disc of its samples
+// around them.
 pub simd fn Bitmap.shrink_from(edit self, source: Bitmap) {
-  // All the rows are taken as one, since the blank word after each can only shrink to a blank.
-  (start, end) = (@index(0, 0), @index(0, @height))
-  around = source.words[start - shrink_radius * @stride - 1..]
-  shrink_words(around, @stride, edit @words[start..end])
+  @squares.clear()
+  for row in 0..@squares.rows {
+    below = source.squares.row(row - 1)
+    level = source.squares.row(row)
+    above = source.squares.row(row + 1)
+    for at in 1..level.size - 1 {
+      if level[at] == squares.empty { continue }
+      around = [three(below, at), three(level, at), three(above, at)]
+      if are_full(around[0]) and are_full(around[1]) and are_full(around[2]) {
+        @squares.fill(at - 1, row)
+      } else {
+        @squares.put(at - 1, row, shrunk(source.squares.words, around))
+      }
+    }
+  }
 }
 
-// `around` starts one word before the lowest row that the disc reaches.
-inline fn shrink_words(around: [u32], stride: Size, edit out: [u32]) {
-  require stride < 1 << 32, around.size >= out.size + 8 * stride + 2
+// The slots of a square and of those to its left and right.
+type Three = [squares.Slot; 3]
 
-  for at in 0..out.size {
-    var short = [u32(0); 3], middle = [u32(0); 3], tall = [u32(0); 3]
-    for k in 0..3 {
-      short[k] =
-        around[3 * stride + at + k] & around[4 * stride + at + k] & around[5 * stride + at + k]
-      middle[k] = short[k]
-        & around[stride + at + k]
-        & around[2 * stride + at + k]
-        & around[6 * stride + at + k]
-        & around[7 * stride + at + k]
-      tall[k] = middle[k] & around[at + k] & around[8 * stride + at + k]
+inline fn three(row: [squares.Slot], middle: Int) -> Three {
+  [row[middle - 1], row[middle], row[middle + 1]]
+}
+
+inline fn are_full(slots: Three) -> Bool {
+  (slots[0] == squares.full) & (slots[1] == squares.full) & (slots[2] == squares.full)
+}
+
+// The disc reaches 4 samples to each side in its middle three rows, 3 in the next two above and
+// below those, and 1 in its first and last.
+inline fn shrunk(words: [Square], around: [Three; 3]) -> Square {
+  var out = [u64(0); square_size]
+  var lower = narrowed(words, around[0], square_size - 8), middle = narrowed(words, around[1], 0)
+  for block in 0..8 {
+    upper = narrowed(words, around[if block < 7 { 1 } else { 2 }], (8 * block + 8) % square_size)
+    reached = [
+      straddling<4>(lower.by_one, middle.by_one),
+      straddling<5>(lower.by_three, middle.by_three),
+      straddling<6>(lower.by_three, middle.by_three),
+      straddling<7>(lower.by_four, middle.by_four),
+      straddling<1>(middle.by_four, upper.by_four),
+      straddling<2>(middle.by_three, upper.by_three),
+      straddling<3>(middle.by_three, upper.by_three),
+      straddling<4>(middle.by_one, upper.by_one),
+    ]
+
+    var kept = copy middle.by_four
+    for i in 0..8 {
+      for k in 0..8 { kept[k] &= reached[i][k] }
     }
 
-    out[at] = narrowed(short, 4) & narrowed(middle, 3) & narrowed(tall, 1)
-  }
-}
-
-// Returns the bits of the middle word that have `reach` more on each side.
-inline fn narrowed(words: [u32; 3], reach: Int) -> u32 {
-  var kept = words[1]
-  for step in 1..=reach {
-    kept &= (words[1] <<% step) | (words[0] >> (word_bits - step))
-    kept &= (words[1] >> step) | (words[2] <<% (word_bits - step))
+    for k in 0..8 { out[8 * block + k] = kept[k] }
+    (lower, middle) = (middle, upper)
   }
 
-  kept
+  out
 }
 
-// Becomes the samples of `source` that have none to their left.
-pub simd fn Bitmap.mark_left_edges(edit self, source: Bitmap) {
-  for at in 1..@words.size {
-    @words[at] = source.words[at] & ~((source.words[at] <<% 1) | (source.words[at - 1] >> 31))
+// The samples of some rows that have so many more on each side.
+data Narrowed { by_one: Rows, by_three: Rows, by_four: Rows }
+
+inline fn narrowed(words: [Square], slots: Three, first: Int) -> Narrowed {
+  require 0 <= first <= square_size - 8
+
+  left = rows_at(words[slots[0]], first)
+  own = rows_at(words[slots[1]], first)
+  right = rows_at(words[slots[2]], first)
+  var by_one = own, by_three = own, by_four = own
+  for k in 0..8 {
+    by_one[k] = own[k] & on_both_sides(left[k], own[k], right[k], 1)
+    by_three[k] = by_one[k]
+      & on_both_sides(left[k], own[k], right[k], 2)
+      & on_both_sides(left[k], own[k], right[k], 3)
+    by_four[k] = by_three[k] & on_both_sides(left[k], own[k], right[k], 4)
   }
+
+  Narrowed { by_one, by_three, by_four }
 }
 
-// Returns the leftmost sample of a row, in the word that has `x` or in a later one.
-pub fn Bitmap.first_in_row(self, x: Size, y: Size) -> Int? {
-  row = @words[@index(0, y)..@index(@width, y)]
-  for at in x / word_bits..row.size {
-    if row[at] != 0 { return at * word_bits + row[at].trailing_zeros() }
-  }
+inline fn on_both_sides(left: u64, own: u64, right: u64, step: Int) -> u64 {
+  require 0 < step < 64
 
-  none
-}
-
-pub inline fn Bitmap.remove(edit self, x: Int, y: Int) {
-  @words[@index(x, y)] &= ~(u32(1) << (x & 31))
+  ((own <<% step) | (left >> (64 - step))) & ((own >> step) | (right <<% (64 - step)))
 }

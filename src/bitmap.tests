@@ -1,5 +1,5 @@
 import random
-import ./helpers { bitmap_of }
+import ./helpers { bitmap_of, random_picture }
 
 test "shrinking keeps the samples that have a whole disc around them" (seed: u32) {
   var rng = random.new(seed)
@@ -17,5 +17,16 @@ test "shrinking keeps the samples that have a whole disc around them" (seed: u32
     }
 
     expect shrunk.has(x, y) == has_disc
+  }
+}
+
+test "shrinking across squares gives the plain version's samples" (seed: u32) {
+  var rng = random.new(seed)
+  picture = random_picture(edit rng)
+  var shrunk = Bitmap.new(picture.width, picture.height)
+  shrunk.shrink_from(bitmap_of(picture.width, picture.height, (x, y) => picture.has(x, y)))
+  expected = picture.shrunk()
+  for y in 0..shrunk.height {
+    for x in 0..shrunk.width { expect shrunk.has(x, y) == expected.has(x, y) }
   }
 }

@@ -43,10 +43,16 @@ fn random_solid(edit rng: random.Rng) -> Text {
 
 pub fn bitmap_of(width: Size, height: Size, is_inside: fn(Int, Int) -> Bool) -> Bitmap {
   var picture = Bitmap.new(width, height)
-  picture.fill(0, 0, picture.width, picture.height)
-  for y in 0..picture.height {
-    for x in 0..picture.width {
-      if x >= width or y >= height or not is_inside(x, y) { picture.remove(x, y) }
+  for row in 0..picture.squares.rows {
+    for column in 0..picture.squares.columns {
+      var square = [u64(0); 64]
+      for y in 64 * row..min(64 * row + 64, height) {
+        for x in 64 * column..min(64 * column + 64, width) {
+          if is_inside(x, y) { square[y % 64] |= u64(1) << (x % 64) }
+        }
+      }
+
+      picture.squares.put(column, row, square)
     }
   }
 

@@ -35,13 +35,16 @@ pub fn Lines.clear(edit self) { @squares.clear() }
 
 pub simd fn Lines.take_from(edit self, area: Bitmap) {
   @squares.clear()
-  for row in 0..area.height.ceil_div(64) {
-    for column in 0..area.width.ceil_div(64) {
-      square = area.square(column, row)
-      if @is_along_y {
-        @squares.put(row, column, middle_columns(square))
+  for row in 0..area.squares.rows {
+    for column, slot in area.squares.row(row)[1..] {
+      if slot == squares.empty { continue }
+      (along, across) = if @is_along_y { (row, column) } else { (column, row) }
+      if slot == squares.full {
+        @squares.fill(along, across)
+      } else if @is_along_y {
+        @squares.put(along, across, middle_columns(area.squares.words[slot]))
       } else {
-        @squares.put(column, row, middle_rows(square))
+        @squares.put(along, across, middle_rows(area.squares.words[slot]))
       }
     }
   }

@@ -1,88 +1,83 @@
 // Finds the outlines of a bitmap, as closed paths with few points.
 
 import ./bitmap { Bitmap }
-import ./path { Paths, Spot, spot }
+import ./contour { Jogs, Walker }
+import ./path { Coordinate, Paths, Spot, spot }
 import ./simplify { Simplifier, Stretch }
 
 // Outlines are simplified in batches of about this many points, which fit in the fastest cache.
 const batch_size = 2048
 
+// This many jogs are smoothed at a time.
+const lanes = 16
+
 // This only holds scratch space.
-pub type Tracer {
-  untraced: Bitmap,
-  corners: List<Spot> = [],
+pub type Tracer { walker: Walker, batch: Batch }
+
+// Only the first `count` of the points are in use.
+type Batch {
   points: List<Spot> = [],
+  count: Size = 0,
   outlines: List<Stretch> = [],
   simplifier: Simplifier = Simplifier.new(),
 }
 
-pub fn Tracer.new(width: Size, height: Size) -> Tracer {
-  Tracer { untraced: Bitmap.new(width, height) }
-}
+pub fn Tracer.new() -> Tracer { Tracer { walker: Walker.new(), batch: Batch {} } }
 
 // Adds each outline. It ends where it starts, and has the inside on its left.
 pub fn Tracer.add_outlines(edit self, area: Bitmap, edit out: Paths) {
-  @untraced.mark_left_edges(area)
-  for y in 0..area.height {
-    var x = 0
-    while @untraced.first_in_row(x, y) is some(found) {
-      x = found
-      @follow(area, x, y)
-      @smooth()
-      if @points.size >= batch_size { @simplify(edit out) }
-    }
-  }
+  edit batch = @batch
+  @walker.each_contour(area, jogs => {
+    batch.add_smoothed(jogs)
+    if batch.count >= batch_size { batch.simplify(edit out) }
+  })
 
-  @simplify(edit out)
-}
-
-// Walks between the samples that are inside and those that aren't, and lists the corners. It starts
-// as if it had just come down the outline's lowest left edge, where there has to be a corner.
-fn Tracer.follow(edit self, area: Bitmap, start_x: Int, start_y: Int) {
-  @corners.clear()
-  var x = start_x, y = start_y, dx = 0, dy = -1
-  loop {
-    has_ahead_left = area.has(x + ((dx - dy) >> 1), y + ((dy + dx) >> 1))
-    has_ahead_right = area.has(x + ((dx + dy) >> 1), y + ((dy - dx) >> 1))
-    if has_ahead_right or not has_ahead_left {
-      @corners.push(spot(2 * x, 2 * y))
-      (dx, dy) = if has_ahead_left { (dy, -dx) } else { (-dy, dx) }
-    }
-
-    x += dx
-    y += dy
-    if dy == -1 {
-      @untraced.remove(x, y)
-      if x == start_x and y == start_y { return }
-    }
-  }
+  if batch.count > 0 { batch.simplify(edit out) }
 }
 
 // A step of one sample is part of a slope, so it's replaced by its midpoint. Other corners are
-// real.
-fn Tracer.smooth(edit self) {
-  first = @points.size
-  var before = @corners[@corners.size - 1]
-  for at, corner in @corners {
-    after = @corners[if at + 1 == @corners.size { 0 } else { at + 1 }]
-    if is_one_step(corner, after) {
-      @points.push(Spot { x: (corner.x + after.x) / 2, y: (corner.y + after.y) / 2 })
-    } else if not is_one_step(before, corner) {
-      @points.push(corner)
+// real. Each jog has a corner at each end.
+simd fn Batch.add_smoothed(edit self, jogs: Jogs) {
+  room = @count + 2 * (jogs.count + lanes) + simplify.padding
+  if @points.size < room { @points.grow_to(room, spot(0, 0)) }
+
+  var count = @count
+  for at in 0..jogs.count - 2 by lanes {
+    (xs, ys) = (jogs.xs[at..at + lanes + 2], jogs.ys[at..at + lanes + 2])
+    used = i16(min(jogs.count - 2 - at, lanes))
+    var starts = [spot(0, 0); lanes], ends = [spot(0, 0); lanes]
+    var keeps_start = [u16(0); lanes], keeps_end = [u16(0); lanes]
+    for k in 0..lanes {
+      (from, x, y) = (xs[k], xs[k + 1], ys[k + 1])
+      is_short = is_one_step(from, x)
+      (is_short_before, is_short_after) = (is_one_step(ys[k], y), is_one_step(y, ys[k + 2]))
+      starts[k] = Spot { x: from + (if is_short { x } else { from }), y: y + y }
+      ends[k] = Spot { x: x + x, y: y + (if is_short_after { ys[k + 2] } else { y }) }
+      keeps_start[k] = if (i16(k) < used) & (is_short | (not is_short_before)) { 1 } else { 0 }
+      keeps_end[k] = if (i16(k) < used) & (is_short_after | (not is_short)) { 1 } else { 0 }
     }
 
-    before = corner
+    edit out = @points[count..count + 2 * lanes]
+    var added = 0
+    for k in 0..lanes {
+      out[added] = starts[k]
+      added += keeps_start[k]
+      out[added] = ends[k]
+      added += keeps_end[k]
+    }
+
+    count += added
   }
 
-  @outlines.push(Stretch { first: u32(first), last: u32(@points.size) })
-  @points.push(@points[first])
+  @points[count] = @points[@count]
+  @outlines.push(Stretch { first: u32(@count), last: u32(count) })
+  @count = count + 1
 }
 
-fn is_one_step(a: Spot, b: Spot) -> Bool { (a.x - b.x).abs() + (a.y - b.y).abs() == 2 }
+inline fn is_one_step(a: contour.Place, b: contour.Place) -> Bool { (a - b).abs() == 1 }
 
-fn Tracer.simplify(edit self, edit out: Paths) {
-  @points.grow_by(simplify.padding, spot(0, 0))
-  @simplifier.add_paths(@points, @outlines, edit out)
-  @points.clear()
+fn Batch.simplify(edit self, edit out: Paths) {
+  @simplifier.add_paths(@points[..@count + simplify.padding], @outlines, edit out)
+  @count = 0
   @outlines.clear()
 }

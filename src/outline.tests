@@ -2,7 +2,7 @@ import random
 import ./helpers { bitmap_of, random_picture, routes_of }
 
 fn outlines(area: Bitmap) -> List<List<(Int, Int)>> {
-  var found = Paths.new(), tracer = Tracer.new(area.width, area.height)
+  var found = Paths.new(), tracer = Tracer.new()
   tracer.add_outlines(area, edit found)
   routes_of(found)
 }
@@ -31,19 +31,12 @@ test "the outlines of any bitmap enclose exactly its samples" (seed: u32) {
   var rng = random.new(seed)
   density = rng.float()
   area = bitmap_of(40, 12, (_, _) => rng.chance(density))
-  var tracer = Tracer.new(40, 12), twice_area = 0
-  tracer.untraced.mark_left_edges(area)
-  for y in 0..12 {
-    while tracer.untraced.first_in_row(0, y) is some(x) {
-      tracer.follow(area, x, y)
-      for at, a in tracer.corners {
-        b = tracer.corners[(at + 1) % tracer.corners.size]
-        twice_area += Int(a.x) * b.y - Int(b.x) * a.y
-      }
-    }
-  }
+  var walker = Walker.new(), enclosed = 0
+  walker.each_contour(area, jogs => {
+    for at in 1..jogs.count - 1 { enclosed += Int(jogs.xs[at - 1] - jogs.xs[at]) * jogs.ys[at] }
+  })
 
-  expect twice_area == 8 * area.count()
+  expect enclosed == area.count()
   expect outlines(area).all(route => route.size >= 3 and route.first() == route.last())
 }
 

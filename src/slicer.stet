@@ -77,8 +77,6 @@ pub fn Slicer.new(root: [u8], grid: Grid) -> Slicer {
 
 // Draws a layer on a bitmap from `Grid.new_bitmap`. It's quickest to take the layers in order.
 pub fn Slicer.draw(edit self, layer: Size, edit picture: Bitmap) {
-  claim never allocates
-
   all = Area { x: 0, y: 0, width: picture.width, height: picture.height }
   slab = layer / layers_per_slab
   if @slab != slab {
@@ -88,7 +86,7 @@ pub fn Slicer.draw(edit self, layer: Size, edit picture: Bitmap) {
     @slab = slab
   }
 
-  picture.clear()
+  picture.squares.clear()
   match @slab_tree {
     :empty => {}
     :full => picture.fill(all.x, all.y, all.width, all.height)
@@ -115,7 +113,11 @@ fn draw_area(
   if buffers.size == 1 {
     Point { x, y, z } = grid.point(area.x, area.y, layer)
     square = Tile { x, y, z, pitch: grid.pitch }
-    return picture.put_square(area.x, area.y, tile.sample(buffers[0][..size], square))
+    return picture.squares.put(
+      area.x / tile.size,
+      area.y / tile.size,
+      tile.sample(buffers[0][..size], square),
+    )
   }
 
   step = tile_sizes[tile_sizes.size + 1 - buffers.size]

@@ -1,4 +1,5 @@
 import random
+import sim
 import ./check
 import ./helpers { random_script, tree_of }
 import ./tree
@@ -115,4 +116,13 @@ test "the first and last layers of a slab keep their own solids" {
     slicer.draw(layer, edit picture)
     expect picture.count() == 1 and picture.has(layer, 0)
   }
+}
+
+test "once a bitmap has grown, drawing on it allocates nothing" {
+  root = tree_of("ring 200 move 5 0 0 sphere 1")
+  grid = Grid.over(tree.bounds(root), 50, 100)
+  var slicer = Slicer.new(root, grid), picture = grid.new_bitmap()
+  for layer in 0..grid.layers { slicer.draw(layer, edit picture) }
+  expect sim.bytes_allocated(() => for layer in 0..grid.layers { slicer.draw(layer, edit picture) })
+    == 0
 }

@@ -5,7 +5,7 @@ import ./solid { Shape, Solid, distance }
 import ./space { Bounds }
 import ./tree { Operation }
 
-pub const size = bitmap.word_bits
+pub const size = bitmap.square_size
 
 // These ranges are wider than any grid needs. They show that a sample's position can't overflow.
 pub type Pitch = i32 where 1 <= it <= 1 << 24
@@ -15,13 +15,13 @@ pub type Start = i32 where -(1 << 30) <= it <= 1 << 30
 pub data Tile { x: Start, y: Start, z: i32, pitch: Pitch }
 
 // A word for each row, with a bit for each sample that's inside.
-pub type Mask = [u32; size]
+pub type Mask = bitmap.Square
 
 // A group of more bytes than this is crowded, and is skimmed by trying one child in so many.
 const crowded_size = 64 * tree.solid_size
 const skim_step = 24
 
-pub fn sample(root: [u8], tile: Tile) -> Mask { sample_node(root, tile, [u32.max_value(); size]) }
+pub fn sample(root: [u8], tile: Tile) -> Mask { sample_node(root, tile, [u64.max_value(); size]) }
 
 // Returns those of the wanted samples that are inside. Rows with none aren't looked at.
 simd fn sample_node(node: [u8], tile: Tile, wanted: Mask) -> Mask {
@@ -53,7 +53,7 @@ simd fn sample_node(node: [u8], tile: Tile, wanted: Mask) -> Mask {
 inline fn settle(group: [u8], operation: Operation, tile: Tile, step: Int, edit unsettled: Mask) {
   var index = -1
   for child in tree.children(group) {
-    var left: u32 = 0
+    var left: u64 = 0
     for row in unsettled { left |= row }
     if left == 0 { return }
     index += 1
@@ -72,11 +72,11 @@ inline fn without(mask: Mask, removed: Mask) -> Mask {
 }
 
 inline fn sample_bounds(bounds: Bounds, tile: Tile, wanted: Mask) -> Mask {
-  var columns: u32 = 0, mask = [u32(0); size]
+  var columns: u64 = 0, mask = [u64(0); size]
   if not (bounds.low.z <= tile.z < bounds.high.z) { return mask }
   for column in 0..size {
     x = tile.x + tile.pitch * i32(column)
-    columns |= if (bounds.low.x <= x) & (x < bounds.high.x) { u32(1) << column } else { 0 }
+    columns |= if (bounds.low.x <= x) & (x < bounds.high.x) { u64(1) << column } else { 0 }
   }
 
   for row in 0..size {
@@ -96,20 +96,20 @@ inline fn sample_solid(leaf: Solid, shape: Shape, tile: Tile, wanted: Mask) -> M
   z = distance(leaf.bounds.low.z, tile.z)
 
   // A `for` with an `if` would be unrolled, and then work out even the rows that it should skip.
-  var rows: u32 = 0
+  var rows: u64 = 0
   for row in 0..size {
-    rows |= if mask[row] != 0 { u32(1) << row } else { 0 }
+    rows |= if mask[row] != 0 { u64(1) << row } else { 0 }
   }
 
   while rows != 0 {
     row = rows.trailing_zeros()
     rows &= rows - 1
     y = distance(leaf.bounds.low.y, tile.y + tile.pitch * i32(row))
-    var inside: u32 = 0
+    var inside: u64 = 0
     for column in 0..size {
       x = xs[column]
       is_inside = shape.has(leaf.ratio, leaf.u.at(x, y, z), leaf.v.at(x, y, z), leaf.w.at(x, y, z))
-      inside |= if is_inside { u32(1) << column } else { 0 }
+      inside |= if is_inside { u64(1) << column } else { 0 }
     }
 
     mask[row] &= inside

@@ -25,8 +25,7 @@ pub type Planner { slicer: Slicer, walls: Walls, area: Bitmap, wall: Bitmap, tra
 
 pub fn Planner.new(root: [u8], grid: Grid, walls: Walls) -> Planner {
   area = grid.new_bitmap()
-  tracer = Tracer.new(area.width, area.height)
-  Planner { slicer: Slicer.new(root, grid), walls, area, wall: area, tracer }
+  Planner { slicer: Slicer.new(root, grid), walls, area, wall: area, tracer: Tracer.new() }
 }
 
 pub fn Planner.plan(edit self, number: Size, edit layer: Layer) {
