@@ -42,9 +42,9 @@ inline fn keep(leaf: [u8], edit out: [u8]) -> Pruned {
 }
 
 // What a child that misses or fills the region does to its group.
-type Effect = drop_child | empty_group | fill_group | keep_region
+pub type Effect = drop_child | empty_group | fill_group | keep_region
 
-table effect(operation: Operation, is_first: Bool, child_is_full: Bool) -> Effect {
+pub table effect(operation: Operation, is_first: Bool, child_is_full: Bool) -> Effect {
   :add       | _     | false => :drop_child
   :add       | _     | true  => :fill_group
   :intersect | _     | false => :empty_group

@@ -1,16 +1,22 @@
 // Turns a tree into layers of samples. The tree is pruned to a slab of layers, that to one layer,
-// and that to smaller and smaller tiles, each time from one buffer into the next. Only a smallest
-// tile that's neither empty nor full is sampled.
+// and that to smaller and smaller tiles, each time from one buffer into the next. Only a tile
+// that's neither empty nor full is sampled.
 
 import ./bitmap { Bitmap }
+import ./cut
+import ./cutter { Cutter }
+import ./plane { Area, Plane }
 import ./prune { Pruned }
 import ./space { Bounds, Point }
-import ./tile { Tile }
+import ./tile { Mask }
 
 const layers_per_slab = 16
 
 // How many samples wide the tiles are at each level.
-const tile_sizes = [16 * tile.size, 4 * tile.size, tile.size]
+const tile_sizes: [i32; 3] = [4 * tile.max_size, tile.max_size, bitmap.square_size]
+
+// A tile that could be sampled whole is divided anyway if it would take this much effort.
+const too_much_effort = 8
 
 // Where the samples are. They start at `first`, and are `pitch` apart in x and in y.
 pub data Grid {
@@ -47,85 +53,88 @@ pub inline fn Grid.point(self, column: Int, row: Int, layer: Int) -> Point {
 
 pub fn Grid.new_bitmap(self) -> Bitmap { Bitmap.new(@columns, @rows) }
 
-// A rectangle of samples.
-data Area { x: Size, y: Size, width: Size, height: Size }
-
-// Returns the smallest box around an area's samples, in the layers from `bottom` to `top`.
-inline fn Grid.region(self, area: Area, bottom: Int, top: Int) -> Bounds {
-  last = @point(area.x + area.width - 1, area.y + area.height - 1, top)
-  Bounds {
-    low: @point(area.x, area.y, bottom),
-    high: Point { x: last.x + 1, y: last.y + 1, z: last.z + 1 },
-  }
-}
+fn Grid.plane(self, layer: Int) -> Plane { Plane { first: @point(0, 0, layer), pitch: @pitch } }
 
 pub type Slicer {
   root: [u8],
   grid: Grid,
-  buffers: List<List<u8>>,  // One is for the slab, one for the layer and one for each size of tile.
-  slab: Int? = none,        // This slab is in the first buffer.
+  slab: Int? = none,  // This slab is in the slab's buffer.
   slab_tree: Pruned = :empty,
+  slab_buffer: List<u8>,
+  buffers: List<List<u8>>,  // One is for the layer, and one for each size of tile.
+  masks: List<Mask> = [],
 }
 
 pub fn Slicer.new(root: [u8], grid: Grid) -> Slicer {
   Slicer {
     root,
     grid,
-    buffers: List.filled_by(2 + tile_sizes.size, _ => List.filled(root.size, 0)),
+    slab_buffer: List.filled(root.size, 0),
+    buffers: List.filled(1 + tile_sizes.size, []),
   }
 }
 
 // Draws a layer on a bitmap from `Grid.new_bitmap`. It's quickest to take the layers in order.
 pub fn Slicer.draw(edit self, layer: Size, edit picture: Bitmap) {
-  all = Area { x: 0, y: 0, width: picture.width, height: picture.height }
+  all = Area { left: 0, front: 0, right: i32(picture.width), back: i32(picture.height) }
   slab = layer / layers_per_slab
   if @slab != slab {
     bottom = slab * layers_per_slab
-    region = @grid.region(all, bottom, bottom + layers_per_slab - 1)
-    @slab_tree = prune.prune(@root, region, edit @buffers[0])
+    region =
+      @grid.plane(bottom).region(all).hull(@grid.plane(bottom + layers_per_slab - 1).region(all))
+    @slab_tree = prune.prune(@root, region, edit @slab_buffer)
     @slab = slab
   }
 
   picture.squares.clear()
-  match @slab_tree {
-    :empty => {}
-    :full => picture.fill(all.x, all.y, all.width, all.height)
-    :kept(size) =>
-      draw_area(@buffers[0][..size], @grid, layer, all, edit @buffers[1..], edit picture)
-  }
+  slab_size = size_to_draw(@slab_tree, all, edit picture) else return
+  plane = @grid.plane(layer)
+  var layer_cutter = Cutter.new(plane)
+  make_room(edit @buffers[0], cut.growth * slab_size)
+  pruned = layer_cutter.cut(@slab_buffer[..slab_size], all, edit @buffers[0])
+  size = size_to_draw(pruned, all, edit picture) else return
+  while @masks.size < tile.masks_needed(layer_cutter.levels) { @masks.push(tile.blank_mask()) }
+  draw_tiles(@buffers[0][..size], plane, all, edit @buffers[1..], edit @masks, edit picture)
 }
 
-// Prunes into the first of the buffers, and leaves the others for the area's tiles.
-fn draw_area(
+// Returns the size of the tree that was kept. If none was, it draws the area itself.
+fn size_to_draw(pruned: Pruned, area: Area, edit picture: Bitmap) -> Size? {
+  match pruned {
+    :kept(size) => return size
+    :full => picture.fill(area.left, area.front, area.right - area.left, area.back - area.front)
+    :empty => {}
+  }
+
+  none
+}
+
+// A new list of zeros only takes memory as it's used, so this leaves plenty to spare.
+fn make_room(edit buffer: List<u8>, size: Size) {
+  if buffer.size < size { buffer = List.filled(2 * size, 0) }
+}
+
+// Prunes to each tile of an area in the first of the buffers, and leaves the others for its tiles.
+fn draw_tiles(
   source: [u8],
-  grid: Grid,
-  layer: Size,
+  plane: Plane,
   area: Area,
   edit buffers: [List<u8>],
+  edit masks: [Mask],
   edit picture: Bitmap,
 ) {
-  size = match prune.prune(source, grid.region(area, layer, layer), edit buffers[0]) {
-    :empty => return
-    :full => return picture.fill(area.x, area.y, area.width, area.height)
-    :kept(written) => written
-  }
-
-  if buffers.size == 1 {
-    Point { x, y, z } = grid.point(area.x, area.y, layer)
-    square = Tile { x, y, z, pitch: grid.pitch }
-    return picture.squares.put(
-      area.x / tile.size,
-      area.y / tile.size,
-      tile.sample(buffers[0][..size], square),
-    )
-  }
-
-  step = tile_sizes[tile_sizes.size + 1 - buffers.size]
-  (right, back) = (area.x + area.width, area.y + area.height)
-  for y in area.y..back by step {
-    for x in area.x..right by step {
-      part = Area { x, y, width: min(step, right - x), height: min(step, back - y) }
-      draw_area(buffers[0][..size], grid, layer, part, edit buffers[1..], edit picture)
+  make_room(edit buffers[0], source.size)
+  step = tile_sizes[tile_sizes.size - buffers.size]
+  for front in area.front..area.back by step {
+    for left in area.left..area.right by step {
+      part = Area { left, front, right: left + step, back: front + step }.overlap(area)
+      var effort = 0
+      pruned = cut.crop(source, plane, part, edit effort, edit buffers[0])
+      size = size_to_draw(pruned, part, edit picture) else continue
+      if buffers.size == 1 or (step <= tile.max_size and effort < too_much_effort) {
+        tile.draw(buffers[0][..size], plane, part, edit masks, edit picture)
+      } else {
+        draw_tiles(buffers[0][..size], plane, part, edit buffers[1..], edit masks, edit picture)
+      }
     }
   }
 }

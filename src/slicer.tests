@@ -55,16 +55,22 @@ test "a slice agrees with the whole tree, whichever layer came before" (seed: u3
   }
 }
 
+// Compares every sample of one square with the whole tree.
+fn check_square(root: [u8], first: Point, pitch: i32) {
+  grid = Grid { first, pitch, layer_height: 1, columns: 64, rows: 64, layers: 1 }
+  var slicer = Slicer.new(root, grid), picture = grid.new_bitmap()
+  slicer.draw(0, edit picture)
+  for y in 0..64 {
+    for x in 0..64 {
+      expect picture.has(x, y) == tree.has(root, grid.point(x, y, 0))
+    }
+  }
+}
+
 test "a tile's samples agree with a tree that hasn't been pruned" (seed: u32) {
   var rng = random.new(seed)
   root = tree_of(random_script(edit rng, 0.003))
-  first = Point { x: -31, y: -31, z: i32(rng.between(-15, 15)) }
-  for row, word in tile.sample(root, Tile { x: first.x, y: first.y, z: first.z, pitch: 2 }) {
-    for column in 0..tile.size {
-      point = Point { ..first, x: first.x + 2 * i32(column), y: first.y + 2 * i32(row) }
-      expect ((word >> column) & 1 == 1) == tree.has(root, point)
-    }
-  }
+  check_square(root, Point { x: -31, y: -31, z: i32(rng.between(-15, 15)) }, i32(rng.between(1, 2)))
 }
 
 test "a crowded group is sampled exactly too" {
@@ -75,13 +81,7 @@ test "a crowded group is sampled exactly too" {
     text.add(" turn z {n * 4} move 12 0 0 sphere {radius}")
   }
 
-  root = tree_of(text + " }")
-  for row, word in tile.sample(root, tile.Tile { x: -15_500, y: -15_500, z: 0, pitch: 1000 }) {
-    for column in 0..tile.size {
-      point = Point { x: i32(1000 * column - 15_500), y: i32(1000 * row - 15_500), z: 0 }
-      expect ((word >> column) & 1 == 1) == tree.has(root, point)
-    }
-  }
+  check_square(tree_of(text + " }"), Point { x: -15_500, y: -15_500, z: 0 }, 500)
 }
 
 // A file can hold solids that no script makes, such as flat ones or ones with backward bounds.

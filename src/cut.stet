@@ -1,0 +1,246 @@
+// A *cut* is a tree that's been pruned to one layer. Like any tree, it's bytes in preorder, and no
+// node refers to its own position. Every node starts the same way, with little-endian numbers:
+//
+//   u32       its kind
+//   u32       0
+//   u64       the length of its whole subtree, these 32 bytes included
+//   4 x i32   its area, in samples: left, front, right and back
+//
+// A block is just its area. A section has a solid's profile, as 20 F32s, and then that solid's own
+// node. A group has its two or more children. Nothing outside a node's area is inside the node.
+
+import ./plane { Area, Plane }
+import ./profile { Band, Profile }
+import ./prune { Pruned }
+import ./solid { Shape, Solid }
+import ./tree { Operation }
+
+pub const header_size = 32
+const band_size = 6 * 4
+const solid_at = header_size + 3 * band_size + 2 * 4
+pub const section_size = solid_at + tree.solid_size
+
+// A cut is at most this many times the size of its tree.
+pub const growth = section_size.ceil_div(tree.solid_size)
+
+pub table Kind | operation: Operation? {
+  block        | none
+  section      | none
+  add          | :add
+  subtract     | :subtract
+  intersect    | :intersect
+}
+
+table group_kind(operation: Operation) -> Kind {
+  :add       => :add
+  :subtract  => :subtract
+  :intersect => :intersect
+}
+
+// These read the node that the bytes start with.
+
+pub inline fn kind(node: [u8]) -> Kind { Kind.all[node.load_le32(0)] }
+
+pub inline fn length(node: [u8]) -> Size { Int(node.load_le64(8)) }
+
+pub inline fn area(node: [u8]) -> Area {
+  Area {
+    left: i32.wrap(node.load_le32(16)),
+    front: i32.wrap(node.load_le32(20)),
+    right: i32.wrap(node.load_le32(24)),
+    back: i32.wrap(node.load_le32(28)),
+  }
+}
+
+pub inline fn read_shape(section: [u8]) -> Shape {
+  :solid(shape) = tree.kind(section[solid_at..]) else panic("a section has a solid")
+  shape
+}
+
+pub inline fn read_solid(section: [u8]) -> Solid {
+  tree.read_solid(section[solid_at..], read_shape(section))
+}
+
+pub inline fn read_profile(section: [u8]) -> Profile {
+  numbers = section[header_size..solid_at]
+  Profile {
+    bands: [load_band(numbers, 0), load_band(numbers, 6), load_band(numbers, 12)],
+    lean: load(numbers, 18),
+    drop: load(numbers, 19),
+  }
+}
+
+inline fn load_band(numbers: [u8], at: Size) -> Band {
+  Band {
+    per_column: load(numbers, at),
+    columns_per_unit: load(numbers, at + 1),
+    per_row: load(numbers, at + 2),
+    start: load(numbers, at + 3),
+    outer: load(numbers, at + 4),
+    inner: load(numbers, at + 5),
+  }
+}
+
+inline fn load(numbers: [u8], at: Size) -> F32 { F32.from_bits(numbers.load_le32(4 * at)) }
+
+// Visits each child of a group until one gives an answer.
+pub inline fn each_child<T: Plain>(group: [u8], visit: fn([u8]) -> T?) -> T? {
+  var at = header_size
+  while at <= group.size - header_size {
+    child = group[at..at + length(group[at..at + header_size])]
+    if visit(child) is some(answer) { return answer }
+    at += child.size
+  }
+
+  none
+}
+
+// Each of these writes a node at the start of `out`.
+
+inline fn write_header(edit out: [u8], node_kind: Kind, size: Size, node_area: Area) -> Pruned {
+  edit header = out[..header_size]
+  header.store_le64(0, u64(Int(node_kind)))
+  header.store_le64(8, u64(size))
+  header.store_le32(16, u32.wrap(node_area.left))
+  header.store_le32(20, u32.wrap(node_area.front))
+  header.store_le32(24, u32.wrap(node_area.right))
+  header.store_le32(28, u32.wrap(node_area.back))
+  :kept(size)
+}
+
+pub inline fn write_block(edit out: [u8], block: Area) -> Pruned {
+  write_header(edit out, :block, header_size, block)
+}
+
+pub inline fn write_section(edit out: [u8], leaf: [u8], reach: Area, outline: Profile) -> Pruned {
+  edit numbers = out[header_size..solid_at]
+  for i in 0..3 {
+    band = outline.bands[i]
+    row = [band.per_column, band.columns_per_unit, band.per_row, band.start, band.outer, band.inner]
+    for k in 0..6 { numbers.store_le32(i * band_size + 4 * k, row[k].bits()) }
+  }
+
+  numbers.store_le32(3 * band_size, outline.lean.bits())
+  numbers.store_le32(3 * band_size + 4, outline.drop.bits())
+  out[solid_at..section_size].copy_from(leaf[..tree.solid_size])
+  write_header(edit out, :section, section_size, reach)
+}
+
+// Builds a group at the start of a buffer, from children that are pruned to `relevant` and written
+// at `end`. The header is written last, when the length and the area are known.
+pub type Group {
+  operation: Operation,
+  pub readonly relevant: Area,
+  pub readonly end: Size = header_size,
+  count: Int = 0,
+  joined: Area,
+  starts_full: Bool = false,
+}
+
+pub inline fn Group.new(operation: Operation, within: Area) -> Group {
+  Group { operation, relevant: within, joined: within }
+}
+
+// Returns the whole group's outcome, if this child settles it.
+pub inline fn Group.add(edit self, child: Pruned, edit out: [u8]) -> Pruned? {
+  var size: Size = header_size
+  if child is :kept(written) {
+    size = written
+  } else {
+    match prune.effect(@operation, @count == 0, child is :full) {
+      :drop_child => return none
+      :empty_group => return Pruned.empty
+      :fill_group => return Pruned.full
+      :keep_region => {
+        _ = write_block(edit out[@end..], @relevant)
+        @starts_full = true
+      }
+    }
+  }
+
+  added = area(out[@end..@end + header_size])
+  if @operation is :add {
+    @joined = if @count == 0 { added } else { @joined.hull(added) }
+  } else if @operation is :intersect or @count == 0 {
+    @joined = @joined.overlap(added)
+    @relevant = @joined
+  }
+
+  @end += size
+  @count += 1
+  none
+}
+
+pub inline fn Group.finish(self, edit out: [u8]) -> Pruned {
+  if @count == 0 {
+    return if @operation is :add { :empty } else { :full }
+  }
+
+  if @count == 1 and @starts_full { return :full }
+  if @count == 1 {
+    out.copy_items(header_size, 0, @end - header_size)
+    return :kept(@end - header_size)
+  }
+
+  write_header(edit out, group_kind(@operation), @end, @joined)
+}
+
+// Prunes a cut to a tile, into the start of `out`. The new cut is never the larger. For each solid
+// that's kept and is larger than the tile, it adds to `effort` by how slow that is to sample.
+pub fn crop(root: [u8], plane: Plane, tile: Area, edit effort: Int, edit out: [u8]) -> Pruned {
+  claim never allocates
+
+  if area(root).overlap(tile).is_empty() { return :empty }
+  crop_node(root, plane, tile, edit effort, edit out)
+}
+
+// Sampling a solid takes about this many times as long if none of its rows can be sure.
+const unsolved_effort = 8
+
+inline fn crop_node(
+  node: [u8],
+  plane: Plane,
+  tile: Area,
+  edit effort: Int,
+  edit out: [u8],
+) -> Pruned {
+  own = area(node)
+  if kind(node) is :section {
+    if own.right - own.left >= tile.right - tile.left
+        and own.back - own.front >= tile.back - tile.front {
+      leaf = read_solid(node)
+      match leaf.cover(plane.region(tile)) {
+        :empty => return :empty
+        :full => return :full
+        :mixed => effort += if profile.is_solved(leaf) { 1 } else { unsolved_effort }
+      }
+    }
+
+    out[..section_size].copy_from(node[..section_size])
+    return :kept(section_size)
+  }
+
+  if kind(node).operation is some(operation) {
+    return crop_group(node, operation, plane, tile, edit effort, edit out)
+  }
+
+  if own.overlap(tile) == tile { :full } else { write_block(edit out, own) }
+}
+
+simd fn crop_group(
+  node: [u8],
+  operation: Operation,
+  plane: Plane,
+  tile: Area,
+  edit effort: Int,
+  edit out: [u8],
+) -> Pruned {
+  var group = Group.new(operation, tile)
+  settled = each_child(node, child => {
+    // Most nodes end here, and are stepped over without being read any further.
+    if area(child).overlap(group.relevant).is_empty() { return group.add(:empty, edit out) }
+    group.add(crop_node(child, plane, group.relevant, edit effort, edit out[group.end..]), edit out)
+  })
+
+  settled else group.finish(edit out)
+}
