@@ -6,9 +6,11 @@
 //   u64       the length of its whole subtree, these 32 bytes included
 //   4 x i32   its area, in samples: left, front, right and back
 //
-// A block is just its area. A section has a solid's profile, as 20 F32s, and then that solid's own
-// node. A group has its two or more children. Nothing outside a node's area is inside the node.
+// A block is just its area. A patch has the samples of the square that its area is in, as 64 u64s.
+// A section has a solid's profile, as 20 F32s, and then that solid's own node. A group has its two
+// or more children. Nothing outside a node's area is inside the node.
 
+import ./bitmap { Square, square_size }
 import ./plane { Area, Plane }
 import ./profile { Band, Profile }
 import ./prune { Pruned }
@@ -18,6 +20,7 @@ import ./tree { Operation }
 pub const header_size = 32
 const band_size = 6 * 4
 const solid_at = header_size + 3 * band_size + 2 * 4
+pub const patch_size = header_size + 8 * square_size
 pub const section_size = solid_at + tree.solid_size
 
 // A cut is at most this many times the size of its tree.
@@ -25,6 +28,7 @@ pub const growth = section_size.ceil_div(tree.solid_size)
 
 pub table Kind | operation: Operation? {
   block        | none
+  patch        | none
   section      | none
   add          | :add
   subtract     | :subtract
@@ -51,6 +55,8 @@ pub inline fn area(node: [u8]) -> Area {
     back: i32.wrap(node.load_le32(28)),
   }
 }
+
+pub inline fn patch_bytes(patch: [u8]) -> [u8] { patch[header_size..patch_size] }
 
 pub inline fn read_shape(section: [u8]) -> Shape {
   :solid(shape) = tree.kind(section[solid_at..]) else panic("a section has a solid")
@@ -110,6 +116,20 @@ inline fn write_header(edit out: [u8], node_kind: Kind, size: Size, node_area: A
 
 pub inline fn write_block(edit out: [u8], block: Area) -> Pruned {
   write_header(edit out, :block, header_size, block)
+}
+
+// It writes nothing for a square with no samples.
+pub inline fn write_patch(edit out: [u8], patch: Area, square: Square) -> Pruned {
+  var some_have: u64 = 0, all_have = u64.max_value()
+  edit words = out[header_size..patch_size]
+  for k in 0..square_size {
+    words.store_le64(8 * k, square[k])
+    (some_have, all_have) = (some_have | square[k], all_have & square[k])
+  }
+
+  if some_have == 0 { return :empty }
+  if all_have == u64.max_value() { return write_block(edit out, patch) }
+  write_header(edit out, :patch, patch_size, patch)
 }
 
 pub inline fn write_section(edit out: [u8], leaf: [u8], reach: Area, outline: Profile) -> Pruned {
@@ -222,6 +242,11 @@ inline fn crop_node(
 
   if kind(node).operation is some(operation) {
     return crop_group(node, operation, plane, tile, edit effort, edit out)
+  }
+
+  if kind(node) is :patch {
+    out[..patch_size].copy_from(node[..patch_size])
+    return :kept(patch_size)
   }
 
   if own.overlap(tile) == tile { :full } else { write_block(edit out, own) }

@@ -1,7 +1,8 @@
 import random
 import ./cutter { Cutter }
-import ./helpers { random_script, tree_of }
+import ./helpers { random_script, random_sweep, tree_of }
 import ./space { Point }
+import ./sweep
 
 // Returns a group's children, and fails the test unless their lengths fill it exactly.
 fn children_of(group: [u8]) -> List<List<u8>> {
@@ -23,6 +24,10 @@ fn answers(node: [u8], plane: Plane, samples: [(Int, Int)]) -> List<Bool> {
     :block => {
       expect node.size == header_size
       samples.map(_ => true)
+    }
+    :patch => {
+      expect node.size == patch_size
+      samples.map(((x, y)) => (patch_bytes(node).load_le64(8 * (y % 64)) >> (x % 64)) & 1 == 1)
     }
     :section => {
       expect node.size == section_size
@@ -54,8 +59,9 @@ fn random_part(edit rng: random.Rng, of: Area) -> Area {
 // Each buffer starts out dirty, and has no room to spare.
 fn check_crops(whole: [u8], plane: Plane, all: Area, edit rng: random.Rng) {
   var buffer = List.filled(growth * whole.size, u8(0xAA)), tile = all, effort = 0
-  var layer_cutter = Cutter.new(plane)
-  var pruned = layer_cutter.cut(whole, tile, edit buffer)
+  var layer_cutter = Cutter.new(), sweeps = sweep.Sweeps.new(plane)
+  sweeps.find(whole, plane)
+  var pruned = layer_cutter.cut(cutter.Job { root: whole, sweeps, plane }, tile, edit buffer)
   for _ in 0..7 {
     samples = List.filled_by(
       60,
@@ -80,4 +86,11 @@ test "cropped again and again, a cut stays well-formed and agrees with the whole
   whole = tree_of(random_script(edit rng, 0.003))
   plane = Plane { first: Point { x: -24, y: -24, z: i32(rng.between(-12, 12)) }, pitch: 1 }
   check_crops(whole, plane, Area { left: 0, front: 0, right: 48, back: 48 }, edit rng)
+}
+
+test "so does a cut with a sweep in it" (seed: u32) {
+  var rng = random.new(seed)
+  whole = tree_of(random_sweep(edit rng))
+  plane = Plane { first: Point { x: -4800, y: -4800, z: i32(rng.between(-900, 900)) }, pitch: 50 }
+  check_crops(whole, plane, Area { left: 0, front: 0, right: 192, back: 192 }, edit rng)
 }

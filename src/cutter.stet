@@ -4,32 +4,44 @@ import ./cut { Group }
 import ./plane { Area, Plane }
 import ./profile
 import ./prune { Pruned }
+import ./sweep { Sweep, Sweeps }
+import ./sweeper { Source, Sweeper }
 import ./tree { Operation }
 
-// `levels` is at least how deep the groups of the cut go.
-pub type Cutter { plane: Plane, pub readonly levels: Int = 0 }
-
-pub fn Cutter.new(plane: Plane) -> Cutter { Cutter { plane } }
-
-pub fn Cutter.cut(edit self, root: [u8], within: Area, edit out: [u8]) -> Pruned {
-  require out.size >= cut.growth * root.size
-  claim never allocates
-
-  @cut_node(root, within, 1, edit out)
+// `levels` is at least how deep the groups of the last cut go. The rest is scratch space.
+pub type Cutter {
+  pub readonly levels: Int = 0,
+  next_sweep: Size = 0,
+  sweeper: Sweeper = Sweeper.new(),
 }
 
+pub fn Cutter.new() -> Cutter { Cutter {} }
+
+// A tree, with the sweeps that were found in it and the layer to prune it to.
+pub data Job { root: [u8], sweeps: read Sweeps, plane: Plane }
+
+pub fn Cutter.cut(edit self, job: Job, within: Area, edit out: [u8]) -> Pruned {
+  require out.size >= cut.growth * job.root.size
+
+  (@levels, @next_sweep) = (0, 0)
+  @cut_node(job, job.root, 0, within, 1, edit out)
+}
+
+// `at` is where the node starts in the tree.
 inline fn Cutter.cut_node(
   edit self,
+  job: Job,
   node: [u8],
+  at: Size,
   within: Area,
   level: Int,
   edit out: [u8],
 ) -> Pruned {
-  if not @plane.crosses(tree.bounds(node)) { return :empty }
+  if not job.plane.crosses(tree.bounds(node)) { return :empty }
   match tree.kind(node) {
-    :group(operation) => @cut_group(node, operation, within, level, edit out)
+    :group(operation) => @cut_group(job, node, at, operation, within, level, edit out)
     :block => {
-      near = @plane.area(tree.bounds(node)).overlap(within)
+      near = job.plane.area(tree.bounds(node)).overlap(within)
       if near.is_empty() {
         :empty
       } else if near == within {
@@ -39,9 +51,9 @@ inline fn Cutter.cut_node(
       }
     }
     :solid(shape) => {
-      near = @plane.area(tree.bounds(node)).overlap(within)
+      near = job.plane.area(tree.bounds(node)).overlap(within)
       if near.is_empty() { return :empty }
-      (reach, outline) = profile.of(tree.read_solid(node, shape), @plane, near)
+      (reach, outline) = profile.of(tree.read_solid(node, shape), job.plane, near)
       if reach.is_empty() { :empty } else { cut.write_section(edit out, node, reach, outline) }
     }
   }
@@ -49,18 +61,58 @@ inline fn Cutter.cut_node(
 
 simd fn Cutter.cut_group(
   edit self,
+  job: Job,
   node: [u8],
+  node_at: Size,
   operation: Operation,
   within: Area,
   level: Int,
   edit out: [u8],
 ) -> Pruned {
-  @levels = max(@levels, level)
-  var group = Group.new(operation, within)
-  for child in tree.children(node) {
-    pruned = @cut_node(child, group.relevant, level + 1, edit out[group.end..])
+  // A sweep becomes a group too.
+  @levels = max(@levels, level + 1)
+  var group = Group.new(operation, within), at: Size = tree.header_size
+  while at < node.size {
+    var size = tree.length(node[at..]), pruned = Pruned.empty
+    if @sweep_at(job.sweeps, node_at + at) is some(run)
+        and @collapse(job, run, group.relevant, edit out[group.end..]) is some(collapsed) {
+      (size, pruned) = (run.count * tree.solid_size, collapsed)
+    } else {
+      pruned = @cut_node(
+        job,
+        node[at..at + size],
+        node_at + at,
+        group.relevant,
+        level + 1,
+        edit out[group.end..],
+      )
+    }
+
     if group.add(pruned, edit out) is some(settled) { return settled }
+    at += size
   }
 
   group.finish(edit out)
+}
+
+// The nodes are asked about in order.
+inline fn Cutter.sweep_at(edit self, sweeps: Sweeps, at: Size) -> Sweep? {
+  while sweeps.all.get(@next_sweep) is some(run) and run.at <= at {
+    @next_sweep += 1
+    if run.at == at { return run }
+  }
+
+  none
+}
+
+// Returns none if that would take more room than the sweep's spheres might.
+fn Cutter.collapse(edit self, job: Job, run: Sweep, within: Area, edit out: [u8]) -> Pruned? {
+  source = Source {
+    spheres: job.root[run.at..run.at + run.count * tree.solid_size],
+    balls: job.sweeps.balls_of(run),
+    plane: job.plane,
+    z: F32(F64(job.plane.first.z - job.sweeps.plane.first.z) / F64(job.plane.pitch)),
+  }
+
+  @sweeper.collapse(source, within, edit out[..run.count * cut.section_size])
 }

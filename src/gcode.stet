@@ -4,7 +4,7 @@ import ./infill
 import ./moves { Layout, Writer }
 import ./path
 import ./printer
-import ./slicer { Grid }
+import ./grid { Grid }
 import ./space { Bounds }
 import ./toolpath { Planner, Style }
 import ./units { Millimeters }

@@ -41,6 +41,41 @@ fn random_solid(edit rng: random.Rng) -> Text {
   }
 }
 
+// Returns a script for a part that's some 10 mm across, and has a long run of overlapping spheres.
+pub fn random_sweep(edit rng: random.Rng) -> Text {
+  (count, radius) = (rng.between(64, 400), F64(rng.between(10, 30)) / 10.0)
+  (degrees, rise) = (F64(rng.between(-30, 30)) / 10.0, F64(rng.between(-2, 2)) / 500.0)
+  var run = match rng.below(4) {
+    0 => "ring {count} move {rng.below(10)}e-1 0 0 sphere {radius}"
+    1 => "move -2 0 0 row {count} {rng.below(3)}e-2 {rng.below(2)}e-2 {rise} sphere {radius}"
+    2 => "spiral {count} {degrees} {rise} move {rng.between(1, 3)} 0 0 sphere {radius}"
+    else => random_stroke(edit rng, count, radius)
+  }
+
+  if rng.chance(0.3) { run = "turn x {rng.below(360)} {run}" }
+  if rng.chance(0.15) {
+    run = "scale 1 {["1.0001", "1.3", "-1"][rng.below(3)]} 1 {run}"
+  }
+
+  match rng.below(4) {
+    0 => "subtract \{ box 7 8 9 {run} }"
+    1 => "intersect \{ move 1 1 0 box 5 4 9 {run} }"
+    else => run
+  }
+}
+
+// These spheres wander, and change their size.
+fn random_stroke(edit rng: random.Rng, count: Int, radius: F64) -> Text {
+  var text = "{["add", "add", "subtract", "intersect"][rng.below(4)]} \{"
+  var at = [0.0, 0.0, 0.0, radius]
+  for _ in 0..count {
+    for edit number in at { number += F64(rng.between(-3, 3)) / 200.0 }
+    text.add(" move {at[0]} {at[1]} {at[2]} sphere {max(at[3], 0.1)}")
+  }
+
+  text + " }"
+}
+
 pub fn bitmap_of(width: Size, height: Size, is_inside: fn(Int, Int) -> Bool) -> Bitmap {
   var picture = Bitmap.new(width, height)
   for row in 0..picture.squares.rows {

@@ -2,7 +2,8 @@
 // program has to give exactly the same answers. Keep this apart from the code that it checks.
 
 import ./printer
-import ./slicer { Grid, Slicer }
+import ./grid { Grid }
+import ./slicer { Slicer }
 import ./space { Bounds }
 import ./toolpath { Style }
 

@@ -1,5 +1,6 @@
 import random
-import ./slicer { Grid, Slicer }
+import ./grid { Grid }
+import ./slicer { Slicer }
 import ./space { Bounds, Point }
 import ./tree
 

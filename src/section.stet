@@ -1,6 +1,7 @@
 // Draws one cross-section of a part as text.
 
-import ./slicer { Grid, Slicer }
+import ./grid { Grid }
+import ./slicer { Slicer }
 import ./space { Bounds }
 
 // Each character holds two samples, one above the other, so that they come out about square.

@@ -5,12 +5,11 @@
 import ./bitmap { Bitmap }
 import ./cut
 import ./cutter { Cutter }
+import ./grid { Grid }
 import ./plane { Area, Plane }
 import ./prune { Pruned }
-import ./space { Bounds, Point }
+import ./slab { Slab }
 import ./tile { Mask }
-
-const layers_per_slab = 16
 
 // How many samples wide the tiles are at each level.
 const tile_sizes: [i32; 3] = [4 * tile.max_size, tile.max_size, bitmap.square_size]
@@ -18,82 +17,36 @@ const tile_sizes: [i32; 3] = [4 * tile.max_size, tile.max_size, bitmap.square_si
 // A tile that could be sampled whole is divided anyway if it would take this much effort.
 const too_much_effort = 8
 
-// Where the samples are. They start at `first`, and are `pitch` apart in x and in y.
-pub data Grid {
-  first: Point,
-  pitch: i32,
-  layer_height: i32,
-  columns: Size,
-  rows: Size,
-  layers: Size,
-}
-
-// Divides the bounds into cells, with a sample at the center of each.
-pub fn Grid.over(bounds: Bounds, pitch: i32, layer_height: i32) -> Grid {
-  require not bounds.is_empty(), pitch > 0, layer_height > 0
-
-  Bounds { low, high } = bounds
-  Grid {
-    first: Point { x: low.x + pitch / 2, y: low.y + pitch / 2, z: low.z + layer_height / 2 },
-    pitch,
-    layer_height,
-    columns: (high.x - low.x).ceil_div(pitch),
-    rows: (high.y - low.y).ceil_div(pitch),
-    layers: (high.z - low.z).ceil_div(layer_height),
-  }
-}
-
-pub inline fn Grid.point(self, column: Int, row: Int, layer: Int) -> Point {
-  Point {
-    x: i32(@first.x + column * @pitch),
-    y: i32(@first.y + row * @pitch),
-    z: i32(@first.z + layer * @layer_height),
-  }
-}
-
-pub fn Grid.new_bitmap(self) -> Bitmap { Bitmap.new(@columns, @rows) }
-
-fn Grid.plane(self, layer: Int) -> Plane { Plane { first: @point(0, 0, layer), pitch: @pitch } }
-
-pub type Slicer {
-  root: [u8],
-  grid: Grid,
-  slab: Int? = none,  // This slab is in the slab's buffer.
-  slab_tree: Pruned = :empty,
-  slab_buffer: List<u8>,
-  buffers: List<List<u8>>,  // One is for the layer, and one for each size of tile.
-  masks: List<Mask> = [],
-}
+pub type Slicer { root: [u8], grid: Grid, current: Slab, painter: Painter }
 
 pub fn Slicer.new(root: [u8], grid: Grid) -> Slicer {
-  Slicer {
-    root,
-    grid,
-    slab_buffer: List.filled(root.size, 0),
-    buffers: List.filled(1 + tile_sizes.size, []),
-  }
+  Slicer { root, grid, current: Slab.new(grid), painter: Painter.new() }
 }
 
 // Draws a layer on a bitmap from `Grid.new_bitmap`. It's quickest to take the layers in order.
 pub fn Slicer.draw(edit self, layer: Size, edit picture: Bitmap) {
-  all = Area { left: 0, front: 0, right: i32(picture.width), back: i32(picture.height) }
-  slab = layer / layers_per_slab
-  if @slab != slab {
-    bottom = slab * layers_per_slab
-    region =
-      @grid.plane(bottom).region(all).hull(@grid.plane(bottom + layers_per_slab - 1).region(all))
-    @slab_tree = prune.prune(@root, region, edit @slab_buffer)
-    @slab = slab
-  }
+  if @current.number != layer / slab.layers { @current.load(@root, @grid, layer / slab.layers) }
+  @painter.draw(@current, @grid, layer, edit picture)
+}
 
+// This only holds scratch space. One buffer is for the layer, and one for each size of tile.
+pub type Painter { layer_cutter: Cutter, buffers: List<List<u8>>, masks: List<Mask> = [] }
+
+pub fn Painter.new() -> Painter {
+  Painter { layer_cutter: Cutter.new(), buffers: List.filled(1 + tile_sizes.size, []) }
+}
+
+pub fn Painter.draw(edit self, source: Slab, grid: Grid, layer: Size, edit picture: Bitmap) {
+  require source.number == layer / slab.layers
+
+  (all, plane) = (grid.area(), grid.plane(layer))
   picture.squares.clear()
-  slab_size = size_to_draw(@slab_tree, all, edit picture) else return
-  plane = @grid.plane(layer)
-  var layer_cutter = Cutter.new(plane)
+  slab_size = size_to_draw(source.pruned, all, edit picture) else return
   make_room(edit @buffers[0], cut.growth * slab_size)
-  pruned = layer_cutter.cut(@slab_buffer[..slab_size], all, edit @buffers[0])
+  job = cutter.Job { root: source.tree(), sweeps: source.sweeps, plane }
+  pruned = @layer_cutter.cut(job, all, edit @buffers[0])
   size = size_to_draw(pruned, all, edit picture) else return
-  while @masks.size < tile.masks_needed(layer_cutter.levels) { @masks.push(tile.blank_mask()) }
+  while @masks.size < tile.masks_needed(@layer_cutter.levels) { @masks.push(tile.blank_mask()) }
   draw_tiles(@buffers[0][..size], plane, all, edit @buffers[1..], edit @masks, edit picture)
 }
 

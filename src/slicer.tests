@@ -2,6 +2,7 @@ import random
 import sim
 import ./check
 import ./helpers { random_script, tree_of }
+import ./space { Point }
 import ./tree
 
 fn volume(text: Str) -> F64 {

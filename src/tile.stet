@@ -55,6 +55,7 @@ inline fn Frame.remove(self, node: [u8], within: Area, edit mask: Mask, edit spa
   if near.is_empty() { return }
   match cut.kind(node) {
     :block => @remove_block(near, edit mask)
+    :patch => @remove_patch(node, near, edit mask)
     :section => @remove_section(node, near, edit mask)
     :add | :subtract | :intersect => @remove_group(node, near, edit mask, edit spare)
   }
@@ -119,7 +120,7 @@ inline fn Frame.first_row(self, area: Area) -> Edge { (area.front - @front) & ~(
 inline fn Frame.end_row(self, area: Area) -> Edge { area.back - @front }
 
 // Returns the bits from one up to another. They may be beyond either end of the word.
-inline fn bits_between(start: Int, end: Int) -> u64 { bits_from(start) & ~bits_from(end) }
+pub inline fn bits_between(start: Int, end: Int) -> u64 { bits_from(start) & ~bits_from(end) }
 
 inline fn bits_from(start: Int) -> u64 {
   shift = u64(max(start, 0))
@@ -131,6 +132,15 @@ inline fn Frame.remove_block(self, block: Area, edit mask: Mask) {
     start = @left + column * square_size
     outside = ~bits_between(block.left - start, block.right - start)
     for edit word in mask[column][block.front - @front..@end_row(block)] { word &= outside }
+  }
+}
+
+inline fn Frame.remove_patch(self, patch: [u8], near: Area, edit mask: Mask) {
+  columns =
+    bits_between(near.left % square_size, near.left % square_size + (near.right - near.left))
+  inside = cut.patch_bytes(patch)[8 * (near.front % square_size)..]
+  for k, edit word in mask[@first_column(near)][near.front - @front..@end_row(near)] {
+    word &= ~(inside.load_le64(8 * k) & columns)
   }
 }
 

@@ -5,7 +5,8 @@ import ./bitmap { Bitmap }
 import ./infill { Filler, Lines, Percent }
 import ./outline { Tracer }
 import ./path { Paths, Spot }
-import ./slicer { Grid, Slicer }
+import ./grid { Grid }
+import ./slicer { Slicer }
 
 pub type Walls = Int where 1 <= it <= 20
 pub type Skin = Int where 0 <= it <= 20

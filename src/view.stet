@@ -2,7 +2,8 @@
 
 import ./canvas { Canvas }
 import ./printer
-import ./slicer { Grid, Slicer }
+import ./grid { Grid }
+import ./slicer { Slicer }
 import ./space { Bounds, Point }
 
 const strand_radius = printer.line_width / 2

@@ -1,0 +1,48 @@
+// Where a part is sampled.
+
+import ./bitmap { Bitmap }
+import ./plane { Area, Plane }
+import ./space { Bounds, Point }
+
+// The samples start at `first`, and are `pitch` apart in x and in y.
+pub data Grid {
+  first: Point,
+  pitch: i32,
+  layer_height: i32,
+  columns: Size,
+  rows: Size,
+  layers: Size,
+}
+
+// Divides the bounds into cells, with a sample at the center of each.
+pub fn Grid.over(bounds: Bounds, pitch: i32, layer_height: i32) -> Grid {
+  require not bounds.is_empty(), pitch > 0, layer_height > 0
+
+  Bounds { low, high } = bounds
+  Grid {
+    first: Point { x: low.x + pitch / 2, y: low.y + pitch / 2, z: low.z + layer_height / 2 },
+    pitch,
+    layer_height,
+    columns: (high.x - low.x).ceil_div(pitch),
+    rows: (high.y - low.y).ceil_div(pitch),
+    layers: (high.z - low.z).ceil_div(layer_height),
+  }
+}
+
+pub inline fn Grid.point(self, column: Int, row: Int, layer: Int) -> Point {
+  Point {
+    x: i32(@first.x + column * @pitch),
+    y: i32(@first.y + row * @pitch),
+    z: i32(@first.z + layer * @layer_height),
+  }
+}
+
+pub fn Grid.new_bitmap(self) -> Bitmap { Bitmap.new(@columns, @rows) }
+
+pub fn Grid.plane(self, layer: Int) -> Plane { Plane { first: @point(0, 0, layer), pitch: @pitch } }
+
+// Returns the samples of a layer's bitmap.
+pub fn Grid.area(self) -> Area {
+  (right, back) = (@columns.round_up(bitmap.square_size), @rows.round_up(bitmap.square_size))
+  Area { left: 0, front: 0, right: i32(right), back: i32(back) }
+}

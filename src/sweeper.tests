@@ -1,0 +1,58 @@
+import random
+import ./cutter { Cutter }
+import ./grid { Grid }
+import ./helpers { random_sweep, tree_of }
+import ./slicer { Slicer }
+import ./sweep { Sweeps }
+
+// The first of each pair of samples that differ, side by side or one in front of the other, has to
+// agree with the whole tree, and so does the second. So does a sample of each word.
+fn check_edges(root: [u8], grid: Grid, layer: Size, rows: [Int]) {
+  var slicer = Slicer.new(root, grid), picture = grid.new_bitmap()
+  slicer.draw(layer, edit picture)
+  for y in rows {
+    for x in 0..picture.width {
+      is_inside = picture.has(x, y)
+      is_edge = [(x - 1, y), (x + 1, y), (x, y - 1), (x, y + 1)].any(
+        ((a, b)) => picture.has(a, b) != is_inside
+      )
+      if is_edge or x % 64 == 0 { expect is_inside == tree.has(root, grid.point(x, y, layer)) }
+    }
+  }
+}
+
+test "a sweep has exactly its spheres' samples" (seed: u32) {
+  var rng = random.new(seed)
+
+  // At the smallest scale, the spheres' bounds cut off samples that they'd otherwise have.
+  (scale, pitch) =
+    [(1.0, i32(50)), (1.0, i32(23)), (0.02, i32(1)), (300.0, i32(20_000))][rng.below(4)]
+  root = tree_of("scale {scale} {scale} {scale} {random_sweep(edit rng)}")
+  if tree.bounds(root).is_empty() { return }
+  grid = Grid.over(tree.bounds(root), pitch, pitch)
+  check_edges(root, grid, rng.below(grid.layers), List.filled_by(60, _ => rng.below(grid.rows)))
+}
+
+// Many samples are a whole radius from a center, as (3, 4, 0) is 5 from the origin.
+test "rounding decides a sweep's samples as it does each sphere's" {
+  root = tree_of("move 0.0005 0.0005 0.0005 row 70 0.001 0 0 sphere 0.025")
+  grid = Grid.over(tree.bounds(root), 1, 1)
+  check_edges(root, grid, each(0, 1, 17, 24, 39, 48, 49), List.filled_by(grid.rows, y => y))
+}
+
+fn cut_size(text: Str) -> Size {
+  root = tree_of(text)
+  grid = Grid.over(tree.bounds(root), 50, 200)
+  plane = grid.plane(grid.layers / 2)
+  var sweeps = Sweeps.new(plane), layer_cutter = Cutter.new()
+  var out = List.filled(cut.growth * root.size, u8(0))
+  sweeps.find(root, plane)
+  pruned = layer_cutter.cut(cutter.Job { root, sweeps, plane }, grid.area(), edit out)
+  :kept(size) = pruned else panic("the layer is partly inside")
+  size
+}
+
+test "a sweep is collapsed, unless that would make it larger" {
+  expect cut_size("ring 1000 move 1 0 0 sphere 2") <= cut.header_size + 4 * cut.patch_size
+  expect cut_size("ring 64 move 1 0 0 sphere 40") == cut.header_size + 64 * cut.section_size
+}
