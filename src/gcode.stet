@@ -6,7 +6,7 @@ import ./path
 import ./printer
 import ./grid { Grid }
 import ./space { Bounds }
-import ./toolpath { Planner, Style }
+import ./toolpath { Layer, Style }
 import ./units { Millimeters }
 
 const pitch = printer.line_width / infill.samples_per_line
@@ -25,16 +25,26 @@ pub table Unprintable | message: Str {
 // `gaps` counts the layers that have nothing to print, between the lowest and highest that do.
 pub data Job { layers: Int, gaps: Int }
 
+pub fn grid_for(bounds: Bounds, layer_height: LayerHeight) -> Grid {
+  Grid.over(bounds, pitch, layer_height)
+}
+
+pub fn check_fit(bounds: Bounds, layer_height: LayerHeight) {
+  if not fits(bounds, layer_height) { fail Unprintable.too_large }
+}
+
 // Centers the part on the bed, and stands it on its lowest layer that has anything to print.
+// `fetch` replaces a layer with the next one.
 pub fn write<E>(
-  root: [u8],
   bounds: Bounds,
   layer_height: LayerHeight,
   style: Style,
+  fetch: fn(edit Layer),
   add: fn([u8]) fails E,
 ) -> Job fails E | Unprintable {
-  if not fits(bounds, layer_height) { fail Unprintable.too_large }
-  grid = Grid.over(bounds, pitch, layer_height)
+  require fits(bounds, layer_height)
+
+  grid = grid_for(bounds, layer_height)
   layout = Layout {
     left: (printer.space_size - (bounds.high.x - bounds.low.x)) / 2,
     front: (printer.space_size - (bounds.high.y - bounds.low.y)) / 2,
@@ -45,23 +55,17 @@ pub fn write<E>(
   var writer = Writer.new(layout, path.spot(2 * grid.columns, 2 * grid.rows))
   writer.add_text(opening, add)
   var lowest: Int? = none, job = Job { layers: 0, gaps: 0 }
-  var planner = Planner.new(root, grid, style.walls)
-  toolpath.each_path(
-    grid,
-    style,
-    (number, edit layer) => planner.plan(number, edit layer),
-    (layer, spots) => {
-      if lowest is none { lowest = layer }
-      number = layer - (lowest else layer) + 1
-      if number > job.layers {
-        job = Job { layers: number, gaps: job.gaps + number - job.layers - 1 }
-        z = Millimeters.units(number * layer_height)
-        writer.add_text("; layer {number}\nG0 Z{z.text()}{moves.travel_speed}", add)
-      }
+  toolpath.each_path(grid, style, fetch, (layer, spots) => {
+    if lowest is none { lowest = layer }
+    number = layer - (lowest else layer) + 1
+    if number > job.layers {
+      job = Job { layers: number, gaps: job.gaps + number - job.layers - 1 }
+      z = Millimeters.units(number * layer_height)
+      writer.add_text("; layer {number}\nG0 Z{z.text()}{moves.travel_speed}", add)
+    }
 
-      writer.add_path(spots, add)
-    },
-  )
+    writer.add_path(spots, add)
+  })
 
   if job.layers == 0 { fail Unprintable.too_thin }
   writer.add_text(closing, add)

@@ -1,4 +1,5 @@
 import random
+import ./crew { Board, Schedule, Worker }
 import ./helpers { random_script, tree_of }
 import ./plain
 import ./printer { Printer }
@@ -11,7 +12,19 @@ fn gcode_of(text: Str, layer_height: LayerHeight, style: Style) -> (Text, Job) {
   bounds = prune.tight_bounds(root)
   if bounds.is_empty() { fail Unprintable.too_thin }
   var out = List<u8>()
-  job = write(root, bounds, layer_height, style, bytes => out.extend(bytes))
+  check_fit(bounds, layer_height)
+  grid = grid_for(bounds, layer_height)
+  var worker = Worker.new(root, grid, style)
+  job = with Board = Schedule.new(grid, style, 1) {
+    write(
+      bounds,
+      layer_height,
+      style,
+      (edit layer) => worker.fetch(edit layer),
+      bytes => out.extend(bytes),
+    )
+  }
+
   (out.utf8_lossy(), job)
 }
 

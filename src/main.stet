@@ -1,8 +1,10 @@
 // The commands. Only this file reads and writes files.
 
 import cli
+import cores
 import io
 import system
+import ./crew { Board, Helpers, Schedule, Worker }
 import ./gcode
 import ./infill { Percent }
 import ./model { Model }
@@ -127,10 +129,13 @@ fn slice(file: cli.File, options: Slicing) {
   part = load(file)
   bounds = extent(part)
   style = toolpath.Style { walls: options.walls, skin: options.skin, infill: options.infill }
-  var job = gcode.Job { layers: 0, gaps: 0 }
-  io.save_with(options.out.path(), add => {
-    job = gcode.write(part.tree, bounds, i32(options.layer_height.units), style, add)
-  }) catch gcode.Unprintable(reason) {
+  job = save_gcode(
+    part.tree,
+    bounds,
+    i32(options.layer_height.units),
+    style,
+    options.out.path(),
+  ) catch gcode.Unprintable(reason) {
     fail Refused { message: reason.message }
   }
 
@@ -138,6 +143,32 @@ fn slice(file: cli.File, options: Slicing) {
   if job.gaps > 0 {
     gaps = job.gaps.with_noun("layer has", "layers have")
     io.print_error("flatslice: warning: {gaps} nothing to print, so what's above is in midair")
+  }
+}
+
+fn save_gcode(
+  root: [u8],
+  bounds: Bounds,
+  height: gcode.LayerHeight,
+  style: toolpath.Style,
+  out: Path,
+) -> gcode.Job {
+  grid = gcode.grid_for(bounds, height)
+  with Board = Schedule.new(grid, style, cores.count()), Helpers = cores.Crew<()>.new() {
+    cores.with_threads(
+      Helpers,
+      () => {
+        var job = gcode.Job { layers: 0, gaps: 0 }
+        io.save_with(out, add => {
+          gcode.check_fit(bounds, height)
+          var writer = Worker.start(root, grid, style)
+          job = gcode.write(bounds, height, style, (edit layer) => writer.fetch(edit layer), add)
+        })
+
+        job
+      },
+      _ => crew.help(root, grid, style),
+    )
   }
 }
 

@@ -122,3 +122,11 @@ test "slice warns of a gap, and keeps the old file if there's nothing to print" 
     expect read_file_bytes("job") == before
   })
 }
+
+test "whatever fails during a slice, the G-code is the old or the new" with scenarios {
+  with_tool(() => {
+    _ = run_command("slice washer.fts -o job")
+    _ = run_command("build - -o post.fts", input: "turn x 5 box 1 1 8")
+    check_all_or_nothing("slice post.fts -o job", reads: ["print job"])
+  })
+}

@@ -6,7 +6,8 @@ import ./infill { Filler, Lines, Percent }
 import ./outline { Tracer }
 import ./path { Paths, Spot }
 import ./grid { Grid }
-import ./slicer { Slicer }
+import ./slab { Slab }
+import ./slicer { Painter }
 
 pub type Walls = Int where 1 <= it <= 20
 pub type Skin = Int where 0 <= it <= 20
@@ -22,15 +23,22 @@ pub fn Layer.new(grid: Grid) -> Layer {
   Layer { walls: Paths.new(), samples: pair, interior: pair }
 }
 
-pub type Planner { slicer: Slicer, walls: Walls, area: Bitmap, wall: Bitmap, tracer: Tracer }
-
-pub fn Planner.new(root: [u8], grid: Grid, walls: Walls) -> Planner {
-  area = grid.new_bitmap()
-  Planner { slicer: Slicer.new(root, grid), walls, area, wall: area, tracer: Tracer.new() }
+pub type Planner {
+  grid: Grid,
+  walls: Walls,
+  painter: Painter,
+  area: Bitmap,
+  wall: Bitmap,
+  tracer: Tracer,
 }
 
-pub fn Planner.plan(edit self, number: Size, edit layer: Layer) {
-  @slicer.draw(number, edit @area)
+pub fn Planner.new(grid: Grid, walls: Walls) -> Planner {
+  area = grid.new_bitmap()
+  Planner { grid, walls, painter: Painter.new(), area, wall: area, tracer: Tracer.new() }
+}
+
+pub fn Planner.plan(edit self, source: Slab, number: Size, edit layer: Layer) {
+  @painter.draw(source, @grid, number, edit @area)
   for edit lines in layer.samples { lines.take_from(@area) }
 
   // Shrinking a layer once gives the center of a line that runs along its edge.
@@ -44,19 +52,19 @@ pub fn Planner.plan(edit self, number: Size, edit layer: Layer) {
   layer.interior[number % 2].take_from(@area)
 }
 
-// Visits each path with its layer's number, from the bottom up. `plan` is asked for each layer in
+// Visits each path with its layer's number, from the bottom up. `fetch` is asked for each layer in
 // turn, and for `skin` more above the top.
 pub fn each_path<E>(
   grid: Grid,
   style: Style,
-  plan: fn(Size, edit Layer) fails E,
+  fetch: fn(edit Layer),
   visit: fn(Size, [Spot]) fails E,
 ) {
   // This is a ring of the layers from `skin` below the current one to `skin` above it.
   var nearby = List.filled(2 * style.skin + 1, Layer.new(grid))
   var filler = Filler.new(style.infill), filling = Paths.new()
   for highest in 0..grid.layers + style.skin {
-    plan(highest, edit nearby[highest % nearby.size])
+    fetch(edit nearby[highest % nearby.size])
     number = highest - style.skin
     if number < 0 { continue }
 

@@ -1,10 +1,13 @@
 import random
+import ./crew { Board, Schedule, Worker }
 import ./helpers { random_script, tree_of }
 import ./tree
 
 fn plan<E>(root: [u8], grid: Grid, style: Style, visit: fn(Size, [Spot]) fails E) {
-  var planner = Planner.new(root, grid, style.walls)
-  each_path(grid, style, (number, edit layer) => planner.plan(number, edit layer), visit)
+  with Board = Schedule.new(grid, style, 1) {
+    var worker = Worker.new(root, grid, style)
+    each_path(grid, style, (edit layer) => worker.fetch(edit layer), visit)
+  }
 }
 
 // Returns each layer's paths. With these samples, a millimeter is 40 in a Spot.

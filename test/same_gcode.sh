@@ -10,7 +10,11 @@ check() {
   test "$(cksum < part.gcode)" = "$2" || { echo "the G-code of the $1 has changed"; exit 1; }
 }
 
-"$PROGRAM" sample rook | check rook '139541977 1073245'
+# The number of cores makes no difference.
+for cores in 1 2 7; do
+  "$PROGRAM" sample rook | (export STET_CORES=$cores; check rook '139541977 1073245')
+done
+
 "$PROGRAM" sample gear | check gear '856183160 2829501'
 "$PROGRAM" sample basket | check basket '4081955864 9035723'
 "$PROGRAM" sample lattice | check lattice '4000732890 47087782'

@@ -1,0 +1,162 @@
+// Plans layers on all the cores, and hands them to one of them in order. That one writes the
+// G-code, and only plans a layer itself while it has nothing to write.
+
+import cores
+import tasks
+import ./grid { Grid }
+import ./slab { Slab }
+import ./toolpath { Layer, Planner, Style }
+
+// Each core may be this many layers ahead of the one that's being written.
+const lead_per_core = 3
+
+// Each job comes with whatever it can reuse.
+type Job =
+  | load(Size, Frozen<Slab>)          // prune the tree to this slab
+  | plan(Size, Frozen<Slab>, Layer?)  // plan this layer
+
+type Next = job(Job) | wait | finished
+
+// What the cores have to agree on. Slab n is kept at n % 2, so the next can be loaded while the
+// current one is in use.
+pub type Schedule {
+  layers: Size,
+  cores_used: Int,
+  slabs: [Frozen<Slab>?; 2],
+  slabs_started: Size = 0,
+  layers_started: Size = 0,
+  layers_taken: Size = 0,
+  planned: Deque<Layer?> = Deque(),  // It has a place for each layer that's started and not taken.
+  spare: List<Layer> = [],
+}
+
+pub locked port Board = Schedule { core_count, next, put_slab, put_layer, take_layer }
+
+pub locked port Helpers = cores.Crew<()>
+
+const changed = tasks.Notify.new()
+
+pub fn Schedule.new(grid: Grid, style: Style, core_count: Int) -> Schedule {
+  Schedule {
+    layers: grid.layers + style.skin,
+    cores_used: min(core_count, grid.layers.ceil_div(slab.layers)),
+    slabs: [Frozen.of(Slab.new(grid)), Frozen.of(Slab.new(grid))],
+  }
+}
+
+// How many cores it's worth using.
+pub fn Schedule.core_count(self) -> Int { @cores_used }
+
+fn Schedule.next(edit self) -> Next {
+  if @layers_started == @layers { return :finished }
+
+  // The slab before the current one has to be finished with, or its buffer would be copied.
+  first = @slabs_started * slab.layers
+  if first < @layers
+      and @layers_started >= first - slab.layers / 2
+      and @are_planned(first - slab.layers)
+      and @slabs[@slabs_started % 2].take() is some(old_slab) {
+    @slabs_started += 1
+    return :job(:load(@slabs_started - 1, old_slab))
+  }
+
+  number = @layers_started
+  if number >= @layers_taken + lead_per_core * @cores_used or number >= first { return :wait }
+  current = @slabs[number / slab.layers % 2] else return :wait
+  @layers_started += 1
+  @planned.push_back(none)
+  :job(:plan(number, current, @spare.pop()))
+}
+
+fn Schedule.are_planned(self, count: Int) -> Bool {
+  for at in 0..count - @layers_taken {
+    if @planned[at] is none { return false }
+  }
+
+  true
+}
+
+fn Schedule.put_slab(edit self, number: Size, take loaded: Frozen<Slab>) {
+  @slabs[number % 2] = loaded
+  changed.wake_all()
+}
+
+fn Schedule.put_layer(edit self, number: Size, take layer: Layer) {
+  @planned[number - @layers_taken] = layer
+  changed.wake_all()
+}
+
+// Swaps the next layer for one that's been finished with, if it's ready.
+fn Schedule.take_layer(edit self, edit layer: Layer) -> Bool {
+  if @planned.is_empty() { return false }
+  ready = @planned[0].take() else return false
+  @planned.pop_front()
+  @layers_taken += 1
+  @spare.push(replace(edit layer, ready))
+  changed.wake_one()
+  true
+}
+
+pub type Worker { root: [u8], grid: Grid, planner: Planner }
+
+pub fn Worker.new(root: [u8], grid: Grid, style: Style) -> Worker {
+  Worker { root, grid, planner: Planner.new(grid, style.walls) }
+}
+
+// Starts the helpers, and returns the worker that's to fetch the layers. It does the jobs of any
+// helper that can't be started.
+pub fn Worker.start(root: [u8], grid: Grid, style: Style) -> Worker {
+  for _ in 1..Board.core_count() { _ = Helpers.start(()) }
+  Worker.new(root, grid, style)
+}
+
+// Does jobs until there are no more, or its task is canceled.
+pub fn help(root: [u8], grid: Grid, style: Style) {
+  var worker = Worker.new(root, grid, style)
+  loop {
+    var next = Next.wait
+    _ = changed.wait_until(() => {
+      next = Board.next()
+      next is not :wait
+    })
+
+    :job(job) = take next else return
+    worker.work(job)
+  }
+}
+
+// Replaces a layer with the next one, and does jobs until that's ready.
+pub fn Worker.fetch(edit self, edit layer: Layer) {
+  loop {
+    var next = Next.wait
+    is_ready = changed.wait_until(() => {
+      if Board.take_layer(edit layer) { return true }
+      next = Board.next()
+      next is :job(_)
+    })
+
+    if not is_ready { panic("nothing cancels the writer") }
+    :job(job) = take next else return
+    @work(job)
+  }
+}
+
+fn Worker.work(edit self, take job: Job) {
+  match take job {
+    :load(number, old_slab) => {
+      var loaded = old_slab
+      loaded.edit_value(part => part.load(@root, @grid, number))
+      Board.put_slab(number, loaded)
+    }
+    :plan(number, source, spare) => {
+      var layer = spare else Layer.new(@grid)
+      @plan(source, number, edit layer)
+      Board.put_layer(number, layer)
+    }
+  }
+}
+
+// This lets go of the slab before the layer is handed in.
+fn Worker.plan(edit self, take source: Frozen<Slab>, number: Size, edit layer: Layer) {
+  @planner.plan(source.value, number, edit layer)
+}
