@@ -157,7 +157,8 @@ fn save_gcode(
   with Board = Schedule.new(grid, style, cores.count()), Helpers = cores.Crew<()>.new() {
     cores.with_threads(
       Helpers,
-      () => {
+      // While other cores run, this is what lets the disk start on the file before it's synced.
+      () => cores.without_blocking(() => {
         var job = gcode.Job { layers: 0, gaps: 0 }
         io.save_with(out, add => {
           gcode.check_fit(bounds, height)
@@ -166,6 +167,8 @@ fn save_gcode(
         })
 
         job
+      }) catch cores.Interrupted(_) {
+        panic("nothing cancels the save")
       },
       _ => crew.help(root, grid, style),
     )
