@@ -17,6 +17,9 @@ type Job =
 
 type Next = job(Job) | wait | finished
 
+// A layer that repeats the one below needs no job.
+type Entry = pending | repeat | ready(Layer)
+
 // What the cores have to agree on. Slab n is kept at n % 2, so the next can be loaded while the
 // current one is in use.
 pub type Schedule {
@@ -26,7 +29,8 @@ pub type Schedule {
   slabs_started: Size = 0,
   layers_started: Size = 0,
   layers_taken: Size = 0,
-  planned: Deque<Layer?> = Deque(),  // It has a place for each layer that's started and not taken.
+  planned: Deque<Entry> = Deque(),  // It has a place for each layer that's started and not taken.
+  under_way: Size = 0,              // This leaves out those that repeat.
   spare: List<Layer> = [],
 }
 
@@ -61,16 +65,27 @@ fn Schedule.next(edit self) -> Next {
   }
 
   number = @layers_started
-  if number >= @layers_taken + lead_per_core * @cores_used or number >= first { return :wait }
+  if @under_way >= lead_per_core * @cores_used or number >= first { return :wait }
   current = @slabs[number / slab.layers % 2] else return :wait
   @layers_started += 1
-  @planned.push_back(none)
+  @under_way += 1
+  @planned.push_back(:pending)
+  @skip_repeats()
   :job(:plan(number, current, @spare.pop()))
+}
+
+fn Schedule.skip_repeats(edit self) {
+  while @layers_started < @layers
+      and @slabs[@layers_started / slab.layers % 2] is some(current)
+      and current.value.repeats(@layers_started) {
+    @layers_started += 1
+    @planned.push_back(:repeat)
+  }
 }
 
 fn Schedule.are_planned(self, count: Int) -> Bool {
   for at in 0..count - @layers_taken {
-    if @planned[at] is none { return false }
+    if @planned[at] is :pending { return false }
   }
 
   true
@@ -78,21 +93,23 @@ fn Schedule.are_planned(self, count: Int) -> Bool {
 
 fn Schedule.put_slab(edit self, number: Size, take loaded: Frozen<Slab>) {
   @slabs[number % 2] = loaded
+  @skip_repeats()
   changed.wake_all()
 }
 
 fn Schedule.put_layer(edit self, number: Size, take layer: Layer) {
-  @planned[number - @layers_taken] = layer
+  @planned[number - @layers_taken] = :ready(layer)
   changed.wake_all()
 }
 
-// Swaps the next layer for one that's been finished with, if it's ready.
-fn Schedule.take_layer(edit self, edit layer: Layer) -> Bool {
-  if @planned.is_empty() { return false }
-  ready = @planned[0].take() else return false
-  @planned.pop_front()
+// Swaps the next layer for one that's been finished with, and returns true. It returns false if the
+// next is a repeat, and none if it isn't ready.
+fn Schedule.take_layer(edit self, edit layer: Layer) -> Bool? {
+  if @planned.is_empty() or @planned[0] is :pending { return none }
   @layers_taken += 1
-  @spare.push(replace(edit layer, ready))
+  some(:ready(planned)) = @planned.pop_front() else return false
+  @under_way -= 1
+  @spare.push(replace(edit layer, planned))
   changed.wake_one()
   true
 }
@@ -125,18 +142,19 @@ pub fn help(root: [u8], grid: Grid, style: Style) {
   }
 }
 
-// Replaces a layer with the next one, and does jobs until that's ready.
-pub fn Worker.fetch(edit self, edit layer: Layer) {
+// Replaces a layer with the next one, or returns false if that's a repeat. It does jobs until it
+// can tell.
+pub fn Worker.fetch(edit self, edit layer: Layer) -> Bool {
   loop {
-    var next = Next.wait
-    is_ready = changed.wait_until(() => {
-      if Board.take_layer(edit layer) { return true }
-      next = Board.next()
-      next is :job(_)
+    var taken: Bool? = none, next = Next.wait
+    _ = changed.wait_until(() => {
+      taken = Board.take_layer(edit layer)
+      if taken is none { next = Board.next() }
+      taken is not none or next is :job(_)
     })
 
-    if not is_ready { panic("nothing cancels the writer") }
-    :job(job) = take next else return
+    if taken is some(is_new) { return is_new }
+    :job(job) = take next else panic("nothing cancels the writer")
     @work(job)
   }
 }

@@ -34,12 +34,12 @@ pub fn check_fit(bounds: Bounds, layer_height: LayerHeight) {
 }
 
 // Centers the part on the bed, and stands it on its lowest layer that has anything to print.
-// `fetch` replaces a layer with the next one.
+// `fetch` gives the layers, as it does for `toolpath.each_path`.
 pub fn write<E>(
   bounds: Bounds,
   layer_height: LayerHeight,
   style: Style,
-  fetch: fn(edit Layer),
+  fetch: fn(edit Layer) -> Bool,
   add: fn([u8]) fails E,
 ) -> Job fails E | Unprintable {
   require fits(bounds, layer_height)

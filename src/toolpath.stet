@@ -16,7 +16,14 @@ pub data Style { walls: Walls, skin: Skin, infill: Percent }
 
 // All that can be worked out about a layer without looking at any other. Each pair has the lines
 // along x, and then those along y.
-pub type Layer { walls: Paths, samples: [Lines; 2], interior: [Lines; 2] }
+//
+// It also stands for any layers above it that have the same samples. `first` is its own number.
+pub type Layer {
+  first: Int = Int.min_value(),
+  walls: Paths,
+  samples: [Lines; 2],
+  interior: [Lines; 2],
+}
 
 pub fn Layer.new(grid: Grid) -> Layer {
   pair = [Lines.new(grid.columns, grid.rows, false), Lines.new(grid.columns, grid.rows, true)]
@@ -49,32 +56,50 @@ pub fn Planner.plan(edit self, source: Slab, number: Size, edit layer: Layer) {
     @area.shrink_from(@wall)
   }
 
+  layer.first = number
   layer.interior[number % 2].take_from(@area)
+  may_be_repeated = source.repeats(number + 1) or (number + 1) % slab.layers == 0
+  if may_be_repeated { layer.interior[(number + 1) % 2].take_from(@area) }
 }
 
 // Visits each path with its layer's number, from the bottom up. `fetch` is asked for each layer in
-// turn, and for `skin` more above the top.
+// turn, and for `skin` more above the top. It returns false if the layer repeats the one below.
 pub fn each_path<E>(
   grid: Grid,
   style: Style,
-  fetch: fn(edit Layer),
+  fetch: fn(edit Layer) -> Bool,
   visit: fn(Size, [Spot]) fails E,
 ) {
-  // This is a ring of the layers from `skin` below the current one to `skin` above it.
-  var nearby = List.filled(2 * style.skin + 1, Layer.new(grid))
-  var filler = Filler.new(style.infill), filling = Paths.new()
+  // These stand for the layers from `skin` below the current one to `skin` above it. The first is
+  // the nothing that's under the part.
+  var nearby: List<Layer> = [Layer.new(grid)], spare = List<Layer>()
+  var filler = Filler.new(style.infill), fillings = [Filling {}, Filling {}]
   for highest in 0..grid.layers + style.skin {
-    fetch(edit nearby[highest % nearby.size])
+    var fetched = spare.pop() else Layer.new(grid)
+    if fetch(edit fetched) { nearby.push(fetched) } else { spare.push(fetched) }
     number = highest - style.skin
     if number < 0 { continue }
 
-    layer = nearby[number % nearby.size]
-    filling.clear()
-    fill(edit filler, layer, nearby, number % 2, edit filling)
+    while nearby.get(1) is some(next) and next.first <= number - style.skin {
+      spare.push(nearby.remove(0))
+    }
+
+    layer = nearby[nearby.partition_point(other => other.first <= number) - 1]
+    edit filling = fillings[number % 2]
+    source = (nearby[0].first, layer.first, nearby[nearby.size - 1].first)
+    if filling.source != source {
+      filling.source = source
+      filling.paths.clear()
+      fill(edit filler, layer, nearby, number % 2, edit filling.paths)
+    }
+
     layer.walls.each(spots => visit(number, spots))
-    filling.each(spots => visit(number, spots))
+    filling.paths.each(spots => visit(number, spots))
   }
 }
+
+// The last infill in one direction, and the lowest, own and highest layers that it came from.
+type Filling { paths: Paths = Paths.new(), source: (Int, Int, Int)? = none }
 
 // The skin is the part of the interior that some nearby layer doesn't have.
 fn fill(edit filler: Filler, layer: Layer, nearby: [Layer], direction: Size, edit out: Paths) {
