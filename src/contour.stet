@@ -8,34 +8,27 @@ import sorted/numbers
 import ./bitmap { Bitmap, Square, rows_at, square_size, straddling }
 import ./squares
 
-// A corner's x or y, counted in samples. Two of them add up to a spot's.
-pub type Place = i16 where 0 <= it < 1 << 13
+// A corner between samples, with y in the high half and x in the low, so that they sort by row.
+pub type Corner = u32
 
-// Where each jog ends. It starts at the x of the one before. Only the first
-// `count` are in use.
-pub type Jogs {
-  pub readonly xs: List<Place> = [],
-  pub readonly ys: List<Place> = [],
-  pub readonly count: Size = 0,
-}
+pub const next_row = 1 << 16
 
-// The lists have at least this many more than are in use.
-pub const spare_jogs = 32
+inline fn corner(x: Int, y: Int) -> Corner { u32(y * next_row + x) }
 
-// A *valley* is a left edge after which the walk turns back up. An outline's lowest is its start.
-// Each is y in the high half and x in the low, so that they sort by row.
-type Valley = u32
+// An outline's jogs are followed by at least this many more corners, which mean nothing.
+pub const spare_jogs = 16
 
-inline fn valley(x: Int, y: Int) -> Valley { u32((y << 16) | x) }
-
+// A *valley* is the bottom of a left edge where the walk turns back up. An outline starts at its
+// lowest.
+//
 // This only holds scratch space.
-pub type Walker { valleys: List<Valley> = [], is_walked: List<Bool> = [], jogs: Jogs = Jogs {} }
+pub type Walker { valleys: List<Corner> = [], is_walked: List<Bool> = [], jogs: List<Corner> = [] }
 
 pub fn Walker.new() -> Walker { Walker {} }
 
-// Visits each outline, in the order of their starts. Its jogs come between a copy of the last and
-// a copy of the first.
-pub inline fn Walker.each_contour(edit self, area: Bitmap, visit: fn(Jogs)) {
+// Visits each outline, in the order of their starts, with where each jog ends and how many do. A
+// jog starts at the x of the one before. They come between a copy of the last and one of the first.
+pub inline fn Walker.each_contour(edit self, area: Bitmap, visit: fn([Corner], Size)) {
   @valleys.clear()
   find_valleys(area, edit @valleys)
   numbers.sort_u32s(edit @valleys)
@@ -43,12 +36,12 @@ pub inline fn Walker.each_contour(edit self, area: Bitmap, visit: fn(Jogs)) {
   @is_walked.grow_to(@valleys.size, false)
   for at in 0..@valleys.size {
     if @is_walked[at] { continue }
-    @walk(area, @valleys[at])
-    visit(@jogs)
+    count = @walk(area, @valleys[at])
+    visit(@jogs, count)
   }
 }
 
-simd fn find_valleys(area: Bitmap, edit found: List<Valley>) {
+simd fn find_valleys(area: Bitmap, edit found: List<Corner>) {
   for row in 0..area.squares.rows {
     (below, level) = (area.squares.row(row - 1), area.squares.row(row))
     for at in 1..level.size - 1 {
@@ -62,7 +55,7 @@ simd fn find_valleys(area: Bitmap, edit found: List<Valley>) {
   }
 }
 
-inline fn add_valleys(area: Bitmap, column: Int, row: Int, edit found: List<Valley>) {
+inline fn add_valleys(area: Bitmap, column: Int, row: Int, edit found: List<Corner>) {
   (own, left) = (area.square(column, row), area.square(column - 1, row))
   var lower = rows_at(area.square(column, row - 1), square_size - 8)
   var lower_left = rows_at(area.square(column - 1, row - 1), square_size - 8)
@@ -90,7 +83,7 @@ inline fn add_valleys(area: Bitmap, column: Int, row: Int, edit found: List<Vall
     // A run that reaches the end of the word may go on, and a hole may start before the word does.
     start = (~own[k] & ~(u64.max_value() <<% bit)).bit_width()
     (x, y) = (column * square_size + start, row * square_size + k)
-    if (start < bit < 63) or step_down(area, x, y).turns_back { found.push(valley(x, y)) }
+    if (start < bit < 63) or step_down(area, x, y).turns_back { found.push(corner(x, y)) }
   }
 }
 
@@ -104,106 +97,124 @@ inline fn valley_marks(word: u64, left: u64, below: u64, left_below: u64) -> u64
   run_ends | ((floor +% gap_starts) & word & below)
 }
 
-simd fn Walker.walk(edit self, area: Bitmap, start: Valley) {
-  edit jogs = @jogs
-  var x = Int(start & 0xffff), y = Int(start >> 16)
-  jogs.count = 1
+// Lists an outline's jogs, and returns how many there are without the two copies.
+simd fn Walker.walk(edit self, area: Bitmap, start: Corner) -> Size {
+  var at = Position { x: Int(start) % next_row, y: Int(start) / next_row, count: 1 }
   loop {
     // There's at most one jog for each row, on the way down and on the way up.
-    room = jogs.count + 2 * area.height + spare_jogs
-    if jogs.xs.size < room {
-      jogs.xs.grow_to(room, 0)
-      jogs.ys.grow_to(room, 0)
-    }
+    room = at.count + 2 * area.height + square_size + spare_jogs
+    if @jogs.size < room { @jogs.grow_to(room, 0) }
 
-    is_first = jogs.count == 1
-    var turn = jogs.follow<0>(area, x, y)
+    is_first = at.count == 1
+    bottom = at.follow<down>(area, edit @jogs)
     if not is_first {
-      bottom = valley(turn.from, turn.y)
       if bottom == start { break }
       @is_walked[@valleys.partition_point(other => other < bottom)] = true
     }
 
-    turn = jogs.follow<1>(area, turn.to, turn.y)
-    (x, y) = (turn.to, turn.y)
+    _ = at.follow<up>(area, edit @jogs)
   }
 
-  (jogs.xs[0], jogs.ys[0]) = (jogs.xs[jogs.count - 2], jogs.ys[jogs.count - 2])
+  @jogs[0] = @jogs[at.count - 2]
+  at.count - 2
 }
 
-// The walk turned back, from one edge of a row to another.
-data Turn { from: Int, to: Int, y: Int }
+const down = 0
+const up = 1
 
-// Follows the edge at x in row y, up if `up` is 1 and down if it's 0, until it turns back.
-inline fn Jogs.follow<up>(edit self, area: Bitmap, start_x: Int, start_y: Int) -> Turn {
-  edit xs = @xs[..]
-  edit ys = @ys[..xs.size]
-  var count = @count, x = start_x, y = start_y
+// The walk is on the edge at x in row y, and has listed `count` jogs.
+data Position { x: Int, y: Int, count: Size }
+
+// Goes one way until the walk has turned back, and returns the lower end of the last edge before.
+inline fn Position.follow<way>(edit self, area: Bitmap, edit jogs: [Corner]) -> Corner {
   loop {
-    // While it stays in one column of squares, it's known by the bit that's just inside the edge.
-    column = (x - up) >> 6
-    var bit = (x - up) & 63, word = area.word(column, y)
-    var square: read Square = area.square(column, y >> 6), step = Step { to: 0, turns_back: false }
-    loop {
-      next_y = y + 2 * up - 1
-      if y & 63 == 63 * up { square = area.square(column, next_y >> 6) }
-      next = square[next_y & 63]
-      step = if up == 1 { climb_word(word, next, bit) } else { descend_word(word, next, bit) }
-      if not (0 <= step.to < 64) or step.turns_back { break }
+    if @cross_square<way>(area, edit jogs[@count..@count + square_size]) { continue }
 
-      // Most steps jog and many don't, so this is done without a branch.
-      (xs[count], ys[count]) = (i16(column * square_size + step.to + up), i16(y + up))
-      count += Int(step.to != bit)
-      (bit, word, y) = (step.to, next, next_y)
-    }
-
-    x = column * square_size + bit + up
-    step = if 0 <= step.to < 64 {
-      Step { ..step, to: column * square_size + step.to + up }
-    } else if up == 1 {
-      step_up(area, x, y)
-    } else {
-      step_down(area, x, y)
-    }
-
-    (xs[count], ys[count]) = (i16(step.to), i16(y + up))
-    count += Int(step.to != x)
-    if step.turns_back {
-      @count = count
-      return Turn { from: x, to: step.to, y }
-    }
-
-    (x, y) = (step.to, y + 2 * up - 1)
+    (from, step) = (@x, if way == up { step_up(area, @x, @y) } else { step_down(area, @x, @y) })
+    jogs[@count] = corner(step.to, @y + way)
+    @count += Int(step.to != from)
+    @x = step.to
+    if step.turns_back { return corner(from, @y) }
+    @y += 2 * way - 1
   }
+}
+
+type Bit = Int where 0 <= it < 64
+
+// Takes all the steps that it can within the square that has the next row, and returns true if it
+// reaches the end of that. It stops short of a jog that turns back or may leave the square.
+//
+// A curve widens for many rows, and then narrows for many, so each of those has its own loop.
+inline fn Position.cross_square<way>(edit self, area: Bitmap, edit jogs: [Corner]) -> Bool {
+  require jogs.size == square_size
+
+  // The edge is known by the bit that's just inside it.
+  (column, next_y) = ((@x - way) >> 6, @y + 2 * way - 1)
+  square = area.square(column, next_y >> 6)
+  base = column * square_size + way + ((next_y & ~63) + 1 - way) * next_row
+  var bit: Bit = (@x - way) & 63, word = area.word(column, @y), row = next_y & 63, count = 0
+  var is_stuck = false
+  while not is_stuck and 0 <= row < square_size {
+    while 0 <= row < square_size {
+      next = square[row]
+      if not has(next, bit) { break }
+      to = widened<way>(word, next, bit) else {
+        is_stuck = true
+        break
+      }
+
+      jogs[count] = u32(base + row * next_row + to)
+      count += Int(to != bit)
+      (bit, word, row) = (to, next, row + 2 * way - 1)
+    }
+
+    while not is_stuck and 0 <= row < square_size {
+      next = square[row]
+      to = narrowed<way>(word, next, bit) else {
+        is_stuck = not has(next, bit)
+        break
+      }
+
+      jogs[count] = u32(base + row * next_row + to)
+      count += Int(to != bit)
+      (bit, word, row) = (to, next, row + 2 * way - 1)
+    }
+  }
+
+  (@x, @y) = (column * square_size + bit + way, (next_y & ~63) + row + 1 - 2 * way)
+  @count += count
+  not is_stuck
+}
+
+inline fn has(word: u64, bit: Bit) -> Bool { (word >> bit) & 1 == 1 }
+
+// Returns the edge's bit in the next row, which has this one.
+inline fn widened<way>(word: u64, next: u64, bit: Bit) -> Bit? {
+  stops = word | ~next
+  if way == up {
+    ahead = (stops >> 1) >> bit
+    if ahead == 0 { return none }
+    to = (bit + ahead.trailing_zeros()) & 63
+    if has(next >> 1, to) { none } else { to }
+  } else {
+    ahead = stops & ~(u64.max_value() <<% bit)
+    if ahead == 0 { return none }
+    to = ahead.bit_width() & 63
+    if has(next <<% 1, to) { none } else { to }
+  }
+}
+
+// Returns the edge's bit in the next row, if that's no further out.
+inline fn narrowed<way>(word: u64, next: u64, bit: Bit) -> Bit? {
+  stops = next | ~word
+  ahead = if way == up { stops <<% (63 - bit) } else { stops >> bit }
+  if ahead == 0 { return none }
+  to = (if way == up { bit - ahead.leading_zeros() } else { bit + ahead.trailing_zeros() }) & 63
+  if has(word & (if way == up { ~next >> 1 } else { ~next <<% 1 }), to) { to } else { none }
 }
 
 // Where the jog from one row to the next ends.
 data Step { to: Int, turns_back: Bool }
-
-// These two work within a word. If they can't tell where the jog ends, `to` is outside the word.
-
-inline fn descend_word(word: u64, next: u64, bit: Int) -> Step {
-  require 0 <= bit < 64
-
-  widens = (next >> bit) & 1 == 1
-  stops = ((word | ~next) <<% 1) <<% (63 - bit)
-  (wider, narrower) = (bit - stops.leading_zeros(), bit + ((next | ~word) >> bit).trailing_zeros())
-  (to, blocked) = (if widens { wider } else { narrower }, if widens { next <<% 1 } else { ~word })
-  Step { to, turns_back: (blocked >> (to & 63)) & 1 == 1 }
-}
-
-inline fn climb_word(word: u64, next: u64, bit: Int) -> Step {
-  require 0 <= bit < 64
-
-  widens = (next >> bit) & 1 == 1
-  stops = (next | ~word) <<% (63 - bit)
-  (wider, narrower) =
-    (bit + (((word | ~next) >> 1) >> bit).trailing_zeros(), bit - stops.leading_zeros())
-  (to, blocked) = (if widens { wider } else { narrower }, if widens { next >> 1 } else { ~word })
-  Step { to, turns_back: (blocked >> (to & 63)) & 1 == 1 }
-}
-
-// These two work anywhere.
 
 inline fn step_down(area: Bitmap, x: Int, y: Int) -> Step {
   if area.has(x, y - 1) {

@@ -1,7 +1,7 @@
 // Finds the outlines of a bitmap, as closed paths with few points.
 
 import ./bitmap { Bitmap }
-import ./contour { Jogs, Walker }
+import ./contour { Corner, Walker }
 import ./path { Coordinate, Paths, Spot, spot }
 import ./simplify { Simplifier, Stretch }
 
@@ -9,13 +9,20 @@ import ./simplify { Simplifier, Stretch }
 const batch_size = 2048
 
 // This many jogs are smoothed at a time.
-const lanes = 16
+const lanes = contour.spare_jogs
+
+// No corner's x or y may be more than this, so that two add up to a spot's.
+const max_place = (1 << 13) - 1
+const x_bits: Corner = max_place
+const y_bits: Corner = max_place * contour.next_row
 
 // This only holds scratch space.
 pub type Tracer { walker: Walker, batch: Batch }
 
-// Only the first `count` of the points are in use.
+// Only the first `count` of the points are in use. They're packed as corners are, but count in
+// halves.
 type Batch {
+  packed: List<u32> = [],
   points: List<Spot> = [],
   count: Size = 0,
   outlines: List<Stretch> = [],
@@ -26,9 +33,11 @@ pub fn Tracer.new() -> Tracer { Tracer { walker: Walker.new(), batch: Batch {} }
 
 // Adds each outline. It ends where it starts, and has the inside on its left.
 pub fn Tracer.add_outlines(edit self, area: Bitmap, edit out: Paths) {
+  require area.width <= max_place, area.height <= max_place
+
   edit batch = @batch
-  @walker.each_contour(area, jogs => {
-    batch.add_smoothed(jogs)
+  @walker.each_contour(area, (jogs, count) => {
+    batch.add_smoothed(jogs, count)
     if batch.count >= batch_size { batch.simplify(edit out) }
   })
 
@@ -37,27 +46,29 @@ pub fn Tracer.add_outlines(edit self, area: Bitmap, edit out: Paths) {
 
 // A step of one sample is part of a slope, so it's replaced by its midpoint. Other corners are
 // real. Each jog has a corner at each end.
-simd fn Batch.add_smoothed(edit self, jogs: Jogs) {
-  room = @count + 2 * (jogs.count + lanes) + simplify.padding
-  if @points.size < room { @points.grow_to(room, spot(0, 0)) }
+simd fn Batch.add_smoothed(edit self, jogs: [Corner], total: Size) {
+  room = @count + 2 * (total + lanes) + simplify.padding
+  if @packed.size < room { @packed.grow_to(room, 0) }
 
   var count = @count
-  for at in 0..jogs.count - 2 by lanes {
-    (xs, ys) = (jogs.xs[at..at + lanes + 2], jogs.ys[at..at + lanes + 2])
-    used = i16(min(jogs.count - 2 - at, lanes))
-    var starts = [spot(0, 0); lanes], ends = [spot(0, 0); lanes]
-    var keeps_start = [u16(0); lanes], keeps_end = [u16(0); lanes]
+  for at in 0..total by lanes {
+    (before, own, after) = (lanes_at(jogs, at), lanes_at(jogs, at + 1), lanes_at(jogs, at + 2))
+    used = i32(min(total - at, lanes))
+    var starts = [u32(0); lanes], ends = [u32(0); lanes]
+    var keeps_start = [u32(0); lanes], keeps_end = [u32(0); lanes]
     for k in 0..lanes {
-      (from, x, y) = (xs[k], xs[k + 1], ys[k + 1])
-      is_short = is_one_step(from, x)
-      (is_short_before, is_short_after) = (is_one_step(ys[k], y), is_one_step(y, ys[k + 2]))
-      starts[k] = Spot { x: from + (if is_short { x } else { from }), y: y + y }
-      ends[k] = Spot { x: x + x, y: y + (if is_short_after { ys[k + 2] } else { y }) }
-      keeps_start[k] = if (i16(k) < used) & (is_short | (not is_short_before)) { 1 } else { 0 }
-      keeps_end[k] = if (i16(k) < used) & (is_short_after | (not is_short)) { 1 } else { 0 }
+      start = (before[k] & x_bits) | (own[k] & y_bits)
+      (end, next) = (own[k] & (x_bits | y_bits), (own[k] & x_bits) | (after[k] & y_bits))
+      is_short = distance(start, end) == 1
+      is_short_before = distance(before[k] & y_bits, own[k] & y_bits) == contour.next_row
+      is_short_after = distance(end, next) == contour.next_row
+      starts[k] = start + (if is_short { end } else { start })
+      ends[k] = end + (if is_short_after { next } else { end })
+      keeps_start[k] = if (i32(k) < used) & (is_short | (not is_short_before)) { 1 } else { 0 }
+      keeps_end[k] = if (i32(k) < used) & (is_short_after | (not is_short)) { 1 } else { 0 }
     }
 
-    edit out = @points[count..count + 2 * lanes]
+    edit out = @packed[count..count + 2 * lanes]
     var added = 0
     for k in 0..lanes {
       out[added] = starts[k]
@@ -69,15 +80,32 @@ simd fn Batch.add_smoothed(edit self, jogs: Jogs) {
     count += added
   }
 
-  @points[count] = @points[@count]
+  @packed[count] = @packed[@count]
   @outlines.push(Stretch { first: u32(@count), last: u32(count) })
   @count = count + 1
 }
 
-inline fn is_one_step(a: contour.Place, b: contour.Place) -> Bool { (a - b).abs() == 1 }
+inline fn lanes_at(jogs: [Corner], at: Size) -> [Corner; lanes] {
+  var row = [u32(0); lanes]
+  near = jogs[at..at + lanes]
+  for k in 0..lanes { row[k] = near[k] }
+  row
+}
 
-fn Batch.simplify(edit self, edit out: Paths) {
-  @simplifier.add_paths(@points[..@count + simplify.padding], @outlines, edit out)
+inline fn distance(a: u32, b: u32) -> u32 { max(a, b) - min(a, b) }
+
+simd fn Batch.simplify(edit self, edit out: Paths) {
+  size = @count + simplify.padding
+  @points.grow_to(size, spot(0, 0))
+  edit points = @points[..size]
+  for at, both in @packed[..size] {
+    points[at] = Spot {
+      x: i16(both & (2 * max_place + 1)),
+      y: i16((both >> 16) & (2 * max_place + 1)),
+    }
+  }
+
+  @simplifier.add_paths(points, @outlines, edit out)
   @count = 0
   @outlines.clear()
 }

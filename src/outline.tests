@@ -32,8 +32,10 @@ test "the outlines of any bitmap enclose exactly its samples" (seed: u32) {
   density = rng.float()
   area = bitmap_of(40, 12, (_, _) => rng.chance(density))
   var walker = Walker.new(), enclosed = 0
-  walker.each_contour(area, jogs => {
-    for at in 1..jogs.count - 1 { enclosed += Int(jogs.xs[at - 1] - jogs.xs[at]) * jogs.ys[at] }
+  walker.each_contour(area, (jogs, count) => {
+    for at in 1..=count {
+      enclosed += (Int(jogs[at - 1] & x_bits) - Int(jogs[at] & x_bits)) * Int(jogs[at] >> 16)
+    }
   })
 
   expect enclosed == area.count()
