@@ -4,9 +4,9 @@ import ./plain
 
 // Small steps make many ties. Large ones make estimates that are too close to tell apart.
 fn random_walk(edit rng: random.Rng) -> plain.Route {
-  (reach, drift) = ([1, 2, 3, 40, 9000][rng.below(5)], rng.below(4))
+  (reach, drift) = ([1, 2, 3, 40, 200, 9000][rng.below(6)], rng.below(4))
   var route: plain.Route = [(8000, 8000)]
-  for _ in 0..rng.between(2, [4, 20, 200][rng.below(3)]) {
+  for _ in 0..rng.between(2, [4, 20, 200, 600][rng.below(4)]) {
     (x, y) = route[route.size - 1]
     (next_x, next_y) = (x + rng.between(-reach, reach) + drift, y + rng.between(-reach, reach))
     route.push((next_x.clamp(0, 16_383), next_y.clamp(0, 16_383)))
