@@ -38,19 +38,26 @@ pub fn Model.encode(self) -> List<u8> {
   file
 }
 
-pub fn decode(file: [u8]) -> Model fails Refusal {
-  claim succeeds
-    == (file.size >= 8
-      and file.starts_with(signature)
-      and file.load_le32(file.size - 4) == crc.crc32(0, file[4..file.size - 4])
-      and check.is_tree(file[4..file.size - 4], check.max_levels))
-  claim if succeeds { result.tree == file[4..file.size - 4] }
+// The file's own list becomes the tree.
+pub fn decode(take file: List<u8>) -> Model fails Refusal {
+  claim succeeds == holds_a_tree(old file)
+  claim if succeeds { result.tree == (old file)[4..(old file).size - 4] }
   claim never panics except ["deep recursion"]
   claim terminates
 
   if not file.starts_with(signature) { fail Refusal.not_a_model }
   if file.size < 8 { fail Refusal.damaged }
-  tree = file[4..file.size - 4]
-  if file.load_le32(file.size - 4) != crc.crc32(0, tree) { fail Refusal.damaged }
-  Model.of(copy tree)
+  end = file.size - 4
+  if file.load_le32(end) != crc.crc32(0, file[4..end]) { fail Refusal.damaged }
+  var tree = file
+  tree.truncate(end)
+  tree.remove_range(0, 4)
+  Model.of(tree)
+}
+
+spec fn holds_a_tree(file: [u8]) -> Bool {
+  file.size >= 8
+    and file.starts_with(signature)
+    and file.load_le32(file.size - 4) == crc.crc32(0, file[4..file.size - 4])
+    and check.is_tree(file[4..file.size - 4], check.max_levels)
 }
