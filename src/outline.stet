@@ -2,6 +2,7 @@
 
 import ./bitmap { Bitmap }
 import ./contour { Corner, Walker }
+import ./memo { Memo, Sighting }
 import ./path { Coordinate, Paths, Spot, spot }
 import ./simplify { Simplifier, Stretch }
 
@@ -25,9 +26,13 @@ type Batch {
   packed: List<u32> = [],
   points: List<Spot> = [],
   count: Size = 0,
-  outlines: List<Stretch> = [],
+  outlines: List<Outline> = [],
+  stretches: List<Stretch> = [],  // There's one for each outline that isn't known.
   simplifier: Simplifier = Simplifier.new(),
+  seen: Memo = Memo.new(),
 }
+
+data Outline { first_jog: Corner, sighting: Sighting }
 
 pub fn Tracer.new() -> Tracer { Tracer { walker: Walker.new(), batch: Batch {} } }
 
@@ -37,11 +42,13 @@ pub fn Tracer.add_outlines(edit self, area: Bitmap, edit out: Paths) {
 
   edit batch = @batch
   @walker.each_contour(area, (jogs, count) => {
-    batch.add_smoothed(jogs, count)
+    sighting = batch.seen.look_up(jogs, count)
+    batch.outlines.push(Outline { first_jog: jogs[0], sighting })
+    if sighting is not :known(_) { batch.add_smoothed(jogs, count) }
     if batch.count >= batch_size { batch.simplify(edit out) }
   })
 
-  if batch.count > 0 { batch.simplify(edit out) }
+  if not batch.outlines.is_empty() { batch.simplify(edit out) }
 }
 
 // A step of one sample is part of a slope, so it's replaced by its midpoint. Other corners are
@@ -81,7 +88,7 @@ simd fn Batch.add_smoothed(edit self, jogs: [Corner], total: Size) {
   }
 
   @packed[count] = @packed[@count]
-  @outlines.push(Stretch { first: u32(@count), last: u32(count) })
+  @stretches.push(Stretch { first: u32(@count), last: u32(count) })
   @count = count + 1
 }
 
@@ -96,6 +103,7 @@ inline fn distance(a: u32, b: u32) -> u32 { max(a, b) - min(a, b) }
 
 simd fn Batch.simplify(edit self, edit out: Paths) {
   size = @count + simplify.padding
+  @packed.grow_to(size, 0)
   @points.grow_to(size, spot(0, 0))
   edit points = @points[..size]
   for at, both in @packed[..size] {
@@ -105,7 +113,22 @@ simd fn Batch.simplify(edit self, edit out: Paths) {
     }
   }
 
-  @simplifier.add_paths(points, @outlines, edit out)
+  @simplifier.choose(points, @stretches)
+  var next = 0
+  for Outline { first_jog, sighting } in @outlines {
+    origin = spot(2 * (first_jog & x_bits), 2 * (first_jog / contour.next_row))
+    if sighting is :known(id) {
+      @seen.add_path(id, origin, edit out)
+      continue
+    }
+
+    @simplifier.add_path(points, @stretches[next], edit out)
+    next += 1
+    if sighting is :to_learn(id) { @seen.learn(id, origin, out.last()) }
+  }
+
+  @seen.make_room()
   @count = 0
+  @stretches.clear()
   @outlines.clear()
 }

@@ -1,5 +1,6 @@
 import random
 import ./helpers { bitmap_of, random_picture, routes_of }
+import ./plain
 
 fn outlines(area: Bitmap) -> List<List<(Int, Int)>> {
   var found = Paths.new(), tracer = Tracer.new()
@@ -47,4 +48,31 @@ test "the outlines of any bitmap are the plain version's" (seed: u32) {
   picture = random_picture(edit rng)
   area = bitmap_of(picture.width, picture.height, (x, y) => picture.has(x, y))
   expect outlines(area) == picture.outlines()
+}
+
+// Some copies have a flaw, so that they're nearly the same as one that's been remembered.
+test "outlines that come again are the plain version's" (seed: u32) {
+  var rng = random.new(seed), tracer = Tracer.new()
+  (width, height) = (rng.between(3, 40), rng.between(3, 30))
+  motif = List.filled_by(width * height, _ => rng.chance(0.7))
+  for _ in 0..2 {
+    flaws = List.filled_by(100 * 70, _ => rng.chance(0.002))
+    picture = plain.Picture.of(100, 70, (x, y) => {
+      is_in_a_copy = x % width > 0 and y % height > 0
+      (is_in_a_copy and motif[y % height * width + x % width]) != flaws[100 * y + x]
+    })
+
+    var found = Paths.new()
+    tracer.add_outlines(bitmap_of(100, 70, (x, y) => picture.has(x, y)), edit found)
+    expect routes_of(found) == picture.outlines()
+  }
+}
+
+test "more outlines come again than can be remembered" {
+  var rng = random.new(1)
+  motif = List.filled_by(11 * 8000, _ => rng.chance(0.6))
+  picture =
+    plain.Picture.of(36, 8000, (x, y) => x % 12 < 11 and y % 8 < 7 and motif[11 * y + x % 12])
+
+  expect outlines(bitmap_of(36, 8000, (x, y) => picture.has(x, y))) == picture.outlines()
 }

@@ -25,6 +25,11 @@ pub inline fn Paths.push(edit self, next: Spot) { @spots.push(next) }
 // Makes a path of the spots that were pushed since the last one ended.
 pub inline fn Paths.end_path(edit self) { @ends.push(u32(@spots.size)) }
 
+// There has to be one.
+pub inline fn Paths.last(self) -> [Spot] {
+  @spots[(@ends.get(@ends.size - 2) else 0)..@ends[@ends.size - 1]]
+}
+
 pub inline fn Paths.each<E>(self, visit: fn([Spot]) fails E) {
   var start: u32 = 0
   for end in @ends {

@@ -27,8 +27,8 @@ pub type Simplifier {
 
 pub fn Simplifier.new() -> Simplifier { Simplifier {} }
 
-// Adds a simpler path for each of the stretches, which are in order and have three points or more.
-pub simd fn Simplifier.add_paths(edit self, points: [Spot], stretches: [Stretch], edit out: Paths) {
+// Chooses the points to keep in each of the stretches, which have three points or more.
+pub simd fn Simplifier.choose(edit self, points: [Spot], stretches: [Stretch]) {
   @is_kept.clear()
   @is_kept.grow_to(points.size + flags_at_once, false)
   @xs.grow_to(points.size, 0.0)
@@ -41,23 +41,24 @@ pub simd fn Simplifier.add_paths(edit self, points: [Spot], stretches: [Stretch]
   @queue.grow_to(points.size, Stretch { first: 0, last: 0 })
   @queue[..stretches.size].copy_from(stretches)
   split_lines(points, xs, ys, stretches.size, edit @queue, edit @is_kept)
+}
 
-  for stretch in stretches {
-    (first, last) = (Int(stretch.first), Int(stretch.last))
-    out.push(points[first])
-    for at in first..last by flags_at_once {
-      flags = @is_kept[at..at + flags_at_once]
-      var kept = masks.bitmask_x64(k => flags[k])
-      kept &= u64.max_value() >> max(at + flags_at_once - last, 0)
-      while kept != 0 {
-        out.push(points[at + kept.trailing_zeros()])
-        kept &= kept - 1
-      }
+// Adds the chosen points of one of those stretches, as a path.
+pub inline fn Simplifier.add_path(self, points: [Spot], stretch: Stretch, edit out: Paths) {
+  (first, last) = (Int(stretch.first), Int(stretch.last))
+  out.push(points[first])
+  for at in first..last by flags_at_once {
+    flags = @is_kept[at..at + flags_at_once]
+    var kept = masks.bitmask_x64(k => flags[k])
+    kept &= u64.max_value() >> max(at + flags_at_once - last, 0)
+    while kept != 0 {
+      out.push(points[at + kept.trailing_zeros()])
+      kept &= kept - 1
     }
-
-    out.push(points[last])
-    out.end_path()
   }
+
+  out.push(points[last])
+  out.end_path()
 }
 
 simd fn split_lines(

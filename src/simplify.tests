@@ -24,7 +24,8 @@ fn simplified(routes: [plain.Route], edit simplifier: Simplifier) -> List<plain.
   }
 
   points.grow_by(padding, path.spot(0, 0))
-  simplifier.add_paths(points, stretches, edit out)
+  simplifier.choose(points, stretches)
+  for stretch in stretches { simplifier.add_path(points, stretch, edit out) }
   routes_of(out)
 }
 
