@@ -3,7 +3,6 @@
 //
 // Many paths are taken at once. Their lines wait in one queue, and are judged 16 at a time.
 
-import hint
 import masks
 import ./path { Paths, Spot }
 import ./stray { lanes }
@@ -124,8 +123,6 @@ type Scores {
 
 simd fn Scores.measure(edit self, xs: [F32], ys: [F32], lines: [Stretch]) {
   require ys.size == xs.size, lines.size <= lanes
-
-  hint.no_inline()
 
   var x0s = [F32(0); lanes], y0s = [F32(0); lanes], x1s = [F32(0); lanes], y1s = [F32(0); lanes]
   for j, Stretch { first, last } in lines {

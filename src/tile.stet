@@ -1,6 +1,5 @@
 // Samples a cut at every point of a tile, which is up to four squares each way.
 
-import hint
 import ./bitmap { Bitmap, square_size }
 import ./cut
 import ./plane { Area, Plane }
@@ -198,8 +197,6 @@ simd fn Frame.remove_sampled(
   edit ends: [i32; lanes],
   edit mask: Mask,
 ) {
-  hint.no_inline()
-
   leaf = cut.read_solid(section)
   var left = rows
   while left != 0 {
