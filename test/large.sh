@@ -19,3 +19,7 @@ awk 'BEGIN {
 }' | "$PROGRAM" build - -o deep.fts
 "$PROGRAM" info deep.fts | grep -q ' 1,\?000 levels'
 "$PROGRAM" slice deep.fts -o deep.gcode | grep -qx 'sliced 10 layers'
+
+# With more layers than a slab has, it has to fit on the other cores' stacks too.
+STET_CORES=3 "$PROGRAM" slice deep.fts -o deep.gcode --layer-height 0.05 \
+  | grep -qx 'sliced 38 layers'
