@@ -40,11 +40,11 @@ pub locked port Helpers = cores.Crew<()>
 
 const changed = tasks.Notify.new()
 
-pub fn Schedule.new(grid: Grid, style: Style, core_count: Int) -> Schedule {
+pub fn Schedule.new(root: [u8], grid: Grid, style: Style, core_count: Int) -> Schedule {
   Schedule {
     layers: grid.layers + style.skin,
     cores_used: min(core_count, grid.layers.ceil_div(slab.layers)),
-    slabs: [Frozen.of(Slab.new(grid)), Frozen.of(Slab.new(grid))],
+    slabs: [Frozen.of(Slab.new(root, grid)), Frozen.of(Slab.new(root, grid))],
   }
 }
 
@@ -117,7 +117,7 @@ fn Schedule.take_layer(edit self, edit layer: Layer) -> Bool? {
 pub type Worker { root: [u8], grid: Grid, planner: Planner }
 
 pub fn Worker.new(root: [u8], grid: Grid, style: Style) -> Worker {
-  Worker { root, grid, planner: Planner.new(grid, style.walls) }
+  Worker { root, grid, planner: Planner.new(root, grid, style.walls) }
 }
 
 // Starts the helpers, and returns the worker that's to fetch the layers. It does the jobs of any

@@ -11,7 +11,7 @@ const part = "move 0 0 -3 box 3 3 4  turn x 8 box 2 2 10  move 0 0 4 sphere 2"
 fn paths_on(core_count: Int) -> List<(Int, List<Spot>)> {
   root = tree_of(part)
   grid = Grid.over(tree.bounds(root), 100, 150)
-  with Board = Schedule.new(grid, style, core_count), Helpers = cores.Crew<()>.new() {
+  with Board = Schedule.new(root, grid, style, core_count), Helpers = cores.Crew<()>.new() {
     cores.with_threads(
       Helpers,
       () => {

@@ -59,7 +59,7 @@ fn random_part(edit rng: random.Rng, of: Area) -> Area {
 // Each buffer starts out dirty, and has no room to spare.
 fn check_crops(whole: [u8], plane: Plane, all: Area, edit rng: random.Rng) {
   var buffer = List.filled(growth * whole.size, u8(0xAA)), tile = all, effort = 0
-  var layer_cutter = Cutter.new(), sweeps = sweep.Sweeps.new(plane)
+  var layer_cutter = Cutter.new(whole.size, all), sweeps = sweep.Sweeps.new(plane, whole.size)
   sweeps.find(whole, plane)
   var pruned = layer_cutter.cut(cutter.Job { root: whole, sweeps, plane }, tile, edit buffer)
   for _ in 0..7 {

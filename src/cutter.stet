@@ -8,23 +8,23 @@ import ./sweep { Sweep, Sweeps }
 import ./sweeper { Source, Sweeper }
 import ./tree { Operation }
 
-// `levels` is at least how deep the groups of the last cut go. The rest is scratch space.
-pub type Cutter {
-  pub readonly levels: Int = 0,
-  next_sweep: Size = 0,
-  sweeper: Sweeper = Sweeper.new(),
-}
+// This only holds scratch space.
+pub type Cutter { next_sweep: Size = 0, sweeper: Sweeper }
 
-pub fn Cutter.new() -> Cutter { Cutter {} }
+// It has room to cut any tree that's up to so many bytes, within an area.
+pub fn Cutter.new(tree_size: Size, within: Area) -> Cutter {
+  Cutter { sweeper: Sweeper.new(tree_size / tree.solid_size, within) }
+}
 
 // A tree, with the sweeps that were found in it and the layer to prune it to.
 pub data Job { root: [u8], sweeps: read Sweeps, plane: Plane }
 
 pub fn Cutter.cut(edit self, job: Job, within: Area, edit out: [u8]) -> Pruned {
   require out.size >= cut.growth * job.root.size
+  claim never allocates
 
-  (@levels, @next_sweep) = (0, 0)
-  @cut_node(job, job.root, 0, within, 1, edit out)
+  @next_sweep = 0
+  @cut_node(job, job.root, 0, within, edit out)
 }
 
 // `at` is where the node starts in the tree.
@@ -34,12 +34,11 @@ inline fn Cutter.cut_node(
   node: [u8],
   at: Size,
   within: Area,
-  level: Int,
   edit out: [u8],
 ) -> Pruned {
   if not job.plane.crosses(tree.bounds(node)) { return :empty }
   match tree.kind(node) {
-    :group(operation) => @cut_group(job, node, at, operation, within, level, edit out)
+    :group(operation) => @cut_group(job, node, at, operation, within, edit out)
     :block => {
       near = job.plane.area(tree.bounds(node)).overlap(within)
       if near.is_empty() {
@@ -66,11 +65,8 @@ simd fn Cutter.cut_group(
   node_at: Size,
   operation: Operation,
   within: Area,
-  level: Int,
   edit out: [u8],
 ) -> Pruned {
-  // A sweep becomes a group too.
-  @levels = max(@levels, level + 1)
   var group = Group.new(operation, within), at: Size = tree.header_size
   while at < node.size {
     var size = tree.length(node[at..]), pruned = Pruned.empty
@@ -78,14 +74,8 @@ simd fn Cutter.cut_group(
         and @collapse(job, run, group.relevant, edit out[group.end..]) is some(collapsed) {
       (size, pruned) = (run.count * tree.solid_size, collapsed)
     } else {
-      pruned = @cut_node(
-        job,
-        node[at..at + size],
-        node_at + at,
-        group.relevant,
-        level + 1,
-        edit out[group.end..],
-      )
+      pruned =
+        @cut_node(job, node[at..at + size], node_at + at, group.relevant, edit out[group.end..])
     }
 
     if group.add(pruned, edit out) is some(settled) { return settled }
@@ -97,7 +87,7 @@ simd fn Cutter.cut_group(
 
 // The nodes are asked about in order.
 inline fn Cutter.sweep_at(edit self, sweeps: Sweeps, at: Size) -> Sweep? {
-  while sweeps.all.get(@next_sweep) is some(run) and run.at <= at {
+  while sweeps.all.items().get(@next_sweep) is some(run) and run.at <= at {
     @next_sweep += 1
     if run.at == at { return run }
   }

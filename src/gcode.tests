@@ -15,7 +15,7 @@ fn gcode_of(text: Str, layer_height: LayerHeight, style: Style) -> (Text, Job) {
   check_fit(bounds, layer_height)
   grid = grid_for(bounds, layer_height)
   var worker = Worker.new(root, grid, style)
-  job = with Board = Schedule.new(grid, style, 1) {
+  job = with Board = Schedule.new(root, grid, style, 1) {
     write(
       bounds,
       layer_height,

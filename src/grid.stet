@@ -37,7 +37,12 @@ pub inline fn Grid.point(self, column: Int, row: Int, layer: Int) -> Point {
   }
 }
 
-pub fn Grid.new_bitmap(self) -> Bitmap { Bitmap.new(@columns, @rows) }
+// It has room for any layer.
+pub fn Grid.new_bitmap(self) -> Bitmap {
+  var picture = Bitmap.new(@columns, @rows)
+  picture.squares.make_room()
+  picture
+}
 
 pub fn Grid.plane(self, layer: Int) -> Plane { Plane { first: @point(0, 0, layer), pitch: @pitch } }
 

@@ -154,7 +154,7 @@ fn save_gcode(
   out: Path,
 ) -> gcode.Job {
   grid = gcode.grid_for(bounds, height)
-  with Board = Schedule.new(grid, style, cores.count()), Helpers = cores.Crew<()>.new() {
+  with Board = Schedule.new(root, grid, style, cores.count()), Helpers = cores.Crew<()>.new() {
     cores.with_threads(
       Helpers,
       // While other cores run, this is what lets the disk start on the file before it's synced.

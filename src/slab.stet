@@ -17,10 +17,13 @@ pub type Slab {
   pub readonly pruned: Pruned = :empty,
   pub readonly sweeps: Sweeps,
   changing: Layers = all_layers,  // These may differ from the layer below.
-  buffer: List<u8> = [],
+  buffer: List<u8>,
 }
 
-pub fn Slab.new(grid: Grid) -> Slab { Slab { sweeps: Sweeps.new(grid.plane(0)) } }
+// It has room for any slab of the tree. A large list of zeros only takes memory as it's used.
+pub fn Slab.new(root: [u8], grid: Grid) -> Slab {
+  Slab { sweeps: Sweeps.new(grid.plane(0), root.size), buffer: List.filled(root.size, 0) }
+}
 
 // There are no bytes if the slab is empty or full.
 pub inline fn Slab.tree(self) -> [u8] {
@@ -28,8 +31,8 @@ pub inline fn Slab.tree(self) -> [u8] {
 }
 
 pub fn Slab.load(edit self, root: [u8], grid: Grid, number: Size) {
-  // A new list of zeros only takes memory as it's used.
-  if @buffer.size < root.size { @buffer = List.filled(root.size, 0) }
+  claim never allocates
+
   bottom = number * layers
   (below, top) = (grid.plane(bottom - 1), grid.plane(bottom + layers - 1))
   region = below.region(grid.area()).hull(top.region(grid.area()))

@@ -3,7 +3,7 @@ import ./helpers { random_script, tree_of }
 import ./slicer { Slicer }
 
 fn repeated(root: [u8], grid: Grid) -> List<Bool> {
-  var part = Slab.new(grid)
+  var part = Slab.new(root, grid)
   List.filled_by(grid.layers + 1, layer => {
     if layer % layers == 0 { part.load(root, grid, layer / layers) }
     part.repeats(layer)

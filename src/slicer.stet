@@ -10,6 +10,7 @@ import ./plane { Area, Plane }
 import ./prune { Pruned }
 import ./slab { Slab }
 import ./tile { Mask }
+import ./tree
 
 // How many samples wide the tiles are at each level.
 const tile_sizes: [i32; 3] = [4 * tile.max_size, tile.max_size, bitmap.square_size]
@@ -20,33 +21,40 @@ const too_much_effort = 8
 pub type Slicer { root: [u8], grid: Grid, current: Slab, painter: Painter }
 
 pub fn Slicer.new(root: [u8], grid: Grid) -> Slicer {
-  Slicer { root, grid, current: Slab.new(grid), painter: Painter.new() }
+  Slicer { root, grid, current: Slab.new(root, grid), painter: Painter.new(root, grid) }
 }
 
 // Draws a layer on a bitmap from `Grid.new_bitmap`. It's quickest to take the layers in order.
 pub fn Slicer.draw(edit self, layer: Size, edit picture: Bitmap) {
+  claim never allocates
+
   if @current.number != layer / slab.layers { @current.load(@root, @grid, layer / slab.layers) }
   @painter.draw(@current, @grid, layer, edit picture)
 }
 
 // This only holds scratch space. One buffer is for the layer, and one for each size of tile.
-pub type Painter { layer_cutter: Cutter, buffers: List<List<u8>>, masks: List<Mask> = [] }
+pub type Painter { layer_cutter: Cutter, buffers: List<List<u8>>, masks: List<Mask> }
 
-pub fn Painter.new() -> Painter {
-  Painter { layer_cutter: Cutter.new(), buffers: List.filled(1 + tile_sizes.size, []) }
+// It has room for any layer of the tree. A large list of zeros only takes memory as it's used.
+pub fn Painter.new(root: [u8], grid: Grid) -> Painter {
+  Painter {
+    layer_cutter: Cutter.new(root.size, grid.area()),
+    buffers: List.filled_by(1 + tile_sizes.size, _ => List.filled(cut.growth * root.size, u8(0))),
+    // A leaf's level counts too, since a sweep becomes a group.
+    masks: List.filled(tile.masks_needed(tree.levels(root)), tile.blank_mask()),
+  }
 }
 
 pub fn Painter.draw(edit self, source: Slab, grid: Grid, layer: Size, edit picture: Bitmap) {
   require source.number == layer / slab.layers
+  claim never allocates
 
   (all, plane) = (grid.area(), grid.plane(layer))
   picture.squares.clear()
-  slab_size = size_to_draw(source.pruned, all, edit picture) else return
-  make_room(edit @buffers[0], cut.growth * slab_size)
+  if size_to_draw(source.pruned, all, edit picture) is none { return }
   job = cutter.Job { root: source.tree(), sweeps: source.sweeps, plane }
   pruned = @layer_cutter.cut(job, all, edit @buffers[0])
   size = size_to_draw(pruned, all, edit picture) else return
-  while @masks.size < tile.masks_needed(@layer_cutter.levels) { @masks.push(tile.blank_mask()) }
   draw_tiles(@buffers[0][..size], plane, all, edit @buffers[1..], edit @masks, edit picture)
 }
 
@@ -61,11 +69,6 @@ fn size_to_draw(pruned: Pruned, area: Area, edit picture: Bitmap) -> Size? {
   none
 }
 
-// A new list of zeros only takes memory as it's used, so this leaves plenty to spare.
-fn make_room(edit buffer: List<u8>, size: Size) {
-  if buffer.size < size { buffer = List.filled(2 * size, 0) }
-}
-
 // Prunes to each tile of an area in the first of the buffers, and leaves the others for its tiles.
 fn draw_tiles(
   source: [u8],
@@ -75,7 +78,6 @@ fn draw_tiles(
   edit masks: [Mask],
   edit picture: Bitmap,
 ) {
-  make_room(edit buffers[0], source.size)
   step = tile_sizes[tile_sizes.size - buffers.size]
   for front in area.front..area.back by step {
     for left in area.left..area.right by step {

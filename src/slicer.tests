@@ -119,11 +119,15 @@ test "the first and last layers of a slab keep their own solids" {
   }
 }
 
-test "once a bitmap has grown, drawing on it allocates nothing" {
-  root = tree_of("ring 200 move 5 0 0 sphere 1")
+test "drawing allocates nothing, even the first time" {
+  root = tree_of(
+    each(
+      "ring 200 move 5 0 0 sphere 1",
+      "subtract \{ torus 3 1 intersect \{ cone 4 1 2 turn x 9 box 9 2 1 } cylinder 3 1 }",
+    )
+  )
   grid = Grid.over(tree.bounds(root), 50, 100)
   var slicer = Slicer.new(root, grid), picture = grid.new_bitmap()
-  for layer in 0..grid.layers { slicer.draw(layer, edit picture) }
   expect sim.bytes_allocated(() => for layer in 0..grid.layers { slicer.draw(layer, edit picture) })
     == 0
 }

@@ -13,6 +13,7 @@ pub type Squares<n> {
   pub readonly rows: Size,
   slots: List<Slot>,
   pub readonly words: List<[u64; n]>,
+  slots_used: Slot = 2,
 }
 
 pub fn Squares.new<n>(columns: Size, rows: Size) -> Squares<n> {
@@ -24,9 +25,12 @@ pub fn Squares.new<n>(columns: Size, rows: Size) -> Squares<n> {
   }
 }
 
+// Makes room for every square to have its own slot.
+pub fn Squares.make_room<n>(edit self) { @words.grow_to(2 + @columns * @rows, [0; n]) }
+
 pub fn Squares.clear<n>(edit self) {
   @slots.fill(empty)
-  @words.truncate(2)
+  @slots_used = 2
 }
 
 inline fn Squares.index<n>(self, column: Int, row: Int) -> Int {
@@ -47,6 +51,12 @@ pub inline fn Squares.fill<n>(edit self, column: Int, row: Int) {
 
 // Sets a square that's still empty.
 pub inline fn Squares.put<n>(edit self, column: Int, row: Int, square: [u64; n]) {
+  if @slots_used == @words.size { @words.push([0; n]) }
+  @put_in_room(column, row, square)
+}
+
+// The same, after `make_room`.
+pub inline fn Squares.put_in_room<n>(edit self, column: Int, row: Int, square: [u64; n]) {
   var some_have: u64 = 0, all_have = u64.max_value()
   for k in 0..n {
     some_have |= square[k]
@@ -55,6 +65,7 @@ pub inline fn Squares.put<n>(edit self, column: Int, row: Int, square: [u64; n])
 
   if some_have == 0 { return }
   if all_have == u64.max_value() { return @fill(column, row) }
-  @slots[@index(column, row)] = u32(@words.size)
-  @words.push(square)
+  @slots[@index(column, row)] = @slots_used
+  @words[@slots_used] = square
+  @slots_used += 1
 }

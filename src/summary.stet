@@ -5,22 +5,21 @@ import ./space { Bounds }
 import ./tree
 import ./units { mm }
 
-data Counts { solids: Int = 0, groups: Int = 0, levels: Int = 0 }
+data Counts { solids: Int = 0, groups: Int = 0 }
 
 pub fn describe(root: [u8]) -> Text {
   var counts = Counts {}
-  counts.include(root, 1)
+  counts.include(root)
   solids = counts.solids.with_noun("solid", "solids")
   groups = counts.groups.with_noun("group", "groups")
-  levels = counts.levels.with_noun("level", "levels")
+  levels = tree.levels(root).with_noun("level", "levels")
   "{solids}, {groups}, {levels}, {root.size.with_commas()} bytes"
 }
 
-fn Counts.include(edit self, node: [u8], level: Int) {
-  @levels = max(@levels, level)
+fn Counts.include(edit self, node: [u8]) {
   if tree.kind(node) is :group(_) {
     @groups += 1
-    for child in tree.children(node) { @include(child, level + 1) }
+    for child in tree.children(node) { @include(child) }
   } else {
     @solids += 1
   }

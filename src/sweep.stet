@@ -4,6 +4,7 @@
 
 import ./plane { Plane }
 import ./solid { Axis, Solid }
+import ./stack { Stack }
 import ./tree
 
 // A shorter run, or one with longer steps for its radius, is quicker to take a sphere at a time.
@@ -27,22 +28,27 @@ pub inline fn Piece.can_divide(self) -> Bool { @last - @first > 1 }
 pub data Sweep { at: Size, first: Size, count: Size }
 
 // The sweeps of one tree, in preorder. `plane` is what the balls are measured from.
-pub type Sweeps {
-  pub readonly plane: Plane,
-  pub readonly all: List<Sweep> = [],
-  balls: List<Ball> = [],
+pub type Sweeps { pub readonly plane: Plane, pub readonly all: Stack<Sweep>, balls: Stack<Ball> }
+
+// It has room for the sweeps of any tree that's up to so many bytes.
+pub fn Sweeps.new(plane: Plane, tree_size: Size) -> Sweeps {
+  spheres = tree_size / tree.solid_size
+  blank = Ball { x: 0.0, y: 0.0, z: 0.0, inner: 0.0, outer: 0.0, clip: 0.0, sag: 0.0 }
+  Sweeps {
+    plane,
+    all: Stack.new(spheres / fewest_spheres, Sweep { at: 0, first: 0, count: 0 }),
+    balls: Stack.new(spheres, blank),
+  }
 }
 
-pub fn Sweeps.new(plane: Plane) -> Sweeps { Sweeps { plane } }
-
 pub inline fn Sweeps.balls_of(self, run: Sweep) -> [Ball] {
-  @balls[run.first..run.first + run.count]
+  @balls.items()[run.first..run.first + run.count]
 }
 
 pub fn Sweeps.find(edit self, root: [u8], plane: Plane) {
   @plane = plane
-  @all.clear()
-  @balls.clear()
+  @all.truncate(0)
+  @balls.truncate(0)
   if root.size > fewest_spheres * tree.solid_size { @search(root, 0) }
 }
 
@@ -91,7 +97,7 @@ simd fn Sweeps.add_sweep(edit self, spheres: [u8], at: Size) {
   }
 
   count = @balls.size - first
-  _ = measure_sag(edit @balls[first..], Piece { first: 0, last: u32(count - 1) })
+  _ = measure_sag(edit @balls.items()[first..], Piece { first: 0, last: u32(count - 1) })
   @all.push(Sweep { at, first, count })
 }
 

@@ -10,6 +10,7 @@ import ./cut { Group }
 import ./plane { Area, Plane }
 import ./profile { lanes }
 import ./prune { Pruned }
+import ./stack { Stack }
 import ./sweep { Ball, Piece }
 import ./tile { bits_between }
 import ./tree
@@ -20,10 +21,22 @@ pub data Source { spheres: [u8], balls: [Ball], plane: Plane, z: F32 }
 // A piece, and a bit for each block of a square's rows where it may matter.
 data Doubt { piece: Piece, blocks: u8 }
 
-// This only holds scratch space. `pieces` is a stack, of those near each area that's being divided.
-pub type Sweeper { pieces: List<Piece> = [], doubts: List<Doubt> = [] }
+// This only holds scratch space. `pieces` has those near each area that's being divided.
+pub type Sweeper { pieces: Stack<Piece>, doubts: Stack<Doubt> }
 
-pub fn Sweeper.new() -> Sweeper { Sweeper {} }
+// It has room for a sweep of so many spheres, anywhere within an area.
+//
+// The pieces near one area don't overlap, so there are fewer of them than spheres. Dividing those
+// as far as they go makes fewer than as many again.
+pub fn Sweeper.new(spheres: Size, within: Area) -> Sweeper {
+  longer_side = max(within.right - within.left, within.back - within.front)
+  nested_areas = (longer_side / square_size + 1).bit_width() + 1
+  blank = Piece { first: 0, last: 0 }
+  Sweeper {
+    pieces: Stack.new(1 + nested_areas * spheres, blank),
+    doubts: Stack.new(2 * spheres, Doubt { piece: blank, blocks: 0 }),
+  }
+}
 
 // Returns none if the answer doesn't fit in `out`.
 pub fn Sweeper.collapse(edit self, source: Source, within: Area, edit out: [u8]) -> Pruned? {
@@ -35,7 +48,7 @@ pub fn Sweeper.collapse(edit self, source: Source, within: Area, edit out: [u8])
     back: within.back.round_up(square_size),
   }
 
-  @pieces.clear()
+  @pieces.truncate(0)
   @pieces.push(Piece { first: 0, last: u32(source.balls.size - 1) })
   if @divide(source, squares, 0, edit group, edit out) { group.finish(edit out) } else { none }
 }
@@ -53,7 +66,7 @@ simd fn Sweeper.divide(
   if out.size - group.end < cut.patch_size { return false }
   end = @pieces.size
   for at in start..end {
-    if @gather(source, @pieces[at], area) {
+    if @gather(source, @pieces.items()[at], area) {
       _ = group.add(cut.write_block(edit out[group.end..], area.overlap(group.relevant)), edit out)
       @pieces.truncate(end)
       return true
@@ -102,8 +115,8 @@ simd fn Sweeper.gather(edit self, source: Source, piece: Piece, area: Area) -> B
 // first, so that most samples are settled before any is looked at closely.
 simd fn Sweeper.sample(edit self, source: Source, area: Area, start: Size) -> Square {
   var outside = [u64.max_value(); square_size], drawn: u32? = none
-  @doubts.clear()
-  for piece in @pieces[start..] {
+  @doubts.truncate(0)
+  for piece in @pieces.items()[start..] {
     if drawn != piece.first {
       source.core(piece.first).remove(area, all_blocks, edit outside)
     }
@@ -115,7 +128,7 @@ simd fn Sweeper.sample(edit self, source: Source, area: Area, start: Size) -> Sq
 
   var done = 0
   while done < @doubts.size {
-    Doubt { piece, blocks: suspect } = @doubts[done]
+    Doubt { piece, blocks: suspect } = @doubts.items()[done]
     done += 1
     blocks = blocks_touched(source.hull(piece), area, suspect, outside)
     if blocks == 0 { continue }

@@ -3,6 +3,7 @@ import ./cutter { Cutter }
 import ./grid { Grid }
 import ./helpers { random_sweep, tree_of }
 import ./slicer { Slicer }
+import ./space { Point }
 import ./sweep { Sweeps }
 
 // The first of each pair of samples that differ, side by side or one in front of the other, has to
@@ -44,7 +45,7 @@ fn cut_size(text: Str) -> Size {
   root = tree_of(text)
   grid = Grid.over(tree.bounds(root), 50, 200)
   plane = grid.plane(grid.layers / 2)
-  var sweeps = Sweeps.new(plane), layer_cutter = Cutter.new()
+  var sweeps = Sweeps.new(plane, root.size), layer_cutter = Cutter.new(root.size, grid.area())
   var out = List.filled(cut.growth * root.size, u8(0))
   sweeps.find(root, plane)
   pruned = layer_cutter.cut(cutter.Job { root, sweeps, plane }, grid.area(), edit out)
@@ -55,4 +56,15 @@ fn cut_size(text: Str) -> Size {
 test "a sweep is collapsed, unless that would make it larger" {
   expect cut_size("ring 1000 move 1 0 0 sphere 2") <= cut.header_size + 4 * cut.patch_size
   expect cut_size("ring 64 move 1 0 0 sphere 40") == cut.header_size + 64 * cut.section_size
+}
+
+// The spheres jump to and fro, so no piece is short enough to keep whole, or can be ruled out.
+test "there's room for a sweep that has to be divided all the way, in every area" {
+  width = each(64, 65, 129, 200, 520)
+  var text = "add \{"
+  for n in 0..70 { text.add(" move {n % 2 * 30} 0 0 sphere 300") }
+  root = tree_of(text + " }")
+  first = Point { x: 0, y: 299_000 - 20 * i32(width), z: 0 }
+  grid = Grid { first, pitch: 40, layer_height: 1, columns: width, rows: width, layers: 1 }
+  check_edges(root, grid, 0, List.filled_by(40, y => width / 2 + y - 20))
 }

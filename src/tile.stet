@@ -31,7 +31,11 @@ pub simd fn draw(root: [u8], plane: Plane, tile: Area, edit masks: [Mask], edit 
         for k in 0..8 { inside[8 * block + k] = ~outside[8 * block + k] }
       }
 
-      picture.squares.put(tile.left / square_size + column, tile.front / square_size + row, inside)
+      picture.squares.put_in_room(
+        tile.left / square_size + column,
+        tile.front / square_size + row,
+        inside,
+      )
     }
   }
 }

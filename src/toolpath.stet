@@ -39,9 +39,15 @@ pub type Planner {
   tracer: Tracer,
 }
 
-pub fn Planner.new(grid: Grid, walls: Walls) -> Planner {
-  area = grid.new_bitmap()
-  Planner { grid, walls, painter: Painter.new(), area, wall: area, tracer: Tracer.new() }
+pub fn Planner.new(root: [u8], grid: Grid, walls: Walls) -> Planner {
+  Planner {
+    grid,
+    walls,
+    painter: Painter.new(root, grid),
+    area: grid.new_bitmap(),
+    wall: Bitmap.new(grid.columns, grid.rows),
+    tracer: Tracer.new(),
+  }
 }
 
 pub fn Planner.plan(edit self, source: Slab, number: Size, edit layer: Layer) {

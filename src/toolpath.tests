@@ -4,7 +4,7 @@ import ./helpers { random_script, tree_of }
 import ./tree
 
 fn plan<E>(root: [u8], grid: Grid, style: Style, visit: fn(Size, [Spot]) fails E) {
-  with Board = Schedule.new(grid, style, 1) {
+  with Board = Schedule.new(root, grid, style, 1) {
     var worker = Worker.new(root, grid, style)
     each_path(grid, style, (edit layer) => worker.fetch(edit layer), visit)
   }

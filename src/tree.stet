@@ -131,6 +131,16 @@ pub Children is Iterator {
   }
 }
 
+// How many nodes there are on the longest way from the root to a leaf.
+pub fn levels(node: [u8]) -> Size {
+  var below: Size = 0
+  if kind(node) is :group(_) {
+    for child in children(node) { below = max(below, levels(child)) }
+  }
+
+  below + 1
+}
+
 // Writes the header of a node that's to take up all of `node`.
 pub inline fn write_header(edit node: [u8], node_kind: Kind, node_bounds: Bounds) {
   require header_size <= node.size <= max_size
