@@ -1,5 +1,7 @@
 // Decides whether some bytes are a well-formed tree. The rest of the program relies on that.
 
+part proofs/check
+
 import ./space { Bounds }
 import ./tree { Operation, header_size, solid_size }
 
@@ -38,8 +40,11 @@ pub spec fn is_tree(node: [u8], levels: Int) -> Bool {
   }
 }
 
+// Whether the bytes are a tree that the check accepts.
+pub spec fn is_checked(root: [u8]) -> Bool { is_tree(root, max_levels) }
+
 // Whether the bytes are trees laid end to end, whose bounds turn `so_far` into `wanted`.
-spec fn are_trees(
+pub spec fn are_trees(
   nodes: [u8],
   levels: Int,
   operation: Operation,

@@ -3,7 +3,9 @@
 
 import cores
 import tasks
+import ./check
 import ./grid { Grid }
+import ./model { Model }
 import ./slab { Slab }
 import ./toolpath { Layer, Planner, Style }
 
@@ -115,21 +117,24 @@ fn Schedule.take_layer(edit self, edit layer: Layer) -> Bool? {
 }
 
 pub type Worker { root: [u8], grid: Grid, planner: Planner }
+  claim check.is_checked(@root)
 
 pub fn Worker.new(root: [u8], grid: Grid, style: Style) -> Worker {
+  proved require check.is_checked(root)
+
   Worker { root, grid, planner: Planner.new(root, grid, style.walls) }
 }
 
 // Starts the helpers, and returns the worker that's to fetch the layers. It does the jobs of any
 // helper that can't be started.
-pub fn Worker.start(root: [u8], grid: Grid, style: Style) -> Worker {
+pub fn Worker.start(part: Model, grid: Grid, style: Style) -> Worker {
   for _ in 1..Board.core_count() { _ = Helpers.start(()) }
-  Worker.new(root, grid, style)
+  Worker.new(part.tree, grid, style)
 }
 
 // Does jobs until there are no more, or its task is canceled.
-pub fn help(root: [u8], grid: Grid, style: Style) {
-  var worker = Worker.new(root, grid, style)
+pub fn help(part: Model, grid: Grid, style: Style) {
+  var worker = Worker.new(part.tree, grid, style)
   loop {
     var next = Next.wait
     _ = changed.wait_until(() => {

@@ -9,13 +9,13 @@ const part = "move 0 0 -3 box 3 3 4  turn x 8 box 2 2 10  move 0 0 4 sphere 2"
 
 // Returns every path, with its layer's number.
 fn paths_on(core_count: Int) -> List<(Int, List<Spot>)> {
-  root = tree_of(part)
-  grid = Grid.over(tree.bounds(root), 100, 150)
-  with Board = Schedule.new(root, grid, style, core_count), Helpers = cores.Crew<()>.new() {
+  built = Model.of(tree_of(part))
+  grid = Grid.over(tree.bounds(built.tree), 100, 150)
+  with Board = Schedule.new(built.tree, grid, style, core_count), Helpers = cores.Crew<()>.new() {
     cores.with_threads(
       Helpers,
       () => {
-        var writer = Worker.start(root, grid, style), found = List<(Int, List<Spot>)>()
+        var writer = Worker.start(built, grid, style), found = List<(Int, List<Spot>)>()
         toolpath.each_path(
           grid,
           style,
@@ -25,7 +25,7 @@ fn paths_on(core_count: Int) -> List<(Int, List<Spot>)> {
 
         found
       },
-      _ => help(root, grid, style),
+      _ => help(built, grid, style),
     )
   }
 }

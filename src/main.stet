@@ -130,7 +130,7 @@ fn slice(file: cli.File, options: Slicing) {
   bounds = extent(part)
   style = toolpath.Style { walls: options.walls, skin: options.skin, infill: options.infill }
   job = save_gcode(
-    part.tree,
+    part,
     bounds,
     i32(options.layer_height.units),
     style,
@@ -147,14 +147,14 @@ fn slice(file: cli.File, options: Slicing) {
 }
 
 fn save_gcode(
-  root: [u8],
+  part: Model,
   bounds: Bounds,
   height: gcode.LayerHeight,
   style: toolpath.Style,
   out: Path,
 ) -> gcode.Job {
   grid = gcode.grid_for(bounds, height)
-  with Board = Schedule.new(root, grid, style, cores.count()), Helpers = cores.Crew<()>.new() {
+  with Board = Schedule.new(part.tree, grid, style, cores.count()), Helpers = cores.Crew<()>.new() {
     cores.with_threads(
       Helpers,
       // While other cores run, this is what lets the disk start on the file before it's synced.
@@ -162,7 +162,7 @@ fn save_gcode(
         var job = gcode.Job { layers: 0, gaps: 0 }
         io.save_with(out, add => {
           gcode.check_fit(bounds, height)
-          var writer = Worker.start(root, grid, style)
+          var writer = Worker.start(part, grid, style)
           job = gcode.write(bounds, height, style, (edit layer) => writer.fetch(edit layer), add)
         })
 
@@ -170,7 +170,7 @@ fn save_gcode(
       }) catch cores.Interrupted(_) {
         panic("nothing cancels the save")
       },
-      _ => crew.help(root, grid, style),
+      _ => crew.help(part, grid, style),
     )
   }
 }

@@ -1,7 +1,10 @@
 // Rewrites a tree as a smaller one that means the same within a region.
 
-import ./check
-import ./space { Bounds }
+part proofs/prune
+
+import ./check { are_trees, is_tree }
+import ./meaning { Answer, after_all, after_one, at_first, is_inside }
+import ./space { Bounds, Point }
 import ./tree { Operation, header_size }
 
 pub type Pruned =
@@ -9,18 +12,46 @@ pub type Pruned =
   | full        // every point of it is
   | kept(Size)  // a tree of this many bytes was written
 
+// Whether what was written, if anything, is exactly one well-formed tree.
+pub spec fn Pruned.is_well_formed(self, out: [u8], levels: Int) -> Bool {
+  if self is :kept(size) { size <= out.size and is_tree(out[..size], levels) }
+}
+
+pub spec fn Pruned.has(self, out: [u8], point: Point) -> Bool {
+  match self {
+    :empty => false
+    :full => true
+    :kept(size) => size <= out.size and is_inside(out[..size], point)
+  }
+}
+
+// Whether it calls every point of the region inside or outside just as the tree does.
+pub spec fn Pruned.agrees(self, out: [u8], node: [u8], region: Bounds) -> Bool {
+  every point: Point {
+    if region.has(point) { @has(out, point) == is_inside(node, point) }
+  }
+}
+
 // Prunes a well-formed tree into the start of `out`. The new tree is never the larger.
 pub fn prune(root: [u8], region: Bounds, edit out: [u8]) -> Pruned {
   require header_size <= root.size <= out.size
-  claim never allocates
+  proved require check.is_checked(root)
+  claim result.agrees(out, root, region)
 
   // Every length in the new tree lands at the end of its subtree.
-  tested claim if result is :kept(size) { check.is_tree(out[..size], check.max_levels) }
+  claim result.is_well_formed(out, check.max_levels)
+  claim if result is :kept(size) { size <= root.size }
+  claim never allocates
 
-  prune_node(root, region, edit out)
+  prune_node(root, region, edit out, proof_only(check.max_levels))
 }
 
-inline fn prune_node(node: [u8], region: Bounds, edit out: [u8]) -> Pruned {
+inline fn prune_node(node: [u8], region: Bounds, edit out: [u8], levels: ProofOnly<Int>) -> Pruned {
+  proved require is_tree(node, levels), node.size <= out.size
+  claim result.agrees(out, node, region), is_tidy(result, out, node, region, levels)
+
+  proof bounds_hold_all(node, levels)
+
   // Most nodes end here, and are stepped over without being read any further.
   near = region.overlap(tree.bounds(node))
   if near.is_empty() { return :empty }
@@ -32,11 +63,13 @@ inline fn prune_node(node: [u8], region: Bounds, edit out: [u8]) -> Pruned {
       :full => :full
       :mixed => keep(node[..tree.solid_size], edit out)
     }
-    :group(operation) => prune_group(node, operation, region, edit out)
+    :group(operation) => prune_group(node, operation, region, edit out, levels)
   }
 }
 
 inline fn keep(leaf: [u8], edit out: [u8]) -> Pruned {
+  claim result == :kept(leaf.size) and leaf.size <= out.size and out[..leaf.size] == leaf
+
   out[..leaf.size].copy_from(leaf)
   :kept(leaf.size)
 }
@@ -55,12 +88,37 @@ pub table effect(operation: Operation, is_first: Bool, child_is_full: Bool) -> E
   :subtract  | false | true  => :empty_group
 }
 
-fn prune_group(group: [u8], operation: Operation, region: Bounds, edit out: [u8]) -> Pruned {
+fn prune_group(
+  group: [u8],
+  operation: Operation,
+  region: Bounds,
+  edit out: [u8],
+  levels: ProofOnly<Int>,
+) -> Pruned {
+  proved require is_tree(group, levels), tree.kind_of(group.load_le32(0)) == :group(operation)
+  proved require not region.is_empty(), group.size <= out.size
+  claim result.agrees(out, group, region), is_tidy(result, out, group, region, levels)
+
   // The header is written last, when the length and the bounds are known.
   var end: Size = header_size, count = 0, joined = region
   var relevant = region, starts_full = false
+  spec task = Task { group, operation, region, levels: levels - 1 }
+  spec var left = group[header_size..], seen = tree.bounds(group[header_size..])
   for child in tree.children(group) {
-    pruned = prune_node(child, relevant, edit out[end..])
+    invariant left == _rest.rest and header_size <= end <= group.size - left.size
+    invariant are_trees(left, levels - 1, operation, seen, tree.bounds(group))
+    invariant task.is_under_way(out[header_size..end], count, joined, left)
+    invariant relevant == task.relevant(count, joined)
+    invariant task.is_full_so_far(out[header_size..end], count, starts_full, left)
+
+    spec kept = out[header_size..end]
+    pruned = prune_node(child, relevant, edit out[end..], proof_only(levels - 1))
+    prove out[header_size..end] == kept
+    proof after_child(task, kept, count, joined, left, pruned, out[end..])
+    spec before = left
+    spec seen = operation.join(seen, tree.bounds(left))
+    spec left = left[child.size..]
+
     size = if pruned is :kept(written) {
       written
     } else {
@@ -77,6 +135,13 @@ fn prune_group(group: [u8], operation: Operation, region: Bounds, edit out: [u8]
       }
     }
 
+    spec longer = out[header_size..end + size]
+    prove longer[..kept.size] == kept and longer[kept.size..] == out[end..end + size]
+    prove is_tree(out[end..end + size], levels - 1)
+    prove Pruned.kept(size).agrees(out[end..], child, relevant)
+    proof after_keeping(task, longer, kept.size, count, joined, before)
+    prove tree.bounds(longer[kept.size..]) == tree.bounds(out[end..])
+
     bounds = tree.bounds(out[end..])
     joined = if count == 0 { bounds } else { operation.join(joined, bounds) }
     end += size
@@ -86,6 +151,7 @@ fn prune_group(group: [u8], operation: Operation, region: Bounds, edit out: [u8]
     if operation is not :add { relevant = region.overlap(joined) }
   }
 
+  spec kept = out[header_size..end]
   if count == 0 {
     return if operation is :add { :empty } else { :full }
   }
@@ -93,24 +159,43 @@ fn prune_group(group: [u8], operation: Operation, region: Bounds, edit out: [u8]
   if count == 1 and starts_full { return :full }
   if count == 1 {
     out.copy_items(header_size, 0, end - header_size)
+    prove out[..end - header_size] == kept
+    proof only_child(task, kept, joined, left)
     return :kept(end - header_size)
   }
 
   tree.write_header(edit out[..end], :group(operation), joined)
+  prove out[..end][header_size..] == kept
   :kept(end)
 }
 
 // Returns a box around the tree that leaves out what's been cut from its sides, where pruning can
 // tell. The tree's own bounds don't allow for anything that's subtracted.
 pub fn tight_bounds(root: [u8]) -> Bounds {
+  proved require check.is_checked(root)
+  claim holds_all(result, root)
+
+  proof bounds_hold_all(root, check.max_levels)
   var scratch = List.filled(root.size, u8(0)), bounds = tree.bounds(root)
 
   // A side may only be seen to be empty after the others have been trimmed.
   for _ in 0..2 {
-    for side in Side.all { bounds = trimmed(root, bounds, side, edit scratch) }
+    invariant holds_all(bounds, root)
+
+    for side in Side.all {
+      invariant holds_all(bounds, root)
+
+      bounds = trimmed(root, bounds, side, edit scratch)
+    }
   }
 
   bounds
+}
+
+pub spec fn holds_all(bounds: Bounds, root: [u8]) -> Bool {
+  every point: Point {
+    if is_inside(root, point) { bounds.has(point) }
+  }
 }
 
 // This is about half of the space that a model may take up.
@@ -118,6 +203,9 @@ const thickest_shaving: i32 = 1 << 23
 
 // Tries a shaving of each power of two, from the thickest down, and cuts off those that are empty.
 fn trimmed(root: [u8], bounds: Bounds, side: Side, edit scratch: [u8]) -> Bounds {
+  proved require check.is_checked(root), holds_all(bounds, root)
+  claim holds_all(result, root)
+
   if bounds.is_empty() { return bounds }
 
   // Pruning only finds a region empty if it would find every part of it empty. So thin shavings,
@@ -130,6 +218,8 @@ fn trimmed(root: [u8], bounds: Bounds, side: Side, edit scratch: [u8]) -> Bounds
 
   var kept = bounds
   while step > 1 and not kept.is_empty() {
+    invariant holds_all(kept, root)
+
     step /= 2
     (shaving, rest) = shave(kept, side, step)
     if prune(root, shaving, edit scratch) is :empty { kept = rest }
@@ -142,6 +232,10 @@ type Side = left | right | front | back | bottom | top
 
 // Cuts a slice of the given thickness off one side, and returns the slice and the rest.
 fn shave(bounds: Bounds, side: Side, thickness: i32) -> (Bounds, Bounds) {
+  claim every point: Point {
+    if bounds.has(point) { result.0.has(point) or result.1.has(point) }
+  }
+
   var lower = bounds, upper = bounds
   match side {
     :left => lower.high.x = bounds.low.x + thickness

@@ -1,5 +1,6 @@
 // Draws one cross-section of a part as text.
 
+import ./check
 import ./grid { Grid }
 import ./slicer { Slicer }
 import ./space { Bounds }
@@ -14,6 +15,8 @@ table character(upper: Bool, lower: Bool) -> Char {
 
 // The part is seen from above, and its longer side takes at most `samples` samples.
 pub fn draw(root: [u8], bounds: Bounds, z: i32, samples: i32) -> Text {
+  proved require check.is_checked(root)
+
   longer_side = max(bounds.high.x - bounds.low.x, bounds.high.y - bounds.low.y)
   var grid = Grid.over(bounds, longer_side.ceil_div(samples), 1)
   grid.first.z = z

@@ -1,5 +1,6 @@
 // A tree that's been pruned to a few layers, and to the one below those.
 
+import ./check
 import ./grid { Grid }
 import ./prune { Pruned }
 import ./solid { Solid, distance }
@@ -31,6 +32,7 @@ pub inline fn Slab.tree(self) -> [u8] {
 }
 
 pub fn Slab.load(edit self, root: [u8], grid: Grid, number: Size) {
+  proved require check.is_checked(root)
   claim never allocates
 
   bottom = number * layers

@@ -3,6 +3,7 @@
 // that's neither empty nor full is sampled.
 
 import ./bitmap { Bitmap }
+import ./check
 import ./cut
 import ./cutter { Cutter }
 import ./grid { Grid }
@@ -19,8 +20,11 @@ const tile_sizes: [i32; 3] = [4 * tile.max_size, tile.max_size, bitmap.square_si
 const too_much_effort = 8
 
 pub type Slicer { root: [u8], grid: Grid, current: Slab, painter: Painter }
+  claim check.is_checked(@root)
 
 pub fn Slicer.new(root: [u8], grid: Grid) -> Slicer {
+  proved require check.is_checked(root)
+
   Slicer { root, grid, current: Slab.new(root, grid), painter: Painter.new(root, grid) }
 }
 

@@ -118,7 +118,7 @@ inline fn load_float(node: [u8], at: Size) -> F32 {
 }
 
 // Steps from one child of a group to the next.
-pub type Children { rest: [u8] }
+pub type Children { pub readonly rest: [u8] }
 
 pub inline fn children(group: [u8]) -> Children { Children { rest: group[header_size..] } }
 
@@ -144,6 +144,9 @@ pub fn levels(node: [u8]) -> Size {
 // Writes the header of a node that's to take up all of `node`.
 pub inline fn write_header(edit node: [u8], node_kind: Kind, node_bounds: Bounds) {
   require header_size <= node.size <= max_size
+  claim kind_of(node.load_le32(0)) == node_kind
+  claim length(node) == node.size and bounds(node) == node_bounds
+  claim node[header_size..] == (old node)[header_size..]
 
   node.store_le32(0, code_of(node_kind))
   node.store_le32(4, u32(node.size))

@@ -1,6 +1,7 @@
 // Pictures of a part, and of what the printer made.
 
 import ./canvas { Canvas }
+import ./check
 import ./printer
 import ./grid { Grid }
 import ./slicer { Slicer }
@@ -10,6 +11,8 @@ const strand_radius = printer.line_width / 2
 
 // Slices the part about as finely as the picture can show.
 pub fn render(root: [u8], bounds: Bounds) -> List<u8> {
+  proved require check.is_checked(root)
+
   var picture = Canvas.new(bounds)
   pitch = i32((0.8 / picture.pixels_per_micrometer).to_int_clamped(1, i32.max_value()))
   grid = grid_for(bounds, pitch)
