@@ -67,6 +67,17 @@ pub spec fn are_trees(
     )
 }
 
+// Whether the bytes are trees laid end to end, whatever their bounds are.
+pub spec fn are_siblings(nodes: [u8], levels: Int) -> Bool {
+  decreases nodes.size
+
+  if not (header_size <= nodes.size <= tree.max_size) { return nodes.size == 0 }
+  size = tree.length(nodes)
+  header_size <= size <= nodes.size
+    and is_tree(nodes[..size], levels)
+    and are_siblings(nodes[size..], levels)
+}
+
 pub fn check_tree(bytes: [u8]) fails Malformed {
   claim succeeds == is_tree(bytes, max_levels)
   claim never panics except ["deep recursion"]

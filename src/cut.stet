@@ -10,8 +10,14 @@
 // A section has a solid's profile, as 20 F32s, and then that solid's own node. A group has its two
 // or more children. Nothing outside a node's area is inside the node.
 
+part proofs/cut
+
 import ./bitmap { Square, square_size }
-import ./plane { Area, Plane }
+import ./cut_meaning {
+  after_all, are_cuts, has, is_cut, is_inside, is_well_formed, starts_with_a_node,
+}
+import ./meaning { Answer, after_one, at_first, is_final }
+import ./plane { Area, Plane, Sample }
 import ./profile { Band, Profile }
 import ./prune { Pruned }
 import ./solid { Shape, Solid }
@@ -19,7 +25,7 @@ import ./tree { Operation }
 
 pub const header_size = 32
 const band_size = 6 * 4
-const solid_at = header_size + 3 * band_size + 2 * 4
+pub const solid_at = header_size + 3 * band_size + 2 * 4
 pub const patch_size = header_size + 8 * square_size
 pub const section_size = solid_at + tree.solid_size
 
@@ -43,11 +49,21 @@ table group_kind(operation: Operation) -> Kind {
 
 // These read the node that the bytes start with.
 
-pub inline fn kind(node: [u8]) -> Kind { Kind.all[node.load_le32(0)] }
+pub inline fn kind(node: [u8]) -> Kind {
+  require node.size >= header_size, node.load_le32(0) < Kind.all.size
 
-pub inline fn length(node: [u8]) -> Size { Int(node.load_le64(8)) }
+  Kind.all[node.load_le32(0)]
+}
+
+pub inline fn length(node: [u8]) -> Size {
+  require node.size >= header_size, node.load_le64(8) <= 1 << 48
+
+  Int(node.load_le64(8))
+}
 
 pub inline fn area(node: [u8]) -> Area {
+  require node.size >= header_size
+
   Area {
     left: i32.wrap(node.load_le32(16)),
     front: i32.wrap(node.load_le32(20)),
@@ -89,6 +105,24 @@ inline fn load_band(numbers: [u8], at: Size) -> Band {
 
 inline fn load(numbers: [u8], at: Size) -> F32 { F32.from_bits(numbers.load_le32(4 * at)) }
 
+// Returns the child that starts so far into a group.
+pub inline fn child_at(group: [u8], at: Size) -> [u8] {
+  proved require at < group.size, are_cuts(group[at..])
+  claim is_cut(result), at + result.size <= group.size, are_cuts(group[at + result.size..])
+  claim every sample: Sample, operation: Operation, so_far: Answer {
+    after_all(group[at..], operation, so_far, sample) == after_all(
+      group[at + result.size..],
+      operation,
+      after_one(operation, so_far, is_inside(result, sample)),
+      sample,
+    )
+  }
+
+  child = group[at..at + length(group[at..at + header_size])]
+  prove child == group[at..][..child.size] and group[at + child.size..] == group[at..][child.size..]
+  child
+}
+
 // Visits each child of a group until one gives an answer.
 pub inline fn each_child<T: Plain>(group: [u8], visit: fn([u8]) -> T?) -> T? {
   var at = header_size
@@ -104,6 +138,13 @@ pub inline fn each_child<T: Plain>(group: [u8], visit: fn([u8]) -> T?) -> T? {
 // Each of these writes a node at the start of `out`.
 
 inline fn write_header(edit out: [u8], node_kind: Kind, size: Size, node_area: Area) -> Pruned {
+  proved require header_size <= size <= out.size
+  claim result == :kept(size) and starts_with_a_node(out[..size])
+  claim kind(out[..size]) == node_kind
+    and length(out[..size]) == size
+    and area(out[..size]) == node_area
+  claim out[header_size..] == (old out)[header_size..]
+
   edit header = out[..header_size]
   header.store_le64(0, u64(Int(node_kind)))
   header.store_le64(8, u64(size))
@@ -115,11 +156,18 @@ inline fn write_header(edit out: [u8], node_kind: Kind, size: Size, node_area: A
 }
 
 pub inline fn write_block(edit out: [u8], block: Area) -> Pruned {
+  require out.size >= header_size
+  claim result == :kept(header_size) and is_well_formed(result, out)
+  claim every sample: Sample { has(result, out, sample) == block.has(sample) }
+
   write_header(edit out, :block, header_size, block)
 }
 
 // It writes nothing for a square with no samples.
 pub inline fn write_patch(edit out: [u8], patch: Area, square: Square) -> Pruned {
+  proved require patch.is_in_one_square()
+  claim is_well_formed(result, out), result is not :full
+
   var some_have: u64 = 0, all_have = u64.max_value()
   edit words = out[header_size..patch_size]
   for k in 0..square_size {
@@ -133,6 +181,14 @@ pub inline fn write_patch(edit out: [u8], patch: Area, square: Square) -> Pruned
 }
 
 pub inline fn write_section(edit out: [u8], leaf: [u8], reach: Area, outline: Profile) -> Pruned {
+  proved require leaf.size == tree.solid_size,
+    tree.kind_of(leaf.load_le32(0)) is some(:solid(shape))
+      and tree.read_solid(leaf, shape).is_valid()
+  claim is_well_formed(result, out)
+  claim every sample: Sample {
+    has(result, out, sample) == (reach.has(sample) and meaning.is_inside(leaf, sample.point))
+  }
+
   edit numbers = out[header_size..solid_at]
   for i in 0..3 {
     band = outline.bands[i]
@@ -143,13 +199,17 @@ pub inline fn write_section(edit out: [u8], leaf: [u8], reach: Area, outline: Pr
   numbers.store_le32(3 * band_size, outline.lean.bits())
   numbers.store_le32(3 * band_size + 4, outline.drop.bits())
   out[solid_at..section_size].copy_from(leaf[..tree.solid_size])
-  write_header(edit out, :section, section_size, reach)
+  written = write_header(edit out, :section, section_size, reach)
+  prove out[..section_size][solid_at..] == leaf
+  prove out[..section_size].load_le32(solid_at) == leaf.load_le32(0)
+  written
 }
 
 // Builds a group at the start of a buffer, from children that are pruned to `relevant` and written
 // at `end`. The header is written last, when the length and the area are known.
 pub type Group {
-  operation: Operation,
+  pub readonly operation: Operation,
+  pub readonly within: ProofOnly<Area>,
   pub readonly relevant: Area,
   pub readonly end: Size = header_size,
   count: Int = 0,
@@ -157,12 +217,47 @@ pub type Group {
   starts_full: Bool = false,
 }
 
+// Whether the buffer holds the children that have been added.
+pub spec fn Group.is_in(self, out: [u8]) -> Bool {
+  header_size <= @end and (@end == header_size or @end <= out.size) and @has_kept(@kept(out))
+}
+
+pub spec fn Group.kept(self, out: [u8]) -> [u8] {
+  if header_size < @end <= out.size { out[header_size..@end] } else { [] }
+}
+
+// What those children say of a sample.
+pub spec fn Group.answer(self, out: [u8], sample: Sample) -> Answer {
+  after_all(@kept(out), @operation, at_first(@operation), sample)
+}
+
 pub inline fn Group.new(operation: Operation, within: Area) -> Group {
-  Group { operation, relevant: within, joined: within }
+  Group { operation, within: proof_only(within), relevant: within, joined: within }
 }
 
 // Returns the whole group's outcome, if this child settles it.
 pub inline fn Group.add(edit self, child: Pruned, edit out: [u8]) -> Pruned? {
+  proved require @is_in(out),
+    if child is :kept(_) { @end <= out.size and is_well_formed(child, out[@end..]) }
+  claim @operation == old @operation and @within == old @within
+  claim if result is none { @is_in(out) }
+  claim result is not some(:kept(_))
+  claim if @operation is :add and child is not :full { result is none }
+  claim every sample: Sample {
+    next = after_one(
+      @operation,
+      (old self).answer(old out, sample),
+      has(child, (old out)[min(old @end, out.size)..], sample),
+    )
+    if @within.has(sample) {
+      match result {
+        none => @answer(out, sample) == next
+        some(settled) => is_final(@operation, next) and (next is :inside) == (settled is :full)
+      }
+    }
+  }
+
+  spec kept = @kept(out)
   var size: Size = header_size
   if child is :kept(written) {
     size = written
@@ -178,12 +273,17 @@ pub inline fn Group.add(edit self, child: Pruned, edit out: [u8]) -> Pruned? {
     }
   }
 
+  spec longer = out[header_size..@end + size]
+  prove longer[..kept.size] == kept and longer[kept.size..] == out[@end..][..size]
+  proof after_keeping(longer, kept.size, @operation)
+  prove area(longer[kept.size..]) == area(out[@end..@end + header_size])
+
   added = area(out[@end..@end + header_size])
   if @operation is :add {
     @joined = if @count == 0 { added } else { @joined.hull(added) }
   } else if @operation is :intersect or @count == 0 {
-    @joined = @joined.overlap(added)
-    @relevant = @joined
+    @joined = if @count == 0 { added } else { @joined.overlap(added) }
+    @relevant = @relevant.overlap(added)
   }
 
   @end += size
@@ -192,6 +292,15 @@ pub inline fn Group.add(edit self, child: Pruned, edit out: [u8]) -> Pruned? {
 }
 
 pub inline fn Group.finish(self, edit out: [u8]) -> Pruned {
+  proved require @is_in(out)
+  claim is_well_formed(result, out)
+  claim every sample: Sample {
+    if @within.has(sample) {
+      has(result, out, sample) == (@answer(old out, sample) is not :outside)
+    }
+  }
+
+  spec kept = @kept(out)
   if @count == 0 {
     return if @operation is :add { :empty } else { :full }
   }
@@ -199,15 +308,30 @@ pub inline fn Group.finish(self, edit out: [u8]) -> Pruned {
   if @count == 1 and @starts_full { return :full }
   if @count == 1 {
     out.copy_items(header_size, 0, @end - header_size)
+    prove out[..@end - header_size] == kept and kept[..length(kept)] == kept
     return :kept(@end - header_size)
   }
 
-  write_header(edit out, group_kind(@operation), @end, @joined)
+  written = write_header(edit out, group_kind(@operation), @end, @joined)
+  prove out[..@end][header_size..] == kept
+  written
+}
+
+// Whether what was written calls every sample of the tile inside or outside just as a cut does.
+pub spec fn agrees(pruned: Pruned, out: [u8], node: [u8], plane: Plane, tile: Area) -> Bool {
+  every sample: Sample {
+    if plane.has(sample) and tile.has(sample) {
+      has(pruned, out, sample) == is_inside(node, sample)
+    }
+  }
 }
 
 // Prunes a cut to a tile, into the start of `out`. The new cut is never the larger. For each solid
 // that's kept and is larger than the tile, it adds to `effort` by how slow that is to sample.
 pub fn crop(root: [u8], plane: Plane, tile: Area, edit effort: Int, edit out: [u8]) -> Pruned {
+  proved require is_cut(root)
+  claim is_well_formed(result, out)
+  claim agrees(result, out, root, plane, tile)
   claim never allocates
 
   if area(root).overlap(tile).is_empty() { return :empty }
@@ -224,6 +348,9 @@ inline fn crop_node(
   edit effort: Int,
   edit out: [u8],
 ) -> Pruned {
+  proved require is_cut(node)
+  claim is_well_formed(result, out), agrees(result, out, node, plane, tile)
+
   own = area(node)
   if kind(node) is :section {
     if own.right - own.left >= tile.right - tile.left
@@ -231,12 +358,13 @@ inline fn crop_node(
       leaf = read_solid(node)
       match leaf.cover(plane.region(tile)) {
         :empty => return :empty
-        :full => return :full
+        :full => if own.overlap(tile) == tile { return :full }
         :mixed => effort += if profile.is_solved(leaf) { 1 } else { unsolved_effort }
       }
     }
 
     out[..section_size].copy_from(node[..section_size])
+    prove out[..section_size] == node
     return :kept(section_size)
   }
 
@@ -246,6 +374,7 @@ inline fn crop_node(
 
   if kind(node) is :patch {
     out[..patch_size].copy_from(node[..patch_size])
+    prove out[..patch_size] == node
     return :kept(patch_size)
   }
 
@@ -260,12 +389,34 @@ simd fn crop_group(
   edit effort: Int,
   edit out: [u8],
 ) -> Pruned {
-  var group = Group.new(operation, tile)
-  settled = each_child(node, child => {
-    // Most nodes end here, and are stepped over without being read any further.
-    if area(child).overlap(group.relevant).is_empty() { return group.add(:empty, edit out) }
-    group.add(crop_node(child, plane, group.relevant, edit effort, edit out[group.end..]), edit out)
-  })
+  proved require is_cut(node), kind(node).operation == operation
+  claim is_well_formed(result, out), agrees(result, out, node, plane, tile)
 
-  settled else group.finish(edit out)
+  var group = Group.new(operation, tile), at = header_size
+  while at <= node.size - header_size {
+    invariant 0 <= at <= node.size and are_cuts(node[at..])
+    invariant group.operation == operation and group.within == tile and group.is_in(out)
+    invariant every sample: Sample {
+      if plane.has(sample) and tile.has(sample) {
+        after_all(node[at..], operation, group.answer(out, sample), sample)
+          == after_all(node[header_size..], operation, at_first(operation), sample)
+      }
+    }
+
+    child = child_at(node, at)
+    spec kept = group.kept(out)
+
+    // Most nodes end here, and are stepped over without being read any further.
+    pruned = if area(child).overlap(group.relevant).is_empty() {
+      Pruned.empty
+    } else {
+      crop_node(child, plane, group.relevant, edit effort, edit out[group.end..])
+    }
+
+    prove group.kept(out) == kept
+    if group.add(pruned, edit out) is some(settled) { return settled }
+    at += child.size
+  }
+
+  group.finish(edit out)
 }

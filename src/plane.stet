@@ -8,6 +8,25 @@ pub data Plane { first: Point, pitch: i32 }
 // The samples from left and front up to, but not including, right and back.
 pub data Area { left: i32, front: i32, right: i32, back: i32 }
 
+// A sample's place in its layer and in the part. Only claims use this.
+pub data Sample { column: i32, row: i32, point: Point }
+
+pub spec fn Plane.has(self, sample: Sample) -> Bool {
+  @pitch > 0
+    and sample.point.x == @first.x + sample.column * @pitch
+    and sample.point.y == @first.y + sample.row * @pitch
+    and sample.point.z == @first.z
+}
+
+pub spec fn Area.has(self, sample: Sample) -> Bool {
+  @left <= sample.column < @right and @front <= sample.row < @back
+}
+
+// Whether its samples are all in one square of a bitmap.
+pub spec fn Area.is_in_one_square(self) -> Bool {
+  @right <= (@left.floor_div(64) + 1) * 64 and @back <= (@front.floor_div(64) + 1) * 64
+}
+
 pub inline fn Area.is_empty(self) -> Bool { (@left >= @right) | (@front >= @back) }
 
 pub inline fn Area.overlap(self, other: Area) -> Area {
@@ -34,6 +53,10 @@ pub inline fn Plane.point(self, column: Int, row: Int) -> Point {
 
 // Returns the smallest box around an area's samples.
 pub inline fn Plane.region(self, area: Area) -> Bounds {
+  claim every sample: Sample {
+    if @has(sample) and area.has(sample) { result.has(sample.point) }
+  }
+
   last = @point(area.right - 1, area.back - 1)
   Bounds {
     low: @point(area.left, area.front),
@@ -47,6 +70,12 @@ pub inline fn Plane.crosses(self, bounds: Bounds) -> Bool {
 
 // Returns the samples that are within the bounds' x and y.
 pub inline fn Plane.area(self, bounds: Bounds) -> Area {
+  claim every sample: Sample {
+    if @has(sample) {
+      bounds.has(sample.point) == (@crosses(bounds) and result.has(sample))
+    }
+  }
+
   Area {
     left: (bounds.low.x - @first.x).ceil_div(@pitch),
     front: (bounds.low.y - @first.y).ceil_div(@pitch),

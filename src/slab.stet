@@ -20,6 +20,8 @@ pub type Slab {
   changing: Layers = all_layers,  // These may differ from the layer below.
   buffer: List<u8>,
 }
+  claim @pruned.is_well_formed(@buffer, check.max_levels)
+  claim if @pruned is :kept(size) { @sweeps.are_in(@buffer[..size]) }
 
 // It has room for any slab of the tree. A large list of zeros only takes memory as it's used.
 pub fn Slab.new(root: [u8], grid: Grid) -> Slab {
@@ -40,9 +42,10 @@ pub fn Slab.load(edit self, root: [u8], grid: Grid, number: Size) {
   region = below.region(grid.area()).hull(top.region(grid.area()))
   @pruned = prune.prune(root, region, edit @buffer)
   @number = number
-  @sweeps.find(@buffer[..@tree().size], grid.plane(bottom))
+  kept = @buffer[..if @pruned is :kept(size) { size } else { 0 }]
+  @sweeps.find(kept, grid.plane(bottom))
   @changing = if @pruned is :kept(_) {
-    changes(@tree(), grid.plane(bottom).first.z, grid.layer_height)
+    changes(kept, grid.plane(bottom).first.z, grid.layer_height)
   } else {
     0
   }

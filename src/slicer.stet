@@ -5,6 +5,7 @@
 import ./bitmap { Bitmap }
 import ./check
 import ./cut
+import ./cut_meaning
 import ./cutter { Cutter }
 import ./grid { Grid }
 import ./plane { Area, Plane }
@@ -82,6 +83,8 @@ fn draw_tiles(
   edit masks: [Mask],
   edit picture: Bitmap,
 ) {
+  proved require cut_meaning.is_cut(source)
+
   step = tile_sizes[tile_sizes.size - buffers.size]
   for front in area.front..area.back by step {
     for left in area.left..area.right by step {

@@ -1,6 +1,7 @@
 // A list that gets all its room when it's made, so that adding to it never allocates.
 
 pub type Stack<T> { room: List<T>, pub readonly size: Size = 0 }
+  claim @size <= @room.size
 
 // `blank` should be all zeros, since a large list of zeros only takes memory as it's used.
 pub fn Stack.new<T: Plain>(capacity: Size, blank: T) -> Stack<T> {

@@ -2,10 +2,15 @@
 // those out, since thousands of their surfaces cross each tile. But the spheres between two that
 // are close together hardly reach beyond those two, and this works out by how much.
 
+part proofs/sweep
+
+import ./check { are_siblings, is_tree }
+import ./meaning { Answer, after_all, after_one, is_inside }
+import ./space { Point }
 import ./plane { Plane }
 import ./solid { Axis, Solid }
 import ./stack { Stack }
-import ./tree
+import ./tree { Operation }
 
 // A shorter run, or one with longer steps for its radius, is quicker to take a sphere at a time.
 const fewest_spheres = 64
@@ -41,40 +46,83 @@ pub fn Sweeps.new(plane: Plane, tree_size: Size) -> Sweeps {
   }
 }
 
+// Whether each sweep is a run of whole nodes in the tree.
+pub spec fn Sweeps.are_in(self, root: [u8]) -> Bool {
+  every run in @all.items() { run.is_in(root) }
+}
+
+pub spec fn Sweep.is_in(self, root: [u8]) -> Bool {
+  end = @at + @count * tree.solid_size
+  @count > 0 and end <= root.size and are_solids(root[@at..end])
+}
+
+pub inline fn Sweep.size(self) -> Size { @count * tree.solid_size }
+
 pub inline fn Sweeps.balls_of(self, run: Sweep) -> [Ball] {
   @balls.items()[run.first..run.first + run.count]
 }
 
 pub fn Sweeps.find(edit self, root: [u8], plane: Plane) {
+  proved require root.size == 0 or check.is_checked(root)
+  claim @are_in(root)
+
   @plane = plane
   @all.truncate(0)
   @balls.truncate(0)
-  if root.size > fewest_spheres * tree.solid_size { @search(root, 0) }
+  if root.size > fewest_spheres * tree.solid_size {
+    @search(root, 0, proof_only(root), proof_only(check.max_levels))
+  }
 }
 
-// Only spheres that are added together, or all subtracted, make a sweep.
-simd fn Sweeps.search(edit self, group: [u8], group_at: Size) {
+// Only spheres that are added together, or all subtracted, make a sweep. `at` is where the first
+// starts in its group.
+pub inline fn can_join(operation: Operation, at: Size) -> Bool {
+  operation is :add or (operation is :subtract and at > tree.header_size)
+}
+
+simd fn Sweeps.search(
+  edit self,
+  group: [u8],
+  group_at: Size,
+  root: ProofOnly<[u8]>,
+  levels: ProofOnly<Int>,
+) {
+  proved require is_tree(group, levels), appears_at(root, group, group_at), @are_in(root)
+  claim @are_in(root)
+
   :group(operation) = tree.kind(group) else return
+  proof check.has_children(group, levels)
   var at = tree.header_size, run_at = at
   while at < group.size {
+    invariant 0 <= run_at <= at <= group.size and are_siblings(group[at..], levels - 1)
+    invariant are_solids(group[run_at..at]) and @are_in(root)
+
     child = group[at..at + tree.length(group[at..])]
-    is_joined = operation is :add or (operation is :subtract and at > tree.header_size)
+    prove child == group[at..][..child.size]
+      and group[at + child.size..] == group[at..][child.size..]
+    prove group[run_at..at] == root[group_at + run_at..group_at + at]
     if child.size > fewest_spheres * tree.solid_size {
-      @add_run(group[run_at..at], group_at + run_at)
-      @search(child, group_at + at)
+      @add_run(group[run_at..at], group_at + run_at, root)
+      @search(child, group_at + at, root, proof_only(levels - 1))
       run_at = at + child.size
-    } else if not (is_joined and tree.kind(child) is :solid(:sphere)) {
-      @add_run(group[run_at..at], group_at + run_at)
+    } else if not (can_join(operation, at) and tree.kind(child) is :solid(:sphere)) {
+      @add_run(group[run_at..at], group_at + run_at, root)
       run_at = at + child.size
     } else if run_at < at and not is_small_step(group[at - tree.solid_size..], child) {
-      @add_run(group[run_at..at], group_at + run_at)
+      @add_run(group[run_at..at], group_at + run_at, root)
       run_at = at
+    }
+
+    proof if run_at <= at {
+      prove group[run_at..at + child.size][..at - run_at] == group[run_at..at]
+      prove group[run_at..at + child.size][at - run_at..] == child
+      one_more_solid(group[run_at..at + child.size])
     }
 
     at += child.size
   }
 
-  @add_run(group[run_at..at], group_at + run_at)
+  @add_run(group[run_at..at], group_at + run_at, root)
 }
 
 // The bounds are enough to tell, since this only affects speed.
@@ -84,11 +132,17 @@ inline fn is_small_step(from: [u8], to: [u8]) -> Bool {
   2.0 * F32(step) <= longest_step * F32(a.high.x - a.low.x)
 }
 
-inline fn Sweeps.add_run(edit self, spheres: [u8], at: Size) {
-  if spheres.size >= fewest_spheres * tree.solid_size { @add_sweep(spheres, at) }
+inline fn Sweeps.add_run(edit self, spheres: [u8], at: Size, root: ProofOnly<[u8]>) {
+  proved require are_solids(spheres), appears_at(root, spheres, at), @are_in(root)
+  claim @are_in(root)
+
+  if spheres.size >= fewest_spheres * tree.solid_size { @add_sweep(spheres, at, root) }
 }
 
-simd fn Sweeps.add_sweep(edit self, spheres: [u8], at: Size) {
+simd fn Sweeps.add_sweep(edit self, spheres: [u8], at: Size, root: ProofOnly<[u8]>) {
+  proved require spheres.size > 0, are_solids(spheres), appears_at(root, spheres, at), @are_in(root)
+  claim @are_in(root)
+
   first = @balls.size
   for start in 0..spheres.size by tree.solid_size {
     ball =
@@ -96,7 +150,7 @@ simd fn Sweeps.add_sweep(edit self, spheres: [u8], at: Size) {
     @balls.push(ball)
   }
 
-  count = @balls.size - first
+  count = spheres.size / tree.solid_size
   _ = measure_sag(edit @balls.items()[first..], Piece { first: 0, last: u32(count - 1) })
   @all.push(Sweep { at, first, count })
 }

@@ -7,6 +7,7 @@
 
 import ./bitmap { Square, square_size }
 import ./cut { Group }
+import ./cut_meaning
 import ./plane { Area, Plane }
 import ./profile { lanes }
 import ./prune { Pruned }
@@ -40,6 +41,8 @@ pub fn Sweeper.new(spheres: Size, within: Area) -> Sweeper {
 
 // Returns none if the answer doesn't fit in `out`.
 pub fn Sweeper.collapse(edit self, source: Source, within: Area, edit out: [u8]) -> Pruned? {
+  claim if result is some(pruned) { cut_meaning.is_well_formed(pruned, out) }
+
   var group = Group.new(:add, within)
   squares = Area {
     left: within.left & -square_size,
@@ -63,11 +66,18 @@ simd fn Sweeper.divide(
   edit group: Group,
   edit out: [u8],
 ) -> Bool {
+  proved require area.left % square_size == 0, area.front % square_size == 0
+  proved require group.operation is :add, group.is_in(out)
+  claim group.operation is :add, group.is_in(out)
+
+  spec kept = group.kept(out)
   if out.size - group.end < cut.patch_size { return false }
   end = @pieces.size
   for at in start..end {
     if @gather(source, @pieces.items()[at], area) {
-      _ = group.add(cut.write_block(edit out[group.end..], area.overlap(group.relevant)), edit out)
+      block = cut.write_block(edit out[group.end..], area.overlap(group.relevant))
+      prove group.kept(out) == kept
+      _ = group.add(block, edit out)
       @pieces.truncate(end)
       return true
     }
@@ -77,14 +87,17 @@ simd fn Sweeper.divide(
   (width, depth) = (area.right - area.left, area.back - area.front)
   if width == square_size and depth == square_size {
     inside = @sample(source, area, end)
-    _ = group.add(
-      cut.write_patch(edit out[group.end..], area.overlap(group.relevant), inside),
-      edit out,
-    )
+    patch = cut.write_patch(edit out[group.end..], area.overlap(group.relevant), inside)
+    prove group.kept(out) == kept
+    _ = group.add(patch, edit out)
   } else {
     (across, up) = ((width / 2).round_up(square_size), (depth / 2).round_up(square_size))
     for front in area.front..area.back by up {
+      invariant front % square_size == 0 and group.operation is :add and group.is_in(out)
+
       for left in area.left..area.right by across {
+        invariant left % square_size == 0 and group.operation is :add and group.is_in(out)
+
         part = Area { left, front, right: left + across, back: front + up }.overlap(area)
         if not @divide(source, part, end, edit group, edit out) { return false }
       }

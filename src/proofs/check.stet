@@ -60,3 +60,35 @@ pub proof fn one_more_tree(
     )
   }
 }
+
+pub proof fn has_children(group: [u8], levels: Int) {
+  require is_tree(group, levels), tree.kind(group) is :group(_)
+  claim group.size > header_size and are_siblings(group[header_size..], levels - 1)
+
+  if tree.kind(group) is :group(operation) {
+    children = group[header_size..]
+    trees_are_siblings(children, levels - 1, operation, tree.bounds(children), tree.bounds(group))
+  }
+}
+
+proof fn trees_are_siblings(
+  nodes: [u8],
+  levels: Int,
+  operation: Operation,
+  from: Bounds,
+  to: Bounds,
+) {
+  require are_trees(nodes, levels, operation, from, to)
+  claim are_siblings(nodes, levels)
+  decreases nodes.size
+
+  if nodes.size > 0 {
+    trees_are_siblings(
+      nodes[tree.length(nodes)..],
+      levels,
+      operation,
+      operation.join(from, tree.bounds(nodes)),
+      to,
+    )
+  }
+}

@@ -3,7 +3,7 @@ part of prune
 // The proof of `prune_group` keeps one fact true: the children that were kept, followed by those
 // that are left, make a group that agrees with the whole one.
 
-proof fn bounds_hold_all(node: [u8], levels: Int) {
+pub proof fn bounds_hold_all(node: [u8], levels: Int) {
   require is_tree(node, levels)
   claim holds_all(tree.bounds(node), node)
 
