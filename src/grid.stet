@@ -1,7 +1,7 @@
 // Where a part is sampled.
 
 import ./bitmap { Bitmap }
-import ./plane { Area, Plane }
+import ./plane { Area, Plane, Sample }
 import ./space { Bounds, Point }
 
 // The samples start at `first`, and are `pitch` apart in x and in y.
@@ -35,6 +35,17 @@ pub inline fn Grid.point(self, column: Int, row: Int, layer: Int) -> Point {
     y: i32(@first.y + row * @pitch),
     z: i32(@first.z + layer * @layer_height),
   }
+}
+
+// Whether it's one of the samples that a layer's bitmap has.
+pub spec fn Grid.has(self, layer: Int, sample: Sample) -> Bool {
+  @pitch > 0
+    and @layer_height > 0
+    and 0 <= sample.column < @columns.round_up(bitmap.square_size)
+    and 0 <= sample.row < @rows.round_up(bitmap.square_size)
+    and sample.point.x == @first.x + sample.column * @pitch
+    and sample.point.y == @first.y + sample.row * @pitch
+    and sample.point.z == @first.z + layer * @layer_height
 }
 
 // It has room for any layer.

@@ -74,6 +74,37 @@ inline fn cone_radius(ratio: F32, w: F32) -> F32 { 1.0 - ratio * (w + 1.0) }
 
 inline fn square(number: F32) -> F32 { number * number }
 
+// Whether the solid surely has the same points at every height from one to the other, inclusive.
+pub fn Solid.is_prism(self, low: i32, high: i32) -> Bool {
+  claim every a: Point, b: Point {
+    if result
+        and @is_valid()
+        and a.x == b.x
+        and a.y == b.y
+        and low <= a.z <= high
+        and low <= b.z <= high {
+      @has(a) == @has(b)
+    }
+  } by {
+    prism_is_even(self, low, high, a, b)
+  }
+
+  @bounds.low.z <= low
+    and high < @bounds.high.z
+    and @is_upright()
+    and @is_between_ends(low)
+    and @is_between_ends(high)
+}
+
+fn Solid.is_upright(self) -> Bool {
+  has_straight_sides = @shape is :box | :cone and @ratio == 0.0
+  has_straight_sides and @u.z == 0.0 and @v.z == 0.0 and @w.x == 0.0 and @w.y == 0.0
+}
+
+fn Solid.is_between_ends(self, z: i32) -> Bool {
+  @w.at(0.0, 0.0, distance(@bounds.low.z, z)).abs() <= 1.0
+}
+
 // Says whether the solid misses the whole region or fills it, where that's easy to tell.
 pub inline fn Solid.cover(self, region: Bounds) -> Cover {
   claim every point: Point {

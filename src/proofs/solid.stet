@@ -148,3 +148,87 @@ proof fn total_holds(a_span: Span, a: F32, b_span: Span, b: F32) {
   require holds(a_span, a, 2e37), holds(b_span, b, 2e37)
   claim holds(a_span.plus(b_span), a + b, 5e37)
 }
+
+// In a prism, u and v don't depend on the height, and w stays between its values at the two ends.
+proof fn prism_is_even(solid: Solid, low: i32, high: i32, a: Point, b: Point) {
+  require solid.is_valid(),
+    solid.is_upright(),
+    solid.is_between_ends(low),
+    solid.is_between_ends(high)
+  require solid.bounds.low.z <= low, high < solid.bounds.high.z
+  require a.x == b.x, a.y == b.y, low <= a.z <= high, low <= b.z <= high
+  claim solid.has(a) == solid.has(b)
+
+  from = solid.bounds.low
+  (x, y) = (distance(from.x, a.x), distance(from.y, a.y))
+  (bottom, top) = (distance(from.z, low), distance(from.z, high))
+  (a_z, b_z) = (distance(from.z, a.z), distance(from.z, b.z))
+  prove x.abs() <= 5e9 and y.abs() <= 5e9
+  prove -5e9 <= bottom <= a_z <= top <= 5e9 and bottom <= b_z <= top
+  ignores_height(solid.u, x, y, a_z, b_z)
+  ignores_height(solid.v, x, y, a_z, b_z)
+  stays_between_ends(solid.w, x, y, bottom, a_z, top)
+  stays_between_ends(solid.w, x, y, bottom, b_z, top)
+  has_straight_sides(
+    solid.shape,
+    solid.ratio,
+    solid.u.at(x, y, a_z),
+    solid.v.at(x, y, a_z),
+    solid.w.at(x, y, a_z),
+    solid.u.at(x, y, b_z),
+    solid.v.at(x, y, b_z),
+    solid.w.at(x, y, b_z),
+  )
+}
+
+proof fn ignores_height(axis: Axis, x: F32, y: F32, z: F32, other_z: F32) {
+  require axis.is_valid(), axis.z == 0.0
+  require x.abs() <= 5e9, y.abs() <= 5e9, z.abs() <= 5e9, other_z.abs() <= 5e9
+  claim axis.at(x, y, z) == axis.at(x, y, other_z), axis.at(x, y, z).abs() <= 2e18
+
+  prove axis.z * z == 0.0 and axis.z * other_z == 0.0
+  prove axis.z * z + axis.offset == axis.z * other_z + axis.offset
+}
+
+proof fn stays_between_ends(axis: Axis, x: F32, y: F32, bottom: F32, z: F32, top: F32) {
+  require axis.is_valid(), axis.x == 0.0, axis.y == 0.0
+  require x.abs() <= 5e9, y.abs() <= 5e9, -5e9 <= bottom <= z <= top <= 5e9
+  require axis.at(0.0, 0.0, bottom).abs() <= 1.0, axis.at(0.0, 0.0, top).abs() <= 1.0
+  claim axis.at(x, y, z).abs() <= 1.0
+
+  only_has_height(axis, x, y, z)
+  only_has_height(axis, 0.0, 0.0, bottom)
+  only_has_height(axis, 0.0, 0.0, top)
+  product_holds(Span { low: bottom, high: top }, z, axis.z)
+  shift_holds(Span { low: bottom, high: top }.times(axis.z), axis.z * z, axis.offset)
+}
+
+proof fn only_has_height(axis: Axis, x: F32, y: F32, z: F32) {
+  require axis.is_valid(),
+    axis.x == 0.0,
+    axis.y == 0.0,
+    x.abs() <= 5e9,
+    y.abs() <= 5e9,
+    z.abs() <= 5e9
+  claim axis.at(x, y, z) == axis.z * z + axis.offset
+
+  prove axis.x * x == 0.0 and axis.y * y == 0.0
+}
+
+proof fn has_straight_sides(
+  shape: Shape,
+  ratio: F32,
+  u: F32,
+  v: F32,
+  w: F32,
+  other_u: F32,
+  other_v: F32,
+  other_w: F32,
+) {
+  require shape is :box | :cone, ratio == 0.0, u.abs() <= 2e18, v.abs() <= 2e18
+  require u == other_u, v == other_v, w.abs() <= 1.0, other_w.abs() <= 1.0
+  claim shape.has(ratio, u, v, w) == shape.has(ratio, other_u, other_v, other_w)
+
+  prove cone_radius(ratio, w) == 1.0 and cone_radius(ratio, other_w) == 1.0
+  prove u * u == other_u * other_u and v * v == other_v * other_v
+}
