@@ -1,5 +1,6 @@
 // One layer of a part, with a bit for each sample.
 
+import ./plane { Area, Sample }
 import ./squares { Squares }
 
 pub const square_size = 64
@@ -23,6 +24,25 @@ pub fn Bitmap.new(columns: Size, rows: Size) -> Bitmap {
   }
 }
 
+pub spec fn has_bit(word: u64, bit: Int) -> Bool { 0 <= bit < 64 and (word >> bit) & 1 == 1 }
+
+pub spec fn Bitmap.shows(self, sample: Sample) -> Bool {
+  (x, y) = (Int(sample.column), Int(sample.row))
+  x >= 0
+    and y >= 0
+    and has_bit(@squares.word(x / square_size, y / square_size, y % square_size), x % square_size)
+}
+
+// Whether the area starts and ends on whole squares.
+pub spec fn is_whole_squares(area: Area) -> Bool {
+  area.left >= 0
+    and area.front >= 0
+    and area.left % square_size == 0
+    and area.front % square_size == 0
+    and area.right % square_size == 0
+    and area.back % square_size == 0
+}
+
 // These three may look just outside the picture.
 
 pub inline fn Bitmap.square(self, column: Int, row: Int) -> read Square {
@@ -43,10 +63,33 @@ pub fn Bitmap.count(self) -> Int {
 }
 
 // Sets every sample of a rectangle that's made of whole squares.
-pub fn Bitmap.fill(edit self, x: Size, y: Size, width: Size, height: Size) {
-  for row in y / square_size..(y + height) / square_size {
-    for column in x / square_size..(x + width) / square_size { @squares.fill(column, row) }
+pub fn Bitmap.fill(edit self, area: Area) {
+  proved require is_whole_squares(area)
+  claim every sample: Sample {
+    @shows(sample) == (area.has(sample) or (old self).shows(sample))
   }
+
+  for row in area.front / square_size..area.back / square_size {
+    invariant every sample: Sample {
+      @shows(sample)
+        == ((area.has(sample) and sample.row / square_size < row) or (old self).shows(sample))
+    }
+
+    for column in area.left / square_size..area.right / square_size {
+      invariant every sample: Sample {
+        @shows(sample)
+          == ((area.has(sample) and is_done(sample, column, row)) or (old self).shows(sample))
+      }
+
+      @squares.fill(column, row)
+    }
+  }
+}
+
+// Whether the sample's square comes before this one, going a row at a time.
+pub spec fn is_done(sample: Sample, column: Int, row: Int) -> Bool {
+  sample.row / square_size < row
+    or (sample.row / square_size == row and sample.column / square_size < column)
 }
 
 // Visits each sample that has nothing above it, in front of it or to its right.

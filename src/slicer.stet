@@ -2,7 +2,7 @@
 // and that to smaller and smaller tiles, each time from one buffer into the next. Only a tile
 // that's neither empty nor full is sampled.
 
-import ./bitmap { Bitmap }
+import ./bitmap { Bitmap, is_whole_squares }
 import ./check
 import ./cut
 import ./cut_meaning
@@ -65,9 +65,11 @@ pub fn Painter.draw(edit self, source: Slab, grid: Grid, layer: Size, edit pictu
 
 // Returns the size of the tree that was kept. If none was, it draws the area itself.
 fn size_to_draw(pruned: Pruned, area: Area, edit picture: Bitmap) -> Size? {
+  proved require is_whole_squares(area)
+
   match pruned {
     :kept(size) => return size
-    :full => picture.fill(area.left, area.front, area.right - area.left, area.back - area.front)
+    :full => picture.fill(area)
     :empty => {}
   }
 
@@ -83,11 +85,15 @@ fn draw_tiles(
   edit masks: [Mask],
   edit picture: Bitmap,
 ) {
-  proved require cut_meaning.is_cut(source)
+  proved require cut_meaning.is_cut(source), is_whole_squares(area)
 
   step = tile_sizes[tile_sizes.size - buffers.size]
   for front in area.front..area.back by step {
+    invariant front >= 0 and front % bitmap.square_size == 0
+
     for left in area.left..area.right by step {
+      invariant left >= 0 and left % bitmap.square_size == 0
+
       part = Area { left, front, right: left + step, back: front + step }.overlap(area)
       var effort = 0
       pruned = cut.crop(source, plane, part, edit effort, edit buffers[0])

@@ -15,6 +15,32 @@ pub type Squares<n> {
   pub readonly words: List<[u64; n]>,
   slots_used: Slot = 2,
 }
+  claim @slots.size == (@columns + 2) * (@rows + 2) and 2 <= @slots_used <= @words.size
+  claim every slot in @slots { slot < @slots_used }
+  claim every k in 0..n { @words[empty][k] == 0 and @words[full][k] == u64.max_value() }
+
+// One word of a square. It's 0 if there's no such word.
+pub spec fn Squares.word<n>(self, column: Int, row: Int, k: Int) -> u64 {
+  if not (0 <= column < @columns and 0 <= row < @rows and 0 <= k < n) { return 0 }
+  slot = @slots.get((row + 1) * (@columns + 2) + column + 1) else return 0
+  if slot < @words.size { @words[slot][k] } else { 0 }
+}
+
+// Whether every other square is as it was.
+pub spec fn Squares.differs_only_at<n>(self, before: Squares<n>, column: Int, row: Int) -> Bool {
+  @columns == before.columns and @rows == before.rows and every x: Int, y: Int, k: Int {
+    if x != column or y != row { @word(x, y, k) == before.word(x, y, k) }
+  }
+}
+
+proof fn places_differ(columns: Int, column: Int, row: Int) {
+  require 0 <= column < columns
+  claim every x: Int, y: Int {
+    if 0 <= x < columns and (x != column or y != row) {
+      (y + 1) * (columns + 2) + x != (row + 1) * (columns + 2) + column
+    }
+  }
+}
 
 pub fn Squares.new<n>(columns: Size, rows: Size) -> Squares<n> {
   Squares {
@@ -29,6 +55,8 @@ pub fn Squares.new<n>(columns: Size, rows: Size) -> Squares<n> {
 pub fn Squares.make_room<n>(edit self) { @words.grow_to(2 + @columns * @rows, [0; n]) }
 
 pub fn Squares.clear<n>(edit self) {
+  claim every column: Int, row: Int, k: Int { @word(column, row, k) == 0 }
+
   @slots.fill(empty)
   @slots_used = 2
 }
@@ -46,6 +74,11 @@ pub inline fn Squares.row<n>(self, row: Int) -> [Slot] {
 }
 
 pub inline fn Squares.fill<n>(edit self, column: Int, row: Int) {
+  require 0 <= column < @columns, 0 <= row < @rows
+  claim @differs_only_at(old self, column, row)
+  claim every k in 0..n { @word(column, row, k) == u64.max_value() }
+
+  proof places_differ(@columns, column, row)
   @slots[@index(column, row)] = full
 }
 
@@ -57,15 +90,32 @@ pub inline fn Squares.put<n>(edit self, column: Int, row: Int, square: [u64; n])
 
 // The same, after `make_room`.
 pub inline fn Squares.put_in_room<n>(edit self, column: Int, row: Int, square: [u64; n]) {
+  require 0 <= column < @columns, 0 <= row < @rows
+  claim @differs_only_at(old self, column, row)
+  claim every k in 0..n {
+    @word(column, row, k) == square[k]
+      or (square[k] == 0 and @word(column, row, k) == (old self).word(column, row, k))
+  }
+
+  proof places_differ(@columns, column, row)
   var some_have: u64 = 0, all_have = u64.max_value()
   for k in 0..n {
+    invariant if some_have == 0 {
+      every j in 0..k { square[j] == 0 }
+    }
+
+    invariant if all_have == u64.max_value() {
+      every j in 0..k { square[j] == u64.max_value() }
+    }
+
     some_have |= square[k]
     all_have &= square[k]
   }
 
   if some_have == 0 { return }
   if all_have == u64.max_value() { return @fill(column, row) }
-  @slots[@index(column, row)] = @slots_used
+  at = @index(column, row)
+  @slots[at] = @slots_used
   @words[@slots_used] = square
   @slots_used += 1
 }
