@@ -123,18 +123,6 @@ pub inline fn child_at(group: [u8], at: Size) -> [u8] {
   child
 }
 
-// Visits each child of a group until one gives an answer.
-pub inline fn each_child<T: Plain>(group: [u8], visit: fn([u8]) -> T?) -> T? {
-  var at = header_size
-  while at <= group.size - header_size {
-    child = group[at..at + length(group[at..at + header_size])]
-    if visit(child) is some(answer) { return answer }
-    at += child.size
-  }
-
-  none
-}
-
 // Each of these writes a node at the start of `out`.
 
 inline fn write_header(edit out: [u8], node_kind: Kind, size: Size, node_area: Area) -> Pruned {

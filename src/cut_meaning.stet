@@ -55,11 +55,11 @@ pub spec fn starts_with_a_node(nodes: [u8]) -> Bool {
     and header_size <= nodes.load_le64(8) <= nodes.size
 }
 
-spec fn has_a_solid(section: [u8]) -> Bool {
+pub spec fn has_a_solid(section: [u8]) -> Bool {
   section.size == section_size and tree.kind_of(section.load_le32(cut.solid_at)) is some(:solid(_))
 }
 
-spec fn solid_of(section: [u8]) -> Solid {
+pub spec fn solid_of(section: [u8]) -> Solid {
   require has_a_solid(section)
 
   some(:solid(shape)) = tree.kind_of(section.load_le32(cut.solid_at)) else never

@@ -41,8 +41,8 @@ pub inline fn Grid.point(self, column: Int, row: Int, layer: Int) -> Point {
 pub spec fn Grid.has(self, layer: Int, sample: Sample) -> Bool {
   @pitch > 0
     and @layer_height > 0
-    and 0 <= sample.column < @columns.round_up(bitmap.square_size)
-    and 0 <= sample.row < @rows.round_up(bitmap.square_size)
+    and 0 <= sample.column < @columns.ceil_div(bitmap.square_size) * bitmap.square_size
+    and 0 <= sample.row < @rows.ceil_div(bitmap.square_size) * bitmap.square_size
     and sample.point.x == @first.x + sample.column * @pitch
     and sample.point.y == @first.y + sample.row * @pitch
     and sample.point.z == @first.z + layer * @layer_height
