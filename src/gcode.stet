@@ -7,7 +7,6 @@ import ./printer
 import ./grid { Grid }
 import ./space { Bounds }
 import ./toolpath { Layer, Style }
-import ./units { Millimeters }
 
 const pitch = printer.line_width / infill.samples_per_line
 
@@ -25,8 +24,12 @@ pub table Unprintable | message: Str {
 // `gaps` counts the layers that have nothing to print, between the lowest and highest that do.
 pub data Job { layers: Int, gaps: Int }
 
+// It leaves out a top layer that the part doesn't reach the middle of, unless that's the only one.
 pub fn grid_for(bounds: Bounds, layer_height: LayerHeight) -> Grid {
-  Grid.over(bounds, pitch, layer_height)
+  Grid {
+    ..Grid.over(bounds, pitch, layer_height),
+    layers: max(layer_count(bounds, layer_height), 1),
+  }
 }
 
 pub fn check_fit(bounds: Bounds, layer_height: LayerHeight) {
@@ -44,6 +47,11 @@ pub fn write<E>(
 ) -> Job fails E | Unprintable {
   require fits(bounds, layer_height)
 
+  // Nothing else is written but layers and their paths, and the nozzle is only homed before those.
+  claim before Writer.add_text(_, text, _) {
+    text == closing or (text == opening and Writer.add_path never called)
+  }
+
   grid = grid_for(bounds, layer_height)
   layout = Layout {
     left: (printer.space_size - (bounds.high.x - bounds.low.x)) / 2,
@@ -54,14 +62,15 @@ pub fn write<E>(
 
   var writer = Writer.new(layout, path.spot(2 * grid.columns, 2 * grid.rows))
   writer.add_text(opening, add)
-  var lowest: Int? = none, job = Job { layers: 0, gaps: 0 }
+  var lowest: Size = 0, job = Job { layers: 0, gaps: 0 }
   toolpath.each_path(grid, style, fetch, (layer, spots) => {
-    if lowest is none { lowest = layer }
-    number = layer - (lowest else layer) + 1
+    invariant writer.height == job.layers * layer_height and job.layers >= 0
+
+    if job.layers == 0 { lowest = layer }
+    number = layer - lowest + 1
     if number > job.layers {
       job = Job { layers: number, gaps: job.gaps + number - job.layers - 1 }
-      z = Millimeters.units(number * layer_height)
-      writer.add_text("; layer {number}\nG0 Z{z.text()}{moves.travel_speed}", add)
+      writer.start_layer(number, number * layer_height, add)
     }
 
     writer.add_path(spots, add)
@@ -75,8 +84,11 @@ pub fn write<E>(
 
 fn fits(bounds: Bounds, layer_height: LayerHeight) -> Bool {
   Bounds { low, high } = bounds
-
-  // A layer is printed to its full height if the part reaches its middle.
-  height = (high.z - low.z - layer_height / 2).round_up(layer_height)
+  height = layer_count(bounds, layer_height) * layer_height
   max(max(high.x - low.x, high.y - low.y), height) <= printer.space_size
+}
+
+// A layer is printed to its full height if the part reaches its middle.
+fn layer_count(bounds: Bounds, layer_height: LayerHeight) -> Int {
+  (bounds.high.z - bounds.low.z - layer_height / 2).ceil_div(layer_height)
 }

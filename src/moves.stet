@@ -1,9 +1,11 @@
 // Writes paths as the text of G-code moves. Most numbers are looked up, and stored as one word.
 
 import ./path { Spot }
+import ./printer { space_size }
+import ./units { Millimeters }
 
 // These are in mm a minute.
-pub const travel_speed = " F9000\n"
+const travel_speed = " F9000\n"
 const print_speed = " F2400\n"
 
 // Text is passed on in pieces of about this size, while it's still in the processor's cache.
@@ -22,6 +24,7 @@ type Numeral = u64
 // millimeters of filament a micrometer of line takes.
 pub data Layout { left: Size, front: Size, spacing: Size, filament_per_length: F64 }
 
+// `height` is the nozzle's, in micrometers.
 pub type Writer {
   layout: Layout,
   xs: List<Numeral>,
@@ -29,20 +32,61 @@ pub type Writer {
   filaments: List<Numeral>,
   out: List<u8>,
   size: Size = 0,
+  pub readonly height: Size = 0,
+}
+  claim are_on_the_bed(@xs, @layout.left, @layout.spacing)
+  claim are_on_the_bed(@ys, @layout.front, @layout.spacing)
+  claim every pub method except [start_layer] { @height == old @height }
+
+// Whether each numeral spells the place of its spot, and that's on the bed.
+spec fn are_on_the_bed(numerals: [Numeral], start: Int, spacing: Int) -> Bool {
+  every at, text in numerals {
+    start + at * spacing <= space_size and spells(text, start + at * spacing, 3)
+  }
 }
 
-// Spots may reach as far as `corner`.
+// Whether the numeral is digits, with a point before the last `places`, and they make up the
+// number.
+spec fn spells(text: Numeral, units: Int, places: Int) -> Bool {
+  size = Int(text >> 56)
+  point = size - places - 1
+  var total = 0
+  for at in 0..7 {
+    character = Int((text >> (8 * at)) & 0xff)
+    if at == point {
+      if character != '.' { return false }
+    } else if at < size {
+      if not ('0' <= character <= '9') { return false }
+      total = 10 * total + (character - '0')
+    }
+  }
+
+  0 < point and size <= 7 and total == units
+}
+
+// Spots may reach as far as `corner`, but not off the bed.
 pub fn Writer.new(layout: Layout, corner: Spot) -> Writer {
+  claim result.height == 0
+
   Writer {
     layout,
-    xs: List.filled_by(corner.x + 1, x => numeral<3>(layout.left + x * layout.spacing)),
-    ys: List.filled_by(corner.y + 1, y => numeral<3>(layout.front + y * layout.spacing)),
+    xs: places_on_the_bed(layout.left, layout.spacing, corner.x),
+    ys: places_on_the_bed(layout.front, layout.spacing, corner.y),
     filaments: List.filled_by(
       short_move * short_move,
       at => numeral<5>(layout.filament(at % short_move, at / short_move)),
     ),
     out: List.filled(flush_size + line_room, 0),
   }
+}
+
+fn places_on_the_bed(start: Size, spacing: Size, last: Int) -> List<Numeral> {
+  claim are_on_the_bed(result, start, spacing)
+
+  List.filled_by(
+    min(last, (space_size - start).floor_div(spacing)) + 1,
+    at => numeral<3>(start + at * spacing),
+  )
 }
 
 // This is in hundred-thousandths of a millimeter.
@@ -53,6 +97,8 @@ inline fn Layout.filament(self, dx: Int, dy: Int) -> Size {
 
 // Spells a whole number of thousandths, or of whatever the last of the places is.
 inline fn numeral<places>(units: Size) -> Numeral {
+  claim spells(result, units, places)
+
   var text: u64 = 0, rest = units, size = 0
   for _ in 0..places {
     text = (text << 8) | u64('0' + rest % 10)
@@ -70,8 +116,20 @@ inline fn numeral<places>(units: Size) -> Numeral {
   text | (u64(size + 1 + places) << 56)
 }
 
-// Adds a line or a few, and passes on the text so far if there's enough.
-pub fn Writer.add_text<E>(edit self, text: Str, add: fn([u8]) fails E) {
+// Raises the nozzle. It never goes down, so it stays above all that it has printed.
+pub fn Writer.start_layer<E>(edit self, number: Int, height: Size, add: fn([u8]) fails E) {
+  proved require @height < height <= space_size
+  claim @height == height
+
+  @height = height
+  @add_lines("; layer {number}\nG0 Z{Millimeters.units(height).text()}{travel_speed}", add)
+}
+
+// Adds some lines that aren't a layer's.
+pub fn Writer.add_text<E>(edit self, text: Str, add: fn([u8]) fails E) { @add_lines(text, add) }
+
+// This passes on the text so far if there's enough.
+fn Writer.add_lines<E>(edit self, text: Str, add: fn([u8]) fails E) {
   if @size + text.size > flush_size { @flush(add) }
   @out[@size..@size + text.size].copy_from(text)
   @size += text.size
@@ -83,6 +141,9 @@ pub fn Writer.flush<E>(edit self, add: fn([u8]) fails E) {
 }
 
 pub inline fn Writer.add_path<E>(edit self, spots: [Spot], add: fn([u8]) fails E) {
+  // The nozzle isn't pressed against the bed.
+  proved require @height > 0
+
   var done = 0
   while done < spots.size {
     if @size >= flush_size { @flush(add) }
@@ -92,6 +153,9 @@ pub inline fn Writer.add_path<E>(edit self, spots: [Spot], add: fn([u8]) fails E
 
 // Goes on from one of the spots until the buffer is full, and returns the next spot's position.
 simd fn Writer.add_moves(edit self, spots: [Spot], start: Int) -> Int {
+  // Each X and Y is taken from the tables.
+  claim before put_target(_, _, x, y) { (old @xs).has(x) and (old @ys).has(y) }
+
   edit out = @out[..flush_size + line_room]
   (xs, ys, filaments) = (@xs[..], @ys[..], @filaments[..short_move * short_move])
   var size = @size, at = start

@@ -3,6 +3,8 @@ const layout = Layout { left: 0, front: 50, spacing: 1000, filament_per_length: 
 
 fn text_of(spots: [Spot]) -> Text {
   var writer = Writer.new(layout, path.spot(250, 250)), out = List<u8>()
+  writer.start_layer(1, 200, _ => {})
+  writer.flush(_ => {})
   writer.add_path(spots, bytes => out.extend(bytes))
   writer.flush(bytes => out.extend(bytes))
   out.utf8_lossy()
