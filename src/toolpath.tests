@@ -68,3 +68,72 @@ test "the nozzle stays within the part, by the whole tree's account" (seed: u32)
     }
   })
 }
+
+// A line reaches 4 samples to each side. Smoothing and simplifying a wall may take up to 1.5 of
+// those, which leaves this many halves of a sample.
+const sure_reach = 5
+
+// Visits every sample whose center is within that reach of some point of a move.
+fn each_sample_under(from: Spot, to: Spot, visit: fn(Int, Int)) {
+  (dx, dy) = (Int(to.x) - from.x, Int(to.y) - from.y)
+  (steps, length_squared) = (max(dx.abs(), dy.abs()) / 8 + 1, dx * dx + dy * dy)
+  for step in 0..=steps {
+    (near_x, near_y) = ((from.x + dx * step / steps) / 2, (from.y + dy * step / steps) / 2)
+    for row in near_y - 5..=near_y + 5 {
+      for column in near_x - 5..=near_x + 5 {
+        (x, y) = (2 * column + 1 - from.x, 2 * row + 1 - from.y)
+        (along, aside) = (x * dx + y * dy, x * dy - y * dx)
+        beyond = along - along.clamp(0, length_squared)
+        if aside * aside + beyond * beyond <= sure_reach * sure_reach * length_squared {
+          visit(column, row)
+        }
+      }
+    }
+  }
+}
+
+// Asks the whole tree about every sample under every move, and returns how many paths there were.
+fn check_every_move(root: [u8], grid: Grid, style: Style) -> Int {
+  var is_asked = List.filled(grid.columns * grid.rows * grid.layers, false), count = 0
+  plan(root, grid, style, (layer, path) => {
+    count += 1
+    for at in 1..path.size {
+      expect path[at - 1] != path[at]
+      each_sample_under(path[at - 1], path[at], (column, row) => {
+        expect 0 <= column < grid.columns and 0 <= row < grid.rows
+        if not replace(edit is_asked[(layer * grid.rows + row) * grid.columns + column], true) {
+          expect tree.has(root, grid.point(column, row, layer))
+        }
+      })
+    }
+  })
+
+  count
+}
+
+test "every move is over the part all the way, in any style" (seed: u32, style: Style) {
+  var rng = random.new(seed)
+  root = tree_of(random_script(edit rng, 0.15 + 0.02 * F64(style.walls)))
+  bounds = tree.bounds(root)
+  if bounds.is_empty() { return }
+  _ = check_every_move(
+    root,
+    Grid.over(bounds, 50, (bounds.high.z - bounds.low.z).ceil_div(2)),
+    style,
+  )
+}
+
+test "so are the most walls that there can be, and those around small holes and thin slits" {
+  (text, fewest_paths) = each(
+    ("turn z 17 subtract \{ box 18 18 0.2  move 9 0 0 cylinder 0.3 1 }", 20),
+    (
+      "subtract \{ cylinder 3 0.2  ring 7 move 1.7 0 0 cylinder 0.04 1  turn z 40 box 9 0.06 1 }",
+      8,
+    ),
+    ("ring 9 move 2 0 0 turn z 30 box 3 0.55 0.2", 1),
+  )
+
+  root = tree_of(text)
+  style = Style { walls: 20, skin: 0, infill: 100 }
+  expect check_every_move(root, Grid.over(tree.bounds(root), 50, 200), style) >= fewest_paths
+}
