@@ -1,5 +1,7 @@
 // One layer of a part, with a bit for each sample.
 
+part proofs/bitmap
+
 import ./plane { Area, Sample }
 import ./squares { Squares }
 
@@ -26,8 +28,9 @@ pub fn Bitmap.new(columns: Size, rows: Size) -> Bitmap {
 
 pub spec fn has_bit(word: u64, bit: Int) -> Bool { 0 <= bit < 64 and (word >> bit) & 1 == 1 }
 
-pub spec fn Bitmap.shows(self, sample: Sample) -> Bool {
-  (x, y) = (Int(sample.column), Int(sample.row))
+pub spec fn Bitmap.shows(self, sample: Sample) -> Bool { @is_set(sample.column, sample.row) }
+
+pub spec fn Bitmap.is_set(self, x: Int, y: Int) -> Bool {
   x >= 0
     and y >= 0
     and has_bit(@squares.word(x / square_size, y / square_size, y % square_size), x % square_size)
@@ -121,6 +124,10 @@ pub inline fn rows_at(square: Square, first: Int) -> Rows {
 
 // Returns eight rows that start `step` into `lower`, and go on into `upper`.
 pub inline fn straddling<step>(lower: Rows, upper: Rows) -> Rows {
+  claim every k in 0..8 {
+    result[k] == if k + step < 8 { lower[k + step] } else { upper[k + step - 8] }
+  }
+
   var rows = lower
   for k in 0..8 {
     rows[k] = if k + step < 8 { lower[(k + step) & 7] } else { upper[(k + step) & 7] }
@@ -134,19 +141,44 @@ pub const shrink_radius = 4
 // Becomes the samples of `source`, which is of the same size, that have a whole disc of its samples
 // around them.
 pub simd fn Bitmap.shrink_from(edit self, source: Bitmap) {
+  // This is what keeps the middle of a line half its width from the part's edge.
+  claim @is_well_inside(source)
+
   @squares.clear()
   for row in 0..@squares.rows {
+    invariant @is_well_inside(source)
+
     below = source.squares.row(row - 1)
     level = source.squares.row(row)
     above = source.squares.row(row + 1)
     for at in 1..level.size - 1 {
+      invariant @is_well_inside(source)
+
       if level[at] == squares.empty { continue }
       around = [three(below, at), three(level, at), three(above, at)]
+      proof sees_neighbors(source, around, at - 1, row)
       if are_full(around[0]) and are_full(around[1]) and are_full(around[2]) {
+        proof full_has_discs(source, around)
         @squares.fill(at - 1, row)
       } else {
+        proof disc_words_have_discs(source.squares.words, around)
         @squares.put(at - 1, row, shrunk(source.squares.words, around))
       }
+    }
+  }
+}
+
+// Whether every sample that's set has a whole disc of the source's samples around it.
+pub spec fn Bitmap.is_well_inside(self, source: Bitmap) -> Bool {
+  every x: Int, y: Int {
+    if @is_set(x, y) { source.has_disc(x, y) }
+  }
+}
+
+spec fn Bitmap.has_disc(self, x: Int, y: Int) -> Bool {
+  every dy in -4..=4 {
+    every dx in -4..=4 {
+      if dx * dx + dy * dy <= 18 { @is_set(x + dx, y + dy) }
     }
   }
 }
@@ -165,10 +197,16 @@ inline fn are_full(slots: Three) -> Bool {
 // The disc reaches 4 samples to each side in its middle three rows, 3 in the next two above and
 // below those, and 1 in its first and last.
 inline fn shrunk(words: [Square], around: [Three; 3]) -> Square {
+  claim every y in 0..square_size { result[y] == disc_word(words, around, y) }
+
   var out = [u64(0); square_size]
   var lower = narrowed(words, around[0], square_size - 8), middle = narrowed(words, around[1], 0)
   for block in 0..8 {
+    invariant every y in 0..8 * block { out[y] == disc_word(words, around, y) }
+    invariant lower.is_at(words, around, 8 * block - 8) and middle.is_at(words, around, 8 * block)
+
     upper = narrowed(words, around[if block < 7 { 1 } else { 2 }], (8 * block + 8) % square_size)
+    prove upper.is_at(words, around, 8 * block + 8)
     reached = [
       straddling<4>(lower.by_one, middle.by_one),
       straddling<5>(lower.by_three, middle.by_three),
@@ -182,7 +220,14 @@ inline fn shrunk(words: [Square], around: [Three; 3]) -> Square {
 
     var kept = copy middle.by_four
     for i in 0..8 {
+      invariant every k in 0..8 { kept[k] == common_bits(middle.by_four[k], reached, k, i) }
+
       for k in 0..8 { kept[k] &= reached[i][k] }
+    }
+
+    prove every k in 0..8 { kept[k] == disc_word(words, around, 8 * block + k) } by {
+      cases k
+      unfold common_bits(middle.by_four[k], reached, k, 8) 9
     }
 
     for k in 0..8 { out[8 * block + k] = kept[k] }
@@ -197,6 +242,11 @@ data Narrowed { by_one: Rows, by_three: Rows, by_four: Rows }
 
 inline fn narrowed(words: [Square], slots: Three, first: Int) -> Narrowed {
   require 0 <= first <= square_size - 8
+  claim every k in 0..8 {
+    result.by_one[k] == narrowed_word(words, slots, first + k, 1)
+      and result.by_three[k] == narrowed_word(words, slots, first + k, 3)
+      and result.by_four[k] == narrowed_word(words, slots, first + k, 4)
+  }
 
   left = rows_at(words[slots[0]], first)
   own = rows_at(words[slots[1]], first)

@@ -18,6 +18,17 @@ pub type Squares<n> {
   claim @slots.size == (@columns + 2) * (@rows + 2) and 2 <= @slots_used <= @words.size
   claim every slot in @slots { slot < @slots_used }
   claim every k in 0..n { @words[empty][k] == 0 and @words[full][k] == u64.max_value() }
+  claim are_borders_empty(@slots, @columns, @rows)
+
+spec fn are_borders_empty(slots: [Slot], columns: Int, rows: Int) -> Bool {
+  every x: Int, y: Int {
+    if -1 <= x <= columns
+        and -1 <= y <= rows
+        and (x == -1 or x == columns or y == -1 or y == rows) {
+      slots.get((y + 1) * (columns + 2) + x + 1) == empty
+    }
+  }
+}
 
 // One word of a square. It's 0 if there's no such word.
 pub spec fn Squares.word<n>(self, column: Int, row: Int, k: Int) -> u64 {
@@ -36,7 +47,7 @@ pub spec fn Squares.differs_only_at<n>(self, before: Squares<n>, column: Int, ro
 proof fn places_differ(columns: Int, column: Int, row: Int) {
   require 0 <= column < columns
   claim every x: Int, y: Int {
-    if 0 <= x < columns and (x != column or y != row) {
+    if -1 <= x <= columns and (x != column or y != row) {
       (y + 1) * (columns + 2) + x != (row + 1) * (columns + 2) + column
     }
   }
@@ -68,9 +79,32 @@ inline fn Squares.index<n>(self, column: Int, row: Int) -> Int {
 // The square may be in the border.
 pub inline fn Squares.slot<n>(self, column: Int, row: Int) -> Slot { @slots[@index(column, row)] }
 
+pub spec fn Squares.is_slot_of<n>(self, slot: Slot, column: Int, row: Int) -> Bool {
+  slot < @words.size and every k in 0..n { @words[slot][k] == @word(column, row, k) }
+}
+
+proof fn has_slot<n>(grid: Squares<n>, column: Int, row: Int) {
+  require -1 <= column <= grid.columns, -1 <= row <= grid.rows
+  claim grid.slots.get((row + 1) * (grid.columns + 2) + column + 1) is some(slot)
+    and grid.is_slot_of(slot, column, row)
+
+  if column == -1 or column == grid.columns or row == -1 or row == grid.rows {
+    prove grid.slots.get((row + 1) * (grid.columns + 2) + column + 1) == empty
+  }
+}
+
 // Returns the slots of a row, with the border's at each end.
 pub inline fn Squares.row<n>(self, row: Int) -> [Slot] {
-  @slots[@index(-1, row)..@index(-1, row + 1)]
+  require -1 <= row <= @rows
+  claim result.size == @columns + 2
+  claim every at, slot in result { @is_slot_of(slot, at - 1, row) }
+
+  slots = @slots[@index(-1, row)..@index(-1, row + 1)]
+  prove every at, slot in slots { @is_slot_of(slot, at - 1, row) } by {
+    has_slot(self, at - 1, row)
+  }
+
+  slots
 }
 
 pub inline fn Squares.fill<n>(edit self, column: Int, row: Int) {
@@ -82,8 +116,24 @@ pub inline fn Squares.fill<n>(edit self, column: Int, row: Int) {
   @slots[@index(column, row)] = full
 }
 
+// Whether one square has been set, if it was empty, and no other has changed.
+pub spec fn Squares.has_put<n>(
+  self,
+  before: Squares<n>,
+  column: Int,
+  row: Int,
+  square: [u64; n],
+) -> Bool {
+  @differs_only_at(before, column, row) and every k in 0..n {
+    word = @word(column, row, k)
+    word == square[k] or (square[k] == 0 and word == before.word(column, row, k))
+  }
+}
+
 // Sets a square that's still empty.
 pub inline fn Squares.put<n>(edit self, column: Int, row: Int, square: [u64; n]) {
+  claim @has_put(old self, column, row, square)
+
   if @slots_used == @words.size { @words.push([0; n]) }
   @put_in_room(column, row, square)
 }
@@ -91,11 +141,7 @@ pub inline fn Squares.put<n>(edit self, column: Int, row: Int, square: [u64; n])
 // The same, after `make_room`.
 pub inline fn Squares.put_in_room<n>(edit self, column: Int, row: Int, square: [u64; n]) {
   require 0 <= column < @columns, 0 <= row < @rows
-  claim @differs_only_at(old self, column, row)
-  claim every k in 0..n {
-    @word(column, row, k) == square[k]
-      or (square[k] == 0 and @word(column, row, k) == (old self).word(column, row, k))
-  }
+  claim @has_put(old self, column, row, square)
 
   proof places_differ(@columns, column, row)
   var some_have: u64 = 0, all_have = u64.max_value()

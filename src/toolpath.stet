@@ -56,16 +56,35 @@ pub fn Planner.plan(edit self, source: Slab, number: Size, edit layer: Layer) {
 
   // Shrinking a layer once gives the center of a line that runs along its edge.
   layer.walls.clear()
-  for _ in 0..@walls {
+  spec drawn = @area
+  for _done in 0..@walls {
+    invariant if _done == 0 { identical(@area, drawn) } else { @area.is_well_inside(drawn) }
+
     @wall.shrink_from(@area)
-    @tracer.add_outlines(@wall, edit layer.walls)
+    add_walls(edit @tracer, @wall, edit layer.walls, proof_only(drawn))
     @area.shrink_from(@wall)
   }
 
   layer.first = number
-  layer.interior[number % 2].take_from(@area)
+  keep_interior(@area, edit layer.interior[number % 2], proof_only(drawn))
   may_be_repeated = source.repeats(number + 1) or (number + 1) % slab.layers == 0
-  if may_be_repeated { layer.interior[(number + 1) % 2].take_from(@area) }
+  if may_be_repeated {
+    keep_interior(@area, edit layer.interior[(number + 1) % 2], proof_only(drawn))
+  }
+}
+
+// Walls and infill are only made from samples that are half a line's width inside the drawn layer.
+
+inline fn add_walls(edit tracer: Tracer, wall: Bitmap, edit out: Paths, drawn: ProofOnly<Bitmap>) {
+  proved require wall.is_well_inside(drawn)
+
+  tracer.add_outlines(wall, edit out)
+}
+
+inline fn keep_interior(interior: Bitmap, edit out: Lines, drawn: ProofOnly<Bitmap>) {
+  proved require interior.is_well_inside(drawn)
+
+  out.take_from(interior)
 }
 
 // Visits each path with its layer's number, from the bottom up. `fetch` is asked for each layer in
