@@ -4,8 +4,11 @@
 // that's a little larger, and a row is only *sure* if both its ends are in one that's a little
 // smaller. Those two are convex, so the rest of the row then is too. Other rows have to be sampled.
 
+part proofs/profile
+
 import ./plane { Area, Plane }
-import ./solid { Axis, Shape, Solid }
+import ./solid { Axis, Shape, Solid, distance }
+import ./space { Bounds, Point }
 
 // How far rounding may move u, v or w, as a share of the sum of the sizes of their terms. This is
 // 33 roundings of an F32. `Solid.has` makes at most 4, and finding a row's ends at most 15.
@@ -96,11 +99,32 @@ inline fn slope(leaf: Solid, axis: Axis, plane: Plane, area: Area) -> Slope {
 }
 
 inline fn slack(leaf: Solid, axis: Axis) -> F64 {
+  // The rounding in `Solid.has` takes up no more than a quarter of it, anywhere in the solid.
+  claim every point: Point {
+    if axis.is_valid() and leaf.bounds.is_in_range() and leaf.bounds.has(point) {
+      4.0 * rounding(axis, leaf.bounds.low, point) <= result
+    }
+  } by {
+    slack_covers_rounding(axis, leaf.bounds.low, leaf.bounds.high, point)
+  }
+
   (low, high) = (leaf.bounds.low, leaf.bounds.high)
-  terms = axis.x.abs() * F32(high.x - low.x)
-    + axis.y.abs() * F32(high.y - low.y)
-    + (axis.z.abs() * F32(high.z - low.z) + axis.offset.abs())
+  slack_within(axis, F32(high.x - low.x), F32(high.y - low.y), F32(high.z - low.z))
+}
+
+inline fn slack_within(axis: Axis, width: F32, depth: F32, height: F32) -> F64 {
+  terms = axis.x.abs() * width + axis.y.abs() * depth + (axis.z.abs() * height + axis.offset.abs())
   slack_per_term * F64(terms + 1.0)
+}
+
+// How far `Axis.at` is from the same sum in F64s, which is what a slope follows.
+spec fn rounding(axis: Axis, low: Point, point: Point) -> F64 {
+  rounding_at(axis, distance(low.x, point.x), distance(low.y, point.y), distance(low.z, point.z))
+}
+
+spec fn rounding_at(axis: Axis, x: F32, y: F32, z: F32) -> F64 {
+  exact = F64(axis.x) * F64(x) + F64(axis.y) * F64(y) + (F64(axis.z) * F64(z) + F64(axis.offset))
+  (F64(axis.at(x, y, z)) - exact).abs()
 }
 
 // A band, before it's rounded.

@@ -40,7 +40,7 @@ pub fn Solid.is_valid(self) -> Bool {
   ratio_fits and @u.is_valid() and @v.is_valid() and @w.is_valid()
 }
 
-fn Axis.is_valid(self) -> Bool {
+pub fn Axis.is_valid(self) -> Bool {
   is_tame(@x) and is_tame(@y) and is_tame(@z) and is_tame(@offset)
 }
 
