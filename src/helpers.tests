@@ -4,7 +4,9 @@ import random
 import ./bitmap { Bitmap }
 import ./path { Paths }
 import ./plain { Picture, Route }
+import ./plane { Plane }
 import ./script
+import ./space { Bounds, Point }
 
 pub fn tree_of(text: Str) -> List<u8> { script.compile(text).tree }
 
@@ -74,6 +76,67 @@ fn random_stroke(edit rng: random.Rng, count: Int, radius: F64) -> Text {
   }
 
   text + " }"
+}
+
+// Returns two neighboring points with a surface between them, if it comes on one. It's only at such
+// points that rounding can matter, and a grid's samples are seldom among them.
+pub fn across_a_surface(
+  edit rng: random.Rng,
+  bounds: Bounds,
+  is_inside: fn(Point) -> Bool,
+) -> List<Point> {
+  var inner = random_point(edit rng, bounds), outer = random_point(edit rng, bounds), tries = 0
+  while not is_inside(inner) {
+    if tries == 20 { return [] }
+    (inner, tries) = (random_point(edit rng, bounds), tries + 1)
+  }
+
+  if is_inside(outer) {
+    match rng.below(4) {
+      0 => outer.x = bounds.low.x - 1
+      1 => outer.x = bounds.high.x
+      2 => outer.y = bounds.high.y
+      else => outer.z = bounds.low.z - 1
+    }
+  }
+
+  loop {
+    middle = Point {
+      x: inner.x + (outer.x - inner.x) / 2,
+      y: inner.y + (outer.y - inner.y) / 2,
+      z: inner.z + (outer.z - inner.z) / 2,
+    }
+
+    if middle == inner { return [inner, outer] }
+    if is_inside(middle) { inner = middle } else { outer = middle }
+  }
+}
+
+fn random_point(edit rng: random.Rng, bounds: Bounds) -> Point {
+  Point {
+    x: i32(rng.between(bounds.low.x, bounds.high.x - 1)),
+    y: i32(rng.between(bounds.low.y, bounds.high.y - 1)),
+    z: i32(rng.between(bounds.low.z, bounds.high.z - 1)),
+  }
+}
+
+// Returns a plane that has a sample at the point, with that sample's column and row.
+pub fn plane_through(edit rng: random.Rng, point: Point) -> (Plane, i32, i32) {
+  (pitch, size) = [(1, 5000), (50, 5000), (50, 64), (3000, 5000), (100_000, 64)][rng.below(5)]
+  (column, row) = (i32(rng.below(size)), i32(rng.below(size)))
+  first = Point { ..point, x: i32(point.x - column * pitch), y: i32(point.y - row * pitch) }
+  (Plane { first, pitch: i32(pitch) }, column, row)
+}
+
+// Returns a script's words for turning a shape any way, or hardly at all.
+pub fn random_turns(edit rng: random.Rng) -> Text {
+  var text = ""
+  for axis in ["x", "y", "z"] {
+    degrees = [0.0, 0.0, 90.0, 1e-5, 0.01, 360.0 * rng.float(), 360.0 * rng.float()][rng.below(7)]
+    text.add("turn {axis} {degrees} ")
+  }
+
+  text
 }
 
 pub fn bitmap_of(width: Size, height: Size, is_inside: fn(Int, Int) -> Bool) -> Bitmap {

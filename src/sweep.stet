@@ -156,7 +156,7 @@ simd fn Sweeps.add_sweep(edit self, spheres: [u8], at: Size, root: ProofOnly<[u8
 }
 
 // Returns none if the sphere has been stretched, or its numbers are too wild to bound it closely.
-inline fn ball_of(leaf: Solid, plane: Plane) -> Ball? {
+pub inline fn ball_of(leaf: Solid, plane: Plane) -> Ball? {
   (u, v, w, low, high) = (leaf.u, leaf.v, leaf.w, leaf.bounds.low, leaf.bounds.high)
   (xs, ys, zs) = (column(u.x, v.x, w.x), column(u.y, v.y, w.y), column(u.z, v.z, w.z))
   offsets = column(u.offset, v.offset, w.offset)
