@@ -82,6 +82,7 @@ pub fn check_tree(bytes: [u8]) fails Malformed {
   claim succeeds == is_tree(bytes, max_levels)
   claim never panics except ["deep recursion"]
   claim terminates
+  claim never allocates
 
   check_node(bytes, 0, max_levels)
 }

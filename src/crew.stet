@@ -17,6 +17,8 @@ type Job =
   | load(Size, Frozen<Slab>)          // prune the tree to this slab
   | plan(Size, Frozen<Slab>, Layer?)  // plan this layer
 
+type Done = loaded(Size, Frozen<Slab>) | planned(Size, Layer)
+
 type Next = job(Job) | wait | finished
 
 // A layer that repeats the one below needs no job.
@@ -36,7 +38,7 @@ pub type Schedule {
   spare: List<Layer> = [],
 }
 
-pub locked port Board = Schedule { core_count, next, put_slab, put_layer, take_layer }
+pub locked port Board = Schedule { core_count, next, put, take_layer }
 
 pub locked port Helpers = cores.Crew<()>
 
@@ -93,14 +95,15 @@ fn Schedule.are_planned(self, count: Int) -> Bool {
   true
 }
 
-fn Schedule.put_slab(edit self, number: Size, take loaded: Frozen<Slab>) {
-  @slabs[number % 2] = loaded
-  @skip_repeats()
-  changed.wake_all()
-}
+fn Schedule.put(edit self, take done: Done) {
+  match take done {
+    :loaded(number, loaded) => {
+      @slabs[number % 2] = loaded
+      @skip_repeats()
+    }
+    :planned(number, layer) => @planned[number - @layers_taken] = :ready(layer)
+  }
 
-fn Schedule.put_layer(edit self, number: Size, take layer: Layer) {
-  @planned[number - @layers_taken] = :ready(layer)
   changed.wake_all()
 }
 
@@ -143,7 +146,7 @@ pub fn help(part: Model, grid: Grid, style: Style) {
     })
 
     :job(job) = take next else return
-    worker.work(job)
+    Board.put(worker.work(job))
   }
 }
 
@@ -160,21 +163,21 @@ pub fn Worker.fetch(edit self, edit layer: Layer) -> Bool {
 
     if taken is some(is_new) { return is_new }
     :job(job) = take next else panic("nothing cancels the writer")
-    @work(job)
+    Board.put(@work(job))
   }
 }
 
-fn Worker.work(edit self, take job: Job) {
+fn Worker.work(edit self, take job: Job) -> Done {
   match take job {
     :load(number, old_slab) => {
       var loaded = old_slab
       loaded.edit_value(part => part.load(@root, @grid, number))
-      Board.put_slab(number, loaded)
+      :loaded(number, loaded)
     }
     :plan(number, source, spare) => {
       var layer = spare else Layer.new(@grid)
       @plan(source, number, edit layer)
-      Board.put_layer(number, layer)
+      :planned(number, layer)
     }
   }
 }

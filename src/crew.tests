@@ -1,5 +1,10 @@
+import random
+import sim
+import ./gcode
 import ./helpers { tree_of }
+import ./model
 import ./path { Spot }
+import ./prune
 import ./tree
 
 const style = Style { walls: 1, skin: 2, infill: 50 }
@@ -35,4 +40,74 @@ test "however the cores take turns, the paths are those that one core plans" {
   expect alone[alone.size - 1].0 > 4 * slab.layers
   core_count = each(2, 4)
   simulate(() => { expect paths_on(core_count) == alone })
+}
+
+// What slicing asks the heap for, in bytes: to get ready, and then for all of the layers.
+data Cost { model_size: Size, layers: Int, start: Int, run: Int }
+
+// Does what `slice` does. The test runner keeps a copy of all that's sent through a port, so this
+// calls the schedule itself. Up to `core_count` jobs are out at once, and end in a random order.
+fn cost_of(text: Str, core_count: Int, seed: u32) -> Cost {
+  var file = Model.of(tree_of(text)).encode(), rng = random.new(seed), jobs = List<Job>()
+  var cost = Cost { model_size: file.size, layers: 0, start: 0, run: 0 }
+  jobs.reserve(core_count)
+  total = sim.bytes_allocated(() => {
+    built = model.decode(replace(edit file, []))
+    bounds = prune.tight_bounds(built.tree)
+    grid = gcode.grid_for(bounds, 200)
+    var schedule = Schedule.new(built.tree, grid, style, core_count)
+    var worker = Worker.new(built.tree, grid, style)
+    cost.run = sim.bytes_allocated(() => {
+      written = gcode.write(
+        bounds,
+        200,
+        style,
+        (edit layer) => {
+          loop {
+            if schedule.take_layer(edit layer) is some(is_new) { return is_new }
+            while jobs.size < core_count {
+              :job(job) = schedule.next() else break
+              jobs.push(job)
+            }
+
+            schedule.put(worker.work(jobs.swap_remove(rng.below(jobs.size))))
+          }
+        },
+        _ => {},
+      )
+
+      cost.layers = written.layers
+    })
+  })
+
+  Cost { ..cost, start: total - cost.run }
+}
+
+// Between them they have every operation, every kind of solid, and a sweep.
+const pieces: List<Text> = [
+  "subtract \{ turn x 9 box 3 3 7  cone 1 0.3 8 }",
+  "intersect \{ turn y 20 cylinder 1.5 7  box 2 4 7 }",
+  "subtract \{ turn x 90 torus 2.6 0.9  move 0 0 3 sphere 1 }",
+  "scale 0.4 0.4 1 sphere 3.5",
+  "sphere 3.4",
+]
+
+test "more solids take larger buffers at the start, and nothing more after that" (seed: u32) {
+  var rng = random.new(seed)
+  (piece, core_count) = (pieces[rng.below(pieces.size)], rng.between(1, 4))
+
+  // The copies are all in one place, so the paths are the same.
+  few = cost_of("row 2 0 0 0 {piece}", core_count, seed)
+  many = cost_of("row 70 0 0 0 {piece}", core_count, seed)
+  expect many.layers > 2 * slab.layers and many.run == few.run
+  expect many.start - few.start <= 17 * (many.model_size - few.model_size)
+}
+
+// A layer's heading in the G-code takes about 50 bytes. Handing a slab on takes 150.
+test "more layers reuse the same buffers" {
+  (piece, core_count) = (each(pieces), each(1, 4))
+  low = cost_of("row 4 0 0 6.4 {piece}", core_count, 1)
+  high = cost_of("row 12 0 0 6.4 {piece}", core_count, 1)
+  expect high.layers == low.layers + 256 and high.run - low.run <= 256 * 72
+  expect high.start - low.start <= 17 * (high.model_size - low.model_size)
 }

@@ -205,6 +205,7 @@ const thickest_shaving: i32 = 1 << 23
 fn trimmed(root: [u8], bounds: Bounds, side: Side, edit scratch: [u8]) -> Bounds {
   proved require check.is_checked(root), holds_all(bounds, root)
   claim holds_all(result, root)
+  claim never allocates
 
   if bounds.is_empty() { return bounds }
 

@@ -133,6 +133,8 @@ pub Children is Iterator {
 
 // How many nodes there are on the longest way from the root to a leaf.
 pub fn levels(node: [u8]) -> Size {
+  claim never allocates
+
   var below: Size = 0
   if kind(node) is :group(_) {
     for child in children(node) { below = max(below, levels(child)) }
