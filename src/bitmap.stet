@@ -152,8 +152,6 @@ pub simd fn Bitmap.shrink_from(edit self, source: Bitmap) {
     level = source.squares.row(row)
     above = source.squares.row(row + 1)
     for at in 1..level.size - 1 {
-      invariant @is_well_inside(source)
-
       if level[at] == squares.empty { continue }
       around = [three(below, at), three(level, at), three(above, at)]
       proof sees_neighbors(source, around, at - 1, row)
@@ -202,7 +200,6 @@ inline fn shrunk(words: [Square], around: [Three; 3]) -> Square {
   var out = [u64(0); square_size]
   var lower = narrowed(words, around[0], square_size - 8), middle = narrowed(words, around[1], 0)
   for block in 0..8 {
-    invariant every y in 0..8 * block { out[y] == disc_word(words, around, y) }
     invariant lower.is_at(words, around, 8 * block - 8) and middle.is_at(words, around, 8 * block)
 
     upper = narrowed(words, around[if block < 7 { 1 } else { 2 }], (8 * block + 8) % square_size)
@@ -226,7 +223,6 @@ inline fn shrunk(words: [Square], around: [Three; 3]) -> Square {
     }
 
     prove every k in 0..8 { kept[k] == disc_word(words, around, 8 * block + k) } by {
-      cases k
       unfold common_bits(middle.by_four[k], reached, k, 8) 9
     }
 

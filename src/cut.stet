@@ -119,7 +119,6 @@ pub inline fn child_at(group: [u8], at: Size) -> [u8] {
   }
 
   child = group[at..at + length(group[at..at + header_size])]
-  prove child == group[at..][..child.size] and group[at + child.size..] == group[at..][child.size..]
   child
 }
 
@@ -352,7 +351,6 @@ inline fn crop_node(
     }
 
     out[..section_size].copy_from(node[..section_size])
-    prove out[..section_size] == node
     return :kept(section_size)
   }
 
@@ -362,7 +360,6 @@ inline fn crop_node(
 
   if kind(node) is :patch {
     out[..patch_size].copy_from(node[..patch_size])
-    prove out[..patch_size] == node
     return :kept(patch_size)
   }
 

@@ -146,7 +146,6 @@ simd fn Cutter.cut_group(
         sweep.run_is_one_child(node[at..], size, operation, group.answer(out, sample), sample.point)
       }
     } else {
-      prove node[at..][..size] == node[at..at + size] and node[at..][size..] == node[at + size..]
       prove appears_at(job.root, node[at..at + size], node_at + at)
       pruned = @cut_node(
         job,
@@ -228,9 +227,7 @@ fn Cutter.collapse(edit self, job: Job, run: Sweep, within: Area, edit out: [u8]
     z: F32(F64(job.plane.first.z - job.sweeps.plane.first.z) / F64(job.plane.pitch)),
   }
 
-  spec room = run.count * cut.section_size
   pruned = try @sweeper.collapse(source, within, edit out[..run.count * cut.section_size])
-  prove if pruned is :kept(size) { out[..room][..size] == out[..size] }
   @shortcuts_held = proof_only(@shortcuts_held and is_sweep(pruned, out, job, run, within))
   pruned
 }

@@ -8,7 +8,7 @@ part proofs/profile
 
 import ./plane { Area, Plane }
 import ./solid { Axis, Shape, Solid, distance }
-import ./space { Bounds, Point }
+import ./space { Bounds, Point, max_coordinate }
 
 // How far rounding may move u, v or w, as a share of the sum of the sizes of their terms. This is
 // 33 roundings of an F32. `Solid.has` makes at most 4, and finding a row's ends at most 15.

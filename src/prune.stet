@@ -136,7 +136,6 @@ fn prune_group(
     }
 
     spec longer = out[header_size..end + size]
-    prove longer[..kept.size] == kept and longer[kept.size..] == out[end..end + size]
     prove is_tree(out[end..end + size], levels - 1)
     prove Pruned.kept(size).agrees(out[end..], child, relevant)
     proof after_keeping(task, longer, kept.size, count, joined, before)
@@ -159,7 +158,6 @@ fn prune_group(
   if count == 1 and starts_full { return :full }
   if count == 1 {
     out.copy_items(header_size, 0, end - header_size)
-    prove out[..end - header_size] == kept
     proof only_child(task, kept, joined, left)
     return :kept(end - header_size)
   }
@@ -180,13 +178,7 @@ pub fn tight_bounds(root: [u8]) -> Bounds {
 
   // A side may only be seen to be empty after the others have been trimmed.
   for _ in 0..2 {
-    invariant holds_all(bounds, root)
-
-    for side in Side.all {
-      invariant holds_all(bounds, root)
-
-      bounds = trimmed(root, bounds, side, edit scratch)
-    }
+    for side in Side.all { bounds = trimmed(root, bounds, side, edit scratch) }
   }
 
   bounds
@@ -219,8 +211,6 @@ fn trimmed(root: [u8], bounds: Bounds, side: Side, edit scratch: [u8]) -> Bounds
 
   var kept = bounds
   while step > 1 and not kept.is_empty() {
-    invariant holds_all(kept, root)
-
     step /= 2
     (shaving, rest) = shave(kept, side, step)
     if prune(root, shaving, edit scratch) is :empty { kept = rest }

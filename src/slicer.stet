@@ -126,7 +126,6 @@ fn draw_tiles(
 
   step = tile_sizes[tile_sizes.size - buffers.size]
   for front in area.front..area.back by step {
-    invariant front >= 0 and front % bitmap.square_size == 0
     invariant if held {
       old held and is_drawn_to(picture, old picture, source, plane, area, area.left, front, step)
     }

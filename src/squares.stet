@@ -44,15 +44,6 @@ pub spec fn Squares.differs_only_at<n>(self, before: Squares<n>, column: Int, ro
   }
 }
 
-proof fn places_differ(columns: Int, column: Int, row: Int) {
-  require 0 <= column < columns
-  claim every x: Int, y: Int {
-    if -1 <= x <= columns and (x != column or y != row) {
-      (y + 1) * (columns + 2) + x != (row + 1) * (columns + 2) + column
-    }
-  }
-}
-
 pub fn Squares.new<n>(columns: Size, rows: Size) -> Squares<n> {
   Squares {
     columns,
@@ -87,10 +78,6 @@ proof fn has_slot<n>(grid: Squares<n>, column: Int, row: Int) {
   require -1 <= column <= grid.columns, -1 <= row <= grid.rows
   claim grid.slots.get((row + 1) * (grid.columns + 2) + column + 1) is some(slot)
     and grid.is_slot_of(slot, column, row)
-
-  if column == -1 or column == grid.columns or row == -1 or row == grid.rows {
-    prove grid.slots.get((row + 1) * (grid.columns + 2) + column + 1) == empty
-  }
 }
 
 // Returns the slots of a row, with the border's at each end.
@@ -112,7 +99,6 @@ pub inline fn Squares.fill<n>(edit self, column: Int, row: Int) {
   claim @differs_only_at(old self, column, row)
   claim every k in 0..n { @word(column, row, k) == u64.max_value() }
 
-  proof places_differ(@columns, column, row)
   @slots[@index(column, row)] = full
 }
 
@@ -143,7 +129,6 @@ pub inline fn Squares.put_in_room<n>(edit self, column: Int, row: Int, square: [
   require 0 <= column < @columns, 0 <= row < @rows
   claim @has_put(old self, column, row, square)
 
-  proof places_differ(@columns, column, row)
   var some_have: u64 = 0, all_have = u64.max_value()
   for k in 0..n {
     invariant if some_have == 0 {

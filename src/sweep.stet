@@ -98,9 +98,6 @@ simd fn Sweeps.search(
     invariant are_solids(group[run_at..at]) and @are_in(root)
 
     child = group[at..at + tree.length(group[at..])]
-    prove child == group[at..][..child.size]
-      and group[at + child.size..] == group[at..][child.size..]
-    prove group[run_at..at] == root[group_at + run_at..group_at + at]
     if child.size > fewest_spheres * tree.solid_size {
       @add_run(group[run_at..at], group_at + run_at, root)
       @search(child, group_at + at, root, proof_only(levels - 1))
@@ -113,11 +110,7 @@ simd fn Sweeps.search(
       run_at = at
     }
 
-    proof if run_at <= at {
-      prove group[run_at..at + child.size][..at - run_at] == group[run_at..at]
-      prove group[run_at..at + child.size][at - run_at..] == child
-      one_more_solid(group[run_at..at + child.size])
-    }
+    proof if run_at <= at { one_more_solid(group[run_at..at + child.size]) }
 
     at += child.size
   }

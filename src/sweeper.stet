@@ -70,13 +70,11 @@ simd fn Sweeper.divide(
   proved require group.operation is :add, group.is_in(out)
   claim group.operation is :add, group.is_in(out)
 
-  spec kept = group.kept(out)
   if out.size - group.end < cut.patch_size { return false }
   end = @pieces.size
   for at in start..end {
     if @gather(source, @pieces.items()[at], area) {
       block = cut.write_block(edit out[group.end..], area.overlap(group.relevant))
-      prove group.kept(out) == kept
       _ = group.add(block, edit out)
       @pieces.truncate(end)
       return true
@@ -88,16 +86,11 @@ simd fn Sweeper.divide(
   if width == square_size and depth == square_size {
     inside = @sample(source, area, end)
     patch = cut.write_patch(edit out[group.end..], area.overlap(group.relevant), inside)
-    prove group.kept(out) == kept
     _ = group.add(patch, edit out)
   } else {
     (across, up) = ((width / 2).round_up(square_size), (depth / 2).round_up(square_size))
     for front in area.front..area.back by up {
-      invariant front % square_size == 0 and group.operation is :add and group.is_in(out)
-
       for left in area.left..area.right by across {
-        invariant left % square_size == 0 and group.operation is :add and group.is_in(out)
-
         part = Area { left, front, right: left + across, back: front + up }.overlap(area)
         if not @divide(source, part, end, edit group, edit out) { return false }
       }

@@ -235,17 +235,6 @@ inline fn Frame.update(self, area: Area, edit mask: Mask, change: fn(Column, Row
   }
 
   for column in @first_column(area)..@last_column(area) + 1 {
-    invariant every x in 0..max_squares {
-      every y in 0..max_size {
-        mask[x][y]
-          == if @has_word(area, x, y) and x < column {
-            change(x, y, (old mask)[x][y])
-          } else {
-            (old mask)[x][y]
-          }
-      }
-    }
-
     for row in @first_row(area)..@end_row(area) by row_step {
       invariant row % row_step == 0
       invariant every x in 0..max_squares {

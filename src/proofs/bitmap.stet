@@ -78,16 +78,6 @@ spec fn has_disc_near(words: [Square], around: [Three; 3], x: Int, y: Int) -> Bo
   }
 }
 
-proof fn has_both_sides(left: u64, own: u64, right: u64, step: Int, x: Int) {
-  require 1 <= step <= 4, 0 <= x < square_size, has_bit(on_both_sides(left, own, right, step), x)
-  claim if x >= step { has_bit(own, x - step) } else { has_bit(left, x - step + square_size) }
-  claim if x + step < square_size {
-    has_bit(own, x + step)
-  } else {
-    has_bit(right, x + step - square_size)
-  }
-}
-
 proof fn has_run(words: [Square], around: [Three; 3], x: Int, y: Int, dx: Int, reach: Int) {
   require reach is 1 | 3 | 4, -reach <= dx <= reach, has_bit(row_word(words, around, y, reach), x)
   claim is_set_near(words, around, x + dx, y)
@@ -97,8 +87,7 @@ proof fn has_run(words: [Square], around: [Three; 3], x: Int, y: Int, dx: Int, r
   if dx != 0 {
     (left, own, right) =
       (word_at(words, slots[0], k), word_at(words, slots[1], k), word_at(words, slots[2], k))
-    prove has_bit(on_both_sides(left, own, right, dx.abs()), x) by { cases dx }
-    has_both_sides(left, own, right, dx.abs(), x)
+    prove has_bit(on_both_sides(left, own, right, dx.abs()), x)
   }
 }
 
@@ -110,8 +99,7 @@ proof fn disc_word_has(words: [Square], around: [Three; 3], x: Int, y: Int, dx: 
   claim is_set_near(words, around, x + dx, y + dy)
 
   reach = if dy.abs() == 4 { 1 } else if dy.abs() >= 2 { 3 } else { 4 }
-  prove -reach <= dx <= reach by { cases dx, dy }
-  prove has_bit(row_word(words, around, y + dy, reach), x) by { cases dy }
+  prove has_bit(row_word(words, around, y + dy, reach), x)
   has_run(words, around, x, y + dy, dx, reach)
 }
 
@@ -164,10 +152,6 @@ proof fn sees_neighbor(source: Bitmap, around: [Three; 3], column: Int, row: Int
     around[place(y).0][place(x).0],
     column + place(x).0 - 1,
     row + place(y).0 - 1,
-  )
-  prove has_bit(
-    source.squares.word(column + place(x).0 - 1, row + place(y).0 - 1, place(y).1),
-    place(x).1,
   )
 }
 

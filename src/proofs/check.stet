@@ -46,10 +46,6 @@ pub proof fn one_more_tree(
 
   if end > 0 {
     size = tree.length(nodes[..end])
-    prove tree.length(nodes) == size and tree.bounds(nodes) == tree.bounds(nodes[..end])
-    prove nodes[..end][..size] == nodes[..size]
-    prove nodes[..end][size..] == nodes[size..][..end - size]
-    prove nodes[size..][end - size..] == nodes[end..]
     one_more_tree(
       nodes[size..],
       end - size,

@@ -47,7 +47,4 @@ pub proof fn split_first(nodes: [u8], end: Int) {
 
   spec size = cut.length(nodes[..end])
   claim starts_with_a_node(nodes) and cut.length(nodes) == size
-  claim nodes[..end][..size] == nodes[..size]
-    and nodes[..end][size..] == nodes[size..][..end - size]
-  claim nodes[size..][end - size..] == nodes[end..]
 }

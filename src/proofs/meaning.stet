@@ -29,7 +29,6 @@ pub proof fn children_are_in_bounds(
   size = tree.length(children)
   first = children[..size]
   if is_inside(first, point) { is_in_bounds(first, levels, point) }
-  prove tree.bounds(first) == tree.bounds(children)
   are_in_bounds(
     children[size..],
     levels,
@@ -59,7 +58,6 @@ proof fn are_in_bounds(
     size = tree.length(nodes)
     first = nodes[..size]
     if is_inside(first, point) { is_in_bounds(first, levels, point) }
-    prove tree.bounds(first) == tree.bounds(nodes)
     are_in_bounds(
       nodes[size..],
       levels,
@@ -94,10 +92,6 @@ pub proof fn one_more_answer(
 
   if end > 0 {
     size = tree.length(nodes[..end])
-    prove tree.length(nodes) == size
-    prove nodes[..end][..size] == nodes[..size]
-    prove nodes[..end][size..] == nodes[size..][..end - size]
-    prove nodes[size..][end - size..] == nodes[end..]
     one_more_answer(
       nodes[size..],
       end - size,

@@ -144,9 +144,6 @@ proof fn after_keeping(task: Task, kept: [u8], end: Int, count: Int, joined: Bou
 
   (operation, from) = (task.operation, tree.bounds(kept))
   so_far = if count == 0 { from } else { joined }
-  if count > 0 {
-    prove tree.bounds(kept[..end]) == from and tree.length(kept[..end]) == tree.length(kept)
-  }
 
   if count == 0 { prove kept[end..] == kept }
   check.one_more_tree(kept, end, task.levels, operation, from, so_far)
@@ -166,16 +163,6 @@ proof fn after_keeping(task: Task, kept: [u8], end: Int, count: Int, joined: Bou
       point,
     )
   }
-
-  prove every point: Point {
-    if task.region.has(point) {
-      task.answer(kept, point) == after_one(
-        operation,
-        task.answer(kept[..end], point),
-        is_inside(left[..tree.length(left)], point),
-      )
-    }
-  }
 }
 
 // An only child can take its group's place.
@@ -185,8 +172,6 @@ proof fn only_child(task: Task, kept: [u8], joined: Bounds, left: [u8]) {
   claim every point: Point {
     if task.region.has(point) { is_inside(kept, point) == is_inside(task.group, point) }
   }
-
-  prove kept[..tree.length(kept)] == kept
 
   check.fits_one_more(kept, task.levels)
 }

@@ -163,8 +163,6 @@ proof fn prism_is_even(solid: Solid, low: i32, high: i32, a: Point, b: Point) {
   (x, y) = (distance(from.x, a.x), distance(from.y, a.y))
   (bottom, top) = (distance(from.z, low), distance(from.z, high))
   (a_z, b_z) = (distance(from.z, a.z), distance(from.z, b.z))
-  prove x.abs() <= 5e9 and y.abs() <= 5e9
-  prove -5e9 <= bottom <= a_z <= top <= 5e9 and bottom <= b_z <= top
   ignores_height(solid.u, x, y, a_z, b_z)
   ignores_height(solid.v, x, y, a_z, b_z)
   stays_between_ends(solid.w, x, y, bottom, a_z, top)
@@ -186,7 +184,6 @@ proof fn ignores_height(axis: Axis, x: F32, y: F32, z: F32, other_z: F32) {
   require x.abs() <= 5e9, y.abs() <= 5e9, z.abs() <= 5e9, other_z.abs() <= 5e9
   claim axis.at(x, y, z) == axis.at(x, y, other_z), axis.at(x, y, z).abs() <= 2e18
 
-  prove axis.z * z == 0.0 and axis.z * other_z == 0.0
   prove axis.z * z + axis.offset == axis.z * other_z + axis.offset
 }
 
@@ -211,8 +208,6 @@ proof fn only_has_height(axis: Axis, x: F32, y: F32, z: F32) {
     y.abs() <= 5e9,
     z.abs() <= 5e9
   claim axis.at(x, y, z) == axis.z * z + axis.offset
-
-  prove axis.x * x == 0.0 and axis.y * y == 0.0
 }
 
 proof fn has_straight_sides(

@@ -21,8 +21,6 @@ proof fn one_more_solid(nodes: [u8]) {
 
   if end > 0 {
     rest = nodes[tree.solid_size..]
-    prove nodes[..end][tree.solid_size..] == rest[..end - tree.solid_size]
-    prove rest[end - tree.solid_size..] == nodes[end..]
     one_more_solid(rest)
   }
 }
@@ -39,7 +37,6 @@ pub proof fn after_run(nodes: [u8], end: Int, levels: Int) {
   decreases end
 
   if end > 0 {
-    split_run(nodes, end)
     after_run(nodes[tree.solid_size..], end - tree.solid_size, levels)
   }
 }
@@ -63,18 +60,7 @@ pub proof fn run_is_one_child(
   decreases end
 
   if end > 0 {
-    split_run(nodes, end)
     next = after_one(operation, so_far, is_inside(nodes[..tree.solid_size], point))
     run_is_one_child(nodes[tree.solid_size..], end - tree.solid_size, operation, next, point)
   }
-}
-
-proof fn split_run(nodes: [u8], end: Int) {
-  spec size = tree.solid_size
-
-  require 0 < end <= nodes.size <= tree.max_size, are_solids(nodes[..end])
-
-  claim size <= end and tree.length(nodes) == size and nodes[..end][..size] == nodes[..size]
-  claim nodes[..end][size..] == nodes[size..][..end - size]
-    and nodes[size..][end - size..] == nodes[end..]
 }
