@@ -1,0 +1,23 @@
+#!/bin/sh
+# Gives the built program, $PROGRAM, the redirections and pipes that a simulated machine lacks.
+set -eu
+
+# Takes an exit code, and then the arguments.
+exits_with() {
+  wanted=$1
+  shift
+  code=0
+  timeout 45 "$PROGRAM" "$@" 2> err || code=$?
+  test "$code" = "$wanted" || { echo "$*: exited with $code, and not $wanted" >&2; exit 1; }
+}
+
+echo 'box 4 4 1' > box.txt
+exits_with 0 build - -o box.fts < box.txt
+
+# A script is still the input when it's redirected, even if part of it has been read already.
+printf '# A box.\nbox 4 4 1\n' > own.txt
+cp own.txt copy.txt
+exits_with 1 build - -o own.txt < own.txt
+grep -q 'would replace the input' err
+{ read -r _comment; exits_with 1 build - -o own.txt; } < own.txt
+cmp own.txt copy.txt
