@@ -87,6 +87,11 @@ fn main() -> u8 {
 }
 
 fn run(command: Command) {
+  // Nothing is saved until it's been compared with the input, and found to be another file.
+  claim before io.save(out) { io.is_same_file(second: out) returned false }
+  claim before io.save_with(out) { io.is_same_file(second: out) returned false }
+  claim never uses files except [files.read, io.save, io.save_with]
+
   match command {
     :sample(name, options) => io.write_stdout(samples.script(name, options.seed))
     :build(source, output) => build(source, output.out.path())
