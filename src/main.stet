@@ -104,7 +104,7 @@ fn run(command: Command) {
 }
 
 fn build(source: cli.FileOrDash, out: Path) {
-  if source.file() is some(file) { protect(file, out) }
+  protect(source.file(), out)
   bytes = io.reader_or_stdin(source.path()).read_all()
   text = bytes.utf8() else fail Refused { message: "{source.text()}: it isn't UTF-8 text" }
   built = script.compile(text) catch e {
@@ -225,8 +225,9 @@ fn load(file: cli.File) -> Model {
   model.decode(bytes) catch e { fail Refused { message: "{file.text()}: {e.text()}" } }
 }
 
-fn protect(input: cli.File, out: Path) {
-  if io.is_same_file(input.path(), out) {
-    fail Refused { message: "{input.text()}: the output would replace the input" }
+// With no file, the input is standard input, which may have been redirected from one.
+fn protect(input: cli.File?, out: Path) {
+  if io.is_same_file(input?.path() else "/dev/stdin", out) {
+    fail Refused { message: "{input?.text() else "-"}: the output would replace the input" }
   }
 }
