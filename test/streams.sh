@@ -21,3 +21,16 @@ exits_with 1 build - -o own.txt < own.txt
 grep -q 'would replace the input' err
 { read -r _comment; exits_with 1 build - -o own.txt; } < own.txt
 cmp own.txt copy.txt
+
+# Standard output is a file that can't be written. A command either fails and keeps the old output
+# file, or succeeds.
+if [ -c /dev/full ]; then
+  exits_with 0 slice box.fts -o box.gcode > /dev/full
+  grep -q 'warning: "standard output"' err
+  echo old > old.png
+  exits_with 2 print box.gcode -o old.png > /dev/full
+  test "$(cat old.png)" = old
+  for command in 'sample gear' 'info box.fts' 'layer box.fts -z 0' 'print box.gcode'; do
+    exits_with 2 $command > /dev/full
+  done
+fi
