@@ -92,6 +92,10 @@ fn run(command: Command) {
   claim before io.save_with(out) { io.is_same_file(second: out) returned false }
   claim never uses files except [files.read, io.save, io.save_with]
 
+  // Once a file is saved, the command succeeds. A buffered print could fail it as it exits.
+  claim if fails { io.save never returned _ and io.save_with never returned _ }
+  claim never uses Stdout except [io.write_stdout]
+
   match command {
     :sample(name, options) => io.write_stdout(samples.script(name, options.seed))
     :build(source, output) => build(source, output.out.path())
