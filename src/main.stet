@@ -119,8 +119,8 @@ fn build(source: cli.FileOrDash, out: Path) {
 }
 
 fn info(part: Model) {
-  Console.print(summary.describe(part.tree))
-  Console.print("bounds: {summary.describe_bounds(prune.tight_bounds(part.tree))}")
+  bounds = summary.describe_bounds(prune.tight_bounds(part.tree))
+  io.write_stdout("{summary.describe(part.tree)}\nbounds: {bounds}\n")
 }
 
 fn show_layer(part: Model, layer: Layer) {
@@ -148,7 +148,11 @@ fn slice(file: cli.File, options: Slicing) {
     fail Refused { message: reason.message }
   }
 
-  Console.print("sliced {job.layers.with_noun("layer", "layers")}")
+  // The G-code is saved, so it's too late to fail.
+  io.write_stdout("sliced {job.layers.with_noun("layer", "layers")}\n") catch e {
+    io.print_error("flatslice: warning: {e}")
+  }
+
   if job.gaps > 0 {
     gaps = job.gaps.with_noun("layer has", "layers have")
     io.print_error("flatslice: warning: {gaps} nothing to print, so what's above is in midair")
@@ -188,6 +192,7 @@ fn print(job: cli.File, out: Path?) {
   if out is some(path) { protect(job, path) }
   done = run_printer(job, (_, _) => {})
   printed = done.printed else fail Refused { message: "{job.text()}: it prints nothing" }
+  io.write_stdout("{summary.describe_print(done)}\n")
   if out is some(path) {
     // The first run found how much room the picture needs.
     var picture = view.print_canvas(printed)
@@ -198,8 +203,6 @@ fn print(job: cli.File, out: Path?) {
 
     io.save(path, picture.png())
   }
-
-  Console.print(summary.describe_print(done))
 }
 
 fn run_printer(job: cli.File, lay: fn(Point, Point)) -> Printer {
