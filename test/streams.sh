@@ -34,3 +34,15 @@ if [ -c /dev/full ]; then
     exits_with 2 $command > /dev/full
   done
 fi
+
+# A job can come down a named pipe, unless it has to be read again for a picture.
+exits_with 0 slice box.fts -o box.gcode > /dev/null
+mkfifo pipe
+timeout 45 cp box.gcode pipe &
+exits_with 0 print pipe > /dev/null
+wait
+timeout 45 cp box.gcode pipe &
+exits_with 1 print pipe -o piped.png
+grep -q "can't be read twice" err
+timeout 45 cmp pipe box.gcode
+wait
