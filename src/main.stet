@@ -189,7 +189,13 @@ fn save_gcode(
 }
 
 fn print(job: cli.File, out: Path?) {
-  if out is some(path) { protect(job, path) }
+  if out is some(path) {
+    protect(job, path)
+    if io.stat(job.path())?.kind is some(:pipe | :socket | :char_device) {
+      fail Refused { message: "{job.text()}: it can't be read twice" }
+    }
+  }
+
   done = run_printer(job, (_, _) => {})
   printed = done.printed else fail Refused { message: "{job.text()}: it prints nothing" }
   io.write_stdout("{summary.describe_print(done)}\n")
@@ -198,7 +204,7 @@ fn print(job: cli.File, out: Path?) {
     var picture = view.print_canvas(printed)
     again = run_printer(job, (from, to) => view.add_strand(edit picture, from, to))
     if again.printed != printed {
-      fail Refused { message: "{job.text()}: it can't be read twice" }
+      fail Refused { message: "{job.text()}: it changed while it was read" }
     }
 
     io.save(path, picture.png())
