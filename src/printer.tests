@@ -23,6 +23,7 @@ test "the printer stops at anything that would hurt it" {
   expect run("G28\nM104 S200\nG0 Z1\nG1 X9 E1") fails :cold
   expect run(ready + "M104 S0\nG1 X9 E1") fails :cold
   expect run(ready) fails :left_hot
+  expect run(ready + "M104 S0\nM104 S250") fails :left_hot
 }
 
 test "the printer doesn't guess at a line that it can't follow" {
