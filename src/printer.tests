@@ -26,6 +26,20 @@ test "the printer stops at anything that would hurt it" {
   expect run(ready + "M104 S0\nM104 S250") fails :left_hot
 }
 
+type Degrees = Int where 0 <= it <= 300
+
+test "a job may end exactly when the heater was last set too low to melt" (
+  settings: List<(Bool, Degrees)>,
+) {
+  gcode =
+    settings.map(((waits, degrees)) => "M{if waits { 109 } else { 104 }} S{degrees}").join("\n")
+  if settings.last() is some((_, degrees)) and degrees >= 170 {
+    expect run(gcode) fails :left_hot
+  } else {
+    _ = run(gcode)
+  }
+}
+
 test "the printer doesn't guess at a line that it can't follow" {
   expect run(ready + "G91") fails :unknown_command
   line = each("G1 X", "G1 X1 X2", "G1 S1", "G1 E-1", "G1 F0", "G28 X0", "M109", "M109 S999")
