@@ -26,7 +26,8 @@ pub table Fault   | message: Str {
 pub type Printer {
   position: Point? = none,  // It's unknown until the printer is homed.
   mm_per_minute: F64 = 1200.0,
-  temperature: F64 = 0.0,
+  heater: F64 = 0.0,       // What the nozzle was last set to.
+  temperature: F64 = 0.0,  // What it has surely reached.
 
   pub readonly printed: Bounds? = none,  // This is around the nozzle's path while it extruded.
   pub readonly layers: Int = 0,
@@ -57,8 +58,11 @@ pub fn Printer.obey(edit self, line: [u8]) -> (Point, Point)? fails Fault {
       if @printed is not none { fail :collision }
       @position = Point { x: 0, y: 0, z: 0 }
     }
-    "M104" => @temperature = min(@temperature, read_degrees(words))  // This doesn't wait for heat.
-    "M109" => @temperature = read_degrees(words)
+    "M104" | "M109" => {
+      @heater = read_degrees(words)
+      waits_for_heat = command == "M109"
+      @temperature = if waits_for_heat { @heater } else { min(@temperature, @heater) }
+    }
     "M140" | "M190" => _ = read_degrees(words)
     else => fail :unknown_command
   }
@@ -67,7 +71,7 @@ pub fn Printer.obey(edit self, line: [u8]) -> (Point, Point)? fails Fault {
 }
 
 pub fn Printer.finish(self) fails Fault {
-  if @temperature >= melting_point { fail :left_hot }
+  if @heater >= melting_point { fail :left_hot }
 }
 
 fn Printer.move(edit self, values: Values) -> (Point, Point)? fails Fault {
