@@ -19,6 +19,7 @@ test "the printer stops at anything that would hurt it" {
   expect run("G0 X1") fails :not_homed
   expect run(ready + each("G0 X250.001", "G0 Y-0.001", "G0 Z1e300")) fails :out_of_space
   expect run(ready + "G1 X9 E1\n" + each("G0 Z0.199", "G28")) fails :collision
+  expect run(ready + "G0 Z5\nG1 Z0.2 E1\nM104 S0") fails :collision
   expect run("G28\nM109 S200\nG1 X9 E1") fails :blocked
   expect run("G28\nM104 S200\nG0 Z1\nG1 X9 E1") fails :cold
   expect run(ready + "M104 S0\nG1 X9 E1") fails :cold
