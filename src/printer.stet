@@ -34,6 +34,10 @@ pub type Printer {
   pub readonly filament_mm: F64 = 0.0,
   pub readonly seconds: F64 = 0.0,
 }
+  // The nozzle is never below any plastic.
+  claim if @printed is some(plastic) {
+    @position is some(nozzle) and nozzle.z >= plastic.high.z - 1
+  }
 
 pub fn Printer.new() -> Printer { Printer {} }
 
