@@ -90,7 +90,7 @@ fn Printer.move(edit self, values: Values) -> (Point, Point)? fails Fault {
   speed = values.f else @mm_per_minute
   if not (0.0 <= extruded <= 1000.0 and 1.0 <= speed <= 30_000.0) { fail :bad_value }
   top = if @printed is some(bounds) { bounds.high.z - 1 } else { 0 }
-  if to.z < top { fail :collision }
+  if to.z < top or (extruded > 0.0 and to.z < from.z) { fail :collision }
   if extruded > 0.0 and @temperature < melting_point { fail :cold }
   if extruded > 0.0 and min(from.z, to.z) == 0 { fail :blocked }
 
