@@ -69,6 +69,13 @@ test "layer draws a cross-section, with y upward" with scenarios {
   })
 }
 
+test "layer shows a wall that's thinner than its characters" with scenarios {
+  with_tool(() => {
+    _ = run_command("build - -o wall.fts", input: "box 200 1 20")
+    expect run_command("layer wall.fts -z 0").stdout == "▄".repeat(72) + "\n"
+  })
+}
+
 test "there's nothing to draw of an empty part" with scenarios {
   with_tool(() => {
     _ = run_command("build - -o none.fts", input: "subtract \{ sphere 1 box 2 2 2 }")
