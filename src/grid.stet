@@ -29,6 +29,19 @@ pub fn Grid.over(bounds: Bounds, pitch: i32, layer_height: i32) -> Grid {
   }
 }
 
+// A part that's thinner than one cell is sampled through its middle, so that it still shows.
+pub fn Grid.for_preview(bounds: Bounds, pitch: i32, layer_height: i32) -> Grid {
+  Bounds { low, high } = bounds
+  grid = Grid.over(bounds, pitch, layer_height)
+  first = Point {
+    x: min(grid.first.x, (low.x + high.x).floor_div(2)),
+    y: min(grid.first.y, (low.y + high.y).floor_div(2)),
+    z: min(grid.first.z, (low.z + high.z).floor_div(2)),
+  }
+
+  Grid { ..grid, first }
+}
+
 pub inline fn Grid.point(self, column: Int, row: Int, layer: Int) -> Point {
   Point {
     x: i32(@first.x + column * @pitch),

@@ -18,7 +18,7 @@ pub fn draw(root: [u8], bounds: Bounds, z: i32, samples: i32) -> Text {
   proved require check.is_checked(root)
 
   longer_side = max(bounds.high.x - bounds.low.x, bounds.high.y - bounds.low.y)
-  var grid = Grid.over(bounds, longer_side.ceil_div(samples), 1)
+  var grid = Grid.for_preview(bounds, longer_side.ceil_div(samples), 1)
   grid.first.z = z
   var layers = Slicer.new(root, grid), picture = grid.new_bitmap(), text = ""
   layers.draw(0, edit picture)

@@ -15,7 +15,7 @@ pub fn render(root: [u8], bounds: Bounds) -> List<u8> {
 
   var picture = Canvas.new(bounds)
   pitch = i32((0.8 / picture.pixels_per_micrometer).to_int_clamped(1, i32.max_value()))
-  grid = grid_for(bounds, pitch)
+  grid = Grid.for_preview(bounds, pitch, pitch)
   var layers = Slicer.new(root, grid), samples = grid.new_bitmap(), above = grid.new_bitmap()
   for layer in reverse 0..grid.layers {
     layers.draw(layer, edit samples)
@@ -28,19 +28,6 @@ pub fn render(root: [u8], bounds: Bounds) -> List<u8> {
   }
 
   picture.png()
-}
-
-// A part that's thinner than one cell is sampled through its middle, so that it still shows.
-fn grid_for(bounds: Bounds, pitch: i32) -> Grid {
-  Bounds { low, high } = bounds
-  grid = Grid.over(bounds, pitch, pitch)
-  first = Point {
-    x: min(grid.first.x, (low.x + high.x).floor_div(2)),
-    y: min(grid.first.y, (low.y + high.y).floor_div(2)),
-    z: min(grid.first.z, (low.z + high.z).floor_div(2)),
-  }
-
-  Grid { ..grid, first }
 }
 
 // Starts a picture of a print, given the bounds of the nozzle's path.
@@ -76,5 +63,5 @@ test "a thin sheet is sampled" {
     Point { x: 900, y: 900, z: 1 },
   )
   sheet = Bounds { low: Point { x: 0, y: 0, z: 0 }, high }
-  expect sheet.has(grid_for(sheet, 100).first)
+  expect sheet.has(Grid.for_preview(sheet, 100, 100).first)
 }
