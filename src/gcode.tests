@@ -70,6 +70,16 @@ test "a part may fill the printer along any axis" {
     > 0
 }
 
+test "a small part fits, though it's cut from solids that don't" {
+  text = each(
+    "intersect \{ turn z 45 box 400 10 1  turn z -45 box 400 10 1 }",
+    "turn z 45 subtract \{ box 600 20 1  move 110 0 0 box 800 40 2 }",
+    "subtract \{ box 300 20 1  move 20 -10 0 box 300 21 2  move 20 10 0 box 300 21 2 }",
+  )
+
+  expect print(gcode_of(text, 200, solid).0).layers == 5
+}
+
 test "a part that's too large or too thin is refused" {
   expect gcode_of(
     each("box 250.002 1 1", "box 1 251 1", "box 1 1 250.4"),
