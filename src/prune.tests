@@ -1,6 +1,6 @@
 import random
 import ./check
-import ./helpers { random_script, tree_of }
+import ./helpers { random_script, random_turns, tree_of }
 import ./space { Point }
 
 fn cube(low: i32, high: i32) -> Bounds {
@@ -103,6 +103,23 @@ test "tight bounds leave out no point of the part" (seed: u32) {
   bounds = tight_bounds(whole)
   for point in points(random_part(edit rng, cube(-6, 6))) {
     expect bounds.has(point) or not tree.has(whole, point)
+  }
+}
+
+test "a block that's cut from larger solids has its own bounds, to half a millimeter" (seed: u32) {
+  var rng = random.new(seed)
+  (x, y, z) = (rng.between(1, 40), rng.between(1, 40), rng.between(1, 40))
+  long = rng.between(50, 2000)
+  cut_out = [
+    "intersect \{ box {x} {long} {long}  box {long} {y} {long}  box {long} {long} {z} }",
+    "subtract \{ box {long} {y} {z}  ring 2 move {F64(long + x) / 2.0} 0 0 box {long} 50 50 }",
+    "subtract \{ box {long} {y} {z}  ring 2 move {F64(long + x) / 2.0} -20 0 row 3 0 20 0 box {long} 25 50 }",
+  ][rng.below(3)]
+  turns = random_turns(edit rng)
+  own = tree.bounds(tree_of("{turns} box {x} {y} {z}"))
+  found = tight_bounds(tree_of("{turns} {cut_out}"))
+  for (a, b) in [(own.low, found.low), (own.high, found.high)] {
+    expect [a.x - b.x, a.y - b.y, a.z - b.z].all(gap => gap.abs() <= 500)
   }
 }
 
