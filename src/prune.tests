@@ -123,7 +123,7 @@ test "a block that's cut from larger solids has its own bounds, to half a millim
   }
 }
 
-fn plain_tight_bounds(root: [u8]) -> Bounds {
+fn plain_quick_bounds(root: [u8]) -> Bounds {
   var bounds = tree.bounds(root)
   for _ in 0..2 {
     for side in Side.all {
@@ -138,8 +138,9 @@ fn plain_tight_bounds(root: [u8]) -> Bounds {
   bounds
 }
 
-test "tight bounds are those that trying every shaving gives" (seed: u32) {
+test "quick bounds are those that trying every shaving gives" (seed: u32) {
   var rng = random.new(seed)
   whole = tree_of(random_script(edit rng, [0.001, 0.03, 1.0, 100.0][rng.below(4)]))
-  expect tight_bounds(whole) == plain_tight_bounds(whole)
+  var scratch = List.filled(whole.size, u8(0))
+  expect quick_bounds(whole, edit scratch) == plain_quick_bounds(whole)
 }
