@@ -1,7 +1,20 @@
 # Notes
 
 ## Open questions
-None.
+1. Does "in seconds" cover thousands of heavily overlapping solids? On four cores,
+   `ring 20000 move 10 0 0 cone 20 10 60` takes about 40 s, a ring of tori 50 s and one of slanted
+   boxes 15 s. Making those quick would take more geometric shortcuts, which are only tested.
+2. Should a gap that's too narrow for another wall be filled? It isn't, even in the skin or with full
+   infill. With two walls, `box 100 1.2 20` has an open slot down its middle, and two thirds of its
+   plastic. Filling such gaps would change most parts' G-code.
+3. Should there be skin under a rib that's too thin to print? The rib counts as cover, so
+   `box 10 10 4  move 0 0 3 box 0.3 6 2` has a slit in its top. The skin could go by what's printed
+   instead, which would change the G-code too.
+4. Should `print` also refuse a move after M84, extruding without M83, or ending with the bed hot?
+   It accepts all three, and `slice` writes none of them.
+5. Should a part that fits be sliced, even where its bounds stay too large (see below)? It's refused,
+   as `turn z 45 subtract { box 600 20 20  move 110 0 0 box 800 20 20 }` is. The alternative is to
+   sample all of those bounds, and measure what would be printed.
 
 ## Rules that must always hold
 1. Pruning never changes my part. Within its region, a pruned tree calls every sampled point inside
@@ -18,14 +31,18 @@ None.
 - A box has its low faces and not its high ones, so boxes that meet leave no crack.
 - A layer is sampled at the middle of its height, so a feature that's thinner than a layer, or a slit
   that's narrower than 0.05 mm, may be missed.
-- `slice` centers the part on the bed, and stands it on its lowest layer that has anything to print.
+- `slice` centers the part's bounds on the bed, and stands it on its lowest layer that has anything
+  to print.
 - `slice` refuses a part with nothing to print, and warns of empty layers between printed ones.
-- A part's bounds may be larger than the part, where it's cut by a curved or slanted surface. `info`
-  prints those bounds, and `slice` refuses a part whose bounds don't fit the printer.
+- A part's bounds are usually within half a millimeter of it. They may be much larger where a curved
+  or slanted surface is cut away by one that's flush with it, or close to it over a large area.
+  `info` prints those bounds, and `slice` refuses a part whose bounds don't fit the printer.
 - Each wall is a closed loop, so where a part is less than two lines wide, its sides overlap.
 - Infill runs along x and y in alternate layers. A stretch of under 0.2 mm is left out.
-- No command writes over its own input.
+- No command writes over its own input, even one that's redirected to standard input.
+- If standard output can't be written, the exit code is 2. But `slice` has saved its G-code by then,
+  so it only warns. `print` gives its summary before it draws its picture.
 - The printer knows G0, G1, G21, G28, G90, M83, M84, M104, M109, M140 and M190, and has no
   retraction. Its times leave out heating and acceleration.
-- `print` refuses a job that prints nothing, or that ends with the nozzle hot. With `-o` it reads the
-  job twice, so that can't be a pipe.
+- `print` refuses a job that prints nothing, extrudes on its way down, or ends with the nozzle's
+  heater set to 170 °C or more. With `-o` it reads the job twice, so it refuses a pipe.

@@ -1,5 +1,5 @@
-// The simulated printer. It follows G-code a line at a time, and stops at anything that would hurt
-// a real one. It only knows millimeters, absolute positions and relative extrusion.
+// The simulated printer. It follows G-code a line at a time, and stops at any of the faults below.
+// It only knows millimeters, absolute positions and relative extrusion.
 
 import math { pi }
 import ./space { Bounds, Point }
