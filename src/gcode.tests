@@ -59,6 +59,19 @@ test "a part with full infill takes its own volume of plastic" {
   expect (done.filament_mm * printer.filament_area / volume).is_near(1.0, 0.02)
 }
 
+test "a wall that's too thin for its next line still takes its own volume of plastic" {
+  (text, walls, volume) = each(
+    ("box 100 1.2 20", 2, 2400.0),
+    ("box 100 1 20", 2, 2000.0),
+    ("turn z 30 box 100 1.1 20", 2, 2200.0),
+    ("subtract \{ cylinder 20 20 cylinder 18.8 30 }", 2, 2930.0),
+    ("box 100 2 20", 3, 4000.0),
+  )
+
+  done = print(gcode_of(text, 200, Style { walls, skin: 3, infill: 20 }).0)
+  expect (done.filament_mm * printer.filament_area / volume).is_near(1.0, 0.08)
+}
+
 test "a part stands on its lowest printable layer, and gaps are counted" {
   (gcode, job) = gcode_of("move 0 0 -1 box 0.1 0.1 1  box 2 2 1  move 0 0 2 box 2 2 1", 200, solid)
   expect job == Job { layers: 15, gaps: 5 }
