@@ -1,3 +1,4 @@
+import math { tau }
 import random
 import ./crew { Board, Schedule, Worker }
 import ./helpers { random_script, tree_of }
@@ -70,6 +71,98 @@ test "a wall that's too thin for its next line still takes its own volume of pla
 
   done = print(gcode_of(text, 200, Style { walls, skin: 3, infill: 20 }).0)
   expect (done.filament_mm * printer.filament_area / volume).is_near(1.0, 0.08)
+}
+
+// Slices a part, and visits each hundredth of a millimeter or so that's printed. It gives the
+// layer, the place in the part in millimeters, and the area that the plastic there is enough for.
+fn each_dab(text: Str, height: LayerHeight, style: Style, visit: fn(Int, F64, F64, F64)) {
+  Bounds { low, high } = prune.tight_bounds(tree_of(text))
+  var machine = Printer.new()
+  for line in gcode_of(text, height, style).0.lines() {
+    used = machine.filament_mm
+    (from, to) = machine.obey(line) else continue
+    area = (machine.filament_mm - used) * printer.filament_area / (F64(height) / 1000.0)
+    count = (printer.distance(from, to) / 10.0).to_int_clamped(1)
+    for at in 0..count {
+      share = (F64(at) + 0.5) / F64(count)
+      x = F64(from.x) + share * F64(to.x - from.x) + F64(low.x + high.x - printer.space_size) / 2.0
+      y = F64(from.y) + share * F64(to.y - from.y) + F64(low.y + high.y - printer.space_size) / 2.0
+      visit(to.z / height - 1, x / 1000.0, y / 1000.0, area / F64(count))
+    }
+  }
+}
+
+// A wall of three layers. `place` says how far along it a point is, and how far from its middle.
+// Every 2 mm of it has to get its own plastic, and a line down its middle.
+fn check_solid_wall(
+  text: Str,
+  height: LayerHeight,
+  style: Style,
+  length: F64,
+  place: fn(F64, F64) -> (F64, F64),
+  thickness: fn(F64) -> F64,
+) {
+  stretches = (length / 2.0).to_int_clamped(1)
+  var areas = List.filled(3 * stretches, 0.0), middles = List.filled(3 * stretches, 0.0)
+  each_dab(text, height, style, (layer, x, y, area) => {
+    (along, aside) = place(x, y)
+    stretch = (along / 2.0).floor().to_int(0, stretches - 1) else return
+    areas[layer * stretches + stretch] += area
+    if aside.abs() < 0.1 { middles[layer * stretches + stretch] += area }
+  })
+
+  for at, area in areas {
+    wanted = 2.0 * thickness(2.0 * F64(at % stretches) + 1.0)
+    expect (area / wanted).is_near(1.0, 0.08) and middles[at] > 0.0
+  }
+}
+
+// Returns a style, and two thicknesses that leave a gap for the same one of its walls.
+fn random_thin_wall(edit rng: random.Rng) -> (Style, F64, F64) {
+  fitting = rng.between(1, 3)
+  style = Style { walls: fitting + rng.between(1, 2), skin: rng.below(3), infill: rng.below(101) }
+  least = 0.8 * F64(fitting) + 0.15
+  first = least + 0.24 * rng.float()
+  (style, first, if rng.chance(0.5) { first } else { least + 0.24 * rng.float() })
+}
+
+test "a straight or tapering wall is solid all along, at any slant" (
+  seed: u32,
+  height: LayerHeight,
+) {
+  var rng = random.new(seed)
+  (style, first, last) = random_thin_wall(edit rng)
+  degrees = if rng.chance(0.3) { 45.0 * F64(rng.below(4)) } else { 360.0 * rng.float() }
+  taper = ((last - first) / 32.0).atan().to_degrees()
+  side = "move 0 {(first + last) / 4.0} 0 turn z {taper} move 0 -5 0 box 30 10 9"
+  text = "turn z {degrees} intersect \{ box 16 4 {3 * height}e-3  {side}  scale 1 -1 1 {side} }"
+
+  // The last 2 mm at each end are left out, since the walls go around there.
+  (sin, cos) = (degrees.to_radians().sin(), degrees.to_radians().cos())
+  check_solid_wall(
+    text,
+    height,
+    style,
+    12.0,
+    (x, y) => (x * cos + y * sin + 6.0, y * cos - x * sin),
+    along => first + (last - first) * (along + 2.0) / 16.0,
+  )
+}
+
+test "so is a curved wall, whose thickness may vary" (seed: u32, height: LayerHeight) {
+  var rng = random.new(seed)
+  (style, first, last) = random_thin_wall(edit rng)
+  (radius, mean, swing) = (3.0 + 5.0 * rng.float(), (first + last) / 2.0, (first - last) / 2.0)
+  outside = "move {swing / 2.0} 0 0 cylinder {radius + mean / 2.0} {3 * height}e-3"
+  inside = "move {-swing / 2.0} 0 0 cylinder {radius - mean / 2.0} 9"
+  check_solid_wall(
+    "subtract \{ {outside} {inside} }",
+    height,
+    style,
+    tau * radius,
+    (x, y) => (((-y).atan2(-x) + tau / 2.0) * radius, x.hypot(y) - radius),
+    along => mean + swing * (along / radius).cos(),
+  )
 }
 
 test "a part stands on its lowest printable layer, and gaps are counted" {
