@@ -30,3 +30,30 @@ test "shrinking across squares gives the plain version's samples" (seed: u32) {
     for x in 0..shrunk.width { expect shrunk.has(x, y) == expected.has(x, y) }
   }
 }
+
+test "a wall reaches and misses the plain version's samples" (seed: u32) {
+  var rng = random.new(seed)
+  picture = random_picture(edit rng)
+  area = bitmap_of(picture.width, picture.height, (x, y) => picture.has(x, y))
+  var wall = Bitmap.new(picture.width, picture.height), selected = copy wall
+  wall.shrink_from(area)
+  inner = picture.shrunk()
+  for (selection, expected) in [
+    (Selection.reached, picture.reached_by(inner)),
+    (Selection.missed, picture.missed_by(inner)),
+  ] {
+    selected.select_from(area, wall, selection)
+    for y in 0..selected.height {
+      for x in 0..selected.width { expect selected.has(x, y) == expected.has(x, y) }
+    }
+  }
+}
+
+test "a wall reaches all of a block, corners included, unless that's no wider than a line" {
+  (width, missed) = each((9, 0), (8, 8 * 70))
+  area = bitmap_of(128, 128, (x, y) => 60 <= x < 60 + width and 3 <= y < 73)
+  var wall = Bitmap.new(128, 128), selected = copy wall
+  wall.shrink_from(area)
+  selected.select_from(area, wall, :missed)
+  expect selected.count() == missed
+}

@@ -34,6 +34,26 @@ fn Picture.has_disc(self, x: Int, y: Int) -> Bool {
   true
 }
 
+// Returns the samples that are too narrow for a wall to get into.
+pub fn Picture.missed_by(self, wall: Picture) -> Picture {
+  Picture.of(@width, @height, (x, y) => @has(x, y) and not wall.reaches(x, y))
+}
+
+pub fn Picture.reached_by(self, wall: Picture) -> Picture {
+  Picture.of(@width, @height, (x, y) => @has(x, y) and wall.reaches(x, y))
+}
+
+fn Picture.reaches(self, x: Int, y: Int) -> Bool {
+  if @has(x, y) { return true }
+  for dy in -4..=4 {
+    for dx in -4..=4 {
+      if @has(x + dx, y + dy) { return true }
+    }
+  }
+
+  false
+}
+
 // Returns the corners of each outline, starting from the bottom of its lowest left edge.
 pub fn Picture.corners(self) -> List<Route> {
   var found = List<Route>(), traced = Set<(Int, Int)>()
