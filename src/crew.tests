@@ -12,20 +12,20 @@ const style = Style { walls: 1, skin: 2, infill: 50 }
 // It has five slabs, whose layers mostly differ.
 const part = "move 0 0 -3 box 3 3 4  turn x 8 box 2 2 10  move 0 0 4 sphere 2"
 
-// Returns every path, with its layer's number.
-fn paths_on(core_count: Int) -> List<(Int, List<Spot>)> {
+// Returns every path, with its layer's number and any samples that it lays.
+fn paths_on(core_count: Int) -> List<(Int, List<Spot>, List<u32>)> {
   built = Model.of(tree_of(part))
   grid = Grid.over(tree.bounds(built.tree), 100, 150)
   with Board = Schedule.new(built.tree, grid, style, core_count), Helpers = cores.Crew<()>.new() {
     cores.with_threads(
       Helpers,
       () => {
-        var writer = Worker.start(built, grid, style), found = List<(Int, List<Spot>)>()
+        var writer = Worker.start(built, grid, style), found = List<(Int, List<Spot>, List<u32>)>()
         toolpath.each_path(
           grid,
           style,
           (edit layer) => writer.fetch(edit layer),
-          (number, spots) => found.push((number, copy spots)),
+          (number, spots, samples) => found.push((number, copy spots, copy (samples else []))),
         )
 
         found

@@ -58,12 +58,13 @@ pub fn write<E>(
     front: (printer.space_size - (bounds.high.y - bounds.low.y)) / 2,
     spacing: pitch / 2,
     filament_per_length: F64(printer.line_width * layer_height) / 1e9 / printer.filament_area,
+    filament_per_sample: F64(pitch * pitch * layer_height) / 1e9 / printer.filament_area,
   }
 
   var writer = Writer.new(layout, path.spot(2 * grid.columns, 2 * grid.rows))
   writer.add_text(opening, add)
   var lowest: Size = 0, job = Job { layers: 0, gaps: 0 }
-  toolpath.each_path(grid, style, fetch, (layer, spots) => {
+  toolpath.each_path(grid, style, fetch, (layer, spots, samples) => {
     invariant writer.height == job.layers * layer_height and job.layers >= 0
 
     if job.layers == 0 { lowest = layer }
@@ -73,7 +74,7 @@ pub fn write<E>(
       writer.start_layer(number, number * layer_height, add)
     }
 
-    writer.add_path(spots, add)
+    writer.add_path(spots, samples, add)
   })
 
   if job.layers == 0 { fail Unprintable.too_thin }

@@ -21,8 +21,14 @@ const short_move = 64
 type Numeral = u64
 
 // Where the spot (0, 0) is on the bed and how far apart spots are, in micrometers, and how many
-// millimeters of filament a micrometer of line takes.
-pub data Layout { left: Size, front: Size, spacing: Size, filament_per_length: F64 }
+// millimeters of filament it takes for a micrometer of line, and to cover one sample.
+pub data Layout {
+  left: Size,
+  front: Size,
+  spacing: Size,
+  filament_per_length: F64,
+  filament_per_sample: F64,
+}
 
 // `height` is the nozzle's, in micrometers.
 pub type Writer {
@@ -89,10 +95,18 @@ fn places_on_the_bed(start: Size, spacing: Size, last: Int) -> List<Numeral> {
   )
 }
 
-// This is in hundred-thousandths of a millimeter.
+// These are in hundred-thousandths of a millimeter.
+
 inline fn Layout.filament(self, dx: Int, dy: Int) -> Size {
-  length = F64(dx * dx + dy * dy).sqrt() * F64(@spacing) * @filament_per_length
-  (length * 1e5).round().to_int(0, 1 << 32) else panic("a move is on the bed")
+  in_units(F64(dx * dx + dy * dy).sqrt() * F64(@spacing) * @filament_per_length)
+}
+
+inline fn Layout.filament_to_cover(self, samples: u32) -> Size {
+  in_units(F64(samples) * @filament_per_sample)
+}
+
+inline fn in_units(mm: F64) -> Size {
+  (mm * 1e5).round().to_int(0, 1 << 32) else panic("a move is on the bed")
 }
 
 // Spells a whole number of thousandths, or of whatever the last of the places is.
@@ -140,19 +154,20 @@ pub fn Writer.flush<E>(edit self, add: fn([u8]) fails E) {
   @size = 0
 }
 
-pub inline fn Writer.add_path<E>(edit self, spots: [Spot], add: fn([u8]) fails E) {
+// The move to each spot lays a whole line, unless `samples` says how many it's to cover.
+pub inline fn Writer.add_path<E>(edit self, spots: [Spot], samples: [u32]?, add: fn([u8]) fails E) {
   // The nozzle isn't pressed against the bed.
   proved require @height > 0
 
   var done = 0
   while done < spots.size {
     if @size >= flush_size { @flush(add) }
-    done = @add_moves(spots, done)
+    done = @add_moves(spots, samples, done)
   }
 }
 
 // Goes on from one of the spots until the buffer is full, and returns the next spot's position.
-simd fn Writer.add_moves(edit self, spots: [Spot], start: Int) -> Int {
+simd fn Writer.add_moves(edit self, spots: [Spot], samples: [u32]?, start: Int) -> Int {
   // Each X and Y is taken from the tables.
   claim before put_target(_, _, x, y) { (old @xs).has(x) and (old @ys).has(y) }
 
@@ -172,7 +187,9 @@ simd fn Writer.add_moves(edit self, spots: [Spot], start: Int) -> Int {
     edit line = out[size..size + line_room]
     var end = put_text(edit line, put_target(edit line, "G1 X", xs[to.x], ys[to.y]), " E")
     (dx, dy) = ((Int(to.x) - from.x).abs(), (Int(to.y) - from.y).abs())
-    if max(dx, dy) < short_move {
+    if samples is some(counts) {
+      end = put_filament(edit line, end, @layout.filament_to_cover(counts[at]))
+    } else if max(dx, dy) < short_move {
       end = put_numeral(edit line, end, filaments[dy * short_move + dx])
     } else {
       end = put_filament(edit line, end, @layout.filament(dx, dy))

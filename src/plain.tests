@@ -1,10 +1,13 @@
 // The plain way to turn layers of samples into G-code: one sample and one point at a time. The
 // program has to give exactly the same answers. Keep this apart from the code that it checks.
 
+import ./gap { Follower }
+import ./helpers { bitmap_of }
 import ./printer
 import ./grid { Grid }
 import ./slicer { Slicer }
 import ./space { Bounds }
+import ./stroke { Strokes }
 import ./toolpath { Style }
 
 // A place in halves of a sample's width, and a path through some.
@@ -158,8 +161,25 @@ pub fn fill(interior: Picture, nearby: [Picture], infill: Int, is_along_y: Bool)
   paths
 }
 
+// A path, and how many samples the move to each place covers, unless it's a whole line wide.
+pub type Strand = (Route, List<u32>?)
+
+fn whole_lines(routes: [Route]) -> List<Strand> { routes.map(route => (route, none)) }
+
+// Many strokes would fill a gap as well, so these are the follower's, which its own tests check.
+fn fill_gaps(gaps: Picture) -> List<Strand> {
+  var follower = Follower.new(gaps.width, gaps.height), strokes = Strokes.new()
+  follower.add_strokes(bitmap_of(gaps.width, gaps.height, (x, y) => gaps.has(x, y)), edit strokes)
+  var strands = List<Strand>()
+  strokes.each((spots, samples) => {
+    strands.push((spots.map(spot => (Int(spot.x), Int(spot.y))), copy samples))
+  })
+
+  strands
+}
+
 // Returns each layer's paths. The samples are the slicer's, which its own tests check.
-pub fn plan(root: [u8], grid: Grid, style: Style) -> List<List<Route>> {
+pub fn plan(root: [u8], grid: Grid, style: Style) -> List<List<Strand>> {
   var slicer = Slicer.new(root, grid), samples = grid.new_bitmap()
   var pictures = List.filled_by(style.skin, _ => Picture.of(0, 0, (_, _) => false))
   for layer in 0..grid.layers + style.skin {
@@ -168,15 +188,16 @@ pub fn plan(root: [u8], grid: Grid, style: Style) -> List<List<Route>> {
   }
 
   List.filled_by(grid.layers, layer => {
-    var paths = List<Route>(), interior = copy pictures[layer + style.skin]
-    for _ in 0..style.walls {
+    var walls = List<Route>(), gaps = List<Strand>(), interior = copy pictures[layer + style.skin]
+    for done in 0..style.walls {
       wall = interior.shrunk()
-      paths.append(wall.outlines())
+      walls.append(wall.outlines())
+      if done > 0 { gaps.append(fill_gaps(interior.missed_by(wall))) }
       interior = wall.shrunk()
     }
 
     nearby = pictures[layer..layer + 2 * style.skin + 1]
-    paths + fill(interior, nearby, style.infill, layer % 2 == 1)
+    whole_lines(walls) + gaps + whole_lines(fill(interior, nearby, style.infill, layer % 2 == 1))
   })
 }
 
@@ -185,6 +206,7 @@ pub fn instructions(root: [u8], bounds: Bounds, height: i32, style: Style) -> Te
   left = (printer.space_size - (bounds.high.x - bounds.low.x)) / 2
   front = (printer.space_size - (bounds.high.y - bounds.low.y)) / 2
   filament_per_length = F64(400 * height) / 1e9 / printer.filament_area
+  filament_per_sample = F64(50 * 50 * height) / 1e9 / printer.filament_area
   var text = "", number = 0
   for paths in plan(root, Grid.over(bounds, 50, height), style) {
     if number > 0 or not paths.is_empty() { number += 1 }
@@ -192,7 +214,7 @@ pub fn instructions(root: [u8], bounds: Bounds, height: i32, style: Style) -> Te
       text.add("; layer {number}\nG0 Z{mm(number * height)} F9000\n")
     }
 
-    for path in paths {
+    for (path, samples) in paths {
       for at, (x, y) in path {
         to = "X{mm(left + 25 * x)} Y{mm(front + 25 * y)}"
         if at == 0 {
@@ -201,7 +223,12 @@ pub fn instructions(root: [u8], bounds: Bounds, height: i32, style: Style) -> Te
         }
 
         (dx, dy) = (x - path[at - 1].0, y - path[at - 1].1)
-        filament = F64(dx * dx + dy * dy).sqrt() * 25.0 * filament_per_length
+        filament = if samples is some(counts) {
+          F64(counts[at]) * filament_per_sample
+        } else {
+          F64(dx * dx + dy * dy).sqrt() * 25.0 * filament_per_length
+        }
+
         units = (filament * 1e5).round().to_int() else panic("a move is on the bed")
         speed = if at == 1 { " F2400" } else { "" }
         text.add("G1 {to} E{units / 100_000}.{(units % 100_000).zero_pad(5)}{speed}\n")

@@ -1,13 +1,15 @@
-// Plans the nozzle's paths: walls around each layer, solid skin near the part's top and bottom
-// surfaces, and sparse infill elsewhere.
+// Plans the nozzle's paths: walls around each layer, a stroke in each gap that's too narrow for the
+// next wall, solid skin near the part's top and bottom surfaces, and sparse infill elsewhere.
 
 import ./bitmap { Bitmap }
+import ./gap { Follower }
 import ./infill { Filler, Lines, Percent }
 import ./outline { Tracer }
 import ./path { Paths, Spot }
 import ./grid { Grid }
 import ./slab { Slab }
 import ./slicer { Painter }
+import ./stroke { Strokes }
 
 pub type Walls = Int where 1 <= it <= 20
 pub type Skin = Int where 0 <= it <= 20
@@ -21,13 +23,14 @@ pub data Style { walls: Walls, skin: Skin, infill: Percent }
 pub type Layer {
   first: Int = Int.min_value(),
   walls: Paths,
+  gaps: Strokes,
   samples: [Lines; 2],
   interior: [Lines; 2],
 }
 
 pub fn Layer.new(grid: Grid) -> Layer {
   pair = [Lines.new(grid.columns, grid.rows, false), Lines.new(grid.columns, grid.rows, true)]
-  Layer { walls: Paths.new(), samples: pair, interior: pair }
+  Layer { walls: Paths.new(), gaps: Strokes.new(), samples: pair, interior: pair }
 }
 
 pub type Planner {
@@ -36,7 +39,9 @@ pub type Planner {
   painter: Painter,
   area: Bitmap,
   wall: Bitmap,
+  selected: Bitmap,
   tracer: Tracer,
+  follower: Follower,
 }
 
 pub fn Planner.new(root: [u8], grid: Grid, walls: Walls) -> Planner {
@@ -46,7 +51,9 @@ pub fn Planner.new(root: [u8], grid: Grid, walls: Walls) -> Planner {
     painter: Painter.new(root, grid),
     area: grid.new_bitmap(),
     wall: Bitmap.new(grid.columns, grid.rows),
+    selected: Bitmap.new(grid.columns, grid.rows),
     tracer: Tracer.new(),
+    follower: Follower.new(grid.columns, grid.rows),
   }
 }
 
@@ -56,12 +63,20 @@ pub fn Planner.plan(edit self, source: Slab, number: Size, edit layer: Layer) {
 
   // Shrinking a layer once gives the center of a line that runs along its edge.
   layer.walls.clear()
+  layer.gaps.clear()
   spec drawn = @area
-  for _done in 0..@walls {
-    invariant if _done == 0 { identical(@area, drawn) } else { @area.is_well_inside(drawn) }
+  for done in 0..@walls {
+    invariant if done == 0 { identical(@area, drawn) } else { @area.is_well_inside(drawn) }
 
     @wall.shrink_from(@area)
     add_walls(edit @tracer, @wall, edit layer.walls, proof_only(drawn))
+
+    // What the first wall misses is too thin to print. What a later one misses is a gap.
+    if done > 0 {
+      @selected.select_from(@area, @wall, :missed)
+      add_gaps(edit @follower, @selected, edit layer.gaps, proof_only(drawn))
+    }
+
     @area.shrink_from(@wall)
   }
 
@@ -73,12 +88,23 @@ pub fn Planner.plan(edit self, source: Slab, number: Size, edit layer: Layer) {
   }
 }
 
-// Walls and infill are only made from samples that are half a line's width inside the drawn layer.
+// Paths are only made from samples that are half a line's width inside the drawn layer.
 
 inline fn add_walls(edit tracer: Tracer, wall: Bitmap, edit out: Paths, drawn: ProofOnly<Bitmap>) {
   proved require wall.is_well_inside(drawn)
 
   tracer.add_outlines(wall, edit out)
+}
+
+inline fn add_gaps(
+  edit follower: Follower,
+  gaps: Bitmap,
+  edit out: Strokes,
+  drawn: ProofOnly<Bitmap>,
+) {
+  proved require gaps.is_well_inside(drawn)
+
+  follower.add_strokes(gaps, edit out)
 }
 
 inline fn keep_interior(interior: Bitmap, edit out: Lines, drawn: ProofOnly<Bitmap>) {
@@ -87,13 +113,16 @@ inline fn keep_interior(interior: Bitmap, edit out: Lines, drawn: ProofOnly<Bitm
   out.take_from(interior)
 }
 
-// Visits each path with its layer's number, from the bottom up. `fetch` is asked for each layer in
-// turn, and for `skin` more above the top. It returns false if the layer repeats the one below.
+// Visits each path with its layer's number, from the bottom up. A stroke comes with the samples
+// that each of its moves lays, and any other path is a whole line wide.
+//
+// `fetch` is asked for each layer in turn, and for `skin` more above the top. It returns false if
+// the layer repeats the one below.
 pub fn each_path<E>(
   grid: Grid,
   style: Style,
   fetch: fn(edit Layer) -> Bool,
-  visit: fn(Size, [Spot]) fails E,
+  visit: fn(Size, [Spot], [u32]?) fails E,
 ) {
   // These stand for the layers from `skin` below the current one to `skin` above it. The first is
   // the nothing that's under the part.
@@ -118,8 +147,9 @@ pub fn each_path<E>(
       fill(edit filler, layer, nearby, number % 2, edit filling.paths)
     }
 
-    layer.walls.each(spots => visit(number, spots))
-    filling.paths.each(spots => visit(number, spots))
+    layer.walls.each(spots => visit(number, spots, none))
+    layer.gaps.each((spots, samples) => visit(number, spots, samples))
+    filling.paths.each(spots => visit(number, spots, none))
   }
 }
 

@@ -6,7 +6,12 @@ import ./tree
 fn plan<E>(root: [u8], grid: Grid, style: Style, visit: fn(Size, [Spot]) fails E) {
   with Board = Schedule.new(root, grid, style, 1) {
     var worker = Worker.new(root, grid, style)
-    each_path(grid, style, (edit layer) => worker.fetch(edit layer), visit)
+    each_path(
+      grid,
+      style,
+      (edit layer) => worker.fetch(edit layer),
+      (layer, spots, _) => visit(layer, spots),
+    )
   }
 }
 
@@ -35,7 +40,8 @@ test "a small block, worked by hand" {
 
 test "walls are a line's width apart, for as many as there's room for" {
   [layer] = paths("box 2 2 0.2", Style { walls: 9, skin: 0, infill: 0 }) else panic("one layer")
-  expect layer.map(path => path[0]) == [(8, 8), (24, 24)]
+  expect layer[..2].map(path => path[0]) == [(8, 8), (24, 24)]
+  expect layer[2..] == [[(40, 33), (40, 47)]]  // This fills the gap where the third would be.
 }
 
 test "infill has the share of lines that's asked for, and crosses the layer below" {
@@ -136,4 +142,17 @@ test "so are the most walls that there can be, and those around small holes and 
   root = tree_of(text)
   style = Style { walls: 20, skin: 0, infill: 100 }
   expect check_every_move(root, Grid.over(tree.bounds(root), 50, 200), style) >= fewest_paths
+}
+
+test "so are the strokes in gaps that wind between small holes" (seed: u32) {
+  var rng = random.new(seed), text = "subtract \{ box 8 8 0.2"
+  for _ in 0..rng.between(10, 50) {
+    (x, y) = (8.0 * rng.float() - 4.0, 8.0 * rng.float() - 4.0)
+    hole = ["cylinder 0.04 1", "cylinder 0.3 1", "box 0.06 2 1"][rng.below(3)]
+    text.add(" move {x} {y} 0 turn z {rng.below(180)} {hole}")
+  }
+
+  root = tree_of(text + " }")
+  style = Style { walls: rng.between(2, 3), skin: 0, infill: 0 }
+  _ = check_every_move(root, Grid.over(tree.bounds(root), 50, 200), style)
 }

@@ -1,6 +1,6 @@
 #!/bin/sh
-# Slices large parts with the built program, $PROGRAM. Each checksum is that of the G-code that the
-# first version wrote, which took one sample and one point at a time, on one core.
+# Slices large parts with the built program, $PROGRAM. Each checksum is that of the G-code that one
+# core writes, and should only change with the rules for what's printed.
 set -eu
 
 # Takes a script on standard input.
@@ -13,19 +13,19 @@ check() {
 # The number of cores makes no difference.
 for cores in 1 2 7; do
   "$PROGRAM" sample rook | (export STET_CORES=$cores; check rook '139541977 1073245')
+  "$PROGRAM" sample lattice | (export STET_CORES=$cores; check lattice '2185052134 52420348')
 done
 
 "$PROGRAM" sample gear | check gear '856183160 2829501'
-"$PROGRAM" sample basket | check basket '4081955864 9035723'
-"$PROGRAM" sample lattice | check lattice '4000732890 47087782'
-"$PROGRAM" sample foam | check foam '3927758428 164883109'
+"$PROGRAM" sample basket | check basket '3537796697 9041447'
+"$PROGRAM" sample foam | check foam '1821059896 167857290'
 
-check truss '3554341373 229994426' <<END
+check truss '3529468611 271442105' <<END
 intersect { cylinder 60 100 move -60 -60 -48 row 12 0 0 8.5 row 25 0 5 0 row 25 5 0 0 ring 4
 turn x 35 cylinder 0.6 11 }
 END
 
-check tube '1977209319 34907209' <<END
+check tube '2382301032 40742099' <<END
 subtract { cylinder 60 120 cylinder 57 130 move 0 0 -58 row 100 0 0 1.17 ring 200 move 58.5 0 0
 turn y 90 cylinder 0.4 8 }
 END
