@@ -73,6 +73,13 @@ test "a wall that's too thin for its next line still takes its own volume of pla
   expect (done.filament_mm * printer.filament_area / volume).is_near(1.0, 0.08)
 }
 
+// The next wall only just fits here, so it's a row of dots.
+test "so does a slanted wall that's a little thicker" {
+  (degrees, thickness) = each((10, 1.24), (10, 1.25), (30, 1.24), (30, 1.25))
+  done = print(gcode_of("turn z {degrees} box 100 {thickness} 1", 200, solid).0)
+  expect (done.filament_mm * printer.filament_area / (100.0 * thickness)).is_near(1.0, 0.08)
+}
+
 // Slices a part, and visits each hundredth of a millimeter or so that's printed. It gives the
 // layer, the place in the part in millimeters, and the area that the plastic there is enough for.
 fn each_dab(text: Str, height: LayerHeight, style: Style, visit: fn(Int, F64, F64, F64)) {
