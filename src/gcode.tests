@@ -172,6 +172,18 @@ test "so is a curved wall, whose thickness may vary" (seed: u32, height: LayerHe
   )
 }
 
+// A wall that only just fits overlaps itself, so some thicknesses get more than they need.
+test "no thickness of wall is short of plastic, if it's all walls and gaps" (seed: u32) {
+  var rng = random.new(seed)
+  (degrees, fitting) = (if rng.chance(0.2) { 45.0 } else { 90.0 * rng.float() }, rng.between(1, 2))
+  for step in 0..40 {
+    thickness = 0.8 * F64(fitting) + 0.15 + 0.01 * (F64(step) + rng.float())
+    text = "turn z {degrees} box 30 {thickness} 0.2"
+    done = print(gcode_of(text, 200, Style { walls: fitting + 1, skin: 0, infill: 0 }).0)
+    expect done.filament_mm * printer.filament_area >= 0.92 * 30.0 * thickness * 0.2
+  }
+}
+
 test "a part stands on its lowest printable layer, and gaps are counted" {
   (gcode, job) = gcode_of("move 0 0 -1 box 0.1 0.1 1  box 2 2 1  move 0 0 2 box 2 2 1", 200, solid)
   expect job == Job { layers: 15, gaps: 5 }
