@@ -265,12 +265,39 @@ inline fn on_both_sides(left: u64, own: u64, right: u64, step: Int) -> u64 {
   ((own <<% step) | (left >> (64 - step))) & ((own >> step) | (right <<% (64 - step)))
 }
 
+// Becomes the samples of `source`, which is of the same size, that have a neighbor along each axis.
+pub simd fn Bitmap.thick_from(edit self, source: Bitmap) {
+  @squares.clear()
+  for row in 0..@squares.rows {
+    for column, slot in source.squares.row(row)[1..] {
+      if slot == squares.empty { continue }
+      if slot == squares.full {
+        @squares.fill(column, row)
+        continue
+      }
+
+      (left, right) = (source.square(column - 1, row), source.square(column + 1, row))
+      var rows = [u64(0); square_size + 2], kept = [u64(0); square_size]
+      for k, word in source.squares.words[slot] { rows[k + 1] = word }
+      rows[0] = source.square(column, row - 1)[square_size - 1]
+      rows[square_size + 1] = source.square(column, row + 1)[0]
+      for k in 0..square_size {
+        own = rows[k + 1]
+        beside = (own <<% 1) | (left[k] >> 63) | (own >> 1) | (right[k] <<% 63)
+        kept[k] = own & beside & (rows[k] | rows[k + 2])
+      }
+
+      @squares.put(column, row, kept)
+    }
+  }
+}
+
 // A wall *reaches* the samples that are up to half a line's width from one of its own along each
 // axis. That's a square and not a disc, so that a wall reaches into the corners that it turns.
 pub type Selection = reached | missed
 
-// Becomes those samples of `area` that a wall reaches, or those that it misses. `wall` is what
-// `area` was shrunk to, and all three are of the same size.
+// Becomes those samples of `area` that a wall reaches, or those that it misses. All three are of
+// the same size.
 pub simd fn Bitmap.select_from(edit self, area: Bitmap, wall: Bitmap, selection: Selection) {
   claim @is_within(area)
 

@@ -19,6 +19,9 @@ const fewest_samples = 20
 // A shorter step at the end of a gap, in halves of a sample, is added to the one before.
 const shortest_step = 8
 
+// Where a wall is one sample thick, it lays this much for each: a whole line there, and one back.
+const laid_by_wall = 4 * bitmap.shrink_radius
+
 // A step that's still to be followed, from where a gap forks.
 data Branch { from: Spot, step: Step }
 
@@ -38,8 +41,9 @@ pub fn Follower.new(width: Size, height: Size) -> Follower {
   Follower { bytes_per_row, left: List.filled(bytes_per_row * rows, 0) }
 }
 
-// Every step goes from one of the samples to another, at most `reach` away along each axis.
-pub simd fn Follower.add_strokes(edit self, gaps: Bitmap, edit out: Strokes) {
+// Every step goes from one of the samples to another, at most `reach` away along each axis. Where
+// the gaps have samples of `wall`, the strokes only add what that wall doesn't lay.
+pub simd fn Follower.add_strokes(edit self, gaps: Bitmap, wall: Bitmap, edit out: Strokes) {
   for row in 0..gaps.squares.rows {
     for column, slot in gaps.squares.row(row)[1..] {
       if slot == squares.empty { continue }
@@ -58,7 +62,7 @@ pub simd fn Follower.add_strokes(edit self, gaps: Bitmap, edit out: Strokes) {
         loop {
           word = @left.load_le64(@byte_of(column * square_size, y))
           if word == 0 { break }
-          @follow(@start_near(column * square_size + word.trailing_zeros(), y), edit out)
+          @follow(@start_near(column * square_size + word.trailing_zeros(), y), wall, edit out)
         }
       }
     }
@@ -83,20 +87,20 @@ inline fn Follower.start_near(self, x: Int, y: Int) -> Spot {
 inline fn Follower.has(self, x: Int, y: Int) -> Bool { (@left[@byte_of(x, y)] >> (x & 7)) & 1 == 1 }
 
 // Adds a stroke from the start, and one for each branch that it comes to.
-simd fn Follower.follow(edit self, start: Spot, edit out: Strokes) {
+simd fn Follower.follow(edit self, start: Spot, wall: Bitmap, edit out: Strokes) {
   @steps.clear()
-  @finish_stroke(start, edit out)
+  @finish_stroke(start, wall, edit out)
   while @branches.pop() is some(branch) {
     @steps.clear()
     @steps.push(branch.step)
-    @finish_stroke(branch.from, edit out)
+    @finish_stroke(branch.from, wall, edit out)
   }
 }
 
-inline fn Follower.finish_stroke(edit self, start: Spot, edit out: Strokes) {
+inline fn Follower.finish_stroke(edit self, start: Spot, wall: Bitmap, edit out: Strokes) {
   var here = @steps.last()?.to else start
   loop {
-    window = @take_window(here)
+    window = @take_window(here, wall)
     step = window.widest_exit(edit @branches) else {
       @add_last(window.to_far_end(), here)
       break
@@ -106,7 +110,12 @@ inline fn Follower.finish_stroke(edit self, start: Spot, edit out: Strokes) {
     here = step.to
   }
 
-  if @steps.sum(step => Int(step.samples)) >= fewest_samples { out.add(start, @steps) }
+  // The nozzle skips the steps that have nothing to lay.
+  var from = start
+  for run in @steps.chunks_by(step => step.samples > 0) {
+    if run.sum(step => Int(step.samples)) >= fewest_samples { out.add(from, run) }
+    from = run[run.size - 1].to
+  }
 }
 
 inline fn Follower.add_last(edit self, last: Step, from: Spot) {
@@ -121,14 +130,15 @@ inline fn Follower.add_last(edit self, last: Step, from: Spot) {
 const window_size = 2 * reach + 1
 const inside_frame: u32 = (1 << (window_size - 1)) - 2
 
-// The samples around a spot. `rows` has those inside the frame, and `count` says how many they are.
-// `frame` has the others, going counterclockwise from the lower left corner.
-data Window { center: Spot, rows: [u32; window_size], count: u32, frame: u64 }
+// The samples around a spot. `rows` has those inside the frame, `count` says how many they are, and
+// `needed` how many the wall leaves to be laid. `frame` has the others, going counterclockwise from
+// the lower left corner.
+data Window { center: Spot, rows: [u32; window_size], count: Int, needed: u32, frame: u64 }
 
-inline fn Follower.take_window(edit self, center: Spot) -> Window {
+inline fn Follower.take_window(edit self, center: Spot, wall: Bitmap) -> Window {
   (x, y) = (center.x / 2 - reach, center.y / 2 - reach)
   var rows = [u32(0); window_size], count = 0, left: u64 = 0, right: u64 = 0
-  var bottom: u64 = 0, top: u64 = 0
+  var bottom: u64 = 0, top: u64 = 0, laid = 0
   for k in 0..window_size {
     at = @byte_of(x, y + k)
     word = @left.load_le32(at)
@@ -137,9 +147,10 @@ inline fn Follower.take_window(edit self, center: Spot) -> Window {
       bottom = u64(row & 0xffff)
     } else if k == window_size - 1 {
       top = u64(u16.wrap(row >> 1).reverse_bits())
-    } else {
+    } else if row & inside_frame != 0 {
       rows[k] = row & inside_frame
       count += rows[k].count_ones()
+      laid += laid_by_wall * (rows[k] & samples_from(wall, x, y + k)).count_ones()
       @left.store_le32(at, word & ~(inside_frame << (x & 7)))
     }
 
@@ -148,14 +159,19 @@ inline fn Follower.take_window(edit self, center: Spot) -> Window {
   }
 
   frame = bottom | ((right & 0xffff) << 16) | (top << 32) | ((left & 0xffff) << 48)
-  Window { center, rows, count: u32(count), frame }
+  Window { center, rows, count, needed: u32(max(count - laid, 0)), frame }
+}
+
+inline fn samples_from(area: Bitmap, x: Int, y: Int) -> u32 {
+  (first, next) = (area.word(x >> 6, y), area.word((x >> 6) + 1, y))
+  u32.wrap((first >> (x & 63)) | ((next <<% 1) <<% (63 - (x & 63))))
 }
 
 // Each run of samples in the frame is a way on, and gets its share of the window's plastic. This
 // returns a step to the widest, and leaves the others as branches.
 inline fn Window.widest_exit(self, edit branches: List<Branch>) -> Step? {
   var starts = @frame & ~@frame.rotate_left(1), widest: Step? = none
-  var samples_left = Int(@count), width_left = @frame.count_ones()
+  var samples_left = Int(@needed), width_left = @frame.count_ones()
   while starts != 0 and @count > 0 {
     first = starts.trailing_zeros()
     starts &= starts - 1
@@ -210,10 +226,10 @@ fn Window.to_far_end(self) -> Step {
   dy = 2 * total_y / @count - 2 * from_y
   for share in reverse 1..=reach {
     (x, y) = (from_x + dx * share / reach, from_y + dy * share / reach)
-    if @has((x + 1) >> 1, (y + 1) >> 1) { return Step { to: @spot_at(x, y), samples: @count } }
+    if @has((x + 1) >> 1, (y + 1) >> 1) { return Step { to: @spot_at(x, y), samples: @needed } }
   }
 
-  Step { to: @center, samples: @count }
+  Step { to: @center, samples: @needed }
 }
 
 inline fn Window.has(self, x: Int, y: Int) -> Bool {

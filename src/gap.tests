@@ -2,9 +2,9 @@ import random
 import ./helpers { bitmap_of, random_picture }
 
 // Each stroke starts with a step that lays nothing.
-fn strokes_of(edit follower: Follower, gaps: Bitmap) -> List<List<Step>> {
+fn strokes_of(edit follower: Follower, gaps: Bitmap, wall: Bitmap) -> List<List<Step>> {
   var strokes = Strokes.new(), found = List<List<Step>>()
-  follower.add_strokes(gaps, edit strokes)
+  follower.add_strokes(gaps, wall, edit strokes)
   strokes.each((spots, samples) => {
     found.push(List.filled_by(spots.size, at => Step { to: spots[at], samples: samples[at] }))
   })
@@ -14,7 +14,7 @@ fn strokes_of(edit follower: Follower, gaps: Bitmap) -> List<List<Step>> {
 
 fn strokes(gaps: Bitmap) -> List<List<Step>> {
   var follower = Follower.new(gaps.width, gaps.height)
-  strokes_of(edit follower, gaps)
+  strokes_of(edit follower, gaps, Bitmap.new(gaps.width, gaps.height))
 }
 
 fn plastic(found: [List<Step>]) -> Int { found.sum(steps => steps.sum(step => Int(step.samples))) }
@@ -62,6 +62,15 @@ test "a speck of a gap is left empty" {
   expect strokes(bitmap_of(64, 64, (x, y) => x < 3 and y < 6)) == []
 }
 
+test "a stroke adds what a wall's dots don't lay, and nothing where they lay enough" {
+  gaps = bitmap_of(128, 64, (_, y) => y < 9)
+  var follower = Follower.new(128, 64)
+  expect strokes_of(edit follower, gaps, bitmap_of(128, 64, (x, y) => y == 4 and x % 8 == 3))
+    == [[step(1, 9, 0), step(255, 9, 128 * 9 - 16 * 16)]]
+  expect strokes_of(edit follower, gaps, bitmap_of(128, 64, (x, y) => y == 4 and 32 <= x < 96))
+    == [[step(1, 9, 0), step(65, 9, 32 * 9)], [step(193, 9, 0), step(255, 9, 32 * 9)]]
+}
+
 // The arms are from 0.15 to 0.4 mm wide, and at least 1 mm long.
 test "every arm of a gap that forks is followed to its end" (seed: u32) {
   var rng = random.new(seed)
@@ -102,7 +111,7 @@ test "whatever the samples, moves go between them, and none gets plastic twice" 
   picture = random_picture(edit rng)
   gaps = bitmap_of(picture.width, picture.height, (x, y) => picture.has(x, y))
   var follower = Follower.new(gaps.width, gaps.height)
-  found = strokes_of(edit follower, gaps)
+  found = strokes_of(edit follower, gaps, Bitmap.new(gaps.width, gaps.height))
   expect plastic(found) <= gaps.count()
   for steps in found {
     expect steps.size >= 2 and every at in 1..steps.size { steps[at - 1].to != steps[at].to }

@@ -46,6 +46,12 @@ pub fn Picture.reached_by(self, wall: Picture) -> Picture {
   Picture.of(@width, @height, (x, y) => @has(x, y) and wall.reaches(x, y))
 }
 
+pub fn Picture.thick(self) -> Picture {
+  Picture.of(@width, @height, (x, y) => {
+    @has(x, y) and (@has(x - 1, y) or @has(x + 1, y)) and (@has(x, y - 1) or @has(x, y + 1))
+  })
+}
+
 fn Picture.reaches(self, x: Int, y: Int) -> Bool {
   if @has(x, y) { return true }
   for dy in -4..=4 {
@@ -167,9 +173,14 @@ pub type Strand = (Route, List<u32>?)
 fn whole_lines(routes: [Route]) -> List<Strand> { routes.map(route => (route, none)) }
 
 // Many strokes would fill a gap as well, so these are the follower's, which its own tests check.
-fn fill_gaps(gaps: Picture) -> List<Strand> {
+fn fill_gaps(area: Picture, wall: Picture) -> List<Strand> {
+  gaps = area.missed_by(wall.thick())
   var follower = Follower.new(gaps.width, gaps.height), strokes = Strokes.new()
-  follower.add_strokes(bitmap_of(gaps.width, gaps.height, (x, y) => gaps.has(x, y)), edit strokes)
+  follower.add_strokes(
+    bitmap_of(gaps.width, gaps.height, (x, y) => gaps.has(x, y)),
+    bitmap_of(wall.width, wall.height, (x, y) => wall.has(x, y)),
+    edit strokes,
+  )
   var strands = List<Strand>()
   strokes.each((spots, samples) => {
     strands.push((spots.map(spot => (Int(spot.x), Int(spot.y))), copy samples))
@@ -192,7 +203,7 @@ pub fn plan(root: [u8], grid: Grid, style: Style) -> List<List<Strand>> {
     for done in 0..style.walls {
       wall = interior.shrunk()
       walls.append(wall.outlines())
-      if done > 0 { gaps.append(fill_gaps(interior.missed_by(wall))) }
+      if done > 0 { gaps.append(fill_gaps(interior, wall)) }
       interior = wall.shrunk()
     }
 

@@ -39,6 +39,7 @@ pub type Planner {
   painter: Painter,
   area: Bitmap,
   wall: Bitmap,
+  thick_wall: Bitmap,
   selected: Bitmap,
   tracer: Tracer,
   follower: Follower,
@@ -51,6 +52,7 @@ pub fn Planner.new(root: [u8], grid: Grid, walls: Walls) -> Planner {
     painter: Painter.new(root, grid),
     area: grid.new_bitmap(),
     wall: Bitmap.new(grid.columns, grid.rows),
+    thick_wall: Bitmap.new(grid.columns, grid.rows),
     selected: Bitmap.new(grid.columns, grid.rows),
     tracer: Tracer.new(),
     follower: Follower.new(grid.columns, grid.rows),
@@ -71,10 +73,12 @@ pub fn Planner.plan(edit self, source: Slab, number: Size, edit layer: Layer) {
     @wall.shrink_from(@area)
     add_walls(edit @tracer, @wall, edit layer.walls, proof_only(drawn))
 
-    // What the first wall misses is too thin to print. What a later one misses is a gap.
+    // What the first wall misses is too thin to print. What a later one misses is a gap, and so is
+    // where it only just fits, since there it may be a row of dots that lay little plastic.
     if done > 0 {
-      @selected.select_from(@area, @wall, :missed)
-      add_gaps(edit @follower, @selected, edit layer.gaps, proof_only(drawn))
+      @thick_wall.thick_from(@wall)
+      @selected.select_from(@area, @thick_wall, :missed)
+      add_gaps(edit @follower, @selected, @wall, edit layer.gaps, proof_only(drawn))
     }
 
     @area.shrink_from(@wall)
@@ -99,12 +103,13 @@ inline fn add_walls(edit tracer: Tracer, wall: Bitmap, edit out: Paths, drawn: P
 inline fn add_gaps(
   edit follower: Follower,
   gaps: Bitmap,
+  wall: Bitmap,
   edit out: Strokes,
   drawn: ProofOnly<Bitmap>,
 ) {
   proved require gaps.is_well_inside(drawn)
 
-  follower.add_strokes(gaps, edit out)
+  follower.add_strokes(gaps, wall, edit out)
 }
 
 inline fn keep_interior(interior: Bitmap, edit out: Lines, drawn: ProofOnly<Bitmap>) {
