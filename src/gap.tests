@@ -71,6 +71,22 @@ test "a stroke adds what a wall's dots don't lay, and nothing where they lay eno
     == [[step(1, 9, 0), step(65, 9, 32 * 9)], [step(193, 9, 0), step(255, 9, 32 * 9)]]
 }
 
+test "a gap gets the plastic for the room that its wall's line leaves, at any slant" {
+  (angle, width) = (F64(each(0..18) * 5).to_radians(), each(11.0, 13.4, 16.0))
+  (sin, cos) = (angle.sin(), angle.cos())
+  wall = bitmap_of(448, 448, (x, y) => {
+    (along, aside) =
+      (F64(x - 224) * cos + F64(y - 224) * sin, F64(y - 224) * cos - F64(x - 224) * sin)
+    -200.0 <= along < 200.0 and -width <= 2.0 * aside < width
+  })
+
+  // The line is centered on the wall's outline, and takes 4 samples on each side of that.
+  var gaps = Bitmap.new(448, 448)
+  gaps.shrink_from(wall)
+  room = F64(wall.count()) / 400.0 - 8.0
+  expect (F64(plastic(strokes(gaps))) / 392.0 - room).abs() < 0.2
+}
+
 // The arms are from 0.15 to 0.4 mm wide, and at least 1 mm long.
 test "every arm of a gap that forks is followed to its end" (seed: u32) {
   var rng = random.new(seed)

@@ -67,6 +67,7 @@ test "a wall that's too thin for its next line still takes its own volume of pla
     ("turn z 30 box 100 1.1 20", 2, 2200.0),
     ("subtract \{ cylinder 20 20 cylinder 18.8 30 }", 2, 2930.0),
     ("box 100 2 20", 3, 4000.0),
+    ("turn z 45 box 100 0.988 20", 2, 1976.0),
   )
 
   done = print(gcode_of(text, 200, Style { walls, skin: 3, infill: 20 }).0)
