@@ -110,12 +110,26 @@ inline fn Follower.finish_stroke(edit self, start: Spot, wall: Bitmap, edit out:
     here = step.to
   }
 
-  // The nozzle skips the steps that have nothing to lay.
   var from = start
+  for edit step in @steps {
+    if step.samples > 0 { step.samples += lost_to_slant(from, step.to) }
+    from = step.to
+  }
+
+  // The nozzle skips the steps that have nothing to lay.
+  from = start
   for run in @steps.chunks_by(step => step.samples > 0) {
     if run.sum(step => Int(step.samples)) >= fewest_samples { out.add(from, run) }
     from = run[run.size - 1].to
   }
+}
+
+// At a slant, the disc that a layer is shrunk by reaches further than half a line. This returns how
+// many samples that takes from the two sides of a gap, over the length of a step.
+inline fn lost_to_slant(from: Spot, to: Spot) -> u32 {
+  (dx, dy) = (F64((to.x - from.x).abs()), F64((to.y - from.y).abs()))
+  disc = max(4.0 * max(dx, dy) + min(dx, dy), 3.0 * (dx + dy))
+  u32((disc - 4.0 * (dx * dx + dy * dy).sqrt()).round().to_int() else panic("it's finite"))
 }
 
 inline fn Follower.add_last(edit self, last: Step, from: Spot) {

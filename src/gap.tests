@@ -19,6 +19,19 @@ fn strokes(gaps: Bitmap) -> List<List<Step>> {
 
 fn plastic(found: [List<Step>]) -> Int { found.sum(steps => steps.sum(step => Int(step.samples))) }
 
+// A slant adds up to half a sample to a stroke's width, and a little more once that's rounded.
+fn most_for_slant(found: [List<Step>]) -> Int {
+  var total = 0.0
+  for steps in found {
+    for at in 1..steps.size {
+      (from, to) = (steps[at - 1].to, steps[at].to)
+      total += 0.55 * F64(to.x - from.x).hypot(F64(to.y - from.y)) / 2.0
+    }
+  }
+
+  total.ceil().to_int() else panic("it's finite")
+}
+
 // Returns how many samples away a sample is from the move between two spots.
 fn distance(x: Int, y: Int, from: Spot, to: Spot) -> F64 {
   (dx, dy) = (F64(to.x - from.x), F64(to.y - from.y))
@@ -109,7 +122,9 @@ test "every arm of a gap that forks is followed to its end" (seed: u32) {
   )
 
   found = strokes(gaps)
-  expect gaps.count() - count * fewest_samples < plastic(found) <= gaps.count()
+  expect gaps.count() - count * fewest_samples
+    < plastic(found)
+    <= gaps.count() + most_for_slant(found)
   expect farthest(gaps, found) < 15.0
 }
 
@@ -117,7 +132,7 @@ test "a ring is followed all the way around" {
   (radius, half) = (each(10.0, 23.3, 55.0), each(1.5, 2.7, 4.2))
   gaps = bitmap_of(128, 128, (x, y) => (F64(x - 64).hypot(F64(y - 64)) - radius).abs() <= half)
   found = strokes(gaps)
-  expect gaps.count() - fewest_samples < plastic(found) <= gaps.count()
+  expect gaps.count() - fewest_samples < plastic(found) <= gaps.count() + most_for_slant(found)
   expect farthest(gaps, found) < half + 3.0
 }
 
@@ -128,7 +143,7 @@ test "whatever the samples, moves go between them, and none gets plastic twice" 
   gaps = bitmap_of(picture.width, picture.height, (x, y) => picture.has(x, y))
   var follower = Follower.new(gaps.width, gaps.height)
   found = strokes_of(edit follower, gaps, Bitmap.new(gaps.width, gaps.height))
-  expect plastic(found) <= gaps.count()
+  expect plastic(found) <= gaps.count() + most_for_slant(found)
   for steps in found {
     expect steps.size >= 2 and every at in 1..steps.size { steps[at - 1].to != steps[at].to }
     expect steps.all(step => gaps.has(step.to.x / 2, step.to.y / 2))

@@ -13,19 +13,19 @@ check() {
 # The number of cores makes no difference.
 for cores in 1 2 7; do
   "$PROGRAM" sample rook | (export STET_CORES=$cores; check rook '139541977 1073245')
-  "$PROGRAM" sample lattice | (export STET_CORES=$cores; check lattice '500660232 52433249')
+  "$PROGRAM" sample lattice | (export STET_CORES=$cores; check lattice '3355385 52440811')
 done
 
 "$PROGRAM" sample gear | check gear '856183160 2829501'
-"$PROGRAM" sample basket | check basket '1816059362 9043927'
-"$PROGRAM" sample foam | check foam '1832908249 168619918'
+"$PROGRAM" sample basket | check basket '4195375425 9043927'
+"$PROGRAM" sample foam | check foam '3951111819 168770589'
 
-check truss '3529468611 271442105' <<END
+check truss '3188756756 271447262' <<END
 intersect { cylinder 60 100 move -60 -60 -48 row 12 0 0 8.5 row 25 0 5 0 row 25 5 0 0 ring 4
 turn x 35 cylinder 0.6 11 }
 END
 
-check tube '2008970568 41284744' <<END
+check tube '4025967348 41469864' <<END
 subtract { cylinder 60 120 cylinder 57 130 move 0 0 -58 row 100 0 0 1.17 ring 200 move 58.5 0 0
 turn y 90 cylinder 0.4 8 }
 END
