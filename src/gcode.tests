@@ -185,6 +185,17 @@ test "no thickness of wall is short of plastic, if it's all walls and gaps" (see
   }
 }
 
+test "ribs that are too thin to print leave the skin as it would be without them" {
+  (plate, ribs) = each(
+    ("box 30 30 4", "move -12 0 2.5 row 31 0.8 0 0 box 0.4 24 1"),
+    ("box 10 10 4", "move 0 0 -3 box 0.3 6 2"),
+  )
+
+  style = Style { walls: 2, skin: 3, infill: 20 }
+  is_the_same = gcode_of("{plate} {ribs}", 200, style) == gcode_of(plate, 200, style)
+  expect is_the_same
+}
+
 test "a part stands on its lowest printable layer, and gaps are counted" {
   (gcode, job) = gcode_of("move 0 0 -1 box 0.1 0.1 1  box 2 2 1  move 0 0 2 box 2 2 1", 200, solid)
   expect job == Job { layers: 15, gaps: 5 }
