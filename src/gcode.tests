@@ -196,6 +196,27 @@ test "ribs that are too thin to print leave the skin as it would be without them
   expect is_the_same
 }
 
+// They stand on a hollow block, hang under it or cross its cavity. The layers that they add below
+// come in pairs, so that the infill runs the same way.
+test "nothing that's too thin to print changes the G-code" (seed: u32, style: Style) {
+  var rng = random.new(seed)
+  block = "subtract \{ box 12 12 4  box 9 9 0.8 }"
+  var thin = ""
+  for (z, height) in [(2.4, 0.8), (-2.4, 0.8), (0.0, 0.8)] {
+    width = 0.05 + 0.34 * rng.float()
+    feature = [
+      "turn z {rng.below(180)} move -2 0 0 row {rng.between(1, 6)} 0.8 0 0 box {width} 6 {height}",
+      "ring {rng.between(1, 9)} move 3 0 0 cylinder {width / 2.0} {height}",
+      "subtract \{ cylinder {2.0 + width} {height}  cylinder 2 1 }",
+    ][rng.below(3)]
+
+    if rng.chance(0.7) { thin.add(" move 0 0 {z} {feature}") }
+  }
+
+  is_the_same = gcode_of(block + thin, 200, style) == gcode_of(block, 200, style)
+  expect is_the_same
+}
+
 test "a part stands on its lowest printable layer, and gaps are counted" {
   (gcode, job) = gcode_of("move 0 0 -1 box 0.1 0.1 1  box 2 2 1  move 0 0 2 box 2 2 1", 200, solid)
   expect job == Job { layers: 15, gaps: 5 }
