@@ -4,12 +4,9 @@
 1. Does "in seconds" cover thousands of heavily overlapping solids? On four cores,
    `ring 20000 move 10 0 0 cone 20 10 60` takes about 40 s, a ring of tori 50 s and one of slanted
    boxes 15 s. Making those quick would take more geometric shortcuts, which are only tested.
-2. Should there be skin under a rib that's too thin to print? The rib counts as cover, so
-   `box 10 10 4  move 0 0 3 box 0.3 6 2` has a slit in its top. The skin could go by what's printed
-   instead, which would change the G-code too.
-3. Should `print` also refuse a move after M84, extruding without M83, or ending with the bed hot?
+2. Should `print` also refuse a move after M84, extruding without M83, or ending with the bed hot?
    It accepts all three, and `slice` writes none of them.
-4. Should a part that fits be sliced, even where its bounds stay too large (see below)? It's refused,
+3. Should a part that fits be sliced, even where its bounds stay too large (see below)? It's refused,
    as `turn z 45 subtract { box 600 20 20  move 110 0 0 box 800 20 20 }` is. The alternative is to
    sample all of those bounds, and measure what would be printed.
 
@@ -39,6 +36,8 @@
   the plastic for its width, in every layer and at any infill. Strokes come after the walls, and
   before the infill. One that would cover under 0.05 mm² is left out. What's inside the last wall
   that was asked for is infill's, however narrow it is.
+- What's too thin to print is no cover, so there's skin above and below it as if it weren't there.
+  It still counts toward the bounds, which place the part, its layers and its lines of infill.
 - Infill runs along x and y in alternate layers. A stretch of under 0.2 mm is left out.
 - No command writes over its own input, even one that's redirected to standard input.
 - If standard output can't be written, the exit code is 2. But `slice` has saved its G-code by then,

@@ -198,6 +198,8 @@ pub fn plan(root: [u8], grid: Grid, style: Style) -> List<List<Strand>> {
     pictures.push(Picture.of(samples.width, samples.height, (x, y) => samples.has(x, y)))
   }
 
+  // What's too thin to print is no cover.
+  covers = pictures.map(picture => picture.reached_by(picture.shrunk()))
   List.filled_by(grid.layers, layer => {
     var walls = List<Route>(), gaps = List<Strand>(), interior = copy pictures[layer + style.skin]
     for done in 0..style.walls {
@@ -207,7 +209,7 @@ pub fn plan(root: [u8], grid: Grid, style: Style) -> List<List<Strand>> {
       interior = wall.shrunk()
     }
 
-    nearby = pictures[layer..layer + 2 * style.skin + 1]
+    nearby = covers[layer..layer + 2 * style.skin + 1]
     whole_lines(walls) + gaps + whole_lines(fill(interior, nearby, style.infill, layer % 2 == 1))
   })
 }

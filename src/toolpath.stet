@@ -17,20 +17,20 @@ pub type Skin = Int where 0 <= it <= 20
 pub data Style { walls: Walls, skin: Skin, infill: Percent }
 
 // All that can be worked out about a layer without looking at any other. Each pair has the lines
-// along x, and then those along y.
+// along x, and then those along y. `cover` has the samples that aren't too thin to print.
 //
 // It also stands for any layers above it that have the same samples. `first` is its own number.
 pub type Layer {
   first: Int = Int.min_value(),
   walls: Paths,
   gaps: Strokes,
-  samples: [Lines; 2],
+  cover: [Lines; 2],
   interior: [Lines; 2],
 }
 
 pub fn Layer.new(grid: Grid) -> Layer {
   pair = [Lines.new(grid.columns, grid.rows, false), Lines.new(grid.columns, grid.rows, true)]
-  Layer { walls: Paths.new(), gaps: Strokes.new(), samples: pair, interior: pair }
+  Layer { walls: Paths.new(), gaps: Strokes.new(), cover: pair, interior: pair }
 }
 
 pub type Planner {
@@ -61,7 +61,6 @@ pub fn Planner.new(root: [u8], grid: Grid, walls: Walls) -> Planner {
 
 pub fn Planner.plan(edit self, source: Slab, number: Size, edit layer: Layer) {
   @painter.draw(source, @grid, number, edit @area)
-  for edit lines in layer.samples { lines.take_from(@area) }
 
   // Shrinking a layer once gives the center of a line that runs along its edge.
   layer.walls.clear()
@@ -75,7 +74,10 @@ pub fn Planner.plan(edit self, source: Slab, number: Size, edit layer: Layer) {
 
     // What the first wall misses is too thin to print. What a later one misses is a gap, and so is
     // where it only just fits, since there it may be a row of dots that lay little plastic.
-    if done > 0 {
+    if done == 0 {
+      @selected.select_from(@area, @wall, :reached)
+      for edit lines in layer.cover { lines.take_from(@selected) }
+    } else {
       @thick_wall.thick_from(@wall)
       @selected.select_from(@area, @thick_wall, :missed)
       add_gaps(edit @follower, @selected, @wall, edit layer.gaps, proof_only(drawn))
@@ -161,13 +163,11 @@ pub fn each_path<E>(
 // The last infill in one direction, and the lowest, own and highest layers that it came from.
 type Filling { paths: Paths = Paths.new(), source: (Int, Int, Int)? = none }
 
-// The skin is the part of the interior that some nearby layer doesn't have.
+// The skin is the part of the interior that some nearby layer doesn't cover.
 fn fill(edit filler: Filler, layer: Layer, nearby: [Layer], direction: Size, edit out: Paths) {
   filler.fill(layer.interior[direction], (column, row, inside) => {
     var buried = inside
-    for other in nearby {
-      buried = other.samples[direction].common(column, row, buried)
-    }
+    for other in nearby { buried = other.cover[direction].common(column, row, buried) }
 
     buried
   }, edit out)

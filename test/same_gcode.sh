@@ -17,8 +17,8 @@ for cores in 1 2 7; do
 done
 
 "$PROGRAM" sample gear | check gear '856183160 2829501'
-"$PROGRAM" sample basket | check basket '4195375425 9043927'
-"$PROGRAM" sample foam | check foam '3951111819 168770589'
+"$PROGRAM" sample basket | check basket '3380137479 9038947'
+"$PROGRAM" sample foam | check foam '545152790 168706637'
 
 check truss '3188756756 271447262' <<END
 intersect { cylinder 60 100 move -60 -60 -48 row 12 0 0 8.5 row 25 0 5 0 row 25 5 0 0 ring 4
@@ -30,7 +30,7 @@ subtract { cylinder 60 120 cylinder 57 130 move 0 0 -58 row 100 0 0 1.17 ring 20
 turn y 90 cylinder 0.4 8 }
 END
 
-check coil '2103692921 5637979' <<END
+check coil '1218529798 5637601' <<END
 spiral 20000 0.1 0.004 move 30 0 0 sphere 5
 END
 
