@@ -130,6 +130,21 @@ test "slice warns of a gap, and keeps the old file if there's nothing to print" 
   })
 }
 
+test "slice says that it's the bounds that don't fit, and how large they are" with scenarios {
+  with_tool(() => {
+    (text, sizes) = each(
+      ("box 300 20 10", "300 by 20 by 10"),
+      ("box 300 20.5 10", "300 by 20.5 by 10"),
+      ("move 7 -900 3 box 0.25 1 1200", "0.25 by 1 by 1200"),
+    )
+
+    _ = run_command("build - -o long.fts", input: text)
+    expect run_command("slice long.fts -o job") == refusal(
+      "the part's bounds, {sizes} mm, don't fit in the printer, which takes 250 mm each way"
+    )
+  })
+}
+
 test "whatever fails during a slice, the G-code is the old or the new" with scenarios {
   with_tool(() => {
     _ = run_command("slice washer.fts -o job")
