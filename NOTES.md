@@ -6,9 +6,6 @@
    boxes 15 s. Making those quick would take more geometric shortcuts, which are only tested.
 2. Should `print` also refuse a move after M84, extruding without M83, or ending with the bed hot?
    It accepts all three, and `slice` writes none of them.
-3. Should a part that fits be sliced, even where its bounds stay too large (see below)? It's refused,
-   as `turn z 45 subtract { box 600 20 20  move 110 0 0 box 800 20 20 }` is. The alternative is to
-   sample all of those bounds, and measure what would be printed.
 
 ## Rules that must always hold
 1. Pruning never changes my part. Within its region, a pruned tree calls every sampled point inside
@@ -28,9 +25,9 @@
 - `slice` centers the part's bounds on the bed, and stands it on its lowest layer that has anything
   to print.
 - `slice` refuses a part with nothing to print, and warns of empty layers between printed ones.
-- A part's bounds are usually within half a millimeter of it. They may be much larger where a curved
-  or slanted surface is cut away by one that's flush with it, or close to it over a large area.
-  `info` prints those bounds, and `slice` refuses a part whose bounds don't fit the printer.
+- A part's bounds are usually within half a millimeter of it. `slice` refuses a part whose bounds
+  don't fit the printer, and gives their size in x, y and z. It's their height in whole layers that
+  has to fit, so 250 mm is refused in layers of 0.15 mm.
 - Each wall is a closed loop, so where a part is less than two lines wide, its sides overlap.
 - A gap that's too narrow for the next wall that was asked for gets a stroke down its middle, with
   the plastic for its width, in every layer and at any infill. Strokes come after the walls, and

@@ -7,6 +7,7 @@ import ./printer
 import ./grid { Grid }
 import ./space { Bounds }
 import ./toolpath { Layer, Style }
+import ./units { mm }
 
 const pitch = printer.line_width / infill.samples_per_line
 
@@ -16,9 +17,16 @@ const closing = "M104 S0\nM140 S0\nM84\n"
 // This is in micrometers. A layer can't be taller than the nozzle is wide.
 pub type LayerHeight = i32 where 50 <= it <= printer.line_width
 
-pub table Unprintable | message: Str {
-  too_large           | "the part doesn't fit in the printer, which takes 250 mm each way"
-  too_thin            | "the part has nothing that's thick enough to print"
+pub type Unprintable = too_large(Bounds) | too_thin
+
+pub fn Unprintable.message(self) -> Text {
+  match self {
+    :too_large(Bounds { low, high }) => {
+      sizes = "{mm(high.x - low.x)} by {mm(high.y - low.y)} by {mm(high.z - low.z)}"
+      "the part's bounds, {sizes} mm, don't fit in the printer, which takes 250 mm each way"
+    }
+    :too_thin => "the part has nothing that's thick enough to print"
+  }
 }
 
 // `gaps` counts the layers that have nothing to print, between the lowest and highest that do.
@@ -33,7 +41,7 @@ pub fn grid_for(bounds: Bounds, layer_height: LayerHeight) -> Grid {
 }
 
 pub fn check_fit(bounds: Bounds, layer_height: LayerHeight) {
-  if not fits(bounds, layer_height) { fail Unprintable.too_large }
+  if not fits(bounds, layer_height) { fail Unprintable.too_large(bounds) }
 }
 
 // Centers the part on the bed, and stands it on its lowest layer that has anything to print.

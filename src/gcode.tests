@@ -243,8 +243,8 @@ test "a part that's too large or too thin is refused" {
     each("box 250.002 1 1", "box 1 251 1", "box 1 1 250.4"),
     200,
     solid,
-  ) fails :too_large
-  expect gcode_of("box 1 1 250", 150, solid) fails :too_large  // Its top layer would end at 250.05.
+  ) fails :too_large(_)
+  expect gcode_of("box 1 1 250", 150, solid) fails :too_large(_)  // Its top would be at 250.05.
   expect gcode_of(each("box 9 0.4 1", "box 9 9 0.05"), 200, solid) fails :too_thin
 }
 

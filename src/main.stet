@@ -145,7 +145,7 @@ fn slice(file: cli.File, options: Slicing) {
     style,
     options.out.path(),
   ) catch gcode.Unprintable(reason) {
-    fail Refused { message: reason.message }
+    fail Refused { message: reason.message() }
   }
 
   // The G-code is saved, so it's too late to fail.
