@@ -94,15 +94,46 @@ test "a sample's script can be built" with scenarios {
 
 test "print sums up a job, or says where the printer stopped" with scenarios {
   with_tool(() => {
-    start = "G28\nM109 S200\nG0 Z0.2 F60\nG1 X200 E500\n"
+    start = "M83\nG28\nM109 S200\nG0 Z0.2 F60\nG1 X200 E500\n"
     write_file("good.gcode", start + "M104 S0\n")
     expect run_command("print good.gcode").stdout
       == "printed 1 layer in 0 h 9 min, with 0.50 m of filament (1.20 cm³)\n"
     write_file("bad.gcode", start + "G0 X251\nM104 S0\n")
     expect run_command("print bad.gcode")
-      == refusal("bad.gcode:5: the nozzle would leave the printer's space")
-    write_file("idle.gcode", "G28\n")
+      == refusal("bad.gcode:6: the nozzle would leave the printer's space")
+    write_file("idle.gcode", each("G28\n", "M140 S60\n"))
     expect run_command("print idle.gcode") == refusal("idle.gcode: it prints nothing")
+  })
+}
+
+test "print refuses a job that a real printer would spoil" with scenarios {
+  with_tool(() => {
+    (job, message) = each(
+      (
+        "M83\nM109 S205\nG28\nG0 Z0.2\nG1 X100 E4\nM84\nG1 Y100 E4\nM104 S0\n",
+        "7: the nozzle moves before it has been homed",
+      ),
+      (
+        "M109 S205\nG28\nG0 Z0.2\nG1 X100 E4\nM83\nM104 S0\n",
+        "4: the nozzle extrudes before M83 has made its amounts relative",
+      ),
+      (
+        "M83\nM190 S60\nM109 S205\nG28\nG0 Z0.2\nG1 X100 E4\nM104 S0\nM140 S0\nM140 S40\nM84\n",
+        "10: the file ends with the bed still heated, so it may be cut short",
+      ),
+    )
+
+    write_file("job", job)
+    expect run_command("print job") == refusal("job:{message}")
+  })
+}
+
+test "print accepts a job that homes again, sets M83 late and ends cold" with scenarios {
+  with_tool(() => {
+    start = "G28\nM84\nM190 S60\nM109 S205\nG28\nG0 Z0.2\nM83\n"
+    write_file("job", start + "G1 X100 E40\nM84\nM104 S0\nM140 S0\n")
+    expect run_command("print job").stdout
+      == "printed 1 layer in 0 h 1 min, with 0.04 m of filament (0.10 cm³)\n"
   })
 }
 

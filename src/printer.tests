@@ -1,4 +1,4 @@
-const ready = "G28\nM109 S200\nG0 Z0.2 F600\n"
+const ready = "M83\nG28\nM109 S200\nG0 Z0.2 F600\n"
 
 fn run(gcode: Str) -> Printer {
   var printer = Printer.new()
