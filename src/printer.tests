@@ -1,3 +1,5 @@
+import random
+
 const ready = "M83\nG28\nM109 S200\nG0 Z0.2 F600\n"
 
 fn run(gcode: Str) -> Printer {
@@ -38,6 +40,65 @@ test "a job may end exactly when the heater was last set too low to melt" (
     expect run(gcode) fails :left_hot
   } else {
     _ = run(gcode)
+  }
+}
+
+// Returns the position of the last of these lines, or -1.
+fn last_of(lines: [Str], wanted: [Str]) -> Int {
+  lines.find_last_where(line => wanted.has(line)) else -1
+}
+
+// Says what's wrong with a line, or with the end, by looking back over the lines before it. The
+// faults that would hurt any printer come first.
+fn complaint(before: [Str], line: Str) -> Str? {
+  (homed, extruded) = (last_of(before, ["G28"]), last_of(before, ["G1 X9 E1"]))
+  is_hot = last_of(before, ["M109 S200"]) > last_of(before, ["M104 S0"])
+  (is_move, extrudes) = (line.starts_with("G0") or line.starts_with("G1"), line.starts_with("G1"))
+  if line == "G28" and extruded >= 0 { return "below the top" }
+  if is_move and homed < 0 { return "homed" }
+  if line == "G0 X251" { return "space" }
+  if extrudes and not is_hot { return "cold" }
+  if extrudes and last_of(before, ["G0 Z1"]) < homed { return "pressed" }
+  if line == "; end" and is_hot { return "nozzle still hot" }
+  if is_move and last_of(before, ["M84"]) > homed { return "homed" }
+  if extrudes and last_of(before, ["M83"]) < 0 { return "M83" }
+  is_bed_on = last_of(before, ["M140 S0.5", "M190 S60"]) > last_of(before, ["M140 S0", "M190 S0"])
+  if line == "; end" and is_bed_on and extruded >= 0 { return "bed" }
+  none
+}
+
+const some_lines: List<Text> = [
+  "G28", "M83", "M84", "G0 Z1", "G0 X251", "G1 X9 E1", "M109 S200", "M104 S0",
+  "M140 S0.5", "M190 S60", "M140 S0", "M190 S0",
+]
+
+// A line that's refused is left out, so that the job goes on. It may end after any line.
+test "the printer stops exactly where the lines so far say that it should" (seed: u32) {
+  var rng = random.new(seed), printer = Printer.new(), before = List<Str>()
+  for _ in 0..60 {
+    line = some_lines[rng.below(some_lines.size)][..]
+    if complaint(before, line) is some(word) {
+      var tried = copy printer
+      expect ({
+        _ = tried.obey(line)
+        ""
+      } catch fault {
+        fault.message
+      }).contains(word)
+
+      continue
+    }
+
+    _ = printer.obey(line)
+    before.push(line)
+    ending = {
+      printer.finish()
+      "accepted"
+    } catch fault {
+      fault.message
+    }
+
+    expect ending.contains(complaint(before, "; end") else "accepted")
   }
 }
 
