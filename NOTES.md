@@ -4,8 +4,6 @@
 1. Does "in seconds" cover thousands of heavily overlapping solids? On four cores,
    `ring 20000 move 10 0 0 cone 20 10 60` takes about 40 s, a ring of tori 50 s and one of slanted
    boxes 15 s. Making those quick would take more geometric shortcuts, which are only tested.
-2. Should `print` also refuse a move after M84, extruding without M83, or ending with the bed hot?
-   It accepts all three, and `slice` writes none of them.
 
 ## Rules that must always hold
 1. Pruning never changes my part. Within its region, a pruned tree calls every sampled point inside
@@ -43,3 +41,7 @@
   retraction. Its times leave out heating and acceleration.
 - `print` refuses a job that prints nothing, extrudes on its way down, or ends with the nozzle's
   heater set to 170 °C or more. With `-o` it reads the job twice, so it refuses a pipe.
+- `print` also refuses a move after M84 until the next G28, extruding before any M83, and a job that
+  ends with the bed last set above 0. Any other fault in the same place is reported instead, and at
+  the end that includes printing nothing. G28 is still refused once anything is printed, so a job
+  can't go on after an M84 in its middle.

@@ -21,11 +21,16 @@ pub table Fault   | message: Str {
   blocked         | "the nozzle extrudes while it's pressed against the bed"
   cold            | "the nozzle extrudes while it's cold"
   left_hot        | "the file ends with the nozzle still hot, so it may be cut short"
+  not_relative    | "the nozzle extrudes before M83 has made its amounts relative"
+  bed_left_hot    | "the file ends with the bed still heated, so it may be cut short"
 }
 
 pub type Printer {
-  position: Point? = none,  // It's unknown until the printer is homed.
+  position: Point? = none,    // It's unknown until the printer is homed.
+  is_released: Bool = false,  // M84 turns the motors off, and then the position can't be trusted.
+  is_relative: Bool = false,
   mm_per_minute: F64 = 1200.0,
+  bed: F64 = 0.0,          // What it was last set to.
   heater: F64 = 0.0,       // What the nozzle was last set to.
   temperature: F64 = 0.0,  // What it has surely reached.
 
@@ -56,18 +61,27 @@ pub fn Printer.obey(edit self, line: [u8]) -> (Point, Point)? fails Fault {
   words = rest else ""
   match command {
     "G0" | "G1" => return @move(read_values(words, "XYZEF"))
-    "" | "G21" | "G90" | "M83" | "M84" => _ = read_values(words, "")
+    "" | "G21" | "G90" => _ = read_values(words, "")
+    "M83" => {
+      _ = read_values(words, "")
+      @is_relative = true
+    }
+    "M84" => {
+      _ = read_values(words, "")
+      @is_released = true
+    }
     "G28" => {
       _ = read_values(words, "")
       if @printed is not none { fail :collision }
       @position = Point { x: 0, y: 0, z: 0 }
+      @is_released = false
     }
     "M104" | "M109" => {
       @heater = read_degrees(words)
       waits_for_heat = command == "M109"
       @temperature = if waits_for_heat { @heater } else { min(@temperature, @heater) }
     }
-    "M140" | "M190" => _ = read_degrees(words)
+    "M140" | "M190" => @bed = read_degrees(words)
     else => fail :unknown_command
   }
 
@@ -76,6 +90,9 @@ pub fn Printer.obey(edit self, line: [u8]) -> (Point, Point)? fails Fault {
 
 pub fn Printer.finish(self) fails Fault {
   if @heater >= melting_point { fail :left_hot }
+
+  // A job that prints nothing is refused for that instead.
+  if @bed > 0.0 and @printed is not none { fail :bed_left_hot }
 }
 
 fn Printer.move(edit self, values: Values) -> (Point, Point)? fails Fault {
@@ -93,6 +110,8 @@ fn Printer.move(edit self, values: Values) -> (Point, Point)? fails Fault {
   if to.z < top or (extruded > 0.0 and to.z < from.z) { fail :collision }
   if extruded > 0.0 and @temperature < melting_point { fail :cold }
   if extruded > 0.0 and min(from.z, to.z) == 0 { fail :blocked }
+  if @is_released { fail :not_homed }
+  if extruded > 0.0 and not @is_relative { fail :not_relative }
 
   @position = to
   @mm_per_minute = speed
