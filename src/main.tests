@@ -33,6 +33,14 @@ test "a mistake in a script leaves the old model alone" with scenarios {
   })
 }
 
+test "a script that was saved with a byte-order mark can be built and sliced" with scenarios {
+  with_tool(() => {
+    write_file("wall.txt", "\u{feff}box 100 1.2 20\n")
+    expect run_command("build wall.txt -o wall.fts") == CommandResult {}
+    expect run_command("slice wall.fts -o job") == CommandResult { stdout: "sliced 100 layers\n" }
+  })
+}
+
 test "an input is never overwritten" with scenarios {
   with_tool(() => {
     expect run_command("build washer.txt -o washer.txt")

@@ -67,6 +67,15 @@ test "a mistake is reported where it is" {
   expect mistake("ring 9999 ring 9999 sphere 1") == "1:10 the model would take more than 4 GiB"
 }
 
+test "one byte-order mark at the very start is skipped, and takes no column" {
+  mark = "\u{feff}"
+  expect compile(mark + "box 100 1.2 20\n").tree == compile("box 100 1.2 20\n").tree
+  expect mistake(mark + "box 1 0 1") == "1:7 expected a size above 0"
+  expect mistake(mark + "# a box\nbox 1 0 1") == "2:7 expected a size above 0"
+  expect mistake(mark + mark + "box 1 1 1") == "1:1 expected a shape"
+  expect mistake(" " + mark + "box 1 1 1") == "1:2 expected a shape"
+}
+
 fn nested(levels: Int) -> Text {
   "box 1 1 1 " + "add \{ box 1 1 1 ".repeat(levels) + "box 1 1 1" + "}".repeat(levels)
 }
