@@ -17,6 +17,7 @@
 6. A command that fails leaves my files as they were.
 
 ## Other rules
+- One byte-order mark at the very start of a script is skipped, and takes no column in messages.
 - A box has its low faces and not its high ones, so boxes that meet leave no crack.
 - A layer is sampled at the middle of its height, so a feature that's thinner than a layer, or a slit
   that's narrower than 0.05 mm, may be missed.

@@ -10,13 +10,15 @@ import ./tree { Operation }
 
 const micrometers_per_mm = 1000.0
 const too_large = "the model would take more than 4 GiB"
+const byte_order_mark = "\u{feff}"
 const word_bytes = ascii_set_where(c => c > ' ' and c != 127 and c is not '{' | '}' | '#')
 
 type Compiler { input: Scanner, out: List<u8> = [] }
 
 // The shapes in a script are added together.
 pub fn compile(text: Str) -> Model fails scan.ParseError {
-  var compiler = Compiler { input: scan.new(text, scan.Comments { line: "#" }) }
+  source = text.trim_prefix(byte_order_mark)
+  var compiler = Compiler { input: scan.new(source, scan.Comments { line: "#" }) }
   start = tree.open_node(edit compiler.out)
   loop {
     compiler.shape(placement.identity()) catch TooDeep {} {
