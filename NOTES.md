@@ -30,8 +30,10 @@
 - Each wall is a closed loop, so where a part is less than two lines wide, its sides overlap.
 - A gap that's too narrow for the next wall that was asked for gets a stroke down its middle, with
   the plastic for its width, in every layer and at any infill. Strokes come after the walls, and
-  before the infill. One that would cover under 0.05 mm² is left out. What's inside the last wall
-  that was asked for is infill's, however narrow it is.
+  before the infill. One that would cover under 0.05 mm² is left out, and no move lays more than a
+  line 0.5 mm wide would. Where the next wall only just fits, as a row of dots, strokes go over it
+  and add what it doesn't lay. What's inside the last wall that was asked for is left to the infill
+  and the skin, however narrow it is.
 - What's too thin to print is no cover, so there's skin above and below it as if it weren't there.
   It still counts toward the bounds, which place the part, its layers and its lines of infill.
 - Infill runs along x and y in alternate layers. A stretch of under 0.2 mm is left out.

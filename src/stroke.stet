@@ -7,6 +7,9 @@ import ./stray
 // across the widest gap.
 const plastic_tolerance = 9.0
 
+// This is in samples. It's more than the widest gap, since a move cuts across a curve.
+const widest_line = 10.0
+
 // A move to a spot, and how many samples its plastic would cover.
 pub data Step { to: Spot, samples: u32 }
 
@@ -35,7 +38,7 @@ pub fn Strokes.add(edit self, start: Spot, steps: [Step]) {
   @push(last)
   while done < steps.size {
     (move, count) = joined(last.to, steps[done..])
-    @push(move)
+    @push(without_blob(last.to, move))
     (last, done) = (move, done + count)
   }
 
@@ -45,6 +48,14 @@ pub fn Strokes.add(edit self, start: Spot, steps: [Step]) {
 inline fn Strokes.push(edit self, move: Step) {
   @paths.push(move.to)
   @samples.push(move.samples)
+}
+
+// Where a gap forks or ends, a short move can pass many samples. It lays no more than the widest
+// line would, since plastic doesn't spread any further.
+inline fn without_blob(from: Spot, move: Step) -> Step {
+  (dx, dy) = (F64(move.to.x - from.x), F64(move.to.y - from.y))
+  most = (widest_line * (dx * dx + dy * dy).sqrt() / 2.0).to_int() else panic("it's finite")
+  Step { ..move, samples: min(move.samples, u32(most)) }
 }
 
 // Returns a move that stands for as many of the first steps as it can, and how many that is. Their

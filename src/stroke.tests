@@ -19,6 +19,10 @@ test "steps are joined until they turn, turn back or change their width" {
     == [step(32, 0, 80), last]
 }
 
+test "a short move lays no more than the widest line" {
+  expect moves_of(path.spot(0, 0), [step(0, 4, 50)]) == [step(0, 4, 20)]
+}
+
 test "a move stays near each step that it stands for, and lays the plastic of them all" (
   seed: u32,
 ) {
@@ -35,6 +39,7 @@ test "a move stays near each step that it stands for, and lays the plastic of th
   var from = path.spot(2000, 2000), done = 0
   for move in moves_of(from, steps) {
     (dx, dy) = (F64(move.to.x - from.x), F64(move.to.y - from.y))
+    is_widest = (5.0 * dx.hypot(dy) - F64(move.samples)).abs() <= 1.0
     var laid: u32 = 0, is_there = false
     while not is_there {
       Step { to, samples } = steps[done]
@@ -44,11 +49,11 @@ test "a move stays near each step that it stands for, and lays the plastic of th
       expect 0.0 < share <= 1.0 and (off_x - share * dx).hypot(off_y - share * dy) <= 1.5001
 
       // The last sample of this allowance is for a step that's off to the side of the move.
-      expect (F64(laid) - share * F64(move.samples)).abs() <= 10.0
+      expect is_widest or (F64(laid) - share * F64(move.samples)).abs() <= 10.0
       (done, is_there) = (done + 1, to == move.to)
     }
 
-    expect laid == move.samples
+    expect laid == move.samples or (laid > move.samples and is_widest)
     from = move.to
   }
 

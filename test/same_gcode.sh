@@ -13,19 +13,19 @@ check() {
 # The number of cores makes no difference.
 for cores in 1 2 7; do
   "$PROGRAM" sample rook | (export STET_CORES=$cores; check rook '139541977 1073245')
-  "$PROGRAM" sample lattice | (export STET_CORES=$cores; check lattice '3355385 52440811')
+  "$PROGRAM" sample lattice | (export STET_CORES=$cores; check lattice '4130823386 52440811')
 done
 
 "$PROGRAM" sample gear | check gear '856183160 2829501'
 "$PROGRAM" sample basket | check basket '3380137479 9038947'
-"$PROGRAM" sample foam | check foam '545152790 168706637'
+"$PROGRAM" sample foam | check foam '4043402122 168706637'
 
-check truss '3188756756 271447262' <<END
+check truss '1073065333 271447262' <<END
 intersect { cylinder 60 100 move -60 -60 -48 row 12 0 0 8.5 row 25 0 5 0 row 25 5 0 0 ring 4
 turn x 35 cylinder 0.6 11 }
 END
 
-check tube '4025967348 41469864' <<END
+check tube '2226889084 41469864' <<END
 subtract { cylinder 60 120 cylinder 57 130 move 0 0 -58 row 100 0 0 1.17 ring 200 move 58.5 0 0
 turn y 90 cylinder 0.4 8 }
 END
