@@ -7,13 +7,14 @@ import ./path { Spot }
 import ./prune
 import ./tree
 
-const style = Style { walls: 1, skin: 2, infill: 50 }
+// There are only gaps to fill with a second wall.
+fn style_with(walls: toolpath.Walls) -> Style { Style { walls, skin: 2, infill: 50 } }
 
 // It has five slabs, whose layers mostly differ.
 const part = "move 0 0 -3 box 3 3 4  turn x 8 box 2 2 10  move 0 0 4 sphere 2"
 
 // Returns every path, with its layer's number and any samples that it lays.
-fn paths_on(core_count: Int) -> List<(Int, List<Spot>, List<u32>)> {
+fn paths_on(core_count: Int, style: Style) -> List<(Int, List<Spot>, List<u32>)> {
   built = Model.of(tree_of(part))
   grid = Grid.over(tree.bounds(built.tree), 100, 150)
   with Board = Schedule.new(built.tree, grid, style, core_count), Helpers = cores.Crew<()>.new() {
@@ -36,10 +37,11 @@ fn paths_on(core_count: Int) -> List<(Int, List<Spot>, List<u32>)> {
 }
 
 test "however the cores take turns, the paths are those that one core plans" {
-  alone = paths_on(1)
+  style = style_with(each(1, 2))
+  alone = paths_on(1, style)
   expect alone[alone.size - 1].0 > 4 * slab.layers
   core_count = each(2, 4)
-  simulate(() => { expect paths_on(core_count) == alone })
+  simulate(() => { expect paths_on(core_count, style) == alone })
 }
 
 // What slicing asks the heap for, in bytes: to get ready, and then for all of the layers.
@@ -47,7 +49,7 @@ data Cost { model_size: Size, layers: Int, start: Int, run: Int }
 
 // Does what `slice` does. The test runner keeps a copy of all that's sent through a port, so this
 // calls the schedule itself. Up to `core_count` jobs are out at once, and end in a random order.
-fn cost_of(text: Str, core_count: Int, seed: u32) -> Cost {
+fn cost_of(text: Str, style: Style, core_count: Int, seed: u32) -> Cost {
   var file = Model.of(tree_of(text)).encode(), rng = random.new(seed), jobs = List<Job>()
   var cost = Cost { model_size: file.size, layers: 0, start: 0, run: 0 }
   jobs.reserve(core_count)
@@ -95,19 +97,24 @@ const pieces: List<Text> = [
 test "more solids take larger buffers at the start, and nothing more after that" (seed: u32) {
   var rng = random.new(seed)
   (piece, core_count) = (pieces[rng.below(pieces.size)], rng.between(1, 4))
+  style = style_with(rng.between(1, 2))
 
   // The copies are all in one place, so the paths are the same.
-  few = cost_of("row 2 0 0 0 {piece}", core_count, seed)
-  many = cost_of("row 70 0 0 0 {piece}", core_count, seed)
+  few = cost_of("row 2 0 0 0 {piece}", style, core_count, seed)
+  many = cost_of("row 70 0 0 0 {piece}", style, core_count, seed)
   expect many.layers > 2 * slab.layers and many.run == few.run
   expect many.start - few.start <= 17 * (many.model_size - few.model_size)
 }
 
 // A layer's heading in the G-code takes about 50 bytes. Handing a slab on takes 150.
-test "more layers reuse the same buffers" {
-  (piece, core_count) = (each(pieces), each(1, 4))
-  low = cost_of("row 4 0 0 6.4 {piece}", core_count, 1)
-  high = cost_of("row 12 0 0 6.4 {piece}", core_count, 1)
+fn check_reuse(piece: Str, style: Style, core_count: Int) {
+  low = cost_of("row 4 0 0 6.4 {piece}", style, core_count, 1)
+  high = cost_of("row 12 0 0 6.4 {piece}", style, core_count, 1)
   expect high.layers == low.layers + 256 and high.run - low.run <= 256 * 72
   expect high.start - low.start <= 17 * (high.model_size - low.model_size)
 }
+
+test "more layers reuse the same buffers" { check_reuse(each(pieces), style_with(1), each(1, 4)) }
+
+// With a second wall, the round pieces' buffers are still growing to their size after four copies.
+test "so do layers with gaps" { check_reuse(each(pieces[..2]), style_with(2), each(1, 4)) }

@@ -110,17 +110,22 @@ inline fn Follower.finish_stroke(edit self, start: Spot, wall: Bitmap, edit out:
     here = step.to
   }
 
-  var from = start
-  for edit step in @steps {
-    if step.samples > 0 { step.samples += lost_to_slant(from, step.to) }
-    from = step.to
-  }
+  add_steps(start, edit @steps, edit out)
+}
 
-  // The nozzle skips the steps that have nothing to lay.
-  from = start
-  for run in @steps.chunks_by(step => step.samples > 0) {
-    if run.sum(step => Int(step.samples)) >= fewest_samples { out.add(from, run) }
-    from = run[run.size - 1].to
+// The nozzle skips the steps that have nothing to lay.
+inline fn add_steps(start: Spot, edit steps: [Step], edit out: Strokes) {
+  var first = 0
+  while first < steps.size {
+    from = if first == 0 { start } else { steps[first - 1].to }
+    var here = from, end = first, total = 0
+    while end < steps.size and steps[end].samples > 0 {
+      steps[end].samples += lost_to_slant(here, steps[end].to)
+      (here, total, end) = (steps[end].to, total + steps[end].samples, end + 1)
+    }
+
+    if total >= fewest_samples { out.add(from, steps[first..end]) }
+    first = end + 1
   }
 }
 

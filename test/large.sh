@@ -9,6 +9,13 @@ timeout 45 "$PROGRAM" slice lattice.fts -o lattice.gcode | grep -qx 'sliced 404 
 timeout 45 "$PROGRAM" print lattice.gcode | grep -q '^printed 404 layers'
 timeout 45 "$PROGRAM" view lattice.fts -o lattice.png
 
+# Fins that cross the whole bed, and lean so that no layer repeats, are gaps all the way. Their
+# volume is 249 by 1.15 by 10 mm, 170 times.
+echo 'intersect { box 249 249 10  turn y 3 move -118 0 0 row 170 1.4 0 0 box 1.15 260 30 }' \
+  | "$PROGRAM" build - -o fins.fts
+timeout 45 "$PROGRAM" slice fins.fts -o fins.gcode | grep -qx 'sliced 50 layers'
+timeout 45 "$PROGRAM" print fins.gcode | grep -q '(48[0-9]\.[0-9]* cm³)$'
+
 # The deepest tree that a script can make has to fit on the stack. Every level has a surface in the
 # same tile, so pruning can't make it shallower.
 awk 'BEGIN {
