@@ -1,9 +1,7 @@
 # Notes
 
 ## Open questions
-1. Does "in seconds" cover thousands of heavily overlapping solids? On four cores,
-   `ring 20000 move 10 0 0 cone 20 10 60` takes about 40 s, a ring of tori 50 s and one of slanted
-   boxes 15 s. Making those quick would take more geometric shortcuts, which are only tested.
+None.
 
 ## Rules that must always hold
 1. Pruning never changes my part. Within its region, a pruned tree calls every sampled point inside
@@ -11,10 +9,12 @@
 2. Every skip length lands precisely at the end of its subtree, after any rewrite.
 3. A malformed model file is refused, and never crashes the tool or gets sliced.
 4. A part with tens of thousands of solids slices into several hundred layers in seconds, reusing a
-   few buffers and allocating nothing per node.
-5. The nozzle extrudes only over my part's samples, and is never told to leave the printer's space
-   or to drive into what it has printed.
+   few buffers and allocating nothing per node. "In seconds" doesn't cover thousands of heavily
+   overlapping solids. The G-code is the same on any number of cores.
+5. The nozzle extrudes only over my part's samples, in gaps too, and is never told to leave the
+   printer's space or to drive into what it has printed.
 6. A command that fails leaves my files as they were.
+7. `print` accepts every job that `slice` writes.
 
 ## Other rules
 - One byte-order mark at the very start of a script is skipped, and takes no column in messages.
@@ -30,10 +30,11 @@
 - Each wall is a closed loop, so where a part is less than two lines wide, its sides overlap.
 - A gap that's too narrow for the next wall that was asked for gets a stroke down its middle, with
   the plastic for its width, in every layer and at any infill. Strokes come after the walls, and
-  before the infill. One that would cover under 0.05 mm² is left out, and no move lays more than a
-  line 0.5 mm wide would. Where the next wall only just fits, as a row of dots, strokes go over it
-  and add what it doesn't lay. What's inside the last wall that was asked for is left to the infill
-  and the skin, however narrow it is.
+  before the infill. A gap that's under 0.15 mm wide or under 1 mm long may stay empty.
+- A stroke that would cover under 0.05 mm² is left out, and none is more than 0.5 mm wide. Where the
+  next wall only just fits, as a row of dots, strokes go over it and add what it doesn't lay.
+- What's inside the last wall that was asked for is left to the infill and the skin, however narrow
+  it is. So with `--walls 1` there are no strokes.
 - What's too thin to print is no cover, so there's skin above and below it as if it weren't there.
   It still counts toward the bounds, which place the part, its layers and its lines of infill.
 - Infill runs along x and y in alternate layers. A stretch of under 0.2 mm is left out.
