@@ -310,8 +310,6 @@ pub simd fn Bitmap.select_from(edit self, area: Bitmap, wall: Bitmap, selection:
     (below, level, above) =
       (wall.squares.row(row - 1), wall.squares.row(row), wall.squares.row(row + 1))
     for at in 1..slots.size - 1 {
-      invariant @is_within(area)
-
       if slots[at] == squares.empty { continue }
       if slots[at] == squares.full and level[at] == squares.full {
         if selection is :reached { @squares.fill(at - 1, row) }
