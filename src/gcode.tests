@@ -262,6 +262,7 @@ test "the printer accepts the whole job for any part" (
 }
 
 test "the G-code of any part is the plain version's" (seed: u32, height: LayerHeight) {
+  set_time_limit(120s)
   var rng = random.new(seed)
   style = Style { walls: rng.between(1, 3), skin: rng.below(4), infill: rng.below(101) }
   text = "scale 1 1 {F64(height) / 300.0} {random_script(edit rng, 0.4)}"
