@@ -1,7 +1,11 @@
 # Notes
 
 ## Open questions
-None.
+1. With `--supports all`, is a line that's only beside or under the part, with nothing below it,
+   resting on something? It's within 1 mm of the part, but it would fall, so it's left out.
+2. Should `slice` warn when a roof's lines are left out? An overhang counts as held if there's room
+   under it, as the ticket says. But in a slot that runs along x and lies between two of the lines
+   that are 2 mm apart, its roof would rest on nothing. It then gets no support and no warning.
 
 ## Rules that must always hold
 1. Pruning never changes my part. Within its region, a pruned tree calls every sampled point inside
@@ -10,11 +14,18 @@ None.
 3. A malformed model file is refused, and never crashes the tool or gets sliced.
 4. A part with tens of thousands of solids slices into several hundred layers in seconds, reusing a
    few buffers and allocating nothing per node. "In seconds" doesn't cover thousands of heavily
-   overlapping solids. The G-code is the same on any number of cores.
-5. The nozzle extrudes only over my part's samples, in gaps too, and is never told to leave the
-   printer's space or to drive into what it has printed.
+   overlapping solids. The G-code is the same on any number of cores. With supports, the large
+   sample parts still take seconds, and under 200 MB on four cores.
+5. Apart from support, the nozzle extrudes only over my part's samples, in gaps too. It's never told
+   to leave the printer's space or to drive into what it has printed.
 6. A command that fails leaves my files as they were.
 7. `print` accepts every job that `slice` writes.
+8. Support is laid only where there's room, so it never fuses to my part. The middle of a line is
+   within the part's bounds, more than 0.6 mm from the part in its own layer, and more than 0.3 mm
+   from it in the layers just above and below. With `bed`, that holds in every layer beneath too.
+9. Support never starts in midair. Each line rests, at least in part, on the bed or on support in the
+   layer below, or, with `all`, comes within 1 mm of the part in any direction.
+10. My part's own moves are exactly the same with supports as without.
 
 ## Other rules
 - One byte-order mark at the very start of a script is skipped, and takes no column in messages.
@@ -23,7 +34,8 @@ None.
   that's narrower than 0.05 mm, may be missed.
 - `slice` centers the part's bounds on the bed, and stands it on its lowest layer that has anything
   to print.
-- `slice` refuses a part with nothing to print, and warns of empty layers between printed ones.
+- `slice` refuses a part with nothing to print, and warns of layers between printed ones that have
+  none of the part, even if they have support.
 - A part's bounds are usually within half a millimeter of it. `slice` refuses a part whose bounds
   don't fit the printer, and gives their size in x, y and z. It's their height in whole layers that
   has to fit, so 250 mm is refused in layers of 0.15 mm.
@@ -38,6 +50,22 @@ None.
 - What's too thin to print is no cover, so there's skin above and below it as if it weren't there.
   It still counts toward the bounds, which place the part, its layers and its lines of infill.
 - Infill runs along x and y in alternate layers. A stretch of under 0.2 mm is left out.
+- For supports, the part in a layer is its whole cross-section, less what's too thin to print.
+  Distances from it are sideways, and good to within a sample.
+- An overhang is more than 0.3 mm from the part in the layer below. It's held if there's room directly
+  under it, two layers down, and there's none below layer 1. `slice`'s last warning counts the layers
+  with an overhang that `all` would hold and my choice doesn't.
+- Two layers under a held overhang is a roof, which reaches 2.25 to 2.55 mm beyond it wherever there's
+  room. Its lines run along y, 0.4 mm apart.
+- Under a roof, support goes down until it first has no room, in lines along x that are 2 mm apart.
+  One goes through the sample at the middle of the bounds. Any roof on the way replaces them.
+- A line of support is a whole line wide, and runs between the middles of two samples. It's left out
+  if it's under 0.15 mm long, or would rest on nothing. It rests on a line that it overlaps by 0.05 mm
+  each way, and on the bed or the part wherever the layer below has no room.
+- A layer's support comes first, between `; support` and `; end support`, with its roofs last. It's no
+  cover for the skin.
+- To `print`, each of those marks is a whole line, apart from ASCII white space at either end. A
+  repeated or stray one is no fault, and support that's never ended lasts to the end of the job.
 - No command writes over its own input, even one that's redirected to standard input.
 - If standard output can't be written, the exit code is 2. But `slice` has saved its G-code by then,
   so it only warns. `print` gives its summary before it draws its picture.
