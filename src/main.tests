@@ -145,6 +145,22 @@ test "print accepts a job that homes again, sets M83 late and ends cold" with sc
   })
 }
 
+test "print says how much of the filament is support, if any is" with scenarios {
+  with_tool(() => {
+    start = "M83\nM109 S205\nG28\nG0 Z0.2\n"
+    first = "; support\n; support\nG1 X100 E40\n; end support\nG1 Y100 E60\n"
+    write_file("job", start + first + "G0 Z0.4\n  ; support \r\nG1 X0 E50\nM104 S0\n")
+    expect run_command("print job").stdout
+      == "printed 2 layers in 0 h 1 min, with 0.15 m of filament (0.36 cm³)\n"
+        + "supports take 0.09 m of that (0.22 cm³)\n"
+
+    idle = "; end support\n; support\nG0 X10\n; end support\n; supports are off\n"
+    write_file("job", start + idle + "G1 X100 E40 ; support\nG1 Y100 E60\nM104 S0\n")
+    expect run_command("print job").stdout
+      == "printed 1 layer in 0 h 1 min, with 0.10 m of filament (0.24 cm³)\n"
+  })
+}
+
 test "what's sliced can be printed" with scenarios {
   with_tool(() => {
     expect run_command("slice washer.fts -o job --layer-height 0.25 --infill 100")

@@ -12,6 +12,12 @@ pub const filament_area = pi * filament_diameter * filament_diameter / 4.0
 
 const melting_point = 170.0
 
+// What's extruded between these two lines is support.
+pub const support_start = "; support"
+pub const support_end = "; end support"
+
+pub type Plastic = part | support
+
 pub table Fault   | message: Str {
   unknown_command | "the printer doesn't know this command"
   bad_value       | "a value is missing, repeated, unknown or out of range"
@@ -36,7 +42,9 @@ pub type Printer {
 
   pub readonly printed: Bounds? = none,  // This is around the nozzle's path while it extruded.
   pub readonly layers: Int = 0,
+  pub readonly plastic: Plastic = :part,
   pub readonly filament_mm: F64 = 0.0,
+  pub readonly support_mm: F64 = 0.0,  // How much of that filament is support.
   pub readonly seconds: F64 = 0.0,
 }
   // The nozzle is never below any plastic.
@@ -57,6 +65,8 @@ data Values {
 
 // Follows one line, and returns the ends of the strand of plastic that it lays, if any.
 pub fn Printer.obey(edit self, line: [u8]) -> (Point, Point)? fails Fault {
+  if line.trim() == support_start { @plastic = :support }
+  if line.trim() == support_end { @plastic = :part }
   (command, rest) = line.cut(';').0.trim().cut(' ')
   words = rest else ""
   match command {
@@ -122,6 +132,7 @@ fn Printer.move(edit self, values: Values) -> (Point, Point)? fails Fault {
   @printed = (@printed else strand).hull(strand)
   @layers += Int(to.z > top)
   @filament_mm += extruded
+  if @plastic is :support { @support_mm += extruded }
   (from, to)
 }
 

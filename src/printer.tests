@@ -17,6 +17,15 @@ test "the printer adds up what it prints" {
     == Bounds { low: Point { x: 0, y: 0, z: 200 }, high: Point { x: 30_001, y: 40_001, z: 401 } }
 }
 
+test "a mark of support is a whole line, apart from white space at either end" {
+  job = "{ready}\t; support \nG1 X9 E1\n ; end support\t\nG1 X0 E2\nM104 S0"
+  expect run(job).support_mm == 1.0 and run(job).filament_mm == 3.0
+
+  (before, after) = each((";", ""), (";  ", ""), ("G90 ; ", ""), ("; ", "s"), ("; ", " ;"))
+  expect run(job.replace("; support", "{before}support{after}")).support_mm == 0.0
+  expect run(job.replace("; end support", "{before}end support{after}")).support_mm == 3.0
+}
+
 test "the printer stops at anything that would hurt it" {
   expect run("G0 X1") fails :not_homed
   expect run(ready + each("G0 X250.001", "G0 Y-0.001", "G0 Z1e300")) fails :out_of_space

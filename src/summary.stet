@@ -33,8 +33,15 @@ pub fn describe_bounds(bounds: Bounds) -> Text {
 
 pub fn describe_print(done: Printer) -> Text {
   layers = done.layers.with_noun("layer", "layers")
-  meters = (done.filament_mm / 1000.0).to_fixed(2)
-  volume = (done.filament_mm * printer.filament_area / 1000.0).to_fixed(2)
   minutes = (done.seconds / 60.0).ceil().to_int() else panic("each move's time is bounded")
-  "printed {layers} in {minutes / 60} h {minutes % 60} min, with {meters} m of filament ({volume} cm³)"
+  used = "{meters(done.filament_mm)} of filament ({volume(done.filament_mm)})"
+  whole = "printed {layers} in {minutes / 60} h {minutes % 60} min, with {used}"
+  if done.support_mm == 0.0 { return whole }
+  "{whole}\nsupports take {meters(done.support_mm)} of that ({volume(done.support_mm)})"
+}
+
+fn meters(filament_mm: F64) -> Text { "{(filament_mm / 1000.0).to_fixed(2)} m" }
+
+fn volume(filament_mm: F64) -> Text {
+  "{(filament_mm * printer.filament_area / 1000.0).to_fixed(2)} cm³"
 }
