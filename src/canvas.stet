@@ -1,7 +1,9 @@
 // A shaded picture of many small balls, seen from the front, the right and above. It keeps only how
-// near the nearest thing at each pixel is, and works out the lighting from that.
+// near the nearest thing at each pixel is and what it's made of, and works out the lighting from
+// that.
 
 import ./png
+import ./printer { Plastic }
 import ./space { Bounds }
 
 pub const size = 900
@@ -9,7 +11,12 @@ const border = 24
 const nothing = -F32.infinity()
 
 // `nearness` is in pixels, like the other two directions of the picture.
-pub type Canvas { center: [F32; 3], pub readonly pixels_per_micrometer: F32, nearness: List<F32> }
+pub type Canvas {
+  center: [F32; 3],
+  pub readonly pixels_per_micrometer: F32,
+  nearness: List<F32>,
+  plastics: List<Plastic>,
+}
 
 // The directions of the picture's right, its bottom and its viewer.
 const rightward: [F32; 3] = [0.866, 0.5, 0.0]
@@ -26,6 +33,7 @@ pub fn Canvas.new(bounds: Bounds) -> Canvas {
     center: [F32(low.x + high.x) / 2.0, F32(low.y + high.y) / 2.0, F32(low.z + high.z) / 2.0],
     pixels_per_micrometer: F32(size - 2 * border) / max(width, height),
     nearness: List.filled(size * size, nothing),
+    plastics: List.filled(size * size, Plastic.part),
   }
 }
 
@@ -37,7 +45,7 @@ fn shadow(sides: [F32; 3], along: [F32; 3]) -> F32 {
 inline fn dot(a: [F32; 3], b: [F32; 3]) -> F32 { a[0] * b[0] + a[1] * b[1] + a[2] * b[2] }
 
 // The center and the radius are in micrometers. A ball is always drawn large enough to be seen.
-pub fn Canvas.add_ball(edit self, center: [F32; 3], radius: F32) {
+pub fn Canvas.add_ball(edit self, center: [F32; 3], radius: F32, plastic: Plastic = :part) {
   scale = @pixels_per_micrometer
   from_center = [
     (center[0] - @center[0]) * scale,
@@ -53,7 +61,10 @@ pub fn Canvas.add_ball(edit self, center: [F32; 3], radius: F32) {
     for column in pixel(x - reach)..pixel(x + reach) {
       bulge = reach * reach - (F32(column) - x).powi(2) - (F32(row) - y).powi(2)
       edit nearest = @nearness[row * size + column]
-      if bulge >= 0.0 and near + reach > nearest { nearest = max(nearest, near + bulge.sqrt()) }
+      if bulge >= 0.0 and near + reach > nearest and near + bulge.sqrt() > nearest {
+        nearest = near + bulge.sqrt()
+        @plastics[row * size + column] = plastic
+      }
     }
   }
 }
@@ -61,23 +72,38 @@ pub fn Canvas.add_ball(edit self, center: [F32; 3], radius: F32) {
 fn pixel(position: F32) -> Int { (position + 1.0).to_int_clamped(0, size) }
 
 pub fn Canvas.png(self) -> List<u8> {
-  // Color 0 is the background, and the rest run from brown through orange to cream.
+  (palette, pixels) = @painted()
+  png.encode(size, palette, pixels)
+}
+
+// Returns a palette, and each pixel's color in it. Color 0 is the background. The part has all the
+// rest, unless there's support to share them with.
+fn Canvas.painted(self) -> (List<u8>, List<u8>) {
+  shown = if @plastics.has(:support) { Plastic.all[..] } else { Plastic.all[..1] }
+  shades = 255 / shown.size
   var palette: List<u8> = [246, 244, 240]
-  for level in 1..256 {
-    palette.extend([
-      u8(min(40 + level * 11 / 10, 255)),
-      u8(16 + level * 3 / 4),
-      u8(10 + level * level / 520),
-    ])
+  for plastic in shown {
+    for shade in 1..=shades { palette.extend(color(plastic, shade * 255 / shades)) }
   }
 
   pixels = List.filled_by(size * size, at => if @nearness[at] == nothing {
     u8(0)
   } else {
-    u8((255.0 * @brightness(at % size, at / size)).to_int_clamped(1, 255))
+    shade = (F32(shades) * @brightness(at % size, at / size)).to_int_clamped(1, shades)
+    u8(Int(@plastics[at]) * shades + shade)
   })
 
-  png.encode(size, palette, pixels)
+  (palette, pixels)
+}
+
+// The part runs from brown through orange to cream, and support from navy to sky blue.
+fn color(plastic: Plastic, level: Int) -> [u8; 3] {
+  strong = u8(min(40 + level * 11 / 10, 255))
+  (medium, weak) = (u8(16 + level * 3 / 4), u8(10 + level * level / 520))
+  match plastic {
+    :part => [strong, medium, weak]
+    :support => [weak, medium, strong]
+  }
 }
 
 fn Canvas.at(self, x: Int, y: Int) -> F32 {

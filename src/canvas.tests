@@ -25,3 +25,16 @@ test "a ball may hang over the edge of the picture" {
   picture.add_ball([1000.0, 1000.0, 0.0], 900.0)
   expect picture.at(size - 1, size - 1) > nothing and picture.at(0, 0) == nothing
 }
+
+test "support is blue and the part is orange, whichever is in front" {
+  var picture = Canvas.new(room)
+  (front, back) = each((Plastic.support, Plastic.part), (Plastic.part, Plastic.support))
+  picture.add_ball([630.0, 275.0, 650.0], 20.0, front)
+  picture.add_ball([500.0; 3], 100.0, back)
+  (palette, pixels) = picture.painted()
+  for (x, plastic) in [(450, front), (420, back), (480, back)] {
+    at = 3 * Int(pixels[450 * size + x])
+    blueness = Int(palette[at + 2]) - palette[at]
+    expect if plastic is :support { blueness > 50 } else { blueness < -50 }
+  }
+}

@@ -8,7 +8,7 @@ import ./crew { Board, Helpers, Schedule, Worker }
 import ./gcode
 import ./infill { Percent }
 import ./model { Model }
-import ./printer { Printer }
+import ./printer { Plastic, Printer }
 import ./prune
 import ./samples
 import ./script
@@ -196,13 +196,14 @@ fn print(job: cli.File, out: Path?) {
     }
   }
 
-  done = run_printer(job, (_, _) => {})
+  done = run_printer(job, (_, _, _) => {})
   printed = done.printed else fail Refused { message: "{job.text()}: it prints nothing" }
   io.write_stdout("{summary.describe_print(done)}\n")
   if out is some(path) {
     // The first run found how much room the picture needs.
     var picture = view.print_canvas(printed)
-    again = run_printer(job, (from, to) => view.add_strand(edit picture, from, to))
+    again =
+      run_printer(job, (from, to, plastic) => view.add_strand(edit picture, from, to, plastic))
     if again.printed != printed {
       fail Refused { message: "{job.text()}: it changed while it was read" }
     }
@@ -211,12 +212,12 @@ fn print(job: cli.File, out: Path?) {
   }
 }
 
-fn run_printer(job: cli.File, lay: fn(Point, Point)) -> Printer {
+fn run_printer(job: cli.File, lay: fn(Point, Point, Plastic)) -> Printer {
   var machine = Printer.new(), line_number = 0
   {
     io.reader(job.path()).each_line(line => {
       line_number += 1
-      if machine.obey(line) is some((from, to)) { lay(from, to) }
+      if machine.obey(line) is some((from, to)) { lay(from, to, machine.plastic) }
     })
 
     machine.finish()

@@ -2,7 +2,7 @@
 
 import ./canvas { Canvas }
 import ./check
-import ./printer
+import ./printer { Plastic }
 import ./grid { Grid }
 import ./slicer { Slicer }
 import ./space { Bounds, Point }
@@ -40,7 +40,7 @@ pub fn print_canvas(path: Bounds) -> Canvas {
 }
 
 // Draws a strand of plastic as a row of balls, which are close enough together to look smooth.
-pub fn add_strand(edit picture: Canvas, from: Point, to: Point) {
+pub fn add_strand(edit picture: Canvas, from: Point, to: Point, plastic: Plastic) {
   spacing = max(F64(strand_radius) / 4.0, 0.7 / F64(picture.pixels_per_micrometer))
   steps = (printer.distance(from, to) / spacing).ceil().to_int_clamped(1)
   for step in 0..=steps {
@@ -50,7 +50,7 @@ pub fn add_strand(edit picture: Canvas, from: Point, to: Point) {
       between(from.y, to.y, share),
       between(from.z, to.z, share),
     ]
-    picture.add_ball(center, F32(strand_radius))
+    picture.add_ball(center, F32(strand_radius), plastic)
   }
 }
 
