@@ -56,6 +56,8 @@ pub inline fn Bitmap.word(self, column: Int, y: Int) -> u64 { @square(column, y 
 
 pub inline fn Bitmap.has(self, x: Int, y: Int) -> Bool { (@word(x >> 6, y) >> (x & 63)) & 1 == 1 }
 
+pub fn Bitmap.is_empty(self) -> Bool { @squares.is_empty() }
+
 pub fn Bitmap.count(self) -> Int {
   var total = 0
   for y in 0..@height {
@@ -374,4 +376,104 @@ inline fn widened(words: [Square], slots: Three, first: Int) -> Rows {
   }
 
   rows
+}
+
+pub type Side = inside | outside
+
+// Becomes those samples of `area` that are inside `other`, or those that are outside it. All three
+// are of the same size.
+pub simd fn Bitmap.clip_from(edit self, area: Bitmap, side: Side, other: Bitmap) {
+  (flip, keeps_none, keeps_all) = match side {
+    :inside => (u64(0), squares.empty, squares.full)
+    :outside => (u64.max_value(), squares.full, squares.empty)
+  }
+
+  @squares.clear()
+  for row in 0..@squares.rows {
+    (slots, others) = (area.squares.row(row), other.squares.row(row))
+    for at in 1..slots.size - 1 {
+      if slots[at] == squares.empty or others[at] == keeps_none { continue }
+      if slots[at] == squares.full and others[at] == keeps_all {
+        @squares.fill(at - 1, row)
+        continue
+      }
+
+      (own, mask) = (area.squares.words[slots[at]], other.squares.words[others[at]])
+      var kept = [u64(0); square_size]
+      for k in 0..square_size { kept[k] = own[k] & (mask[k] ^ flip) }
+      @squares.put(at - 1, row, kept)
+    }
+  }
+}
+
+// A sample *spreads* over a disc of this radius. On a grid that's an octagon, which takes up to
+// `spread_steps` along the two axes together.
+const spread_radius = 6
+const spread_steps = 8
+
+// Becomes all that the samples of `source`, which is of the same size, spread over.
+pub simd fn Bitmap.spread_from(edit self, source: Bitmap) {
+  @squares.clear()
+  for row in 0..@squares.rows {
+    below = source.squares.row(row - 1)
+    level = source.squares.row(row)
+    above = source.squares.row(row + 1)
+    for at in 1..level.size - 1 {
+      if level[at] == squares.full {
+        @squares.fill(at - 1, row)
+        continue
+      }
+
+      around = [three(below, at), three(level, at), three(above, at)]
+      if are_empty(around[0]) & are_empty(around[1]) & are_empty(around[2]) { continue }
+      @squares.put(at - 1, row, spread(source.squares.words, around))
+    }
+  }
+}
+
+inline fn are_empty(slots: Three) -> Bool {
+  (slots[0] == squares.empty) & (slots[1] == squares.empty) & (slots[2] == squares.empty)
+}
+
+inline fn spread(words: [Square], around: [Three; 3]) -> Square {
+  // For each number of steps along x, this has the square's rows and eight more at each end.
+  var wide = [[u64(0); square_size + 16]; spread_radius]
+  spread_along(words, around[0], square_size - 8, 0, edit wide)
+  for first in 0..square_size by 8 { spread_along(words, around[1], first, first + 8, edit wide) }
+  spread_along(words, around[2], 0, square_size + 8, edit wide)
+
+  var out = [u64(0); square_size]
+  for y in 0..square_size {
+    for dy in -spread_radius..=spread_radius {
+      out[y] |= wide[min(spread_radius, spread_steps - dy.abs()) - 1][y + dy + 8]
+    }
+  }
+
+  out
+}
+
+inline fn spread_along(
+  words: [Square],
+  slots: Three,
+  first: Int,
+  to: Int,
+  edit wide: [[u64; square_size + 16]; spread_radius],
+) {
+  require 0 <= first <= square_size - 8, 0 <= to <= square_size + 8
+
+  left = rows_at(words[slots[0]], first)
+  own = rows_at(words[slots[1]], first)
+  right = rows_at(words[slots[2]], first)
+  var rows = copy own
+  for step in 1..=spread_radius {
+    for k in 0..8 { rows[k] |= on_either_side(left[k], own[k], right[k], step) }
+
+    for k in 0..8 { wide[step - 1][to + k] = rows[k] }
+  }
+}
+
+inline fn on_either_side(left: u64, own: u64, right: u64, step: Int) -> u64 {
+  require 0 < step < 64
+
+  (own <<% step) | (left >> (64 - step)) | (own >> step) | (right <<% (64 - step))
 }

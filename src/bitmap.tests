@@ -68,3 +68,44 @@ test "the thick samples are the plain version's" (seed: u32) {
     for x in 0..thick.width { expect thick.has(x, y) == expected.has(x, y) }
   }
 }
+
+test "samples spread over the plain version's" (seed: u32) {
+  var rng = random.new(seed)
+  picture = random_picture(edit rng)
+  var wider = Bitmap.new(picture.width, picture.height)
+  wider.spread_from(bitmap_of(picture.width, picture.height, (x, y) => picture.has(x, y)))
+  expected = picture.spread()
+  for y in 0..picture.height {
+    for x in 0..picture.width { expect wider.has(x, y) == expected.has(x, y) }
+  }
+}
+
+test "one sample spreads 0.3 mm every way, and then 0.6 mm, to within a sample" {
+  (left, front) = (each(0, 58, 63, 69), each(3, 63, 64, 127))
+  var once = Bitmap.new(128, 128), twice = copy once
+  once.spread_from(bitmap_of(128, 128, (x, y) => x == left and y == front))
+  twice.spread_from(once)
+  for y in 0..128 {
+    for x in 0..128 {
+      distance = F64(x - left).hypot(F64(y - front))
+      expect if once.has(x, y) { distance < 7.0 } else { distance > 6.0 }
+      expect if twice.has(x, y) { distance < 13.0 } else { distance > 12.0 }
+    }
+  }
+}
+
+test "clipping keeps the samples on one side of the other picture" (seed: u32, side: Side) {
+  var rng = random.new(seed), clipped = Bitmap.new(200, 200)
+  (area, other) = (random_picture(edit rng), random_picture(edit rng))
+  mask = bitmap_of(200, 200, (x, y) => other.has(x, y))
+  clipped.clip_from(bitmap_of(200, 200, (x, y) => area.has(x, y)), side, mask)
+  for y in 0..clipped.height {
+    for x in 0..clipped.width {
+      expect clipped.has(x, y) == (area.has(x, y) and other.has(x, y) == (side is :inside))
+    }
+  }
+
+  expect clipped.is_empty() == (clipped.count() == 0)
+  clipped.clip_from(mask, :outside, mask)
+  expect clipped.is_empty()
+}

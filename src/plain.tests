@@ -46,6 +46,25 @@ pub fn Picture.reached_by(self, wall: Picture) -> Picture {
   Picture.of(@width, @height, (x, y) => @has(x, y) and wall.reaches(x, y))
 }
 
+// Returns the samples that are within 0.3 mm of these, which is 6 samples and a little.
+pub fn Picture.spread(self) -> Picture {
+  var cells = copy @cells
+  for y in 0..@height {
+    for x in 0..@width {
+      if not @has(x, y) { continue }
+      if @has(x - 1, y) and @has(x + 1, y) and @has(x, y - 1) and @has(x, y + 1) { continue }
+      for row in max(y - 6, 0)..min(y + 7, @height) {
+        for column in max(x - 6, 0)..min(x + 7, @width) {
+          (dx, dy) = (column - x, row - y)
+          if dx * dx + dy * dy <= 40 { cells[row * @width + column] = true }
+        }
+      }
+    }
+  }
+
+  Picture { width: @width, height: @height, cells }
+}
+
 pub fn Picture.thick(self) -> Picture {
   Picture.of(@width, @height, (x, y) => {
     @has(x, y) and (@has(x - 1, y) or @has(x + 1, y)) and (@has(x, y - 1) or @has(x, y + 1))

@@ -63,6 +63,12 @@ pub fn Squares.clear<n>(edit self) {
   @slots_used = 2
 }
 
+pub simd fn Squares.is_empty<n>(self) -> Bool {
+  var joined = empty
+  for slot in @slots { joined |= slot }
+  joined == empty
+}
+
 inline fn Squares.index<n>(self, column: Int, row: Int) -> Int {
   (row + 1) * (@columns + 2) + column + 1
 }
