@@ -2,6 +2,7 @@
 
 import ./infill
 import ./moves { Layout, Writer }
+import ./overhang { Finder, Unheld }
 import ./path
 import ./printer
 import ./grid { Grid }
@@ -30,7 +31,7 @@ pub fn Unprintable.message(self) -> Text {
 }
 
 // `gaps` counts the layers that have nothing to print, between the lowest and highest that do.
-pub data Job { layers: Int, gaps: Int }
+pub data Job { layers: Int, gaps: Int, unheld: Unheld? }
 
 // It leaves out a top layer that the part doesn't reach the middle of, unless that's the only one.
 pub fn grid_for(bounds: Bounds, layer_height: LayerHeight) -> Grid {
@@ -71,24 +72,29 @@ pub fn write<E>(
 
   var writer = Writer.new(layout, path.spot(2 * grid.columns, 2 * grid.rows))
   writer.add_text(opening, add)
-  var lowest: Size = 0, job = Job { layers: 0, gaps: 0 }
-  toolpath.each_path(grid, style, fetch, (layer, spots, samples) => {
-    invariant writer.height == job.layers * layer_height and job.layers >= 0
+  var lowest: Size = 0, job = Job { layers: 0, gaps: 0, unheld: none }, finder = Finder.new(grid)
+  toolpath.each_path(
+    grid,
+    style,
+    (edit next) => finder.climb(edit next, fetch),
+    (layer, spots, samples) => {
+      invariant writer.height == job.layers * layer_height and job.layers >= 0
 
-    if job.layers == 0 { lowest = layer }
-    number = layer - lowest + 1
-    if number > job.layers {
-      job = Job { layers: number, gaps: job.gaps + number - job.layers - 1 }
-      writer.start_layer(number, number * layer_height, add)
-    }
+      if job.layers == 0 { lowest = layer }
+      number = layer - lowest + 1
+      if number > job.layers {
+        job = Job { ..job, layers: number, gaps: job.gaps + number - job.layers - 1 }
+        writer.start_layer(number, number * layer_height, add)
+      }
 
-    writer.add_path(spots, samples, add)
-  })
+      writer.add_path(spots, samples, add)
+    },
+  )
 
   if job.layers == 0 { fail Unprintable.too_thin }
   writer.add_text(closing, add)
   writer.flush(add)
-  job
+  Job { ..job, unheld: finder.unheld }
 }
 
 fn fits(bounds: Bounds, layer_height: LayerHeight) -> Bool {

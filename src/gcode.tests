@@ -219,8 +219,33 @@ test "nothing that's too thin to print changes the G-code" (seed: u32, style: St
 
 test "a part stands on its lowest printable layer, and gaps are counted" {
   (gcode, job) = gcode_of("move 0 0 -1 box 0.1 0.1 1  box 2 2 1  move 0 0 2 box 2 2 1", 200, solid)
-  expect job == Job { layers: 15, gaps: 5 }
+  expect job == Job { layers: 15, gaps: 5, unheld: Unheld { layers: 1, first: 11 } }
   expect gcode.starts_with(opening + "; layer 1\nG0 Z0.200") and print(gcode).layers == 10
+}
+
+const table_top = "box 4 4 20  move 0 0 11 box 40 40 2"
+const clamp = "subtract \{ box 30 30 14  move 4 0 0 box 30 40 10 }"
+
+test "layers whose overhangs could be held are counted, and numbered as in the G-code" {
+  (text, layers, first) = each(
+    (table_top, 1, 101),
+    (clamp, 1, 61),
+    ("cone 2 12 4", 18, 3),
+    ("cone 2 12 4  move 0 0 -3 box 0.3 0.3 2", 18, 3),
+  )
+
+  expect gcode_of(text, 200, solid).1.unheld == Unheld { layers, first }
+}
+
+// These are a slope of 45°, ledges with no room under them, and a fin that's too thin to print.
+const self_supporting: List<Text> = [
+  "cone 2 12 10",
+  "box 10 10 4  move 0 0 3 box 11 10 2",
+  "box 10 10 10  move 0 0 4 box 30 0.3 2",
+]
+
+test "other layers aren't" {
+  expect gcode_of(each(self_supporting), 200, solid).1.unheld is none
 }
 
 test "a part may fill the printer along any axis" {

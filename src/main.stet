@@ -157,6 +157,12 @@ fn slice(file: cli.File, options: Slicing) {
     gaps = job.gaps.with_noun("layer has", "layers have")
     io.print_error("flatslice: warning: {gaps} nothing to print, so what's above is in midair")
   }
+
+  if job.unheld is some(unheld) {
+    layers = unheld.layers.with_noun("layer has", "layers have")
+    start = "starting at layer {unheld.first}"
+    io.print_error("flatslice: warning: {layers} unsupported overhangs, {start} (see --supports)")
+  }
 }
 
 fn save_gcode(
@@ -172,7 +178,7 @@ fn save_gcode(
       Helpers,
       // While other cores run, this is what lets the disk start on the file before it's synced.
       () => cores.without_blocking(() => {
-        var job = gcode.Job { layers: 0, gaps: 0 }
+        var job = gcode.Job { layers: 0, gaps: 0, unheld: none }
         io.save_with(out, add => {
           gcode.check_fit(bounds, height)
           var writer = Worker.start(part, grid, style)

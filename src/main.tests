@@ -185,6 +185,28 @@ test "slice warns of a gap, and keeps the old file if there's nothing to print" 
   })
 }
 
+const stand =
+  "box 4 4 20  move 0 0 11 box 40 40 2\nmove 0 0 17 box 4 4 10  move 0 0 23 box 20 20 2\n"
+
+fn overhang_warning(layers: Str, first: Int) -> Text {
+  "flatslice: warning: {layers} unsupported overhangs, starting at layer {first} (see --supports)\n"
+}
+
+test "slice warns of overhangs last, and still succeeds" with scenarios {
+  with_tool(() => {
+    _ = run_command("build - -o part.fts", input: stand)
+    expect run_command("slice part.fts -o job") == CommandResult {
+      stdout: "sliced 170 layers\n",
+      stderr: overhang_warning("2 layers have", 101),
+    }
+
+    _ = run_command("build - -o part.fts", input: "box 20 20 2  move 0 0 6 box 10 10 2")
+    expect run_command("slice part.fts -o job").stderr
+      == "flatslice: warning: 20 layers have nothing to print, so what's above is in midair\n"
+        + overhang_warning("1 layer has", 31)
+  })
+}
+
 test "slice says that it's the bounds that don't fit, and how large they are" with scenarios {
   with_tool(() => {
     (text, sizes) = each(

@@ -2,6 +2,7 @@
 // next wall, solid skin near the part's top and bottom surfaces, and sparse infill elsewhere.
 
 import ./bitmap { Bitmap }
+import ./footprint { Footprint }
 import ./gap { Follower }
 import ./infill { Filler, Lines, Percent }
 import ./outline { Tracer }
@@ -26,11 +27,13 @@ pub type Layer {
   gaps: Strokes,
   cover: [Lines; 2],
   interior: [Lines; 2],
+  pub footprint: Footprint,
 }
 
 pub fn Layer.new(grid: Grid) -> Layer {
   pair = [Lines.new(grid.columns, grid.rows, false), Lines.new(grid.columns, grid.rows, true)]
-  Layer { walls: Paths.new(), gaps: Strokes.new(), cover: pair, interior: pair }
+  footprint = Footprint.new(grid.columns, grid.rows)
+  Layer { walls: Paths.new(), gaps: Strokes.new(), cover: pair, interior: pair, footprint }
 }
 
 pub type Planner {
@@ -75,8 +78,8 @@ pub fn Planner.plan(edit self, source: Slab, number: Size, edit layer: Layer) {
     // What the first wall misses is too thin to print. What a later one misses is a gap, and so is
     // where it only just fits, since there it may be a row of dots that lay little plastic.
     if done == 0 {
-      @selected.select_from(@area, @wall, :reached)
-      for edit lines in layer.cover { lines.take_from(@selected) }
+      layer.footprint.take_from(@area, @wall)
+      for edit lines in layer.cover { lines.take_from(layer.footprint.part) }
     } else {
       @thick_wall.thick_from(@wall)
       @selected.select_from(@area, @thick_wall, :missed)
