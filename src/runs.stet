@@ -1,0 +1,69 @@
+// Runs of samples along parallel lines. Support has to be planned from the top down, and this is a
+// small way to keep every layer's until it's printed. A list of runs is always in order, by line
+// and then along it, and its runs don't touch.
+
+import ./bitmap { square_size }
+
+// `line` is a row for a run along x, or a column for one along y. It has both `first` and `last`.
+pub data Run { line: i16, first: i16, last: i16 }
+
+// Adds the runs of a line, whose samples are in `count` words.
+pub inline fn add_line(edit out: List<Run>, line: Int, count: Size, word: fn(Int) -> u64) {
+  var first = 0, before: u64 = 0
+  for at in 0..=count {
+    samples = if at < count { word(at) } else { 0 }
+    var changes = samples ^ ((samples <<% 1) | (before >> 63))
+    while changes != 0 {
+      bit = changes.trailing_zeros()
+      if (samples >> bit) & 1 == 1 {
+        first = at * square_size + bit
+      } else {
+        out.push(Run { line: i16(line), first: i16(first), last: i16(at * square_size + bit - 1) })
+      }
+
+      changes &= changes - 1
+    }
+
+    before = samples
+  }
+}
+
+pub fn union(a: [Run], b: [Run]) -> List<Run> {
+  var out = List<Run>(), i = 0, j = 0
+  while i < a.size or j < b.size {
+    is_from_a = j == b.size or (i < a.size and (a[i].line, a[i].first) < (b[j].line, b[j].first))
+    next = if is_from_a { a[i] } else { b[j] }
+    if is_from_a { i += 1 } else { j += 1 }
+    if out.last() is some(run) and run.line == next.line and next.first <= run.last + 1 {
+      out[out.size - 1].last = max(run.last, next.last)
+    } else {
+      out.push(next)
+    }
+  }
+
+  out
+}
+
+pub fn intersection(a: [Run], b: [Run]) -> List<Run> {
+  var out = List<Run>(), i = 0, j = 0
+  while i < a.size and j < b.size {
+    (first, last) = (max(a[i].first, b[j].first), min(a[i].last, b[j].last))
+    if a[i].line == b[j].line and first <= last { out.push(Run { line: a[i].line, first, last }) }
+    if (a[i].line, a[i].last) < (b[j].line, b[j].last) { i += 1 } else { j += 1 }
+  }
+
+  out
+}
+
+// Whether any line from `low` to `high` has a sample from `first` to `last`.
+pub fn has_any(runs: [Run], low: Int, high: Int, first: Int, last: Int) -> Bool {
+  var line = low
+  while line <= high {
+    at = runs.partition_point(run => run.line < line or (run.line == line and run.last < first))
+    next = runs.get(at) else return false
+    if next.line == line and next.first <= last { return true }
+    line = max(line + 1, next.line)
+  }
+
+  false
+}
