@@ -91,6 +91,19 @@ pub fn Bitmap.fill(edit self, area: Area) {
   }
 }
 
+// Becomes the first `width` samples of the first `height` rows.
+pub fn Bitmap.become_block(edit self, width: Size, height: Size) {
+  @squares.clear()
+  for row in 0..height.ceil_div(square_size) {
+    for column in 0..width.ceil_div(square_size) {
+      word = u64.max_value() >> max((column + 1) * square_size - width, 0)
+      var square = [u64(0); square_size]
+      for k in 0..min(height - row * square_size, square_size) { square[k] = word }
+      @squares.put(column, row, square)
+    }
+  }
+}
+
 // Whether the sample's square comes before this one, going a row at a time.
 pub spec fn is_done(sample: Sample, column: Int, row: Int) -> Bool {
   sample.row / square_size < row

@@ -43,6 +43,26 @@ fn random_solid(edit rng: random.Rng) -> Text {
   }
 }
 
+// Returns a script for a pile of flat shapes, which overhang and shade each other. It's some 8 mm
+// across, and up to 15 layers of `height` micrometers tall.
+pub fn random_shelves(edit rng: random.Rng, height: Int) -> Text {
+  var text = "scale 1 1 {height}e-3 add \{"
+  for _ in 0..rng.between(2, 6) {
+    (x, y, z) = (4.0 * rng.float(), 4.0 * rng.float(), rng.below(10))
+    (a, b, layers) = (0.2 + 5.0 * rng.float(), 0.2 + 5.0 * rng.float(), rng.between(1, 6))
+    shape = [
+      "box {a} {b} {layers}",
+      "turn z {rng.below(180)} box {a} {b} {layers}",
+      "cone {a / 2.0} {b / 2.0} {layers}",
+      "subtract \{ box 6 6 {layers}  box {a} {b} 9 }",
+    ][rng.below(4)]
+
+    text.add(" move {x} {y} {z} {shape}")
+  }
+
+  text + " }"
+}
+
 // Returns a script for a part that's some 10 mm across, and has a long run of overlapping spheres.
 pub fn random_sweep(edit rng: random.Rng) -> Text {
   (count, radius) = (rng.between(64, 400), F64(rng.between(10, 30)) / 10.0)

@@ -4,6 +4,7 @@
 import masks
 import ./bitmap { Bitmap, Square }
 import ./path { Paths, Spot }
+import ./runs { Run }
 import ./squares { Squares }
 
 pub const samples_per_line = 2 * bitmap.shrink_radius
@@ -96,6 +97,17 @@ pub inline fn Lines.common(self, column: Int, row: Int, given: Words) -> Words {
   var both = given
   for line in 0..lines_per_square { both[line] &= own[line] }
   both
+}
+
+pub fn Lines.runs(self) -> List<Run> {
+  var found = List<Run>()
+  for line in 0..@squares.rows * lines_per_square {
+    (slots, k) = (@squares.row(line / lines_per_square)[1..], line % lines_per_square)
+    across = line * samples_per_line + samples_per_line / 2
+    runs.add_line(edit found, across, @squares.columns, at => @squares.words[slots[at]][k])
+  }
+
+  found
 }
 
 // This holds scratch space: where the runs of each line start and end, in one row of squares.

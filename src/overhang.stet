@@ -11,12 +11,17 @@ pub const drop = 2
 // How many layers have an overhang that isn't held and could be, and the lowest of them.
 pub data Unheld { layers: Int, first: Int }
 
+pub fn with_layer(below: Unheld?, number: Int) -> Unheld {
+  Unheld { layers: (below?.layers else 0) + 1, first: below?.first else number }
+}
+
 // `places` says which footprints are those of the last four layers, from the lowest. A layer that
 // repeats shares one. `number` is the last layer's in the G-code, or 0 below the part.
+// `overhangs` has those of its overhangs that could be held, and `unheld` supposes that none is.
 pub type Finder {
   footprints: List<Footprint>,
   places: [Size; 4] = [0; 4],
-  holdable: Bitmap,
+  pub readonly overhangs: Bitmap,
   scratch: Bitmap,
   pub readonly number: Size = 0,
   pub readonly unheld: Unheld? = none,
@@ -26,7 +31,7 @@ pub fn Finder.new(grid: Grid) -> Finder {
   blank = Bitmap.new(grid.columns, grid.rows)
   Finder {
     footprints: List.filled(4, Footprint.new(grid.columns, grid.rows)),
-    holdable: blank,
+    overhangs: blank,
     scratch: blank,
   }
 }
@@ -42,19 +47,21 @@ pub fn Finder.climb(edit self, edit layer: Layer, fetch: fn(edit Layer) -> Bool)
   @places = [@places[1], @places[2], @places[3], if is_new { next } else { @places[3] }]
 
   if @number > 0 or not @footprints[@places[3]].part.is_empty() { @number += 1 }
-  if is_new and @number > drop { @find_overhangs() }
+  if is_new and @number > drop { @find_overhangs() } else { @overhangs.squares.clear() }
   is_new
 }
 
 // Whatever has room two layers under it is an overhang, as it's clear of the layer between.
 fn Finder.find_overhangs(edit self) {
-  keep_clear(@footprints[@places[3]].part, @footprints, @places, edit @scratch, edit @holdable)
-  if not @holdable.is_empty() {
-    @unheld = Unheld { layers: (@unheld?.layers else 0) + 1, first: @unheld?.first else @number }
-  }
+  keep_clear(@footprints[@places[3]].part, @footprints, @places, edit @scratch, edit @overhangs)
+  if not @overhangs.is_empty() { @unheld = with_layer(@unheld, @number) }
 }
 
 // Gives the samples of `area` that are far enough from the part, two layers under the last one.
+pub fn Finder.keep_clear(self, area: Bitmap, edit scratch: Bitmap, edit out: Bitmap) {
+  keep_clear(area, @footprints, @places, edit scratch, edit out)
+}
+
 fn keep_clear(
   area: Bitmap,
   footprints: [Footprint],

@@ -5,6 +5,7 @@ import ./gap { Follower }
 import ./helpers { bitmap_of }
 import ./printer
 import ./grid { Grid }
+import ./room { Supports }
 import ./slicer { Slicer }
 import ./space { Bounds }
 import ./stroke { Strokes }
@@ -231,6 +232,129 @@ pub fn plan(root: [u8], grid: Grid, style: Style) -> List<List<Strand>> {
     nearby = covers[layer..layer + 2 * style.skin + 1]
     whole_lines(walls) + gaps + whole_lines(fill(interior, nearby, style.infill, layer % 2 == 1))
   })
+}
+
+// The samples under the middle of a line of support. It has those at both ends.
+pub data Strip { left: Int, front: Int, right: Int, back: Int }
+
+// Whether the two lines' plastic overlaps by a sample each way.
+fn Strip.overlaps(self, other: Strip) -> Bool {
+  (a, b) = (@widened(), other.widened())
+  a.left <= b.right and b.left <= a.right and a.front <= b.back and b.front <= a.back
+}
+
+fn Strip.widened(self) -> Strip {
+  if @front == @back {
+    Strip { ..self, front: @front - 3, back: @back + 3 }
+  } else {
+    Strip { ..self, left: @left - 3, right: @right + 3 }
+  }
+}
+
+fn Picture.has_all(self, strip: Strip) -> Bool {
+  for y in strip.front..=strip.back {
+    for x in strip.left..=strip.right {
+      if not @has(x, y) { return false }
+    }
+  }
+
+  true
+}
+
+// Returns the first and last of each run of four or more samples.
+fn stretches(size: Int, has: fn(Int) -> Bool) -> List<(Int, Int)> {
+  var found = List<(Int, Int)>(), start = 0
+  for at in 0..=size {
+    if has(at) { continue }
+    if at - start >= 4 { found.push((start, at - 1)) }
+    start = at + 1
+  }
+
+  found
+}
+
+// Returns the part in each layer, by its number in the G-code. There's an empty one at each end.
+pub fn parts(root: [u8], grid: Grid) -> List<Picture> {
+  var slicer = Slicer.new(root, grid), samples = grid.new_bitmap()
+  nothing = Picture.of(grid.columns, grid.rows, (_, _) => false)
+  var found: List<Picture> = [nothing]
+  for layer in 0..grid.layers {
+    slicer.draw(layer, edit samples)
+    drawn = Picture.of(grid.columns, grid.rows, (x, y) => samples.has(x, y))
+    printed = drawn.reached_by(drawn.shrunk())
+    if found.size > 1 or printed.cells.has(true) { found.push(printed) }
+  }
+
+  found + [nothing]
+}
+
+fn rooms(layers: [Picture], bounds: Bounds, supports: Supports) -> List<Picture> {
+  near = layers.map(layer => layer.spread())
+  var found: List<Picture> = [layers[0]]
+  for n in 1..layers.size - 1 {
+    around = near[n].spread()
+    found.push(Picture.of(around.width, around.height, (x, y) => {
+      bounds.low.x + 50 * x + 25 < bounds.high.x
+        and bounds.low.y + 50 * y + 25 < bounds.high.y
+        and not (around.has(x, y) or near[n - 1].has(x, y) or near[n + 1].has(x, y))
+        and (supports is :all or (supports is :bed and (n == 1 or found[n - 1].has(x, y))))
+    }))
+  }
+
+  found
+}
+
+fn held(layers: [Picture], room: [Picture], n: Int) -> Picture {
+  near = layers[n - 1].spread()
+  Picture.of(near.width, near.height, (x, y) => {
+    layers[n].has(x, y) and not near.has(x, y) and room[n - 2].has(x, y)
+  })
+}
+
+// Returns the numbers of the layers that `slice` warns of, given what `parts` returns.
+pub fn unheld(layers: [Picture], bounds: Bounds, supports: Supports) -> List<Int> {
+  (chosen, most) = (rooms(layers, bounds, supports), rooms(layers, bounds, :all))
+  List
+    .filled_by(layers.size, n => n)
+    .filter(n => { n >= 2 and held(layers, chosen, n) != held(layers, most, n) })
+}
+
+// Returns the lines of support in each of those layers.
+pub fn support(layers: [Picture], bounds: Bounds, supports: Supports) -> List<List<Strip>> {
+  (room, width, height) = (rooms(layers, bounds, supports), layers[0].width, layers[0].height)
+  var lines = List.filled(layers.size, List<Strip>()), filled = copy layers[0]
+  for n in reverse 1..layers.size - 2 {
+    var roof = held(layers, room, n + 2)
+    if roof.cells.has(true) {
+      for _ in 0..8 { roof = roof.spread() }
+    }
+
+    filled = Picture.of(width, height, (x, y) => {
+      room[n].has(x, y) and (roof.has(x, y) or filled.has(x, y))
+    })
+
+    for y in 0..height {
+      if (y - (bounds.high.y - bounds.low.y) / 100) % 40 != 0 { continue }
+      for (left, right) in stretches(width, x => filled.has(x, y) and not roof.has(x, y)) {
+        lines[n].push(Strip { left, front: y, right, back: y })
+      }
+    }
+
+    for x in 4..width by 8 {
+      for (front, back) in stretches(height, y => filled.has(x, y) and roof.has(x, y)) {
+        lines[n].push(Strip { left: x, front, right: x, back })
+      }
+    }
+  }
+
+  for n in 2..layers.size {
+    lines[n] = lines[n].filter(line => {
+      lines[n - 1].any(other => line.overlaps(other))
+        or (supports is :all and not room[n - 1].has_all(line))
+    })
+  }
+
+  lines
 }
 
 // Returns the G-code of the layers, without the job's opening and closing.

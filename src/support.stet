@@ -1,0 +1,153 @@
+// Plans the support: a roof under each overhang that's held, and the pillars that carry it. What's
+// in a layer depends on all those above, so this goes through the whole part before any is written.
+
+import ./bitmap { Bitmap }
+import ./grid { Grid }
+import ./infill { Lines, samples_per_line }
+import ./overhang { Finder, Unheld }
+import ./room { Room, Supports }
+import ./runs { Run }
+import ./space { Bounds }
+import ./toolpath { Layer }
+
+// A roof spreads this many times from its overhang, which takes it about 2.4 mm.
+const roof_spreads = 8
+
+// These are in samples. A line lies over those that are up to `half_width` from its middle.
+const pillar_spacing = 5 * samples_per_line
+const shortest_run = samples_per_line / 2
+const half_width = samples_per_line / 2 - 1
+
+// Some lines of one layer. Pillars run along x, and roofs along y.
+pub data Level { pillars: List<Run> = [], roofs: List<Run> = [] }
+
+// The first level is on the bed. There's one for every layer that could have support.
+pub data Plan { levels: List<Level>, unheld: Unheld? }
+
+// All that's kept of a layer on the way up. Of the pillars' rows, `roofed` has what's in a roof,
+// and `open` the rest of the room. `footings` is where the layer below has no room, so that a line
+// there stands on the bed or the part.
+data Site { roofs: List<Run>, roofed: List<Run>, open: List<Run>, footings: Level }
+
+// `fetch` is asked for each layer in turn. It returns false if the layer repeats the one below.
+pub fn plan(bounds: Bounds, grid: Grid, supports: Supports, fetch: fn(edit Layer) -> Bool) -> Plan {
+  var finder = Finder.new(grid), surveyor = Surveyor.new(bounds, grid, supports)
+  var layer = Layer.new(grid), sites = List<Site>()
+  for _ in 0..grid.layers {
+    _ = finder.climb(edit layer, fetch)
+    if finder.number > overhang.drop { sites.push(surveyor.survey(finder)) }
+  }
+
+  pillars = lower_pillars(sites)
+  var levels = List<Level>()
+  for at, site in sites {
+    levels.push(resting(pillars[at], site, levels.last() else Level {}))
+  }
+
+  Plan { levels, unheld: surveyor.unheld }
+}
+
+// Returns each layer's pillars. They go down from every roof until they first have no room.
+fn lower_pillars(sites: [Site]) -> List<List<Run>> {
+  var pillars = List.filled(sites.size, List<Run>())
+  for above in reverse 1..sites.size {
+    load = runs.union(pillars[above], sites[above].roofed)
+    pillars[above - 1] = runs.intersection(load, sites[above - 1].open)
+  }
+
+  pillars
+}
+
+// Returns those of a layer's lines that are long enough to print, and rest on something.
+fn resting(pillars: [Run], site: Site, below: Level) -> Level {
+  Level {
+    pillars: pillars.filter(run => {
+      is_printable(run) and rests(run, site.footings.pillars, below.pillars, below.roofs)
+    }),
+    roofs: site.roofs.filter(run => {
+      is_printable(run) and rests(run, site.footings.roofs, below.roofs, below.pillars)
+    }),
+  }
+}
+
+fn is_printable(run: Run) -> Bool { run.last - run.first + 1 >= shortest_run }
+
+fn rests(run: Run, footings: [Run], parallel: [Run], crossing: [Run]) -> Bool {
+  (line, first, last) = (Int(run.line), Int(run.first), Int(run.last))
+  runs.has_any(parallel, line, line, first, last)
+    or runs.has_any(footings, line, line, first, last)
+    or runs.has_any(
+      crossing,
+      first - half_width,
+      last + half_width,
+      line - half_width,
+      line + half_width,
+    )
+}
+
+// Goes up through the layers that could have support. `first_row` is the frontmost pillars'.
+type Surveyor {
+  room: Room,
+  first_row: Size,
+  roof: Bitmap,
+  scratch: Bitmap,
+  lines: Lines,
+  unheld: Unheld? = none,
+}
+
+fn Surveyor.new(bounds: Bounds, grid: Grid, supports: Supports) -> Surveyor {
+  middle_row = (bounds.high.y - bounds.low.y) / 2 / grid.pitch
+  Surveyor {
+    room: Room.new(bounds, grid, supports),
+    first_row: middle_row % pillar_spacing,
+    roof: Bitmap.new(grid.columns, grid.rows),
+    scratch: Bitmap.new(grid.columns, grid.rows),
+    lines: Lines.new(grid.columns, grid.rows, true),
+  }
+}
+
+fn Surveyor.survey(edit self, finder: Finder) -> Site {
+  @room.rise(finder)
+  @scratch.clip_from(finder.overhangs, :outside, @room.here)
+  if not @scratch.is_empty() { @unheld = overhang.with_layer(@unheld, finder.number) }
+
+  @find_roof(finder.overhangs)
+  @scratch.clip_from(@roof, :outside, @room.below)
+  Site {
+    roofs: along_y(@roof, edit @lines),
+    roofed: @along_x((column, y) => @roof.word(column, y)),
+    open: @along_x((column, y) => @room.here.word(column, y) & ~@roof.word(column, y)),
+    footings: Level {
+      pillars: @along_x((column, y) => @room.here.word(column, y) & ~@room.below.word(column, y)),
+      roofs: along_y(@scratch, edit @lines),
+    },
+  }
+}
+
+fn Surveyor.find_roof(edit self, overhangs: Bitmap) {
+  @roof.clip_from(overhangs, :inside, @room.here)
+  if @roof.is_empty() { return }
+  for _ in 0..roof_spreads {
+    swap(edit @roof, edit @scratch)
+    @roof.spread_from(@scratch)
+  }
+
+  swap(edit @roof, edit @scratch)
+  @roof.clip_from(@scratch, :inside, @room.here)
+}
+
+// Returns the runs in the pillars' rows, given each word of a row.
+fn Surveyor.along_x(self, word: fn(Int, Int) -> u64) -> List<Run> {
+  var found = List<Run>()
+  for y in @first_row..@roof.height by pillar_spacing {
+    runs.add_line(edit found, y, @roof.squares.columns, column => word(column, y))
+  }
+
+  found
+}
+
+fn along_y(area: Bitmap, edit lines: Lines) -> List<Run> {
+  if area.is_empty() { return [] }
+  lines.take_from(area)
+  lines.runs()
+}

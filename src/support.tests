@@ -1,0 +1,66 @@
+import random
+import ./crew { Board, Schedule, Worker }
+import ./gcode
+import ./helpers { bitmap_of, random_shelves, tree_of }
+import ./plain { Strip }
+import ./prune
+import ./toolpath { Style }
+
+fn plan_of(text: Str, supports: Supports) -> Plan {
+  root = tree_of(text)
+  bounds = prune.tight_bounds(root)
+  (grid, style) = (gcode.grid_for(bounds, 200), Style { walls: 1, skin: 0, infill: 0 })
+  var worker = Worker.new(root, grid, style)
+  with Board = Schedule.new(root, grid, style, 1) {
+    plan(bounds, grid, supports, (edit layer) => worker.fetch(edit layer))
+  }
+}
+
+fn Level.strips(self) -> List<Strip> {
+  @pillars.map(run => Strip { left: run.first, front: run.line, right: run.last, back: run.line })
+    + @roofs.map(run => Strip { left: run.line, front: run.first, right: run.line, back: run.last })
+}
+
+test "a shelf over a plate, worked by hand" {
+  text = "box 1 4.2 0.2  move 0 0 1.2 box 1 4.2 0.2"
+  pillars = [i16(2), 42, 82].map(line => Run { line, first: 0, last: 19 })
+  roofs = [i16(4), 12].map(line => Run { line, first: 0, last: 83 })
+  expect plan_of(text, :all).levels
+    == [Level {}, Level {}, Level { pillars }, Level { pillars }, Level { roofs }]
+  expect plan_of(text, :all).unheld is none
+  expect plan_of(text, :bed)
+    == Plan { levels: List.filled(5, Level {}), unheld: Unheld { layers: 1, first: 7 } }
+}
+
+test "a roof in a slot is left out, unless a row of pillars goes through that" {
+  (y, has_support) = each((0, true), (1, false))
+  planned = plan_of("subtract \{ box 6 6 2  move 0 {y} -1 box 9 1.6 3.2 }", each(:bed, :all))
+  expect planned.levels.any(level => level != Level {}) == has_support and planned.unheld is none
+}
+
+test "a roof reaches 2 to 3 mm beyond its overhang all round, with half a line to spare" {
+  var roof = bitmap_of(128, 128, (x, y) => x == 64 and y == 64)
+  for _ in 0..roof_spreads { roof.spread_from(copy roof) }
+  for y in 0..128 {
+    for x in 0..128 {
+      mm = 0.05 * F64(x - 64).hypot(F64(y - 64))
+      expect if roof.has(x, y) { mm < 2.8 } else { mm > 2.2 }
+    }
+  }
+}
+
+test "the support of any pile of shelves is the plain version's" (seed: u32) {
+  set_time_limit(120s)
+  var rng = random.new(seed)
+  (text, supports) = (random_shelves(edit rng, 200), [Supports.bed, :all][rng.below(2)])
+  root = tree_of(text)
+  bounds = prune.tight_bounds(root)
+  layers = plain.parts(root, Grid.over(bounds, 50, 200))
+  planned = plan_of(text, supports)
+  for number, strips in plain.support(layers, bounds, supports) {
+    expect (planned.levels.get(number - 1)?.strips() else []) == strips
+  }
+
+  warned = plain.unheld(layers, bounds, supports)
+  expect planned.unheld == warned.first().map(first => Unheld { layers: warned.size, first })
+}
