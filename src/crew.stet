@@ -6,7 +6,10 @@ import tasks
 import ./check
 import ./grid { Grid }
 import ./model { Model }
+import ./room { Supports }
 import ./slab { Slab }
+import ./space { Bounds }
+import ./support
 import ./toolpath { Layer, Planner, Style }
 
 // Each core may be this many layers ahead of the one that's being written.
@@ -117,6 +120,21 @@ fn Schedule.take_layer(edit self, edit layer: Layer) -> Bool? {
   @spare.push(replace(edit layer, planned))
   changed.wake_one()
   true
+}
+
+// Takes all the cores through the part once, to plan its support.
+pub fn plan_support(part: Model, bounds: Bounds, grid: Grid, supports: Supports) -> support.Plan {
+  style = Style { walls: 1, skin: 0, infill: 0 }
+  with Board = Schedule.new(part.tree, grid, style, cores.count()), Helpers = cores.Crew<()>.new() {
+    cores.with_threads(
+      Helpers,
+      () => {
+        var leader = Worker.start(part, grid, style)
+        support.plan(bounds, grid, supports, (edit layer) => leader.fetch(edit layer))
+      },
+      _ => help(part, grid, style),
+    )
+  }
 }
 
 pub type Worker { root: [u8], grid: Grid, planner: Planner }

@@ -64,6 +64,7 @@ fn cost_of(text: Str, style: Style, core_count: Int, seed: u32) -> Cost {
         bounds,
         200,
         style,
+        none,
         (edit layer) => {
           loop {
             if schedule.take_layer(edit layer) is some(is_new) { return is_new }

@@ -3,10 +3,11 @@
 import ./infill
 import ./moves { Layout, Writer }
 import ./overhang { Finder, Unheld }
-import ./path
+import ./path { Paths }
 import ./printer
 import ./grid { Grid }
 import ./space { Bounds }
+import ./support { Plan }
 import ./toolpath { Layer, Style }
 import ./units { mm }
 
@@ -30,7 +31,7 @@ pub fn Unprintable.message(self) -> Text {
   }
 }
 
-// `gaps` counts the layers that have nothing to print, between the lowest and highest that do.
+// `gaps` counts the layers that have none of the part, between the lowest and highest that do.
 pub data Job { layers: Int, gaps: Int, unheld: Unheld? }
 
 // It leaves out a top layer that the part doesn't reach the middle of, unless that's the only one.
@@ -46,11 +47,13 @@ pub fn check_fit(bounds: Bounds, layer_height: LayerHeight) {
 }
 
 // Centers the part on the bed, and stands it on its lowest layer that has anything to print.
-// `fetch` gives the layers, as it does for `toolpath.each_path`.
+// `fetch` gives the layers, as it does for `toolpath.each_path`. With no `plan`, nothing is held
+// up.
 pub fn write<E>(
   bounds: Bounds,
   layer_height: LayerHeight,
   style: Style,
+  plan: Plan?,
   fetch: fn(edit Layer) -> Bool,
   add: fn([u8]) fails E,
 ) -> Job fails E | Unprintable {
@@ -73,6 +76,7 @@ pub fn write<E>(
   var writer = Writer.new(layout, path.spot(2 * grid.columns, 2 * grid.rows))
   writer.add_text(opening, add)
   var lowest: Size = 0, job = Job { layers: 0, gaps: 0, unheld: none }, finder = Finder.new(grid)
+  var supporting = Paths.new()
   toolpath.each_path(
     grid,
     style,
@@ -83,8 +87,15 @@ pub fn write<E>(
       if job.layers == 0 { lowest = layer }
       number = layer - lowest + 1
       if number > job.layers {
+        // A layer on the way has none of the part, but it may have support.
+        for next in job.layers + 1..number + 1 {
+          if plan is some(planned) { planned.paths_in(next, edit supporting) }
+          if next < number and supporting.is_empty() { continue }
+          writer.start_layer(next, next * layer_height, add)
+          writer.add_support(supporting, add)
+        }
+
         job = Job { ..job, layers: number, gaps: job.gaps + number - job.layers - 1 }
-        writer.start_layer(number, number * layer_height, add)
       }
 
       writer.add_path(spots, samples, add)
@@ -94,7 +105,7 @@ pub fn write<E>(
   if job.layers == 0 { fail Unprintable.too_thin }
   writer.add_text(closing, add)
   writer.flush(add)
-  Job { ..job, unheld: finder.unheld }
+  Job { ..job, unheld: if plan is some(planned) { planned.unheld } else { finder.unheld } }
 }
 
 fn fits(bounds: Bounds, layer_height: LayerHeight) -> Bool {

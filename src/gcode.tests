@@ -2,25 +2,39 @@ import math { tau }
 import random
 import ./crew { Board, Schedule, Worker }
 import ./helpers { random_script, tree_of }
+import ./model { Model }
 import ./plain
 import ./printer { Printer }
 import ./prune
+import ./room { Supports }
+import ./space { Point }
 
 const solid = Style { walls: 2, skin: 2, infill: 100 }
 
-fn gcode_of(text: Str, layer_height: LayerHeight, style: Style) -> (Text, Job) {
+fn gcode_of(
+  text: Str,
+  layer_height: LayerHeight,
+  style: Style,
+  supports: Supports = :off,
+) -> (Text, Job) {
   root = tree_of(text)
   bounds = prune.tight_bounds(root)
   if bounds.is_empty() { fail Unprintable.too_thin }
   var out = List<u8>()
   check_fit(bounds, layer_height)
   grid = grid_for(bounds, layer_height)
+  var plan: Plan? = none
+  if supports is not :off {
+    plan = crew.plan_support(Model.of(root), bounds, grid, supports)
+  }
+
   var worker = Worker.new(root, grid, style)
   job = with Board = Schedule.new(root, grid, style, 1) {
     write(
       bounds,
       layer_height,
       style,
+      plan,
       (edit layer) => worker.fetch(edit layer),
       bytes => out.extend(bytes),
     )
@@ -244,8 +258,93 @@ const self_supporting: List<Text> = [
   "box 10 10 10  move 0 0 4 box 30 0.3 2",
 ]
 
-test "other layers aren't" {
-  expect gcode_of(each(self_supporting), 200, solid).1.unheld is none
+test "other layers aren't, and get no support" {
+  text = each(self_supporting)
+  without = gcode_of(text, 200, solid)
+  is_the_same = gcode_of(text, 200, solid, each(:bed, :all)) == without
+  expect without.1.unheld is none and is_the_same
+}
+
+// Returns the ends of each line of support, by its layer's number.
+fn support_in(gcode: Str, height: LayerHeight) -> List<List<(Point, Point)>> {
+  var machine = Printer.new(), layers = List<List<(Point, Point)>>()
+  for line in gcode.lines() {
+    (from, to) = machine.obey(line) else continue
+    layers.grow_to(to.z / height + 1, [])
+    if machine.plastic is :support { layers[to.z / height].push((from, to)) }
+  }
+
+  layers
+}
+
+// Returns the axis that each layer's support runs along, with a dash for none and a plus for both.
+fn directions(gcode: Str) -> Text {
+  support_in(gcode, 200)[1..]
+    .map(lines => {
+      has_x = lines.any(((from, to)) => from.x != to.x)
+      has_y = lines.any(((from, to)) => from.y != to.y)
+      ["-", "x", "y", "+"][Int(has_x) + 2 * Int(has_y)]
+    })
+    .join("")
+}
+
+fn support_volume(gcode: Str) -> F64 { print(gcode).support_mm * printer.filament_area }
+
+test "a table top is held up from the bed" {
+  (gcode, job) = gcode_of(table_top, 200, solid, :bed)
+  is_the_same = gcode_of(table_top, 200, solid, :all) == (gcode, job)
+  expect is_the_same and job.unheld is none
+  expect directions(gcode) == "x".repeat(98) + "y" + "-".repeat(11)
+  expect (support_volume(gcode) / 6470.0).is_near(1.0, 0.01)
+}
+
+test "a clamp's jaw is only held up if support may stand on the part" {
+  is_the_same = gcode_of(clamp, 200, solid, :bed) == gcode_of(clamp, 200, solid)
+  (gcode, job) = gcode_of(clamp, 200, solid, :all)
+  expect is_the_same and job.unheld is none
+  expect directions(gcode) == "-".repeat(11) + "x".repeat(47) + "y" + "-".repeat(11)
+  expect (support_volume(gcode) / 1590.0).is_near(1.0, 0.01)
+}
+
+test "so is the top of a sealed hollow" {
+  text = "subtract \{ box 14 14 14 sphere 4 }"
+  (gcode, job) = gcode_of(text, 200, solid, :bed)
+  expect job.unheld is not none and not gcode.contains("support")
+  expect support_volume(gcode_of(text, 200, solid, :all).0) > 0.0
+}
+
+test "a shallow cone has support in all but its last two layers" {
+  (gcode, job) = gcode_of("cone 2 12 4", 200, solid, :bed)
+  expect job.unheld is none and directions(gcode).cut('-').0.size == 18
+  expect directions(gcode)[18..] == "--"
+}
+
+test "support comes first, between its marks, even in a layer that has none of the part" {
+  text = "box 1 2.4 0.2  move 0 0 1 box 1 2.4 0.2"
+  (gcode, job) = gcode_of(text, 200, solid, :all)
+  expect job == Job { layers: 6, gaps: 4, unheld: none } and not gcode.contains("; layer 2")
+  expect gcode.contains("""
+    ; layer 3
+    G0 Z0.600 F9000
+    ; support
+    G0 X124.525 Y125.025 F9000
+    G1 X125.475 Y125.025 E0.03160 F2400
+    ; end support
+    ; layer 4
+    G0 Z0.800 F9000
+    ; support
+    G0 X124.725 Y123.825 F9000
+    G1 X124.725 Y126.175 E0.07816 F2400
+    G0 X125.125 Y126.175 F9000
+    G1 X125.125 Y123.825 E0.07816 F2400
+    ; end support
+    ; layer 6
+    """)
+}
+
+test "support may reach the edges of the bed" {
+  (x, y) = each((250.0, 3.0), (3.0, 250.0), (249.97, 3.0), (3.0, 249.98))
+  expect support_volume(gcode_of("box 1 1 2  move 0 0 1 box {x} {y} 0.8", 400, solid, :bed).0) > 0.0
 }
 
 test "a part may fill the printer along any axis" {

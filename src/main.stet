@@ -10,11 +10,13 @@ import ./infill { Percent }
 import ./model { Model }
 import ./printer { Plastic, Printer }
 import ./prune
+import ./room { Supports }
 import ./samples
 import ./script
 import ./section
 import ./space { Bounds, Point }
 import ./summary
+import ./support
 import ./toolpath
 import ./units { Millimeters }
 import ./view
@@ -50,6 +52,7 @@ data Slicing {
   walls: toolpath.Walls = 2,        // lines around each outline
   skin: toolpath.Skin = 3,          // solid layers at each top and bottom
   infill: Percent = 20,             // how much of the rest to fill
+  supports: Supports = :off,        // where supports may stand
 }
 
 data Print {
@@ -66,7 +69,10 @@ Output is cli.Cli { out as "-o --out FILE" }
 Layer is cli.Cli { z as "-z MM", columns as "--columns N" }
 
 Slicing is cli.Cli {
-  out as "-o --out FILE", layer_height as "--layer-height MM", infill as "--infill PERCENT"
+  out as "-o --out FILE",
+  layer_height as "--layer-height MM",
+  infill as "--infill PERCENT",
+  supports as "--supports WHERE"
 }
 
 Print is cli.Cli { out as "-o --out FILE" }
@@ -143,6 +149,7 @@ fn slice(file: cli.File, options: Slicing) {
     bounds,
     i32(options.layer_height.units),
     style,
+    options.supports,
     options.out.path(),
   ) catch gcode.Unprintable(reason) {
     fail Refused { message: reason.message() }
@@ -155,7 +162,12 @@ fn slice(file: cli.File, options: Slicing) {
 
   if job.gaps > 0 {
     gaps = job.gaps.with_noun("layer has", "layers have")
-    io.print_error("flatslice: warning: {gaps} nothing to print, so what's above is in midair")
+    trouble = match options.supports {
+      :off => "nothing to print, so what's above is in midair"
+      :bed | :all => "none of the part, so it's in pieces"
+    }
+
+    io.print_error("flatslice: warning: {gaps} {trouble}")
   }
 
   if job.unheld is some(unheld) {
@@ -170,9 +182,16 @@ fn save_gcode(
   bounds: Bounds,
   height: gcode.LayerHeight,
   style: toolpath.Style,
+  supports: Supports,
   out: Path,
 ) -> gcode.Job {
   grid = gcode.grid_for(bounds, height)
+  var plan: support.Plan? = none
+  if supports is not :off {
+    gcode.check_fit(bounds, height)
+    plan = crew.plan_support(part, bounds, grid, supports)
+  }
+
   with Board = Schedule.new(part.tree, grid, style, cores.count()), Helpers = cores.Crew<()>.new() {
     cores.with_threads(
       Helpers,
@@ -182,7 +201,14 @@ fn save_gcode(
         io.save_with(out, add => {
           gcode.check_fit(bounds, height)
           var writer = Worker.start(part, grid, style)
-          job = gcode.write(bounds, height, style, (edit layer) => writer.fetch(edit layer), add)
+          job = gcode.write(
+            bounds,
+            height,
+            style,
+            plan,
+            (edit layer) => writer.fetch(edit layer),
+            add,
+          )
         })
 
         job

@@ -207,6 +207,34 @@ test "slice warns of overhangs last, and still succeeds" with scenarios {
   })
 }
 
+test "with supports, slice warns of what they don't hold, and of a part in pieces" with scenarios {
+  with_tool(() => {
+    _ = run_command("build - -o part.fts", input: stand)
+    expect run_command("slice part.fts -o job --supports none")
+      == run_command("slice part.fts -o old")
+    expect read_file_bytes("job") == read_file_bytes("old")
+    expect run_command("slice part.fts -o job --supports bed") == CommandResult {
+      stdout: "sliced 170 layers\n",
+      stderr: overhang_warning("1 layer has", 161),
+    }
+
+    expect run_command("slice part.fts -o job --supports all")
+      == CommandResult { stdout: "sliced 170 layers\n" }
+    wrong = run_command("slice part.fts -o job --supports tree")
+    expect wrong.exit_code == 2 and wrong.stdout == "" and wrong.stderr.contains("--supports")
+
+    _ = run_command("build - -o part.fts", input: "box 20 20 2  move 0 0 6 box 10 10 2")
+    expect run_command("slice part.fts -o job --supports all") == CommandResult {
+      stdout: "sliced 40 layers\n",
+      stderr: "flatslice: warning: 20 layers have none of the part, so it's in pieces\n",
+    }
+
+    _ = run_command("build - -o part.fts", input: "row 2 0 0 1.2 box 2 2 1")
+    expect run_command("slice part.fts -o job --supports bed").stderr
+      == "flatslice: warning: 1 layer has none of the part, so it's in pieces\n"
+  })
+}
+
 test "slice says that it's the bounds that don't fit, and how large they are" with scenarios {
   with_tool(() => {
     (text, sizes) = each(
@@ -216,7 +244,7 @@ test "slice says that it's the bounds that don't fit, and how large they are" wi
     )
 
     _ = run_command("build - -o long.fts", input: text)
-    expect run_command("slice long.fts -o job") == refusal(
+    expect run_command("slice long.fts -o job{each("", " --supports all")}") == refusal(
       "the part's bounds, {sizes} mm, don't fit in the printer, which takes 250 mm each way"
     )
   })

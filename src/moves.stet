@@ -1,6 +1,6 @@
 // Writes paths as the text of G-code moves. Most numbers are looked up, and stored as one word.
 
-import ./path { Spot }
+import ./path { Paths, Spot }
 import ./printer { space_size }
 import ./units { Millimeters }
 
@@ -164,6 +164,16 @@ pub inline fn Writer.add_path<E>(edit self, spots: [Spot], samples: [u32]?, add:
     if @size >= flush_size { @flush(add) }
     done = @add_moves(spots, samples, done)
   }
+}
+
+// Adds the paths between the marks of support, if there are any.
+pub fn Writer.add_support<E>(edit self, paths: Paths, add: fn([u8]) fails E) {
+  proved require @height > 0
+
+  if paths.is_empty() { return }
+  @add_lines("{printer.support_start}\n", add)
+  paths.each(spots => @add_path(spots, none, add))
+  @add_lines("{printer.support_end}\n", add)
 }
 
 // Goes on from one of the spots until the buffer is full, and returns the next spot's position.

@@ -5,6 +5,7 @@ import ./bitmap { Bitmap }
 import ./grid { Grid }
 import ./infill { Lines, samples_per_line }
 import ./overhang { Finder, Unheld }
+import ./path { Paths, Spot }
 import ./room { Room, Supports }
 import ./runs { Run }
 import ./space { Bounds }
@@ -23,6 +24,29 @@ pub data Level { pillars: List<Run> = [], roofs: List<Run> = [] }
 
 // The first level is on the bed. There's one for every layer that could have support.
 pub data Plan { levels: List<Level>, unheld: Unheld? }
+
+// Gives the paths of the layer with that number in the G-code, which go between the middles of
+// samples.
+pub fn Plan.paths_in(self, number: Int, edit out: Paths) {
+  out.clear()
+  level = @levels.get(number - 1) else return
+  add_back_and_forth(level.pillars, (along, across) => path.spot(along, across), edit out)
+  add_back_and_forth(level.roofs, (along, across) => path.spot(across, along), edit out)
+}
+
+fn add_back_and_forth(lines: [Run], spot: fn(Int, Int) -> Spot, edit out: Paths) {
+  for count, line in lines.chunks_by(run => run.line) {
+    is_forward = count % 2 == 0
+    for at in 0..line.size {
+      run = line[if is_forward { at } else { line.size - 1 - at }]
+      for end in if is_forward { [run.first, run.last] } else { [run.last, run.first] } {
+        out.push(spot(2 * end + 1, 2 * run.line + 1))
+      }
+
+      out.end_path()
+    }
+  }
+}
 
 // All that's kept of a layer on the way up. Of the pillars' rows, `roofed` has what's in a roof,
 // and `open` the rest of the room. `footings` is where the layer below has no room, so that a line
