@@ -8,17 +8,15 @@ import ./grid { Grid }
 import ./model { Model }
 import ./room { Supports }
 import ./slab { Slab }
-import ./space { Bounds }
-import ./support
-import ./toolpath { Layer, Planner, Style }
+import ./toolpath { Layer, Pass, Planner, Style }
 
 // Each core may be this many layers ahead of the one that's being written.
 const lead_per_core = 3
 
 // Each job comes with whatever it can reuse.
 type Job =
-  | load(Size, Frozen<Slab>)          // prune the tree to this slab
-  | plan(Size, Frozen<Slab>, Layer?)  // plan this layer
+  | load(Size, Frozen<Slab>)                // prune the tree to this slab
+  | plan(Size, Pass, Frozen<Slab>, Layer?)  // plan this layer
 
 type Done = loaded(Size, Frozen<Slab>) | planned(Size, Layer)
 
@@ -30,7 +28,9 @@ type Entry = pending | repeat | ready(Layer)
 // What the cores have to agree on. Slab n is kept at n % 2, so the next can be loaded while the
 // current one is in use.
 pub type Schedule {
-  layers: Size,
+  pass: Pass,
+  layers: Size,  // How many this pass has.
+  skin: Size,
   cores_used: Int,
   slabs: [Frozen<Slab>?; 2],
   slabs_started: Size = 0,
@@ -47,19 +47,39 @@ pub locked port Helpers = cores.Crew<()>
 
 const changed = tasks.Notify.new()
 
-pub fn Schedule.new(root: [u8], grid: Grid, style: Style, core_count: Int) -> Schedule {
-  Schedule {
-    layers: grid.layers + style.skin,
+// With supports, it goes through the part twice.
+pub fn Schedule.new(
+  root: [u8],
+  grid: Grid,
+  style: Style,
+  core_count: Int,
+  supports: Supports = :off,
+) -> Schedule {
+  var schedule = Schedule {
+    pass: :survey,
+    layers: grid.layers,
+    skin: style.skin,
     cores_used: min(core_count, grid.layers.ceil_div(slab.layers)),
     slabs: [Frozen.of(Slab.new(root, grid)), Frozen.of(Slab.new(root, grid))],
   }
+
+  if supports is :off { schedule.start_printing() }
+  schedule
+}
+
+fn Schedule.start_printing(edit self) {
+  @pass = :print
+  @layers += @skin
+  (@slabs_started, @layers_started, @layers_taken) = (0, 0, 0)
 }
 
 // How many cores it's worth using.
 pub fn Schedule.core_count(self) -> Int { @cores_used }
 
 fn Schedule.next(edit self) -> Next {
-  if @layers_started == @layers { return :finished }
+  if @layers_started == @layers {
+    return if @pass is :print { :finished } else { :wait }
+  }
 
   // The slab before the current one has to be finished with, or its buffer would be copied.
   first = @slabs_started * slab.layers
@@ -78,11 +98,12 @@ fn Schedule.next(edit self) -> Next {
   @under_way += 1
   @planned.push_back(:pending)
   @skip_repeats()
-  :job(:plan(number, current, @spare.pop()))
+  :job(:plan(number, @pass, current, @spare.pop()))
 }
 
 fn Schedule.skip_repeats(edit self) {
-  while @layers_started < @layers
+  // A slab that's left from the survey doesn't count.
+  while @layers_started < min(@layers, @slabs_started * slab.layers)
       and @slabs[@layers_started / slab.layers % 2] is some(current)
       and current.value.repeats(@layers_started) {
     @layers_started += 1
@@ -113,6 +134,11 @@ fn Schedule.put(edit self, take done: Done) {
 // Swaps the next layer for one that's been finished with, and returns true. It returns false if the
 // next is a repeat, and none if it isn't ready.
 fn Schedule.take_layer(edit self, edit layer: Layer) -> Bool? {
+  if @pass is :survey and @layers_taken == @layers {
+    @start_printing()
+    changed.wake_all()
+  }
+
   if @planned.is_empty() or @planned[0] is :pending { return none }
   @layers_taken += 1
   some(:ready(planned)) = @planned.pop_front() else return false
@@ -120,21 +146,6 @@ fn Schedule.take_layer(edit self, edit layer: Layer) -> Bool? {
   @spare.push(replace(edit layer, planned))
   changed.wake_one()
   true
-}
-
-// Takes all the cores through the part once, to plan its support.
-pub fn plan_support(part: Model, bounds: Bounds, grid: Grid, supports: Supports) -> support.Plan {
-  style = Style { walls: 1, skin: 0, infill: 0 }
-  with Board = Schedule.new(part.tree, grid, style, cores.count()), Helpers = cores.Crew<()>.new() {
-    cores.with_threads(
-      Helpers,
-      () => {
-        var leader = Worker.start(part, grid, style)
-        support.plan(bounds, grid, supports, (edit layer) => leader.fetch(edit layer))
-      },
-      _ => help(part, grid, style),
-    )
-  }
 }
 
 pub type Worker { root: [u8], grid: Grid, planner: Planner }
@@ -192,15 +203,15 @@ fn Worker.work(edit self, take job: Job) -> Done {
       loaded.edit_value(part => part.load(@root, @grid, number))
       :loaded(number, loaded)
     }
-    :plan(number, source, spare) => {
+    :plan(number, pass, source, spare) => {
       var layer = spare else Layer.new(@grid)
-      @plan(source, number, edit layer)
+      @plan(source, number, pass, edit layer)
       :planned(number, layer)
     }
   }
 }
 
 // This lets go of the slab before the layer is handed in.
-fn Worker.plan(edit self, take source: Frozen<Slab>, number: Size, edit layer: Layer) {
-  @planner.plan(source.value, number, edit layer)
+fn Worker.plan(edit self, take source: Frozen<Slab>, number: Size, pass: Pass, edit layer: Layer) {
+  @planner.plan(source.value, number, pass, edit layer)
 }

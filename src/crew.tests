@@ -44,6 +44,40 @@ test "however the cores take turns, the paths are those that one core plans" {
   simulate(() => { expect paths_on(core_count, style) == alone })
 }
 
+fn gcode_on(core_count: Int, text: Str, supports: Supports) -> List<u8> {
+  (built, style) = (Model.of(tree_of(text)), style_with(1))
+  bounds = prune.tight_bounds(built.tree)
+  grid = gcode.grid_for(bounds, 200)
+  with Board = Schedule.new(built.tree, grid, style, core_count, supports),
+      Helpers = cores.Crew<()>.new() {
+    cores.with_threads(
+      Helpers,
+      () => {
+        var writer = Worker.start(built, grid, style), out = List<u8>()
+        _ = gcode.write(
+          bounds,
+          200,
+          style,
+          supports,
+          (edit layer) => writer.fetch(edit layer),
+          bytes => out.extend(bytes),
+        )
+        out
+      },
+      _ => help(built, grid, style),
+    )
+  }
+}
+
+// These have two, three and four slabs. The survey leaves the last two loaded.
+test "so is the G-code with supports, for which they go through the part twice" {
+  (height, supports) = each((5, Supports.bed), (9, Supports.all), (12, Supports.all))
+  text = "box 1 1 {height}  move 0 0 {F64(height) / 2.0} cone 1 3 0.6"
+  alone = gcode_on(1, text, supports)
+  expect alone.contains("; support")
+  simulate(() => { expect gcode_on(4, text, supports) == alone })
+}
+
 // What slicing asks the heap for, in bytes: to get ready, and then for all of the layers.
 data Cost { model_size: Size, layers: Int, start: Int, run: Int }
 
@@ -64,7 +98,7 @@ fn cost_of(text: Str, style: Style, core_count: Int, seed: u32) -> Cost {
         bounds,
         200,
         style,
-        none,
+        :off,
         (edit layer) => {
           loop {
             if schedule.take_layer(edit layer) is some(is_new) { return is_new }

@@ -6,8 +6,9 @@ import ./overhang { Finder, Unheld }
 import ./path { Paths }
 import ./printer
 import ./grid { Grid }
+import ./room { Supports }
 import ./space { Bounds }
-import ./support { Plan }
+import ./support
 import ./toolpath { Layer, Style }
 import ./units { mm }
 
@@ -47,13 +48,13 @@ pub fn check_fit(bounds: Bounds, layer_height: LayerHeight) {
 }
 
 // Centers the part on the bed, and stands it on its lowest layer that has anything to print.
-// `fetch` gives the layers, as it does for `toolpath.each_path`. With no `plan`, nothing is held
-// up.
+// `fetch` gives the layers, as it does for `toolpath.each_path`. With supports, it first gives them
+// all for `support.plan`.
 pub fn write<E>(
   bounds: Bounds,
   layer_height: LayerHeight,
   style: Style,
-  plan: Plan?,
+  supports: Supports,
   fetch: fn(edit Layer) -> Bool,
   add: fn([u8]) fails E,
 ) -> Job fails E | Unprintable {
@@ -65,6 +66,8 @@ pub fn write<E>(
   }
 
   grid = grid_for(bounds, layer_height)
+  var plan: support.Plan? = none
+  if supports is not :off { plan = support.plan(bounds, grid, supports, fetch) }
   layout = Layout {
     left: (printer.space_size - (bounds.high.x - bounds.low.x)) / 2,
     front: (printer.space_size - (bounds.high.y - bounds.low.y)) / 2,

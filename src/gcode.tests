@@ -2,7 +2,6 @@ import math { tau }
 import random
 import ./crew { Board, Schedule, Worker }
 import ./helpers { random_script, tree_of }
-import ./model { Model }
 import ./plain
 import ./printer { Printer }
 import ./prune
@@ -23,18 +22,13 @@ fn gcode_of(
   var out = List<u8>()
   check_fit(bounds, layer_height)
   grid = grid_for(bounds, layer_height)
-  var plan: Plan? = none
-  if supports is not :off {
-    plan = crew.plan_support(Model.of(root), bounds, grid, supports)
-  }
-
   var worker = Worker.new(root, grid, style)
-  job = with Board = Schedule.new(root, grid, style, 1) {
+  job = with Board = Schedule.new(root, grid, style, 1, supports) {
     write(
       bounds,
       layer_height,
       style,
-      plan,
+      supports,
       (edit layer) => worker.fetch(edit layer),
       bytes => out.extend(bytes),
     )

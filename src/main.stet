@@ -16,7 +16,6 @@ import ./script
 import ./section
 import ./space { Bounds, Point }
 import ./summary
-import ./support
 import ./toolpath
 import ./units { Millimeters }
 import ./view
@@ -186,13 +185,8 @@ fn save_gcode(
   out: Path,
 ) -> gcode.Job {
   grid = gcode.grid_for(bounds, height)
-  var plan: support.Plan? = none
-  if supports is not :off {
-    gcode.check_fit(bounds, height)
-    plan = crew.plan_support(part, bounds, grid, supports)
-  }
-
-  with Board = Schedule.new(part.tree, grid, style, cores.count()), Helpers = cores.Crew<()>.new() {
+  with Board = Schedule.new(part.tree, grid, style, cores.count(), supports),
+      Helpers = cores.Crew<()>.new() {
     cores.with_threads(
       Helpers,
       // While other cores run, this is what lets the disk start on the file before it's synced.
@@ -205,7 +199,7 @@ fn save_gcode(
             bounds,
             height,
             style,
-            plan,
+            supports,
             (edit layer) => writer.fetch(edit layer),
             add,
           )

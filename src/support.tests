@@ -11,7 +11,7 @@ fn plan_of(text: Str, supports: Supports) -> Plan {
   bounds = prune.tight_bounds(root)
   (grid, style) = (gcode.grid_for(bounds, 200), Style { walls: 1, skin: 0, infill: 0 })
   var worker = Worker.new(root, grid, style)
-  with Board = Schedule.new(root, grid, style, 1) {
+  with Board = Schedule.new(root, grid, style, 1, supports) {
     plan(bounds, grid, supports, (edit layer) => worker.fetch(edit layer))
   }
 }

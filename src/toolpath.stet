@@ -62,8 +62,15 @@ pub fn Planner.new(root: [u8], grid: Grid, walls: Walls) -> Planner {
   }
 }
 
-pub fn Planner.plan(edit self, source: Slab, number: Size, edit layer: Layer) {
+// A survey is for planning the support, and only gives a layer its footprint.
+pub type Pass = survey | print
+
+pub fn Planner.plan(edit self, source: Slab, number: Size, pass: Pass, edit layer: Layer) {
   @painter.draw(source, @grid, number, edit @area)
+  if pass is :survey {
+    @wall.shrink_from(@area)
+    return layer.footprint.take_from(@area, @wall)
+  }
 
   // Shrinking a layer once gives the center of a line that runs along its edge.
   layer.walls.clear()
