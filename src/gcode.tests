@@ -1,8 +1,8 @@
 import math { tau }
 import random
 import ./crew { Board, Schedule, Worker }
-import ./helpers { random_script, tree_of }
-import ./plain
+import ./helpers { random_script, random_shelves, tree_of }
+import ./plain { Picture }
 import ./printer { Printer }
 import ./prune
 import ./room { Supports }
@@ -389,4 +389,109 @@ test "the G-code of any part is the plain version's" (seed: u32, height: LayerHe
   trace(text)
   expect gcode
     == opening + plain.instructions(root, prune.tight_bounds(root), height, style) + closing
+}
+
+// Returns a script for a part that's likely to have overhangs, and a way to hold them up.
+fn random_overhangs(seed: u32, height: LayerHeight) -> (Text, Supports) {
+  var rng = random.new(seed)
+  supports = [Supports.bed, :all][rng.below(2)]
+  if rng.chance(0.7) { return (random_shelves(edit rng, height), supports) }
+  ("scale 1 1 {F64(height) / 400.0} {random_script(edit rng, 0.4)}", supports)
+}
+
+// Returns the sample under each 0.05 mm of a line's middle, which has to be within the bounds.
+fn samples_along(from: Point, to: Point, bounds: Bounds) -> List<(Int, Int)> {
+  (width, depth) = (bounds.high.x - bounds.low.x, bounds.high.y - bounds.low.y)
+  steps = ((to.x - from.x).abs() + (to.y - from.y).abs()) / 50
+  List.filled_by(steps + 1, step => {
+    x = from.x + (to.x - from.x) * step / steps - (printer.space_size - width) / 2
+    y = from.y + (to.y - from.y) * step / steps - (printer.space_size - depth) / 2
+    expect 0 <= x < width and 0 <= y < depth
+    (x / 50, y / 50)
+  })
+}
+
+// Whether the layer has a sample within `reach` micrometers of one of the places.
+fn is_within(reach: Int, layer: Picture, places: [(Int, Int)]) -> Bool {
+  for (x, y) in places {
+    for dy in -reach / 50..=reach / 50 {
+      for dx in -reach / 50..=reach / 50 {
+        if layer.has(x + dx, y + dy) and 2500 * (dx * dx + dy * dy) <= reach * reach { return true }
+      }
+    }
+  }
+
+  false
+}
+
+test "support never fuses to the part, and never starts in midair" (
+  seed: u32,
+  height: LayerHeight,
+) {
+  set_time_limit(120s)
+  (text, supports) = random_overhangs(seed, height)
+  (gcode, _) = gcode_of(text, height, solid, supports) catch :too_thin { return }
+  bounds = prune.tight_bounds(tree_of(text))
+  layers = plain.parts(tree_of(text), Grid.over(bounds, 50, height))
+  lines = support_in(gcode, height)
+  var beneath = copy layers[0]
+  for n in 1..lines.size {
+    for (from, to) in lines[n] {
+      places = samples_along(from, to, bounds)
+      expect not is_within(600, layers[n], places)
+      expect not is_within(300, layers[n - 1], places) and not is_within(300, layers[n + 1], places)
+      expect supports is :all or not is_within(600, beneath, places)
+
+      if n == 1 or lines[n - 1].any(below => touches((from, to), below)) { continue }
+      expect supports is :all and [1, 2].any(down => {
+        is_within((1_000_000 - (down * height).pow(2)).isqrt(), layers[n - down], places)
+      })
+    }
+
+    beneath =
+      Picture.of(beneath.width, beneath.height, (x, y) => beneath.has(x, y) or layers[n].has(x, y))
+  }
+}
+
+// Whether two lines, seen from above, come within half a line's width along each axis.
+fn touches(a: (Point, Point), b: (Point, Point)) -> Bool {
+  apart(a.0.x, a.1.x, b.0.x, b.1.x) < 200 and apart(a.0.y, a.1.y, b.0.y, b.1.y) < 200
+}
+
+fn apart(from: Int, to: Int, other_from: Int, other_to: Int) -> Int {
+  max(min(from, to) - max(other_from, other_to), min(other_from, other_to) - max(from, to))
+}
+
+// Takes the support out of each layer, and then leaves out the layers that have nothing else.
+fn without_support(gcode: Str) -> Text {
+  gcode.split_text("; layer ")
+    .filter_map(layer => {
+      (heading, rest) = layer.cut_text("; support\n")
+      marked = rest else return "{layer}"
+      (_, some(own)) = marked.cut_text("; end support\n") else panic("support ends in its layer")
+      expect heading.lines().size == 2
+      if own.is_empty() { none } else { heading + own }
+    })
+    .join("; layer ")
+}
+
+test "the part's own moves are the same with supports as without" (
+  seed: u32,
+  style: Style,
+  height: LayerHeight,
+) {
+  (text, supports) = random_overhangs(seed, height)
+  (bare, bare_job) = gcode_of(text, height, style) catch :too_thin { return }
+  (gcode, job) = gcode_of(text, height, style, supports)
+  is_the_same = without_support(gcode) == bare
+  expect is_the_same and job.layers == bare_job.layers and job.gaps == bare_job.gaps
+}
+
+test "the layers that are warned of are the plain version's" (seed: u32, supports: Supports) {
+  set_time_limit(120s)
+  (text, _) = random_overhangs(seed, 200)
+  (_, job) = gcode_of(text, 200, solid, supports) catch :too_thin { return }
+  bounds = prune.tight_bounds(tree_of(text))
+  warned = plain.unheld(plain.parts(tree_of(text), Grid.over(bounds, 50, 200)), bounds, supports)
+  expect job.unheld == warned.first().map(first => Unheld { layers: warned.size, first })
 }
