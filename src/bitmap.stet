@@ -1,6 +1,6 @@
 // One layer of a part, with a bit for each sample.
 
-part proofs/bitmap
+part proofs/bitmap, proofs/spread
 
 import ./plane { Area, Sample }
 import ./squares { Squares }
@@ -34,6 +34,17 @@ pub spec fn Bitmap.is_set(self, x: Int, y: Int) -> Bool {
   x >= 0
     and y >= 0
     and has_bit(@squares.word(x / square_size, y / square_size, y % square_size), x % square_size)
+}
+
+// Whether the sample is in the picture, and isn't set.
+pub spec fn Bitmap.is_clear(self, x: Int, y: Int) -> Bool {
+  0 <= x < @squares.columns * square_size
+    and 0 <= y < @squares.rows * square_size
+    and not @is_set(x, y)
+}
+
+pub fn Bitmap.has_size_of(self, other: Bitmap) -> Bool {
+  @squares.columns == other.squares.columns and @squares.rows == other.squares.rows
 }
 
 // Whether the area starts and ends on whole squares.
@@ -93,14 +104,26 @@ pub fn Bitmap.fill(edit self, area: Area) {
 
 // Becomes the first `width` samples of the first `height` rows.
 pub fn Bitmap.become_block(edit self, width: Size, height: Size) {
+  claim @is_in_block(width, height)
+
   @squares.clear()
   for row in 0..height.ceil_div(square_size) {
+    invariant @is_in_block(width, height)
+
     for column in 0..width.ceil_div(square_size) {
+      invariant @is_in_block(width, height)
+
       word = u64.max_value() >> max((column + 1) * square_size - width, 0)
       var square = [u64(0); square_size]
       for k in 0..min(height - row * square_size, square_size) { square[k] = word }
       @squares.put(column, row, square)
     }
+  }
+}
+
+pub spec fn Bitmap.is_in_block(self, width: Int, height: Int) -> Bool {
+  every x: Int, y: Int {
+    if @is_set(x, y) { x < width and y < height }
   }
 }
 
@@ -393,9 +416,11 @@ inline fn widened(words: [Square], slots: Three, first: Int) -> Rows {
 
 pub type Side = inside | outside
 
-// Becomes those samples of `area` that are inside `other`, or those that are outside it. All three
-// are of the same size.
+// Becomes those samples of `area` that are inside `other`, or those that are outside it.
 pub simd fn Bitmap.clip_from(edit self, area: Bitmap, side: Side, other: Bitmap) {
+  require @has_size_of(area), @has_size_of(other)
+  claim @is_clipped(area, side, other)
+
   (flip, keeps_none, keeps_all) = match side {
     :inside => (u64(0), squares.empty, squares.full)
     :outside => (u64.max_value(), squares.full, squares.empty)
@@ -403,8 +428,12 @@ pub simd fn Bitmap.clip_from(edit self, area: Bitmap, side: Side, other: Bitmap)
 
   @squares.clear()
   for row in 0..@squares.rows {
+    invariant @is_clipped(area, side, other)
+
     (slots, others) = (area.squares.row(row), other.squares.row(row))
     for at in 1..slots.size - 1 {
+      invariant @is_clipped(area, side, other)
+
       if slots[at] == squares.empty or others[at] == keeps_none { continue }
       if slots[at] == squares.full and others[at] == keeps_all {
         @squares.fill(at - 1, row)
@@ -419,27 +448,67 @@ pub simd fn Bitmap.clip_from(edit self, area: Bitmap, side: Side, other: Bitmap)
   }
 }
 
+pub spec fn Bitmap.is_clipped(self, area: Bitmap, side: Side, other: Bitmap) -> Bool {
+  every x: Int, y: Int {
+    if @is_set(x, y) {
+      area.is_set(x, y) and if side is :inside { other.is_set(x, y) } else { other.is_clear(x, y) }
+    }
+  }
+}
+
 // A sample *spreads* over a disc of this radius. On a grid that's an octagon, which takes up to
 // `spread_steps` along the two axes together.
 const spread_radius = 6
 const spread_steps = 8
 
-// Becomes all that the samples of `source`, which is of the same size, spread over.
+pub spec fn is_in_spread(dx: Int, dy: Int) -> Bool {
+  max(dx.abs(), dy.abs()) <= spread_radius and dx.abs() + dy.abs() <= spread_steps
+}
+
+pub spec fn Bitmap.never_spreads_to(self, x: Int, y: Int) -> Bool {
+  every dx: Int, dy: Int {
+    if is_in_spread(dx, dy) { not @is_set(x + dx, y + dy) }
+  }
+}
+
+// Whether it has all that the source spreads over, in the squares before this one.
+spec fn Bitmap.is_spread_to(self, source: Bitmap, column: Int, row: Int) -> Bool {
+  every x: Int, y: Int {
+    if @is_clear(x, y)
+        and (y / square_size < row or (y / square_size == row and x / square_size < column)) {
+      source.never_spreads_to(x, y)
+    }
+  }
+}
+
+// Becomes all that the samples of `source` spread over.
 pub simd fn Bitmap.spread_from(edit self, source: Bitmap) {
+  require @has_size_of(source)
+  claim @has_size_of(source)
+  claim every x: Int, y: Int {
+    if @is_clear(x, y) { source.never_spreads_to(x, y) }
+  }
+
   @squares.clear()
   for row in 0..@squares.rows {
+    invariant @is_spread_to(source, 0, row)
+
     below = source.squares.row(row - 1)
     level = source.squares.row(row)
     above = source.squares.row(row + 1)
     for at in 1..level.size - 1 {
-      if level[at] == squares.full {
-        @squares.fill(at - 1, row)
-        continue
-      }
+      invariant @is_spread_to(source, at - 1, row)
 
       around = [three(below, at), three(level, at), three(above, at)]
-      if are_empty(around[0]) & are_empty(around[1]) & are_empty(around[2]) { continue }
-      @squares.put(at - 1, row, spread(source.squares.words, around))
+      if level[at] == squares.full {
+        @squares.fill(at - 1, row)
+      } else if are_empty(around[0]) & are_empty(around[1]) & are_empty(around[2]) {
+        proof square_misses_nothing(source, around, [0; square_size], at - 1, row)
+      } else {
+        square = spread(source.squares.words, around)
+        proof square_misses_nothing(source, around, square, at - 1, row)
+        @squares.put(at - 1, row, square)
+      }
     }
   }
 }
@@ -448,16 +517,32 @@ inline fn are_empty(slots: Three) -> Bool {
   (slots[0] == squares.empty) & (slots[1] == squares.empty) & (slots[2] == squares.empty)
 }
 
+// For each number of steps along x, a square's rows and eight more at each end.
+type WideRows = [[u64; square_size + 16]; spread_radius]
+
 inline fn spread(words: [Square], around: [Three; 3]) -> Square {
-  // For each number of steps along x, this has the square's rows and eight more at each end.
+  claim every y in 0..square_size { has_spread(result[y], words, around, y, spread_radius + 1) }
+
   var wide = [[u64(0); square_size + 16]; spread_radius]
-  spread_along(words, around[0], square_size - 8, 0, edit wide)
-  for first in 0..square_size by 8 { spread_along(words, around[1], first, first + 8, edit wide) }
-  spread_along(words, around[2], 0, square_size + 8, edit wide)
+  for block in 0..10 {
+    invariant are_wide_rows(wide, words, around, 8 * block)
+
+    spread_along(words, around[(block + 7) / 8], (block + 7) % 8 * 8, 8 * block, edit wide)
+  }
 
   var out = [u64(0); square_size]
   for y in 0..square_size {
-    for dy in -spread_radius..=spread_radius {
+    invariant every done in 0..y {
+      has_spread(out[done], words, around, done, spread_radius + 1)
+    }
+
+    for dy in -spread_radius..spread_radius + 1 {
+      invariant every done in 0..y {
+        has_spread(out[done], words, around, done, spread_radius + 1)
+      }
+
+      invariant has_spread(out[y], words, around, y, dy)
+
       out[y] |= wide[min(spread_radius, spread_steps - dy.abs()) - 1][y + dy + 8]
     }
   }
@@ -465,23 +550,31 @@ inline fn spread(words: [Square], around: [Three; 3]) -> Square {
   out
 }
 
-inline fn spread_along(
-  words: [Square],
-  slots: Three,
-  first: Int,
-  to: Int,
-  edit wide: [[u64; square_size + 16]; spread_radius],
-) {
+inline fn spread_along(words: [Square], slots: Three, first: Int, to: Int, edit wide: WideRows) {
   require 0 <= first <= square_size - 8, 0 <= to <= square_size + 8
+  claim has_widened(wide, old wide, words, slots, first, to, spread_radius, 0)
 
   left = rows_at(words[slots[0]], first)
   own = rows_at(words[slots[1]], first)
   right = rows_at(words[slots[2]], first)
   var rows = copy own
-  for step in 1..=spread_radius {
-    for k in 0..8 { rows[k] |= on_either_side(left[k], own[k], right[k], step) }
+  for done in 0..spread_radius {
+    invariant every k in 0..8 { rows[k] == wide_word(words, slots, first + k, done) }
+    invariant has_widened(wide, old wide, words, slots, first, to, done, 0)
 
-    for k in 0..8 { wide[step - 1][to + k] = rows[k] }
+    for k in 0..8 {
+      invariant every j in 0..8 {
+        rows[j] == wide_word(words, slots, first + j, done + Int(j < k))
+      }
+
+      rows[k] |= on_either_side(left[k], own[k], right[k], done + 1)
+    }
+
+    for k in 0..8 {
+      invariant has_widened(wide, old wide, words, slots, first, to, done, k)
+
+      wide[done][to + k] = rows[k]
+    }
   }
 }
 

@@ -1,7 +1,7 @@
 // Goes up through a part's layers, and finds the overhangs that have room for support under them.
 
 import ./bitmap { Bitmap }
-import ./footprint { Footprint }
+import ./footprint { Footprint, is_farther_than }
 import ./grid { Grid }
 import ./toolpath { Layer }
 
@@ -15,12 +15,14 @@ pub fn with_layer(below: Unheld?, number: Int) -> Unheld {
   Unheld { layers: (below?.layers else 0) + 1, first: below?.first else number }
 }
 
+type Place = Int where 0 <= it < 4
+
 // `places` says which footprints are those of the last four layers, from the lowest. A layer that
 // repeats shares one. `number` is the last layer's in the G-code, or 0 below the part.
 // `overhangs` has those of its overhangs that could be held, and `unheld` supposes that none is.
 pub type Finder {
-  footprints: List<Footprint>,
-  places: [Size; 4] = [0; 4],
+  footprints: [Footprint; 4],
+  places: [Place; 4] = [0; 4],
   pub readonly overhangs: Bitmap,
   scratch: Bitmap,
   pub readonly number: Size = 0,
@@ -29,11 +31,8 @@ pub type Finder {
 
 pub fn Finder.new(grid: Grid) -> Finder {
   blank = Bitmap.new(grid.columns, grid.rows)
-  Finder {
-    footprints: List.filled(4, Footprint.new(grid.columns, grid.rows)),
-    overhangs: blank,
-    scratch: blank,
-  }
+  nothing = Footprint.new(grid.columns, grid.rows)
+  Finder { footprints: [nothing, nothing, nothing, nothing], overhangs: blank, scratch: blank }
 }
 
 // Fetches the next layer, and returns false if it's a repeat. The layer comes without its
@@ -57,15 +56,27 @@ fn Finder.find_overhangs(edit self) {
   if not @overhangs.is_empty() { @unheld = with_layer(@unheld, @number) }
 }
 
-// Gives the samples of `area` that are far enough from the part, two layers under the last one.
+// Whether a sample, two layers under the last one, is more than 0.6 mm from the part there, and
+// more than 0.3 mm from it in the layers above and below.
+pub spec fn Finder.is_clear(self, x: Int, y: Int) -> Bool {
+  is_farther_than(6, @footprints[@places[0]].part, x, y)
+    and is_farther_than(12, @footprints[@places[1]].part, x, y)
+    and is_farther_than(6, @footprints[@places[2]].part, x, y)
+}
+
+// Gives the samples of `area` that are clear.
 pub fn Finder.keep_clear(self, area: Bitmap, edit scratch: Bitmap, edit out: Bitmap) {
+  claim every x: Int, y: Int {
+    if out.is_set(x, y) { area.is_set(x, y) and @is_clear(x, y) }
+  }
+
   keep_clear(area, @footprints, @places, edit scratch, edit out)
 }
 
 fn keep_clear(
   area: Bitmap,
   footprints: [Footprint],
-  places: [Size; 4],
+  places: [Place; 4],
   edit scratch: Bitmap,
   edit out: Bitmap,
 ) {

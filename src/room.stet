@@ -20,10 +20,17 @@ pub type Room {
   scratch: Bitmap,
   layers: Size = 0,
 }
+  claim @layers == 0 or @here.is_within(@in_bounds)
 
 // It starts below the first layer, where there's no room.
 pub fn Room.new(bounds: Bounds, grid: Grid, supports: Supports) -> Room {
-  require supports is not :off
+  require supports is not :off, grid.pitch > 0
+  claim every x: Int, y: Int {
+    if result.in_bounds.is_set(x, y) {
+      grid.first.x + x * grid.pitch < bounds.high.x
+        and grid.first.y + y * grid.pitch < bounds.high.y
+    }
+  }
 
   blank = Bitmap.new(grid.columns, grid.rows)
   var in_bounds = blank
@@ -37,6 +44,13 @@ pub fn Room.new(bounds: Bounds, grid: Grid, supports: Supports) -> Room {
 
 // Goes up a layer, to the one that would hold the finder's overhangs.
 pub fn Room.rise(edit self, finder: Finder) {
+  claim every x: Int, y: Int {
+    if @here.is_set(x, y) { finder.is_clear(x, y) }
+  }
+
+  claim if @supports is :bed and old @layers > 0 { @here.is_within(old @here) }
+  claim @layers == old @layers + 1 and identical(@in_bounds, old @in_bounds)
+
   swap(edit @here, edit @below)
   if @supports is :bed and @layers > 0 {
     finder.keep_clear(@below, edit @scratch, edit @here)
