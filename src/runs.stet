@@ -7,6 +7,15 @@ import ./bitmap { square_size }
 // `line` is a row for a run along x, or a column for one along y. It has both `first` and `last`.
 pub data Run { line: i16, first: i16, last: i16 }
 
+// Whether each of the runs is all or part of one of the others.
+pub spec fn are_within(runs: [Run], others: [Run]) -> Bool {
+  every run in runs {
+    any other in others {
+      other.line == run.line and other.first <= run.first and run.last <= other.last
+    }
+  }
+}
+
 // Adds the runs of a line, whose samples are in `count` words.
 pub inline fn add_line(edit out: List<Run>, line: Int, count: Size, word: fn(Int) -> u64) {
   var first = 0, before: u64 = 0
@@ -45,8 +54,12 @@ pub fn union(a: [Run], b: [Run]) -> List<Run> {
 }
 
 pub fn intersection(a: [Run], b: [Run]) -> List<Run> {
+  claim are_within(result, b)
+
   var out = List<Run>(), i = 0, j = 0
   while i < a.size and j < b.size {
+    invariant are_within(out, b)
+
     (first, last) = (max(a[i].first, b[j].first), min(a[i].last, b[j].last))
     if a[i].line == b[j].line and first <= last { out.push(Run { line: a[i].line, first, last }) }
     if (a[i].line, a[i].last) < (b[j].line, b[j].last) { i += 1 } else { j += 1 }
@@ -57,8 +70,16 @@ pub fn intersection(a: [Run], b: [Run]) -> List<Run> {
 
 // Whether any line from `low` to `high` has a sample from `first` to `last`.
 pub fn has_any(runs: [Run], low: Int, high: Int, first: Int, last: Int) -> Bool {
+  claim if result {
+    any run in runs {
+      low <= run.line <= high and run.first <= last and first <= run.last
+    }
+  }
+
   var line = low
   while line <= high {
+    invariant line >= low
+
     at = runs.partition_point(run => run.line < line or (run.line == line and run.last < first))
     next = runs.get(at) else return false
     if next.line == line and next.first <= last { return true }

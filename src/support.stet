@@ -7,7 +7,7 @@ import ./infill { Lines, samples_per_line }
 import ./overhang { Finder, Unheld }
 import ./path { Paths, Spot }
 import ./room { Room, Supports }
-import ./runs { Run }
+import ./runs { Run, are_within }
 import ./space { Bounds }
 import ./toolpath { Layer }
 
@@ -62,19 +62,62 @@ pub fn plan(bounds: Bounds, grid: Grid, supports: Supports, fetch: fn(edit Layer
     if finder.number > overhang.drop { sites.push(surveyor.survey(finder)) }
   }
 
+  Plan { levels: build(sites), unheld: surveyor.unheld }
+}
+
+fn build(sites: [Site]) -> List<Level> {
+  claim result.size == sites.size and are_sound(result, sites)
+
   pillars = lower_pillars(sites)
   var levels = List<Level>()
   for at, site in sites {
+    invariant levels.size == at and are_sound(levels, sites)
+
     levels.push(resting(pillars[at], site, levels.last() else Level {}))
   }
 
-  Plan { levels, unheld: surveyor.unheld }
+  levels
 }
+
+spec fn are_sound(levels: [Level], sites: [Site]) -> Bool {
+  levels.size <= sites.size and every at, level in levels {
+    is_sound(level, sites[at], if at == 0 { Level {} } else { levels[at - 1] })
+  }
+}
+
+// Whether no line leaves the layer's room, and none starts in midair.
+spec fn is_sound(level: Level, site: Site, below: Level) -> Bool {
+  are_within(level.pillars, site.open)
+    and are_within(level.roofs, site.roofs)
+    and are_carried(level.pillars, site.footings.pillars, below.pillars, below.roofs)
+    and are_carried(level.roofs, site.footings.roofs, below.roofs, below.pillars)
+}
+
+spec fn are_carried(lines: [Run], footings: [Run], parallel: [Run], crossing: [Run]) -> Bool {
+  every run in lines {
+    (any other in footings { shares_a_sample(run, other) })
+      or (any other in parallel { shares_a_sample(run, other) })
+      or (any other in crossing { reaches(run, other.line) and reaches(other, run.line) })
+  }
+}
+
+spec fn shares_a_sample(a: Run, b: Run) -> Bool {
+  a.line == b.line and a.first <= b.last and b.first <= a.last
+}
+
+// Whether the run comes to less than half a line's width from a line that's across it.
+spec fn reaches(run: Run, across: Int) -> Bool { run.first - 4 < across < run.last + 4 }
 
 // Returns each layer's pillars. They go down from every roof until they first have no room.
 fn lower_pillars(sites: [Site]) -> List<List<Run>> {
+  claim result.size == sites.size
+  claim every at, site in sites { are_within(result[at], site.open) }
+
   var pillars = List.filled(sites.size, List<Run>())
   for above in reverse 1..sites.size {
+    invariant pillars.size == sites.size
+    invariant every at, site in sites { are_within(pillars[at], site.open) }
+
     load = runs.union(pillars[above], sites[above].roofed)
     pillars[above - 1] = runs.intersection(load, sites[above - 1].open)
   }
@@ -84,6 +127,8 @@ fn lower_pillars(sites: [Site]) -> List<List<Run>> {
 
 // Returns those of a layer's lines that are long enough to print, and rest on something.
 fn resting(pillars: [Run], site: Site, below: Level) -> Level {
+  claim if are_within(pillars, site.open) { is_sound(result, site, below) }
+
   Level {
     pillars: pillars.filter(run => {
       is_printable(run) and rests(run, site.footings.pillars, below.pillars, below.roofs)
