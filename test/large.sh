@@ -9,6 +9,11 @@ timeout 45 "$PROGRAM" slice lattice.fts -o lattice.gcode | grep -qx 'sliced 404 
 timeout 45 "$PROGRAM" print lattice.gcode | grep -q '^printed 404 layers'
 timeout 45 "$PROGRAM" view lattice.fts -o lattice.png
 
+# With its support taken out, the job is the one that has none.
+timeout 45 "$PROGRAM" slice lattice.fts -o held.gcode --supports all | grep -qx 'sliced 404 layers'
+timeout 45 "$PROGRAM" print held.gcode | grep -q '^supports take'
+sed '/^; support$/,/^; end support$/d' held.gcode | cmp - lattice.gcode
+
 # Fins that cross the whole bed, and lean so that no layer repeats, are gaps all the way. Their
 # volume is 249 by 1.15 by 10 mm, 170 times.
 echo 'intersect { box 249 249 10  turn y 3 move -118 0 0 row 170 1.4 0 0 box 1.15 260 30 }' \

@@ -3,17 +3,23 @@
 # core writes, and should only change with the rules for what's printed.
 set -eu
 
-# Takes a script on standard input.
+# Takes a script on standard input. Any words after the name and the checksum are options.
 check() {
+  name=$1 sum=$2
+  shift 2
   "$PROGRAM" build - -o part.fts
-  "$PROGRAM" slice part.fts -o part.gcode > /dev/null
-  test "$(cksum < part.gcode)" = "$2" || { echo "the G-code of the $1 has changed"; exit 1; }
+  "$PROGRAM" slice part.fts -o part.gcode "$@" > /dev/null
+  test "$(cksum < part.gcode)" = "$sum" || { echo "the G-code of the $name has changed"; exit 1; }
 }
 
 # The number of cores makes no difference.
 for cores in 1 2 7; do
   "$PROGRAM" sample rook | (export STET_CORES=$cores; check rook '139541977 1073245')
   "$PROGRAM" sample lattice | (export STET_CORES=$cores; check lattice '4130823386 52440811')
+  "$PROGRAM" sample lattice \
+    | (export STET_CORES=$cores; check 'supported lattice' '2929976074 62816339' --supports all)
+  "$PROGRAM" sample foam \
+    | (export STET_CORES=$cores; check 'supported foam' '1036105304 168843655' --supports bed)
 done
 
 "$PROGRAM" sample gear | check gear '856183160 2829501'
