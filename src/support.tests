@@ -38,6 +38,14 @@ test "a roof in a slot is left out, unless a row of pillars goes through that" {
   expect planned.levels.any(level => level != Level {}) == has_support and planned.unheld is none
 }
 
+// The slot's room is between two of a roof's lines. The notch's roof reaches across it in layer 9.
+test "pillars are left out above a roof that has no line to carry them" {
+  text = "subtract \{ box 6 6 4  move 0.2 0 -1 box 1.5 9 5.2  move 3 0 -2 box 2.8 9 4 }"
+  levels = plan_of(text, each(:bed, :all)).levels
+  expect levels[7].pillars.has(Run { line: 60, first: 61, last: 66 })
+  expect levels.size == 18 and levels[9..].all(level => level == Level {})
+}
+
 test "a roof reaches 2 to 3 mm beyond its overhang all round, with half a line to spare" {
   var roof = bitmap_of(128, 128, (x, y) => x == 64 and y == 64)
   for _ in 0..roof_spreads { roof.spread_from(copy roof) }
