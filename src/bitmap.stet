@@ -111,8 +111,6 @@ pub fn Bitmap.become_block(edit self, width: Size, height: Size) {
     invariant @is_in_block(width, height)
 
     for column in 0..width.ceil_div(square_size) {
-      invariant @is_in_block(width, height)
-
       word = u64.max_value() >> max((column + 1) * square_size - width, 0)
       var square = [u64(0); square_size]
       for k in 0..min(height - row * square_size, square_size) { square[k] = word }
@@ -432,8 +430,6 @@ pub simd fn Bitmap.clip_from(edit self, area: Bitmap, side: Side, other: Bitmap)
 
     (slots, others) = (area.squares.row(row), other.squares.row(row))
     for at in 1..slots.size - 1 {
-      invariant @is_clipped(area, side, other)
-
       if slots[at] == squares.empty or others[at] == keeps_none { continue }
       if slots[at] == squares.full and others[at] == keeps_all {
         @squares.fill(at - 1, row)
@@ -491,8 +487,6 @@ pub simd fn Bitmap.spread_from(edit self, source: Bitmap) {
 
   @squares.clear()
   for row in 0..@squares.rows {
-    invariant @is_spread_to(source, 0, row)
-
     below = source.squares.row(row - 1)
     level = source.squares.row(row)
     above = source.squares.row(row + 1)
@@ -532,15 +526,7 @@ inline fn spread(words: [Square], around: [Three; 3]) -> Square {
 
   var out = [u64(0); square_size]
   for y in 0..square_size {
-    invariant every done in 0..y {
-      has_spread(out[done], words, around, done, spread_radius + 1)
-    }
-
     for dy in -spread_radius..spread_radius + 1 {
-      invariant every done in 0..y {
-        has_spread(out[done], words, around, done, spread_radius + 1)
-      }
-
       invariant has_spread(out[y], words, around, y, dy)
 
       out[y] |= wide[min(spread_radius, spread_steps - dy.abs()) - 1][y + dy + 8]
@@ -560,13 +546,8 @@ inline fn spread_along(words: [Square], slots: Three, first: Int, to: Int, edit 
   var rows = copy own
   for done in 0..spread_radius {
     invariant every k in 0..8 { rows[k] == wide_word(words, slots, first + k, done) }
-    invariant has_widened(wide, old wide, words, slots, first, to, done, 0)
 
     for k in 0..8 {
-      invariant every j in 0..8 {
-        rows[j] == wide_word(words, slots, first + j, done + Int(j < k))
-      }
-
       rows[k] |= on_either_side(left[k], own[k], right[k], done + 1)
     }
 

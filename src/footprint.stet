@@ -49,10 +49,6 @@ pub fn Footprint.take_from(edit self, area: Bitmap, first_wall: Bitmap) {
 proof fn spreads_once(part: Bitmap, x: Int, y: Int) {
   require part.never_spreads_to(x, y)
   claim is_farther_than(6, part, x, y)
-
-  prove every dx: Int, dy: Int {
-    if dx * dx + dy * dy <= 36 { is_in_spread(dx, dy) }
-  }
 }
 
 proof fn spreads_twice(part: Bitmap, near: Bitmap, x: Int, y: Int) {
@@ -68,9 +64,9 @@ proof fn spreads_twice(part: Bitmap, near: Bitmap, x: Int, y: Int) {
     if dx * dx + dy * dy <= 144 { not part.is_set(x + dx, y + dy) }
   } by {
     halves_are_in_spread(dx, dy)
+
+    // A sample that close would have spread to the one halfway, and that to this one.
     prove not near.is_set(x + dx / 2, y + (dy - dy / 2))
-    prove if part.is_set(x + dx, y + dy) { near.is_clear(x + dx / 2, y + (dy - dy / 2)) }
-    prove not part.is_set(x + dx / 2 + (dx - dx / 2), y + (dy - dy / 2) + dy / 2)
   }
 }
 

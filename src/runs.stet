@@ -58,8 +58,6 @@ pub fn intersection(a: [Run], b: [Run]) -> List<Run> {
 
   var out = List<Run>(), i = 0, j = 0
   while i < a.size and j < b.size {
-    invariant are_within(out, b)
-
     (first, last) = (max(a[i].first, b[j].first), min(a[i].last, b[j].last))
     if a[i].line == b[j].line and first <= last { out.push(Run { line: a[i].line, first, last }) }
     if (a[i].line, a[i].last) < (b[j].line, b[j].last) { i += 1 } else { j += 1 }

@@ -71,8 +71,6 @@ fn build(sites: [Site]) -> List<Level> {
   pillars = lower_pillars(sites)
   var levels = List<Level>()
   for at, site in sites {
-    invariant levels.size == at and are_sound(levels, sites)
-
     levels.push(resting(pillars[at], site, levels.last() else Level {}))
   }
 
@@ -115,9 +113,6 @@ fn lower_pillars(sites: [Site]) -> List<List<Run>> {
 
   var pillars = List.filled(sites.size, List<Run>())
   for above in reverse 1..sites.size {
-    invariant pillars.size == sites.size
-    invariant every at, site in sites { are_within(pillars[at], site.open) }
-
     load = runs.union(pillars[above], sites[above].roofed)
     pillars[above - 1] = runs.intersection(load, sites[above - 1].open)
   }

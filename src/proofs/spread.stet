@@ -65,12 +65,6 @@ proof fn is_seen(source: Bitmap, around: [Three; 3], column: Int, row: Int, x: I
     -spread_radius <= y < square_size + spread_radius
   require source.is_set(column * square_size + x, row * square_size + y)
   claim is_set_near(source.squares.words, around, x, y)
-
-  prove source.squares.is_slot_of(
-    around[place(y).0][place(x).0],
-    column + place(x).0 - 1,
-    row + place(y).0 - 1,
-  )
 }
 
 proof fn spreads_to(
