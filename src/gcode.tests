@@ -313,6 +313,74 @@ test "a shallow cone has support in all but its last two layers" {
   expect directions(gcode)[18..] == "--"
 }
 
+// Whether one of the lines is a roof's, and passes within `reach` micrometers of a place on the
+// bed.
+fn has_roof(lines: [(Point, Point)], x: Int, y: Int, reach: Int = 250) -> Bool {
+  lines.any(((from, to)) => {
+    (dx, dy) = (x - from.x, max(apart(y, y, from.y, to.y), 0))
+    from.x == to.x and dx * dx + dy * dy <= reach * reach
+  })
+}
+
+// Checks each 0.05 mm of two strips along x, which are `aside` from the middle of the bed.
+fn check_lips(lines: [(Point, Point)], length: Int, aside: Int) {
+  for x in 300..=length - 300 by 50 {
+    for y in [-aside, aside] {
+      expect has_roof(lines, 125_000 - length / 2 + x, 125_000 + y)
+    }
+  }
+}
+
+test "a rail that runs along x has both its lips held up" {
+  rail = "box 40 12 10  move 0 0 6 box 40 15.8 2"
+  (gcode, job) = gcode_of(rail, 200, solid, :bed)
+  is_the_same = gcode_of(rail, 200, solid, :all) == (gcode, job)
+  expect is_the_same and job.unheld is none
+  expect directions(gcode) == "x".repeat(48) + "y" + "-".repeat(11)
+  expect support_volume(gcode) < 700.0
+  lines = support_in(gcode, 200)
+  for aside in [6900, 7600] { check_lips(lines[49], 40_000, aside) }
+  for layer in lines[1..49] {
+    expect layer.any(((from, _)) => from.y < 119_000) and layer.any(((from, _)) => from.y > 131_000)
+  }
+}
+
+test "a lid has a roof under all four sides of its rim" {
+  (gcode, job) = gcode_of("box 60 40 10  move 0 0 6 box 63.8 43.8 2", 200, solid, :bed)
+  roofs = support_in(gcode, 200)[49]
+  expect job.unheld is none
+  check_lips(roofs, 63_800, 21_250)
+  for y in -21_600..=21_600 by 50 {
+    for x in [-31_250, 31_250] { expect has_roof(roofs, 125_000 + x, 125_000 + y) }
+  }
+}
+
+test "a round lid has one all the way round" {
+  (gcode, job) = gcode_of("cylinder 20 10  move 0 0 6 cylinder 21.9 2", 200, solid, :bed)
+  roofs = support_in(gcode, 200)[49]
+  expect job.unheld is none
+  for step in 0..2000 {
+    angle = tau * F64(step) / 2000.0
+    (x, y) = (125_000.0 + 21_250.0 * angle.cos(), 125_000.0 + 21_250.0 * angle.sin())
+    expect has_roof(roofs, x.to_int_clamped(0), y.to_int_clamped(0))
+  }
+}
+
+test "the top of a slot that runs along x is held up, if support may stand on the part" {
+  slot = "subtract \{ box 30 12 10  move 0 1 0 box 40 3 6 }"
+  (gcode, job) = gcode_of(slot, 200, solid, :all)
+  expect job.unheld is none
+  expect directions(gcode) == "-".repeat(11) + "x".repeat(27) + "y" + "-".repeat(11)
+  roofs = support_in(gcode, 200)[39]
+  for x in 110_300..=139_700 by 50 {
+    for y in [125_400, 126_600] { expect has_roof(roofs, x, y) }
+  }
+
+  from_bed = gcode_of(slot, 200, solid, :bed)
+  is_the_same = from_bed == gcode_of(slot, 200, solid)
+  expect is_the_same and from_bed.1.unheld == Unheld { layers: 1, first: 41 }
+}
+
 test "support comes first, between its marks, even in a layer that has none of the part" {
   text = "box 1 2.4 0.2  move 0 0 1 box 1 2.4 0.2"
   (gcode, job) = gcode_of(text, 200, solid, :all)

@@ -235,6 +235,26 @@ test "with supports, slice warns of what they don't hold, and of a part in piece
   })
 }
 
+test "a small rail and a small slot get support" with scenarios {
+  with_tool(() => {
+    used = "supports take 0.00 m of that (0.01 cm³)\n"
+    _ = run_command("build - -o rail.fts", input: "box 12.4 4.6 0.6  move 0 0 0.5 box 12.4 7.8 0.4")
+    expect run_command("slice rail.fts -o job --supports bed")
+      == CommandResult { stdout: "sliced 5 layers\n" }
+    expect run_command("print job").stdout
+      == "printed 5 layers in 0 h 1 min, with 0.03 m of filament (0.08 cm³)\n" + used
+
+    slot = "subtract \{ box 14.5 7 1.6  move 0 1 0 box 20 3 0.8 }"
+    _ = run_command("build - -o slot.fts", input: slot)
+    expect run_command("slice slot.fts -o job --supports bed")
+      == CommandResult { stdout: "sliced 8 layers\n", stderr: overhang_warning("1 layer has", 7) }
+    expect run_command("slice slot.fts -o job --supports all")
+      == CommandResult { stdout: "sliced 8 layers\n" }
+    expect run_command("print job").stdout
+      == "printed 8 layers in 0 h 1 min, with 0.05 m of filament (0.13 cm³)\n" + used
+  })
+}
+
 test "slice says that it's the bounds that don't fit, and how large they are" with scenarios {
   with_tool(() => {
     (text, sizes) = each(

@@ -52,3 +52,10 @@ END
 check block '1146904136 3339329' <<END
 box 200 200 100
 END
+
+# The usual rows of pillars carry all of these roofs.
+for supports in bed all; do
+  echo 'box 12 40 10  move 0 0 6 box 15.8 40 2' \
+    | check 'rail along y' '4183075355 227623' --supports $supports
+  echo 'box 4 4 20  move 0 0 11 box 40 40 2' | check table '1285161607 238100' --supports $supports
+done
