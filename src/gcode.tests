@@ -1,7 +1,7 @@
 import math { tau }
 import random
 import ./crew { Board, Schedule, Worker }
-import ./helpers { random_script, random_shelves, tree_of }
+import ./helpers { random_lips, random_script, random_shelves, tree_of }
 import ./plain { Picture }
 import ./printer { Printer }
 import ./prune
@@ -313,12 +313,11 @@ test "a shallow cone has support in all but its last two layers" {
   expect directions(gcode)[18..] == "--"
 }
 
-// Whether one of the lines is a roof's, and passes within `reach` micrometers of a place on the
-// bed.
-fn has_roof(lines: [(Point, Point)], x: Int, y: Int, reach: Int = 250) -> Bool {
+// Whether one of the lines is a roof's, and passes within 0.25 mm of a place on the bed.
+fn has_roof(lines: [(Point, Point)], x: Int, y: Int) -> Bool {
   lines.any(((from, to)) => {
     (dx, dy) = (x - from.x, max(apart(y, y, from.y, to.y), 0))
-    from.x == to.x and dx * dx + dy * dy <= reach * reach
+    from.x == to.x and dx * dx + dy * dy <= 250 * 250
   })
 }
 
@@ -528,6 +527,52 @@ fn touches(a: (Point, Point), b: (Point, Point)) -> Bool {
 
 fn apart(from: Int, to: Int, other_from: Int, other_to: Int) -> Int {
   max(min(from, to) - max(other_from, other_to), min(other_from, other_to) - max(from, to))
+}
+
+// Returns the layers with a place that's held and has room for 0.3 mm all round, but has no line of
+// roof within 0.25 mm of it in the G-code.
+fn layers_in_midair(text: Str, height: LayerHeight, supports: Supports, gcode: Str) -> List<Int> {
+  bounds = prune.tight_bounds(tree_of(text))
+  layers = plain.parts(tree_of(text), Grid.over(bounds, 50, height))
+  (room, lines) = (plain.rooms(layers, bounds, supports), support_in(gcode, height))
+  left = (printer.space_size - (bounds.high.x - bounds.low.x)) / 2 + 25
+  front = (printer.space_size - (bounds.high.y - bounds.low.y)) / 2 + 25
+  var found = List<Int>()
+  for n in 3..layers.size - 1 {
+    held = plain.held(layers, room, n)
+    for y in 0..held.height {
+      for x in 0..held.width {
+        if held.has(x, y)
+            and room[n - 2].has_disc(x, y, 6 * 6)
+            and not has_roof(lines[n - 2], left + 50 * x, front + 50 * y) {
+          found.push_unique(n)
+        }
+      }
+    }
+  }
+
+  found
+}
+
+test "a lip or a slot is held up, whichever way it runs" (seed: u32, height: LayerHeight) {
+  set_time_limit(120s)
+  var rng = random.new(seed)
+  (text, supports) = (random_lips(edit rng, height), [Supports.bed, :all][rng.below(2)])
+  (gcode, job) = gcode_of(text, height, solid, supports)
+  expect layers_in_midair(text, height, supports, gcode) == []
+  expect supports is :bed or job.unheld is none
+}
+
+test "any overhang with room all round has a roof, or is warned of" (
+  seed: u32,
+  height: LayerHeight,
+) {
+  set_time_limit(120s)
+  (text, supports) = random_overhangs(seed, height)
+  (gcode, job) = gcode_of(text, height, solid, supports) catch :too_thin { return }
+  in_midair = layers_in_midair(text, height, supports, gcode)
+  lowest = in_midair.first() else return
+  expect job.unheld is some(warned) and warned.layers >= in_midair.size and warned.first <= lowest
 }
 
 // Takes the support out of each layer, and then leaves out the layers that have nothing else.

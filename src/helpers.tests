@@ -63,6 +63,21 @@ pub fn random_shelves(edit rng: random.Rng, height: Int) -> Text {
   text + " }"
 }
 
+// Returns a script for a rail, a lid or a block with a slot, whose overhangs may lie between two
+// rows of pillars. It's up to 10 mm across, and 8 layers of `height` micrometers tall.
+pub fn random_lips(edit rng: random.Rng, height: Int) -> Text {
+  (length, width, lip) = (2.0 + 3.0 * rng.float(), 2.0 + 3.0 * rng.float(), 1.2 + rng.float())
+  shape = [
+    "box {length} {width} 6  move 0 0 4 box {length} {width + 2.0 * lip} 2",
+    "box {length / 2.0} {width} 6  move 0 0 4 box {length / 2.0 + lip} {width + 2.0 * lip} 2",
+    "cylinder {width / 2.0} 6  move 0 0 4 cylinder {width / 2.0 + lip} 2",
+    "subtract \{ box {length} 7 8  move 0 {width - 3.5} {-rng.below(2)} box 9 {lip + 0.6} 6 }",
+  ][rng.below(4)]
+
+  degrees = [0.0, 0.0, 90.0, 10.0 * rng.float(), 180.0 * rng.float()][rng.below(5)]
+  "scale 1 1 {height}e-3 turn z {degrees} add \{ {shape} }"
+}
+
 // Returns a script for a part that's some 10 mm across, and has a long run of overlapping spheres.
 pub fn random_sweep(edit rng: random.Rng) -> Text {
   (count, radius) = (rng.between(64, 400), F64(rng.between(10, 30)) / 10.0)

@@ -26,12 +26,15 @@ pub fn Picture.has(self, x: Int, y: Int) -> Bool {
   0 <= x < @width and 0 <= y < @height and @cells[y * @width + x]
 }
 
-pub fn Picture.shrunk(self) -> Picture { Picture.of(@width, @height, (x, y) => @has_disc(x, y)) }
+pub fn Picture.shrunk(self) -> Picture {
+  Picture.of(@width, @height, (x, y) => @has_disc(x, y, 18))
+}
 
-fn Picture.has_disc(self, x: Int, y: Int) -> Bool {
-  for dy in -4..=4 {
-    for dx in -4..=4 {
-      if dx * dx + dy * dy <= 18 and not @has(x + dx, y + dy) { return false }
+pub fn Picture.has_disc(self, x: Int, y: Int, radius_squared: Size) -> Bool {
+  radius = radius_squared.isqrt()
+  for dy in -radius..=radius {
+    for dx in -radius..=radius {
+      if dx * dx + dy * dy <= radius_squared and not @has(x + dx, y + dy) { return false }
     }
   }
 
@@ -288,7 +291,7 @@ pub fn parts(root: [u8], grid: Grid) -> List<Picture> {
   found + [nothing]
 }
 
-fn rooms(layers: [Picture], bounds: Bounds, supports: Supports) -> List<Picture> {
+pub fn rooms(layers: [Picture], bounds: Bounds, supports: Supports) -> List<Picture> {
   near = layers.map(layer => layer.spread())
   var found: List<Picture> = [layers[0]]
   for n in 1..layers.size - 1 {
@@ -304,7 +307,7 @@ fn rooms(layers: [Picture], bounds: Bounds, supports: Supports) -> List<Picture>
   found
 }
 
-fn held(layers: [Picture], room: [Picture], n: Int) -> Picture {
+pub fn held(layers: [Picture], room: [Picture], n: Int) -> Picture {
   near = layers[n - 1].spread()
   Picture.of(near.width, near.height, (x, y) => {
     layers[n].has(x, y) and not near.has(x, y) and room[n - 2].has(x, y)
