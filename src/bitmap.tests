@@ -31,6 +31,22 @@ test "shrinking across squares gives the plain version's samples" (seed: u32) {
   }
 }
 
+test "trimming keeps the samples that have all their neighbors, and widens shrinking's disc" (
+  seed: u32,
+) {
+  var rng = random.new(seed)
+  picture = random_picture(edit rng)
+  var trimmed = Bitmap.new(picture.width, picture.height), shrunk = copy trimmed
+  trimmed.trim_from(bitmap_of(picture.width, picture.height, (x, y) => picture.has(x, y)))
+  shrunk.shrink_from(trimmed)
+  for y in 0..trimmed.height {
+    for x in 0..trimmed.width {
+      expect trimmed.has(x, y) == picture.has_disc(x, y, 2)
+      expect shrunk.has(x, y) == picture.has_disc(x, y, 32)
+    }
+  }
+}
+
 test "a wall reaches and misses the plain version's samples" (seed: u32) {
   var rng = random.new(seed)
   picture = random_picture(edit rng)
