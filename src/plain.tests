@@ -314,12 +314,35 @@ pub fn held(layers: [Picture], room: [Picture], n: Int) -> Picture {
   })
 }
 
+// Returns the stretches of the roof's lines in layer n that are within 0.2 mm, along each axis, of
+// a held place with room for 0.3 mm all round, less a sample, and that none of the lines covers.
+fn missing(layers: [Picture], room: [Picture], n: Int, lines: [Strip]) -> List<Strip> {
+  above = held(layers, room, n + 2)
+  roomy =
+    Picture.of(above.width, above.height, (x, y) => above.has(x, y) and room[n].has_disc(x, y, 32))
+  var found = List<Strip>()
+  for x in 4..roomy.width by 8 {
+    for (front, back) in stretches(roomy.height, y => roomy.reaches(x, y)) {
+      if not lines.any(
+        line => line.left == x == line.right and line.front <= front and back <= line.back
+      ) {
+        found.push(Strip { left: x, front, right: x, back })
+      }
+    }
+  }
+
+  found
+}
+
 // Returns the numbers of the layers that `slice` warns of, given what `parts` returns.
 pub fn unheld(layers: [Picture], bounds: Bounds, supports: Supports) -> List<Int> {
   (chosen, most) = (rooms(layers, bounds, supports), rooms(layers, bounds, :all))
-  List
-    .filled_by(layers.size, n => n)
-    .filter(n => { n >= 2 and held(layers, chosen, n) != held(layers, most, n) })
+  lines = support(layers, bounds, supports)
+  List.filled_by(layers.size, n => n).filter(n => {
+    n >= 2
+      and (held(layers, chosen, n) != held(layers, most, n)
+        or not missing(layers, chosen, n - 2, lines[n - 2]).is_empty())
+  })
 }
 
 // Returns the lines of support in each of those layers.

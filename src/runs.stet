@@ -86,3 +86,12 @@ pub fn has_any(runs: [Run], low: Int, high: Int, first: Int, last: Int) -> Bool 
 
   false
 }
+
+// Whether one of the runs has all of the other's samples.
+pub fn has_all(runs: [Run], other: Run) -> Bool {
+  at = runs.partition_point(run => (run.line, run.last) < (other.line, other.last))
+  runs.get(at) is some(run)
+    and run.line == other.line
+    and run.first <= other.first
+    and other.last <= run.last
+}

@@ -48,10 +48,18 @@ fn add_back_and_forth(lines: [Run], spot: fn(Int, Int) -> Spot, edit out: Paths)
   }
 }
 
-// All that's kept of a layer on the way up. Of the pillars' rows, `roofed` has what's in a roof,
-// and `open` the rest of the room. `footings` is where the layer below has no room, so that a line
-// there stands on the bed or the part.
-data Site { roofs: List<Run>, roofed: List<Run>, open: List<Run>, footings: Level }
+// All that's kept of a layer on the way up. `needed` has the stretches of its roofs' lines that the
+// overhangs can't do without. Of the pillars' rows, `roofed` has what's in a roof, and `open` the
+// rest of the room. `footings` is where the layer below has no room, so that a line there stands on
+// the bed or the part. `holds_all` is false if only `all` has room under one of the overhangs.
+data Site {
+  roofs: List<Run>,
+  needed: List<Run>,
+  roofed: List<Run>,
+  open: List<Run>,
+  footings: Level,
+  holds_all: Bool,
+}
 
 // `fetch` is asked for each layer in turn. It returns false if the layer repeats the one below.
 pub fn plan(bounds: Bounds, grid: Grid, supports: Supports, fetch: fn(edit Layer) -> Bool) -> Plan {
@@ -62,7 +70,25 @@ pub fn plan(bounds: Bounds, grid: Grid, supports: Supports, fetch: fn(edit Layer
     if finder.number > overhang.drop { sites.push(surveyor.survey(finder)) }
   }
 
-  Plan { levels: build(sites), unheld: surveyor.unheld }
+  levels = build(sites)
+  Plan { levels, unheld: count_unheld(levels, sites) }
+}
+
+// It goes by the lines that are laid, so no roof that's needed can be left out without a warning.
+fn count_unheld(levels: [Level], sites: [Site]) -> Unheld? {
+  var unheld: Unheld? = none
+  for at, site in sites {
+    if not site.holds_all or not site.missing_from(levels[at]).is_empty() {
+      unheld = overhang.with_layer(unheld, at + 1 + overhang.drop)
+    }
+  }
+
+  unheld
+}
+
+// Returns the stretches of roof that are needed, and aren't laid.
+fn Site.missing_from(self, level: Level) -> List<Run> {
+  @needed.filter(run => not runs.has_all(level.roofs, run))
 }
 
 fn build(sites: [Site]) -> List<Level> {
@@ -154,9 +180,9 @@ type Surveyor {
   room: Room,
   first_row: Size,
   roof: Bitmap,
+  roomy: Bitmap,
   scratch: Bitmap,
   lines: Lines,
-  unheld: Unheld? = none,
 }
 
 fn Surveyor.new(bounds: Bounds, grid: Grid, supports: Supports) -> Surveyor {
@@ -165,6 +191,7 @@ fn Surveyor.new(bounds: Bounds, grid: Grid, supports: Supports) -> Surveyor {
     room: Room.new(bounds, grid, supports),
     first_row: middle_row % pillar_spacing,
     roof: Bitmap.new(grid.columns, grid.rows),
+    roomy: Bitmap.new(grid.columns, grid.rows),
     scratch: Bitmap.new(grid.columns, grid.rows),
     lines: Lines.new(grid.columns, grid.rows, true),
   }
@@ -173,18 +200,21 @@ fn Surveyor.new(bounds: Bounds, grid: Grid, supports: Supports) -> Surveyor {
 fn Surveyor.survey(edit self, finder: Finder) -> Site {
   @room.rise(finder)
   @scratch.clip_from(finder.overhangs, :outside, @room.here)
-  if not @scratch.is_empty() { @unheld = overhang.with_layer(@unheld, finder.number) }
+  holds_all = @scratch.is_empty()
 
   @find_roof(finder.overhangs)
+  needed = @find_needed(finder.overhangs)
   @scratch.clip_from(@roof, :outside, @room.below)
   Site {
     roofs: along_y(@roof, edit @lines),
+    needed,
     roofed: @along_x((column, y) => @roof.word(column, y)),
     open: @along_x((column, y) => @room.here.word(column, y) & ~@roof.word(column, y)),
     footings: Level {
       pillars: @along_x((column, y) => @room.here.word(column, y) & ~@room.below.word(column, y)),
       roofs: along_y(@scratch, edit @lines),
     },
+    holds_all,
   }
 }
 
@@ -198,6 +228,19 @@ fn Surveyor.find_roof(edit self, overhangs: Bitmap) {
 
   swap(edit @roof, edit @scratch)
   @roof.clip_from(@scratch, :inside, @room.here)
+}
+
+// A place in an overhang is *roomy* if there's room for 0.3 mm all round it, less a sample. This
+// returns the stretches of the roof's lines that are within 0.2 mm of one, along each axis.
+fn Surveyor.find_needed(edit self, overhangs: Bitmap) -> List<Run> {
+  if @roof.is_empty() { return [] }
+
+  // The roof takes all the room that's near an overhang, and it's smaller than the room.
+  @roomy.trim_from(@roof)
+  @scratch.shrink_from(@roomy)
+  @roomy.clip_from(overhangs, :inside, @scratch)
+  @scratch.select_from(@roof, @roomy, :reached)
+  along_y(@scratch, edit @lines)
 }
 
 // Returns the runs in the pillars' rows, given each word of a row.

@@ -38,6 +38,14 @@ test "a roof in a slot is left out, unless a row of pillars goes through that" {
   expect planned.levels.any(level => level != Level {}) == has_support and planned.unheld is none
 }
 
+// The groove's room is too narrow for a pillar, and one of the roof's lines is right over it.
+const grooved_slot =
+  "subtract \{ box 6 6 2  move 0 0 0.3 box 4 9 0.6  move 0.025 0 0 box 0.75 9 0.8 }"
+
+test "a layer is warned of if a roof that it needs would rest on nothing" {
+  expect plan_of(grooved_slot, :all).unheld == Unheld { layers: 1, first: 9 }
+}
+
 // The slot's room is between two of a roof's lines. The notch's roof reaches across it in layer 9.
 test "pillars are left out above a roof that has no line to carry them" {
   text = "subtract \{ box 6 6 4  move 0.2 0 -1 box 1.5 9 5.2  move 3 0 -2 box 2.8 9 4 }"
