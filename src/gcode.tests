@@ -1,7 +1,7 @@
 import math { tau }
 import random
 import ./crew { Board, Schedule, Worker }
-import ./helpers { random_lips, random_script, random_shelves, tree_of }
+import ./helpers { grooved_slot, random_lips, random_script, random_shelves, tree_of }
 import ./plain { Picture }
 import ./printer { Printer }
 import ./prune
@@ -497,6 +497,16 @@ test "support never fuses to the part, and never starts in midair" (
 ) {
   set_time_limit(120s)
   (text, supports) = random_overhangs(seed, height)
+  check_support(text, height, supports)
+}
+
+test "nor does the support under a lip or a slot" (seed: u32, height: LayerHeight) {
+  set_time_limit(120s)
+  var rng = random.new(seed)
+  check_support(random_lips(edit rng, height), height, [Supports.bed, :all][rng.below(2)])
+}
+
+fn check_support(text: Str, height: LayerHeight, supports: Supports) {
   (gcode, _) = gcode_of(text, height, solid, supports) catch :too_thin { return }
   bounds = prune.tight_bounds(tree_of(text))
   layers = plain.parts(tree_of(text), Grid.over(bounds, 50, height))
@@ -508,6 +518,7 @@ test "support never fuses to the part, and never starts in midair" (
       expect not is_within(600, layers[n], places)
       expect not is_within(300, layers[n - 1], places) and not is_within(300, layers[n + 1], places)
       expect supports is :all or not is_within(600, beneath, places)
+      expect lines[n].count(other => runs_beside((from, to), other)) == 1
 
       if n == 1 or lines[n - 1].any(below => touches((from, to), below)) { continue }
       expect supports is :all and [1, 2].any(down => {
@@ -523,6 +534,13 @@ test "support never fuses to the part, and never starts in midair" (
 // Whether two lines, seen from above, come within half a line's width along each axis.
 fn touches(a: (Point, Point), b: (Point, Point)) -> Bool {
   apart(a.0.x, a.1.x, b.0.x, b.1.x) < 200 and apart(a.0.y, a.1.y, b.0.y, b.1.y) < 200
+}
+
+// Whether two lines are parallel, and less than a line's width apart. Each runs beside itself.
+fn runs_beside(a: (Point, Point), b: (Point, Point)) -> Bool {
+  (dx, dy) = (apart(a.0.x, a.1.x, b.0.x, b.1.x), apart(a.0.y, a.1.y, b.0.y, b.1.y))
+  (a.0.y == a.1.y and b.0.y == b.1.y and dx <= 0 and dy < 400)
+    or (a.0.x == a.1.x and b.0.x == b.1.x and dy <= 0 and dx < 400)
 }
 
 fn apart(from: Int, to: Int, other_from: Int, other_to: Int) -> Int {
@@ -571,8 +589,15 @@ test "any overhang with room all round has a roof, or is warned of" (
   (text, supports) = random_overhangs(seed, height)
   (gcode, job) = gcode_of(text, height, solid, supports) catch :too_thin { return }
   in_midair = layers_in_midair(text, height, supports, gcode)
-  lowest = in_midair.first() else return
-  expect job.unheld is some(warned) and warned.layers >= in_midair.size and warned.first <= lowest
+  expect in_midair.all(n => {
+    job.unheld is some(warned) and warned.layers >= in_midair.size and warned.first <= n
+  })
+}
+
+test "where no extra line can carry a roof, that's the layer that's warned of" {
+  (gcode, job) = gcode_of(grooved_slot, 200, solid, :all)
+  expect layers_in_midair(grooved_slot, 200, :all, gcode) == [9]
+  expect job.unheld == Unheld { layers: 1, first: 9 }
 }
 
 // Takes the support out of each layer, and then leaves out the layers that have nothing else.

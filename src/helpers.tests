@@ -78,6 +78,10 @@ pub fn random_lips(edit rng: random.Rng, height: Int) -> Text {
   "scale 1 1 {height}e-3 turn z {degrees} add \{ {shape} }"
 }
 
+// The groove's room is too narrow for a pillar, and a line of the slot's roof is right over it.
+pub const grooved_slot =
+  "subtract \{ box 6 6 2  move 0 0 0.3 box 4 9 0.6  move 0.025 0 0 box 0.75 9 0.8 }"
+
 // Returns a script for a part that's some 10 mm across, and has a long run of overlapping spheres.
 pub fn random_sweep(edit rng: random.Rng) -> Text {
   (count, radius) = (rng.between(64, 400), F64(rng.between(10, 30)) / 10.0)

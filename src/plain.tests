@@ -347,33 +347,57 @@ pub fn unheld(layers: [Picture], bounds: Bounds, supports: Supports) -> List<Int
 
 // Returns the lines of support in each of those layers.
 pub fn support(layers: [Picture], bounds: Bounds, supports: Supports) -> List<List<Strip>> {
-  (room, width, height) = (rooms(layers, bounds, supports), layers[0].width, layers[0].height)
-  var lines = List.filled(layers.size, List<Strip>()), filled = copy layers[0]
-  for n in reverse 1..layers.size - 2 {
-    var roof = held(layers, room, n + 2)
-    if roof.cells.has(true) {
-      for _ in 0..8 { roof = roof.spread() }
+  (room, middle) = (rooms(layers, bounds, supports), (bounds.high.y - bounds.low.y) / 100)
+  var roofs = List.filled(layers.size, layers[0])
+  for n in 1..layers.size - 2 {
+    roofs[n] = held(layers, room, n + 2)
+    if roofs[n].cells.has(true) {
+      for _ in 0..8 { roofs[n] = roofs[n].spread() }
     }
+  }
 
+  usual = lines_under(roofs, room, supports, (_, _, y) => (y - middle) % 40 == 0)
+  var extra = Set<(Int, Int, Int)>()
+  for n in 1..layers.size - 2 {
+    for strip in missing(layers, room, n, usual[n]) {
+      rows = List.filled_by(strip.back + 1, y => strip.back - y).filter(y => (y - middle) % 8 == 0)
+      row = rows.min_by(y => (2 * y - strip.front - strip.back).abs()) else panic("it's 9 long")
+      for x in strip.left - 20..=strip.left + 20 { extra.add((n, x, row)) }
+    }
+  }
+
+  lines_under(roofs, room, supports, (n, x, y) => (y - middle) % 40 == 0 or extra.has((n, x, y)))
+}
+
+// `has_pillar` says whether one goes down from a sample of a layer's roof.
+fn lines_under(
+  roofs: [Picture],
+  room: [Picture],
+  supports: Supports,
+  has_pillar: fn(Int, Int, Int) -> Bool,
+) -> List<List<Strip>> {
+  (width, height) = (room[0].width, room[0].height)
+  var lines = List.filled(roofs.size, List<Strip>()), filled = copy room[0]
+  for n in reverse 1..roofs.size - 2 {
+    roof = roofs[n]
     filled = Picture.of(width, height, (x, y) => {
-      room[n].has(x, y) and (roof.has(x, y) or filled.has(x, y))
+      room[n].has(x, y) and (filled.has(x, y) or (roof.has(x, y) and has_pillar(n, x, y)))
     })
 
     for y in 0..height {
-      if (y - (bounds.high.y - bounds.low.y) / 100) % 40 != 0 { continue }
       for (left, right) in stretches(width, x => filled.has(x, y) and not roof.has(x, y)) {
         lines[n].push(Strip { left, front: y, right, back: y })
       }
     }
 
     for x in 4..width by 8 {
-      for (front, back) in stretches(height, y => filled.has(x, y) and roof.has(x, y)) {
+      for (front, back) in stretches(height, y => room[n].has(x, y) and roof.has(x, y)) {
         lines[n].push(Strip { left: x, front, right: x, back })
       }
     }
   }
 
-  for n in 2..layers.size {
+  for n in 2..roofs.size {
     lines[n] = lines[n].filter(line => {
       lines[n - 1].any(other => line.overlaps(other))
         or (supports is :all and not room[n - 1].has_all(line))

@@ -37,6 +37,9 @@ pub inline fn add_line(edit out: List<Run>, line: Int, count: Size, word: fn(Int
   }
 }
 
+// Puts any runs in order, and joins those that touch.
+pub fn tidied(runs: [Run]) -> List<Run> { union(runs.sorted_by(run => (run.line, run.first)), []) }
+
 pub fn union(a: [Run], b: [Run]) -> List<Run> {
   var out = List<Run>(), i = 0, j = 0
   while i < a.size or j < b.size {

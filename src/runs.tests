@@ -34,6 +34,7 @@ test "runs are joined and intersected as their samples would be" (seed: u32) {
   (one, other) = (random_picture(edit rng), random_picture(edit rng))
   (a, b) = (plain_runs((x, y) => one.has(x, y)), plain_runs((x, y) => other.has(x, y)))
   expect union(a, b) == plain_runs((x, y) => one.has(x, y) or other.has(x, y))
+  expect tidied(b + a) == union(a, b)
   expect intersection(a, b) == plain_runs((x, y) => one.has(x, y) and other.has(x, y))
 }
 

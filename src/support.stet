@@ -14,8 +14,12 @@ import ./toolpath { Layer }
 // A roof spreads this many times from its overhang, which takes it about 2.4 mm.
 const roof_spreads = 8
 
-// These are in samples. A line lies over those that are up to `half_width` from its middle.
+// These are in samples. The rows that may have pillars are a line's width apart, and every fifth is
+// a usual one. An extra pillar goes `extra_reach` to each side of the line that it's to carry.
 const pillar_spacing = 5 * samples_per_line
+const extra_reach = pillar_spacing / 2
+
+// So are these. A line lies over the samples that are up to `half_width` from its middle.
 const shortest_run = samples_per_line / 2
 const half_width = samples_per_line / 2 - 1
 
@@ -63,14 +67,15 @@ data Site {
 
 // `fetch` is asked for each layer in turn. It returns false if the layer repeats the one below.
 pub fn plan(bounds: Bounds, grid: Grid, supports: Supports, fetch: fn(edit Layer) -> Bool) -> Plan {
-  var finder = Finder.new(grid), surveyor = Surveyor.new(bounds, grid, supports)
+  middle_row = (bounds.high.y - bounds.low.y) / 2 / grid.pitch
+  var finder = Finder.new(grid), surveyor = Surveyor.new(bounds, grid, supports, middle_row)
   var layer = Layer.new(grid), sites = List<Site>()
   for _ in 0..grid.layers {
     _ = finder.climb(edit layer, fetch)
     if finder.number > overhang.drop { sites.push(surveyor.survey(finder)) }
   }
 
-  levels = build(sites)
+  levels = build(sites, middle_row)
   Plan { levels, unheld: count_unheld(levels, sites) }
 }
 
@@ -91,10 +96,42 @@ fn Site.missing_from(self, level: Level) -> List<Run> {
   @needed.filter(run => not runs.has_all(level.roofs, run))
 }
 
-fn build(sites: [Site]) -> List<Level> {
+// Extra pillars are only added for the roofs that are needed, and that the usual ones don't carry.
+fn build(sites: [Site], middle_row: Int) -> List<Level> {
   claim result.size == sites.size and are_sound(result, sites)
 
-  pillars = lower_pillars(sites)
+  var tops =
+    sites.map(site => site.roofed.filter(run => (run.line - middle_row) % pillar_spacing == 0))
+  levels = stack(sites, tops)
+  var has_extras = false
+  for at, site in sites {
+    missing = site.missing_from(levels[at])
+    if missing.is_empty() { continue }
+    extras = runs.intersection(rows_across(missing, middle_row), site.roofed)
+    tops[at] = runs.union(tops[at], extras)
+    has_extras = true
+  }
+
+  if has_extras { stack(sites, tops) } else { levels }
+}
+
+// Returns a run across each stretch, in the row that's nearest to its middle. A needed stretch is
+// longer than the rows are apart, so that row always crosses it.
+fn rows_across(stretches: [Run], middle_row: Int) -> List<Run> {
+  across = stretches.map(run => {
+    farthest = (run.first + run.last + samples_per_line) / 2
+    row = farthest - (farthest - middle_row).floor_mod(samples_per_line)
+    Run { line: i16(row), first: run.line - extra_reach, last: run.line + extra_reach }
+  })
+
+  runs.tidied(across)
+}
+
+// `tops` has the runs of each layer's roof that pillars go down from.
+fn stack(sites: [Site], tops: [List<Run>]) -> List<Level> {
+  claim result.size == sites.size and are_sound(result, sites)
+
+  pillars = lower_pillars(sites, tops)
   var levels = List<Level>()
   for at, site in sites {
     levels.push(resting(pillars[at], site, levels.last() else Level {}))
@@ -132,15 +169,16 @@ spec fn shares_a_sample(a: Run, b: Run) -> Bool {
 // Whether the run comes to less than half a line's width from a line that's across it.
 spec fn reaches(run: Run, across: Int) -> Bool { run.first - 4 < across < run.last + 4 }
 
-// Returns each layer's pillars. They go down from every roof until they first have no room.
-fn lower_pillars(sites: [Site]) -> List<List<Run>> {
+// Returns each layer's pillars. They go down from their tops until they first have no room, and any
+// roof on the way replaces them.
+fn lower_pillars(sites: [Site], tops: [List<Run>]) -> List<List<Run>> {
   claim result.size == sites.size
   claim every at, site in sites { are_within(result[at], site.open) }
 
-  var pillars = List.filled(sites.size, List<Run>())
-  for above in reverse 1..sites.size {
-    load = runs.union(pillars[above], sites[above].roofed)
-    pillars[above - 1] = runs.intersection(load, sites[above - 1].open)
+  var pillars = List.filled(sites.size, List<Run>()), load = List<Run>()
+  for at, site in reverse sites {
+    pillars[at] = runs.intersection(load, site.open)
+    load = runs.union(pillars[at], runs.union(tops[at], runs.intersection(load, site.roofed)))
   }
 
   pillars
@@ -185,11 +223,10 @@ type Surveyor {
   lines: Lines,
 }
 
-fn Surveyor.new(bounds: Bounds, grid: Grid, supports: Supports) -> Surveyor {
-  middle_row = (bounds.high.y - bounds.low.y) / 2 / grid.pitch
+fn Surveyor.new(bounds: Bounds, grid: Grid, supports: Supports, middle_row: Size) -> Surveyor {
   Surveyor {
     room: Room.new(bounds, grid, supports),
-    first_row: middle_row % pillar_spacing,
+    first_row: middle_row % samples_per_line,
     roof: Bitmap.new(grid.columns, grid.rows),
     roomy: Bitmap.new(grid.columns, grid.rows),
     scratch: Bitmap.new(grid.columns, grid.rows),
@@ -204,16 +241,14 @@ fn Surveyor.survey(edit self, finder: Finder) -> Site {
 
   @find_roof(finder.overhangs)
   needed = @find_needed(finder.overhangs)
-  @scratch.clip_from(@roof, :outside, @room.below)
+  footings = @find_footings()
+  @scratch.clip_from(@room.here, :outside, @roof)
   Site {
     roofs: along_y(@roof, edit @lines),
     needed,
-    roofed: @along_x((column, y) => @roof.word(column, y)),
-    open: @along_x((column, y) => @room.here.word(column, y) & ~@roof.word(column, y)),
-    footings: Level {
-      pillars: @along_x((column, y) => @room.here.word(column, y) & ~@room.below.word(column, y)),
-      roofs: along_y(@scratch, edit @lines),
-    },
+    roofed: along_x(@roof, @first_row),
+    open: along_x(@scratch, @first_row),
+    footings,
     holds_all,
   }
 }
@@ -243,11 +278,25 @@ fn Surveyor.find_needed(edit self, overhangs: Bitmap) -> List<Run> {
   along_y(@scratch, edit @lines)
 }
 
-// Returns the runs in the pillars' rows, given each word of a row.
-fn Surveyor.along_x(self, word: fn(Int, Int) -> u64) -> List<Run> {
+fn Surveyor.find_footings(edit self) -> Level {
+  @scratch.clip_from(@room.here, :outside, @room.below)
+  pillars = along_x(@scratch, @first_row)
+  @scratch.clip_from(@roof, :outside, @room.below)
+  Level { pillars, roofs: along_y(@scratch, edit @lines) }
+}
+
+// Returns the runs in the rows that may have pillars.
+fn along_x(area: Bitmap, first_row: Size) -> List<Run> {
+  if area.is_empty() { return [] }
   var found = List<Run>()
-  for y in @first_row..@roof.height by pillar_spacing {
-    runs.add_line(edit found, y, @roof.squares.columns, column => word(column, y))
+  for y in first_row..area.height by samples_per_line {
+    slots = area.squares.row(y / bitmap.square_size)[1..]
+    runs.add_line(
+      edit found,
+      y,
+      area.squares.columns,
+      at => area.squares.words[slots[at]][y % bitmap.square_size],
+    )
   }
 
   found

@@ -1,7 +1,7 @@
 import random
 import ./crew { Board, Schedule, Worker }
 import ./gcode
-import ./helpers { bitmap_of, random_shelves, tree_of }
+import ./helpers { bitmap_of, grooved_slot, random_lips, random_shelves, tree_of }
 import ./plain { Strip }
 import ./prune
 import ./toolpath { Style }
@@ -32,18 +32,40 @@ test "a shelf over a plate, worked by hand" {
     == Plan { levels: List.filled(5, Level {}), unheld: Unheld { layers: 1, first: 7 } }
 }
 
-test "a roof in a slot is left out, unless a row of pillars goes through that" {
+test "a roof in a narrow slot is left out, unless a row of pillars goes through that" {
   (y, has_support) = each((0, true), (1, false))
   planned = plan_of("subtract \{ box 6 6 2  move 0 {y} -1 box 9 1.6 3.2 }", each(:bed, :all))
   expect planned.levels.any(level => level != Level {}) == has_support and planned.unheld is none
 }
 
-// The groove's room is too narrow for a pillar, and one of the roof's lines is right over it.
-const grooved_slot =
-  "subtract \{ box 6 6 2  move 0 0 0.3 box 4 9 0.6  move 0.025 0 0 box 0.75 9 0.8 }"
+// The slot's room is rows 69 to 90, and the usual pillars are in rows 20, 60 and 100.
+test "a wider slot gets one extra line, near its middle, worked by hand" {
+  planned = plan_of("subtract \{ box 1.2 6 1  move 0 1 -0.2 box 9 2.3 1 }", each(:bed, :all))
+  pillars: List<Run> = [Run { line: 76, first: 0, last: 23 }]
+  roofs = [i16(4), 12, 20].map(line => Run { line, first: 69, last: 90 })
+  expect planned
+    == Plan { levels: [Level { pillars }, Level { pillars }, Level { roofs }], unheld: none }
+}
+
+test "a slot of 1.8 mm and a lip of 1.2 mm have just enough room for a roof, wherever they lie" {
+  shift = 0.03 * F64(each(0..70))
+  (text, lines) = each(
+    ("subtract \{ box 2 9 1  move 0 {shift} -0.2 box 9 1.8 1 }", 5),
+    ("box 2 {1.0 + 2.0 * shift} 1  move 0 0 0.4 box 2 {3.4 + 2.0 * shift} 0.2", 10),
+  )
+
+  planned = plan_of(text, :bed)
+  expect planned.unheld is none and planned.levels[2].roofs.size == lines
+}
 
 test "a layer is warned of if a roof that it needs would rest on nothing" {
   expect plan_of(grooved_slot, :all).unheld == Unheld { layers: 1, first: 9 }
+}
+
+test "a layer that's unheld in two ways counts once" {
+  needed: List<Run> = [Run { line: 4, first: 0, last: 9 }, Run { line: 12, first: 0, last: 9 }]
+  site = Site { roofs: needed, needed, roofed: [], open: [], footings: Level {}, holds_all: false }
+  expect count_unheld([Level {}], [site]) == Unheld { layers: 1, first: 3 }
 }
 
 // The slot's room is between two of a roof's lines. The notch's roof reaches across it in layer 9.
@@ -65,10 +87,7 @@ test "a roof reaches 2 to 3 mm beyond its overhang all round, with half a line t
   }
 }
 
-test "the support of any pile of shelves is the plain version's" (seed: u32) {
-  set_time_limit(120s)
-  var rng = random.new(seed)
-  (text, supports) = (random_shelves(edit rng, 200), [Supports.bed, :all][rng.below(2)])
+fn check_with_plain(text: Str, supports: Supports) {
   root = tree_of(text)
   bounds = prune.tight_bounds(root)
   layers = plain.parts(root, Grid.over(bounds, 50, 200))
@@ -79,4 +98,20 @@ test "the support of any pile of shelves is the plain version's" (seed: u32) {
 
   warned = plain.unheld(layers, bounds, supports)
   expect planned.unheld == warned.first().map(first => Unheld { layers: warned.size, first })
+}
+
+test "the support of any pile of shelves is the plain version's" (seed: u32) {
+  set_time_limit(120s)
+  var rng = random.new(seed)
+  check_with_plain(random_shelves(edit rng, 200), [Supports.bed, :all][rng.below(2)])
+}
+
+test "so is that of any lip or slot" (seed: u32) {
+  set_time_limit(120s)
+  var rng = random.new(seed)
+  check_with_plain(random_lips(edit rng, 200), [Supports.bed, :all][rng.below(2)])
+}
+
+test "and that of a part whose roof can't all be carried" {
+  check_with_plain(grooved_slot, each(:bed, :all))
 }
