@@ -362,6 +362,26 @@ inline fn trimmed_row(words: [Square], slots: Three, k: Int) -> u64 {
   own & on_both_sides(words[slots[0]][k], own, words[slots[2]][k], 1)
 }
 
+// Takes each row of `source`, which is of the same size, eight samples at a time. It becomes the
+// eights that have any of the samples in `mask`.
+pub simd fn Bitmap.gather_from(edit self, source: Bitmap, mask: u8) {
+  lowest_bits: u64 = 0x0101_0101_0101_0101
+  @squares.clear()
+  for row in 0..@squares.rows {
+    for column, slot in source.squares.row(row)[1..] {
+      if slot == squares.empty { continue }
+      var gathered = [u64(0); square_size]
+      for k, word in source.squares.words[slot] {
+        var bits = word & (lowest_bits * mask)
+        for step in [4, 2, 1] { bits |= bits >> step }
+        gathered[k] = (bits & lowest_bits) * 0xff
+      }
+
+      @squares.put(column, row, gathered)
+    }
+  }
+}
+
 // A wall *reaches* the samples that are up to half a line's width from one of its own along each
 // axis. That's a square and not a disc, so that a wall reaches into the corners that it turns.
 pub type Selection = reached | missed

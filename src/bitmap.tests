@@ -47,6 +47,20 @@ test "trimming keeps the samples that have all their neighbors, and widens shrin
   }
 }
 
+test "gathering fills each eight samples that have one in the mask" (seed: u32, mask: u8) {
+  var rng = random.new(seed)
+  picture = random_picture(edit rng)
+  var gathered = Bitmap.new(picture.width, picture.height)
+  gathered.gather_from(bitmap_of(picture.width, picture.height, (x, y) => picture.has(x, y)), mask)
+  for y in 0..gathered.height {
+    for x in 0..gathered.width {
+      has_any =
+        [0, 1, 2, 3, 4, 5, 6, 7].any(k => (mask >> k) & 1 == 1 and picture.has(x - x % 8 + k, y))
+      expect gathered.has(x, y) == has_any
+    }
+  }
+}
+
 test "a wall reaches and misses the plain version's samples" (seed: u32) {
   var rng = random.new(seed)
   picture = random_picture(edit rng)

@@ -600,6 +600,14 @@ test "where no extra line can carry a roof, that's the layer that's warned of" {
   expect job.unheld == Unheld { layers: 1, first: 9 }
 }
 
+// The lower lip's roof leaves too little room for a pillar under the last line of the upper one's.
+test "a line that's left out isn't warned of, if the next is near enough" {
+  text = "box 12 4.89 2  move -0.65 2.4 0.2 box 8.8 5.67 0.4  move 0.3 1.73 0.4 box 12 6.22 0.4"
+  supports = each(Supports.bed, :all)
+  (gcode, job) = gcode_of(text, 200, solid, supports)
+  expect layers_in_midair(text, 200, supports, gcode) == [] and job.unheld is none
+}
+
 // Takes the support out of each layer, and then leaves out the layers that have nothing else.
 fn without_support(gcode: Str) -> Text {
   gcode.split_text("; layer ")

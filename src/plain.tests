@@ -264,12 +264,12 @@ fn Picture.has_all(self, strip: Strip) -> Bool {
   true
 }
 
-// Returns the first and last of each run of four or more samples.
-fn stretches(size: Int, has: fn(Int) -> Bool) -> List<(Int, Int)> {
+// Returns the first and last of each run of `shortest` or more samples.
+fn stretches(size: Int, has: fn(Int) -> Bool, shortest: Int = 4) -> List<(Int, Int)> {
   var found = List<(Int, Int)>(), start = 0
   for at in 0..=size {
     if has(at) { continue }
-    if at - start >= 4 { found.push((start, at - 1)) }
+    if at - start >= shortest { found.push((start, at - 1)) }
     start = at + 1
   }
 
@@ -314,19 +314,35 @@ pub fn held(layers: [Picture], room: [Picture], n: Int) -> Picture {
   })
 }
 
-// Returns the stretches of the roof's lines in layer n that are within 0.2 mm, along each axis, of
-// a held place with room for 0.3 mm all round, less a sample, and that none of the lines covers.
-fn missing(layers: [Picture], room: [Picture], n: Int, lines: [Strip]) -> List<Strip> {
+// Returns the held places over layer n that have room for 0.3 mm all round, less a sample, and have
+// no line of roof within 0.25 mm.
+fn bare(layers: [Picture], room: [Picture], n: Int, lines: [Strip]) -> Picture {
   above = held(layers, room, n + 2)
-  roomy =
-    Picture.of(above.width, above.height, (x, y) => above.has(x, y) and room[n].has_disc(x, y, 32))
+  Picture.of(above.width, above.height, (x, y) => {
+    above.has(x, y) and room[n].has_disc(x, y, 32) and not lines.any(line => line.is_roof_for(x, y))
+  })
+}
+
+fn Strip.is_roof_for(self, x: Int, y: Int) -> Bool {
+  (dx, dy) = (x - @left, y - y.clamp(@front, @back))
+  @left == @right and dx * dx + dy * dy <= 25
+}
+
+// Returns the stretches along y that get an extra pillar. Those within 0.1 mm of one of a roof's
+// lines go with that, and the others get their own, unless they're beside one of those.
+fn stretches_to_carry(places: Picture) -> List<Strip> {
   var found = List<Strip>()
-  for x in 4..roomy.width by 8 {
-    for (front, back) in stretches(roomy.height, y => roomy.reaches(x, y)) {
-      if not lines.any(
-        line => line.left == x == line.right and line.front <= front and back <= line.back
+  for x in 4..places.width by 8 {
+    on_line = stretches(places.height, y => [-2, -1, 0, 1, 2].any(dx => places.has(x + dx, y)), 1)
+    for (front, back) in on_line { found.push(Strip { left: x, front, right: x, back }) }
+    for (side, from, to) in [(x - 4, x - 4, x - 3), (x + 4, x + 3, x + 3)] {
+      for (front, back) in stretches(
+        places.height,
+        y => places.has(from, y) or places.has(to, y),
+        1,
       ) {
-        found.push(Strip { left: x, front, right: x, back })
+        if on_line.any(((first, last)) => first <= back and front <= last) { continue }
+        found.push(Strip { left: side, front, right: side, back })
       }
     }
   }
@@ -341,7 +357,7 @@ pub fn unheld(layers: [Picture], bounds: Bounds, supports: Supports) -> List<Int
   List.filled_by(layers.size, n => n).filter(n => {
     n >= 2
       and (held(layers, chosen, n) != held(layers, most, n)
-        or not missing(layers, chosen, n - 2, lines[n - 2]).is_empty())
+        or bare(layers, chosen, n - 2, lines[n - 2]).cells.has(true))
   })
 }
 
@@ -359,9 +375,9 @@ pub fn support(layers: [Picture], bounds: Bounds, supports: Supports) -> List<Li
   usual = lines_under(roofs, room, supports, (_, _, y) => (y - middle) % 40 == 0)
   var extra = Set<(Int, Int, Int)>()
   for n in 1..layers.size - 2 {
-    for strip in missing(layers, room, n, usual[n]) {
-      rows = List.filled_by(strip.back + 1, y => strip.back - y).filter(y => (y - middle) % 8 == 0)
-      row = rows.min_by(y => (2 * y - strip.front - strip.back).abs()) else panic("it's 9 long")
+    for strip in stretches_to_carry(bare(layers, room, n, usual[n])) {
+      rows = List.filled_by(strip.back + 8, y => y).filter(y => (y - middle) % 8 == 0)
+      row = rows.min_by(y => ((2 * y - strip.front - strip.back).abs(), -y)) else panic("no row")
       for x in strip.left - 20..=strip.left + 20 { extra.add((n, x, row)) }
     }
   }

@@ -90,11 +90,8 @@ pub fn has_any(runs: [Run], low: Int, high: Int, first: Int, last: Int) -> Bool 
   false
 }
 
-// Whether one of the runs has all of the other's samples.
-pub fn has_all(runs: [Run], other: Run) -> Bool {
-  at = runs.partition_point(run => (run.line, run.last) < (other.line, other.last))
-  runs.get(at) is some(run)
-    and run.line == other.line
-    and run.first <= other.first
-    and other.last <= run.last
+// Whether any line from `low` to `high` has all the samples from `first` to `last`.
+pub fn has_all(runs: [Run], low: Int, high: Int, first: Int, last: Int) -> Bool {
+  // Such a run ends no sooner than `last`, and starts no later than `first`.
+  has_any(runs, low, high, last, first)
 }

@@ -50,13 +50,14 @@ test "a search finds any run that's in its rectangle" (seed: u32) {
   }
 }
 
-test "a run is found to be covered just when all its samples are" (seed: u32) {
+test "or any that goes all the way through it" (seed: u32) {
   var rng = random.new(seed)
   picture = random_picture(edit rng)
   runs = plain_runs((x, y) => picture.has(x, y))
   for _ in 0..100 {
-    (line, first, size) = (3 * rng.below(66), rng.below(180), rng.between(1, 10))
-    expect has_all(runs, Run { line: i16(line), first: i16(first), last: i16(first + size - 1) })
-      == List.filled_by(size, k => first + k).all(x => picture.has(x, line))
+    (low, first) = (rng.between(-5, 200), rng.between(-5, 180))
+    (high, last) = (low + rng.below(10), first + rng.below(10))
+    expect has_all(runs, low, high, first, last)
+      == runs.any(run => low <= run.line <= high and run.first <= first and last <= run.last)
   }
 }

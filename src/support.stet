@@ -22,6 +22,7 @@ const extra_reach = pillar_spacing / 2
 // So are these. A line lies over the samples that are up to `half_width` from its middle.
 const shortest_run = samples_per_line / 2
 const half_width = samples_per_line / 2 - 1
+const halfway = samples_per_line / 2
 
 // Some lines of one layer. Pillars run along x, and roofs along y.
 pub data Level { pillars: List<Run> = [], roofs: List<Run> = [] }
@@ -52,10 +53,11 @@ fn add_back_and_forth(lines: [Run], spot: fn(Int, Int) -> Spot, edit out: Paths)
   }
 }
 
-// All that's kept of a layer on the way up. `needed` has the stretches of its roofs' lines that the
-// overhangs can't do without. Of the pillars' rows, `roofed` has what's in a roof, and `open` the
-// rest of the room. `footings` is where the layer below has no room, so that a line there stands on
-// the bed or the part. `holds_all` is false if only `all` has room under one of the overhangs.
+// All that's kept of a layer on the way up. `needed` has the stretches of roof that the overhangs
+// can't do without. Each is on one of the roof's lines, or `halfway` between two if either will do.
+// Of the pillars' rows, `roofed` has what's in a roof, and `open` the rest of the room. `footings`
+// is where the layer below has no room, so that a line there stands on the bed or the part.
+// `holds_all` is false if only `all` has room under one of the overhangs.
 data Site {
   roofs: List<Run>,
   needed: List<Run>,
@@ -93,7 +95,9 @@ fn count_unheld(levels: [Level], sites: [Site]) -> Unheld? {
 
 // Returns the stretches of roof that are needed, and aren't laid.
 fn Site.missing_from(self, level: Level) -> List<Run> {
-  @needed.filter(run => not runs.has_all(level.roofs, run))
+  @needed.filter(run => {
+    not runs.has_all(level.roofs, run.line - halfway, run.line + halfway, run.first, run.last)
+  })
 }
 
 // Extra pillars are only added for the roofs that are needed, and that the usual ones don't carry.
@@ -115,8 +119,8 @@ fn build(sites: [Site], middle_row: Int) -> List<Level> {
   if has_extras { stack(sites, tops) } else { levels }
 }
 
-// Returns a run across each stretch, in the row that's nearest to its middle. A needed stretch is
-// longer than the rows are apart, so that row always crosses it.
+// Returns a run across each stretch, in the row that's nearest to its middle. That's within 0.2 mm,
+// so the row has room there.
 fn rows_across(stretches: [Run], middle_row: Int) -> List<Run> {
   across = stretches.map(run => {
     farthest = (run.first + run.last + samples_per_line) / 2
@@ -266,7 +270,7 @@ fn Surveyor.find_roof(edit self, overhangs: Bitmap) {
 }
 
 // A place in an overhang is *roomy* if there's room for 0.3 mm all round it, less a sample. This
-// returns the stretches of the roof's lines that are within 0.2 mm of one, along each axis.
+// returns the stretches of roof that it takes to pass within 0.25 mm of every such place.
 fn Surveyor.find_needed(edit self, overhangs: Bitmap) -> List<Run> {
   if @roof.is_empty() { return [] }
 
@@ -274,8 +278,21 @@ fn Surveyor.find_needed(edit self, overhangs: Bitmap) -> List<Run> {
   @roomy.trim_from(@roof)
   @scratch.shrink_from(@roomy)
   @roomy.clip_from(overhangs, :inside, @scratch)
-  @scratch.select_from(@roof, @roomy, :reached)
-  along_y(@scratch, edit @lines)
+
+  // A line is in the fifth of its eight columns. The next line is too far from the middle five, but
+  // it's near enough to those at the sides.
+  @scratch.gather_from(@roomy, 0b0111_1100)
+  on_lines = along_y(@scratch, edit @lines)
+  var between = List<Run>()
+  for (columns, shift) in [(u8(0b0000_0011), -halfway), (0b1000_0000, halfway)] {
+    @scratch.gather_from(@roomy, columns)
+    for run in along_y(@scratch, edit @lines) {
+      if runs.has_any(on_lines, run.line, run.line, run.first, run.last) { continue }
+      between.push(Run { ..run, line: i16(run.line + shift) })
+    }
+  }
+
+  on_lines + between
 }
 
 fn Surveyor.find_footings(edit self) -> Level {

@@ -17,9 +17,9 @@ for cores in 1 2 7; do
   "$PROGRAM" sample rook | (export STET_CORES=$cores; check rook '139541977 1073245')
   "$PROGRAM" sample lattice | (export STET_CORES=$cores; check lattice '4130823386 52440811')
   "$PROGRAM" sample lattice \
-    | (export STET_CORES=$cores; check 'supported lattice' '2506691289 62841791' --supports all)
+    | (export STET_CORES=$cores; check 'supported lattice' '4011158278 62841161' --supports all)
   "$PROGRAM" sample foam \
-    | (export STET_CORES=$cores; check 'supported foam' '2645891318 168853724' --supports bed)
+    | (export STET_CORES=$cores; check 'supported foam' '2706337853 168850674' --supports bed)
 done
 
 "$PROGRAM" sample gear | check gear '856183160 2829501'
