@@ -83,6 +83,10 @@ pub fn plan(bounds: Bounds, grid: Grid, supports: Supports, fetch: fn(edit Layer
 
 // It goes by the lines that are laid, so no roof that's needed can be left out without a warning.
 fn count_unheld(levels: [Level], sites: [Site]) -> Unheld? {
+  claim if result is none {
+    every at, site in sites { site.holds_all and are_laid(site.needed, levels[at].roofs) }
+  }
+
   var unheld: Unheld? = none
   for at, site in sites {
     if not site.holds_all or not site.missing_from(levels[at]).is_empty() {
@@ -93,8 +97,21 @@ fn count_unheld(levels: [Level], sites: [Site]) -> Unheld? {
   unheld
 }
 
+// Whether a line goes the whole length of each stretch, no more than half a line's width from it.
+spec fn are_laid(stretches: [Run], lines: [Run]) -> Bool {
+  every run in stretches {
+    any line in lines {
+      run.line - 4 <= line.line <= run.line + 4
+        and line.first <= run.first
+        and run.last <= line.last
+    }
+  }
+}
+
 // Returns the stretches of roof that are needed, and aren't laid.
 fn Site.missing_from(self, level: Level) -> List<Run> {
+  claim if result.is_empty() { are_laid(@needed, level.roofs) }
+
   @needed.filter(run => {
     not runs.has_all(level.roofs, run.line - halfway, run.line + halfway, run.first, run.last)
   })
