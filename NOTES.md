@@ -1,11 +1,7 @@
 # Notes
 
 ## Open questions
-1. With `--supports all`, is a line that's only beside or under the part, with nothing below it,
-   resting on something? It's within 1 mm of the part, but it would fall, so it's left out.
-2. Should `slice` warn when a roof's lines are left out? An overhang counts as held if there's room
-   under it, as the ticket says. But in a slot that runs along x and lies between two of the lines
-   that are 2 mm apart, its roof would rest on nothing. It then gets no support and no warning.
+None.
 
 ## Rules that must always hold
 1. Pruning never changes my part. Within its region, a pruned tree calls every sampled point inside
@@ -26,6 +22,9 @@
 9. Support never starts in midair. Each line rests, at least in part, on the bed or on support in the
    layer below, or, with `all`, comes within 1 mm of the part in any direction.
 10. My part's own moves are exactly the same with supports as without.
+11. If I ask for supports and get no warning, every overhang with room for 0.3 mm all round has a
+    roof under it. A line of roof passes within 0.25 mm of each such place, whichever way the
+    overhang runs.
 
 ## Other rules
 - One byte-order mark at the very start of a script is skipped, and takes no column in messages.
@@ -54,14 +53,20 @@
   Distances from it are sideways, and good to within a sample.
 - An overhang is more than 0.3 mm from the part in the layer below. It's held if there's room directly
   under it, two layers down, and there's none below layer 1. `slice`'s last warning counts the layers
-  with an overhang that `all` would hold and my choice doesn't.
+  with an overhang that `all` would hold and my choice doesn't, or with a place that needs a roof and
+  gets none. A layer counts once.
+- A held place needs a roof if there's room for 0.3 mm all round it, less a sample, two layers down.
 - Two layers under a held overhang is a roof, which reaches 2.25 to 2.55 mm beyond it wherever there's
   room. Its lines run along y, 0.4 mm apart.
 - Under a roof, support goes down until it first has no room, in lines along x that are 2 mm apart.
   One goes through the sample at the middle of the bounds. Any roof on the way replaces them.
+- Only where those rows leave a place without the roof that it needs, there's an extra line along x.
+  It's a multiple of 0.4 mm from them, near the middle of the stretch that's needed, and reaches
+  1 mm to each side within the roof. It goes down as they do, so a roof on the way replaces it too.
 - A line of support is a whole line wide, and runs between the middles of two samples. It's left out
-  if it's under 0.15 mm long, or would rest on nothing. It rests on a line that it overlaps by 0.05 mm
-  each way, and on the bed or the part wherever the layer below has no room.
+  if it's under 0.15 mm long, or would rest on nothing, however near the part it is. It rests on a
+  line that it overlaps by 0.05 mm each way, and on the bed or the part wherever the layer below has
+  no room.
 - A layer's support comes first, between `; support` and `; end support`, with its roofs last. It's no
   cover for the skin.
 - To `print`, each of those marks is a whole line, apart from ASCII white space at either end. A

@@ -234,7 +234,8 @@ fn rests(run: Run, footings: [Run], parallel: [Run], crossing: [Run]) -> Bool {
     )
 }
 
-// Goes up through the layers that could have support. `first_row` is the frontmost pillars'.
+// Goes up through the layers that could have support. `first_row` is the frontmost that may have
+// pillars.
 type Surveyor {
   room: Room,
   first_row: Size,
