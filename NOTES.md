@@ -1,7 +1,9 @@
 # Notes
 
 ## Open questions
-None.
+1. May the G-code with `none` change, to fill a slanted gap that's only just over 0.15 mm wide? With
+   `--walls 4`, `turn z 222.15132 box 16 2.5645 0.15` has a gap of 0.16 mm that gets no stroke. The
+   wall is 6% short of plastic. It's left so, as that G-code has to stay as it is.
 
 ## Rules that must always hold
 1. Pruning never changes my part. Within its region, a pruned tree calls every sampled point inside
