@@ -1,9 +1,9 @@
 # Notes
 
 ## Open questions
-1. May the G-code with `none` change, to fill a slanted gap that's only just over 0.15 mm wide? With
-   `--walls 4`, `turn z 222.15132 box 16 2.5645 0.15` has a gap of 0.16 mm that gets no stroke. The
-   wall is 6% short of plastic. It's left so, as that G-code has to stay as it is.
+1. What should happen when a part fits on the bed, but its skirt doesn't? Ten loops need 6.6 mm on
+   each side, and one needs 3 mm. The nozzle can't leave the printer's space (rule 5), so the loops
+   that don't fit are left out, with a warning. `slice` could refuse the job instead.
 
 ## Rules that must always hold
 1. Pruning never changes my part. Within its region, a pruned tree calls every sampled point inside
@@ -14,8 +14,8 @@
    few buffers and allocating nothing per node. "In seconds" doesn't cover thousands of heavily
    overlapping solids. The G-code is the same on any number of cores. With supports, the large
    sample parts still take seconds, and under 200 MB on four cores.
-5. Apart from support, the nozzle extrudes only over my part's samples, in gaps too. It's never told
-   to leave the printer's space or to drive into what it has printed.
+5. Apart from support and the skirt, the nozzle extrudes only over my part's samples, in gaps too.
+   It's never told to leave the printer's space or to drive into what it has printed.
 6. A command that fails leaves my files as they were.
 7. `print` accepts every job that `slice` writes.
 8. Support is laid only where there's room, so it never fuses to my part. The middle of a line is
@@ -27,6 +27,8 @@
 11. If I ask for supports and get no warning, every overhang with room for 0.3 mm all round has a
     roof under it. A line of roof passes within 0.25 mm of each such place, whichever way the
     overhang runs.
+12. The skirt never touches my part or its support.
+13. With its skirt taken out, a job is exactly the one that I'd get without the option.
 
 ## Other rules
 - One byte-order mark at the very start of a script is skipped, and takes no column in messages.
@@ -43,7 +45,8 @@
 - Each wall is a closed loop, so where a part is less than two lines wide, its sides overlap.
 - A gap that's too narrow for the next wall that was asked for gets a stroke down its middle, with
   the plastic for its width, in every layer and at any infill. Strokes come after the walls, and
-  before the infill. A gap that's under 0.15 mm wide or under 1 mm long may stay empty.
+  before the infill. A gap that's under 0.15 mm wide or under 1 mm long may stay empty. So may a
+  slanted or curved one under 0.2 mm, and its wall still gets its plastic to within 8%.
 - A stroke that would cover under 0.05 mm² is left out, and none is more than 0.5 mm wide. Where the
   next wall only just fits, as a row of dots, strokes go over it and add what it doesn't lay.
 - What's inside the last wall that was asked for is left to the infill and the skin, however narrow
@@ -69,10 +72,15 @@
   if it's under 0.15 mm long, or would rest on nothing, however near the part it is. It rests on a
   line that it overlaps by 0.05 mm each way, and on the bed or the part wherever the layer below has
   no room.
-- A layer's support comes first, between `; support` and `; end support`, with its roofs last. It's no
-  cover for the skin.
+- A layer's support comes before the part, between `; support` and `; end support`, with its roofs
+  last. It's no cover for the skin.
 - To `print`, each of those marks is a whole line, apart from ASCII white space at either end. A
   repeated or stray one is no fault, and support that's never ended lasts to the end of the job.
+- The skirt's outermost loop is laid first. Each starts and ends at its corner of least x and y, and
+  goes counterclockwise in four moves, with a wall's width and speed. Its distance from the bounds is
+  good to within a sample.
+- A loop fits if the middle of its line is on the bed all the way round, even at the very edge. If
+  none does, the skirt's marks are left out too. Its warning comes before any other about the job.
 - No command writes over its own input, even one that's redirected to standard input.
 - If standard output can't be written, the exit code is 2. But `slice` has saved its G-code by then,
   so it only warns. `print` gives its summary before it draws its picture.
