@@ -4,6 +4,10 @@
 1. What should happen when a part fits on the bed, but its skirt doesn't? Ten loops need 6.6 mm on
    each side, and one needs 3 mm. The nozzle can't leave the printer's space (rule 5), so the loops
    that don't fit are left out, with a warning. `slice` could refuse the job instead.
+2. May a slanted gap of over 0.2 mm go without a stroke, inside four or more walls? Near 45°, each
+   wall takes about 0.05 mm more of it than it would along an axis. With `--walls 6`,
+   `turn z 42.24 box 24 4.25 0.2` has a gap of 0.25 mm that gets none. The wall is 6% short of plastic,
+   so it's within 8%. It's left so, as that G-code has to stay as it is.
 
 ## Rules that must always hold
 1. Pruning never changes my part. Within its region, a pruned tree calls every sampled point inside

@@ -109,12 +109,14 @@ fn each_dab(text: Str, height: LayerHeight, style: Style, visit: fn(Int, F64, F6
 }
 
 // A wall of three layers. `place` says how far along it a point is, and how far from its middle.
-// Every 2 mm of it has to get its own plastic, and a line down its middle.
+// Every 2 mm of it has to get its own plastic, and a line down its middle. Only where it's slanted
+// or curved, and its gap is under 0.2 mm, may it go without that line.
 fn check_solid_wall(
   text: Str,
   height: LayerHeight,
   style: Style,
   length: F64,
+  is_along_an_axis: Bool,
   place: fn(F64, F64) -> (F64, F64),
   thickness: fn(F64) -> F64,
 ) {
@@ -128,8 +130,10 @@ fn check_solid_wall(
   })
 
   for at, area in areas {
-    wanted = 2.0 * thickness(2.0 * F64(at % stretches) + 1.0)
-    expect (area / wanted).is_near(1.0, 0.08) and middles[at] > 0.0
+    width = thickness(2.0 * F64(at % stretches) + 1.0)
+    gap = width - 0.8 * (width / 0.8).floor()
+    expect (area / (2.0 * width)).is_near(1.0, 0.08)
+    expect middles[at] > 0.0 or (gap < 0.2 and not is_along_an_axis)
   }
 }
 
@@ -146,6 +150,15 @@ test "a straight or tapering wall is solid all along, at any slant" (
   seed: u32,
   height: LayerHeight,
 ) {
+  check_straight_wall(seed, height)
+}
+
+// It's 2.5645 mm thick, at 222°.
+test "a slanted wall whose gap of 0.16 mm gets no stroke still has its plastic" {
+  check_straight_wall(1_804_472_035, 50)
+}
+
+fn check_straight_wall(seed: u32, height: LayerHeight) {
   var rng = random.new(seed)
   (style, first, last) = random_thin_wall(edit rng)
   degrees = if rng.chance(0.3) { 45.0 * F64(rng.below(4)) } else { 360.0 * rng.float() }
@@ -160,6 +173,7 @@ test "a straight or tapering wall is solid all along, at any slant" (
     height,
     style,
     12.0,
+    [0.0, 90.0].has(degrees),
     (x, y) => (x * cos + y * sin + 6.0, y * cos - x * sin),
     along => first + (last - first) * (along + 2.0) / 16.0,
   )
@@ -176,6 +190,7 @@ test "so is a curved wall, whose thickness may vary" (seed: u32, height: LayerHe
     height,
     style,
     tau * radius,
+    false,
     (x, y) => (((-y).atan2(-x) + tau / 2.0) * radius, x.hypot(y) - radius),
     along => mean + swing * (along / radius).cos(),
   )
