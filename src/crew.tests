@@ -59,6 +59,7 @@ fn gcode_on(core_count: Int, text: Str, supports: Supports) -> List<u8> {
           200,
           style,
           supports,
+          0,
           (edit layer) => writer.fetch(edit layer),
           bytes => out.extend(bytes),
         )
@@ -99,6 +100,7 @@ fn cost_of(text: Str, style: Style, core_count: Int, seed: u32) -> Cost {
         200,
         style,
         :off,
+        0,
         (edit layer) => {
           loop {
             if schedule.take_layer(edit layer) is some(is_new) { return is_new }

@@ -7,6 +7,7 @@ import ./path { Paths }
 import ./printer
 import ./grid { Grid }
 import ./room { Supports }
+import ./skirt { Loops, spacing }
 import ./space { Bounds }
 import ./support
 import ./toolpath { Layer, Style }
@@ -33,7 +34,8 @@ pub fn Unprintable.message(self) -> Text {
 }
 
 // `gaps` counts the layers that have none of the part, between the lowest and highest that do.
-pub data Job { layers: Int, gaps: Int, unheld: Unheld? }
+// `loops` counts those of the skirt that fit on the bed.
+pub data Job { layers: Int, gaps: Int, unheld: Unheld?, loops: Size = 0 }
 
 // It leaves out a top layer that the part doesn't reach the middle of, unless that's the only one.
 pub fn grid_for(bounds: Bounds, layer_height: LayerHeight) -> Grid {
@@ -55,6 +57,7 @@ pub fn write<E>(
   layer_height: LayerHeight,
   style: Style,
   supports: Supports,
+  loops: Loops,
   fetch: fn(edit Layer) -> Bool,
   add: fn([u8]) fails E,
 ) -> Job fails E | Unprintable {
@@ -68,10 +71,12 @@ pub fn write<E>(
   grid = grid_for(bounds, layer_height)
   var plan: support.Plan? = none
   if supports is not :off { plan = support.plan(bounds, grid, supports, fetch) }
+  priming = skirt.plan(bounds, loops)
   layout = Layout {
-    left: (printer.space_size - (bounds.high.x - bounds.low.x)) / 2,
-    front: (printer.space_size - (bounds.high.y - bounds.low.y)) / 2,
-    spacing: pitch / 2,
+    left: (printer.space_size - (bounds.high.x - bounds.low.x)) / 2 - priming.margin * spacing,
+    front: (printer.space_size - (bounds.high.y - bounds.low.y)) / 2 - priming.margin * spacing,
+    spacing,
+    margin: priming.margin,
     filament_per_length: F64(printer.line_width * layer_height) / 1e9 / printer.filament_area,
     filament_per_sample: F64(pitch * pitch * layer_height) / 1e9 / printer.filament_area,
   }
@@ -95,6 +100,7 @@ pub fn write<E>(
           if plan is some(planned) { planned.paths_in(next, edit supporting) }
           if next < number and supporting.is_empty() { continue }
           writer.start_layer(next, next * layer_height, add)
+          if next == 1 { writer.add_skirt(priming.loops, add) }
           writer.add_support(supporting, add)
         }
 
@@ -108,7 +114,8 @@ pub fn write<E>(
   if job.layers == 0 { fail Unprintable.too_thin }
   writer.add_text(closing, add)
   writer.flush(add)
-  Job { ..job, unheld: if plan is some(planned) { planned.unheld } else { finder.unheld } }
+  unheld = if plan is some(planned) { planned.unheld } else { finder.unheld }
+  Job { ..job, unheld, loops: priming.loops.size }
 }
 
 fn fits(bounds: Bounds, layer_height: LayerHeight) -> Bool {

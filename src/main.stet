@@ -200,6 +200,7 @@ fn save_gcode(
             height,
             style,
             supports,
+            0,
             (edit layer) => writer.fetch(edit layer),
             add,
           )

@@ -2,6 +2,7 @@
 
 import ./path { Paths, Spot }
 import ./printer { space_size }
+import ./skirt { Loop }
 import ./units { Millimeters }
 
 // These are in mm a minute.
@@ -20,12 +21,14 @@ const short_move = 64
 // Up to seven characters, with the first in the lowest byte, and their number in the highest.
 type Numeral = u64
 
-// Where the spot (0, 0) is on the bed and how far apart spots are, in micrometers, and how many
-// millimeters of filament it takes for a micrometer of line, and to cover one sample.
+// Where the skirt's spot (0, 0) is on the bed and how far apart spots are, in micrometers, and how
+// many millimeters of filament it takes for a micrometer of line, and to cover one sample. Any
+// other path's spot (0, 0) is `margin` spots further along each axis.
 pub data Layout {
   left: Size,
   front: Size,
   spacing: Size,
+  margin: Size = 0,
   filament_per_length: F64,
   filament_per_sample: F64,
 }
@@ -70,14 +73,14 @@ spec fn spells(text: Numeral, units: Int, places: Int) -> Bool {
   0 < point and size <= 7 and total == units
 }
 
-// Spots may reach as far as `corner`, but not off the bed.
+// Spots may reach as far as `corner`, and the margin beyond that, but not off the bed.
 pub fn Writer.new(layout: Layout, corner: Spot) -> Writer {
   claim result.height == 0
 
   Writer {
     layout,
-    xs: places_on_the_bed(layout.left, layout.spacing, corner.x),
-    ys: places_on_the_bed(layout.front, layout.spacing, corner.y),
+    xs: places_on_the_bed(layout.left, layout.spacing, corner.x + 2 * layout.margin),
+    ys: places_on_the_bed(layout.front, layout.spacing, corner.y + 2 * layout.margin),
     filaments: List.filled_by(
       short_move * short_move,
       at => numeral<5>(layout.filament(at % short_move, at / short_move)),
@@ -155,15 +158,32 @@ pub fn Writer.flush<E>(edit self, add: fn([u8]) fails E) {
 }
 
 // The move to each spot lays a whole line, unless `samples` says how many it's to cover.
-pub inline fn Writer.add_path<E>(edit self, spots: [Spot], samples: [u32]?, add: fn([u8]) fails E) {
+pub inline fn Writer.add_path<E>(
+  edit self,
+  spots: [Spot],
+  samples: [u32]?,
+  add: fn([u8]) fails E,
+  is_skirt: Bool = false,
+) {
   // The nozzle isn't pressed against the bed.
   proved require @height > 0
 
+  origin = if is_skirt { 0 } else { @layout.margin }
   var done = 0
   while done < spots.size {
     if @size >= flush_size { @flush(add) }
-    done = @add_moves(spots, samples, done)
+    done = @add_moves(spots, samples, origin, done)
   }
+}
+
+// Adds the loops between the marks of the skirt, if there are any.
+pub fn Writer.add_skirt<E>(edit self, loops: [Loop], add: fn([u8]) fails E) {
+  proved require @height > 0
+
+  if loops.is_empty() { return }
+  @add_lines("; skirt\n", add)
+  for corners in loops { @add_path(corners, none, add, is_skirt: true) }
+  @add_lines("; end skirt\n", add)
 }
 
 // Adds the paths between the marks of support, if there are any.
@@ -177,12 +197,19 @@ pub fn Writer.add_support<E>(edit self, paths: Paths, add: fn([u8]) fails E) {
 }
 
 // Goes on from one of the spots until the buffer is full, and returns the next spot's position.
-simd fn Writer.add_moves(edit self, spots: [Spot], samples: [u32]?, start: Int) -> Int {
+// `origin` is where the spot (0, 0) is in the tables.
+simd fn Writer.add_moves(
+  edit self,
+  spots: [Spot],
+  samples: [u32]?,
+  origin: Size,
+  start: Int,
+) -> Int {
   // Each X and Y is taken from the tables.
   claim before put_target(_, _, x, y) { (old @xs).has(x) and (old @ys).has(y) }
 
   edit out = @out[..flush_size + line_room]
-  (xs, ys, filaments) = (@xs[..], @ys[..], @filaments[..short_move * short_move])
+  (xs, ys, filaments) = (@xs[origin..], @ys[origin..], @filaments[..short_move * short_move])
   var size = @size, at = start
   if at == 0 {
     edit line = out[size..size + line_room]

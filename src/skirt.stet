@@ -1,0 +1,45 @@
+// Plans the skirt: loops around the part's bounds, which get the nozzle flowing before the part.
+
+import ./infill { samples_per_line }
+import ./path { Spot, spot }
+import ./printer { line_width, space_size }
+import ./space { Bounds }
+
+pub type Loops = Int where 0 <= it <= 10
+
+// These are in micrometers. The middle of the innermost line is `clearance` outside the bounds, and
+// spots are `spacing` apart.
+const clearance = 3000
+pub const spacing = line_width / samples_per_line / 2
+
+const spots_per_line = line_width / spacing
+
+// A rectangle's corners in the order that they're visited, which ends with the first.
+pub type Loop = [Spot; 5]
+
+// The outermost loop is first. The spots are counted from its first corner, which is `margin` spots
+// to the left of the bounds and in front of them.
+pub data Skirt { margin: Size, loops: List<Loop> }
+
+// The bounds are to be centered on the bed. It leaves out the loops that would then be off it.
+pub fn plan(bounds: Bounds, wanted: Loops) -> Skirt {
+  (width, depth) = (Int(bounds.high.x) - bounds.low.x, Int(bounds.high.y) - bounds.low.y)
+  room = (space_size - max(width, depth)) / 2
+  if wanted == 0 or room < clearance { return Skirt { margin: 0, loops: [] } }
+
+  count = min(wanted, (room - clearance) / line_width + 1)
+  margin = clearance / spacing + (count - 1) * spots_per_line
+
+  // Rounding down keeps the far sides on the bed whenever the near ones are.
+  (right, back) = (width / spacing + 2 * margin, depth / spacing + 2 * margin)
+  loops = List.filled_by(count, at => {
+    inset = at * spots_per_line
+    rectangle(inset, inset, right - inset, back - inset)
+  })
+
+  Skirt { margin, loops }
+}
+
+fn rectangle(left: Int, front: Int, right: Int, back: Int) -> Loop {
+  [spot(left, front), spot(right, front), spot(right, back), spot(left, back), spot(left, front)]
+}
