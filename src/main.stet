@@ -14,6 +14,7 @@ import ./room { Supports }
 import ./samples
 import ./script
 import ./section
+import ./skirt { Loops }
 import ./space { Bounds, Point }
 import ./summary
 import ./toolpath
@@ -52,6 +53,7 @@ data Slicing {
   skin: toolpath.Skin = 3,          // solid layers at each top and bottom
   infill: Percent = 20,             // how much of the rest to fill
   supports: Supports = :off,        // where supports may stand
+  skirt: Loops = 0,                 // loops around the part, to prime the nozzle
 }
 
 data Print {
@@ -149,6 +151,7 @@ fn slice(file: cli.File, options: Slicing) {
     i32(options.layer_height.units),
     style,
     options.supports,
+    options.skirt,
     options.out.path(),
   ) catch gcode.Unprintable(reason) {
     fail Refused { message: reason.message() }
@@ -157,6 +160,11 @@ fn slice(file: cli.File, options: Slicing) {
   // The G-code is saved, so it's too late to fail.
   io.write_stdout("sliced {job.layers.with_noun("layer", "layers")}\n") catch e {
     io.print_error("flatslice: warning: {e}")
+  }
+
+  if job.loops < options.skirt {
+    missing = (options.skirt - job.loops).with_noun("skirt loop is", "skirt loops are")
+    io.print_error("flatslice: warning: {missing} left out, for lack of room on the bed")
   }
 
   if job.gaps > 0 {
@@ -182,6 +190,7 @@ fn save_gcode(
   height: gcode.LayerHeight,
   style: toolpath.Style,
   supports: Supports,
+  loops: Loops,
   out: Path,
 ) -> gcode.Job {
   grid = gcode.grid_for(bounds, height)
@@ -200,7 +209,7 @@ fn save_gcode(
             height,
             style,
             supports,
-            0,
+            loops,
             (edit layer) => writer.fetch(edit layer),
             add,
           )

@@ -255,6 +255,53 @@ test "a small rail and a small slot get support" with scenarios {
   })
 }
 
+test "a skirt has 0 to 10 loops, and counts in the print" with scenarios {
+  with_tool(() => {
+    _ = run_command("build - -o plate.fts", input: "box 40 20 2\n")
+    expect run_command("slice plate.fts -o job --skirt 0") == run_command("slice plate.fts -o old")
+    expect read_file_bytes("job") == read_file_bytes("old")
+    expect run_command("slice plate.fts -o job --skirt 3")
+      == CommandResult { stdout: "sliced 10 layers\n" }
+    for (wrong, rule) in [
+      ("11", "must be 0 to 10"),
+      ("-1", "must be 0 to 10"),
+      ("1.5", "has to be an integer"),
+    ] {
+      expect run_command("slice plate.fts -o job --skirt {wrong}")
+        == CommandResult { exit_code: 2, stderr: "flatslice: --skirt {rule} (see --help)\n" }
+    }
+
+    expect run_command("print job").stdout
+      == "printed 10 layers in 0 h 7 min, with 0.49 m of filament (1.18 cm³)\n"
+  })
+}
+
+test "a skirt doesn't count as support" with scenarios {
+  with_tool(() => {
+    text = "move 70 -30 5 add \{ box 4 4 6  move 0 0 4 box 60 30 2 }\n"
+    _ = run_command("build - -o table.fts", input: text)
+    expect run_command("slice table.fts -o job --skirt 10 --supports bed --layer-height 0.4")
+      == CommandResult { stdout: "sliced 20 layers\n" }
+    expect run_command("print job").stdout
+      == "printed 20 layers in 0 h 18 min, with 2.73 m of filament (6.56 cm³)\n"
+        + "supports take 1.06 m of that (2.55 cm³)\n"
+  })
+}
+
+test "slice first warns of loops that don't fit on the bed, and still succeeds" with scenarios {
+  with_tool(() => {
+    (length, missing) = each((243.2, "1 skirt loop is"), (250.0, "3 skirt loops are"))
+    _ = run_command("build - -o part.fts", input: "box 2 2 1  move 0 0 0.7 box {length} 2 0.4")
+    expect run_command("slice part.fts -o job --skirt 3") == CommandResult {
+      stdout: "sliced 7 layers\n",
+      stderr: "flatslice: warning: {missing} left out, for lack of room on the bed\n"
+        + overhang_warning("1 layer has", 6),
+    }
+
+    expect run_command("print job").exit_code == 0
+  })
+}
+
 test "slice says that it's the bounds that don't fit, and how large they are" with scenarios {
   with_tool(() => {
     (text, sizes) = each(

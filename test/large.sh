@@ -16,6 +16,17 @@ test "$(cat out)" = 'sliced 404 layers'
 timeout 45 "$PROGRAM" print held.gcode | grep -q '^supports take'
 sed '/^; support$/,/^; end support$/d' held.gcode | cmp - lattice.gcode
 
+# Nor does a skirt change the rest of the job, even one that goes along the edges of the bed.
+timeout 45 "$PROGRAM" slice lattice.fts -o primed.gcode --supports all --skirt 10 > /dev/null
+sed '/^; skirt$/,/^; end skirt$/d' primed.gcode | cmp - held.gcode
+echo 'box 236.8 236.8 250' | "$PROGRAM" build - -o block.fts
+timeout 45 "$PROGRAM" slice block.fts -o block.gcode > /dev/null
+timeout 45 "$PROGRAM" slice block.fts -o primed.gcode --skirt 10 > out 2>&1
+test "$(cat out)" = 'sliced 1,250 layers'
+grep -q '^G1 X250.000 Y250.000' primed.gcode
+sed '/^; skirt$/,/^; end skirt$/d' primed.gcode | cmp - block.gcode
+timeout 45 "$PROGRAM" print primed.gcode | grep -q '^printed 1,250 layers'
+
 # Fins that cross the whole bed, and lean so that no layer repeats, are gaps all the way. Their
 # volume is 249 by 1.15 by 10 mm, 170 times.
 echo 'intersect { box 249 249 10  turn y 3 move -118 0 0 row 170 1.4 0 0 box 1.15 260 30 }' \
