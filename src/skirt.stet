@@ -23,6 +23,19 @@ pub data Skirt { margin: Size, loops: List<Loop> }
 
 // The bounds are to be centered on the bed. It leaves out the loops that would then be off it.
 pub fn plan(bounds: Bounds, wanted: Loops) -> Skirt {
+  require not bounds.is_empty()
+
+  // It has the loops that are wanted, up to the first that would be off the bed.
+  claim result.loops.size <= wanted
+  claim result.loops.size == wanted
+    or max(bounds.high.x - bounds.low.x, bounds.high.y - bounds.low.y)
+        + 2 * (3000 + 400 * result.loops.size)
+      > 250_000
+
+  claim every corners in result.loops {
+    every at in 0..4 { is_safe(corners[at], corners[at + 1], result.margin, bounds) }
+  }
+
   (width, depth) = (Int(bounds.high.x) - bounds.low.x, Int(bounds.high.y) - bounds.low.y)
   room = (space_size - max(width, depth)) / 2
   if wanted == 0 or room < clearance { return Skirt { margin: 0, loops: [] } }
@@ -38,6 +51,19 @@ pub fn plan(bounds: Bounds, wanted: Loops) -> Skirt {
   })
 
   Skirt { margin, loops }
+}
+
+// Whether a move stays on the bed, and stays more than 2.95 mm beyond one side of the bounds.
+spec fn is_safe(from: Spot, to: Spot, margin: Int, bounds: Bounds) -> Bool {
+  (width, depth) = (bounds.high.x - bounds.low.x, bounds.high.y - bounds.low.y)
+  (least_x, most_x) = (25 * (min(from.x, to.x) - margin), 25 * (max(from.x, to.x) - margin))
+  (least_y, most_y) = (25 * (min(from.y, to.y) - margin), 25 * (max(from.y, to.y) - margin))
+  (left, front) = ((250_000 - width) / 2, (250_000 - depth) / 2)
+  0 <= left + least_x
+    and left + most_x <= 250_000
+    and 0 <= front + least_y
+    and front + most_y <= 250_000
+    and (most_x < -2950 or least_x > width + 2950 or most_y < -2950 or least_y > depth + 2950)
 }
 
 fn rectangle(left: Int, front: Int, right: Int, back: Int) -> Loop {
