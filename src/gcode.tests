@@ -468,11 +468,12 @@ test "the G-code of any part is the plain version's" (seed: u32, height: LayerHe
   var rng = random.new(seed)
   style = Style { walls: rng.between(1, 3), skin: rng.below(4), infill: rng.below(101) }
   text = "scale 1 1 {F64(height) / 300.0} {random_script(edit rng, 0.4)}"
-  (gcode, _) = gcode_of(text, height, style) catch :too_thin { return }
+  loops = if rng.chance(0.5) { 0 } else { rng.between(1, 10) }
+  (gcode, _) = gcode_of(text, height, style, :off, loops) catch :too_thin { return }
   root = tree_of(text)
   trace(text)
   expect gcode
-    == opening + plain.instructions(root, prune.tight_bounds(root), height, style) + closing
+    == opening + plain.instructions(root, prune.tight_bounds(root), height, style, loops) + closing
 }
 
 // Returns a script for a part that's likely to have overhangs, and a way to hold them up.

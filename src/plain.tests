@@ -424,11 +424,7 @@ fn lines_under(
 }
 
 // Returns the G-code of the layers, without the job's opening and closing.
-pub fn instructions(root: [u8], bounds: Bounds, height: i32, style: Style) -> Text {
-  left = (printer.space_size - (bounds.high.x - bounds.low.x)) / 2
-  front = (printer.space_size - (bounds.high.y - bounds.low.y)) / 2
-  filament_per_length = F64(400 * height) / 1e9 / printer.filament_area
-  filament_per_sample = F64(50 * 50 * height) / 1e9 / printer.filament_area
+pub fn instructions(root: [u8], bounds: Bounds, height: i32, style: Style, loops: Int) -> Text {
   var text = "", number = 0
   for paths in plan(root, Grid.over(bounds, 50, height), style) {
     if number > 0 or not paths.is_empty() { number += 1 }
@@ -436,25 +432,54 @@ pub fn instructions(root: [u8], bounds: Bounds, height: i32, style: Style) -> Te
       text.add("; layer {number}\nG0 Z{mm(number * height)} F9000\n")
     }
 
-    for (path, samples) in paths {
-      for at, (x, y) in path {
-        to = "X{mm(left + 25 * x)} Y{mm(front + 25 * y)}"
-        if at == 0 {
-          text.add("G0 {to} F9000\n")
-          continue
-        }
+    if number == 1 and loops > 0 {
+      text.add("; skirt\n{moves(whole_lines(skirt(bounds, loops)), bounds, height)}; end skirt\n")
+    }
 
-        (dx, dy) = (x - path[at - 1].0, y - path[at - 1].1)
-        filament = if samples is some(counts) {
-          F64(counts[at]) * filament_per_sample
-        } else {
-          F64(dx * dx + dy * dy).sqrt() * 25.0 * filament_per_length
-        }
+    text.add(moves(paths, bounds, height))
+  }
 
-        units = (filament * 1e5).round().to_int() else panic("a move is on the bed")
-        speed = if at == 1 { " F2400" } else { "" }
-        text.add("G1 {to} E{units / 100_000}.{(units % 100_000).zero_pad(5)}{speed}\n")
+  text
+}
+
+// Returns the skirt's loops, for a part that leaves room for them all on the bed.
+fn skirt(bounds: Bounds, loops: Int) -> List<Route> {
+  var routes = List<Route>()
+  for beyond in reverse 0..loops {
+    outside = 3000 + 400 * beyond
+    low = -outside / 25
+    right = (bounds.high.x - bounds.low.x + outside) / 25
+    back = (bounds.high.y - bounds.low.y + outside) / 25
+    routes.push([(low, low), (right, low), (right, back), (low, back), (low, low)])
+  }
+
+  routes
+}
+
+fn moves(paths: [Strand], bounds: Bounds, height: i32) -> Text {
+  left = (printer.space_size - (bounds.high.x - bounds.low.x)) / 2
+  front = (printer.space_size - (bounds.high.y - bounds.low.y)) / 2
+  filament_per_length = F64(400 * height) / 1e9 / printer.filament_area
+  filament_per_sample = F64(50 * 50 * height) / 1e9 / printer.filament_area
+  var text = ""
+  for (path, samples) in paths {
+    for at, (x, y) in path {
+      to = "X{mm(left + 25 * x)} Y{mm(front + 25 * y)}"
+      if at == 0 {
+        text.add("G0 {to} F9000\n")
+        continue
       }
+
+      (dx, dy) = (x - path[at - 1].0, y - path[at - 1].1)
+      filament = if samples is some(counts) {
+        F64(counts[at]) * filament_per_sample
+      } else {
+        F64(dx * dx + dy * dy).sqrt() * 25.0 * filament_per_length
+      }
+
+      units = (filament * 1e5).round().to_int() else panic("a move is on the bed")
+      speed = if at == 1 { " F2400" } else { "" }
+      text.add("G1 {to} E{units / 100_000}.{(units % 100_000).zero_pad(5)}{speed}\n")
     }
   }
 
