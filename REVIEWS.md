@@ -1,0 +1,51 @@
+# Reviews
+
+## 2027-01-07, after the skirt
+Two small bugs, and none in `slice`.
+
+### Bugs
+1. **`layer` draws nothing for an ordinary enclosure.** Build
+   `subtract { box 200 150 80  move 0 0 2 box 197.6 147.6 80 }`, an open box with walls of 1.2 mm,
+   and run `layer box.fts -z 0`. It should draw a rectangle, or at least say that it can't: `slice`
+   prints those walls, and a lone wall of 1 mm (`box 200 1 20`) is drawn. It prints 27 empty lines
+   and succeeds, exactly as for `-z 500`, where there's only air. `--columns 200` shows the walls.
+   Neither README.md nor NOTES.md warns of this.
+2. **`print` reads an E with no space before it as an exponent.** Take the job `M83`, `G28`,
+   `G0 Z0.2`, `G1 X20E1`, `M109 S205`, `G1 Y100 E4`, `M104 S0`, with one on each line. It should stop
+   at line 4. In G-code that's `G1 X20 E1`, which is refused for extruding cold, and if the printer
+   needs the space, it's an instruction that it doesn't know. `print` accepts the job, and leaves
+   that line's plastic out. Likewise, `G1 X10E2` is refused for leaving the printer's space. `slice`
+   never writes such a line.
+
+### Known gaps that could hurt, for the owner to decide
+README.md or NOTES.md allows each of these. Only the last gets any message.
+
+1. **Most of a part can be left out as too thin.** The cup
+   `subtract { cylinder 20 60  move 0 0 2 cylinder 19.6 60 }` has a wall of one line, 0.4 mm. It's
+   sliced as its floor alone, 10 layers of 300.
+2. **Thin layers hide steep overhangs,** since an overhang is 0.3 mm a layer at any layer height.
+   `cone 2 51 9` leans out by 80°. In layers of 0.2 mm, 43 are warned of. With `--layer-height 0.05`
+   there's no warning, and `--supports all` lays no support.
+3. **A whole piece can start in midair,** where there's no room for support, even with
+   `--supports all`. In `box 10 10 10  move 30 0 0.1 box 10 10 9.8`, the second block starts in layer
+   2, over the bare bed. In `box 20 20 4  move 0 0 4.8 box 20 20 4  move 15 0 2.4 box 4 4 8.8` with
+   `--layer-height 0.4`, the upper plate starts 0.8 mm above the lower, and touches nothing.
+4. **A narrow gap inside the last wall is left to the infill,** which may miss it.
+   `box 100 1.75 20` with `--infill 100` is two walls with nothing between them, even on top, and
+   takes 3.20 cm³ of its 3.50. `box 100 0.95 20` with `--walls 1 --infill 100` takes 1.60 of 1.90.
+5. **A flush cut can get a small part refused.**
+   `subtract { cylinder 10 400  move 0 0 50 cylinder 10 300 }` is 100 mm tall, but its bounds are 400.
+
+### What was tried
+- The skirt: the ticket's first case, wrong values, and bounds at and a micrometer to each side of
+  236.8 and 244 mm, and at 250 mm.
+- 768 random scripts with random options. Each job was checked against a separate evaluator for
+  lines off the part, holes in the skin, volume, support that fuses or floats, and unheld overhangs.
+  Each was also the same with a skirt taken out and on more cores, and `print` accepted it.
+- 28,000 more models, either enlarged to the size of the bed, or given wild numbers or a wrong byte
+  under a good checksum. There was no panic, hang or difference between cores.
+- 15,000 thin walls and tubes, with gaps of 0.15 to 0.4 mm. The worst was 6.6% short of plastic.
+- Trees of 999 levels, parts of a micrometer and of 16 m, and up to a million solids. The slowest
+  slice took 20 s, for 20,000 concentric tori in 1,201 layers.
+- Files that are cut short, doubled, linked to the input or piped, a write that fails, a slice that's
+  killed, and two slices to one file at once. No file was lost or mixed.
