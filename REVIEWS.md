@@ -1,5 +1,66 @@
 # Reviews
 
+## 2027-01-07, a second look
+Two bugs in what `slice` does, both where two cuts meet exactly. The two bugs of the review below
+are still there, as no code has changed.
+
+### Bugs
+1. **A mitered frame is printed in two pieces, with no warning.** Slice this with no options:
+
+       ring 4 subtract {
+         move 0 25 0 box 60 10 4
+         turn z 45 move 0 -50 0 box 100 100 10
+         turn z -45 move 0 -50 0 box 100 100 10
+       }
+
+   It's four bars whose ends are cut to meet, so it should be one solid frame, the same as
+   `subtract { box 60 60 4  box 40 40 6 }`. The script has no slit, and NOTES.md says that boxes that
+   meet leave no crack. With the miters made by `intersect`, the G-code is that frame's, byte for byte.
+
+   Instead, each of the 20 layers has two separate L shapes, with their own walls. No line of plastic
+   crosses the diagonal X = Y, and the lines on its two sides are 0.46 mm apart, though they're 0.4 mm
+   wide. `layer -z 0 --columns 40` shows the crack.
+
+   `ring 2 subtract { box 40 40 4  turn z 45 move 0 50 0 box 100 100 10 }` should be `box 40 40 4`,
+   and is split in the same way. With 30 in place of 45, it has nine pinholes along the seam in every
+   layer, each with two walls around it.
+2. **A staircase of 50 mm is refused as 300 mm tall.** Slice
+   `subtract { box 48 20 300  move -20 0 60 row 5 10 0 10 box 10 40 400 }`. Its five steps reach from
+   z = -150 to -100, so it should take 250 layers, as it does when the cuts are 11 wide and overlap.
+   README.md only warns of loose bounds at a slanted or curved surface, and says to let a cut
+   overshoot. Here every face is square to the axes, and the cuts overshoot the block.
+
+   `info` gives z as -150 to 150, and `slice` exits with 1, saying that it doesn't fit. With cuts that
+   are 10.2 wide, the bounds are still 119 mm too tall.
+
+   Where such bounds do fit, they misplace the part and its skirt.
+   `subtract { box 240 20 5  move 100 -8 0 box 300 20 10  move 120 12 0 box 300 20 10 }` is 90 mm long,
+   but is put at the left of the bed, and `--skirt 10` leaves out four loops for lack of room.
+
+### Known gaps that could hurt, for the owner to decide
+These add to the five below. Neither gets any message.
+
+1. **The thinnest pins get a fifth of their plastic.** README.md says that 0.45 mm is sure to be
+   printed. `box 0.45 0.45 10` is, but as 0.1 mm of line in each layer, which is 20% of its volume.
+   `cylinder 0.24 10` gets 22%, and `box 0.5 0.5 10` gets 64%. Pins of 0.8 to 1.2 mm get over 90%.
+2. **In thin layers, a roof almost touches what it holds,** since the space between them is one layer
+   at any layer height. Slice `box 4 4 4  move 0 0 2.5 box 20 20 1` with `--layer-height 0.05` and
+   `--supports bed`. The roof is 0.05 mm under the table's top, which may be too close to snap off.
+
+### What was tried
+- Pieces that meet, made by `add`, `subtract` and `intersect`: miters, halves, and plugs in holes.
+- The bounds of lenses, arcs, a pyramid, a hexagon, and parts that take several cuts to shape.
+- 1,047 random parts, each with all three kinds of support, and with options at their limits. No move
+  was empty or over 0.5 mm wide, no line of support was too short, and the counts of layers agreed.
+  Support never added to the layers that were warned of. `view`, `layer` and `print -o` never failed.
+- Pins of 0.45 to 1.2 mm, walls of 0.45 to 0.5 mm at a slant, and round walls and holes of 2 to
+  240 mm, which were within 0.05 mm of true.
+- The speed of `slice`, `view` and `layer` on 15 new parts of up to 47,000 solids, such as threads,
+  chain mail and bristles. The slowest slice took 9 s. `print -o` took 16 s for a solid block of
+  200 by 200 by 100 mm in 2,000 layers. With supports, the large samples stayed under 90 MB, even in
+  layers of 0.05 mm or with 20 walls.
+- Odd text in scripts and G-code, wrong options and paths, and odd values of `STET_CORES`.
+
 ## 2027-01-07, after the skirt
 Two small bugs, and none in `slice`.
 
