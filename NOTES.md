@@ -1,13 +1,7 @@
 # Notes
 
 ## Open questions
-1. What should happen when a part fits on the bed, but its skirt doesn't? Ten loops need 6.6 mm on
-   each side, and one needs 3 mm. The nozzle can't leave the printer's space (rule 5), so the loops
-   that don't fit are left out, with a warning. `slice` could refuse the job instead.
-2. May a slanted gap of over 0.2 mm go without a stroke, inside four or more walls? Near 45°, each
-   wall takes about 0.05 mm more of it than it would along an axis. With `--walls 6`,
-   `turn z 42.24 box 24 4.25 0.2` has a gap of 0.25 mm that gets none. The wall is 6% short of plastic,
-   so it's within 8%. It's left so, as that G-code has to stay as it is.
+None.
 
 ## Rules that must always hold
 1. Pruning never changes my part. Within its region, a pruned tree calls every sampled point inside
@@ -50,7 +44,8 @@
 - A gap that's too narrow for the next wall that was asked for gets a stroke down its middle, with
   the plastic for its width, in every layer and at any infill. Strokes come after the walls, and
   before the infill. A gap that's under 0.15 mm wide or under 1 mm long may stay empty. So may a
-  slanted or curved one under 0.2 mm, and its wall still gets its plastic to within 8%.
+  slanted or curved one under 0.2 mm, or a wider slanted one inside four or more walls, if its wall
+  still gets its plastic to within 8%.
 - A stroke that would cover under 0.05 mm² is left out, and none is more than 0.5 mm wide. Where the
   next wall only just fits, as a row of dots, strokes go over it and add what it doesn't lay.
 - What's inside the last wall that was asked for is left to the infill and the skin, however narrow
@@ -83,8 +78,9 @@
 - The skirt's outermost loop is laid first. Each starts and ends at its corner of least x and y, and
   goes counterclockwise in four moves, with a wall's width and speed. Its distance from the bounds is
   good to within a sample.
-- A loop fits if the middle of its line is on the bed all the way round, even at the very edge. If
-  none does, the skirt's marks are left out too. Its warning comes before any other about the job.
+- A loop fits if the middle of its line is on the bed all the way round, even at the very edge. A
+  skirt that doesn't fit loses its outer loops, and if none fits, its marks are left out too. Its
+  warning comes before any other about the job.
 - No command writes over its own input, even one that's redirected to standard input.
 - If standard output can't be written, the exit code is 2. But `slice` has saved its G-code by then,
   so it only warns. `print` gives its summary before it draws its picture.
