@@ -242,6 +242,41 @@ test "nothing that's too thin to print changes the G-code" (seed: u32, style: St
   expect is_the_same
 }
 
+const mitered_frame = """
+  ring 4 subtract \{
+    move 0 25 0 box 60 10 4
+    turn z 45 move 0 -50 0 box 100 100 10
+    turn z -45 move 0 -50 0 box 100 100 10
+  }
+  """
+
+const outlines_only = Style { walls: 1, skin: 0, infill: 0 }
+
+// Returns how many outlines each layer has.
+fn outlines(text: Str, height: LayerHeight = 200) -> List<Int> {
+  gcode_of(text, height, outlines_only).0
+    .split_text("; layer ")
+    .list()[1..]
+    .map(layer => layer.count("G0 X"))
+}
+
+test "a frame whose miters are cut to meet is one frame" {
+  expect outlines(mitered_frame) == List.filled(20, 2)
+  is_the_same = gcode_of(mitered_frame, 200, solid)
+    == gcode_of("subtract \{ box 60 60 4  box 40 40 6 }", 200, solid)
+  expect is_the_same
+}
+
+test "a block's two halves have one outline, whichever way they were cut" {
+  cut = "turn z {each(10, 20, 30, 45, 60)} move 0 50 0 box 100 100 10"
+  expect outlines("ring 2 subtract \{ box 40 40 4  {cut} }") == List.filled(20, 1)
+}
+
+test "so do halves that meet on a slope" {
+  half = "subtract \{ box 10 10 10  turn x 45 move 0 0 20 box 40 40 40 }"
+  expect outlines("{half}  turn x 180 {half}", 250) == List.filled(40, 1)
+}
+
 test "a part stands on its lowest printable layer, and gaps are counted" {
   (gcode, job) = gcode_of("move 0 0 -1 box 0.1 0.1 1  box 2 2 1  move 0 0 2 box 2 2 1", 200, solid)
   expect job == Job { layers: 15, gaps: 5, unheld: Unheld { layers: 1, first: 11 } }

@@ -84,6 +84,19 @@ test "layer shows a wall that's thinner than its characters" with scenarios {
   })
 }
 
+test "a mitered frame is drawn and printed whole" with scenarios {
+  with_tool(() => {
+    miters = "turn z 45 move 0 -50 0 box 100 100 10  turn z -45 move 0 -50 0 box 100 100 10"
+    frame = "ring 4 subtract \{ move 0 25 0 box 60 10 4  {miters} }"
+    _ = run_command("build - -o frame.fts", input: frame)
+    (bar, sides) = ("█".repeat(20) + "\n", "███{" ".repeat(14)}███\n".repeat(6))
+    expect run_command("layer frame.fts -z 0 --columns 20").stdout
+      == "{bar}███{"▀".repeat(14)}███\n{sides}███{"▄".repeat(14)}███\n{bar}"
+    expect run_command("slice frame.fts -o job") == CommandResult { stdout: "sliced 20 layers\n" }
+    expect run_command("print job").stdout.ends_with("with 1.75 m of filament (4.21 cm³)\n")
+  })
+}
+
 test "there's nothing to draw of an empty part" with scenarios {
   with_tool(() => {
     _ = run_command("build - -o none.fts", input: "subtract \{ sphere 1 box 2 2 2 }")
