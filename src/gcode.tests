@@ -1,7 +1,10 @@
 import math { tau }
 import random
 import ./crew { Board, Schedule, Worker }
-import ./helpers { grooved_slot, random_lips, random_script, random_shelves, tree_of }
+import ./helpers {
+  Twins, grooved_slot, random_lips, random_pieces, random_place, random_script, random_shelves,
+  random_twins, tree_of,
+}
 import ./plain { Picture }
 import ./printer { Printer }
 import ./prune
@@ -275,6 +278,34 @@ test "a block's two halves have one outline, whichever way they were cut" {
 test "so do halves that meet on a slope" {
   half = "subtract \{ box 10 10 10  turn x 45 move 0 0 20 box 40 40 40 }"
   expect outlines("{half}  turn x 180 {half}", 250) == List.filled(40, 1)
+}
+
+test "pieces that meet along any surface are printed as the whole would be" (seed: u32) {
+  var rng = random.new(seed)
+  place = random_place(edit rng)
+  pieces = "{place} {random_pieces(edit rng, random_twins(edit rng))}"
+  trace(pieces)
+
+  // The frame gives both the same bounds, and so the same samples.
+  frame = "{place} subtract \{ box 9 9 9  box 8 8 10 }"
+  is_the_same = gcode_of("{frame} {pieces}", 250, outlines_only)
+    == gcode_of("{frame} {place} box 6 6 6", 250, outlines_only)
+  expect is_the_same
+}
+
+test "a flush cut along any surface leaves nothing to print" (seed: u32) {
+  var rng = random.new(seed)
+  Twins { small, large, .. } = random_twins(edit rng)
+  text = "{random_place(edit rng)} subtract \{ {small} {large} }"
+  trace(text)
+  expect gcode_of(text, 200, solid) fails :too_thin
+}
+
+test "a slit of 0.1 mm stays open at any angle" (seed: u32) {
+  var rng = random.new(seed)
+  degrees = if rng.chance(0.3) { 45.0 * F64(rng.below(8)) } else { 360.0 * rng.float() }
+  cut = "turn z {degrees} move 0 49.95 0 box 100 100 10"
+  expect outlines("ring 2 subtract \{ box 9 9 0.4  {cut} }") == [2, 2]
 }
 
 test "a part stands on its lowest printable layer, and gaps are counted" {

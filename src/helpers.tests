@@ -178,6 +178,63 @@ pub fn random_turns(edit rng: random.Rng) -> Text {
   text
 }
 
+// Scripts for solids that have the same surface within 3 mm of the origin along each axis. `small`
+// is all within `large`, and `opposite` is on the other side.
+pub data Twins { small: Text, large: Text, opposite: Text }
+
+pub fn random_twins(edit rng: random.Rng) -> Twins {
+  (radius, long) = (F64(rng.between(10, 25)) / 10.0, 4 * rng.between(3, 50))
+  spin = "turn z {360.0 * rng.float()}"
+  if rng.chance(0.5) {
+    turns = if rng.chance(0.5) { random_turns(edit rng) } else { "turn z {15 * rng.below(24)}" }
+    face = "{turns} move 0 {F64(rng.between(-2, 2)) / 2000.0} 0"
+    large = "move 0 {long / 2} 0 box {long} {long} 40"
+    return Twins {
+      small: "{face} move 0 3 0 box 12 6 12",
+      large: "{face} {large}",
+      opposite: "{face} turn z 30 turn z 150 {large}",
+    }
+  }
+
+  (small, large) = [
+    ("cylinder {radius} 8", "{spin} move 0 0 {long / 2 - 4} cylinder {radius} {long}"),
+    (
+      "cone {radius} 0 8",
+      "{spin} move 0 0 {4 - long / 2} cone {radius * F64(long / 4) / 2.0} 0 {long}",
+    ),
+    ("cone 1 {radius + 1.0} 8", "{spin} move 0 0 4 cone 1 {2.0 * radius + 1.0} 16"),
+    ("move 0 0 -4 cone 9 8 8", "move 0 0 {-long / 2} cylinder 20 {long}"),
+    ("sphere {radius}", "{random_turns(edit rng)} scale 3 3 -3 sphere {radius / 3.0}"),
+    ("torus {radius} 0.5", "{spin} turn x 180 torus {radius} 0.5"),
+  ][rng.below(6)]
+
+  Twins { small, large, opposite: "subtract \{ box 7 7 7 {large} }" }
+}
+
+// Returns a script's words for putting a shape anywhere and any way up, or at 45° to the axes.
+pub fn random_place(edit rng: random.Rng) -> Text {
+  turns = if rng.chance(0.3) {
+    "turn {["x", "y", "z"][rng.below(3)]} {45 * rng.below(8)}"
+  } else {
+    random_turns(edit rng)
+  }
+
+  stretch = if rng.chance(0.2) { "scale 1.5 -1 1" } else { "" }
+  "move {rng.below(3)}e-3 {500 * rng.below(2)} {F64(rng.below(4)) / 2000.0} {stretch} {turns}"
+}
+
+// Returns a script that takes `box 6 6 6` apart along the twins' surface, and puts it together.
+pub fn random_pieces(edit rng: random.Rng, twins: Twins) -> Text {
+  Twins { small, large, opposite } = twins
+  [
+    "add \{ subtract \{ box 6 6 6 {small} } subtract \{ box 6 6 6 {opposite} } }",
+    "add \{ subtract \{ box 6 6 6 {large} } intersect \{ box 6 6 6 {small} } }",
+    "intersect \{ box 6 6 6 add \{ {small} {opposite} } }",
+    "subtract \{ box 6 6 6 intersect \{ {small} {opposite} } }",
+    "subtract \{ box 6 6 6 subtract \{ {small} {large} } }",
+  ][rng.below(5)]
+}
+
 pub fn bitmap_of(width: Size, height: Size, is_inside: fn(Int, Int) -> Bool) -> Bitmap {
   var picture = Bitmap.new(width, height)
   for row in 0..picture.squares.rows {

@@ -1,3 +1,5 @@
+import random
+import ./helpers { across_a_surface, random_pieces, random_place, random_twins }
 import ./space { Point }
 
 // The point is in millimeters.
@@ -50,6 +52,21 @@ test "a repeat is the same as writing out each copy" {
   )
 
   expect compile(short).tree == compile(long).tree
+}
+
+test "a block that's taken apart along any surface and put together has no crack" (seed: u32) {
+  var rng = random.new(seed)
+  place = random_place(edit rng) + if rng.chance(0.3) { " scale 20 20 20" } else { "" }
+  twins = random_twins(edit rng)
+  pieces = "{place} {random_pieces(edit rng, twins)}"
+  trace(pieces)
+  (joined, whole) = (compile(pieces).tree, compile("{place} box 6 6 6").tree)
+  cutter = compile("{place} {twins.small}").tree
+  for _ in 0..1000 {
+    for point in across_a_surface(edit rng, tree.bounds(whole), at => tree.has(cutter, at)) {
+      expect tree.has(joined, point) or not tree.has(whole, point)
+    }
+  }
 }
 
 test "a mistake is reported where it is" {
