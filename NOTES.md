@@ -1,7 +1,10 @@
 # Notes
 
 ## Open questions
-None.
+1. May a flush cut leave a strip to print, if its face is within about 0.01° of level without being
+   level, and the middle of a layer runs through that face? There the film that keeps seams closed
+   (rule 14) can be a line wide. `box 30 30 1  turn x 0.0001 move 0 0 1 subtract { box 10 10 1.201
+   box 10 10 1.201 }` gets such a strip in layer 11. It's left so, as rule 14 comes first.
 
 ## Rules that must always hold
 1. Pruning never changes my part. Within its region, a pruned tree calls every sampled point inside
@@ -27,10 +30,15 @@ None.
     overhang runs.
 12. The skirt never touches my part or its support.
 13. With its skirt taken out, a job is exactly the one that I'd get without the option.
+14. Pieces that meet exactly are printed as one solid.
 
 ## Other rules
 - One byte-order mark at the very start of a script is skipped, and takes no column in messages.
-- A box has its low faces and not its high ones, so boxes that meet leave no crack.
+- Pieces whose faces meet exactly in the script are one solid, at any angle and whether they're flat
+  or curved, in both `slice` and `layer`. A slit of 0.1 mm stays open, and a flush cut leaves nothing
+  to print.
+- A box that's square to the axes has its low faces and not its high ones. Turns that add up to
+  quarter turns leave it square.
 - A layer is sampled at the middle of its height, so a feature that's thinner than a layer, or a slit
   that's narrower than 0.05 mm, may be missed.
 - `slice` centers the part's bounds on the bed, and stands it on its lowest layer that has anything

@@ -14,6 +14,14 @@ test "a box that's square to the axes is stored as its bounds alone" {
     == Bounds { low: Point { x: 80, y: -5, z: -30 }, high: Point { x: 120, y: 15, z: 30 } }
 }
 
+test "so is one whose turns add up to quarter turns" {
+  degrees = each(30.0, 45.0, 12.345)
+  place =
+    identity().turned(:z, degrees).turned(:x, 10.0).turned(:x, -10.0).turned(:z, 90.0 - degrees)
+  expect leaf(place.scaled([10.0, 20.0, 30.0]), :box, 0.0)
+    == leaf(identity().scaled([20.0, 10.0, 30.0]), :box, 0.0)
+}
+
 test "turns are counterclockwise" {
   expect identity().turned(:x, 90.0).moved([0.0, 1.0, 0.0]).shift == [0.0, 0.0, 1.0]
   expect identity().turned(:y, 90.0).moved([0.0, 0.0, 1.0]).shift == [1.0, 0.0, 0.0]

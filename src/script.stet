@@ -59,7 +59,8 @@ fn Compiler.group(edit self, place: Placement, operation: Operation) {
   @input.expect_token("\{")
   start = tree.open_node(edit @out)
   @shape(place)
-  while not @input.eat_token("}") { @shape(place) }
+  others = if operation is :subtract { place.subtracted() } else { place }
+  while not @input.eat_token("}") { @shape(others) }
   tree.close_group(edit @out, start, operation)
 }
 

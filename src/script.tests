@@ -69,6 +69,24 @@ test "a block that's taken apart along any surface and put together has no crack
   }
 }
 
+// A film there would be a whole line of samples, which would show and count as too thin to print.
+test "a flush cut leaves no point at all on a face that's level or at 45°, or on an upright side" {
+  (small, large) = each(
+    ("turn z 45 move 0 3 0 box 9 6 9", "turn z 225 move 0 -50 0 box 100 100 100"),
+    ("turn y -45 move 0 0 3 cylinder 4 6", "turn y -45 move 0 0 40 box 90 90 80"),
+    ("turn z 20 move 0 0 3.0005 box 9 9 6", "move 0 0 3000.0005 cylinder 20 6000"),
+    ("cylinder 3 9", "turn z 33 cylinder 3 100"),
+  )
+
+  var rng = random.new(1)
+  (left, whole) = (compile("subtract \{ {small} {large} }").tree, compile(small).tree)
+  for _ in 0..5000 {
+    for point in across_a_surface(edit rng, tree.bounds(whole), at => tree.has(whole, at)) {
+      expect not tree.has(left, point)
+    }
+  }
+}
+
 test "a mistake is reported where it is" {
   expect mistake("# nothing") == "1:10 expected a shape"
   expect mistake("sphere 1\n  cube 2") == "2:3 expected a shape"

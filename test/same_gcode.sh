@@ -14,7 +14,7 @@ check() {
 
 # The number of cores makes no difference.
 for cores in 1 2 7; do
-  "$PROGRAM" sample rook | (export STET_CORES=$cores; check rook '139541977 1073245')
+  "$PROGRAM" sample rook | (export STET_CORES=$cores; check rook '3984072308 1073125')
   "$PROGRAM" sample lattice | (export STET_CORES=$cores; check lattice '4130823386 52440811')
   "$PROGRAM" sample lattice \
     | (export STET_CORES=$cores; check 'supported lattice' '4011158278 62841161' --supports all)
@@ -22,8 +22,8 @@ for cores in 1 2 7; do
     | (export STET_CORES=$cores; check 'supported foam' '2706337853 168850674' --supports bed)
 done
 
-"$PROGRAM" sample gear | check gear '856183160 2829501'
-"$PROGRAM" sample basket | check basket '3380137479 9038947'
+"$PROGRAM" sample gear | check gear '2442972847 2829531'
+"$PROGRAM" sample basket | check basket '3023382452 9038977'
 "$PROGRAM" sample foam | check foam '4043402122 168706637'
 
 check truss '1073065333 271447262' <<END
@@ -31,16 +31,16 @@ intersect { cylinder 60 100 move -60 -60 -48 row 12 0 0 8.5 row 25 0 5 0 row 25 
 turn x 35 cylinder 0.6 11 }
 END
 
-check tube '2226889084 41469864' <<END
+check tube '2112676103 41474624' <<END
 subtract { cylinder 60 120 cylinder 57 130 move 0 0 -58 row 100 0 0 1.17 ring 200 move 58.5 0 0
 turn y 90 cylinder 0.4 8 }
 END
 
-check coil '1218529798 5637601' <<END
+check coil '4188866625 5637901' <<END
 spiral 20000 0.1 0.004 move 30 0 0 sphere 5
 END
 
-check ring '2625998723 1595644' <<END
+check ring '1869924829 1595644' <<END
 ring 20000 move 10 0 0 sphere 20
 END
 
