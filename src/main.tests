@@ -198,6 +198,44 @@ test "slice warns of a gap, and keeps the old file if there's nothing to print" 
   })
 }
 
+// Builds a script, and slices it.
+fn slice_script(text: Str, options: Str = "") -> CommandResult {
+  expect run_command("build - -o part.fts", input: text) == CommandResult {}
+  run_command("slice part.fts -o job {options}".trim_end())
+}
+
+fn thin_warning(percent: Int) -> Text {
+  "flatslice: warning: {percent}% of the part is too thin to print\n"
+}
+
+test "slice warns if 5% or more of the part is too thin to print" with scenarios {
+  with_tool(() => {
+    (text, layers, percent) = each(
+      ("subtract \{ cylinder 20 60  move 0 0 2 cylinder 19.6 60 }", 10, 53),
+      ("box 20 10 1  move 0 0 3 box 20 0.4 5", 5, 16),
+      ("box 20 10 1  move 0 0 -3 box 20 0.4 5", 5, 16),
+      ("box 20 7.6 1  move 0 0 1 box 20 0.4 1", 5, 5),
+    )
+
+    expect slice_script(text)
+      == CommandResult { stdout: "sliced {layers} layers\n", stderr: thin_warning(percent) }
+  })
+}
+
+test "it doesn't if less is" with scenarios {
+  with_tool(() => {
+    text = each(
+      "box 20 10 1  move 0 0 1.1 box 20 0.4 1.2",
+      "box 20 7.65 1  move 0 0 1 box 20 0.4 1",
+      "cone 5 0 10",
+      "subtract \{ cylinder 20 60  move 0 0 2 cylinder 19.5 60 }",
+    )
+
+    sliced = slice_script(text)
+    expect sliced.exit_code == 0 and sliced.stderr == ""
+  })
+}
+
 const stand =
   "box 4 4 20  move 0 0 11 box 40 40 2\nmove 0 0 17 box 4 4 10  move 0 0 23 box 20 20 2\n"
 
