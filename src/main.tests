@@ -1,7 +1,11 @@
 // These tests run the real main on a simulated machine.
+import random
 import server/scenarios {
   CommandResult, check_all_or_nothing, read_file_bytes, run_command, write_file,
 }
+import ./grid { Grid }
+import ./helpers { random_script, tree_of }
+import ./plain
 
 const washer = "subtract \{ cylinder 4 1  box 3 3 2 }"
 
@@ -233,6 +237,28 @@ test "it doesn't if less is" with scenarios {
 
     sliced = slice_script(text)
     expect sliced.exit_code == 0 and sliced.stderr == ""
+  })
+}
+
+// Returns the line of standard error that has those words, or nothing.
+fn warning_of(words: Str, sliced: CommandResult) -> Text {
+  sliced.stderr.lines().filter(line => line.contains(words)).map(line => "{line}\n").join("")
+}
+
+test "any part is over 95% thick enough to print, or its thin share is warned of" (seed: u32)
+    with scenarios {
+  var rng = random.new(seed)
+  fin = "move 0 0 {rng.between(-4, 4)}e-1 turn z {rng.below(90)} box 4 {rng.between(1, 5)}e-1 4"
+  text =
+    "{random_script(edit rng, 0.1 + 0.1 * rng.float())} {if rng.chance(0.5) { fin } else { "" }}"
+  trace(text)
+  with_tool(() => {
+    sliced = slice_script(text, "--supports {["none", "bed", "all"][rng.below(3)]}")
+    if sliced.exit_code == 1 { return }
+    root = tree_of(text)
+    (thin, all) = plain.thin_samples(root, Grid.over(prune.tight_bounds(root), 50, 200))
+    expect warning_of("too thin", sliced)
+      == if 100 * (all - thin) > 95 * all { "" } else { thin_warning(100 * thin / all) }
   })
 }
 

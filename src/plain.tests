@@ -291,6 +291,19 @@ pub fn parts(root: [u8], grid: Grid) -> List<Picture> {
   found + [nothing]
 }
 
+// Returns how many of the part's samples are too thin to print, and how many it has.
+pub fn thin_samples(root: [u8], grid: Grid) -> (Int, Int) {
+  var slicer = Slicer.new(root, grid), samples = grid.new_bitmap(), thin = 0, all = 0
+  for layer in 0..grid.layers {
+    slicer.draw(layer, edit samples)
+    drawn = Picture.of(grid.columns, grid.rows, (x, y) => samples.has(x, y))
+    thin += drawn.missed_by(drawn.shrunk()).cells.count(is_set => is_set)
+    all += drawn.cells.count(is_set => is_set)
+  }
+
+  (thin, all)
+}
+
 pub fn rooms(layers: [Picture], bounds: Bounds, supports: Supports) -> List<Picture> {
   near = layers.map(layer => layer.spread())
   var found: List<Picture> = [layers[0]]
