@@ -31,6 +31,7 @@
 12. The skirt never touches my part or its support.
 13. With its skirt taken out, a job is exactly the one that I'd get without the option.
 14. Pieces that meet exactly are printed as one solid.
+15. If I get no warning, over 95% of my part is thick enough to print.
 
 ## Other rules
 - One byte-order mark at the very start of a script is skipped, and takes no column in messages.
@@ -60,6 +61,8 @@
   it is. So with `--walls 1` there are no strokes.
 - What's too thin to print is no cover, so there's skin above and below it as if it weren't there.
   It still counts toward the bounds, which place the part, its layers and its lines of infill.
+- The share that's too thin to print is of the part's samples in all its layers, even those below
+  the first that's printed or above the last. It's rounded down, and warned of from 5%.
 - Infill runs along x and y in alternate layers. A stretch of under 0.2 mm is left out.
 - For supports, the part in a layer is its whole cross-section, less what's too thin to print.
   Distances from it are sideways, and good to within a sample.

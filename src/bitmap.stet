@@ -69,10 +69,18 @@ pub inline fn Bitmap.has(self, x: Int, y: Int) -> Bool { (@word(x >> 6, y) >> (x
 
 pub fn Bitmap.is_empty(self) -> Bool { @squares.is_empty() }
 
-pub fn Bitmap.count(self) -> Int {
+pub simd fn Bitmap.count(self) -> Int {
   var total = 0
-  for y in 0..@height {
-    for column in 0..@squares.columns { total += @word(column, y).count_ones() }
+  for row in 0..@squares.rows {
+    for slot in @squares.row(row) {
+      if slot == squares.full {
+        total += square_size * square_size
+      } else if slot != squares.empty {
+        var own: u64 = 0
+        for word in @squares.words[slot] { own += u64(word.count_ones()) }
+        total += Int(own)
+      }
+    }
   }
 
   total

@@ -10,6 +10,7 @@ import ./room { Supports }
 import ./skirt { Loops, spacing }
 import ./space { Bounds }
 import ./support
+import ./thin { Tally }
 import ./toolpath { Layer, Style }
 import ./units { mm }
 
@@ -34,8 +35,9 @@ pub fn Unprintable.message(self) -> Text {
 }
 
 // `gaps` counts the layers that have none of the part, between the lowest and highest that do.
-// `loops` counts those of the skirt that fit on the bed.
-pub data Job { layers: Int, gaps: Int, unheld: Unheld?, loops: Size = 0 }
+// `loops` counts those of the skirt that fit on the bed. `thin` is the percentage of the part
+// that's too thin to print, if that's enough to warn of.
+pub data Job { layers: Int, gaps: Int, unheld: Unheld?, loops: Size = 0, thin: Int? = none }
 
 // It leaves out a top layer that the part doesn't reach the middle of, unless that's the only one.
 pub fn grid_for(bounds: Bounds, layer_height: LayerHeight) -> Grid {
@@ -84,11 +86,16 @@ pub fn write<E>(
   var writer = Writer.new(layout, path.spot(2 * grid.columns, 2 * grid.rows))
   writer.add_text(opening, add)
   var lowest: Size = 0, job = Job { layers: 0, gaps: 0, unheld: none }, finder = Finder.new(grid)
-  var supporting = Paths.new()
+  var supporting = Paths.new(), latest = Tally {}, total = Tally {}
   toolpath.each_path(
     grid,
     style,
-    (edit next) => finder.climb(edit next, fetch),
+    (edit next) => {
+      is_new = finder.climb(edit next, fetch)
+      if is_new { latest = next.tally }
+      total = total.plus(latest)
+      is_new
+    },
     (layer, spots, samples) => {
       invariant writer.height == job.layers * layer_height and job.layers >= 0
 
@@ -115,7 +122,7 @@ pub fn write<E>(
   writer.add_text(closing, add)
   writer.flush(add)
   unheld = if plan is some(planned) { planned.unheld } else { finder.unheld }
-  Job { ..job, unheld, loops: priming.loops.size }
+  Job { ..job, unheld, loops: priming.loops.size, thin: total.warning() }
 }
 
 fn fits(bounds: Bounds, layer_height: LayerHeight) -> Bool {

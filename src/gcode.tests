@@ -213,6 +213,8 @@ test "no thickness of wall is short of plastic, if it's all walls and gaps" (see
   }
 }
 
+fn but_for_thin(sliced: (Text, Job)) -> (Text, Job) { (sliced.0, Job { ..sliced.1, thin: none }) }
+
 test "ribs that are too thin to print leave the skin as it would be without them" {
   (plate, ribs) = each(
     ("box 30 30 4", "move -12 0 2.5 row 31 0.8 0 0 box 0.4 24 1"),
@@ -220,7 +222,7 @@ test "ribs that are too thin to print leave the skin as it would be without them
   )
 
   style = Style { walls: 2, skin: 3, infill: 20 }
-  is_the_same = gcode_of("{plate} {ribs}", 200, style) == gcode_of(plate, 200, style)
+  is_the_same = but_for_thin(gcode_of("{plate} {ribs}", 200, style)) == gcode_of(plate, 200, style)
   expect is_the_same
 }
 
@@ -241,7 +243,7 @@ test "nothing that's too thin to print changes the G-code" (seed: u32, style: St
     if rng.chance(0.7) { thin.add(" move 0 0 {z} {feature}") }
   }
 
-  is_the_same = gcode_of(block + thin, 200, style) == gcode_of(block, 200, style)
+  is_the_same = but_for_thin(gcode_of(block + thin, 200, style)) == gcode_of(block, 200, style)
   expect is_the_same
 }
 

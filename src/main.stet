@@ -177,6 +177,10 @@ fn slice(file: cli.File, options: Slicing) {
     io.print_error("flatslice: warning: {gaps} {trouble}")
   }
 
+  if job.thin is some(percent) {
+    io.print_error("flatslice: warning: {percent}% of the part is too thin to print")
+  }
+
   if job.unheld is some(unheld) {
     layers = unheld.layers.with_noun("layer has", "layers have")
     start = "starting at layer {unheld.first}"

@@ -11,6 +11,7 @@ import ./grid { Grid }
 import ./slab { Slab }
 import ./slicer { Painter }
 import ./stroke { Strokes }
+import ./thin { Tally }
 
 pub type Walls = Int where 1 <= it <= 20
 pub type Skin = Int where 0 <= it <= 20
@@ -28,6 +29,7 @@ pub type Layer {
   cover: [Lines; 2],
   interior: [Lines; 2],
   pub footprint: Footprint,
+  pub readonly tally: Tally = Tally {},
 }
 
 pub fn Layer.new(grid: Grid) -> Layer {
@@ -86,6 +88,7 @@ pub fn Planner.plan(edit self, source: Slab, number: Size, pass: Pass, edit laye
     // where it only just fits, since there it may be a row of dots that lay little plastic.
     if done == 0 {
       layer.footprint.take_from(@area, @wall)
+      layer.tally = Tally { all: @area.count(), thick: layer.footprint.part.count() }
       for edit lines in layer.cover { lines.take_from(layer.footprint.part) }
     } else {
       @thick_wall.thick_from(@wall)
