@@ -269,6 +269,43 @@ fn overhang_warning(layers: Str, first: Int) -> Text {
   "flatslice: warning: {layers} unsupported overhangs, starting at layer {first} (see --supports)\n"
 }
 
+fn midair_warning(layers: Str, first: Int) -> Text {
+  "flatslice: warning: {layers} pieces in midair, starting at layer {first}\n"
+}
+
+test "slice warns of a piece that starts over the bare bed, whatever the supports" with scenarios {
+  with_tool(() => {
+    supports = each("none", "bed", "all")
+    expect slice_script("box 10 10 10  move 30 0 0.1 box 10 10 9.8", "--supports {supports}")
+      == CommandResult { stdout: "sliced 50 layers\n", stderr: midair_warning("1 layer has", 2) }
+  })
+}
+
+test "a plate is in midair unless it has a roof under it" with scenarios {
+  with_tool(() => {
+    plates = "box 20 20 4  move 0 0 4.8 box 20 20 4  move 15 0 2.4 box 4 4 8.8"
+    expect slice_script(plates, "--supports all --layer-height 0.4").stderr
+      == midair_warning("1 layer has", 13)
+    expect slice_script(plates, "--supports all").stderr == ""
+    expect slice_script(plates).stderr
+      == midair_warning("1 layer has", 25) + overhang_warning("1 layer has", 25)
+  })
+}
+
+test "every warning comes in its place" with scenarios {
+  with_tool(() => {
+    text = "box 245 1 0.2  move 0 0 1.2 row 2 0 0 1 box 9 3 0.2  move 0 2 0 box 245 0.3 0.2"
+    expect slice_script(text, "--skirt 1") == CommandResult {
+      stdout: "sliced 12 layers\n",
+      stderr: "flatslice: warning: 1 skirt loop is left out, for lack of room on the bed\n"
+        + "flatslice: warning: 9 layers have nothing to print, so what's above is in midair\n"
+        + thin_warning(19)
+        + midair_warning("2 layers have", 7)
+        + overhang_warning("2 layers have", 7),
+    }
+  })
+}
+
 test "slice warns of overhangs last, and still succeeds" with scenarios {
   with_tool(() => {
     _ = run_command("build - -o part.fts", input: stand)
