@@ -4,7 +4,7 @@ import server/scenarios {
   CommandResult, check_all_or_nothing, read_file_bytes, run_command, write_file,
 }
 import ./grid { Grid }
-import ./helpers { random_script, tree_of }
+import ./helpers { random_script, random_shelves, tree_of }
 import ./plain
 
 const washer = "subtract \{ cylinder 4 1  box 3 3 2 }"
@@ -289,6 +289,25 @@ test "a plate is in midair unless it has a roof under it" with scenarios {
     expect slice_script(plates, "--supports all").stderr == ""
     expect slice_script(plates).stderr
       == midair_warning("1 layer has", 25) + overhang_warning("1 layer has", 25)
+  })
+}
+
+test "no piece of any part starts in midair without a warning" (seed: u32, supports: Supports)
+    with scenarios {
+  set_time_limit(120s)
+  var rng = random.new(seed)
+  text = if rng.chance(0.7) { random_shelves(edit rng, 200) } else { random_script(edit rng, 0.25) }
+  trace(text)
+  with_tool(() => {
+    sliced =
+      slice_script(text, "--supports {if supports is :off { "none" } else { supports.name }}")
+    if sliced.exit_code == 1 { return }
+    bounds = prune.tight_bounds(tree_of(text))
+    found =
+      plain.in_midair(plain.parts(tree_of(text), Grid.over(bounds, 50, 200)), bounds, supports)
+    count = found.size.with_noun("layer has", "layers have")
+    expect warning_of("pieces in midair", sliced)
+      == (found.first().map(first => midair_warning(count, first)) else "")
   })
 }
 

@@ -374,6 +374,41 @@ pub fn unheld(layers: [Picture], bounds: Bounds, supports: Supports) -> List<Int
   })
 }
 
+// Returns the samples of each area that's connected along the axes, and has room for a wall.
+pub fn Picture.pieces(self) -> List<List<(Int, Int)>> {
+  var found = List<List<(Int, Int)>>(), left = copy self
+  for start in 0..@cells.size {
+    var piece = List<(Int, Int)>(), waiting: List<(Int, Int)> = [(start % @width, start / @width)]
+    while waiting.pop() is some((x, y)) {
+      if not left.has(x, y) { continue }
+      left.cells[y * @width + x] = false
+      piece.push((x, y))
+      waiting.extend([(x - 1, y), (x + 1, y), (x, y - 1), (x, y + 1)])
+    }
+
+    if piece.any(((x, y)) => @has_disc(x, y, 18)) { found.push(piece) }
+  }
+
+  found
+}
+
+// Whether a piece is all overhang, and has no line of roof within 0.25 mm.
+pub fn has_piece_in_midair(layer: Picture, below: Picture, lines: [Strip]) -> Bool {
+  near = below.spread()
+  layer.pieces().any(piece => {
+    piece.all(((x, y)) => not near.has(x, y))
+      and piece.all(((x, y)) => not lines.any(line => line.is_roof_for(x, y)))
+  })
+}
+
+// Returns the numbers of the layers that have such a piece, given what `parts` returns.
+pub fn in_midair(layers: [Picture], bounds: Bounds, supports: Supports) -> List<Int> {
+  lines = support(layers, bounds, supports)
+  List
+    .filled_by(layers.size, n => n)
+    .filter(n => n >= 2 and has_piece_in_midair(layers[n], layers[n - 1], lines[n - 2]))
+}
+
 // Returns the lines of support in each of those layers.
 pub fn support(layers: [Picture], bounds: Bounds, supports: Supports) -> List<List<Strip>> {
   (room, middle) = (rooms(layers, bounds, supports), (bounds.high.y - bounds.low.y) / 100)
