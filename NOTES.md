@@ -31,7 +31,7 @@
 12. The skirt never touches my part or its support.
 13. With its skirt taken out, a job is exactly the one that I'd get without the option.
 14. Pieces that meet exactly are printed as one solid.
-15. If I get no warning, over 95% of my part is thick enough to print.
+15. If I get no warning, over 95% of my part is thick enough to print, and no piece starts in midair.
 
 ## Other rules
 - One byte-order mark at the very start of a script is skipped, and takes no column in messages.
@@ -70,6 +70,10 @@
   under it, two layers down, and there's none below layer 1. `slice`'s last warning counts the layers
   with an overhang that `all` would hold and my choice doesn't, or with a place that needs a roof and
   gets none. A layer counts once.
+- A piece is a connected area of the part in one layer, less what's too thin to print. Areas that
+  only touch at a corner are two pieces. Above layer 1, a piece is in midair if all of it is
+  overhang, and the middle of no line of roof passes within 0.25 mm of it, two layers down. A layer
+  counts once, however many it has, and may count in the other warnings too.
 - A held place needs a roof if there's room for 0.3 mm all round it, less a sample, two layers down.
 - Two layers under a held overhang is a roof, which reaches 2.25 to 2.55 mm beyond it wherever there's
   room. Its lines run along y, 0.4 mm apart.

@@ -1,6 +1,7 @@
 // Writes a part's paths as instructions for the printer.
 
 import ./infill
+import ./midair { Search }
 import ./moves { Layout, Writer }
 import ./overhang { Finder, Unheld }
 import ./path { Paths }
@@ -36,8 +37,16 @@ pub fn Unprintable.message(self) -> Text {
 
 // `gaps` counts the layers that have none of the part, between the lowest and highest that do.
 // `loops` counts those of the skirt that fit on the bed. `thin` is the percentage of the part
-// that's too thin to print, if that's enough to warn of.
-pub data Job { layers: Int, gaps: Int, unheld: Unheld?, loops: Size = 0, thin: Int? = none }
+// that's too thin to print, if that's enough to warn of. `in_midair` has the layers where a piece
+// starts in midair.
+pub data Job {
+  layers: Int,
+  gaps: Int,
+  unheld: Unheld?,
+  loops: Size = 0,
+  thin: Int? = none,
+  in_midair: Unheld? = none,
+}
 
 // It leaves out a top layer that the part doesn't reach the middle of, unless that's the only one.
 pub fn grid_for(bounds: Bounds, layer_height: LayerHeight) -> Grid {
@@ -87,6 +96,7 @@ pub fn write<E>(
   writer.add_text(opening, add)
   var lowest: Size = 0, job = Job { layers: 0, gaps: 0, unheld: none }, finder = Finder.new(grid)
   var supporting = Paths.new(), latest = Tally {}, total = Tally {}
+  var search = Search.new(grid), in_midair: Unheld? = none
   toolpath.each_path(
     grid,
     style,
@@ -94,6 +104,13 @@ pub fn write<E>(
       is_new = finder.climb(edit next, fetch)
       if is_new { latest = next.tally }
       total = total.plus(latest)
+      if is_new and finder.number > 1 {
+        roofs = if plan is some(planned) { planned.roofs_under(finder.number) } else { [] }
+        if search.finds_piece(finder.footprint(0).part, finder.footprint(1), roofs) {
+          in_midair = overhang.with_layer(in_midair, finder.number)
+        }
+      }
+
       is_new
     },
     (layer, spots, samples) => {
@@ -122,7 +139,7 @@ pub fn write<E>(
   writer.add_text(closing, add)
   writer.flush(add)
   unheld = if plan is some(planned) { planned.unheld } else { finder.unheld }
-  Job { ..job, unheld, loops: priming.loops.size, thin: total.warning() }
+  Job { ..job, unheld, loops: priming.loops.size, thin: total.warning(), in_midair }
 }
 
 fn fits(bounds: Bounds, layer_height: LayerHeight) -> Bool {

@@ -312,7 +312,8 @@ test "a slit of 0.1 mm stays open at any angle" (seed: u32) {
 
 test "a part stands on its lowest printable layer, and gaps are counted" {
   (gcode, job) = gcode_of("move 0 0 -1 box 0.1 0.1 1  box 2 2 1  move 0 0 2 box 2 2 1", 200, solid)
-  expect job == Job { layers: 15, gaps: 5, unheld: Unheld { layers: 1, first: 11 } }
+  upper = Unheld { layers: 1, first: 11 }
+  expect job == Job { layers: 15, gaps: 5, unheld: upper, in_midair: upper }
   expect gcode.starts_with(opening + "; layer 1\nG0 Z0.200") and print(gcode).layers == 10
 }
 

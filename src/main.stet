@@ -181,6 +181,11 @@ fn slice(file: cli.File, options: Slicing) {
     io.print_error("flatslice: warning: {percent}% of the part is too thin to print")
   }
 
+  if job.in_midair is some(loose) {
+    layers = loose.layers.with_noun("layer has", "layers have")
+    io.print_error("flatslice: warning: {layers} pieces in midair, starting at layer {loose.first}")
+  }
+
   if job.unheld is some(unheld) {
     layers = unheld.layers.with_noun("layer has", "layers have")
     start = "starting at layer {unheld.first}"

@@ -194,6 +194,7 @@ test "slice warns of a gap, and keeps the old file if there's nothing to print" 
     _ = run_command("build - -o part.fts", input: "row 2 0 0 1.2 box 2 2 1")
     expect run_command("slice part.fts -o job").stderr
       == "flatslice: warning: 1 layer has nothing to print, so what's above is in midair\n"
+        + midair_warning("1 layer has", 7)
     before = read_file_bytes("job")
     _ = run_command("build - -o part.fts", input: "sphere 0.1")
     expect run_command("slice part.fts -o job")
@@ -336,6 +337,7 @@ test "slice warns of overhangs last, and still succeeds" with scenarios {
     _ = run_command("build - -o part.fts", input: "box 20 20 2  move 0 0 6 box 10 10 2")
     expect run_command("slice part.fts -o job").stderr
       == "flatslice: warning: 20 layers have nothing to print, so what's above is in midair\n"
+        + midair_warning("1 layer has", 31)
         + overhang_warning("1 layer has", 31)
   })
 }
@@ -365,6 +367,7 @@ test "with supports, slice warns of what they don't hold, and of a part in piece
     _ = run_command("build - -o part.fts", input: "row 2 0 0 1.2 box 2 2 1")
     expect run_command("slice part.fts -o job --supports bed").stderr
       == "flatslice: warning: 1 layer has none of the part, so it's in pieces\n"
+        + midair_warning("1 layer has", 7)
   })
 }
 

@@ -8,7 +8,7 @@ import ./toolpath { Layer }
 // Support stops this many layers under what it holds.
 pub const drop = 2
 
-// How many layers have an overhang that isn't held and could be, and the lowest of them.
+// How many layers have something that isn't held up, and the lowest of them.
 pub data Unheld { layers: Int, first: Int }
 
 pub fn with_layer(below: Unheld?, number: Int) -> Unheld {
@@ -49,6 +49,9 @@ pub fn Finder.climb(edit self, edit layer: Layer, fetch: fn(edit Layer) -> Bool)
   if is_new and @number > drop { @find_overhangs() } else { @overhangs.squares.clear() }
   is_new
 }
+
+// Returns the last layer's footprint, or that of one up to three below it.
+pub fn Finder.footprint(self, down: Place) -> read Footprint { @footprints[@places[3 - down]] }
 
 // Whatever has room two layers under it is an overhang, as it's clear of the layer between.
 fn Finder.find_overhangs(edit self) {

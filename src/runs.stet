@@ -18,23 +18,32 @@ pub spec fn are_within(runs: [Run], others: [Run]) -> Bool {
 
 // Adds the runs of a line, whose samples are in `count` words.
 pub inline fn add_line(edit out: List<Run>, line: Int, count: Size, word: fn(Int) -> u64) {
-  var first = 0, before: u64 = 0
+  var reader = LineReader.new(line)
   for at in 0..=count {
-    samples = if at < count { word(at) } else { 0 }
-    var changes = samples ^ ((samples <<% 1) | (before >> 63))
-    while changes != 0 {
-      bit = changes.trailing_zeros()
-      if (samples >> bit) & 1 == 1 {
-        first = at * square_size + bit
-      } else {
-        out.push(Run { line: i16(line), first: i16(first), last: i16(at * square_size + bit - 1) })
-      }
+    reader.add_word(edit out, at, if at < count { word(at) } else { 0 })
+  }
+}
 
-      changes &= changes - 1
+// Goes along a line a word at a time. An empty word that comes after another may be skipped.
+pub type LineReader { line: Int, first: Int = 0, before: u64 = 0 }
+
+pub inline fn LineReader.new(line: Int) -> LineReader { LineReader { line } }
+
+// Adds the runs that end before the word's last sample.
+pub inline fn LineReader.add_word(edit self, edit out: List<Run>, at: Int, samples: u64) {
+  var changes = samples ^ ((samples <<% 1) | (@before >> 63))
+  while changes != 0 {
+    bit = changes.trailing_zeros()
+    if (samples >> bit) & 1 == 1 {
+      @first = at * square_size + bit
+    } else {
+      out.push(Run { line: i16(@line), first: i16(@first), last: i16(at * square_size + bit - 1) })
     }
 
-    before = samples
+    changes &= changes - 1
   }
+
+  @before = samples
 }
 
 // Puts any runs in order, and joins those that touch.

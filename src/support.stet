@@ -39,6 +39,12 @@ pub fn Plan.paths_in(self, number: Int, edit out: Paths) {
   add_back_and_forth(level.roofs, (along, across) => path.spot(across, along), edit out)
 }
 
+// Returns the lines of roof that would hold up the layer with that number.
+pub fn Plan.roofs_under(self, number: Int) -> [Run] {
+  level = @levels.get(number - overhang.drop - 1) else return []
+  level.roofs
+}
+
 fn add_back_and_forth(lines: [Run], spot: fn(Int, Int) -> Spot, edit out: Paths) {
   for count, line in lines.chunks_by(run => run.line) {
     is_forward = count % 2 == 0

@@ -9,10 +9,11 @@ timeout 45 "$PROGRAM" slice lattice.fts -o lattice.gcode | grep -qx 'sliced 404 
 timeout 45 "$PROGRAM" print lattice.gcode | grep -q '^printed 404 layers'
 timeout 45 "$PROGRAM" view lattice.fts -o lattice.png
 
-# Every overhang is held, so there's no warning. With its support taken out, the job is the one
-# that has none.
+# Every overhang with room under it is held. Eight specks at the dome's surface have none. With its
+# support taken out, the job is the one that has none.
 timeout 45 "$PROGRAM" slice lattice.fts -o held.gcode --supports all > out 2>&1
-test "$(cat out)" = 'sliced 404 layers'
+test "$(cat out)" = 'sliced 404 layers
+flatslice: warning: 1 layer has pieces in midair, starting at layer 273'
 timeout 45 "$PROGRAM" print held.gcode | grep -q '^supports take'
 sed '/^; support$/,/^; end support$/d' held.gcode | cmp - lattice.gcode
 
