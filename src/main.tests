@@ -88,6 +88,24 @@ test "layer shows a wall that's thinner than its characters" with scenarios {
   })
 }
 
+test "layer shows an enclosure's walls, though they miss the middle of each square" with scenarios {
+  with_tool(() => {
+    text = "subtract \{ box 200 150 80  move 0 0 2 box 197.6 147.6 80 }"
+    _ = run_command("build - -o case.fts", input: text)
+    expect run_command("layer case.fts -z 0").stdout
+      == "█{"▀".repeat(70)}█\n" + "█{" ".repeat(70)}█\n".repeat(25) + "█{"▄".repeat(70)}█\n"
+  })
+}
+
+test "but not if they're too thin to print, or the part doesn't fit the printer" with scenarios {
+  with_tool(() => {
+    (height, inside) = each((80, "199.2 149.2"), (251, "197.6 147.6"))
+    text = "subtract \{ box 200 150 {height}  move 0 0 2 box {inside} {height} }"
+    _ = run_command("build - -o case.fts", input: text)
+    expect run_command("layer case.fts -z 0").stdout == "\n".repeat(27)
+  })
+}
+
 test "a mitered frame is drawn and printed whole" with scenarios {
   with_tool(() => {
     miters = "turn z 45 move 0 -50 0 box 100 100 10  turn z -45 move 0 -50 0 box 100 100 10"
