@@ -26,6 +26,24 @@ pub fn Bitmap.new(columns: Size, rows: Size) -> Bitmap {
   }
 }
 
+pub fn Bitmap.of(width: Size, height: Size, is_inside: fn(Int, Int) -> Bool) -> Bitmap {
+  var picture = Bitmap.new(width, height)
+  for row in 0..picture.squares.rows {
+    for column in 0..picture.squares.columns {
+      var square = [u64(0); square_size]
+      for y in square_size * row..min(square_size * row + square_size, height) {
+        for x in square_size * column..min(square_size * column + square_size, width) {
+          if is_inside(x, y) { square[y % square_size] |= u64(1) << (x % square_size) }
+        }
+      }
+
+      picture.squares.put(column, row, square)
+    }
+  }
+
+  picture
+}
+
 pub spec fn has_bit(word: u64, bit: Int) -> Bool { 0 <= bit < 64 and (word >> bit) & 1 == 1 }
 
 pub spec fn Bitmap.shows(self, sample: Sample) -> Bool { @is_set(sample.column, sample.row) }

@@ -1,9 +1,9 @@
 import random
-import ./helpers { bitmap_of, random_picture }
+import ./helpers { random_picture }
 
 test "shrinking keeps the samples that have a whole disc around them" (seed: u32) {
   var rng = random.new(seed)
-  source = bitmap_of(64, 32, (_, _) => rng.chance(0.99))
+  source = Bitmap.of(64, 32, (_, _) => rng.chance(0.99))
   var shrunk = Bitmap.new(64, 32)
   shrunk.shrink_from(source)
   y = rng.below(32)
@@ -24,7 +24,7 @@ test "shrinking across squares gives the plain version's samples" (seed: u32) {
   var rng = random.new(seed)
   picture = random_picture(edit rng)
   var shrunk = Bitmap.new(picture.width, picture.height)
-  shrunk.shrink_from(bitmap_of(picture.width, picture.height, (x, y) => picture.has(x, y)))
+  shrunk.shrink_from(Bitmap.of(picture.width, picture.height, (x, y) => picture.has(x, y)))
   expected = picture.shrunk()
   for y in 0..shrunk.height {
     for x in 0..shrunk.width { expect shrunk.has(x, y) == expected.has(x, y) }
@@ -37,7 +37,7 @@ test "trimming keeps the samples that have all their neighbors, and widens shrin
   var rng = random.new(seed)
   picture = random_picture(edit rng)
   var trimmed = Bitmap.new(picture.width, picture.height), shrunk = copy trimmed
-  trimmed.trim_from(bitmap_of(picture.width, picture.height, (x, y) => picture.has(x, y)))
+  trimmed.trim_from(Bitmap.of(picture.width, picture.height, (x, y) => picture.has(x, y)))
   shrunk.shrink_from(trimmed)
   for y in 0..trimmed.height {
     for x in 0..trimmed.width {
@@ -51,7 +51,7 @@ test "gathering fills each eight samples that have one in the mask" (seed: u32, 
   var rng = random.new(seed)
   picture = random_picture(edit rng)
   var gathered = Bitmap.new(picture.width, picture.height)
-  gathered.gather_from(bitmap_of(picture.width, picture.height, (x, y) => picture.has(x, y)), mask)
+  gathered.gather_from(Bitmap.of(picture.width, picture.height, (x, y) => picture.has(x, y)), mask)
   for y in 0..gathered.height {
     for x in 0..gathered.width {
       has_any =
@@ -64,7 +64,7 @@ test "gathering fills each eight samples that have one in the mask" (seed: u32, 
 test "a wall reaches and misses the plain version's samples" (seed: u32) {
   var rng = random.new(seed)
   picture = random_picture(edit rng)
-  area = bitmap_of(picture.width, picture.height, (x, y) => picture.has(x, y))
+  area = Bitmap.of(picture.width, picture.height, (x, y) => picture.has(x, y))
   var wall = Bitmap.new(picture.width, picture.height), selected = copy wall
   wall.shrink_from(area)
   inner = picture.shrunk()
@@ -81,7 +81,7 @@ test "a wall reaches and misses the plain version's samples" (seed: u32) {
 
 test "a wall reaches all of a block, corners included, unless that's no wider than a line" {
   (width, missed) = each((9, 0), (8, 8 * 70))
-  area = bitmap_of(128, 128, (x, y) => 60 <= x < 60 + width and 3 <= y < 73)
+  area = Bitmap.of(128, 128, (x, y) => 60 <= x < 60 + width and 3 <= y < 73)
   var wall = Bitmap.new(128, 128), selected = copy wall
   wall.shrink_from(area)
   selected.select_from(area, wall, :missed)
@@ -92,7 +92,7 @@ test "the thick samples are the plain version's" (seed: u32) {
   var rng = random.new(seed)
   picture = random_picture(edit rng)
   var thick = Bitmap.new(picture.width, picture.height)
-  thick.thick_from(bitmap_of(picture.width, picture.height, (x, y) => picture.has(x, y)))
+  thick.thick_from(Bitmap.of(picture.width, picture.height, (x, y) => picture.has(x, y)))
   expected = picture.thick()
   for y in 0..thick.height {
     for x in 0..thick.width { expect thick.has(x, y) == expected.has(x, y) }
@@ -103,7 +103,7 @@ test "samples spread over the plain version's" (seed: u32) {
   var rng = random.new(seed)
   picture = random_picture(edit rng)
   var wider = Bitmap.new(picture.width, picture.height)
-  wider.spread_from(bitmap_of(picture.width, picture.height, (x, y) => picture.has(x, y)))
+  wider.spread_from(Bitmap.of(picture.width, picture.height, (x, y) => picture.has(x, y)))
   expected = picture.spread()
   for y in 0..picture.height {
     for x in 0..picture.width { expect wider.has(x, y) == expected.has(x, y) }
@@ -113,7 +113,7 @@ test "samples spread over the plain version's" (seed: u32) {
 test "one sample spreads 0.3 mm every way, and then 0.6 mm, to within a sample" {
   (left, front) = (each(0, 58, 63, 69), each(3, 63, 64, 127))
   var once = Bitmap.new(128, 128), twice = copy once
-  once.spread_from(bitmap_of(128, 128, (x, y) => x == left and y == front))
+  once.spread_from(Bitmap.of(128, 128, (x, y) => x == left and y == front))
   twice.spread_from(once)
   for y in 0..128 {
     for x in 0..128 {
@@ -127,8 +127,8 @@ test "one sample spreads 0.3 mm every way, and then 0.6 mm, to within a sample" 
 test "clipping keeps the samples on one side of the other picture" (seed: u32, side: Side) {
   var rng = random.new(seed), clipped = Bitmap.new(200, 200)
   (area, other) = (random_picture(edit rng), random_picture(edit rng))
-  mask = bitmap_of(200, 200, (x, y) => other.has(x, y))
-  clipped.clip_from(bitmap_of(200, 200, (x, y) => area.has(x, y)), side, mask)
+  mask = Bitmap.of(200, 200, (x, y) => other.has(x, y))
+  clipped.clip_from(Bitmap.of(200, 200, (x, y) => area.has(x, y)), side, mask)
   for y in 0..clipped.height {
     for x in 0..clipped.width {
       expect clipped.has(x, y) == (area.has(x, y) and other.has(x, y) == (side is :inside))

@@ -1,5 +1,5 @@
 import random
-import ./helpers { bitmap_of, random_picture }
+import ./helpers { random_picture }
 
 // Each stroke starts with a step that lays nothing.
 fn strokes_of(edit follower: Follower, gaps: Bitmap, wall: Bitmap) -> List<List<Step>> {
@@ -65,29 +65,29 @@ fn step(x: Int, y: Int, samples: u32) -> Step { Step { to: path.spot(x, y), samp
 test "a straight gap gets one move down its middle, with the plastic for its width" {
   (width, length) = (each(2, 3, 8), each(20, 57, 128))
   area = u32(width * length)
-  expect strokes(bitmap_of(128, 128, (x, y) => x < length and 60 <= y < 60 + width))
+  expect strokes(Bitmap.of(128, 128, (x, y) => x < length and 60 <= y < 60 + width))
     == [[step(1, 120 + width, 0), step(2 * length - 1, 120 + width, area)]]
-  expect strokes(bitmap_of(128, 128, (x, y) => y < length and 60 <= x < 60 + width))
+  expect strokes(Bitmap.of(128, 128, (x, y) => y < length and 60 <= x < 60 + width))
     == [[step(120 + width, 1, 0), step(120 + width, 2 * length - 1, area)]]
 }
 
 test "a speck of a gap is left empty" {
-  expect strokes(bitmap_of(64, 64, (x, y) => x < 3 and y < 6)) == []
+  expect strokes(Bitmap.of(64, 64, (x, y) => x < 3 and y < 6)) == []
 }
 
 test "a stroke adds what a wall's dots don't lay, and nothing where they lay enough" {
-  gaps = bitmap_of(128, 64, (_, y) => y < 9)
+  gaps = Bitmap.of(128, 64, (_, y) => y < 9)
   var follower = Follower.new(128, 64)
-  expect strokes_of(edit follower, gaps, bitmap_of(128, 64, (x, y) => y == 4 and x % 8 == 3))
+  expect strokes_of(edit follower, gaps, Bitmap.of(128, 64, (x, y) => y == 4 and x % 8 == 3))
     == [[step(1, 9, 0), step(255, 9, 128 * 9 - 16 * 16)]]
-  expect strokes_of(edit follower, gaps, bitmap_of(128, 64, (x, y) => y == 4 and 32 <= x < 96))
+  expect strokes_of(edit follower, gaps, Bitmap.of(128, 64, (x, y) => y == 4 and 32 <= x < 96))
     == [[step(1, 9, 0), step(65, 9, 32 * 9)], [step(193, 9, 0), step(255, 9, 32 * 9)]]
 }
 
 test "a gap gets the plastic for the room that its wall's line leaves, at any slant" {
   (angle, width) = (F64(each(0..18) * 5).to_radians(), each(11.0, 13.4, 16.0))
   (sin, cos) = (angle.sin(), angle.cos())
-  wall = bitmap_of(448, 448, (x, y) => {
+  wall = Bitmap.of(448, 448, (x, y) => {
     (along, aside) =
       (F64(x - 224) * cos + F64(y - 224) * sin, F64(y - 224) * cos - F64(x - 224) * sin)
     -200.0 <= along < 200.0 and -width <= 2.0 * aside < width
@@ -115,7 +115,7 @@ test "every arm of a gap that forks is followed to its end" (seed: u32) {
     (tip, 1.5 + 2.5 * rng.float())
   })
 
-  gaps = bitmap_of(
+  gaps = Bitmap.of(
     128,
     128,
     (x, y) => arms.any(((tip, half)) => distance(x, y, path.spot(128, 128), tip) <= half),
@@ -130,7 +130,7 @@ test "every arm of a gap that forks is followed to its end" (seed: u32) {
 
 test "a ring is followed all the way around" {
   (radius, half) = (each(10.0, 23.3, 55.0), each(1.5, 2.7, 4.2))
-  gaps = bitmap_of(128, 128, (x, y) => (F64(x - 64).hypot(F64(y - 64)) - radius).abs() <= half)
+  gaps = Bitmap.of(128, 128, (x, y) => (F64(x - 64).hypot(F64(y - 64)) - radius).abs() <= half)
   found = strokes(gaps)
   expect gaps.count() - fewest_samples < plastic(found) <= gaps.count() + most_for_slant(found)
   expect farthest(gaps, found) < half + 3.0
@@ -140,7 +140,7 @@ test "a ring is followed all the way around" {
 test "whatever the samples, moves go between them, and none gets plastic twice" (seed: u32) {
   var rng = random.new(seed)
   picture = random_picture(edit rng)
-  gaps = bitmap_of(picture.width, picture.height, (x, y) => picture.has(x, y))
+  gaps = Bitmap.of(picture.width, picture.height, (x, y) => picture.has(x, y))
   var follower = Follower.new(gaps.width, gaps.height)
   found = strokes_of(edit follower, gaps, Bitmap.new(gaps.width, gaps.height))
   expect plastic(found) <= gaps.count() + most_for_slant(found)

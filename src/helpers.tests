@@ -1,7 +1,6 @@
 // Parts and bitmaps, for the tests of several modules.
 
 import random
-import ./bitmap { Bitmap }
 import ./path { Paths }
 import ./plain { Picture, Route }
 import ./plane { Plane }
@@ -233,24 +232,6 @@ pub fn random_pieces(edit rng: random.Rng, twins: Twins) -> Text {
     "subtract \{ box 6 6 6 intersect \{ {small} {opposite} } }",
     "subtract \{ box 6 6 6 subtract \{ {small} {large} } }",
   ][rng.below(5)]
-}
-
-pub fn bitmap_of(width: Size, height: Size, is_inside: fn(Int, Int) -> Bool) -> Bitmap {
-  var picture = Bitmap.new(width, height)
-  for row in 0..picture.squares.rows {
-    for column in 0..picture.squares.columns {
-      var square = [u64(0); 64]
-      for y in 64 * row..min(64 * row + 64, height) {
-        for x in 64 * column..min(64 * column + 64, width) {
-          if is_inside(x, y) { square[y % 64] |= u64(1) << (x % 64) }
-        }
-      }
-
-      picture.squares.put(column, row, square)
-    }
-  }
-
-  picture
 }
 
 // Returns discs and rectangles that cut into each other, with some noise. Many of the rectangles

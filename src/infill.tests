@@ -1,9 +1,9 @@
 import random
-import ./helpers { bitmap_of, random_picture, routes_of }
+import ./helpers { random_picture, routes_of }
 import ./plain { Picture }
 
 fn lines_of(picture: Picture, is_along_y: Bool) -> Lines {
-  area = bitmap_of(200, 200, (x, y) => picture.has(x, y))
+  area = Bitmap.of(200, 200, (x, y) => picture.has(x, y))
   var lines = Lines.new(area.width, area.height, is_along_y)
   lines.take_from(area)
   lines

@@ -1,10 +1,10 @@
 import random
-import ./helpers { bitmap_of, random_picture }
+import ./helpers { random_picture }
 import ./plain { Picture, Strip }
 import ./space { Point }
 
 fn footprint_of(picture: Picture) -> Footprint {
-  area = bitmap_of(256, 256, (x, y) => picture.has(x, y))
+  area = Bitmap.of(256, 256, (x, y) => picture.has(x, y))
   var wall = Bitmap.new(256, 256), made = Footprint.new(256, 256)
   wall.shrink_from(area)
   made.take_from(area, wall)

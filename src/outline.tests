@@ -1,5 +1,5 @@
 import random
-import ./helpers { bitmap_of, random_picture, routes_of }
+import ./helpers { random_picture, routes_of }
 import ./plain
 
 fn outlines(area: Bitmap) -> List<List<(Int, Int)>> {
@@ -9,7 +9,7 @@ fn outlines(area: Bitmap) -> List<List<(Int, Int)>> {
 }
 
 test "a frame has a square outline, and a hole that runs the other way" {
-  frame = bitmap_of(64, 32, (x, y) => not (30 <= x < 35 and 5 <= y < 9))
+  frame = Bitmap.of(64, 32, (x, y) => not (30 <= x < 35 and 5 <= y < 9))
   expect outlines(frame) == [
     [(0, 0), (128, 0), (128, 64), (0, 64), (0, 0)],
     [(70, 10), (60, 10), (60, 18), (70, 18), (70, 10)],
@@ -17,11 +17,11 @@ test "a frame has a square outline, and a hole that runs the other way" {
 }
 
 test "a single sample still has a path" {
-  expect outlines(bitmap_of(9, 9, (x, y) => x == 3 and y == 4)) == [[(7, 8), (7, 10), (7, 8)]]
+  expect outlines(Bitmap.of(9, 9, (x, y) => x == 3 and y == 4)) == [[(7, 8), (7, 10), (7, 8)]]
 }
 
 test "a disc's outline is round, and has few points" {
-  disc = bitmap_of(100, 100, (x, y) => F64(2 * x - 99).hypot(F64(2 * y - 99)) <= 96.0)
+  disc = Bitmap.of(100, 100, (x, y) => F64(2 * x - 99).hypot(F64(2 * y - 99)) <= 96.0)
   [route] = outlines(disc) else panic("a disc has one outline")
   expect 16 < route.size < 40
   for (x, y) in route { expect F64(x - 100).hypot(F64(y - 100)).is_near(96.0, 1.0) }
@@ -31,7 +31,7 @@ test "a disc's outline is round, and has few points" {
 test "the outlines of any bitmap enclose exactly its samples" (seed: u32) {
   var rng = random.new(seed)
   density = rng.float()
-  area = bitmap_of(40, 12, (_, _) => rng.chance(density))
+  area = Bitmap.of(40, 12, (_, _) => rng.chance(density))
   var walker = Walker.new(), enclosed = 0
   walker.each_contour(area, (jogs, count) => {
     for at in 1..=count {
@@ -46,7 +46,7 @@ test "the outlines of any bitmap enclose exactly its samples" (seed: u32) {
 test "the outlines of any bitmap are the plain version's" (seed: u32) {
   var rng = random.new(seed)
   picture = random_picture(edit rng)
-  area = bitmap_of(picture.width, picture.height, (x, y) => picture.has(x, y))
+  area = Bitmap.of(picture.width, picture.height, (x, y) => picture.has(x, y))
   expect outlines(area) == picture.outlines()
 }
 
@@ -63,7 +63,7 @@ test "outlines that come again are the plain version's" (seed: u32) {
     })
 
     var found = Paths.new()
-    tracer.add_outlines(bitmap_of(100, 70, (x, y) => picture.has(x, y)), edit found)
+    tracer.add_outlines(Bitmap.of(100, 70, (x, y) => picture.has(x, y)), edit found)
     expect routes_of(found) == picture.outlines()
   }
 }
@@ -74,5 +74,5 @@ test "more outlines come again than can be remembered" {
   picture =
     plain.Picture.of(36, 8000, (x, y) => x % 12 < 11 and y % 8 < 7 and motif[11 * y + x % 12])
 
-  expect outlines(bitmap_of(36, 8000, (x, y) => picture.has(x, y))) == picture.outlines()
+  expect outlines(Bitmap.of(36, 8000, (x, y) => picture.has(x, y))) == picture.outlines()
 }

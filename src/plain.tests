@@ -2,7 +2,7 @@
 // program has to give exactly the same answers. Keep this apart from the code that it checks.
 
 import ./gap { Follower }
-import ./helpers { bitmap_of }
+import ./bitmap { Bitmap }
 import ./printer
 import ./grid { Grid }
 import ./room { Supports }
@@ -200,8 +200,8 @@ fn fill_gaps(area: Picture, wall: Picture) -> List<Strand> {
   gaps = area.missed_by(wall.thick())
   var follower = Follower.new(gaps.width, gaps.height), strokes = Strokes.new()
   follower.add_strokes(
-    bitmap_of(gaps.width, gaps.height, (x, y) => gaps.has(x, y)),
-    bitmap_of(wall.width, wall.height, (x, y) => wall.has(x, y)),
+    Bitmap.of(gaps.width, gaps.height, (x, y) => gaps.has(x, y)),
+    Bitmap.of(wall.width, wall.height, (x, y) => wall.has(x, y)),
     edit strokes,
   )
   var strands = List<Strand>()

@@ -1,5 +1,5 @@
 import random
-import ./helpers { bitmap_of, random_picture }
+import ./helpers { random_picture }
 
 // Returns the runs in every third row, going a sample at a time.
 fn plain_runs(has: fn(Int, Int) -> Bool) -> List<Run> {
@@ -18,7 +18,7 @@ fn plain_runs(has: fn(Int, Int) -> Bool) -> List<Run> {
 test "a line's runs are found across its words, up to the end of the last" (seed: u32) {
   var rng = random.new(seed), found = List<Run>()
   picture = random_picture(edit rng)
-  samples = bitmap_of(192, 200, (x, y) => picture.has(x, y))
+  samples = bitmap.Bitmap.of(192, 200, (x, y) => picture.has(x, y))
   for y in 0..200 by 3 {
     add_line(edit found, y, 3, column => samples.word(column, y))
   }

@@ -1,7 +1,7 @@
 import random
 import ./crew { Board, Schedule, Worker }
 import ./gcode
-import ./helpers { bitmap_of, grooved_slot, random_lips, random_shelves, tree_of }
+import ./helpers { grooved_slot, random_lips, random_shelves, tree_of }
 import ./plain { Strip }
 import ./prune
 import ./toolpath { Style }
@@ -77,7 +77,7 @@ test "pillars are left out above a roof that has no line to carry them" {
 }
 
 test "a roof reaches 2 to 3 mm beyond its overhang all round, with half a line to spare" {
-  var roof = bitmap_of(128, 128, (x, y) => x == 64 and y == 64)
+  var roof = Bitmap.of(128, 128, (x, y) => x == 64 and y == 64)
   for _ in 0..roof_spreads { roof.spread_from(copy roof) }
   for y in 0..128 {
     for x in 0..128 {
