@@ -96,6 +96,9 @@
 - A loop fits if the middle of its line is on the bed all the way round, even at the very edge. A
   skirt that doesn't fit loses its outer loops, and if none fits, its marks are left out too. Its
   warning comes before any other about the job.
+- To `layer`, a square holds something thick enough to print if one of the samples that `slice` would
+  take at that height is in it, and isn't too thin. A part fits the printer if it would at some layer
+  height.
 - No command writes over its own input, even one that's redirected to standard input.
 - If standard output can't be written, the exit code is 2. But `slice` has saved its G-code by then,
   so it only warns. `print` gives its summary before it draws its picture.

@@ -142,7 +142,7 @@ pub fn write<E>(
   Job { ..job, unheld, loops: priming.loops.size, thin: total.warning(), in_midair }
 }
 
-fn fits(bounds: Bounds, layer_height: LayerHeight) -> Bool {
+pub fn fits(bounds: Bounds, layer_height: LayerHeight) -> Bool {
   Bounds { low, high } = bounds
   height = layer_count(bounds, layer_height) * layer_height
   max(max(high.x - low.x, high.y - low.y), height) <= printer.space_size

@@ -99,7 +99,7 @@ test "layer shows an enclosure's walls, though they miss the middle of each squa
 
 test "but not if they're too thin to print, or the part doesn't fit the printer" with scenarios {
   with_tool(() => {
-    (height, inside) = each((80, "199.2 149.2"), (251, "197.6 147.6"))
+    (height, inside) = each((80, "199.4 149.4"), (251, "197.6 147.6"))
     text = "subtract \{ box 200 150 {height}  move 0 0 2 box {inside} {height} }"
     _ = run_command("build - -o case.fts", input: text)
     expect run_command("layer case.fts -z 0").stdout == "\n".repeat(27)
