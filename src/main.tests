@@ -471,6 +471,24 @@ test "slice says that it's the bounds that don't fit, and how large they are" wi
   })
 }
 
+test "a staircase that's cut by boxes side by side has its own bounds" with scenarios {
+  with_tool(() => {
+    text = "subtract \{ box 48 20 300  move -20 0 60 row 5 10 0 10 box {each(10.0, 10.2)} 40 400 }"
+    expect slice_script(text) == CommandResult { stdout: "sliced 250 layers\n" }
+    expect run_command("info part.fts").stdout
+      .ends_with("bounds: x -24 to 24, y -10 to 10, z -150 to -100 mm\n")
+  })
+}
+
+test "so does a bar whose end takes two cuts, and it has room for a skirt" with scenarios {
+  with_tool(() => {
+    text = "subtract \{ box 240 20 5  move 100 -8 0 box 300 20 10  move 120 12 0 box 300 20 10 }"
+    expect slice_script(text, "--skirt 10") == CommandResult { stdout: "sliced 25 layers\n" }
+    expect run_command("info part.fts").stdout
+      .ends_with("bounds: x -120 to -30, y -10 to 10, z -2.5 to 2.5 mm\n")
+  })
+}
+
 test "whatever fails during a slice, the G-code is the old or the new" with scenarios {
   with_tool(() => {
     _ = run_command("slice washer.fts -o job")
