@@ -123,6 +123,58 @@ test "a block that's cut from larger solids has its own bounds, to half a millim
   }
 }
 
+// The boxes' faces are all between the cells of a grid that's 6 each way, so that many of them
+// meet. `edges` has the grid's planes along each axis, in micrometers.
+fn random_boxes(edit rng: random.Rng, edges: [List<i32>], count: Int) -> Text {
+  if count == 1 {
+    var middles = "", sizes = ""
+    for planes in edges {
+      first = if rng.chance(0.4) { 0 } else { rng.below(6) }
+      last = if rng.chance(0.4) { 6 } else { rng.between(first + 1, 6) }
+      middles.add(" {F64(planes[first] + planes[last]) / 2000.0}")
+      sizes.add(" {planes[last] - planes[first]}e-3")
+    }
+
+    return "move{middles} box{sizes}"
+  }
+
+  var text = ["add", "subtract", "subtract", "subtract", "intersect"][rng.below(5)] + " \{"
+  var left = count
+  while left > 0 {
+    share = rng.between(1, min(left, count - 1))
+    text.add(" {random_boxes(edit rng, edges, share)}")
+    left -= share
+  }
+
+  text + " }"
+}
+
+test "up to 100 boxes that are square to the axes have exact bounds" (seed: u32) {
+  var rng = random.new(seed)
+  edges = List.filled_by(3, _ => {
+    var at = -1_000_000
+    List.filled_by(7, _ => {
+      at += rng.between(1, [3, 300, 300_000][rng.below(3)])
+      i32(at)
+    })
+  })
+
+  text = random_boxes(edit rng, edges, [100, rng.between(2, 100), rng.between(2, 12)][rng.below(3)])
+  trace(text)
+  whole = tree_of(text)
+  var exact: Bounds? = none
+  for cell in points(cube(0, 6)) {
+    low = Point { x: edges[0][cell.x], y: edges[1][cell.y], z: edges[2][cell.z] }
+    high = Point { x: edges[0][cell.x + 1], y: edges[1][cell.y + 1], z: edges[2][cell.z + 1] }
+    if tree.has(whole, low) {
+      exact = (exact else Bounds { low, high }).hull(Bounds { low, high })
+    }
+  }
+
+  found = tight_bounds(whole)
+  expect if exact is none { found.is_empty() } else { found == exact }
+}
+
 fn plain_quick_bounds(root: [u8]) -> Bounds {
   var bounds = tree.bounds(root)
   for _ in 0..2 {
