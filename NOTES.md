@@ -32,6 +32,7 @@
 13. With its skirt taken out, a job is exactly the one that I'd get without the option.
 14. Pieces that meet exactly are printed as one solid.
 15. If I get no warning, over 95% of my part is thick enough to print, and no piece starts in midair.
+16. The bounds leave out none of my part.
 
 ## Other rules
 - One byte-order mark at the very start of a script is skipped, and takes no column in messages.
@@ -46,9 +47,10 @@
   to print.
 - `slice` refuses a part with nothing to print, and warns of layers between printed ones that have
   none of the part, even if they have support.
-- A part's bounds are usually within half a millimeter of it. `slice` refuses a part whose bounds
-  don't fit the printer, and gives their size in x, y and z. It's their height in whole layers that
-  has to fit, so 250 mm is refused in layers of 0.15 mm.
+- A part of up to 100 solids, all boxes that are square to the axes, has exact bounds. Other bounds
+  are usually within half a millimeter of the part. `slice` refuses a part whose bounds don't fit the
+  printer, and gives their size in x, y and z. It's their height in whole layers that has to fit, so
+  250 mm is refused in layers of 0.15 mm.
 - Each wall is a closed loop, so where a part is less than two lines wide, its sides overlap.
 - A gap that's too narrow for the next wall that was asked for gets a stroke down its middle, with
   the plastic for its width, in every layer and at any infill. Strokes come after the walls, and

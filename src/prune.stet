@@ -2,6 +2,7 @@
 
 part proofs/prune
 
+import ./blocks
 import ./check { are_trees, is_tree }
 import ./meaning { Answer, after_all, after_one, at_first, is_inside }
 import ./space { Bounds, Point }
@@ -173,6 +174,7 @@ pub fn tight_bounds(root: [u8]) -> Bounds {
   proved require check.is_checked(root)
   claim holds_all(result, root)
 
+  if blocks.are_few(root) { return blocks.exact_bounds(root) }
   var scratch = List.filled(root.size, u8(0))
   var bounds = quick_bounds(root, edit scratch)
   if only_adds(root) { return bounds }

@@ -8,6 +8,8 @@ set -eu
 timeout 45 "$PROGRAM" slice lattice.fts -o lattice.gcode | grep -qx 'sliced 404 layers'
 timeout 45 "$PROGRAM" print lattice.gcode | grep -q '^printed 404 layers'
 timeout 45 "$PROGRAM" view lattice.fts -o lattice.png
+timeout 45 "$PROGRAM" layer lattice.fts -z 1.3 --columns 1000 > out
+test "$(wc -l < out)" = 500
 
 # Every overhang with room under it is held. Eight specks at the dome's surface have none. With its
 # support taken out, the job is the one that has none.
@@ -34,6 +36,14 @@ echo 'intersect { box 249 249 10  turn y 3 move -118 0 0 row 170 1.4 0 0 box 1.1
   | "$PROGRAM" build - -o fins.fts
 timeout 45 "$PROGRAM" slice fins.fts -o fins.gcode | grep -qx 'sliced 50 layers'
 timeout 45 "$PROGRAM" print fins.gcode | grep -q '(48[0-9]\.[0-9]* cm³)$'
+
+# The most boxes that get exact bounds. They make 35,000 cubes, and two cuts meet to take all but a
+# sliver of the lowest.
+"$PROGRAM" build - -o cubes.fts <<END
+subtract { intersect { move -96 0 0 row 32 6 0 0 box 3 200 200  move 0 -96 0 row 33 0 6 0 box 200 3
+200  move 0 0 -96 row 33 0 0 6 box 200 200 3 }  move -100 0 3 row 2 200 0 0 box 200 200 200 }
+END
+timeout 45 "$PROGRAM" info cubes.fts | grep -q 'z -97.5 to -97 mm$'
 
 # The deepest tree that a script can make has to fit on the stack. Every level has a surface in the
 # same tile, so pruning can't make it shallower.
