@@ -11,7 +11,7 @@ timeout 45 "$PROGRAM" view lattice.fts -o lattice.png
 timeout 45 "$PROGRAM" layer lattice.fts -z 1.3 --columns 1000 > out
 test "$(wc -l < out)" = 500
 
-# Every overhang with room under it is held. Eight specks at the dome's surface have none. With its
+# No overhang is warned of, but eight specks at the dome's surface have no room for a roof. With its
 # support taken out, the job is the one that has none.
 timeout 45 "$PROGRAM" slice lattice.fts -o held.gcode --supports all > out 2>&1
 test "$(cat out)" = 'sliced 404 layers
