@@ -2,6 +2,7 @@
 // near the nearest thing at each pixel is and what it's made of, and works out the lighting from
 // that.
 
+import ./floats { dot }
 import ./png
 import ./printer { Plastic }
 import ./space { Bounds }
@@ -41,8 +42,6 @@ pub fn Canvas.new(bounds: Bounds) -> Canvas {
 fn shadow(sides: [F32; 3], along: [F32; 3]) -> F32 {
   dot(sides, [along[0].abs(), along[1].abs(), along[2].abs()])
 }
-
-inline fn dot(a: [F32; 3], b: [F32; 3]) -> F32 { a[0] * b[0] + a[1] * b[1] + a[2] * b[2] }
 
 // The center and the radius are in micrometers. A ball is always drawn large enough to be seen.
 pub fn Canvas.add_ball(edit self, center: [F32; 3], radius: F32, plastic: Plastic = :part) {

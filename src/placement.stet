@@ -6,6 +6,7 @@
 // in the direction that gives the part more. That can leave a film on a flush cut, which is about a
 // millionth as thick as the solids are large.
 
+import ./floats { dot }
 import ./solid { Axis, Shape, Solid }
 import ./space { Bounds, Point, max_coordinate }
 import ./tree
@@ -222,8 +223,6 @@ fn position(point: Point) -> Vector { [F64(point.x), F64(point.y), F64(point.z)]
 fn Placement.column(self, index: Size) -> Vector { vector(i => @rows[i][index]) }
 
 pub fn vector(part: fn(Size) -> F64) -> Vector { [part(0), part(1), part(2)] }
-
-fn dot(a: Vector, b: Vector) -> F64 { a[0] * b[0] + a[1] * b[1] + a[2] * b[2] }
 
 fn norm(a: Vector) -> F64 { dot(a, a).sqrt() }
 

@@ -6,6 +6,7 @@
 
 part proofs/profile
 
+import ./floats { dot, larger, smaller }
 import ./plane { Area, Plane }
 import ./solid { Axis, Shape, Solid, distance }
 import ./space { Bounds, Point, max_coordinate }
@@ -177,8 +178,6 @@ inline fn Oval.of(u: Slope, v: Slope, w: Slope, outer: F64, inner: F64) -> Oval 
   Oval { strip, lean, drop }
 }
 
-inline fn dot(a: [F64; 3], b: [F64; 3]) -> F64 { a[0] * b[0] + a[1] * b[1] + a[2] * b[2] }
-
 // Returns how far a vector goes along a unit vector, and what's left of it.
 inline fn split(vector: [F64; 3], unit: [F64; 3]) -> (F64, [F64; 3]) {
   along = dot(vector, unit)
@@ -279,20 +278,11 @@ inline fn Band.at_row(self, row: F32) -> F32 { @per_row * row + @start }
 
 inline fn Band.narrowed(self, ends: (F32, F32), at_row: F32, half: F32) -> (F32, F32) {
   (first, last) = ((-half - at_row) * @columns_per_unit, (half - at_row) * @columns_per_unit)
-  (if first > ends.0 { first } else { ends.0 }, if last < ends.1 { last } else { ends.1 })
+  (larger(first, ends.0), smaller(last, ends.1))
 }
 
 // How far the band gets from 0 between two columns.
 inline fn Band.farthest(self, at_row: F32, first: F32, last: F32) -> F32 {
   (below, above) = (-(@per_column * first + at_row), @per_column * last + at_row)
-  if below > above { below } else { above }
-}
-
-// Unlike min and max, these are one instruction each. If `a` is NaN they return `b`.
-inline fn smaller(a: F64, b: F64) -> F64 {
-  if a < b { a } else { b }
-}
-
-inline fn larger(a: F64, b: F64) -> F64 {
-  if a > b { a } else { b }
+  larger(below, above)
 }

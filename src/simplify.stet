@@ -4,6 +4,7 @@
 // Many paths are taken at once. Their lines wait in one queue, and are judged 16 at a time.
 
 import masks
+import ./floats { larger }
 import ./path { Paths, Spot }
 import ./stray { lanes }
 
@@ -232,8 +233,4 @@ inline fn paired<half>(low: Row, high: Row) -> (Row, Row) {
   }
 
   (own, other)
-}
-
-inline fn larger(a: F32, b: F32) -> F32 {
-  if a > b { a } else { b }
 }

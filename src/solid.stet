@@ -11,6 +11,7 @@ part proofs/solid
 
 must not panic
 
+import ./floats { larger, smaller }
 import ./space { Bounds, Cover, Point }
 
 // This keeps every value that's computed from a solid finite.
@@ -200,13 +201,4 @@ inline fn Span.squared(self) -> Span {
 // The prover only knows a square root to within its rounding, so this leaves a little room.
 inline fn Span.sqrt(self) -> Span {
   Span { low: @low.sqrt() * 0.999999 - 1e-9, high: @high.sqrt() * 1.000001 + 1e-9 }
-}
-
-// Unlike min and max, these ignore NaN, and so are one instruction each.
-inline fn smaller(a: F32, b: F32) -> F32 {
-  if a < b { a } else { b }
-}
-
-inline fn larger(a: F32, b: F32) -> F32 {
-  if a > b { a } else { b }
 }

@@ -1,6 +1,7 @@
 // Finds the point of a path that strays most from the line between two others.
 
 import masks
+import ./floats { larger, smaller }
 import ./path { Spot }
 
 // Leaving a point out may move a path by this many halves of a sample.
@@ -28,7 +29,7 @@ pub inline fn worst(points: [Spot], first: Size, last: Size) -> Stray {
   for done in lanes..count by lanes {
     (estimates, start) = (line.estimate(between[done..done + lanes], count - done), u32(done))
     for k in 0..lanes {
-      second[k] = larger(second[k], if best[k] < estimates[k] { best[k] } else { estimates[k] })
+      second[k] = larger(second[k], smaller(best[k], estimates[k]))
       starts[k] = if best[k] < estimates[k] { start } else { starts[k] }
       best[k] = larger(best[k], estimates[k])
     }
@@ -117,8 +118,4 @@ inline fn greatest(numbers: [F32; lanes]) -> F32 {
   }
 
   most[0]
-}
-
-inline fn larger(a: F32, b: F32) -> F32 {
-  if a > b { a } else { b }
 }

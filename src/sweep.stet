@@ -5,6 +5,7 @@
 part proofs/sweep
 
 import ./check { are_siblings, is_tree }
+import ./floats { dot }
 import ./meaning { Answer, after_all, after_one, is_inside }
 import ./space { Point }
 import ./plane { Plane }
@@ -202,8 +203,6 @@ pub inline fn ball_of(leaf: Solid, plane: Plane) -> Ball? {
 }
 
 inline fn column(u: F32, v: F32, w: F32) -> [F64; 3] { [F64(u), F64(v), F64(w)] }
-
-inline fn dot(a: [F64; 3], b: [F64; 3]) -> F64 { a[0] * b[0] + a[1] * b[1] + a[2] * b[2] }
 
 // Returns how far a piece's spheres may reach beyond one that slides straight from its first to its
 // last, changing size evenly. That's no more than its middle does, plus the worse of its halves.

@@ -8,6 +8,7 @@
 import ./bitmap { Square, square_size }
 import ./cut { Group }
 import ./cut_meaning
+import ./floats { larger, smaller }
 import ./plane { Area, Plane }
 import ./profile { lanes }
 import ./prune { Pruned }
@@ -265,12 +266,4 @@ inline fn Disc.words(self, area: Area, front: Int) -> [u64; lanes] {
 
   for k in 0..lanes { words[k] = bits_between(starts[k], ends[k]) }
   words
-}
-
-inline fn smaller(a: F32, b: F32) -> F32 {
-  if a < b { a } else { b }
-}
-
-inline fn larger(a: F32, b: F32) -> F32 {
-  if a > b { a } else { b }
 }
