@@ -46,6 +46,18 @@ pub fn Bitmap.of(width: Size, height: Size, is_inside: fn(Int, Int) -> Bool) -> 
 
 pub spec fn has_bit(word: u64, bit: Int) -> Bool { 0 <= bit < 64 and (word >> bit) & 1 == 1 }
 
+// Returns the bits from one up to another. They may be beyond either end of the word.
+pub inline fn bits_between(start: Int, end: Int) -> u64 {
+  claim every bit in 0..64 { has_bit(result, bit) == (start <= bit < end) }
+
+  bits_from(start) & ~bits_from(end)
+}
+
+inline fn bits_from(start: Int) -> u64 {
+  shift = u64(max(start, 0))
+  if shift < 64 { u64.max_value() <<% shift } else { 0 }
+}
+
 pub spec fn Bitmap.shows(self, sample: Sample) -> Bool { @is_set(sample.column, sample.row) }
 
 pub spec fn Bitmap.is_set(self, x: Int, y: Int) -> Bool {

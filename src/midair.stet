@@ -1,11 +1,10 @@
 // Finds the pieces of a layer that start in midair. Only the overhang is gone through, as that's
 // usually small. A connected area of it is a whole piece, unless more of the part is beside it.
 
-import ./bitmap { Bitmap, square_size }
+import ./bitmap { Bitmap, bits_between, square_size }
 import ./footprint { Footprint }
 import ./grid { Grid }
 import ./runs { Run }
-import ./tile { bits_between }
 import ./squares
 
 // A piece has room for a wall. Anything narrower is a crumb that a wall's corner reaches.

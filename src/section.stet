@@ -1,7 +1,7 @@
 // Draws one cross-section of a part as text. Each half character stands for a square, which is
 // filled if its middle is inside. More are filled where that would miss something that's printed.
 
-import ./bitmap { Bitmap, square_size }
+import ./bitmap { Bitmap, bits_between, square_size }
 import ./check
 import ./gcode
 import ./grid { Grid }
@@ -9,7 +9,6 @@ import ./plane { Area, Plane }
 import ./printer
 import ./slicer { Slicer }
 import ./space { Bounds, Point }
-import ./tile { bits_between }
 
 // Each character holds two squares, one above the other, so that they come out about square.
 table character(upper: Bool, lower: Bool) -> Char {

@@ -5,7 +5,7 @@
 // enlarged. So once those two have been drawn, the piece only has to be divided if its hull has a
 // sample that's still outside. Each division makes the hull four times as tight.
 
-import ./bitmap { Square, square_size }
+import ./bitmap { Square, bits_between, square_size }
 import ./cut { Group }
 import ./cut_meaning
 import ./floats { larger, smaller }
@@ -14,8 +14,8 @@ import ./profile { lanes }
 import ./prune { Pruned }
 import ./stack { Stack }
 import ./sweep { Ball, Piece }
-import ./tile { bits_between }
 import ./tree
+import ./tile
 
 // A sweep's nodes and balls, and the layer's height as the balls measure it.
 pub data Source { spheres: [u8], balls: [Ball], plane: Plane, z: F32 }

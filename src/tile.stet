@@ -2,7 +2,7 @@
 
 part proofs/tile
 
-import ./bitmap { Bitmap, Square, has_bit, square_size }
+import ./bitmap { Bitmap, Square, bits_between, has_bit, square_size }
 import ./cut
 import ./cut_meaning { after_all, are_cuts, is_cut, is_inside }
 import ./meaning { Answer, at_first }
@@ -264,18 +264,6 @@ type Edge = Int where 0 <= it <= max_size
 inline fn Frame.first_row(self, area: Area) -> Edge { (area.front - @front) & ~(row_step - 1) }
 
 inline fn Frame.end_row(self, area: Area) -> Edge { area.back - @front }
-
-// Returns the bits from one up to another. They may be beyond either end of the word.
-pub inline fn bits_between(start: Int, end: Int) -> u64 {
-  claim every bit in 0..64 { has_bit(result, bit) == (start <= bit < end) }
-
-  bits_from(start) & ~bits_from(end)
-}
-
-inline fn bits_from(start: Int) -> u64 {
-  shift = u64(max(start, 0))
-  if shift < 64 { u64.max_value() <<% shift } else { 0 }
-}
 
 inline fn Frame.remove_block(self, block: Area, edit mask: Mask) {
   proved require @fits(block), not block.is_empty()
