@@ -1,10 +1,10 @@
 import random
 import sim
+import ./bounds { tight_bounds }
 import ./gcode
 import ./helpers { tree_of }
 import ./model
 import ./path { Spot }
-import ./prune
 import ./tree
 
 // There are only gaps to fill with a second wall.
@@ -46,7 +46,7 @@ test "however the cores take turns, the paths are those that one core plans" {
 
 fn gcode_on(core_count: Int, text: Str, supports: Supports) -> List<u8> {
   (built, style) = (Model.of(tree_of(text)), style_with(1))
-  bounds = prune.tight_bounds(built.tree)
+  bounds = tight_bounds(built.tree)
   grid = gcode.grid_for(bounds, 200)
   with Board = Schedule.new(built.tree, grid, style, core_count, supports),
       Helpers = cores.Crew<()>.new() {
@@ -90,7 +90,7 @@ fn cost_of(text: Str, style: Style, core_count: Int, seed: u32) -> Cost {
   jobs.reserve(core_count)
   total = sim.bytes_allocated(() => {
     built = model.decode(replace(edit file, []))
-    bounds = prune.tight_bounds(built.tree)
+    bounds = tight_bounds(built.tree)
     grid = gcode.grid_for(bounds, 200)
     var schedule = Schedule.new(built.tree, grid, style, core_count)
     var worker = Worker.new(built.tree, grid, style)

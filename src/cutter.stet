@@ -71,7 +71,7 @@ inline fn Cutter.cut_node(
     old @shortcuts_held and agrees(result, out, node, job.plane, within)
   }
 
-  proof prune.bounds_hold_all(node, levels)
+  proof meaning.bounds_hold_all(node, levels)
   if not job.plane.crosses(tree.bounds(node)) { return :empty }
   match tree.kind(node) {
     :group(operation) => @cut_group(job, node, at, operation, within, edit out, levels)

@@ -1,5 +1,6 @@
 import math { tau }
 import random
+import ./bounds { tight_bounds }
 import ./crew { Board, Schedule, Worker }
 import ./helpers {
   Twins, grooved_slot, random_lips, random_pieces, random_place, random_script, random_shelves,
@@ -7,7 +8,6 @@ import ./helpers {
 }
 import ./plain { Picture }
 import ./printer { Printer }
-import ./prune
 import ./room { Supports }
 import ./space { Point }
 
@@ -21,7 +21,7 @@ fn gcode_of(
   loops: Loops = 0,
 ) -> (Text, Job) {
   root = tree_of(text)
-  bounds = prune.tight_bounds(root)
+  bounds = tight_bounds(root)
   if bounds.is_empty() { fail Unprintable.too_thin }
   var out = List<u8>()
   check_fit(bounds, layer_height)
@@ -97,7 +97,7 @@ test "so does a slanted wall that's a little thicker" {
 // Slices a part, and visits each hundredth of a millimeter or so that's printed. It gives the
 // layer, the place in the part in millimeters, and the area that the plastic there is enough for.
 fn each_dab(text: Str, height: LayerHeight, style: Style, visit: fn(Int, F64, F64, F64)) {
-  Bounds { low, high } = prune.tight_bounds(tree_of(text))
+  Bounds { low, high } = tight_bounds(tree_of(text))
   var machine = Printer.new()
   for line in gcode_of(text, height, style).0.lines() {
     used = machine.filament_mm
@@ -542,7 +542,7 @@ test "the G-code of any part is the plain version's" (seed: u32, height: LayerHe
   root = tree_of(text)
   trace(text)
   expect gcode
-    == opening + plain.instructions(root, prune.tight_bounds(root), height, style, loops) + closing
+    == opening + plain.instructions(root, tight_bounds(root), height, style, loops) + closing
 }
 
 // Returns a script for a part that's likely to have overhangs, and a way to hold them up.
@@ -595,7 +595,7 @@ test "nor does the support under a lip or a slot" (seed: u32, height: LayerHeigh
 
 fn check_support(text: Str, height: LayerHeight, supports: Supports) {
   (gcode, _) = gcode_of(text, height, solid, supports) catch :too_thin { return }
-  bounds = prune.tight_bounds(tree_of(text))
+  bounds = tight_bounds(tree_of(text))
   layers = plain.parts(tree_of(text), Grid.over(bounds, 50, height))
   lines = support_in(gcode, height)
   var beneath = copy layers[0]
@@ -637,7 +637,7 @@ fn apart(from: Int, to: Int, other_from: Int, other_to: Int) -> Int {
 // Returns the layers with a place that's held and has room for 0.3 mm all round, but has no line of
 // roof within 0.25 mm of it in the G-code.
 fn layers_in_midair(text: Str, height: LayerHeight, supports: Supports, gcode: Str) -> List<Int> {
-  bounds = prune.tight_bounds(tree_of(text))
+  bounds = tight_bounds(tree_of(text))
   layers = plain.parts(tree_of(text), Grid.over(bounds, 50, height))
   (room, lines) = (plain.rooms(layers, bounds, supports), support_in(gcode, height))
   left = (printer.space_size - (bounds.high.x - bounds.low.x)) / 2 + 25
@@ -724,7 +724,7 @@ test "the layers that are warned of are the plain version's" (seed: u32, support
   set_time_limit(120s)
   (text, _) = random_overhangs(seed, 200)
   (_, job) = gcode_of(text, 200, solid, supports) catch :too_thin { return }
-  bounds = prune.tight_bounds(tree_of(text))
+  bounds = tight_bounds(tree_of(text))
   warned = plain.unheld(plain.parts(tree_of(text), Grid.over(bounds, 50, 200)), bounds, supports)
   expect job.unheld == warned.first().map(first => Unheld { layers: warned.size, first })
 }
@@ -803,7 +803,7 @@ fn check_skirt(
   }
 
   machine.finish()
-  Bounds { low, high } = prune.tight_bounds(tree_of(text))
+  Bounds { low, high } = tight_bounds(tree_of(text))
   for at, (from, to) in strands {
     outside = 3000 + 400 * (job.loops - 1 - at / 4)
     for (end, corner) in [(from, at % 4), (to, (at + 1) % 4)] {

@@ -1,4 +1,4 @@
-// Parts and bitmaps, for the tests of several modules.
+// Parts, regions and pictures, for the tests of several modules.
 
 import random
 import ./path { Paths }
@@ -156,6 +156,34 @@ fn random_point(edit rng: random.Rng, bounds: Bounds) -> Point {
     y: i32(rng.between(bounds.low.y, bounds.high.y - 1)),
     z: i32(rng.between(bounds.low.z, bounds.high.z - 1)),
   }
+}
+
+pub fn cube(low: i32, high: i32) -> Bounds {
+  Bounds { low: Point { x: low, y: low, z: low }, high: Point { x: high, y: high, z: high } }
+}
+
+fn random_range(edit rng: random.Rng, low: i32, high: i32) -> (i32, i32) {
+  size = rng.between((high - low + 2) / 3, high - low)
+  start = rng.between(low, high - size)
+  (i32(start), i32(start + size))
+}
+
+pub fn random_region(edit rng: random.Rng, of: Bounds) -> Bounds {
+  x = random_range(edit rng, of.low.x, of.high.x)
+  y = random_range(edit rng, of.low.y, of.high.y)
+  z = random_range(edit rng, of.low.z, of.high.z)
+  Bounds { low: Point { x: x.0, y: y.0, z: z.0 }, high: Point { x: x.1, y: y.1, z: z.1 } }
+}
+
+pub fn points(region: Bounds) -> List<Point> {
+  var all = List<Point>()
+  for x in region.low.x..region.high.x {
+    for y in region.low.y..region.high.y {
+      for z in region.low.z..region.high.z { all.push(Point { x, y, z }) }
+    }
+  }
+
+  all
 }
 
 // Returns a plane that has a sample at the point, with that sample's column and row.

@@ -4,12 +4,12 @@ import cli
 import cores
 import io
 import system
+import ./bounds { tight_bounds }
 import ./crew { Board, Helpers, Schedule, Worker }
 import ./gcode
 import ./infill { Percent }
 import ./model { Model }
 import ./printer { Plastic, Printer }
-import ./prune
 import ./room { Supports }
 import ./samples
 import ./script
@@ -126,7 +126,7 @@ fn build(source: cli.FileOrDash, out: Path) {
 }
 
 fn info(part: Model) {
-  bounds = summary.describe_bounds(prune.tight_bounds(part.tree))
+  bounds = summary.describe_bounds(tight_bounds(part.tree))
   io.write_stdout("{summary.describe(part.tree)}\nbounds: {bounds}\n")
 }
 
@@ -274,7 +274,7 @@ fn run_printer(job: cli.File, lay: fn(Point, Point, Plastic)) -> Printer {
 }
 
 fn extent(part: Model) -> Bounds {
-  bounds = prune.tight_bounds(part.tree)
+  bounds = tight_bounds(part.tree)
   if bounds.is_empty() { fail Refused { message: "the part is empty" } }
   bounds
 }

@@ -275,7 +275,7 @@ test "any part is over 95% thick enough to print, or its thin share is warned of
     sliced = slice_script(text, "--supports {["none", "bed", "all"][rng.below(3)]}")
     if sliced.exit_code == 1 { return }
     root = tree_of(text)
-    (thin, all) = plain.thin_samples(root, Grid.over(prune.tight_bounds(root), 50, 200))
+    (thin, all) = plain.thin_samples(root, Grid.over(tight_bounds(root), 50, 200))
     expect warning_of("too thin", sliced)
       == if 100 * (all - thin) > 95 * all { "" } else { thin_warning(100 * thin / all) }
   })
@@ -321,7 +321,7 @@ test "no piece of any part starts in midair without a warning" (seed: u32, suppo
     sliced =
       slice_script(text, "--supports {if supports is :off { "none" } else { supports.name }}")
     if sliced.exit_code == 1 { return }
-    bounds = prune.tight_bounds(tree_of(text))
+    bounds = tight_bounds(tree_of(text))
     found =
       plain.in_midair(plain.parts(tree_of(text), Grid.over(bounds, 50, 200)), bounds, supports)
     count = found.size.with_noun("layer has", "layers have")

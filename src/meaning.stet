@@ -20,6 +20,12 @@ pub spec fn is_inside(node: [u8], point: Point) -> Bool {
   }
 }
 
+pub spec fn holds_all(bounds: Bounds, root: [u8]) -> Bool {
+  every point: Point {
+    if is_inside(root, point) { bounds.has(point) }
+  }
+}
+
 // What some of a group's children say of a point. A subtraction has no answer before its first.
 pub type Answer = inside | outside | not_yet
 

@@ -2,7 +2,6 @@
 
 part proofs/prune
 
-import ./blocks
 import ./check { are_trees, is_tree }
 import ./meaning { Answer, after_all, after_one, at_first, is_inside }
 import ./space { Bounds, Point }
@@ -51,7 +50,7 @@ inline fn prune_node(node: [u8], region: Bounds, edit out: [u8], levels: ProofOn
   proved require is_tree(node, levels), node.size <= out.size
   claim result.agrees(out, node, region), is_tidy(result, out, node, region, levels)
 
-  proof bounds_hold_all(node, levels)
+  proof meaning.bounds_hold_all(node, levels)
 
   // Most nodes end here, and are stepped over without being read any further.
   near = region.overlap(tree.bounds(node))
@@ -166,145 +165,4 @@ fn prune_group(
   tree.write_header(edit out[..end], :group(operation), joined)
   prove out[..end][header_size..] == kept
   :kept(end)
-}
-
-// Returns a box around the tree that leaves out what's been cut from its sides, where pruning can
-// tell. The tree's own bounds don't allow for anything that's subtracted.
-pub fn tight_bounds(root: [u8]) -> Bounds {
-  proved require check.is_checked(root)
-  claim holds_all(result, root)
-
-  if blocks.are_few(root) { return blocks.exact_bounds(root) }
-  var scratch = List.filled(root.size, u8(0))
-  var bounds = quick_bounds(root, edit scratch)
-  if only_adds(root) { return bounds }
-  for side in Side.all { bounds = trimmed(root, bounds, side, :close, edit scratch) }
-  bounds
-}
-
-fn only_adds(node: [u8]) -> Bool {
-  :group(operation) = tree.kind(node) else return true
-  operation is :add and tree.children(node).all(child => only_adds(child))
-}
-
-fn quick_bounds(root: [u8], edit scratch: [u8]) -> Bounds {
-  proved require check.is_checked(root)
-  claim holds_all(result, root)
-
-  proof bounds_hold_all(root, check.max_levels)
-  var bounds = tree.bounds(root)
-
-  // A side may only be seen to be empty after the others have been trimmed.
-  for _ in 0..2 {
-    for side in Side.all { bounds = trimmed(root, bounds, side, :quick, edit scratch) }
-  }
-
-  bounds
-}
-
-pub spec fn holds_all(bounds: Bounds, root: [u8]) -> Bool {
-  every point: Point {
-    if is_inside(root, point) { bounds.has(point) }
-  }
-}
-
-// This is about half of the space that a model may take up.
-const thickest_shaving: i32 = 1 << 23
-
-// A side is left alone unless its `thinnest` shaving is empty. `effort` is for each shaving.
-table Search | thinnest: i32 | effort: Int {
-  quick      | 1             | 0
-  close      | 256           | 1 << 25
-}
-
-// Tries a shaving of each power of two, from the thickest down, and cuts off those that are empty.
-fn trimmed(root: [u8], bounds: Bounds, side: Side, search: Search, edit scratch: [u8]) -> Bounds {
-  proved require check.is_checked(root), holds_all(bounds, root)
-  claim holds_all(result, root)
-  claim never allocates
-
-  if bounds.is_empty() { return bounds }
-
-  // Pruning only finds a region empty if it would find every part of it empty. So thin shavings,
-  // which are quick to try, rule out the thick ones.
-  var step = search.thinnest
-  while step <= thickest_shaving {
-    var effort = search.effort
-    if not is_vacant(root, shave(bounds, side, step).0, edit effort, edit scratch) { break }
-    step *= 2
-  }
-
-  if step == search.thinnest { return bounds }
-  var kept = bounds
-  while step > 1 and not kept.is_empty() {
-    step /= 2
-    (shaving, rest) = shave(kept, side, step)
-    var effort = search.effort
-    if is_vacant(root, shaving, edit effort, edit scratch) { kept = rest }
-  }
-
-  kept
-}
-
-// A region isn't halved once it's this small each way, which is about the width of a sample.
-const smallest_region = 64
-
-// Whether the region surely has no point of the tree. Where pruning can't tell, it asks about each
-// half, until it has pruned `effort` bytes.
-fn is_vacant(root: [u8], region: Bounds, edit effort: Int, edit scratch: [u8]) -> Bool {
-  proved require check.is_checked(root)
-  claim every point: Point {
-    if result and region.has(point) { not is_inside(root, point) }
-  }
-
-  pruned = prune(root, region, edit scratch)
-  :kept(size) = pruned else return pruned is :empty
-  effort -= root.size
-  (side, length) = longest_way(region)
-  if effort <= 0 or length <= smallest_region { return false }
-
-  // The halves start from the smaller tree, if there's room to prune it again.
-  (first, second) = shave(region, side, length / 2)
-  if 2 * size <= scratch.size {
-    is_vacant(scratch[..size], first, edit effort, edit scratch[size..])
-      and is_vacant(scratch[..size], second, edit effort, edit scratch[size..])
-  } else {
-    is_vacant(root, first, edit effort, edit scratch)
-      and is_vacant(root, second, edit effort, edit scratch)
-  }
-}
-
-// Returns the side that's farthest from its opposite, and how far that is.
-fn longest_way(bounds: Bounds) -> (Side, i32) {
-  Bounds { low, high } = bounds
-  (width, depth, height) = (high.x - low.x, high.y - low.y, high.z - low.z)
-  if width >= max(depth, height) { return (:left, width) }
-  if depth >= height { (:front, depth) } else { (:bottom, height) }
-}
-
-type Side = left | right | front | back | bottom | top
-
-// Cuts a slice of the given thickness off one side, and returns the slice and the rest.
-fn shave(bounds: Bounds, side: Side, thickness: i32) -> (Bounds, Bounds) {
-  claim every point: Point {
-    if bounds.has(point) { result.0.has(point) or result.1.has(point) }
-  }
-
-  var lower = bounds, upper = bounds
-  match side {
-    :left => lower.high.x = bounds.low.x + thickness
-    :front => lower.high.y = bounds.low.y + thickness
-    :bottom => lower.high.z = bounds.low.z + thickness
-    :right => lower.high.x = bounds.high.x - thickness
-    :back => lower.high.y = bounds.high.y - thickness
-    :top => lower.high.z = bounds.high.z - thickness
-  }
-
-  match side {
-    :left | :right => upper.low.x = lower.high.x
-    :front | :back => upper.low.y = lower.high.y
-    :bottom | :top => upper.low.z = lower.high.z
-  }
-
-  if side is :left | :front | :bottom { (lower, upper) } else { (upper, lower) }
 }

@@ -1,7 +1,7 @@
 import random
+import ./bounds { tight_bounds }
 import ./helpers { random_script, tree_of }
 import ./plain { Picture }
-import ./prune
 import ./space { Point }
 import ./tree
 
@@ -56,7 +56,7 @@ test "all that's thick enough to print is in or beside a filled square, and no m
   count = i32(if rng.chance(0.9) { rng.between(1, 16) } else { rng.between(17, 300) })
   trace((text, count))
   root = tree_of(text)
-  bounds = prune.tight_bounds(root)
+  bounds = tight_bounds(root)
   Bounds { low, high } = bounds
   (width, depth) = (high.x - low.x, high.y - low.y)
   side = max(width, depth).ceil_div(count)

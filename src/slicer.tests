@@ -1,5 +1,6 @@
 import random
 import sim
+import ./bounds { tight_bounds }
 import ./check
 import ./helpers { random_script, tree_of }
 import ./space { Point }
@@ -96,7 +97,7 @@ test "any tree that the check accepts is sliced exactly" (seed: u32, changes: Li
     root = changed
   }
 
-  bounds = prune.tight_bounds(root)
+  bounds = tight_bounds(root)
   if bounds.is_empty() { return }
   pitch = max(bounds.high.x - bounds.low.x, bounds.high.y - bounds.low.y).ceil_div(40)
   grid = Grid.over(bounds, pitch, pitch)

@@ -1,14 +1,14 @@
 import random
+import ./bounds { tight_bounds }
 import ./crew { Board, Schedule, Worker }
 import ./gcode
 import ./helpers { grooved_slot, random_lips, random_shelves, tree_of }
 import ./plain { Strip }
-import ./prune
 import ./toolpath { Style }
 
 fn plan_of(text: Str, supports: Supports) -> Plan {
   root = tree_of(text)
-  bounds = prune.tight_bounds(root)
+  bounds = tight_bounds(root)
   (grid, style) = (gcode.grid_for(bounds, 200), Style { walls: 1, skin: 0, infill: 0 })
   var worker = Worker.new(root, grid, style)
   with Board = Schedule.new(root, grid, style, 1, supports) {
@@ -89,7 +89,7 @@ test "a roof reaches 2 to 3 mm beyond its overhang all round, with half a line t
 
 fn check_with_plain(text: Str, supports: Supports) {
   root = tree_of(text)
-  bounds = prune.tight_bounds(root)
+  bounds = tight_bounds(root)
   layers = plain.parts(root, Grid.over(bounds, 50, 200))
   planned = plan_of(text, supports)
   for number, strips in plain.support(layers, bounds, supports) {

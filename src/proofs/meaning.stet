@@ -11,6 +11,17 @@ pub proof fn is_in_bounds(node: [u8], levels: Int, point: Point) {
   }
 }
 
+pub proof fn bounds_hold_all(node: [u8], levels: Int) {
+  require is_tree(node, levels)
+  claim holds_all(tree.bounds(node), node)
+
+  prove every point: Point {
+    if is_inside(node, point) { tree.bounds(node).has(point) }
+  } by {
+    is_in_bounds(node, levels, point)
+  }
+}
+
 pub proof fn children_are_in_bounds(
   children: [u8],
   levels: Int,

@@ -3,17 +3,6 @@ part of prune
 // The proof of `prune_group` keeps one fact true: the children that were kept, followed by those
 // that are left, make a group that agrees with the whole one.
 
-pub proof fn bounds_hold_all(node: [u8], levels: Int) {
-  require is_tree(node, levels)
-  claim holds_all(tree.bounds(node), node)
-
-  prove every point: Point {
-    if is_inside(node, point) { tree.bounds(node).has(point) }
-  } by {
-    meaning.is_in_bounds(node, levels, point)
-  }
-}
-
 // A region that's full may be written as a block, so its numbers have to be in range.
 spec fn is_tidy(pruned: Pruned, out: [u8], node: [u8], region: Bounds, levels: Int) -> Bool {
   pruned.is_well_formed(out, levels) and match pruned {
