@@ -6,7 +6,7 @@ part filters/trim
 part proofs/shrink, proofs/spread
 
 import ./plane { Area, Sample }
-import ./squares { Squares }
+import ./squares { Slot, Squares }
 
 pub const square_size = 64
 

@@ -3,18 +3,45 @@
 part of bitmap
 
 // The slots of a square and of those to its left and right.
-type Three = [squares.Slot; 3]
+pub type Three = [Slot; 3]
 
-inline fn three(row: [squares.Slot], middle: Int) -> Three {
+// Those of the row in front of a square, of its own row and of the row behind it.
+pub type Around = [Three; 3]
+
+// Most squares are empty, so it saves much time to skip those before their neighbors are read.
+pub type Empties = skip_empty | visit_empty
+
+// Goes through the squares of `area` a row at a time. It visits each with its column, its row, its
+// slot, and the slots around it in `source`, which is of the same size.
+pub inline fn each_square(
+  area: Bitmap,
+  empties: Empties,
+  source: Bitmap,
+  visit: fn(Int, Int, Slot, Around),
+) {
+  for row in 0..area.squares.rows {
+    slots = area.squares.row(row)
+    (below, level, above) =
+      (source.squares.row(row - 1), source.squares.row(row), source.squares.row(row + 1))
+
+    // Each row has the border's slot at both ends.
+    for at in 1..slots.size - 1 {
+      if empties is :skip_empty and slots[at] == squares.empty { continue }
+      visit(at - 1, row, slots[at], [three(below, at), three(level, at), three(above, at)])
+    }
+  }
+}
+
+inline fn three(row: [Slot], middle: Int) -> Three {
   [row[middle - 1], row[middle], row[middle + 1]]
 }
 
-inline fn are_full(slots: Three) -> Bool {
-  (slots[0] == squares.full) & (slots[1] == squares.full) & (slots[2] == squares.full)
+pub inline fn are_all(around: Around, slot: Slot) -> Bool {
+  are_three(around[0], slot) and are_three(around[1], slot) and are_three(around[2], slot)
 }
 
-inline fn are_empty(slots: Three) -> Bool {
-  (slots[0] == squares.empty) & (slots[1] == squares.empty) & (slots[2] == squares.empty)
+inline fn are_three(slots: Three, slot: Slot) -> Bool {
+  (slots[0] == slot) & (slots[1] == slot) & (slots[2] == slot)
 }
 
 // Eight rows of a square, which are worked on together.
@@ -42,7 +69,10 @@ pub inline fn straddling<step>(lower: Rows, upper: Rows) -> Rows {
   rows
 }
 
-inline fn on_both_sides(left: u64, own: u64, right: u64, step: Int) -> u64 {
+// These two take a row's word, and the words to its left and right. They return the places that
+// have a sample `step` away on both sides, or on either.
+
+pub inline fn on_both_sides(left: u64, own: u64, right: u64, step: Int) -> u64 {
   require 0 < step < 64
 
   ((own <<% step) | (left >> (64 - step))) & ((own >> step) | (right <<% (64 - step)))
@@ -51,5 +81,6 @@ inline fn on_both_sides(left: u64, own: u64, right: u64, step: Int) -> u64 {
 inline fn on_either_side(left: u64, own: u64, right: u64, step: Int) -> u64 {
   require 0 < step < 64
 
-  (own <<% step) | (left >> (64 - step)) | (own >> step) | (right <<% (64 - step))
+  // Grouped like this, each side is one instruction.
+  ((own <<% step) | (left >> (64 - step))) | ((own >> step) | (right <<% (64 - step)))
 }

@@ -13,29 +13,23 @@ pub simd fn Bitmap.select_from(edit self, area: Bitmap, wall: Bitmap, selection:
 
   flip = if selection is :missed { u64.max_value() } else { 0 }
   @squares.clear()
-  for row in 0..@squares.rows {
+  each_square(area, :skip_empty, wall, (column, row, slot, around) => {
     invariant @is_within(area)
 
-    slots = area.squares.row(row)
-    (below, level, above) =
-      (wall.squares.row(row - 1), wall.squares.row(row), wall.squares.row(row + 1))
-    for at in 1..slots.size - 1 {
-      if slots[at] == squares.empty { continue }
-      if slots[at] == squares.full and level[at] == squares.full {
-        if selection is :reached { @squares.fill(at - 1, row) }
-        continue
-      }
-
-      own = area.squares.words[slots[at]]
-      var kept = grown(wall.squares.words, [three(below, at), three(level, at), three(above, at)])
-      for k in 0..square_size { kept[k] = own[k] & (kept[k] ^ flip) }
-      @squares.put(at - 1, row, kept)
+    if slot == squares.full and around[1][1] == squares.full {
+      if selection is :reached { @squares.fill(column, row) }
+      return
     }
-  }
+
+    own = area.squares.words[slot]
+    var kept = grown(wall.squares.words, around)
+    for k in 0..square_size { kept[k] = own[k] & (kept[k] ^ flip) }
+    @squares.put(column, row, kept)
+  })
 }
 
 // Returns the samples of the middle square that those of all nine reach.
-inline fn grown(words: [Square], around: [Three; 3]) -> Square {
+inline fn grown(words: [Square], around: Around) -> Square {
   var out = [u64(0); square_size]
   var lower = widened(words, around[0], square_size - 8), middle = widened(words, around[1], 0)
   for block in 0..8 {
@@ -71,10 +65,7 @@ inline fn widened(words: [Square], slots: Three, first: Int) -> Rows {
   right = rows_at(words[slots[2]], first)
   var rows = own
   for step in 1..=shrink_radius {
-    for k in 0..8 {
-      rows[k] |= (own[k] <<% step) | (left[k] >> (64 - step))
-      rows[k] |= (own[k] >> step) | (right[k] <<% (64 - step))
-    }
+    for k in 0..8 { rows[k] |= on_either_side(left[k], own[k], right[k], step) }
   }
 
   rows

@@ -11,25 +11,18 @@ pub simd fn Bitmap.shrink_from(edit self, source: Bitmap) {
   claim @is_well_inside(source)
 
   @squares.clear()
-  for row in 0..@squares.rows {
+  each_square(source, :skip_empty, source, (column, row, _, around) => {
     invariant @is_well_inside(source)
 
-    below = source.squares.row(row - 1)
-    level = source.squares.row(row)
-    above = source.squares.row(row + 1)
-    for at in 1..level.size - 1 {
-      if level[at] == squares.empty { continue }
-      around = [three(below, at), three(level, at), three(above, at)]
-      proof sees_neighbors(source, around, at - 1, row)
-      if are_full(around[0]) and are_full(around[1]) and are_full(around[2]) {
-        proof full_has_discs(source, around)
-        @squares.fill(at - 1, row)
-      } else {
-        proof disc_words_have_discs(source.squares.words, around)
-        @squares.put(at - 1, row, shrunk(source.squares.words, around))
-      }
+    proof sees_neighbors(source, around, column, row)
+    if are_all(around, squares.full) {
+      proof full_has_discs(source, around)
+      @squares.fill(column, row)
+    } else {
+      proof disc_words_have_discs(source.squares.words, around)
+      @squares.put(column, row, shrunk(source.squares.words, around))
     }
-  }
+  })
 }
 
 // Whether every sample that's set has a whole disc of the source's samples around it.
@@ -49,7 +42,7 @@ spec fn Bitmap.has_disc(self, x: Int, y: Int) -> Bool {
 
 // The disc reaches 4 samples to each side in its middle three rows, 3 in the next two above and
 // below those, and 1 in its first and last.
-inline fn shrunk(words: [Square], around: [Three; 3]) -> Square {
+inline fn shrunk(words: [Square], around: Around) -> Square {
   claim every y in 0..square_size { result[y] == disc_word(words, around, y) }
 
   var out = [u64(0); square_size]

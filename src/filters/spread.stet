@@ -36,31 +36,25 @@ pub simd fn Bitmap.spread_from(edit self, source: Bitmap) {
   }
 
   @squares.clear()
-  for row in 0..@squares.rows {
-    below = source.squares.row(row - 1)
-    level = source.squares.row(row)
-    above = source.squares.row(row + 1)
-    for at in 1..level.size - 1 {
-      invariant @is_spread_to(source, at - 1, row)
+  each_square(source, :visit_empty, source, (column, row, slot, around) => {
+    invariant @is_spread_to(source, column, row)
 
-      around = [three(below, at), three(level, at), three(above, at)]
-      if level[at] == squares.full {
-        @squares.fill(at - 1, row)
-      } else if are_empty(around[0]) & are_empty(around[1]) & are_empty(around[2]) {
-        proof square_misses_nothing(source, around, [0; square_size], at - 1, row)
-      } else {
-        square = spread(source.squares.words, around)
-        proof square_misses_nothing(source, around, square, at - 1, row)
-        @squares.put(at - 1, row, square)
-      }
+    if slot == squares.full {
+      @squares.fill(column, row)
+    } else if are_all(around, squares.empty) {
+      proof square_misses_nothing(source, around, [0; square_size], column, row)
+    } else {
+      square = spread(source.squares.words, around)
+      proof square_misses_nothing(source, around, square, column, row)
+      @squares.put(column, row, square)
     }
-  }
+  })
 }
 
 // For each number of steps along x, a square's rows and eight more at each end.
 type WideRows = [[u64; square_size + 16]; spread_radius]
 
-inline fn spread(words: [Square], around: [Three; 3]) -> Square {
+inline fn spread(words: [Square], around: Around) -> Square {
   claim every y in 0..square_size { has_spread(result[y], words, around, y, spread_radius + 1) }
 
   var wide = [[u64(0); square_size + 16]; spread_radius]

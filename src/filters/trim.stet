@@ -6,23 +6,13 @@ part of bitmap
 // neighbors.
 pub simd fn Bitmap.trim_from(edit self, source: Bitmap) {
   @squares.clear()
-  for row in 0..@squares.rows {
-    below = source.squares.row(row - 1)
-    level = source.squares.row(row)
-    above = source.squares.row(row + 1)
-    for at in 1..level.size - 1 {
-      if level[at] == squares.empty { continue }
-      around = [three(below, at), three(level, at), three(above, at)]
-      if are_full(around[0]) and are_full(around[1]) and are_full(around[2]) {
-        @squares.fill(at - 1, row)
-      } else {
-        @squares.put(at - 1, row, trimmed(source.squares.words, around))
-      }
-    }
-  }
+  each_square(source, :skip_empty, source, (column, row, _, around) => {
+    if are_all(around, squares.full) { return @squares.fill(column, row) }
+    @squares.put(column, row, trimmed(source.squares.words, around))
+  })
 }
 
-inline fn trimmed(words: [Square], around: [Three; 3]) -> Square {
+inline fn trimmed(words: [Square], around: Around) -> Square {
   var rows = [u64(0); square_size + 2], out = [u64(0); square_size]
   rows[0] = trimmed_row(words, around[0], square_size - 1)
   for k in 0..square_size { rows[k + 1] = trimmed_row(words, around[1], k) }

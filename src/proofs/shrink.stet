@@ -34,13 +34,13 @@ spec fn place(at: Int) -> (Int, Int) {
   }
 }
 
-spec fn row_word(words: [Square], around: [Three; 3], y: Int, reach: Int) -> u64 {
+spec fn row_word(words: [Square], around: Around, y: Int, reach: Int) -> u64 {
   opaque
 
   narrowed_word(words, around[place(y).0], place(y).1, reach)
 }
 
-spec fn Narrowed.is_at(self, words: [Square], around: [Three; 3], first: Int) -> Bool {
+spec fn Narrowed.is_at(self, words: [Square], around: Around, first: Int) -> Bool {
   every k in 0..8 {
     @by_one[k] == row_word(words, around, first + k, 1)
       and @by_three[k] == row_word(words, around, first + k, 3)
@@ -48,7 +48,7 @@ spec fn Narrowed.is_at(self, words: [Square], around: [Three; 3], first: Int) ->
   }
 }
 
-spec fn disc_word(words: [Square], around: [Three; 3], y: Int) -> u64 {
+spec fn disc_word(words: [Square], around: Around, y: Int) -> u64 {
   row_word(words, around, y, 4)
     & row_word(words, around, y - 4, 1)
     & row_word(words, around, y - 3, 3)
@@ -66,11 +66,11 @@ spec fn common_bits(word: u64, rows: [Rows; 8], k: Int, count: Int) -> u64 {
   if count == 0 { word } else { common_bits(word, rows, k, count - 1) & rows[count - 1][k] }
 }
 
-spec fn is_set_near(words: [Square], around: [Three; 3], x: Int, y: Int) -> Bool {
+spec fn is_set_near(words: [Square], around: Around, x: Int, y: Int) -> Bool {
   has_bit(word_at(words, around[place(y).0][place(x).0], place(y).1), place(x).1)
 }
 
-spec fn has_disc_near(words: [Square], around: [Three; 3], x: Int, y: Int) -> Bool {
+spec fn has_disc_near(words: [Square], around: Around, x: Int, y: Int) -> Bool {
   every dy in -4..=4 {
     every dx in -4..=4 {
       if dx * dx + dy * dy <= 18 { is_set_near(words, around, x + dx, y + dy) }
@@ -78,7 +78,7 @@ spec fn has_disc_near(words: [Square], around: [Three; 3], x: Int, y: Int) -> Bo
   }
 }
 
-proof fn has_run(words: [Square], around: [Three; 3], x: Int, y: Int, dx: Int, reach: Int) {
+proof fn has_run(words: [Square], around: Around, x: Int, y: Int, dx: Int, reach: Int) {
   require reach is 1 | 3 | 4, -reach <= dx <= reach, has_bit(row_word(words, around, y, reach), x)
   claim is_set_near(words, around, x + dx, y)
 
@@ -91,7 +91,7 @@ proof fn has_run(words: [Square], around: [Three; 3], x: Int, y: Int, dx: Int, r
   }
 }
 
-proof fn disc_word_has(words: [Square], around: [Three; 3], x: Int, y: Int, dx: Int, dy: Int) {
+proof fn disc_word_has(words: [Square], around: Around, x: Int, y: Int, dx: Int, dy: Int) {
   require has_bit(disc_word(words, around, y), x),
     -4 <= dx <= 4,
     -4 <= dy <= 4,
@@ -103,7 +103,7 @@ proof fn disc_word_has(words: [Square], around: [Three; 3], x: Int, y: Int, dx: 
   has_run(words, around, x, y + dy, dx, reach)
 }
 
-proof fn disc_word_has_disc(words: [Square], around: [Three; 3], x: Int, y: Int) {
+proof fn disc_word_has_disc(words: [Square], around: Around, x: Int, y: Int) {
   require has_bit(disc_word(words, around, y), x)
   claim has_disc_near(words, around, x, y)
 
@@ -116,7 +116,7 @@ proof fn disc_word_has_disc(words: [Square], around: [Three; 3], x: Int, y: Int)
   }
 }
 
-proof fn disc_words_have_discs(words: [Square], around: [Three; 3]) {
+proof fn disc_words_have_discs(words: [Square], around: Around) {
   claim every x: Int, y: Int {
     if has_bit(disc_word(words, around, y), x) { has_disc_near(words, around, x, y) }
   } by {
@@ -124,8 +124,8 @@ proof fn disc_words_have_discs(words: [Square], around: [Three; 3]) {
   }
 }
 
-proof fn full_has_discs(source: Bitmap, around: [Three; 3]) {
-  require are_full(around[0]), are_full(around[1]), are_full(around[2])
+proof fn full_has_discs(source: Bitmap, around: Around) {
+  require are_all(around, squares.full)
   claim every x: Int, y: Int {
     if 0 <= x < square_size and 0 <= y < square_size {
       has_disc_near(source.squares.words, around, x, y)
@@ -133,7 +133,7 @@ proof fn full_has_discs(source: Bitmap, around: [Three; 3]) {
   }
 }
 
-spec fn are_around(source: Bitmap, around: [Three; 3], column: Int, row: Int) -> Bool {
+spec fn are_around(source: Bitmap, around: Around, column: Int, row: Int) -> Bool {
   every j in 0..3 {
     every i in 0..3 {
       source.squares.is_slot_of(around[j][i], column + i - 1, row + j - 1)
@@ -141,7 +141,7 @@ spec fn are_around(source: Bitmap, around: [Three; 3], column: Int, row: Int) ->
   }
 }
 
-proof fn sees_neighbor(source: Bitmap, around: [Three; 3], column: Int, row: Int, x: Int, y: Int) {
+proof fn sees_neighbor(source: Bitmap, around: Around, column: Int, row: Int, x: Int, y: Int) {
   require are_around(source, around, column, row),
     -4 <= x < square_size + 4,
     -4 <= y < square_size + 4
@@ -155,7 +155,7 @@ proof fn sees_neighbor(source: Bitmap, around: [Three; 3], column: Int, row: Int
   )
 }
 
-proof fn sees_disc(source: Bitmap, around: [Three; 3], x: Int, y: Int) {
+proof fn sees_disc(source: Bitmap, around: Around, x: Int, y: Int) {
   require x >= 0, y >= 0, are_around(source, around, x / square_size, y / square_size)
   require has_disc_near(source.squares.words, around, x % square_size, y % square_size)
   claim source.has_disc(x, y)
@@ -176,7 +176,7 @@ proof fn sees_disc(source: Bitmap, around: [Three; 3], x: Int, y: Int) {
   }
 }
 
-proof fn sees_neighbors(source: Bitmap, around: [Three; 3], column: Int, row: Int) {
+proof fn sees_neighbors(source: Bitmap, around: Around, column: Int, row: Int) {
   require are_around(source, around, column, row)
   claim every x: Int, y: Int {
     if x >= 0
