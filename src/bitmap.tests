@@ -88,14 +88,14 @@ test "a wall reaches all of a block, corners included, unless that's no wider th
   expect selected.count() == missed
 }
 
-test "the thick samples are the plain version's" (seed: u32) {
+test "the broad samples are the plain version's" (seed: u32) {
   var rng = random.new(seed)
   picture = random_picture(edit rng)
-  var thick = Bitmap.new(picture.width, picture.height)
-  thick.thick_from(Bitmap.of(picture.width, picture.height, (x, y) => picture.has(x, y)))
-  expected = picture.thick()
-  for y in 0..thick.height {
-    for x in 0..thick.width { expect thick.has(x, y) == expected.has(x, y) }
+  var broad = Bitmap.new(picture.width, picture.height)
+  broad.broad_from(Bitmap.of(picture.width, picture.height, (x, y) => picture.has(x, y)))
+  expected = picture.broad()
+  for y in 0..broad.height {
+    for x in 0..broad.width { expect broad.has(x, y) == expected.has(x, y) }
   }
 }
 

@@ -1,6 +1,7 @@
 // The part in one layer, and the samples around it that support has to keep out of.
 
 import ./bitmap { Bitmap, is_in_spread }
+import ./thin
 
 // `near` has the samples within 0.3 mm of the part, and `around` those within 0.6 mm.
 pub type Footprint {
@@ -28,9 +29,11 @@ pub fn Footprint.new(columns: Size, rows: Size) -> Footprint {
   Footprint { part: blank, near: blank, around: blank }
 }
 
-// What the first wall misses is too thin to print.
-pub fn Footprint.take_from(edit self, area: Bitmap, first_wall: Bitmap) {
-  @part.select_from(area, first_wall, :reached)
+// It leaves out what's too thin to print, and gives the first wall that it found on the way.
+pub fn Footprint.take_from(edit self, area: Bitmap, edit first_wall: Bitmap) {
+  claim first_wall.is_well_inside(area)
+
+  thin.find_thick(area, edit first_wall, edit @part)
   @near.spread_from(@part)
   @around.spread_from(@near)
   prove every x: Int, y: Int {

@@ -6,8 +6,7 @@ import ./space { Point }
 fn footprint_of(picture: Picture) -> Footprint {
   area = Bitmap.of(256, 256, (x, y) => picture.has(x, y))
   var wall = Bitmap.new(256, 256), made = Footprint.new(256, 256)
-  wall.shrink_from(area)
-  made.take_from(area, wall)
+  made.take_from(area, edit wall)
   made
 }
 

@@ -69,7 +69,7 @@ pub fn Picture.spread(self) -> Picture {
   Picture { width: @width, height: @height, cells }
 }
 
-pub fn Picture.thick(self) -> Picture {
+pub fn Picture.broad(self) -> Picture {
   Picture.of(@width, @height, (x, y) => {
     @has(x, y) and (@has(x - 1, y) or @has(x + 1, y)) and (@has(x, y - 1) or @has(x, y + 1))
   })
@@ -197,7 +197,7 @@ fn whole_lines(routes: [Route]) -> List<Strand> { routes.map(route => (route, no
 
 // Many strokes would fill a gap as well, so these are the follower's, which its own tests check.
 fn fill_gaps(area: Picture, wall: Picture) -> List<Strand> {
-  gaps = area.missed_by(wall.thick())
+  gaps = area.missed_by(wall.broad())
   var follower = Follower.new(gaps.width, gaps.height), strokes = Strokes.new()
   follower.add_strokes(
     Bitmap.of(gaps.width, gaps.height, (x, y) => gaps.has(x, y)),

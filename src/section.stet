@@ -9,6 +9,7 @@ import ./plane { Area, Plane }
 import ./printer
 import ./slicer { Slicer }
 import ./space { Bounds, Point }
+import ./thin
 
 // Each character holds two squares, one above the other, so that they come out about square.
 table character(upper: Bool, lower: Bool) -> Char {
@@ -70,8 +71,7 @@ fn thick_squares(root: [u8], bounds: Bounds, grid: Grid, z: i32) -> Bitmap {
   fine = gcode.grid_for(bounds, printer.line_width)
   area = sampled(root, fine, z)
   var wall = Bitmap.new(fine.columns, fine.rows), thick = copy wall
-  wall.shrink_from(area)
-  thick.select_from(area, wall, :reached)
+  thin.find_thick(area, edit wall, edit thick)
 
   corners = Plane { first: bounds.low, pitch: grid.pitch }
   Bitmap.of(grid.columns, grid.rows, (x, y) => {

@@ -44,7 +44,7 @@ pub type Planner {
   painter: Painter,
   area: Bitmap,
   wall: Bitmap,
-  thick_wall: Bitmap,
+  broad_wall: Bitmap,
   selected: Bitmap,
   tracer: Tracer,
   follower: Follower,
@@ -57,7 +57,7 @@ pub fn Planner.new(root: [u8], grid: Grid, walls: Walls) -> Planner {
     painter: Painter.new(root, grid),
     area: grid.new_bitmap(),
     wall: Bitmap.new(grid.columns, grid.rows),
-    thick_wall: Bitmap.new(grid.columns, grid.rows),
+    broad_wall: Bitmap.new(grid.columns, grid.rows),
     selected: Bitmap.new(grid.columns, grid.rows),
     tracer: Tracer.new(),
     follower: Follower.new(grid.columns, grid.rows),
@@ -69,33 +69,29 @@ pub type Pass = survey | print
 
 pub fn Planner.plan(edit self, source: Slab, number: Size, pass: Pass, edit layer: Layer) {
   @painter.draw(source, @grid, number, edit @area)
-  if pass is :survey {
-    @wall.shrink_from(@area)
-    return layer.footprint.take_from(@area, @wall)
-  }
+  layer.footprint.take_from(@area, edit @wall)
+  if pass is :survey { return }
 
-  // Shrinking a layer once gives the center of a line that runs along its edge.
+  layer.tally = Tally { all: @area.count(), thick: layer.footprint.part.count() }
+  for edit lines in layer.cover { lines.take_from(layer.footprint.part) }
   layer.walls.clear()
   layer.gaps.clear()
   spec drawn = @area
-  for done in 0..@walls {
-    invariant if done == 0 { identical(@area, drawn) } else { @area.is_well_inside(drawn) }
+  add_walls(edit @tracer, @wall, edit layer.walls, proof_only(drawn))
+
+  // Shrinking a wall gives the area inside its line, and shrinking that gives the next wall.
+  @area.shrink_from(@wall)
+  for _ in 1..@walls {
+    invariant @area.is_well_inside(drawn)
 
     @wall.shrink_from(@area)
     add_walls(edit @tracer, @wall, edit layer.walls, proof_only(drawn))
 
-    // What the first wall misses is too thin to print. What a later one misses is a gap, and so is
-    // where it only just fits, since there it may be a row of dots that lay little plastic.
-    if done == 0 {
-      layer.footprint.take_from(@area, @wall)
-      layer.tally = Tally { all: @area.count(), thick: layer.footprint.part.count() }
-      for edit lines in layer.cover { lines.take_from(layer.footprint.part) }
-    } else {
-      @thick_wall.thick_from(@wall)
-      @selected.select_from(@area, @thick_wall, :missed)
-      add_gaps(edit @follower, @selected, @wall, edit layer.gaps, proof_only(drawn))
-    }
-
+    // What this wall misses is a gap, and so is where it only just fits, since there it may be a
+    // row of dots that lay little plastic.
+    @broad_wall.broad_from(@wall)
+    @selected.select_from(@area, @broad_wall, :missed)
+    add_gaps(edit @follower, @selected, @wall, edit layer.gaps, proof_only(drawn))
     @area.shrink_from(@wall)
   }
 

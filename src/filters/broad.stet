@@ -3,7 +3,7 @@
 part of bitmap
 
 // Becomes the samples of `source`, which is of the same size, that have a neighbor along each axis.
-pub simd fn Bitmap.thick_from(edit self, source: Bitmap) {
+pub simd fn Bitmap.broad_from(edit self, source: Bitmap) {
   @squares.clear()
   each_square(source, :skip_empty, source, (column, row, slot, around) => {
     if slot == squares.full { return @squares.fill(column, row) }
