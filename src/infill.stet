@@ -99,14 +99,9 @@ pub inline fn Lines.common(self, column: Int, row: Int, given: Words) -> Words {
   both
 }
 
-pub fn Lines.runs(self) -> List<Run> {
+pub fn Lines.runs(self, edit reader: runs.Reader) -> List<Run> {
   var found = List<Run>()
-  for line in 0..@squares.rows * lines_per_square {
-    (slots, k) = (@squares.row(line / lines_per_square)[1..], line % lines_per_square)
-    across = line * samples_per_line + samples_per_line / 2
-    runs.add_line(edit found, across, @squares.columns, at => @squares.words[slots[at]][k])
-  }
-
+  reader.add_runs(@squares, samples_per_line / 2, samples_per_line, edit found)
   found
 }
 

@@ -5,7 +5,6 @@ import ./bitmap { Bitmap, bits_between, square_size }
 import ./footprint { Footprint }
 import ./grid { Grid }
 import ./runs { Run }
-import ./squares
 
 // A piece has room for a wall. Anything narrower is a crumb that a wall's corner reaches.
 const narrowest_piece = 2 * bitmap.shrink_radius + 1
@@ -18,7 +17,7 @@ const roof_reach = [(5, 0), (4, 3), (3, 4), (0, 5)]
 // last to the area's first run, which is linked to itself.
 pub type Search {
   overhang: Bitmap,
-  columns: List<Size> = [],
+  reader: runs.Reader = runs.Reader.new(),
   rows: List<Run> = [],
   links: List<u32> = [],
   is_loose: List<Bool> = [],
@@ -29,7 +28,8 @@ pub fn Search.new(grid: Grid) -> Search { Search { overhang: Bitmap.new(grid.col
 // Whether a piece of the part is all overhang, and has none of the lines of roof under it.
 pub fn Search.finds_piece(edit self, part: Bitmap, below: Footprint, roofs: [Run]) -> Bool {
   @overhang.clip_from(part, :outside, below.near)
-  @find_runs()
+  @rows.clear()
+  @reader.add_runs(@overhang.squares, 0, 1, edit @rows)
   @link_runs()
 
   @is_loose.clear()
@@ -45,27 +45,6 @@ pub fn Search.finds_piece(edit self, part: Bitmap, below: Footprint, roofs: [Run
   }
 
   @is_loose.has(true)
-}
-
-fn Search.find_runs(edit self) {
-  @rows.clear()
-  for row in 0..@overhang.squares.rows {
-    slots = @overhang.squares.row(row)[1..]
-    @columns.clear()
-    for column, slot in slots {
-      // The square after the last of a stretch ends any runs that reach it.
-      if slot != squares.empty or (column > 0 and slots[column - 1] != squares.empty) {
-        @columns.push(column)
-      }
-    }
-
-    for k in 0..square_size {
-      var line = runs.LineReader.new(row * square_size + k)
-      for column in @columns {
-        line.add_word(edit @rows, column, @overhang.squares.words[slots[column]][k])
-      }
-    }
-  }
 }
 
 // Runs are in the same area if they're in neighboring rows, and share a column.

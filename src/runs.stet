@@ -1,8 +1,11 @@
-// Runs of samples along parallel lines. Support has to be planned from the top down, and this is a
-// small way to keep every layer's until it's printed. A list of runs is always in order, by line
-// and then along it, and its runs don't touch.
+// Runs of samples along parallel lines. They're a small way to keep an area, and to search it.
+//
+// A list of runs is *tidy* if it's in order, by line and then along it, and its runs don't touch.
+// Every list that this module gives is tidy. Every list that it takes has to be, except for
+// `tidied`.
 
 import ./bitmap { square_size }
+import ./squares { Squares }
 
 // `line` is a row for a run along x, or a column for one along y. It has both `first` and `last`.
 pub data Run { line: i16, first: i16, last: i16 }
@@ -16,21 +19,48 @@ pub spec fn are_within(runs: [Run], others: [Run]) -> Bool {
   }
 }
 
-// Adds the runs of a line, whose samples are in `count` words.
-pub inline fn add_line(edit out: List<Run>, line: Int, count: Size, word: fn(Int) -> u64) {
-  var reader = LineReader.new(line)
-  for at in 0..=count {
-    reader.add_word(edit out, at, if at < count { word(at) } else { 0 })
+// Reads runs out of squares. This holds scratch space: the columns to look at in a row of squares.
+pub type Reader { columns: List<Size> = [] }
+
+pub fn Reader.new() -> Reader { Reader {} }
+
+// Adds the runs of every `step`th line, from `first`. If a square has fewer words than it has
+// lines, each word stands for an equal share of them.
+pub inline fn Reader.add_runs<n>(
+  edit self,
+  area: Squares<n>,
+  first: Size,
+  step: Size,
+  edit out: List<Run>,
+) {
+  require first < step
+
+  for row in 0..area.rows {
+    slots = area.row(row)[1..]
+    @columns.clear()
+    for column, slot in slots {
+      // The square after the last of a stretch ends any runs that reach it.
+      if slot != squares.empty or (column > 0 and slots[column - 1] != squares.empty) {
+        @columns.push(column)
+      }
+    }
+
+    if @columns.is_empty() { continue }
+    front = row * square_size
+    for offset in (first - front).floor_mod(step)..square_size by step {
+      var line = LineReader { line: front + offset }
+      for column in @columns {
+        line.add_word(edit out, column, area.words[slots[column]][offset * n / square_size])
+      }
+    }
   }
 }
 
 // Goes along a line a word at a time. An empty word that comes after another may be skipped.
-pub type LineReader { line: Int, first: Int = 0, before: u64 = 0 }
-
-pub inline fn LineReader.new(line: Int) -> LineReader { LineReader { line } }
+type LineReader { line: Int, first: Int = 0, before: u64 = 0 }
 
 // Adds the runs that end before the word's last sample.
-pub inline fn LineReader.add_word(edit self, edit out: List<Run>, at: Int, samples: u64) {
+inline fn LineReader.add_word(edit self, edit out: List<Run>, at: Int, samples: u64) {
   var changes = samples ^ ((samples <<% 1) | (@before >> 63))
   while changes != 0 {
     bit = changes.trailing_zeros()

@@ -16,16 +16,13 @@ fn plain_runs(has: fn(Int, Int) -> Bool) -> List<Run> {
 }
 
 test "a line's runs are found across its words, up to the end of the last" (seed: u32) {
-  var rng = random.new(seed), found = List<Run>()
+  var rng = random.new(seed), reader = Reader.new(), found = List<Run>()
   picture = random_picture(edit rng)
   samples = bitmap.Bitmap.of(192, 200, (x, y) => picture.has(x, y))
-  for y in 0..200 by 3 {
-    add_line(edit found, y, 3, column => samples.word(column, y))
-  }
-
+  reader.add_runs(samples.squares, 0, 3, edit found)
   expect found == plain_runs((x, y) => picture.has(x, y))
 
-  add_line(edit found, 200, 2, _ => u64.max_value())
+  reader.add_runs(bitmap.Bitmap.of(128, 201, (_, y) => y == 200).squares, 2, 3, edit found)
   expect found.last() == Run { line: 200, first: 0, last: 127 }
 }
 

@@ -1,5 +1,6 @@
 // Plans the support: a roof under each overhang that's held, and the pillars that carry it. What's
 // in a layer depends on all those above, so this goes through the whole part before any is written.
+// It keeps each layer as runs, which are small.
 
 import ./bitmap { Bitmap }
 import ./grid { Grid }
@@ -240,25 +241,19 @@ fn rests(run: Run, footings: [Run], parallel: [Run], crossing: [Run]) -> Bool {
     )
 }
 
-// Goes up through the layers that could have support. `first_row` is the frontmost that may have
-// pillars.
-type Surveyor {
-  room: Room,
-  first_row: Size,
-  roof: Bitmap,
-  roomy: Bitmap,
-  scratch: Bitmap,
-  lines: Lines,
-}
+// Goes up through the layers that could have support.
+type Surveyor { room: Room, roof: Bitmap, roomy: Bitmap, scratch: Bitmap, tracks: Tracks }
 
 fn Surveyor.new(bounds: Bounds, grid: Grid, supports: Supports, middle_row: Size) -> Surveyor {
   Surveyor {
     room: Room.new(bounds, grid, supports),
-    first_row: middle_row % samples_per_line,
     roof: Bitmap.new(grid.columns, grid.rows),
     roomy: Bitmap.new(grid.columns, grid.rows),
     scratch: Bitmap.new(grid.columns, grid.rows),
-    lines: Lines.new(grid.columns, grid.rows, true),
+    tracks: Tracks {
+      first_row: middle_row % samples_per_line,
+      lines: Lines.new(grid.columns, grid.rows, true),
+    },
   }
 }
 
@@ -272,10 +267,10 @@ fn Surveyor.survey(edit self, finder: Finder) -> Site {
   footings = @find_footings()
   @scratch.clip_from(@room.here, :outside, @roof)
   Site {
-    roofs: along_y(@roof, edit @lines),
+    roofs: @tracks.along_y(@roof),
     needed,
-    roofed: along_x(@roof, @first_row),
-    open: along_x(@scratch, @first_row),
+    roofed: @tracks.along_x(@roof),
+    open: @tracks.along_x(@scratch),
     footings,
     holds_all,
   }
@@ -306,11 +301,11 @@ fn Surveyor.find_needed(edit self, overhangs: Bitmap) -> List<Run> {
   // A line is in the fifth of its eight columns. The next line is too far from the middle five, but
   // it's near enough to those at the sides.
   @scratch.gather_from(@roomy, 0b0111_1100)
-  on_lines = along_y(@scratch, edit @lines)
+  on_lines = @tracks.along_y(@scratch)
   var between = List<Run>()
   for (columns, shift) in [(u8(0b0000_0011), -halfway), (0b1000_0000, halfway)] {
     @scratch.gather_from(@roomy, columns)
-    for run in along_y(@scratch, edit @lines) {
+    for run in @tracks.along_y(@scratch) {
       if runs.has_any(on_lines, run.line, run.line, run.first, run.last) { continue }
       between.push(Run { ..run, line: i16(run.line + shift) })
     }
@@ -321,30 +316,26 @@ fn Surveyor.find_needed(edit self, overhangs: Bitmap) -> List<Run> {
 
 fn Surveyor.find_footings(edit self) -> Level {
   @scratch.clip_from(@room.here, :outside, @room.below)
-  pillars = along_x(@scratch, @first_row)
+  pillars = @tracks.along_x(@scratch)
   @scratch.clip_from(@roof, :outside, @room.below)
-  Level { pillars, roofs: along_y(@scratch, edit @lines) }
+  Level { pillars, roofs: @tracks.along_y(@scratch) }
 }
 
-// Returns the runs in the rows that may have pillars.
-fn along_x(area: Bitmap, first_row: Size) -> List<Run> {
+// Reads the runs of an area that lines of support could follow. `first_row` is the frontmost that
+// may have pillars.
+type Tracks { first_row: Size, lines: Lines, reader: runs.Reader = runs.Reader.new() }
+
+// These are in the rows that may have pillars.
+fn Tracks.along_x(edit self, area: Bitmap) -> List<Run> {
   if area.is_empty() { return [] }
   var found = List<Run>()
-  for y in first_row..area.height by samples_per_line {
-    slots = area.squares.row(y / bitmap.square_size)[1..]
-    runs.add_line(
-      edit found,
-      y,
-      area.squares.columns,
-      at => area.squares.words[slots[at]][y % bitmap.square_size],
-    )
-  }
-
+  @reader.add_runs(area.squares, @first_row, samples_per_line, edit found)
   found
 }
 
-fn along_y(area: Bitmap, edit lines: Lines) -> List<Run> {
+// These are on the lines of a roof.
+fn Tracks.along_y(edit self, area: Bitmap) -> List<Run> {
   if area.is_empty() { return [] }
-  lines.take_from(area)
-  lines.runs()
+  @lines.take_from(area)
+  @lines.runs(edit @reader)
 }
