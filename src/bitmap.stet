@@ -2,7 +2,6 @@
 // others.
 
 part filters/neighbors, filters/broad, filters/clip, filters/select, filters/shrink, filters/spread
-part filters/trim
 part proofs/shrink, proofs/spread
 
 import ./plane { Area, Sample }

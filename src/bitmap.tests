@@ -31,36 +31,6 @@ test "shrinking across squares gives the plain version's samples" (seed: u32) {
   }
 }
 
-test "trimming keeps the samples that have all their neighbors, and widens shrinking's disc" (
-  seed: u32,
-) {
-  var rng = random.new(seed)
-  picture = random_picture(edit rng)
-  var trimmed = Bitmap.new(picture.width, picture.height), shrunk = copy trimmed
-  trimmed.trim_from(Bitmap.of(picture.width, picture.height, (x, y) => picture.has(x, y)))
-  shrunk.shrink_from(trimmed)
-  for y in 0..trimmed.height {
-    for x in 0..trimmed.width {
-      expect trimmed.has(x, y) == picture.has_disc(x, y, 2)
-      expect shrunk.has(x, y) == picture.has_disc(x, y, 32)
-    }
-  }
-}
-
-test "gathering fills each eight samples that have one in the mask" (seed: u32, mask: u8) {
-  var rng = random.new(seed)
-  picture = random_picture(edit rng)
-  var gathered = Bitmap.new(picture.width, picture.height)
-  gathered.gather_from(Bitmap.of(picture.width, picture.height, (x, y) => picture.has(x, y)), mask)
-  for y in 0..gathered.height {
-    for x in 0..gathered.width {
-      has_any =
-        [0, 1, 2, 3, 4, 5, 6, 7].any(k => (mask >> k) & 1 == 1 and picture.has(x - x % 8 + k, y))
-      expect gathered.has(x, y) == has_any
-    }
-  }
-}
-
 test "a wall reaches and misses the plain version's samples" (seed: u32) {
   var rng = random.new(seed)
   picture = random_picture(edit rng)

@@ -4,16 +4,15 @@
 
 import ./bitmap { Bitmap }
 import ./grid { Grid }
-import ./infill { Lines, samples_per_line }
+import ./infill { samples_per_line }
 import ./overhang { Finder, Unheld }
 import ./path { Paths, Spot }
+import ./roof { Roof, halfway }
 import ./room { Room, Supports }
 import ./runs { Run, are_within }
 import ./space { Bounds }
 import ./toolpath { Layer }
-
-// A roof spreads this many times from its overhang, which takes it about 2.4 mm.
-const roof_spreads = 8
+import ./tracks { Tracks }
 
 // These are in samples. The rows that may have pillars are a line's width apart, and every fifth is
 // a usual one. An extra pillar goes `extra_reach` to each side of the line that it's to carry.
@@ -23,7 +22,6 @@ const extra_reach = pillar_spacing / 2
 // So are these. A line lies over the samples that are up to `half_width` from its middle.
 const shortest_run = samples_per_line / 2
 const half_width = samples_per_line / 2 - 1
-const halfway = samples_per_line / 2
 
 // Some lines of one layer. Pillars run along x, and roofs along y.
 pub data Level { pillars: List<Run> = [], roofs: List<Run> = [] }
@@ -61,10 +59,10 @@ fn add_back_and_forth(lines: [Run], spot: fn(Int, Int) -> Spot, edit out: Paths)
 }
 
 // All that's kept of a layer on the way up. `needed` has the stretches of roof that the overhangs
-// can't do without. Each is on one of the roof's lines, or `halfway` between two if either will do.
-// Of the pillars' rows, `roofed` has what's in a roof, and `open` the rest of the room. `footings`
-// is where the layer below has no room, so that a line there stands on the bed or the part.
-// `holds_all` is false if only `all` has room under one of the overhangs.
+// can't do without, in no order. Each is on one of the roof's lines, or `halfway` between two if
+// either will do. Of the pillars' rows, `roofed` has what's in a roof, and `open` the rest of the
+// room. `footings` is where the layer below has no room, so that a line there stands on the bed or
+// the part. `holds_all` is false if only `all` has room under one of the overhangs.
 data Site {
   roofs: List<Run>,
   needed: List<Run>,
@@ -242,18 +240,14 @@ fn rests(run: Run, footings: [Run], parallel: [Run], crossing: [Run]) -> Bool {
 }
 
 // Goes up through the layers that could have support.
-type Surveyor { room: Room, roof: Bitmap, roomy: Bitmap, scratch: Bitmap, tracks: Tracks }
+type Surveyor { room: Room, roof: Roof, scratch: Bitmap, tracks: Tracks }
 
 fn Surveyor.new(bounds: Bounds, grid: Grid, supports: Supports, middle_row: Size) -> Surveyor {
   Surveyor {
     room: Room.new(bounds, grid, supports),
-    roof: Bitmap.new(grid.columns, grid.rows),
-    roomy: Bitmap.new(grid.columns, grid.rows),
+    roof: Roof.new(grid),
     scratch: Bitmap.new(grid.columns, grid.rows),
-    tracks: Tracks {
-      first_row: middle_row % samples_per_line,
-      lines: Lines.new(grid.columns, grid.rows, true),
-    },
+    tracks: Tracks.new(grid, middle_row % samples_per_line),
   }
 }
 
@@ -262,80 +256,23 @@ fn Surveyor.survey(edit self, finder: Finder) -> Site {
   @scratch.clip_from(finder.overhangs, :outside, @room.here)
   holds_all = @scratch.is_empty()
 
-  @find_roof(finder.overhangs)
-  needed = @find_needed(finder.overhangs)
+  @roof.spread_under(finder.overhangs, @room.here)
+  needed = @roof.find_needed(finder.overhangs, edit @tracks)
   footings = @find_footings()
-  @scratch.clip_from(@room.here, :outside, @roof)
+  @scratch.clip_from(@room.here, :outside, @roof.area)
   Site {
-    roofs: @tracks.along_y(@roof),
+    roofs: @tracks.along_y(@roof.area),
     needed,
-    roofed: @tracks.along_x(@roof),
+    roofed: @tracks.along_x(@roof.area),
     open: @tracks.along_x(@scratch),
     footings,
     holds_all,
   }
 }
 
-fn Surveyor.find_roof(edit self, overhangs: Bitmap) {
-  @roof.clip_from(overhangs, :inside, @room.here)
-  if @roof.is_empty() { return }
-  for _ in 0..roof_spreads {
-    swap(edit @roof, edit @scratch)
-    @roof.spread_from(@scratch)
-  }
-
-  swap(edit @roof, edit @scratch)
-  @roof.clip_from(@scratch, :inside, @room.here)
-}
-
-// A place in an overhang is *roomy* if there's room for 0.3 mm all round it, less a sample. This
-// returns the stretches of roof that it takes to pass within 0.25 mm of every such place.
-fn Surveyor.find_needed(edit self, overhangs: Bitmap) -> List<Run> {
-  if @roof.is_empty() { return [] }
-
-  // The roof takes all the room that's near an overhang, and it's smaller than the room.
-  @roomy.trim_from(@roof)
-  @scratch.shrink_from(@roomy)
-  @roomy.clip_from(overhangs, :inside, @scratch)
-
-  // A line is in the fifth of its eight columns. The next line is too far from the middle five, but
-  // it's near enough to those at the sides.
-  @scratch.gather_from(@roomy, 0b0111_1100)
-  on_lines = @tracks.along_y(@scratch)
-  var between = List<Run>()
-  for (columns, shift) in [(u8(0b0000_0011), -halfway), (0b1000_0000, halfway)] {
-    @scratch.gather_from(@roomy, columns)
-    for run in @tracks.along_y(@scratch) {
-      if runs.has_any(on_lines, run.line, run.line, run.first, run.last) { continue }
-      between.push(Run { ..run, line: i16(run.line + shift) })
-    }
-  }
-
-  on_lines + between
-}
-
 fn Surveyor.find_footings(edit self) -> Level {
   @scratch.clip_from(@room.here, :outside, @room.below)
   pillars = @tracks.along_x(@scratch)
-  @scratch.clip_from(@roof, :outside, @room.below)
+  @scratch.clip_from(@roof.area, :outside, @room.below)
   Level { pillars, roofs: @tracks.along_y(@scratch) }
-}
-
-// Reads the runs of an area that lines of support could follow. `first_row` is the frontmost that
-// may have pillars.
-type Tracks { first_row: Size, lines: Lines, reader: runs.Reader = runs.Reader.new() }
-
-// These are in the rows that may have pillars.
-fn Tracks.along_x(edit self, area: Bitmap) -> List<Run> {
-  if area.is_empty() { return [] }
-  var found = List<Run>()
-  @reader.add_runs(area.squares, @first_row, samples_per_line, edit found)
-  found
-}
-
-// These are on the lines of a roof.
-fn Tracks.along_y(edit self, area: Bitmap) -> List<Run> {
-  if area.is_empty() { return [] }
-  @lines.take_from(area)
-  @lines.runs(edit @reader)
 }

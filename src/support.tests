@@ -76,17 +76,6 @@ test "pillars are left out above a roof that has no line to carry them" {
   expect levels.size == 18 and levels[9..].all(level => level == Level {})
 }
 
-test "a roof reaches 2 to 3 mm beyond its overhang all round, with half a line to spare" {
-  var roof = Bitmap.of(128, 128, (x, y) => x == 64 and y == 64)
-  for _ in 0..roof_spreads { roof.spread_from(copy roof) }
-  for y in 0..128 {
-    for x in 0..128 {
-      mm = 0.05 * F64(x - 64).hypot(F64(y - 64))
-      expect if roof.has(x, y) { mm < 2.8 } else { mm > 2.2 }
-    }
-  }
-}
-
 fn check_with_plain(text: Str, supports: Supports) {
   root = tree_of(text)
   bounds = tight_bounds(root)
