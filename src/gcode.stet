@@ -1,21 +1,18 @@
 // Writes a part's paths as instructions for the printer.
 
-import ./infill
 import ./midair { Search }
 import ./moves { Layout, Writer }
 import ./overhang { Finder, Unheld }
-import ./path { Paths }
+import ./path { Paths, spacing }
 import ./printer
-import ./grid { Grid }
+import ./grid { Grid, sample_width }
 import ./room { Supports }
-import ./skirt { Loops, spacing }
+import ./skirt { Loops }
 import ./space { Bounds }
 import ./support
 import ./thin { Tally }
 import ./toolpath { Layer, Style }
 import ./units { mm }
-
-const pitch = printer.line_width / infill.samples_per_line
 
 const opening = "; sliced by flatslice\nG21\nG90\nM83\nM190 S60\nM109 S205\nG28\n"
 const closing = "M104 S0\nM140 S0\nM84\n"
@@ -51,7 +48,7 @@ pub data Job {
 // It leaves out a top layer that the part doesn't reach the middle of, unless that's the only one.
 pub fn grid_for(bounds: Bounds, layer_height: LayerHeight) -> Grid {
   Grid {
-    ..Grid.over(bounds, pitch, layer_height),
+    ..Grid.over(bounds, sample_width, layer_height),
     layers: max(layer_count(bounds, layer_height), 1),
   }
 }
@@ -89,7 +86,8 @@ pub fn write<E>(
     spacing,
     margin: priming.margin,
     filament_per_length: F64(printer.line_width * layer_height) / 1e9 / printer.filament_area,
-    filament_per_sample: F64(pitch * pitch * layer_height) / 1e9 / printer.filament_area,
+    filament_per_sample: F64(sample_width * sample_width * layer_height) / 1e9
+      / printer.filament_area,
   }
 
   var writer = Writer.new(layout, path.spot(2 * grid.columns, 2 * grid.rows))

@@ -2,7 +2,12 @@
 
 import ./bitmap { Bitmap }
 import ./plane { Area, Plane, Sample }
+import ./printer
 import ./space { Bounds, Point }
+
+// A part that's to be printed has this many samples across a line. Their width is in micrometers.
+pub const samples_per_line = 2 * bitmap.shrink_radius
+pub const sample_width = printer.line_width / samples_per_line
 
 // The samples start at `first`, and are `pitch` apart in x and in y.
 pub data Grid {

@@ -3,11 +3,10 @@
 
 import masks
 import ./bitmap { Bitmap, Square }
+import ./grid { samples_per_line }
 import ./path { Paths, Spot }
 import ./runs { Run }
 import ./squares { Squares }
-
-pub const samples_per_line = 2 * bitmap.shrink_radius
 
 const lines_per_square = bitmap.square_size / samples_per_line
 const shortest_run = samples_per_line / 2

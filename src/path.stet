@@ -1,5 +1,10 @@
 // Paths for the nozzle.
 
+import ./grid { sample_width }
+
+// Spots are half a sample's width apart. This is in micrometers.
+pub const spacing = sample_width / 2
+
 // This is more than three times as far as the printer's bed reaches.
 pub type Coordinate = i16 where 0 <= it < 1 << 14
 

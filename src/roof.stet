@@ -2,8 +2,7 @@
 // without.
 
 import ./bitmap { Around, Bitmap, Square, Three, are_all, each_square, on_both_sides, square_size }
-import ./grid { Grid }
-import ./infill { samples_per_line }
+import ./grid { Grid, samples_per_line }
 import ./runs { Run }
 import ./squares
 import ./tracks { Tracks }

@@ -1,16 +1,13 @@
 // Plans the skirt: loops around the part's bounds, which get the nozzle flowing before the part.
 
-import ./infill { samples_per_line }
-import ./path { Spot, spot }
+import ./path { Spot, spacing, spot }
 import ./printer { line_width, space_size }
 import ./space { Bounds }
 
 pub type Loops = Int where 0 <= it <= 10
 
-// These are in micrometers. The middle of the innermost line is `clearance` outside the bounds, and
-// spots are `spacing` apart.
+// The middle of the innermost line is this many micrometers outside the bounds.
 const clearance = 3000
-pub const spacing = line_width / samples_per_line / 2
 
 const spots_per_line = line_width / spacing
 

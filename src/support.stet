@@ -3,8 +3,7 @@
 // It keeps each layer as runs, which are small.
 
 import ./bitmap { Bitmap }
-import ./grid { Grid }
-import ./infill { samples_per_line }
+import ./grid { Grid, samples_per_line }
 import ./overhang { Finder, Unheld }
 import ./path { Paths, Spot }
 import ./roof { Roof, halfway }

@@ -1,8 +1,8 @@
 // Reads the runs of an area that lines of support could follow. Those are a line's width apart.
 
 import ./bitmap { Bitmap }
-import ./grid { Grid }
-import ./infill { Lines, samples_per_line }
+import ./grid { Grid, samples_per_line }
+import ./infill { Lines }
 import ./runs { Run }
 
 // `first_row` is the frontmost that may have pillars.
