@@ -81,16 +81,15 @@ pub fn write<E>(
   if supports is not :off { plan = support.plan(bounds, grid, supports, fetch) }
   priming = skirt.plan(bounds, loops)
   layout = Layout {
-    left: (printer.space_size - (bounds.high.x - bounds.low.x)) / 2 - priming.margin * spacing,
-    front: (printer.space_size - (bounds.high.y - bounds.low.y)) / 2 - priming.margin * spacing,
+    left: (printer.space_size - (bounds.high.x - bounds.low.x)) / 2,
+    front: (printer.space_size - (bounds.high.y - bounds.low.y)) / 2,
     spacing,
-    margin: priming.margin,
     filament_per_length: F64(printer.line_width * layer_height) / 1e9 / printer.filament_area,
     filament_per_sample: F64(sample_width * sample_width * layer_height) / 1e9
       / printer.filament_area,
   }
 
-  var writer = Writer.new(layout, path.spot(2 * grid.columns, 2 * grid.rows))
+  var writer = Writer.new(layout, path.spot(2 * grid.columns, 2 * grid.rows), priming.reach)
   writer.add_text(opening, add)
   var lowest: Size = 0, job = Job { layers: 0, gaps: 0, unheld: none }, finder = Finder.new(grid)
   var supporting = Paths.new(), latest = Tally {}, total = Tally {}
@@ -122,8 +121,8 @@ pub fn write<E>(
           if plan is some(planned) { planned.paths_in(next, edit supporting) }
           if next < number and supporting.is_empty() { continue }
           writer.start_layer(next, next * layer_height, add)
-          if next == 1 { writer.add_skirt(priming.loops, add) }
-          writer.add_support(supporting, add)
+          if next == 1 { writer.add_extra(:skirt, priming.paths(), add) }
+          writer.add_extra(:support, supporting, add)
         }
 
         job = Job { ..job, layers: number, gaps: job.gaps + number - job.layers - 1 }

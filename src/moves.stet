@@ -1,8 +1,8 @@
 // Writes paths as the text of G-code moves. Most numbers are looked up, and stored as one word.
 
+import ./marks { Extra }
 import ./path { Paths, Spot }
 import ./printer { space_size }
-import ./skirt { Loop }
 import ./units { Millimeters }
 
 // These are in mm a minute.
@@ -21,21 +21,21 @@ const short_move = 64
 // Up to seven characters, with the first in the lowest byte, and their number in the highest.
 type Numeral = u64
 
-// Where the skirt's spot (0, 0) is on the bed and how far apart spots are, in micrometers, and how
-// many millimeters of filament it takes for a micrometer of line, and to cover one sample. Any
-// other path's spot (0, 0) is `margin` spots further along each axis.
+// Where the spot (0, 0) is on the bed and how far apart spots are, in micrometers, and how many
+// millimeters of filament it takes for a micrometer of line, and to cover one sample.
 pub data Layout {
   left: Size,
   front: Size,
   spacing: Size,
-  margin: Size = 0,
   filament_per_length: F64,
   filament_per_sample: F64,
 }
 
-// `height` is the nozzle's, in micrometers.
+// `xs` and `ys` start `reach` spots before the spot (0, 0). `height` is the nozzle's, in
+// micrometers.
 pub type Writer {
   layout: Layout,
+  reach: Size,
   xs: List<Numeral>,
   ys: List<Numeral>,
   filaments: List<Numeral>,
@@ -43,8 +43,8 @@ pub type Writer {
   size: Size = 0,
   pub readonly height: Size = 0,
 }
-  claim are_on_the_bed(@xs, @layout.left, @layout.spacing)
-  claim are_on_the_bed(@ys, @layout.front, @layout.spacing)
+  claim are_on_the_bed(@xs, @layout.left - @reach * @layout.spacing, @layout.spacing)
+  claim are_on_the_bed(@ys, @layout.front - @reach * @layout.spacing, @layout.spacing)
   claim every pub method except [start_layer] { @height == old @height }
 
 // Whether each numeral spells the place of its spot, and that's on the bed.
@@ -73,14 +73,17 @@ spec fn spells(text: Numeral, units: Int, places: Int) -> Bool {
   0 < point and size <= 7 and total == units
 }
 
-// Spots may reach as far as `corner`, and the margin beyond that, but not off the bed.
-pub fn Writer.new(layout: Layout, corner: Spot) -> Writer {
+// Paths may go from the spot (0, 0) to `corner`, and `reach` spots beyond those, but not off the
+// bed.
+pub fn Writer.new(layout: Layout, corner: Spot, reach: Size = 0) -> Writer {
   claim result.height == 0
 
+  beyond = reach * layout.spacing
   Writer {
     layout,
-    xs: places_on_the_bed(layout.left, layout.spacing, corner.x + 2 * layout.margin),
-    ys: places_on_the_bed(layout.front, layout.spacing, corner.y + 2 * layout.margin),
+    reach,
+    xs: places_on_the_bed(layout.left - beyond, layout.spacing, corner.x + 2 * reach),
+    ys: places_on_the_bed(layout.front - beyond, layout.spacing, corner.y + 2 * reach),
     filaments: List.filled_by(
       short_move * short_move,
       at => numeral<5>(layout.filament(at % short_move, at / short_move)),
@@ -142,7 +145,8 @@ pub fn Writer.start_layer<E>(edit self, number: Int, height: Size, add: fn([u8])
   @add_lines("; layer {number}\nG0 Z{Millimeters.units(height).text()}{travel_speed}", add)
 }
 
-// Adds some lines that aren't a layer's.
+// Adds some lines that aren't a layer's. Other modules call this and not `add_lines`, so that a
+// claim can tell their text from the writer's own, as the one on `gcode.write` does.
 pub fn Writer.add_text<E>(edit self, text: Str, add: fn([u8]) fails E) { @add_lines(text, add) }
 
 // This passes on the text so far if there's enough.
@@ -158,62 +162,38 @@ pub fn Writer.flush<E>(edit self, add: fn([u8]) fails E) {
 }
 
 // The move to each spot lays a whole line, unless `samples` says how many it's to cover.
-pub inline fn Writer.add_path<E>(
-  edit self,
-  spots: [Spot],
-  samples: [u32]?,
-  add: fn([u8]) fails E,
-  is_skirt: Bool = false,
-) {
+pub inline fn Writer.add_path<E>(edit self, spots: [Spot], samples: [u32]?, add: fn([u8]) fails E) {
   // The nozzle isn't pressed against the bed.
   proved require @height > 0
 
-  origin = if is_skirt { 0 } else { @layout.margin }
   var done = 0
   while done < spots.size {
     if @size >= flush_size { @flush(add) }
-    done = @add_moves(spots, samples, origin, done)
+    done = @add_moves(spots, samples, done)
   }
 }
 
-// Adds the loops between the marks of the skirt, if there are any.
-pub fn Writer.add_skirt<E>(edit self, loops: [Loop], add: fn([u8]) fails E) {
-  proved require @height > 0
-
-  if loops.is_empty() { return }
-  @add_lines("; skirt\n", add)
-  for corners in loops { @add_path(corners, none, add, is_skirt: true) }
-  @add_lines("; end skirt\n", add)
-}
-
-// Adds the paths between the marks of support, if there are any.
-pub fn Writer.add_support<E>(edit self, paths: Paths, add: fn([u8]) fails E) {
+// Adds the paths between their marks, if there are any.
+pub fn Writer.add_extra<E>(edit self, extra: Extra, paths: Paths, add: fn([u8]) fails E) {
   proved require @height > 0
 
   if paths.is_empty() { return }
-  @add_lines("{printer.support_start}\n", add)
+  @add_lines("{extra.start}\n", add)
   paths.each(spots => @add_path(spots, none, add))
-  @add_lines("{printer.support_end}\n", add)
+  @add_lines("{extra.end}\n", add)
 }
 
 // Goes on from one of the spots until the buffer is full, and returns the next spot's position.
-// `origin` is where the spot (0, 0) is in the tables.
-simd fn Writer.add_moves(
-  edit self,
-  spots: [Spot],
-  samples: [u32]?,
-  origin: Size,
-  start: Int,
-) -> Int {
+simd fn Writer.add_moves(edit self, spots: [Spot], samples: [u32]?, start: Int) -> Int {
   // Each X and Y is taken from the tables.
   claim before put_target(_, _, x, y) { (old @xs).has(x) and (old @ys).has(y) }
 
   edit out = @out[..flush_size + line_room]
-  (xs, ys, filaments) = (@xs[origin..], @ys[origin..], @filaments[..short_move * short_move])
+  (xs, ys, reach, filaments) = (@xs[..], @ys[..], @reach, @filaments[..short_move * short_move])
   var size = @size, at = start
   if at == 0 {
     edit line = out[size..size + line_room]
-    end = put_target(edit line, "G0 X", xs[spots[0].x], ys[spots[0].y])
+    end = put_target(edit line, "G0 X", xs[reach + spots[0].x], ys[reach + spots[0].y])
     size += put_text(edit line, end, travel_speed)
     at = 1
   }
@@ -222,7 +202,8 @@ simd fn Writer.add_moves(
   while at < spots.size and size < flush_size {
     to = spots[at]
     edit line = out[size..size + line_room]
-    var end = put_text(edit line, put_target(edit line, "G1 X", xs[to.x], ys[to.y]), " E")
+    var end =
+      put_text(edit line, put_target(edit line, "G1 X", xs[reach + to.x], ys[reach + to.y]), " E")
     (dx, dy) = ((Int(to.x) - from.x).abs(), (Int(to.y) - from.y).abs())
     if samples is some(counts) {
       end = put_filament(edit line, end, @layout.filament_to_cover(counts[at]))

@@ -5,10 +5,11 @@ import ./grid { sample_width }
 // Spots are half a sample's width apart. This is in micrometers.
 pub const spacing = sample_width / 2
 
-// This is more than three times as far as the printer's bed reaches.
-pub type Coordinate = i16 where 0 <= it < 1 << 14
+// The printer's bed is 10,000 spots across. Only the skirt goes below 0, by up to 264.
+pub type Coordinate = i16 where -512 <= it < 1 << 14
 
-// A place in a layer, in halves of a sample's width. The sample (0, 0) reaches from 0 to 2.
+// A place in a layer, counted from the front left corner of the part's bounds. The sample (0, 0)
+// reaches from 0 to 2.
 pub data Spot { x: Coordinate, y: Coordinate }
 
 pub inline fn spot(x: Int, y: Int) -> Spot { Spot { x: i16(x), y: i16(y) } }

@@ -2,6 +2,7 @@
 // It only knows millimeters, absolute positions and relative extrusion.
 
 import math { pi }
+import ./marks { Extra }
 import ./space { Bounds, Point }
 
 // These are in micrometers. The printer's space is a cube, with the bed as its floor.
@@ -12,10 +13,7 @@ pub const filament_area = pi * filament_diameter * filament_diameter / 4.0
 
 const melting_point = 170.0
 
-// What's extruded between these two lines is support.
-pub const support_start = "; support"
-pub const support_end = "; end support"
-
+// The printer only heeds the marks of support, so the skirt counts with the part.
 pub type Plastic = part | support
 
 pub table Fault   | message: Str {
@@ -65,8 +63,8 @@ data Values {
 
 // Follows one line, and returns the ends of the strand of plastic that it lays, if any.
 pub fn Printer.obey(edit self, line: [u8]) -> (Point, Point)? fails Fault {
-  if line.trim() == support_start { @plastic = :support }
-  if line.trim() == support_end { @plastic = :part }
+  if line.trim() == Extra.support.start { @plastic = :support }
+  if line.trim() == Extra.support.end { @plastic = :part }
   (command, rest) = line.cut(';').0.trim().cut(' ')
   words = rest else ""
   match command {

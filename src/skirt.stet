@@ -1,6 +1,6 @@
 // Plans the skirt: loops around the part's bounds, which get the nozzle flowing before the part.
 
-import ./path { Spot, spacing, spot }
+import ./path { Paths, Spot, spacing, spot }
 import ./printer { line_width, space_size }
 import ./space { Bounds }
 
@@ -14,9 +14,18 @@ const spots_per_line = line_width / spacing
 // A rectangle's corners in the order that they're visited, which ends with the first.
 pub type Loop = [Spot; 5]
 
-// The outermost loop is first. The spots are counted from its first corner, which is `margin` spots
-// to the left of the bounds and in front of them.
-pub data Skirt { margin: Size, loops: List<Loop> }
+// The outermost loop is first, and it's `reach` spots outside the bounds.
+pub data Skirt { reach: Size, loops: List<Loop> }
+
+pub fn Skirt.paths(self) -> Paths {
+  var out = Paths.new()
+  for corners in @loops {
+    for corner in corners { out.push(corner) }
+    out.end_path()
+  }
+
+  out
+}
 
 // The bounds are to be centered on the bed. It leaves out the loops that would then be off it.
 pub fn plan(bounds: Bounds, wanted: Loops) -> Skirt {
@@ -30,31 +39,31 @@ pub fn plan(bounds: Bounds, wanted: Loops) -> Skirt {
       > 250_000
 
   claim every corners in result.loops {
-    every at in 0..4 { is_safe(corners[at], corners[at + 1], result.margin, bounds) }
+    every at in 0..4 { is_safe(corners[at], corners[at + 1], bounds) }
   }
 
   (width, depth) = (Int(bounds.high.x) - bounds.low.x, Int(bounds.high.y) - bounds.low.y)
   room = (space_size - max(width, depth)) / 2
-  if wanted == 0 or room < clearance { return Skirt { margin: 0, loops: [] } }
+  if wanted == 0 or room < clearance { return Skirt { reach: 0, loops: [] } }
 
   count = min(wanted, (room - clearance) / line_width + 1)
-  margin = clearance / spacing + (count - 1) * spots_per_line
+  reach = clearance / spacing + (count - 1) * spots_per_line
 
   // Rounding down keeps the far sides on the bed whenever the near ones are.
-  (right, back) = (width / spacing + 2 * margin, depth / spacing + 2 * margin)
+  (right, back) = (width / spacing, depth / spacing)
   loops = List.filled_by(count, at => {
-    inset = at * spots_per_line
-    rectangle(inset, inset, right - inset, back - inset)
+    outside = reach - at * spots_per_line
+    rectangle(-outside, -outside, right + outside, back + outside)
   })
 
-  Skirt { margin, loops }
+  Skirt { reach, loops }
 }
 
 // Whether a move stays on the bed, and stays more than 2.95 mm beyond one side of the bounds.
-spec fn is_safe(from: Spot, to: Spot, margin: Int, bounds: Bounds) -> Bool {
+spec fn is_safe(from: Spot, to: Spot, bounds: Bounds) -> Bool {
   (width, depth) = (bounds.high.x - bounds.low.x, bounds.high.y - bounds.low.y)
-  (least_x, most_x) = (25 * (min(from.x, to.x) - margin), 25 * (max(from.x, to.x) - margin))
-  (least_y, most_y) = (25 * (min(from.y, to.y) - margin), 25 * (max(from.y, to.y) - margin))
+  (least_x, most_x) = (25 * min(from.x, to.x), 25 * max(from.x, to.x))
+  (least_y, most_y) = (25 * min(from.y, to.y), 25 * max(from.y, to.y))
   (left, front) = ((250_000 - width) / 2, (250_000 - depth) / 2)
   0 <= left + least_x
     and left + most_x <= 250_000
