@@ -69,7 +69,9 @@ pub fn Roof.find_needed(edit self, overhangs: Bitmap, edit tracks: Tracks) -> Li
 // Gives the samples of `source` that have all eight of their neighbors.
 simd fn trim(source: Bitmap, edit out: Bitmap) {
   out.squares.clear()
-  each_square(source, :skip_empty, source, (column, row, _, around) => {
+  each_square(source, source, (column, row, slot, neighbors) => {
+    if slot == squares.empty { return }
+    around = neighbors.slots()
     if are_all(around, squares.full) { return out.squares.fill(column, row) }
     out.squares.put(column, row, trimmed(source.squares.words, around))
   })

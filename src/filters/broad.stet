@@ -5,10 +5,11 @@ part of bitmap
 // Becomes the samples of `source`, which is of the same size, that have a neighbor along each axis.
 pub simd fn Bitmap.broad_from(edit self, source: Bitmap) {
   @squares.clear()
-  each_square(source, :skip_empty, source, (column, row, slot, around) => {
+  each_square(source, source, (column, row, slot, neighbors) => {
+    if slot == squares.empty { return }
     if slot == squares.full { return @squares.fill(column, row) }
 
-    words = source.squares.words
+    (words, around) = (source.squares.words, neighbors.slots())
     (left, right) = (words[around[1][0]], words[around[1][2]])
     var rows = [u64(0); square_size + 2], kept = [u64(0); square_size]
     for k, word in words[slot] { rows[k + 1] = word }

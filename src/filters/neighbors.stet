@@ -8,26 +8,31 @@ pub type Three = [Slot; 3]
 // Those of the row in front of a square, of its own row and of the row behind it.
 pub type Around = [Three; 3]
 
-// Most squares are empty, so it saves much time to skip those before their neighbors are read.
-pub type Empties = skip_empty | visit_empty
+// Three rows of slots, and where a square is in the middle one. Most squares are empty or full, and
+// a filter can often settle those without reading the slots around them.
+pub type Neighbors { below: [Slot], level: [Slot], above: [Slot], at: Int }
+
+pub inline fn Neighbors.slots(self) -> Around {
+  [three(@below, @at), three(@level, @at), three(@above, @at)]
+}
+
+// The slot in the square's own place.
+inline fn Neighbors.middle(self) -> Slot { @level[@at] }
 
 // Goes through the squares of `area` a row at a time. It visits each with its column, its row, its
-// slot, and the slots around it in `source`, which is of the same size.
-pub inline fn each_square(
-  area: Bitmap,
-  empties: Empties,
-  source: Bitmap,
-  visit: fn(Int, Int, Slot, Around),
-) {
+// slot, and its neighbors in `source`, which is of the same size.
+pub inline fn each_square(area: Bitmap, source: Bitmap, visit: fn(Int, Int, Slot, Neighbors)) {
   for row in 0..area.squares.rows {
     slots = area.squares.row(row)
-    (below, level, above) =
-      (source.squares.row(row - 1), source.squares.row(row), source.squares.row(row + 1))
+
+    // Cutting these to the same size saves checking each index.
+    below = source.squares.row(row - 1)[..slots.size]
+    level = source.squares.row(row)[..slots.size]
+    above = source.squares.row(row + 1)[..slots.size]
 
     // Each row has the border's slot at both ends.
     for at in 1..slots.size - 1 {
-      if empties is :skip_empty and slots[at] == squares.empty { continue }
-      visit(at - 1, row, slots[at], [three(below, at), three(level, at), three(above, at)])
+      visit(at - 1, row, slots[at], Neighbors { below, level, above, at })
     }
   }
 }
@@ -37,7 +42,7 @@ inline fn three(row: [Slot], middle: Int) -> Three {
 }
 
 pub inline fn are_all(around: Around, slot: Slot) -> Bool {
-  are_three(around[0], slot) and are_three(around[1], slot) and are_three(around[2], slot)
+  are_three(around[0], slot) & are_three(around[1], slot) & are_three(around[2], slot)
 }
 
 inline fn are_three(slots: Three, slot: Slot) -> Bool {

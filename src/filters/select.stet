@@ -13,16 +13,17 @@ pub simd fn Bitmap.select_from(edit self, area: Bitmap, wall: Bitmap, selection:
 
   flip = if selection is :missed { u64.max_value() } else { 0 }
   @squares.clear()
-  each_square(area, :skip_empty, wall, (column, row, slot, around) => {
+  each_square(area, wall, (column, row, slot, neighbors) => {
     invariant @is_within(area)
 
-    if slot == squares.full and around[1][1] == squares.full {
+    if slot == squares.empty { return }
+    if slot == squares.full and neighbors.middle() == squares.full {
       if selection is :reached { @squares.fill(column, row) }
       return
     }
 
     own = area.squares.words[slot]
-    var kept = grown(wall.squares.words, around)
+    var kept = grown(wall.squares.words, neighbors.slots())
     for k in 0..square_size { kept[k] = own[k] & (kept[k] ^ flip) }
     @squares.put(column, row, kept)
   })

@@ -11,9 +11,11 @@ pub simd fn Bitmap.shrink_from(edit self, source: Bitmap) {
   claim @is_well_inside(source)
 
   @squares.clear()
-  each_square(source, :skip_empty, source, (column, row, _, around) => {
+  each_square(source, source, (column, row, slot, neighbors) => {
     invariant @is_well_inside(source)
 
+    if slot == squares.empty { return }
+    around = neighbors.slots()
     proof sees_neighbors(source, around, column, row)
     if are_all(around, squares.full) {
       proof full_has_discs(source, around)

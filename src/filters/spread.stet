@@ -36,12 +36,12 @@ pub simd fn Bitmap.spread_from(edit self, source: Bitmap) {
   }
 
   @squares.clear()
-  each_square(source, :visit_empty, source, (column, row, slot, around) => {
+  each_square(source, source, (column, row, slot, neighbors) => {
     invariant @is_spread_to(source, column, row)
 
-    if slot == squares.full {
-      @squares.fill(column, row)
-    } else if are_all(around, squares.empty) {
+    if slot == squares.full { return @squares.fill(column, row) }
+    around = neighbors.slots()
+    if are_all(around, squares.empty) {
       proof square_misses_nothing(source, around, [0; square_size], column, row)
     } else {
       square = spread(source.squares.words, around)
