@@ -4,7 +4,7 @@ import ./bounds { tight_bounds }
 import ./gcode
 import ./helpers { tree_of }
 import ./model
-import ./path { Spot }
+import ./slicing { gcode_of, paths_of }
 import ./tree
 
 // There are only gaps to fill with a second wall.
@@ -13,70 +13,24 @@ fn style_with(walls: toolpath.Walls) -> Style { Style { walls, skin: 2, infill: 
 // It has five slabs, whose layers mostly differ.
 const part = "move 0 0 -3 box 3 3 4  turn x 8 box 2 2 10  move 0 0 4 sphere 2"
 
-// Returns every path, with its layer's number and any samples that it lays.
-fn paths_on(core_count: Int, style: Style) -> List<(Int, List<Spot>, List<u32>)> {
-  built = Model.of(tree_of(part))
-  grid = Grid.over(tree.bounds(built.tree), 100, 150)
-  with Board = Schedule.new(built.tree, grid, style, core_count), Helpers = cores.Crew<()>.new() {
-    cores.with_threads(
-      Helpers,
-      () => {
-        var writer = Worker.start(built, grid, style), found = List<(Int, List<Spot>, List<u32>)>()
-        toolpath.each_path(
-          grid,
-          style,
-          (edit layer) => writer.fetch(edit layer),
-          (number, spots, samples) => found.push((number, copy spots, copy (samples else []))),
-        )
-
-        found
-      },
-      _ => help(built, grid, style),
-    )
-  }
-}
-
 test "however the cores take turns, the paths are those that one core plans" {
-  style = style_with(each(1, 2))
-  alone = paths_on(1, style)
-  expect alone[alone.size - 1].0 > 4 * slab.layers
+  (root, style) = (tree_of(part), style_with(each(1, 2)))
+  grid = Grid.over(tree.bounds(root), 100, 150)
+  alone = paths_of(root, grid, style)
+  expect alone[alone.size - 1].layer > 4 * slab.layers
   core_count = each(2, 4)
-  simulate(() => { expect paths_on(core_count, style) == alone })
-}
-
-fn gcode_on(core_count: Int, text: Str, supports: Supports) -> List<u8> {
-  (built, style) = (Model.of(tree_of(text)), style_with(1))
-  bounds = tight_bounds(built.tree)
-  grid = gcode.grid_for(bounds, 200)
-  with Board = Schedule.new(built.tree, grid, style, core_count, supports),
-      Helpers = cores.Crew<()>.new() {
-    cores.with_threads(
-      Helpers,
-      () => {
-        var writer = Worker.start(built, grid, style), out = List<u8>()
-        _ = gcode.write(
-          bounds,
-          200,
-          style,
-          supports,
-          0,
-          (edit layer) => writer.fetch(edit layer),
-          bytes => out.extend(bytes),
-        )
-        out
-      },
-      _ => help(built, grid, style),
-    )
-  }
+  simulate(() => { expect paths_of(root, grid, style, core_count) == alone })
 }
 
 // These have two, three and four slabs. The survey leaves the last two loaded.
 test "so is the G-code with supports, for which they go through the part twice" {
   (height, supports) = each((5, Supports.bed), (9, Supports.all), (12, Supports.all))
   text = "box 1 1 {height}  move 0 0 {F64(height) / 2.0} cone 1 3 0.6"
-  alone = gcode_on(1, text, supports)
-  expect alone.contains("; support")
-  simulate(() => { expect gcode_on(4, text, supports) == alone })
+  alone = gcode_of(text, 200, style_with(1), supports)
+  expect alone.0.contains("; support")
+  simulate(() => {
+    expect gcode_of(text, 200, style_with(1), supports, core_count: 4) == alone
+  })
 }
 
 // What slicing asks the heap for, in bytes: to get ready, and then for all of the layers.

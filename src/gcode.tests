@@ -1,7 +1,6 @@
 import math { tau }
 import random
 import ./bounds { tight_bounds }
-import ./crew { Board, Schedule, Worker }
 import ./helpers {
   Twins, grooved_slot, random_lips, random_pieces, random_place, random_script, random_shelves,
   random_twins, tree_of,
@@ -9,45 +8,8 @@ import ./helpers {
 import ./plain { Picture }
 import ./printer { Printer }
 import ./room { Supports }
+import ./slicing { gcode_of, print, solid }
 import ./space { Point }
-
-const solid = Style { walls: 2, skin: 2, infill: 100 }
-
-fn gcode_of(
-  text: Str,
-  layer_height: LayerHeight,
-  style: Style,
-  supports: Supports = :off,
-  loops: Loops = 0,
-) -> (Text, Job) {
-  root = tree_of(text)
-  bounds = tight_bounds(root)
-  if bounds.is_empty() { fail Unprintable.too_thin }
-  var out = List<u8>()
-  check_fit(bounds, layer_height)
-  grid = grid_for(bounds, layer_height)
-  var worker = Worker.new(root, grid, style)
-  job = with Board = Schedule.new(root, grid, style, 1, supports) {
-    write(
-      bounds,
-      layer_height,
-      style,
-      supports,
-      loops,
-      (edit layer) => worker.fetch(edit layer),
-      bytes => out.extend(bytes),
-    )
-  }
-
-  (out.utf8_lossy(), job)
-}
-
-fn print(gcode: Str) -> Printer {
-  var machine = Printer.new()
-  for line in gcode.lines() { _ = machine.obey(line) }
-  machine.finish()
-  machine
-}
 
 // A millimeter of line is 0.08 cubic millimeters, which is 0.03326 mm of filament.
 test "one wall of one layer, worked by hand" {

@@ -1,19 +1,16 @@
 import random
 import ./bounds { tight_bounds }
-import ./crew { Board, Schedule, Worker }
 import ./gcode
 import ./helpers { grooved_slot, random_lips, random_shelves, tree_of }
 import ./plain { Strip }
+import ./slicing { with_layers }
 import ./toolpath { Style }
 
 fn plan_of(text: Str, supports: Supports) -> Plan {
   root = tree_of(text)
   bounds = tight_bounds(root)
   (grid, style) = (gcode.grid_for(bounds, 200), Style { walls: 1, skin: 0, infill: 0 })
-  var worker = Worker.new(root, grid, style)
-  with Board = Schedule.new(root, grid, style, 1, supports) {
-    plan(bounds, grid, supports, (edit layer) => worker.fetch(edit layer))
-  }
+  with_layers(root, grid, style, supports, 1, fetch => plan(bounds, grid, supports, fetch))
 }
 
 fn Level.strips(self) -> List<Strip> {

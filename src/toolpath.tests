@@ -1,31 +1,17 @@
 import random
-import ./crew { Board, Schedule, Worker }
 import ./helpers { random_script, tree_of }
+import ./slicing { Laid, paths_of }
 import ./tree
-
-fn plan<E>(root: [u8], grid: Grid, style: Style, visit: fn(Size, [Spot]) fails E) {
-  with Board = Schedule.new(root, grid, style, 1) {
-    var worker = Worker.new(root, grid, style)
-    each_path(
-      grid,
-      style,
-      (edit layer) => worker.fetch(edit layer),
-      (layer, spots, _) => visit(layer, spots),
-    )
-  }
-}
 
 // Returns each layer's paths. With these samples, a millimeter is 40 in a Spot.
 fn paths(text: Str, style: Style) -> List<List<List<(Int, Int)>>> {
   root = tree_of(text)
   grid = Grid.over(tree.bounds(root), 50, 200)
   var layers = List.filled(grid.layers, List<List<(Int, Int)>>())
-  plan(
-    root,
-    grid,
-    style,
-    (layer, path) => layers[layer].push(path.map(at => (Int(at.x), Int(at.y)))),
-  )
+  for Laid { layer, spots, .. } in paths_of(root, grid, style) {
+    layers[layer].push(spots.map(at => (Int(at.x), Int(at.y))))
+  }
+
   layers
 }
 
@@ -63,7 +49,7 @@ test "the nozzle stays within the part, by the whole tree's account" (seed: u32)
   if tree.bounds(root).is_empty() { return }
   grid = Grid.over(tree.bounds(root), 50, 1500)
   style = Style { walls: rng.between(1, 2), skin: rng.below(2), infill: rng.below(101) }
-  plan(root, grid, style, (layer, path) => {
+  for Laid { layer, spots: path, .. } in paths_of(root, grid, style) {
     for at in 1..path.size {
       (a, b, share) = (path[at - 1], path[at], rng.below(101))
 
@@ -72,7 +58,7 @@ test "the nozzle stays within the part, by the whole tree's account" (seed: u32)
       y = (Int(a.y) * share + Int(b.y) * (100 - share)) / 200
       expect tree.has(root, grid.point(x, y, layer))
     }
-  })
+  }
 }
 
 // A line reaches 4 samples to each side. Smoothing and simplifying a wall may take up to 1.5 of
@@ -101,7 +87,7 @@ fn each_sample_under(from: Spot, to: Spot, visit: fn(Int, Int)) {
 // Asks the whole tree about every sample under every move, and returns how many paths there were.
 fn check_every_move(root: [u8], grid: Grid, style: Style) -> Int {
   var is_asked = List.filled(grid.columns * grid.rows * grid.layers, false), count = 0
-  plan(root, grid, style, (layer, path) => {
+  for Laid { layer, spots: path, .. } in paths_of(root, grid, style) {
     count += 1
     for at in 1..path.size {
       expect path[at - 1] != path[at]
@@ -112,7 +98,7 @@ fn check_every_move(root: [u8], grid: Grid, style: Style) -> Int {
         }
       })
     }
-  })
+  }
 
   count
 }
