@@ -13,16 +13,16 @@ import ./toolpath { Layer, Pass, Planner, Style }
 // Each core may be this many layers ahead of the one that's being written.
 const lead_per_core = 3
 
-// Each job comes with whatever it can reuse.
-type Job =
+// Each chore comes with whatever it can reuse.
+type Chore =
   | load(Size, Frozen<Slab>)                // prune the tree to this slab
   | plan(Size, Pass, Frozen<Slab>, Layer?)  // plan this layer
 
 type Done = loaded(Size, Frozen<Slab>) | planned(Size, Layer)
 
-type Next = job(Job) | wait | finished
+type Next = chore(Chore) | wait | finished
 
-// A layer that repeats the one below needs no job.
+// A layer that repeats the one below needs no chore.
 type Entry = pending | repeat | ready(Layer)
 
 // What the cores have to agree on. Slab n is kept at n % 2, so the next can be loaded while the
@@ -88,7 +88,7 @@ fn Schedule.next(edit self) -> Next {
       and @are_planned(first - slab.layers)
       and @slabs[@slabs_started % 2].take() is some(old_slab) {
     @slabs_started += 1
-    return :job(:load(@slabs_started - 1, old_slab))
+    return :chore(:load(@slabs_started - 1, old_slab))
   }
 
   number = @layers_started
@@ -98,7 +98,7 @@ fn Schedule.next(edit self) -> Next {
   @under_way += 1
   @planned.push_back(:pending)
   @skip_repeats()
-  :job(:plan(number, @pass, current, @spare.pop()))
+  :chore(:plan(number, @pass, current, @spare.pop()))
 }
 
 fn Schedule.skip_repeats(edit self) {
@@ -157,14 +157,14 @@ pub fn Worker.new(root: [u8], grid: Grid, style: Style) -> Worker {
   Worker { root, grid, planner: Planner.new(root, grid, style.walls) }
 }
 
-// Starts the helpers, and returns the worker that's to fetch the layers. It does the jobs of any
+// Starts the helpers, and returns the worker that's to fetch the layers. It does the chores of any
 // helper that can't be started.
 pub fn Worker.start(part: Model, grid: Grid, style: Style) -> Worker {
   for _ in 1..Board.core_count() { _ = Helpers.start(()) }
   Worker.new(part.tree, grid, style)
 }
 
-// Does jobs until there are no more, or its task is canceled.
+// Does chores until there are no more, or its task is canceled.
 pub fn help(part: Model, grid: Grid, style: Style) {
   var worker = Worker.new(part.tree, grid, style)
   loop {
@@ -174,12 +174,12 @@ pub fn help(part: Model, grid: Grid, style: Style) {
       next is not :wait
     })
 
-    :job(job) = take next else return
-    Board.put(worker.work(job))
+    :chore(chore) = take next else return
+    Board.put(worker.work(chore))
   }
 }
 
-// Replaces a layer with the next one, or returns false if that's a repeat. It does jobs until it
+// Replaces a layer with the next one, or returns false if that's a repeat. It does chores until it
 // can tell.
 pub fn Worker.fetch(edit self, edit layer: Layer) -> Bool {
   loop {
@@ -187,17 +187,17 @@ pub fn Worker.fetch(edit self, edit layer: Layer) -> Bool {
     _ = changed.wait_until(() => {
       taken = Board.take_layer(edit layer)
       if taken is none { next = Board.next() }
-      taken is not none or next is :job(_)
+      taken is not none or next is :chore(_)
     })
 
     if taken is some(is_new) { return is_new }
-    :job(job) = take next else panic("nothing cancels the writer")
-    Board.put(@work(job))
+    :chore(chore) = take next else panic("nothing cancels the writer")
+    Board.put(@work(chore))
   }
 }
 
-fn Worker.work(edit self, take job: Job) -> Done {
-  match take job {
+fn Worker.work(edit self, take chore: Chore) -> Done {
+  match take chore {
     :load(number, old_slab) => {
       var loaded = old_slab
       loaded.edit_value(part => part.load(@root, @grid, number))

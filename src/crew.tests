@@ -37,11 +37,11 @@ test "so is the G-code with supports, for which they go through the part twice" 
 data Cost { model_size: Size, layers: Int, start: Int, run: Int }
 
 // Does what `slice` does. The test runner keeps a copy of all that's sent through a port, so this
-// calls the schedule itself. Up to `core_count` jobs are out at once, and end in a random order.
+// calls the schedule itself. Up to `core_count` chores are out at once, and end in a random order.
 fn cost_of(text: Str, style: Style, core_count: Int, seed: u32) -> Cost {
-  var file = Model.of(tree_of(text)).encode(), rng = random.new(seed), jobs = List<Job>()
+  var file = Model.of(tree_of(text)).encode(), rng = random.new(seed), chores = List<Chore>()
   var cost = Cost { model_size: file.size, layers: 0, start: 0, run: 0 }
-  jobs.reserve(core_count)
+  chores.reserve(core_count)
   total = sim.bytes_allocated(() => {
     built = model.decode(replace(edit file, []))
     bounds = tight_bounds(built.tree)
@@ -58,12 +58,12 @@ fn cost_of(text: Str, style: Style, core_count: Int, seed: u32) -> Cost {
         (edit layer) => {
           loop {
             if schedule.take_layer(edit layer) is some(is_new) { return is_new }
-            while jobs.size < core_count {
-              :job(job) = schedule.next() else break
-              jobs.push(job)
+            while chores.size < core_count {
+              :chore(chore) = schedule.next() else break
+              chores.push(chore)
             }
 
-            schedule.put(worker.work(jobs.swap_remove(rng.below(jobs.size))))
+            schedule.put(worker.work(chores.swap_remove(rng.below(chores.size))))
           }
         },
         _ => {},

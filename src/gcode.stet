@@ -1,8 +1,9 @@
 // Writes a part's paths as instructions for the printer.
 
+import ./flagged { Flagged }
 import ./midair { Search }
 import ./moves { Layout, Writer }
-import ./overhang { Finder, Unheld }
+import ./overhang { Finder }
 import ./path { Paths, spacing }
 import ./printer
 import ./grid { Grid, sample_width }
@@ -36,13 +37,13 @@ pub fn Unprintable.message(self) -> Text {
 // `loops` counts those of the skirt that fit on the bed. `thin` is the percentage of the part
 // that's too thin to print, if that's enough to warn of. `in_midair` has the layers where a piece
 // starts in midair.
-pub data Job {
+pub data Report {
   layers: Int,
   gaps: Int,
-  unheld: Unheld?,
+  unheld: Flagged?,
   loops: Size = 0,
   thin: Int? = none,
-  in_midair: Unheld? = none,
+  in_midair: Flagged? = none,
 }
 
 // It leaves out a top layer that the part doesn't reach the middle of, unless that's the only one.
@@ -68,7 +69,7 @@ pub fn write<E>(
   loops: Loops,
   fetch: fn(edit Layer) -> Bool,
   add: fn([u8]) fails E,
-) -> Job fails E | Unprintable {
+) -> Report fails E | Unprintable {
   require fits(bounds, layer_height)
 
   // Nothing else is written but layers and their paths, and the nozzle is only homed before those.
@@ -91,9 +92,11 @@ pub fn write<E>(
 
   var writer = Writer.new(layout, path.spot(2 * grid.columns, 2 * grid.rows), priming.reach)
   writer.add_text(opening, add)
-  var lowest: Size = 0, job = Job { layers: 0, gaps: 0, unheld: none }, finder = Finder.new(grid)
+  var lowest: Size = 0
+  var report = Report { layers: 0, gaps: 0, unheld: none }
+  var finder = Finder.new(grid)
   var supporting = Paths.new(), latest = Tally {}, total = Tally {}
-  var search = Search.new(grid), in_midair: Unheld? = none
+  var search = Search.new(grid), in_midair: Flagged? = none
   toolpath.each_path(
     grid,
     style,
@@ -104,20 +107,20 @@ pub fn write<E>(
       if is_new and finder.number > 1 {
         roofs = if plan is some(planned) { planned.roofs_under(finder.number) } else { [] }
         if search.finds_piece(finder.footprint(0).part, finder.footprint(1), roofs) {
-          in_midair = overhang.with_layer(in_midair, finder.number)
+          in_midair = flagged.with_layer(in_midair, finder.number)
         }
       }
 
       is_new
     },
     (layer, spots, samples) => {
-      invariant writer.height == job.layers * layer_height and job.layers >= 0
+      invariant writer.height == report.layers * layer_height and report.layers >= 0
 
-      if job.layers == 0 { lowest = layer }
+      if report.layers == 0 { lowest = layer }
       number = layer - lowest + 1
-      if number > job.layers {
+      if number > report.layers {
         // A layer on the way has none of the part, but it may have support.
-        for next in job.layers + 1..number + 1 {
+        for next in report.layers + 1..number + 1 {
           if plan is some(planned) { planned.paths_in(next, edit supporting) }
           if next < number and supporting.is_empty() { continue }
           writer.start_layer(next, next * layer_height, add)
@@ -125,18 +128,18 @@ pub fn write<E>(
           writer.add_extra(:support, supporting, add)
         }
 
-        job = Job { ..job, layers: number, gaps: job.gaps + number - job.layers - 1 }
+        report = Report { ..report, layers: number, gaps: report.gaps + number - report.layers - 1 }
       }
 
       writer.add_path(spots, samples, add)
     },
   )
 
-  if job.layers == 0 { fail Unprintable.too_thin }
+  if report.layers == 0 { fail Unprintable.too_thin }
   writer.add_text(closing, add)
   writer.flush(add)
   unheld = if plan is some(planned) { planned.unheld } else { finder.unheld }
-  Job { ..job, unheld, loops: priming.loops.size, thin: total.warning(), in_midair }
+  Report { ..report, unheld, loops: priming.loops.size, thin: total.warning(), in_midair }
 }
 
 pub fn fits(bounds: Bounds, layer_height: LayerHeight) -> Bool {

@@ -175,7 +175,9 @@ test "no thickness of wall is short of plastic, if it's all walls and gaps" (see
   }
 }
 
-fn but_for_thin(sliced: (Text, Job)) -> (Text, Job) { (sliced.0, Job { ..sliced.1, thin: none }) }
+fn but_for_thin(sliced: (Text, Report)) -> (Text, Report) {
+  (sliced.0, Report { ..sliced.1, thin: none })
+}
 
 test "ribs that are too thin to print leave the skin as it would be without them" {
   (plate, ribs) = each(
@@ -273,9 +275,10 @@ test "a slit of 0.1 mm stays open at any angle" (seed: u32) {
 }
 
 test "a part stands on its lowest printable layer, and gaps are counted" {
-  (gcode, job) = gcode_of("move 0 0 -1 box 0.1 0.1 1  box 2 2 1  move 0 0 2 box 2 2 1", 200, solid)
-  upper = Unheld { layers: 1, first: 11 }
-  expect job == Job { layers: 15, gaps: 5, unheld: upper, in_midair: upper }
+  (gcode, report) =
+    gcode_of("move 0 0 -1 box 0.1 0.1 1  box 2 2 1  move 0 0 2 box 2 2 1", 200, solid)
+  upper = Flagged { layers: 1, first: 11 }
+  expect report == Report { layers: 15, gaps: 5, unheld: upper, in_midair: upper }
   expect gcode.starts_with(opening + "; layer 1\nG0 Z0.200") and print(gcode).layers == 10
 }
 
@@ -290,7 +293,7 @@ test "layers whose overhangs could be held are counted, and numbered as in the G
     ("cone 2 12 4  move 0 0 -3 box 0.3 0.3 2", 18, 3),
   )
 
-  expect gcode_of(text, 200, solid).1.unheld == Unheld { layers, first }
+  expect gcode_of(text, 200, solid).1.unheld == Flagged { layers, first }
 }
 
 // These are a slope of 45°, ledges with no room under them, and a fin that's too thin to print.
@@ -333,31 +336,31 @@ fn directions(gcode: Str) -> Text {
 fn support_volume(gcode: Str) -> F64 { print(gcode).support_mm * printer.filament_area }
 
 test "a table top is held up from the bed" {
-  (gcode, job) = gcode_of(table_top, 200, solid, :bed)
-  is_the_same = gcode_of(table_top, 200, solid, :all) == (gcode, job)
-  expect is_the_same and job.unheld is none
+  (gcode, report) = gcode_of(table_top, 200, solid, :bed)
+  is_the_same = gcode_of(table_top, 200, solid, :all) == (gcode, report)
+  expect is_the_same and report.unheld is none
   expect directions(gcode) == "x".repeat(98) + "y" + "-".repeat(11)
   expect (support_volume(gcode) / 6470.0).is_near(1.0, 0.01)
 }
 
 test "a clamp's jaw is only held up if support may stand on the part" {
   is_the_same = gcode_of(clamp, 200, solid, :bed) == gcode_of(clamp, 200, solid)
-  (gcode, job) = gcode_of(clamp, 200, solid, :all)
-  expect is_the_same and job.unheld is none
+  (gcode, report) = gcode_of(clamp, 200, solid, :all)
+  expect is_the_same and report.unheld is none
   expect directions(gcode) == "-".repeat(11) + "x".repeat(47) + "y" + "-".repeat(11)
   expect (support_volume(gcode) / 1590.0).is_near(1.0, 0.01)
 }
 
 test "so is the top of a sealed hollow" {
   text = "subtract \{ box 14 14 14 sphere 4 }"
-  (gcode, job) = gcode_of(text, 200, solid, :bed)
-  expect job.unheld is not none and not gcode.contains("support")
+  (gcode, report) = gcode_of(text, 200, solid, :bed)
+  expect report.unheld is not none and not gcode.contains("support")
   expect support_volume(gcode_of(text, 200, solid, :all).0) > 0.0
 }
 
 test "a shallow cone has support in all but its last two layers" {
-  (gcode, job) = gcode_of("cone 2 12 4", 200, solid, :bed)
-  expect job.unheld is none and directions(gcode).cut('-').0.size == 18
+  (gcode, report) = gcode_of("cone 2 12 4", 200, solid, :bed)
+  expect report.unheld is none and directions(gcode).cut('-').0.size == 18
   expect directions(gcode)[18..] == "--"
 }
 
@@ -380,9 +383,9 @@ fn check_lips(lines: [(Point, Point)], length: Int, aside: Int) {
 
 test "a rail that runs along x has both its lips held up" {
   rail = "box 40 12 10  move 0 0 6 box 40 15.8 2"
-  (gcode, job) = gcode_of(rail, 200, solid, :bed)
-  is_the_same = gcode_of(rail, 200, solid, :all) == (gcode, job)
-  expect is_the_same and job.unheld is none
+  (gcode, report) = gcode_of(rail, 200, solid, :bed)
+  is_the_same = gcode_of(rail, 200, solid, :all) == (gcode, report)
+  expect is_the_same and report.unheld is none
   expect directions(gcode) == "x".repeat(48) + "y" + "-".repeat(11)
   expect support_volume(gcode) < 700.0
   lines = support_in(gcode, 200)
@@ -393,9 +396,9 @@ test "a rail that runs along x has both its lips held up" {
 }
 
 test "a lid has a roof under all four sides of its rim" {
-  (gcode, job) = gcode_of("box 60 40 10  move 0 0 6 box 63.8 43.8 2", 200, solid, :bed)
+  (gcode, report) = gcode_of("box 60 40 10  move 0 0 6 box 63.8 43.8 2", 200, solid, :bed)
   roofs = support_in(gcode, 200)[49]
-  expect job.unheld is none
+  expect report.unheld is none
   check_lips(roofs, 63_800, 21_250)
   for y in -21_600..=21_600 by 50 {
     for x in [-31_250, 31_250] { expect has_roof(roofs, 125_000 + x, 125_000 + y) }
@@ -403,9 +406,9 @@ test "a lid has a roof under all four sides of its rim" {
 }
 
 test "a round lid has one all the way round" {
-  (gcode, job) = gcode_of("cylinder 20 10  move 0 0 6 cylinder 21.9 2", 200, solid, :bed)
+  (gcode, report) = gcode_of("cylinder 20 10  move 0 0 6 cylinder 21.9 2", 200, solid, :bed)
   roofs = support_in(gcode, 200)[49]
-  expect job.unheld is none
+  expect report.unheld is none
   for step in 0..2000 {
     angle = tau * F64(step) / 2000.0
     (x, y) = (125_000.0 + 21_250.0 * angle.cos(), 125_000.0 + 21_250.0 * angle.sin())
@@ -415,8 +418,8 @@ test "a round lid has one all the way round" {
 
 test "the top of a slot that runs along x is held up, if support may stand on the part" {
   slot = "subtract \{ box 30 12 10  move 0 1 0 box 40 3 6 }"
-  (gcode, job) = gcode_of(slot, 200, solid, :all)
-  expect job.unheld is none
+  (gcode, report) = gcode_of(slot, 200, solid, :all)
+  expect report.unheld is none
   expect directions(gcode) == "-".repeat(11) + "x".repeat(27) + "y" + "-".repeat(11)
   roofs = support_in(gcode, 200)[39]
   for x in 110_300..=139_700 by 50 {
@@ -425,13 +428,13 @@ test "the top of a slot that runs along x is held up, if support may stand on th
 
   from_bed = gcode_of(slot, 200, solid, :bed)
   is_the_same = from_bed == gcode_of(slot, 200, solid)
-  expect is_the_same and from_bed.1.unheld == Unheld { layers: 1, first: 41 }
+  expect is_the_same and from_bed.1.unheld == Flagged { layers: 1, first: 41 }
 }
 
 test "support comes first, between its marks, even in a layer that has none of the part" {
   text = "box 1 2.4 0.2  move 0 0 1 box 1 2.4 0.2"
-  (gcode, job) = gcode_of(text, 200, solid, :all)
-  expect job == Job { layers: 6, gaps: 4, unheld: none } and not gcode.contains("; layer 2")
+  (gcode, report) = gcode_of(text, 200, solid, :all)
+  expect report == Report { layers: 6, gaps: 4, unheld: none } and not gcode.contains("; layer 2")
   expect gcode.contains("""
     ; layer 3
     G0 Z0.600 F9000
@@ -488,9 +491,9 @@ test "the printer accepts the whole job for any part" (
 ) {
   var rng = random.new(seed)
   text = "scale 1 1 {F64(height) / 1000.0} {random_script(edit rng, 0.2)}"
-  (gcode, job) = gcode_of(text, height, style) catch :too_thin { return }
+  (gcode, report) = gcode_of(text, height, style) catch :too_thin { return }
   done = print(gcode)
-  expect done.layers == job.layers - job.gaps
+  expect done.layers == report.layers - report.gaps
   expect done.printed?.low.z == height
 }
 
@@ -625,9 +628,9 @@ test "a lip or a slot is held up, whichever way it runs" (seed: u32, height: Lay
   set_time_limit(120s)
   var rng = random.new(seed)
   (text, supports) = (random_lips(edit rng, height), [Supports.bed, :all][rng.below(2)])
-  (gcode, job) = gcode_of(text, height, solid, supports)
+  (gcode, report) = gcode_of(text, height, solid, supports)
   expect layers_in_midair(text, height, supports, gcode) == []
-  expect supports is :bed or job.unheld is none
+  expect supports is :bed or report.unheld is none
 }
 
 test "any overhang with room all round has a roof, or is warned of" (
@@ -636,25 +639,25 @@ test "any overhang with room all round has a roof, or is warned of" (
 ) {
   set_time_limit(120s)
   (text, supports) = random_overhangs(seed, height)
-  (gcode, job) = gcode_of(text, height, solid, supports) catch :too_thin { return }
+  (gcode, report) = gcode_of(text, height, solid, supports) catch :too_thin { return }
   in_midair = layers_in_midair(text, height, supports, gcode)
   expect in_midair.all(n => {
-    job.unheld is some(warned) and warned.layers >= in_midair.size and warned.first <= n
+    report.unheld is some(warned) and warned.layers >= in_midair.size and warned.first <= n
   })
 }
 
 test "where no extra line can carry a roof, that's the layer that's warned of" {
-  (gcode, job) = gcode_of(grooved_slot, 200, solid, :all)
+  (gcode, report) = gcode_of(grooved_slot, 200, solid, :all)
   expect layers_in_midair(grooved_slot, 200, :all, gcode) == [9]
-  expect job.unheld == Unheld { layers: 1, first: 9 }
+  expect report.unheld == Flagged { layers: 1, first: 9 }
 }
 
 // The lower lip's roof leaves too little room for a pillar under the last line of the upper one's.
 test "a line that's left out isn't warned of, if the next is near enough" {
   text = "box 12 4.89 2  move -0.65 2.4 0.2 box 8.8 5.67 0.4  move 0.3 1.73 0.4 box 12 6.22 0.4"
   supports = each(Supports.bed, :all)
-  (gcode, job) = gcode_of(text, 200, solid, supports)
-  expect layers_in_midair(text, 200, supports, gcode) == [] and job.unheld is none
+  (gcode, report) = gcode_of(text, 200, solid, supports)
+  expect layers_in_midair(text, 200, supports, gcode) == [] and report.unheld is none
 }
 
 // Takes the support out of each layer, and then leaves out the layers that have nothing else.
@@ -676,19 +679,19 @@ test "the part's own moves are the same with supports as without" (
   height: LayerHeight,
 ) {
   (text, supports) = random_overhangs(seed, height)
-  (bare, bare_job) = gcode_of(text, height, style) catch :too_thin { return }
-  (gcode, job) = gcode_of(text, height, style, supports)
+  (bare, bare_report) = gcode_of(text, height, style) catch :too_thin { return }
+  (gcode, report) = gcode_of(text, height, style, supports)
   is_the_same = without_support(gcode) == bare
-  expect is_the_same and job.layers == bare_job.layers and job.gaps == bare_job.gaps
+  expect is_the_same and report.layers == bare_report.layers and report.gaps == bare_report.gaps
 }
 
 test "the layers that are warned of are the plain version's" (seed: u32, supports: Supports) {
   set_time_limit(120s)
   (text, _) = random_overhangs(seed, 200)
-  (_, job) = gcode_of(text, 200, solid, supports) catch :too_thin { return }
+  (_, report) = gcode_of(text, 200, solid, supports) catch :too_thin { return }
   bounds = tight_bounds(tree_of(text))
   warned = plain.unheld(plain.parts(tree_of(text), Grid.over(bounds, 50, 200)), bounds, supports)
-  expect job.unheld == warned.first().map(first => Unheld { layers: warned.size, first })
+  expect report.unheld == warned.first().map(first => Flagged { layers: warned.size, first })
 }
 
 // Returns the lines between the skirt's marks, and the job without those or the marks.
@@ -701,8 +704,8 @@ fn cut_skirt(gcode: Str) -> (Text, Text) {
 }
 
 test "a plate's skirt of three loops, worked by hand" {
-  (gcode, job) = gcode_of("box 40 20 2", 200, solid, loops: 3)
-  expect job.loops == 3
+  (gcode, report) = gcode_of("box 40 20 2", 200, solid, loops: 3)
+  expect report.loops == 3
   expect cut_skirt(gcode).0 == """
     G0 X101.200 Y111.200 F9000
     G1 X148.800 Y111.200 E1.58318 F2400
@@ -739,23 +742,23 @@ fn check_skirt(
   supports: Supports,
   loops: Loops,
 ) -> Int {
-  (bare, bare_job) = gcode_of(text, height, style, supports)
-  (gcode, job) = gcode_of(text, height, style, supports, loops)
+  (bare, bare_report) = gcode_of(text, height, style, supports)
+  (gcode, report) = gcode_of(text, height, style, supports, loops)
   (inside, rest) = cut_skirt(gcode)
   is_the_same = rest == bare
-  expect is_the_same and job == Job { ..bare_job, loops: job.loops }
-  expect gcode.contains("skirt") == (job.loops > 0) and inside.lines().size == 5 * job.loops
+  expect is_the_same and report == Report { ..bare_report, loops: report.loops }
+  expect gcode.contains("skirt") == (report.loops > 0) and inside.lines().size == 5 * report.loops
 
   var machine = Printer.new(), strands = List<(Point, Point)>()
   for line in gcode.lines() {
     used = machine.filament_mm
     (from, to) = machine.obey(line) else continue
-    if strands.size < 4 * job.loops {
+    if strands.size < 4 * report.loops {
       strands.push((from, to))
       volume = (machine.filament_mm - used) * printer.filament_area
       expect (volume / (printer.distance(from, to) * 0.4 * F64(height) / 1e6)).is_near(1.0, 0.001)
       expect machine.plastic is :part and to.z == height
-    } else if job.loops > 0 {
+    } else if report.loops > 0 {
       // No other line, in any layer, comes near the innermost loop.
       (low, high) = (strands[strands.size - 4].0, strands[strands.size - 2].0)
       expect [from, to].all(end => {
@@ -767,7 +770,7 @@ fn check_skirt(
   machine.finish()
   Bounds { low, high } = tight_bounds(tree_of(text))
   for at, (from, to) in strands {
-    outside = 3000 + 400 * (job.loops - 1 - at / 4)
+    outside = 3000 + 400 * (report.loops - 1 - at / 4)
     for (end, corner) in [(from, at % 4), (to, (at + 1) % 4)] {
       x = 125_000 + [-1, 1, 1, -1][corner] * ((high.x - low.x) / 2 + outside)
       y = 125_000 + [-1, -1, 1, 1][corner] * ((high.y - low.y) / 2 + outside)
@@ -775,7 +778,7 @@ fn check_skirt(
     }
   }
 
-  job.loops
+  report.loops
 }
 
 test "any part's skirt keeps its distance, and changes nothing else" (

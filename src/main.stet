@@ -145,7 +145,7 @@ fn slice(file: cli.File, options: Slicing) {
   part = load(file)
   bounds = extent(part)
   style = toolpath.Style { walls: options.walls, skin: options.skin, infill: options.infill }
-  job = save_gcode(
+  report = save_gcode(
     part,
     bounds,
     i32(options.layer_height.units),
@@ -158,17 +158,17 @@ fn slice(file: cli.File, options: Slicing) {
   }
 
   // The G-code is saved, so it's too late to fail.
-  io.write_stdout("sliced {job.layers.with_noun("layer", "layers")}\n") catch e {
+  io.write_stdout("sliced {report.layers.with_noun("layer", "layers")}\n") catch e {
     io.print_error("flatslice: warning: {e}")
   }
 
-  if job.loops < options.skirt {
-    missing = (options.skirt - job.loops).with_noun("skirt loop is", "skirt loops are")
+  if report.loops < options.skirt {
+    missing = (options.skirt - report.loops).with_noun("skirt loop is", "skirt loops are")
     io.print_error("flatslice: warning: {missing} left out, for lack of room on the bed")
   }
 
-  if job.gaps > 0 {
-    gaps = job.gaps.with_noun("layer has", "layers have")
+  if report.gaps > 0 {
+    gaps = report.gaps.with_noun("layer has", "layers have")
     trouble = match options.supports {
       :off => "nothing to print, so what's above is in midair"
       :bed | :all => "none of the part, so it's in pieces"
@@ -177,16 +177,16 @@ fn slice(file: cli.File, options: Slicing) {
     io.print_error("flatslice: warning: {gaps} {trouble}")
   }
 
-  if job.thin is some(percent) {
+  if report.thin is some(percent) {
     io.print_error("flatslice: warning: {percent}% of the part is too thin to print")
   }
 
-  if job.in_midair is some(loose) {
+  if report.in_midair is some(loose) {
     layers = loose.layers.with_noun("layer has", "layers have")
     io.print_error("flatslice: warning: {layers} pieces in midair, starting at layer {loose.first}")
   }
 
-  if job.unheld is some(unheld) {
+  if report.unheld is some(unheld) {
     layers = unheld.layers.with_noun("layer has", "layers have")
     start = "starting at layer {unheld.first}"
     io.print_error("flatslice: warning: {layers} unsupported overhangs, {start} (see --supports)")
@@ -201,7 +201,7 @@ fn save_gcode(
   supports: Supports,
   loops: Loops,
   out: Path,
-) -> gcode.Job {
+) -> gcode.Report {
   grid = gcode.grid_for(bounds, height)
   with Board = Schedule.new(part.tree, grid, style, cores.count(), supports),
       Helpers = cores.Crew<()>.new() {
@@ -209,11 +209,11 @@ fn save_gcode(
       Helpers,
       // While other cores run, this is what lets the disk start on the file before it's synced.
       () => cores.without_blocking(() => {
-        var job = gcode.Job { layers: 0, gaps: 0, unheld: none }
+        var report = gcode.Report { layers: 0, gaps: 0, unheld: none }
         io.save_with(out, add => {
           gcode.check_fit(bounds, height)
           var writer = Worker.start(part, grid, style)
-          job = gcode.write(
+          report = gcode.write(
             bounds,
             height,
             style,
@@ -224,7 +224,7 @@ fn save_gcode(
           )
         })
 
-        job
+        report
       }) catch cores.Interrupted(_) {
         panic("nothing cancels the save")
       },

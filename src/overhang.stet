@@ -1,19 +1,13 @@
 // Goes up through a part's layers, and finds the overhangs that have room for support under them.
 
 import ./bitmap { Bitmap }
+import ./flagged { Flagged }
 import ./footprint { Footprint, is_farther_than }
 import ./grid { Grid }
 import ./toolpath { Layer }
 
 // Support stops this many layers under what it holds.
 pub const drop = 2
-
-// How many layers have something that isn't held up, and the lowest of them.
-pub data Unheld { layers: Int, first: Int }
-
-pub fn with_layer(below: Unheld?, number: Int) -> Unheld {
-  Unheld { layers: (below?.layers else 0) + 1, first: below?.first else number }
-}
 
 type Place = Int where 0 <= it < 4
 
@@ -26,7 +20,7 @@ pub type Finder {
   pub readonly overhangs: Bitmap,
   scratch: Bitmap,
   pub readonly number: Size = 0,
-  pub readonly unheld: Unheld? = none,
+  pub readonly unheld: Flagged? = none,
 }
 
 pub fn Finder.new(grid: Grid) -> Finder {
@@ -56,7 +50,7 @@ pub fn Finder.footprint(self, down: Place) -> read Footprint { @footprints[@plac
 // Whatever has room two layers under it is an overhang, as it's clear of the layer between.
 fn Finder.find_overhangs(edit self) {
   keep_clear(@footprints[@places[3]].part, @footprints, @places, edit @scratch, edit @overhangs)
-  if not @overhangs.is_empty() { @unheld = with_layer(@unheld, @number) }
+  if not @overhangs.is_empty() { @unheld = flagged.with_layer(@unheld, @number) }
 }
 
 // Whether a sample, two layers under the last one, is more than 0.6 mm from the part there, and

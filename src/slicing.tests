@@ -3,7 +3,7 @@
 import cores
 import ./bounds { tight_bounds }
 import ./crew { Board, Helpers, Schedule, Worker }
-import ./gcode { Job, LayerHeight, Unprintable }
+import ./gcode { Report, LayerHeight, Unprintable }
 import ./grid { Grid }
 import ./helpers { tree_of }
 import ./model { Model }
@@ -59,23 +59,16 @@ pub fn gcode_of(
   supports: Supports = :off,
   loops: Loops = 0,
   core_count: Int = 1,
-) -> (Text, Job) {
+) -> (Text, Report) {
   root = tree_of(text)
   bounds = tight_bounds(root)
   if bounds.is_empty() { fail Unprintable.too_thin }
   gcode.check_fit(bounds, layer_height)
   with_layers(root, gcode.grid_for(bounds, layer_height), style, supports, core_count, fetch => {
     var out = List<u8>()
-    job = gcode.write(
-      bounds,
-      layer_height,
-      style,
-      supports,
-      loops,
-      fetch,
-      bytes => out.extend(bytes),
-    )
-    (out.utf8_lossy(), job)
+    report =
+      gcode.write(bounds, layer_height, style, supports, loops, fetch, bytes => out.extend(bytes))
+    (out.utf8_lossy(), report)
   })
 }
 

@@ -3,8 +3,9 @@
 // It keeps each layer as runs, which are small.
 
 import ./bitmap { Bitmap }
+import ./flagged { Flagged }
 import ./grid { Grid, samples_per_line }
-import ./overhang { Finder, Unheld }
+import ./overhang { Finder }
 import ./path { Paths, Spot }
 import ./roof { Roof, halfway }
 import ./room { Room, Supports }
@@ -26,7 +27,7 @@ const half_width = samples_per_line / 2 - 1
 pub data Level { pillars: List<Run> = [], roofs: List<Run> = [] }
 
 // The first level is on the bed. There's one for every layer that could have support.
-pub data Plan { levels: List<Level>, unheld: Unheld? }
+pub data Plan { levels: List<Level>, unheld: Flagged? }
 
 // Gives the paths of the layer with that number in the G-code, which go between the middles of
 // samples.
@@ -86,15 +87,15 @@ pub fn plan(bounds: Bounds, grid: Grid, supports: Supports, fetch: fn(edit Layer
 }
 
 // It goes by the lines that are laid, so no roof that's needed can be left out without a warning.
-fn count_unheld(levels: [Level], sites: [Site]) -> Unheld? {
+fn count_unheld(levels: [Level], sites: [Site]) -> Flagged? {
   claim if result is none {
     every at, site in sites { site.holds_all and are_laid(site.needed, levels[at].roofs) }
   }
 
-  var unheld: Unheld? = none
+  var unheld: Flagged? = none
   for at, site in sites {
     if not site.holds_all or not site.missing_from(levels[at]).is_empty() {
-      unheld = overhang.with_layer(unheld, at + 1 + overhang.drop)
+      unheld = flagged.with_layer(unheld, at + 1 + overhang.drop)
     }
   }
 

@@ -26,7 +26,7 @@ test "a shelf over a plate, worked by hand" {
     == [Level {}, Level {}, Level { pillars }, Level { pillars }, Level { roofs }]
   expect plan_of(text, :all).unheld is none
   expect plan_of(text, :bed)
-    == Plan { levels: List.filled(5, Level {}), unheld: Unheld { layers: 1, first: 7 } }
+    == Plan { levels: List.filled(5, Level {}), unheld: Flagged { layers: 1, first: 7 } }
 }
 
 test "a roof in a narrow slot is left out, unless a row of pillars goes through that" {
@@ -56,13 +56,13 @@ test "a slot of 1.8 mm and a lip of 1.2 mm have just enough room for a roof, whe
 }
 
 test "a layer is warned of if a roof that it needs would rest on nothing" {
-  expect plan_of(grooved_slot, :all).unheld == Unheld { layers: 1, first: 9 }
+  expect plan_of(grooved_slot, :all).unheld == Flagged { layers: 1, first: 9 }
 }
 
 test "a layer that's unheld in two ways counts once" {
   needed: List<Run> = [Run { line: 4, first: 0, last: 9 }, Run { line: 12, first: 0, last: 9 }]
   site = Site { roofs: needed, needed, roofed: [], open: [], footings: Level {}, holds_all: false }
-  expect count_unheld([Level {}], [site]) == Unheld { layers: 1, first: 3 }
+  expect count_unheld([Level {}], [site]) == Flagged { layers: 1, first: 3 }
 }
 
 // The slot's room is between two of a roof's lines. The notch's roof reaches across it in layer 9.
@@ -83,7 +83,7 @@ fn check_with_plain(text: Str, supports: Supports) {
   }
 
   warned = plain.unheld(layers, bounds, supports)
-  expect planned.unheld == warned.first().map(first => Unheld { layers: warned.size, first })
+  expect planned.unheld == warned.first().map(first => Flagged { layers: warned.size, first })
 }
 
 test "the support of any pile of shelves is the plain version's" (seed: u32) {
