@@ -5,10 +5,10 @@ import cores
 import tasks
 import ./check
 import ./grid { Grid }
+import ./job { Job }
 import ./model { Model }
-import ./room { Supports }
 import ./slab { Slab }
-import ./toolpath { Layer, Pass, Planner, Style }
+import ./toolpath { Layer, Pass, Planner }
 
 // Each core may be this many layers ahead of the one that's being written.
 const lead_per_core = 3
@@ -48,13 +48,8 @@ pub locked port Helpers = cores.Crew<()>
 const changed = tasks.Notify.new()
 
 // With supports, it goes through the part twice.
-pub fn Schedule.new(
-  root: [u8],
-  grid: Grid,
-  style: Style,
-  core_count: Int,
-  supports: Supports = :off,
-) -> Schedule {
+pub fn Schedule.new(root: [u8], job: Job, core_count: Int) -> Schedule {
+  Job { grid, style, supports, .. } = job
   var schedule = Schedule {
     pass: :survey,
     layers: grid.layers,
@@ -151,22 +146,22 @@ fn Schedule.take_layer(edit self, edit layer: Layer) -> Bool? {
 pub type Worker { root: [u8], grid: Grid, planner: Planner }
   claim check.is_checked(@root)
 
-pub fn Worker.new(root: [u8], grid: Grid, style: Style) -> Worker {
+pub fn Worker.new(root: [u8], job: Job) -> Worker {
   proved require check.is_checked(root)
 
-  Worker { root, grid, planner: Planner.new(root, grid, style.walls) }
+  Worker { root, grid: job.grid, planner: Planner.new(root, job.grid, job.style.walls) }
 }
 
 // Starts the helpers, and returns the worker that's to fetch the layers. It does the chores of any
 // helper that can't be started.
-pub fn Worker.start(part: Model, grid: Grid, style: Style) -> Worker {
+pub fn Worker.start(part: Model, job: Job) -> Worker {
   for _ in 1..Board.core_count() { _ = Helpers.start(()) }
-  Worker.new(part.tree, grid, style)
+  Worker.new(part.tree, job)
 }
 
 // Does chores until there are no more, or its task is canceled.
-pub fn help(part: Model, grid: Grid, style: Style) {
-  var worker = Worker.new(part.tree, grid, style)
+pub fn help(part: Model, job: Job) {
+  var worker = Worker.new(part.tree, job)
   loop {
     var next = Next.wait
     _ = changed.wait_until(() => {

@@ -4,7 +4,9 @@ import ./bounds { tight_bounds }
 import ./gcode
 import ./helpers { tree_of }
 import ./model
+import ./room { Supports }
 import ./slicing { gcode_of, paths_of }
+import ./toolpath { Style }
 import ./tree
 
 // There are only gaps to fill with a second wall.
@@ -44,17 +46,12 @@ fn cost_of(text: Str, style: Style, core_count: Int, seed: u32) -> Cost {
   chores.reserve(core_count)
   total = sim.bytes_allocated(() => {
     built = model.decode(replace(edit file, []))
-    bounds = tight_bounds(built.tree)
-    grid = gcode.grid_for(bounds, 200)
-    var schedule = Schedule.new(built.tree, grid, style, core_count)
-    var worker = Worker.new(built.tree, grid, style)
+    job = Job.new(tight_bounds(built.tree), 200, style)
+    var schedule = Schedule.new(built.tree, job, core_count)
+    var worker = Worker.new(built.tree, job)
     cost.run = sim.bytes_allocated(() => {
       written = gcode.write(
-        bounds,
-        200,
-        style,
-        :off,
-        0,
+        job,
         (edit layer) => {
           loop {
             if schedule.take_layer(edit layer) is some(is_new) { return is_new }

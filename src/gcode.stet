@@ -1,37 +1,20 @@
 // Writes a part's paths as instructions for the printer.
 
 import ./flagged { Flagged }
+import ./job { Job, Unprintable, fits }
 import ./midair { Search }
 import ./moves { Layout, Writer }
 import ./overhang { Finder }
 import ./path { Paths, spacing }
 import ./printer
-import ./grid { Grid, sample_width }
-import ./room { Supports }
-import ./skirt { Loops }
-import ./space { Bounds }
+import ./grid { sample_width }
+import ./skirt
 import ./support
 import ./thin { Tally }
-import ./toolpath { Layer, Style }
-import ./units { mm }
+import ./toolpath { Layer }
 
 const opening = "; sliced by flatslice\nG21\nG90\nM83\nM190 S60\nM109 S205\nG28\n"
 const closing = "M104 S0\nM140 S0\nM84\n"
-
-// This is in micrometers. A layer can't be taller than the nozzle is wide.
-pub type LayerHeight = i32 where 50 <= it <= printer.line_width
-
-pub type Unprintable = too_large(Bounds) | too_thin
-
-pub fn Unprintable.message(self) -> Text {
-  match self {
-    :too_large(Bounds { low, high }) => {
-      sizes = "{mm(high.x - low.x)} by {mm(high.y - low.y)} by {mm(high.z - low.z)}"
-      "the part's bounds, {sizes} mm, don't fit in the printer, which takes 250 mm each way"
-    }
-    :too_thin => "the part has nothing that's thick enough to print"
-  }
-}
 
 // `gaps` counts the layers that have none of the part, between the lowest and highest that do.
 // `loops` counts those of the skirt that fit on the bed. `thin` is the percentage of the part
@@ -46,40 +29,22 @@ pub data Report {
   in_midair: Flagged? = none,
 }
 
-// It leaves out a top layer that the part doesn't reach the middle of, unless that's the only one.
-pub fn grid_for(bounds: Bounds, layer_height: LayerHeight) -> Grid {
-  Grid {
-    ..Grid.over(bounds, sample_width, layer_height),
-    layers: max(layer_count(bounds, layer_height), 1),
-  }
-}
-
-pub fn check_fit(bounds: Bounds, layer_height: LayerHeight) {
-  if not fits(bounds, layer_height) { fail Unprintable.too_large(bounds) }
-}
-
 // Centers the part on the bed, and stands it on its lowest layer that has anything to print.
 // `fetch` gives the layers, as it does for `toolpath.each_path`. With supports, it first gives them
 // all for `support.plan`.
-pub fn write<E>(
-  bounds: Bounds,
-  layer_height: LayerHeight,
-  style: Style,
-  supports: Supports,
-  loops: Loops,
-  fetch: fn(edit Layer) -> Bool,
-  add: fn([u8]) fails E,
-) -> Report fails E | Unprintable {
-  require fits(bounds, layer_height)
+pub fn write<E>(job: Job, fetch: fn(edit Layer) -> Bool, add: fn([u8]) fails E) -> Report
+    fails E | Unprintable {
+  require fits(job.bounds, job.grid), job.grid.layer_height > 0
 
   // Nothing else is written but layers and their paths, and the nozzle is only homed before those.
   claim before Writer.add_text(_, text, _) {
     text == closing or (text == opening and Writer.add_path never called)
   }
 
-  grid = grid_for(bounds, layer_height)
+  Job { bounds, grid, style, supports, loops } = job
+  layer_height = grid.layer_height
   var plan: support.Plan? = none
-  if supports is not :off { plan = support.plan(bounds, grid, supports, fetch) }
+  if supports is not :off { plan = support.plan(job, fetch) }
   priming = skirt.plan(bounds, loops)
   layout = Layout {
     left: (printer.space_size - (bounds.high.x - bounds.low.x)) / 2,
@@ -140,15 +105,4 @@ pub fn write<E>(
   writer.flush(add)
   unheld = if plan is some(planned) { planned.unheld } else { finder.unheld }
   Report { ..report, unheld, loops: priming.loops.size, thin: total.warning(), in_midair }
-}
-
-pub fn fits(bounds: Bounds, layer_height: LayerHeight) -> Bool {
-  Bounds { low, high } = bounds
-  height = layer_count(bounds, layer_height) * layer_height
-  max(max(high.x - low.x, high.y - low.y), height) <= printer.space_size
-}
-
-// A layer is printed to its full height if the part reaches its middle.
-fn layer_count(bounds: Bounds, layer_height: LayerHeight) -> Int {
-  (bounds.high.z - bounds.low.z - layer_height / 2).ceil_div(layer_height)
 }

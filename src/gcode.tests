@@ -1,15 +1,19 @@
 import math { tau }
 import random
 import ./bounds { tight_bounds }
+import ./grid { Grid }
 import ./helpers {
   Twins, grooved_slot, random_lips, random_pieces, random_place, random_script, random_shelves,
   random_twins, tree_of,
 }
+import ./job { LayerHeight }
 import ./plain { Picture }
 import ./printer { Printer }
 import ./room { Supports }
+import ./skirt { Loops }
 import ./slicing { gcode_of, print, solid }
-import ./space { Point }
+import ./space { Bounds, Point }
+import ./toolpath { Style }
 
 // A millimeter of line is 0.08 cubic millimeters, which is 0.03326 mm of filament.
 test "one wall of one layer, worked by hand" {

@@ -8,6 +8,7 @@ import ./bounds { tight_bounds }
 import ./crew { Board, Helpers, Schedule, Worker }
 import ./gcode
 import ./infill { Percent }
+import ./job { Job, Unprintable }
 import ./model { Model }
 import ./printer { Plastic, Printer }
 import ./room { Supports }
@@ -143,17 +144,10 @@ fn save_view(file: cli.File, out: Path) {
 fn slice(file: cli.File, options: Slicing) {
   protect(file, options.out.path())
   part = load(file)
-  bounds = extent(part)
   style = toolpath.Style { walls: options.walls, skin: options.skin, infill: options.infill }
-  report = save_gcode(
-    part,
-    bounds,
-    i32(options.layer_height.units),
-    style,
-    options.supports,
-    options.skirt,
-    options.out.path(),
-  ) catch gcode.Unprintable(reason) {
+  height = i32(options.layer_height.units)
+  job = Job.new(extent(part), height, style, options.supports, options.skirt)
+  report = save_gcode(part, job, options.out.path()) catch Unprintable(reason) {
     fail Refused { message: reason.message() }
   }
 
@@ -193,42 +187,24 @@ fn slice(file: cli.File, options: Slicing) {
   }
 }
 
-fn save_gcode(
-  part: Model,
-  bounds: Bounds,
-  height: gcode.LayerHeight,
-  style: toolpath.Style,
-  supports: Supports,
-  loops: Loops,
-  out: Path,
-) -> gcode.Report {
-  grid = gcode.grid_for(bounds, height)
-  with Board = Schedule.new(part.tree, grid, style, cores.count(), supports),
-      Helpers = cores.Crew<()>.new() {
+fn save_gcode(part: Model, job: Job, out: Path) -> gcode.Report {
+  with Board = Schedule.new(part.tree, job, cores.count()), Helpers = cores.Crew<()>.new() {
     cores.with_threads(
       Helpers,
       // While other cores run, this is what lets the disk start on the file before it's synced.
       () => cores.without_blocking(() => {
-        var report = gcode.Report { layers: 0, gaps: 0, unheld: none }
+        var report: gcode.Report? = none
         io.save_with(out, add => {
-          gcode.check_fit(bounds, height)
-          var writer = Worker.start(part, grid, style)
-          report = gcode.write(
-            bounds,
-            height,
-            style,
-            supports,
-            loops,
-            (edit layer) => writer.fetch(edit layer),
-            add,
-          )
+          job.check_fit()
+          var worker = Worker.start(part, job)
+          report = gcode.write(job, (edit layer) => worker.fetch(edit layer), add)
         })
 
-        report
+        report else panic("a save that succeeds has written the G-code")
       }) catch cores.Interrupted(_) {
         panic("nothing cancels the save")
       },
-      _ => crew.help(part, grid, style),
+      _ => crew.help(part, job),
     )
   }
 }

@@ -471,6 +471,13 @@ test "slice says that it's the bounds that don't fit, and how large they are" wi
   })
 }
 
+test "an output that can't be written is reported before bounds that don't fit" with scenarios {
+  with_tool(() => {
+    expect slice_script("box 300 20 10").exit_code == 1
+    expect run_command("slice part.fts -o missing/job").exit_code == 2
+  })
+}
+
 test "a staircase that's cut by boxes side by side has its own bounds" with scenarios {
   with_tool(() => {
     text = "subtract \{ box 48 20 300  move -20 0 60 row 5 10 0 10 box {each(10.0, 10.2)} 40 400 }"

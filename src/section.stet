@@ -3,8 +3,8 @@
 
 import ./bitmap { Bitmap, bits_between, square_size }
 import ./check
-import ./gcode
 import ./grid { Grid }
+import ./job { fits, grid_for }
 import ./plane { Area, Plane }
 import ./printer
 import ./slicer { Slicer }
@@ -28,9 +28,9 @@ pub fn draw(root: [u8], bounds: Bounds, z: i32, samples: i32) -> Text {
   middles = sampled(root, grid, z)
 
   // A part that fits in layers of any height does so in the tallest.
-  fits = gcode.fits(bounds, printer.line_width)
-  holding = if fits {
-    thick_squares(root, bounds, grid, z)
+  fine = grid_for(bounds, printer.line_width)
+  holding = if fits(bounds, fine) {
+    thick_squares(root, bounds, grid, fine, z)
   } else {
     Bitmap.new(grid.columns, grid.rows)
   }
@@ -63,12 +63,11 @@ fn sampled(root: [u8], grid: Grid, z: i32) -> Bitmap {
   picture
 }
 
-// Returns the squares that hold something thick enough to print, going by the samples that `slice`
-// would take at that height.
-fn thick_squares(root: [u8], bounds: Bounds, grid: Grid, z: i32) -> Bitmap {
+// Returns the squares that hold something thick enough to print, going by `fine`, which has the
+// samples that `slice` would take at that height.
+fn thick_squares(root: [u8], bounds: Bounds, grid: Grid, fine: Grid, z: i32) -> Bitmap {
   proved require check.is_checked(root)
 
-  fine = gcode.grid_for(bounds, printer.line_width)
   area = sampled(root, fine, z)
   var wall = Bitmap.new(fine.columns, fine.rows), thick = copy wall
   thin.find_thick(area, edit wall, edit thick)

@@ -4,13 +4,13 @@
 
 import ./bitmap { Bitmap }
 import ./flagged { Flagged }
-import ./grid { Grid, samples_per_line }
+import ./grid { samples_per_line }
+import ./job { Job }
 import ./overhang { Finder }
 import ./path { Paths, Spot }
 import ./roof { Roof, halfway }
-import ./room { Room, Supports }
+import ./room { Room }
 import ./runs { Run, are_within }
-import ./space { Bounds }
 import ./toolpath { Layer }
 import ./tracks { Tracks }
 
@@ -73,9 +73,10 @@ data Site {
 }
 
 // `fetch` is asked for each layer in turn. It returns false if the layer repeats the one below.
-pub fn plan(bounds: Bounds, grid: Grid, supports: Supports, fetch: fn(edit Layer) -> Bool) -> Plan {
+pub fn plan(job: Job, fetch: fn(edit Layer) -> Bool) -> Plan {
+  Job { bounds, grid, .. } = job
   middle_row = (bounds.high.y - bounds.low.y) / 2 / grid.pitch
-  var finder = Finder.new(grid), surveyor = Surveyor.new(bounds, grid, supports, middle_row)
+  var finder = Finder.new(grid), surveyor = Surveyor.new(job, middle_row)
   var layer = Layer.new(grid), sites = List<Site>()
   for _ in 0..grid.layers {
     _ = finder.climb(edit layer, fetch)
@@ -242,7 +243,8 @@ fn rests(run: Run, footings: [Run], parallel: [Run], crossing: [Run]) -> Bool {
 // Goes up through the layers that could have support.
 type Surveyor { room: Room, roof: Roof, scratch: Bitmap, tracks: Tracks }
 
-fn Surveyor.new(bounds: Bounds, grid: Grid, supports: Supports, middle_row: Size) -> Surveyor {
+fn Surveyor.new(job: Job, middle_row: Size) -> Surveyor {
+  Job { bounds, grid, supports, .. } = job
   Surveyor {
     room: Room.new(bounds, grid, supports),
     roof: Roof.new(grid),

@@ -1,16 +1,16 @@
 import random
 import ./bounds { tight_bounds }
-import ./gcode
+import ./grid { Grid }
 import ./helpers { grooved_slot, random_lips, random_shelves, tree_of }
 import ./plain { Strip }
+import ./room { Supports }
 import ./slicing { with_layers }
 import ./toolpath { Style }
 
 fn plan_of(text: Str, supports: Supports) -> Plan {
   root = tree_of(text)
-  bounds = tight_bounds(root)
-  (grid, style) = (gcode.grid_for(bounds, 200), Style { walls: 1, skin: 0, infill: 0 })
-  with_layers(root, grid, style, supports, 1, fetch => plan(bounds, grid, supports, fetch))
+  job = Job.new(tight_bounds(root), 200, Style { walls: 1, skin: 0, infill: 0 }, supports)
+  with_layers(root, job, 1, fetch => plan(job, fetch))
 }
 
 fn Level.strips(self) -> List<Strip> {
