@@ -1,16 +1,14 @@
 // Writes a part's paths as instructions for the printer.
 
 import ./flagged { Flagged }
+import ./inspector { Inspector }
 import ./job { Job, Unprintable, fits }
-import ./midair { Search }
 import ./moves { Layout, Writer }
-import ./overhang { Finder }
 import ./path { Paths, spacing }
 import ./printer
 import ./grid { sample_width }
 import ./skirt
 import ./support
-import ./thin { Tally }
 import ./toolpath { Layer }
 
 const opening = "; sliced by flatslice\nG21\nG90\nM83\nM190 S60\nM109 S205\nG28\n"
@@ -41,10 +39,9 @@ pub fn write<E>(job: Job, fetch: fn(edit Layer) -> Bool, add: fn([u8]) fails E) 
     text == closing or (text == opening and Writer.add_path never called)
   }
 
-  Job { bounds, grid, style, supports, loops } = job
+  Job { bounds, grid, style, loops, .. } = job
   layer_height = grid.layer_height
-  var plan: support.Plan? = none
-  if supports is not :off { plan = support.plan(job, fetch) }
+  plan = support.plan(job, fetch)
   priming = skirt.plan(bounds, loops)
   layout = Layout {
     left: (printer.space_size - (bounds.high.x - bounds.low.x)) / 2,
@@ -57,52 +54,43 @@ pub fn write<E>(job: Job, fetch: fn(edit Layer) -> Bool, add: fn([u8]) fails E) 
 
   var writer = Writer.new(layout, path.spot(2 * grid.columns, 2 * grid.rows), priming.reach)
   writer.add_text(opening, add)
-  var lowest: Size = 0
-  var report = Report { layers: 0, gaps: 0, unheld: none }
-  var finder = Finder.new(grid)
-  var supporting = Paths.new(), latest = Tally {}, total = Tally {}
-  var search = Search.new(grid), in_midair: Flagged? = none
+  var lowest: Size = 0, layers: Size = 0, gaps: Size = 0
+  var inspector = Inspector.new(job, plan), supporting = Paths.new()
   toolpath.each_path(
     grid,
     style,
-    (edit next) => {
-      is_new = finder.climb(edit next, fetch)
-      if is_new { latest = next.tally }
-      total = total.plus(latest)
-      if is_new and finder.number > 1 {
-        roofs = if plan is some(planned) { planned.roofs_under(finder.number) } else { [] }
-        if search.finds_piece(finder.footprint(0).part, finder.footprint(1), roofs) {
-          in_midair = flagged.with_layer(in_midair, finder.number)
-        }
-      }
-
-      is_new
-    },
+    (edit next) => inspector.inspect(edit next, fetch),
     (layer, spots, samples) => {
-      invariant writer.height == report.layers * layer_height and report.layers >= 0
+      invariant writer.height == layers * layer_height and layers >= 0
 
-      if report.layers == 0 { lowest = layer }
+      if layers == 0 { lowest = layer }
       number = layer - lowest + 1
-      if number > report.layers {
+      if number > layers {
         // A layer on the way has none of the part, but it may have support.
-        for next in report.layers + 1..number + 1 {
-          if plan is some(planned) { planned.paths_in(next, edit supporting) }
+        for next in layers + 1..number + 1 {
+          plan.paths_in(next, edit supporting)
           if next < number and supporting.is_empty() { continue }
           writer.start_layer(next, next * layer_height, add)
           if next == 1 { writer.add_extra(:skirt, priming.paths(), add) }
           writer.add_extra(:support, supporting, add)
         }
 
-        report = Report { ..report, layers: number, gaps: report.gaps + number - report.layers - 1 }
+        (layers, gaps) = (number, gaps + number - layers - 1)
       }
 
       writer.add_path(spots, samples, add)
     },
   )
 
-  if report.layers == 0 { fail Unprintable.too_thin }
+  if layers == 0 { fail Unprintable.too_thin }
   writer.add_text(closing, add)
   writer.flush(add)
-  unheld = if plan is some(planned) { planned.unheld } else { finder.unheld }
-  Report { ..report, unheld, loops: priming.loops.size, thin: total.warning(), in_midair }
+  Report {
+    layers,
+    gaps,
+    unheld: inspector.unheld,
+    loops: priming.loops.size,
+    thin: inspector.total.warning(),
+    in_midair: inspector.in_midair,
+  }
 }

@@ -1,7 +1,6 @@
 // Goes up through a part's layers, and finds the overhangs that have room for support under them.
 
 import ./bitmap { Bitmap }
-import ./flagged { Flagged }
 import ./footprint { Footprint, is_farther_than }
 import ./grid { Grid }
 import ./toolpath { Layer }
@@ -13,20 +12,15 @@ type Place = Int where 0 <= it < 4
 
 // `places` says which footprints are those of the last four layers, from the lowest. A layer that
 // repeats shares one. `number` is the last layer's in the G-code, or 0 below the part.
-// `overhangs` has those of its overhangs that could be held, and `unheld` supposes that none is.
 pub type Finder {
   footprints: [Footprint; 4],
   places: [Place; 4] = [0; 4],
-  pub readonly overhangs: Bitmap,
-  scratch: Bitmap,
   pub readonly number: Size = 0,
-  pub readonly unheld: Flagged? = none,
 }
 
 pub fn Finder.new(grid: Grid) -> Finder {
-  blank = Bitmap.new(grid.columns, grid.rows)
   nothing = Footprint.new(grid.columns, grid.rows)
-  Finder { footprints: [nothing, nothing, nothing, nothing], overhangs: blank, scratch: blank }
+  Finder { footprints: [nothing, nothing, nothing, nothing] }
 }
 
 // Fetches the next layer, and returns false if it's a repeat. The layer comes without its
@@ -40,17 +34,18 @@ pub fn Finder.climb(edit self, edit layer: Layer, fetch: fn(edit Layer) -> Bool)
   @places = [@places[1], @places[2], @places[3], if is_new { next } else { @places[3] }]
 
   if @number > 0 or not @footprints[@places[3]].part.is_empty() { @number += 1 }
-  if is_new and @number > drop { @find_overhangs() } else { @overhangs.squares.clear() }
   is_new
 }
 
 // Returns the last layer's footprint, or that of one up to three below it.
 pub fn Finder.footprint(self, down: Place) -> read Footprint { @footprints[@places[3 - down]] }
 
-// Whatever has room two layers under it is an overhang, as it's clear of the layer between.
-fn Finder.find_overhangs(edit self) {
-  keep_clear(@footprints[@places[3]].part, @footprints, @places, edit @scratch, edit @overhangs)
-  if not @overhangs.is_empty() { @unheld = flagged.with_layer(@unheld, @number) }
+// Gives those of the last layer's overhangs that could be held. Whatever has room two layers under
+// it is an overhang, as it's clear of the layer between.
+pub fn Finder.find_overhangs(self, edit scratch: Bitmap, edit out: Bitmap) {
+  is_repeat = @places[3] == @places[2]
+  if is_repeat or @number <= drop { return out.squares.clear() }
+  @keep_clear(@footprint(0).part, edit scratch, edit out)
 }
 
 // Whether a sample, two layers under the last one, is more than 0.6 mm from the part there, and
@@ -67,17 +62,7 @@ pub fn Finder.keep_clear(self, area: Bitmap, edit scratch: Bitmap, edit out: Bit
     if out.is_set(x, y) { area.is_set(x, y) and @is_clear(x, y) }
   }
 
-  keep_clear(area, @footprints, @places, edit scratch, edit out)
-}
-
-fn keep_clear(
-  area: Bitmap,
-  footprints: [Footprint],
-  places: [Place; 4],
-  edit scratch: Bitmap,
-  edit out: Bitmap,
-) {
-  out.clip_from(area, :outside, footprints[places[2]].near)
-  scratch.clip_from(out, :outside, footprints[places[1]].around)
-  out.clip_from(scratch, :outside, footprints[places[0]].near)
+  out.clip_from(area, :outside, @footprints[@places[2]].near)
+  scratch.clip_from(out, :outside, @footprints[@places[1]].around)
+  out.clip_from(scratch, :outside, @footprints[@places[0]].near)
 }

@@ -73,7 +73,10 @@ data Site {
 }
 
 // `fetch` is asked for each layer in turn. It returns false if the layer repeats the one below.
+// A job without supports has an empty plan, for which no layer is fetched.
 pub fn plan(job: Job, fetch: fn(edit Layer) -> Bool) -> Plan {
+  if job.supports is :off { return Plan { levels: [], unheld: none } }
+
   Job { bounds, grid, .. } = job
   middle_row = (bounds.high.y - bounds.low.y) / 2 / grid.pitch
   var finder = Finder.new(grid), surveyor = Surveyor.new(job, middle_row)
@@ -241,12 +244,13 @@ fn rests(run: Run, footings: [Run], parallel: [Run], crossing: [Run]) -> Bool {
 }
 
 // Goes up through the layers that could have support.
-type Surveyor { room: Room, roof: Roof, scratch: Bitmap, tracks: Tracks }
+type Surveyor { room: Room, overhangs: Bitmap, roof: Roof, scratch: Bitmap, tracks: Tracks }
 
 fn Surveyor.new(job: Job, middle_row: Size) -> Surveyor {
   Job { bounds, grid, supports, .. } = job
   Surveyor {
     room: Room.new(bounds, grid, supports),
+    overhangs: Bitmap.new(grid.columns, grid.rows),
     roof: Roof.new(grid),
     scratch: Bitmap.new(grid.columns, grid.rows),
     tracks: Tracks.new(grid, middle_row % samples_per_line),
@@ -254,12 +258,13 @@ fn Surveyor.new(job: Job, middle_row: Size) -> Surveyor {
 }
 
 fn Surveyor.survey(edit self, finder: Finder) -> Site {
+  finder.find_overhangs(edit @scratch, edit @overhangs)
   @room.rise(finder)
-  @scratch.clip_from(finder.overhangs, :outside, @room.here)
+  @scratch.clip_from(@overhangs, :outside, @room.here)
   holds_all = @scratch.is_empty()
 
-  @roof.spread_under(finder.overhangs, @room.here)
-  needed = @roof.find_needed(finder.overhangs, edit @tracks)
+  @roof.spread_under(@overhangs, @room.here)
+  needed = @roof.find_needed(@overhangs, edit @tracks)
   footings = @find_footings()
   @scratch.clip_from(@room.here, :outside, @roof.area)
   Site {
