@@ -12,7 +12,7 @@ import ./printer { Printer }
 import ./room { Supports }
 import ./skirt { Loops }
 import ./slicing { gcode_of, print, solid }
-import ./space { Bounds, Point }
+import ./space { Point }
 import ./toolpath { Style }
 
 // A millimeter of line is 0.08 cubic millimeters, which is 0.03326 mm of filament.
