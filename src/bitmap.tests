@@ -24,7 +24,7 @@ test "shrinking across squares gives the plain version's samples" (seed: u32) {
   var rng = random.new(seed)
   picture = random_picture(edit rng)
   var shrunk = Bitmap.new(picture.width, picture.height)
-  shrunk.shrink_from(Bitmap.of(picture.width, picture.height, (x, y) => picture.has(x, y)))
+  shrunk.shrink_from(picture.bitmap())
   expected = picture.shrunk()
   for y in 0..shrunk.height {
     for x in 0..shrunk.width { expect shrunk.has(x, y) == expected.has(x, y) }
@@ -34,7 +34,7 @@ test "shrinking across squares gives the plain version's samples" (seed: u32) {
 test "a wall reaches and misses the plain version's samples" (seed: u32) {
   var rng = random.new(seed)
   picture = random_picture(edit rng)
-  area = Bitmap.of(picture.width, picture.height, (x, y) => picture.has(x, y))
+  area = picture.bitmap()
   var wall = Bitmap.new(picture.width, picture.height), selected = copy wall
   wall.shrink_from(area)
   inner = picture.shrunk()
@@ -62,7 +62,7 @@ test "the broad samples are the plain version's" (seed: u32) {
   var rng = random.new(seed)
   picture = random_picture(edit rng)
   var broad = Bitmap.new(picture.width, picture.height)
-  broad.broad_from(Bitmap.of(picture.width, picture.height, (x, y) => picture.has(x, y)))
+  broad.broad_from(picture.bitmap())
   expected = picture.broad()
   for y in 0..broad.height {
     for x in 0..broad.width { expect broad.has(x, y) == expected.has(x, y) }
@@ -73,7 +73,7 @@ test "samples spread over the plain version's" (seed: u32) {
   var rng = random.new(seed)
   picture = random_picture(edit rng)
   var wider = Bitmap.new(picture.width, picture.height)
-  wider.spread_from(Bitmap.of(picture.width, picture.height, (x, y) => picture.has(x, y)))
+  wider.spread_from(picture.bitmap())
   expected = picture.spread()
   for y in 0..picture.height {
     for x in 0..picture.width { expect wider.has(x, y) == expected.has(x, y) }
@@ -97,8 +97,8 @@ test "one sample spreads 0.3 mm every way, and then 0.6 mm, to within a sample" 
 test "clipping keeps the samples on one side of the other picture" (seed: u32, side: Side) {
   var rng = random.new(seed), clipped = Bitmap.new(200, 200)
   (area, other) = (random_picture(edit rng), random_picture(edit rng))
-  mask = Bitmap.of(200, 200, (x, y) => other.has(x, y))
-  clipped.clip_from(Bitmap.of(200, 200, (x, y) => area.has(x, y)), side, mask)
+  mask = other.resized(200, 200).bitmap()
+  clipped.clip_from(area.resized(200, 200).bitmap(), side, mask)
   for y in 0..clipped.height {
     for x in 0..clipped.width {
       expect clipped.has(x, y) == (area.has(x, y) and other.has(x, y) == (side is :inside))

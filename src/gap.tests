@@ -140,7 +140,7 @@ test "a ring is followed all the way around" {
 test "whatever the samples, moves go between them, and none gets plastic twice" (seed: u32) {
   var rng = random.new(seed)
   picture = random_picture(edit rng)
-  gaps = Bitmap.of(picture.width, picture.height, (x, y) => picture.has(x, y))
+  gaps = picture.bitmap()
   var follower = Follower.new(gaps.width, gaps.height)
   found = strokes_of(edit follower, gaps, Bitmap.new(gaps.width, gaps.height))
   expect plastic(found) <= gaps.count() + most_for_slant(found)

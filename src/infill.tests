@@ -3,7 +3,7 @@ import ./helpers { random_picture, routes_of }
 import ./plain { Picture }
 
 fn lines_of(picture: Picture, is_along_y: Bool) -> Lines {
-  area = Bitmap.of(200, 200, (x, y) => picture.has(x, y))
+  area = picture.resized(200, 200).bitmap()
   var lines = Lines.new(area.width, area.height, is_along_y)
   lines.take_from(area)
   lines

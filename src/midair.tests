@@ -4,7 +4,7 @@ import ./plain { Picture, Strip }
 import ./space { Point }
 
 fn footprint_of(picture: Picture) -> Footprint {
-  area = Bitmap.of(256, 256, (x, y) => picture.has(x, y))
+  area = picture.resized(256, 256).bitmap()
   var wall = Bitmap.new(256, 256), made = Footprint.new(256, 256)
   made.take_from(area, edit wall)
   made

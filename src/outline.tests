@@ -46,7 +46,7 @@ test "the outlines of any bitmap enclose exactly its samples" (seed: u32) {
 test "the outlines of any bitmap are the plain version's" (seed: u32) {
   var rng = random.new(seed)
   picture = random_picture(edit rng)
-  area = Bitmap.of(picture.width, picture.height, (x, y) => picture.has(x, y))
+  area = picture.bitmap()
   expect outlines(area) == picture.outlines()
 }
 
@@ -63,7 +63,7 @@ test "outlines that come again are the plain version's" (seed: u32) {
     })
 
     var found = Paths.new()
-    tracer.add_outlines(Bitmap.of(100, 70, (x, y) => picture.has(x, y)), edit found)
+    tracer.add_outlines(picture.bitmap(), edit found)
     expect routes_of(found) == picture.outlines()
   }
 }
@@ -74,5 +74,5 @@ test "more outlines come again than can be remembered" {
   picture =
     plain.Picture.of(36, 8000, (x, y) => x % 12 < 11 and y % 8 < 7 and motif[11 * y + x % 12])
 
-  expect outlines(Bitmap.of(36, 8000, (x, y) => picture.has(x, y))) == picture.outlines()
+  expect outlines(picture.bitmap()) == picture.outlines()
 }

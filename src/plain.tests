@@ -26,6 +26,13 @@ pub fn Picture.has(self, x: Int, y: Int) -> Bool {
   0 <= x < @width and 0 <= y < @height and @cells[y * @width + x]
 }
 
+// It's cut off or left empty, to fit.
+pub fn Picture.resized(self, width: Size, height: Size) -> Picture {
+  Picture.of(width, height, (x, y) => @has(x, y))
+}
+
+pub fn Picture.bitmap(self) -> Bitmap { Bitmap.of(@width, @height, (x, y) => @has(x, y)) }
+
 pub fn Picture.shrunk(self) -> Picture {
   Picture.of(@width, @height, (x, y) => @has_disc(x, y, 18))
 }
@@ -199,11 +206,7 @@ fn whole_lines(routes: [Route]) -> List<Strand> { routes.map(route => (route, no
 fn fill_gaps(area: Picture, wall: Picture) -> List<Strand> {
   gaps = area.missed_by(wall.broad())
   var follower = Follower.new(gaps.width, gaps.height), strokes = Strokes.new()
-  follower.add_strokes(
-    Bitmap.of(gaps.width, gaps.height, (x, y) => gaps.has(x, y)),
-    Bitmap.of(wall.width, wall.height, (x, y) => wall.has(x, y)),
-    edit strokes,
-  )
+  follower.add_strokes(gaps.bitmap(), wall.bitmap(), edit strokes)
   var strands = List<Strand>()
   strokes.each((spots, samples) => {
     strands.push((spots.map(spot => (Int(spot.x), Int(spot.y))), copy samples))

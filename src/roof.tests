@@ -18,7 +18,7 @@ test "trimming keeps the samples that have all their neighbors, and widens shrin
   var rng = random.new(seed)
   picture = random_picture(edit rng)
   var inner = Bitmap.new(picture.width, picture.height), shrunk = copy inner
-  trim(Bitmap.of(picture.width, picture.height, (x, y) => picture.has(x, y)), edit inner)
+  trim(picture.bitmap(), edit inner)
   shrunk.shrink_from(inner)
   for y in 0..inner.height {
     for x in 0..inner.width {
@@ -32,7 +32,7 @@ test "gathering fills each eight samples that have one in the mask" (seed: u32, 
   var rng = random.new(seed)
   picture = random_picture(edit rng)
   var gathered = Bitmap.new(picture.width, picture.height)
-  gather(Bitmap.of(picture.width, picture.height, (x, y) => picture.has(x, y)), mask, edit gathered)
+  gather(picture.bitmap(), mask, edit gathered)
   for y in 0..gathered.height {
     for x in 0..gathered.width {
       has_any =

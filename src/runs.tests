@@ -18,7 +18,7 @@ fn plain_runs(has: fn(Int, Int) -> Bool) -> List<Run> {
 test "a line's runs are found across its words, up to the end of the last" (seed: u32) {
   var rng = random.new(seed), reader = Reader.new(), found = List<Run>()
   picture = random_picture(edit rng)
-  samples = bitmap.Bitmap.of(192, 200, (x, y) => picture.has(x, y))
+  samples = picture.resized(192, 200).bitmap()
   reader.add_runs(samples.squares, 0, 3, edit found)
   expect found == plain_runs((x, y) => picture.has(x, y))
 
