@@ -12,7 +12,7 @@ import ./space { Bounds }
 import ./support { Plan }
 import ./toolpath { Layer }
 
-const opening = "; sliced by flatslice\nG21\nG90\nM83\nM190 S60\nM109 S205\nG28\n"
+pub const opening = "; sliced by flatslice\nG21\nG90\nM83\nM190 S60\nM109 S205\nG28\n"
 const closing = "M104 S0\nM140 S0\nM84\n"
 
 // `gaps` counts the layers that have none of the part, between the lowest and highest that do.

@@ -4,6 +4,7 @@ import random
 import ./path { Paths }
 import ./plain { Picture, Route }
 import ./plane { Plane }
+import ./room { Supports }
 import ./script
 import ./space { Bounds, Point }
 
@@ -75,6 +76,14 @@ pub fn random_lips(edit rng: random.Rng, height: Int) -> Text {
 
   degrees = [0.0, 0.0, 90.0, 10.0 * rng.float(), 180.0 * rng.float()][rng.below(5)]
   "scale 1 1 {height}e-3 turn z {degrees} add \{ {shape} }"
+}
+
+// Returns a script for a part that's likely to have overhangs, and a way to hold them up.
+pub fn random_overhangs(seed: u32, height: Int) -> (Text, Supports) {
+  var rng = random.new(seed)
+  supports = [Supports.bed, :all][rng.below(2)]
+  if rng.chance(0.7) { return (random_shelves(edit rng, height), supports) }
+  ("scale 1 1 {F64(height) / 400.0} {random_script(edit rng, 0.4)}", supports)
 }
 
 // The groove's room is too narrow for a pillar, and a line of the slot's roof is right over it.
