@@ -17,6 +17,17 @@ fn with_tool(scene: fn()) {
   })
 }
 
+// Builds a script as part.fts.
+fn build_script(text: Str) {
+  expect run_command("build - -o part.fts", input: text) == CommandResult {}
+}
+
+// Builds a script, and slices it to the file job.
+fn slice_script(text: Str, options: Str = "") -> CommandResult {
+  build_script(text)
+  run_command("slice part.fts -o job {options}".trim_end())
+}
+
 fn refusal(message: Str) -> CommandResult {
   CommandResult { exit_code: 1, stderr: "flatslice: {message}\n" }
 }
@@ -76,23 +87,23 @@ test "layer draws a cross-section, with y upward" with scenarios {
     expect run_command("layer washer.fts -z 0 --columns 10").stdout
       == " ▄▄████▄▄\n▄██▀▀▀▀██▄\n███    ███\n▀██▄▄▄▄██▀\n ▀▀████▀▀\n"
     expect run_command("layer washer.fts -z -0.6 --columns 4").stdout == "\n\n"
-    _ = run_command("build - -o corner.fts", input: "subtract \{ box 4 4 4 move 2 2 0 box 4 4 4 }")
-    expect run_command("layer corner.fts -z 1 --columns 4").stdout == "██\n████\n"
+    build_script("subtract \{ box 4 4 4 move 2 2 0 box 4 4 4 }")
+    expect run_command("layer part.fts -z 1 --columns 4").stdout == "██\n████\n"
   })
 }
 
 test "layer shows a wall that's thinner than its characters" with scenarios {
   with_tool(() => {
-    _ = run_command("build - -o wall.fts", input: "box 200 1 20")
-    expect run_command("layer wall.fts -z 0").stdout == "▄".repeat(72) + "\n"
+    build_script("box 200 1 20")
+    expect run_command("layer part.fts -z 0").stdout == "▄".repeat(72) + "\n"
   })
 }
 
 test "layer shows an enclosure's walls, though they miss the middle of each square" with scenarios {
   with_tool(() => {
     text = "subtract \{ box 200 150 80  move 0 0 2 box 197.6 147.6 80 }"
-    _ = run_command("build - -o case.fts", input: text)
-    expect run_command("layer case.fts -z 0").stdout
+    build_script(text)
+    expect run_command("layer part.fts -z 0").stdout
       == "█{"▀".repeat(70)}█\n" + "█{" ".repeat(70)}█\n".repeat(25) + "█{"▄".repeat(70)}█\n"
   })
 }
@@ -101,8 +112,8 @@ test "but not if they're too thin to print, or the part doesn't fit the printer"
   with_tool(() => {
     (height, inside) = each((80, "199.4 149.4"), (251, "197.6 147.6"))
     text = "subtract \{ box 200 150 {height}  move 0 0 2 box {inside} {height} }"
-    _ = run_command("build - -o case.fts", input: text)
-    expect run_command("layer case.fts -z 0").stdout == "\n".repeat(27)
+    build_script(text)
+    expect run_command("layer part.fts -z 0").stdout == "\n".repeat(27)
   })
 }
 
@@ -110,28 +121,28 @@ test "a mitered frame is drawn and printed whole" with scenarios {
   with_tool(() => {
     miters = "turn z 45 move 0 -50 0 box 100 100 10  turn z -45 move 0 -50 0 box 100 100 10"
     frame = "ring 4 subtract \{ move 0 25 0 box 60 10 4  {miters} }"
-    _ = run_command("build - -o frame.fts", input: frame)
+    build_script(frame)
     (bar, sides) = ("█".repeat(20) + "\n", "███{" ".repeat(14)}███\n".repeat(6))
-    expect run_command("layer frame.fts -z 0 --columns 20").stdout
+    expect run_command("layer part.fts -z 0 --columns 20").stdout
       == "{bar}███{"▀".repeat(14)}███\n{sides}███{"▄".repeat(14)}███\n{bar}"
-    expect run_command("slice frame.fts -o job") == CommandResult { stdout: "sliced 20 layers\n" }
+    expect run_command("slice part.fts -o job") == CommandResult { stdout: "sliced 20 layers\n" }
     expect run_command("print job").stdout.ends_with("with 1.75 m of filament (4.21 cm³)\n")
   })
 }
 
 test "there's nothing to draw of an empty part" with scenarios {
   with_tool(() => {
-    _ = run_command("build - -o none.fts", input: "subtract \{ sphere 1 box 2 2 2 }")
-    expect run_command("info none.fts").stdout.ends_with("bounds: empty\n")
-    expect run_command("layer none.fts -z 0") == refusal("the part is empty")
+    build_script("subtract \{ sphere 1 box 2 2 2 }")
+    expect run_command("info part.fts").stdout.ends_with("bounds: empty\n")
+    expect run_command("layer part.fts -z 0") == refusal("the part is empty")
   })
 }
 
 test "a sample's script can be built" with scenarios {
   with_tool(() => {
     rook = run_command("sample rook").stdout
-    expect run_command("build - -o rook.fts", input: rook) == CommandResult {}
-    expect run_command("info rook.fts").stdout.ends_with("z 0 to 48 mm\n")
+    build_script(rook)
+    expect run_command("info part.fts").stdout.ends_with("z 0 to 48 mm\n")
   })
 }
 
@@ -209,22 +220,14 @@ test "what's sliced can be printed" with scenarios {
 
 test "slice warns of a gap, and keeps the old file if there's nothing to print" with scenarios {
   with_tool(() => {
-    _ = run_command("build - -o part.fts", input: "row 2 0 0 1.2 box 2 2 1")
-    expect run_command("slice part.fts -o job").stderr
+    expect slice_script("row 2 0 0 1.2 box 2 2 1").stderr
       == "flatslice: warning: 1 layer has nothing to print, so what's above is in midair\n"
         + midair_warning("1 layer has", 7)
     before = read_file_bytes("job")
-    _ = run_command("build - -o part.fts", input: "sphere 0.1")
-    expect run_command("slice part.fts -o job")
+    expect slice_script("sphere 0.1")
       == refusal("the part has nothing that's thick enough to print")
     expect read_file_bytes("job") == before
   })
-}
-
-// Builds a script, and slices it.
-fn slice_script(text: Str, options: Str = "") -> CommandResult {
-  expect run_command("build - -o part.fts", input: text) == CommandResult {}
-  run_command("slice part.fts -o job {options}".trim_end())
 }
 
 fn thin_warning(percent: Int) -> Text {
@@ -346,14 +349,12 @@ test "every warning comes in its place" with scenarios {
 
 test "slice warns of overhangs last, and still succeeds" with scenarios {
   with_tool(() => {
-    _ = run_command("build - -o part.fts", input: stand)
-    expect run_command("slice part.fts -o job") == CommandResult {
+    expect slice_script(stand) == CommandResult {
       stdout: "sliced 170 layers\n",
       stderr: overhang_warning("2 layers have", 101),
     }
 
-    _ = run_command("build - -o part.fts", input: "box 20 20 2  move 0 0 6 box 10 10 2")
-    expect run_command("slice part.fts -o job").stderr
+    expect slice_script("box 20 20 2  move 0 0 6 box 10 10 2").stderr
       == "flatslice: warning: 20 layers have nothing to print, so what's above is in midair\n"
         + midair_warning("1 layer has", 31)
         + overhang_warning("1 layer has", 31)
@@ -362,9 +363,7 @@ test "slice warns of overhangs last, and still succeeds" with scenarios {
 
 test "with supports, slice warns of what they don't hold, and of a part in pieces" with scenarios {
   with_tool(() => {
-    _ = run_command("build - -o part.fts", input: stand)
-    expect run_command("slice part.fts -o job --supports none")
-      == run_command("slice part.fts -o old")
+    expect slice_script(stand, "--supports none") == run_command("slice part.fts -o old")
     expect read_file_bytes("job") == read_file_bytes("old")
     expect run_command("slice part.fts -o job --supports bed") == CommandResult {
       stdout: "sliced 170 layers\n",
@@ -376,14 +375,12 @@ test "with supports, slice warns of what they don't hold, and of a part in piece
     wrong = run_command("slice part.fts -o job --supports tree")
     expect wrong.exit_code == 2 and wrong.stdout == "" and wrong.stderr.contains("--supports")
 
-    _ = run_command("build - -o part.fts", input: "box 20 20 2  move 0 0 6 box 10 10 2")
-    expect run_command("slice part.fts -o job --supports all") == CommandResult {
+    expect slice_script("box 20 20 2  move 0 0 6 box 10 10 2", "--supports all") == CommandResult {
       stdout: "sliced 40 layers\n",
       stderr: "flatslice: warning: 20 layers have none of the part, so it's in pieces\n",
     }
 
-    _ = run_command("build - -o part.fts", input: "row 2 0 0 1.2 box 2 2 1")
-    expect run_command("slice part.fts -o job --supports bed").stderr
+    expect slice_script("row 2 0 0 1.2 box 2 2 1", "--supports bed").stderr
       == "flatslice: warning: 1 layer has none of the part, so it's in pieces\n"
         + midair_warning("1 layer has", 7)
   })
@@ -392,17 +389,15 @@ test "with supports, slice warns of what they don't hold, and of a part in piece
 test "a small rail and a small slot get support" with scenarios {
   with_tool(() => {
     used = "supports take 0.00 m of that (0.01 cm³)\n"
-    _ = run_command("build - -o rail.fts", input: "box 12.4 4.6 0.6  move 0 0 0.5 box 12.4 7.8 0.4")
-    expect run_command("slice rail.fts -o job --supports bed")
+    expect slice_script("box 12.4 4.6 0.6  move 0 0 0.5 box 12.4 7.8 0.4", "--supports bed")
       == CommandResult { stdout: "sliced 5 layers\n" }
     expect run_command("print job").stdout
       == "printed 5 layers in 0 h 1 min, with 0.03 m of filament (0.08 cm³)\n" + used
 
     slot = "subtract \{ box 14.5 7 1.6  move 0 1 0 box 20 3 0.8 }"
-    _ = run_command("build - -o slot.fts", input: slot)
-    expect run_command("slice slot.fts -o job --supports bed")
+    expect slice_script(slot, "--supports bed")
       == CommandResult { stdout: "sliced 8 layers\n", stderr: overhang_warning("1 layer has", 7) }
-    expect run_command("slice slot.fts -o job --supports all")
+    expect run_command("slice part.fts -o job --supports all")
       == CommandResult { stdout: "sliced 8 layers\n" }
     expect run_command("print job").stdout
       == "printed 8 layers in 0 h 1 min, with 0.05 m of filament (0.13 cm³)\n" + used
@@ -411,17 +406,16 @@ test "a small rail and a small slot get support" with scenarios {
 
 test "a skirt has 0 to 10 loops, and counts in the print" with scenarios {
   with_tool(() => {
-    _ = run_command("build - -o plate.fts", input: "box 40 20 2\n")
-    expect run_command("slice plate.fts -o job --skirt 0") == run_command("slice plate.fts -o old")
+    expect slice_script("box 40 20 2\n", "--skirt 0") == run_command("slice part.fts -o old")
     expect read_file_bytes("job") == read_file_bytes("old")
-    expect run_command("slice plate.fts -o job --skirt 3")
+    expect run_command("slice part.fts -o job --skirt 3")
       == CommandResult { stdout: "sliced 10 layers\n" }
     for (wrong, rule) in [
       ("11", "must be 0 to 10"),
       ("-1", "must be 0 to 10"),
       ("1.5", "has to be an integer"),
     ] {
-      expect run_command("slice plate.fts -o job --skirt {wrong}")
+      expect run_command("slice part.fts -o job --skirt {wrong}")
         == CommandResult { exit_code: 2, stderr: "flatslice: --skirt {rule} (see --help)\n" }
     }
 
@@ -433,8 +427,7 @@ test "a skirt has 0 to 10 loops, and counts in the print" with scenarios {
 test "a skirt doesn't count as support" with scenarios {
   with_tool(() => {
     text = "move 70 -30 5 add \{ box 4 4 6  move 0 0 4 box 60 30 2 }\n"
-    _ = run_command("build - -o table.fts", input: text)
-    expect run_command("slice table.fts -o job --skirt 10 --supports bed --layer-height 0.4")
+    expect slice_script(text, "--skirt 10 --supports bed --layer-height 0.4")
       == CommandResult { stdout: "sliced 20 layers\n" }
     expect run_command("print job").stdout
       == "printed 20 layers in 0 h 18 min, with 2.73 m of filament (6.56 cm³)\n"
@@ -445,12 +438,12 @@ test "a skirt doesn't count as support" with scenarios {
 test "slice first warns of loops that don't fit on the bed, and still succeeds" with scenarios {
   with_tool(() => {
     (length, missing) = each((243.2, "1 skirt loop is"), (250.0, "3 skirt loops are"))
-    _ = run_command("build - -o part.fts", input: "box 2 2 1  move 0 0 0.7 box {length} 2 0.4")
-    expect run_command("slice part.fts -o job --skirt 3") == CommandResult {
-      stdout: "sliced 7 layers\n",
-      stderr: "flatslice: warning: {missing} left out, for lack of room on the bed\n"
-        + overhang_warning("1 layer has", 6),
-    }
+    expect slice_script("box 2 2 1  move 0 0 0.7 box {length} 2 0.4", "--skirt 3")
+      == CommandResult {
+        stdout: "sliced 7 layers\n",
+        stderr: "flatslice: warning: {missing} left out, for lack of room on the bed\n"
+          + overhang_warning("1 layer has", 6),
+      }
 
     expect run_command("print job").exit_code == 0
   })
@@ -464,8 +457,7 @@ test "slice says that it's the bounds that don't fit, and how large they are" wi
       ("move 7 -900 3 box 0.25 1 1200", "0.25 by 1 by 1200"),
     )
 
-    _ = run_command("build - -o long.fts", input: text)
-    expect run_command("slice long.fts -o job{each("", " --supports all")}") == refusal(
+    expect slice_script(text, each("", "--supports all")) == refusal(
       "the part's bounds, {sizes} mm, don't fit in the printer, which takes 250 mm each way"
     )
   })
@@ -499,7 +491,7 @@ test "so does a bar whose end takes two cuts, and it has room for a skirt" with 
 test "whatever fails during a slice, the G-code is the old or the new" with scenarios {
   with_tool(() => {
     _ = run_command("slice washer.fts -o job")
-    _ = run_command("build - -o post.fts", input: "turn x 5 box 1 1 8")
-    check_all_or_nothing("slice post.fts -o job", reads: ["print job"])
+    build_script("turn x 5 box 1 1 8")
+    check_all_or_nothing("slice part.fts -o job", reads: ["print job"])
   })
 }
