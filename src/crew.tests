@@ -24,8 +24,9 @@ test "however the cores take turns, the paths are those that one core plans" {
   simulate(() => { expect paths_of(root, grid, style, core_count) == alone })
 }
 
-// These have two, three and four slabs. The survey leaves the last two loaded.
-test "so is the G-code with supports, for which they go through the part twice" {
+// With supports, the cores go through the part twice. These have two, three and four slabs, and the
+// survey leaves the last two loaded.
+test "however the cores take turns, the G-code with supports is what one core writes" {
   (height, supports) = each((5, Supports.bed), (9, Supports.all), (12, Supports.all))
   text = "box 1 1 {height}  move 0 0 {F64(height) / 2.0} cone 1 3 0.6"
   alone = gcode_of(text, 200, style_with(1), supports)
@@ -105,4 +106,6 @@ fn check_reuse(piece: Str, style: Style, core_count: Int) {
 test "more layers reuse the same buffers" { check_reuse(each(pieces), style_with(1), each(1, 4)) }
 
 // With a second wall, the round pieces' buffers are still growing to their size after four copies.
-test "so do layers with gaps" { check_reuse(each(pieces[..2]), style_with(2), each(1, 4)) }
+test "more layers with gaps reuse the same buffers" {
+  check_reuse(each(pieces[..2]), style_with(2), each(1, 4))
+}

@@ -88,7 +88,9 @@ test "cropped again and again, a cut stays well-formed and agrees with the whole
   check_crops(whole, plane, Area { left: 0, front: 0, right: 48, back: 48 }, edit rng)
 }
 
-test "so does a cut with a sweep in it" (seed: u32) {
+test "cropped again and again, a cut with a sweep stays well-formed and agrees with the whole" (
+  seed: u32,
+) {
   var rng = random.new(seed)
   whole = tree_of(random_sweep(edit rng))
   plane = Plane { first: Point { x: -4800, y: -4800, z: i32(rng.between(-900, 900)) }, pitch: 50 }

@@ -26,7 +26,7 @@ test "a wall that's too thin for its next line still takes its own volume of pla
 }
 
 // The next wall only just fits here, so it's a row of dots.
-test "so does a slanted wall that's a little thicker" {
+test "a slanted wall whose next line only just fits takes its own volume of plastic" {
   (degrees, thickness) = each((10, 1.24), (10, 1.25), (30, 1.24), (30, 1.25))
   done = print(gcode_of("turn z {degrees} box 100 {thickness} 1", 200, solid).0)
   expect (done.filament_mm * printer.filament_area / (100.0 * thickness)).is_near(1.0, 0.08)
@@ -122,7 +122,10 @@ fn check_straight_wall(seed: u32, height: LayerHeight) {
   )
 }
 
-test "so is a curved wall, whose thickness may vary" (seed: u32, height: LayerHeight) {
+test "a curved wall is solid all along, even if its thickness varies" (
+  seed: u32,
+  height: LayerHeight,
+) {
   var rng = random.new(seed)
   (style, first, last) = random_thin_wall(edit rng)
   (radius, mean, swing) = (3.0 + 5.0 * rng.float(), (first + last) / 2.0, (first - last) / 2.0)

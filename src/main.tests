@@ -108,7 +108,7 @@ test "layer shows an enclosure's walls, though they miss the middle of each squa
   })
 }
 
-test "but not if they're too thin to print, or the part doesn't fit the printer" with scenarios {
+test "layer misses walls that are too thin to print, or whose part doesn't fit" with scenarios {
   with_tool(() => {
     (height, inside) = each((80, "199.4 149.4"), (251, "197.6 147.6"))
     text = "subtract \{ box 200 150 {height}  move 0 0 2 box {inside} {height} }"
@@ -248,7 +248,7 @@ test "slice warns if 5% or more of the part is too thin to print" with scenarios
   })
 }
 
-test "it doesn't if less is" with scenarios {
+test "slice doesn't warn if under 5% of the part is too thin to print" with scenarios {
   with_tool(() => {
     text = each(
       "box 20 10 1  move 0 0 1.1 box 20 0.4 1.2",
@@ -479,7 +479,7 @@ test "a staircase that's cut by boxes side by side has its own bounds" with scen
   })
 }
 
-test "so does a bar whose end takes two cuts, and it has room for a skirt" with scenarios {
+test "a bar whose end takes two cuts has its own bounds, and room for a skirt" with scenarios {
   with_tool(() => {
     text = "subtract \{ box 240 20 5  move 100 -8 0 box 300 20 10  move 120 12 0 box 300 20 10 }"
     expect slice_script(text, "--skirt 10") == CommandResult { stdout: "sliced 25 layers\n" }

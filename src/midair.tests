@@ -34,7 +34,7 @@ test "a piece is held by the part that's within 0.3 mm below it, on any side" {
   expect is_in_midair(blocks([(54, 54, 74, 74)]), blocks([(x, y, x + 20, y + 20)])) == (gap == 6)
 }
 
-test "or by a line of roof that passes within 0.25 mm" {
+test "a piece is held by a line of roof that passes within 0.25 mm" {
   (dx, dy) = (i16(each(0..7)), i16(each(0..7)))
   roof = each(
     Run { line: 73 + dx, first: 73 + dy, last: 99 },

@@ -16,7 +16,7 @@ fn text_of(spots: [Spot], samples: [u32]? = none) -> Text {
   out.utf8_lossy()
 }
 
-test "numbers of every length" {
+test "a move's numbers are spelled right at every length" {
   spots = [(0, 0), (3, 4), (66, 4), (130, 4), (130, 104), (0, 104)].map(((x, y)) => path.spot(x, y))
   expect text_of(spots) == """
     G0 X0.000 Y0.050 F9000

@@ -68,7 +68,7 @@ test "outlines that come again are the plain version's" (seed: u32) {
   }
 }
 
-test "more outlines come again than can be remembered" {
+test "outlines are the plain version's, even if more come again than can be remembered" {
   var rng = random.new(1)
   motif = List.filled_by(11 * 8000, _ => rng.chance(0.6))
   picture =

@@ -14,7 +14,7 @@ test "a box that's square to the axes is stored as its bounds alone" {
     == Bounds { low: Point { x: 80, y: -5, z: -30 }, high: Point { x: 120, y: 15, z: 30 } }
 }
 
-test "so is one whose turns add up to quarter turns" {
+test "a box whose turns add up to quarter turns is stored as its bounds alone" {
   degrees = each(30.0, 45.0, 12.345)
   place =
     identity().turned(:z, degrees).turned(:x, 10.0).turned(:x, -10.0).turned(:z, 90.0 - degrees)

@@ -47,7 +47,7 @@ test "a search finds any run that's in its rectangle" (seed: u32) {
   }
 }
 
-test "or any that goes all the way through it" (seed: u32) {
+test "a search finds any run that goes all the way through its rectangle" (seed: u32) {
   var rng = random.new(seed)
   picture = random_picture(edit rng)
   runs = plain_runs((x, y) => picture.has(x, y))

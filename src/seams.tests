@@ -36,7 +36,7 @@ test "a block's two halves have one outline, whichever way they were cut" {
   expect outlines("ring 2 subtract \{ box 40 40 4  {cut} }") == List.filled(20, 1)
 }
 
-test "so do halves that meet on a slope" {
+test "halves that meet on a slope have one outline" {
   half = "subtract \{ box 10 10 10  turn x 45 move 0 0 20 box 40 40 40 }"
   expect outlines("{half}  turn x 180 {half}", 250) == List.filled(40, 1)
 }

@@ -75,7 +75,7 @@ test "a tile's samples agree with a tree that hasn't been pruned" (seed: u32) {
   check_square(root, Point { x: -31, y: -31, z: i32(rng.between(-15, 15)) }, i32(rng.between(1, 2)))
 }
 
-test "a crowded group is sampled exactly too" {
+test "a crowded group is sampled exactly" {
   operation = each("add", "subtract", "intersect")
   var text = "{operation} \{ sphere 12"
   for n in 0..80 {

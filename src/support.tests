@@ -92,12 +92,12 @@ test "the support of any pile of shelves is the plain version's" (seed: u32) {
   check_with_plain(random_shelves(edit rng, 200), [Supports.bed, :all][rng.below(2)])
 }
 
-test "so is that of any lip or slot" (seed: u32) {
+test "the support of any lip or slot is the plain version's" (seed: u32) {
   set_time_limit(120s)
   var rng = random.new(seed)
   check_with_plain(random_lips(edit rng, 200), [Supports.bed, :all][rng.below(2)])
 }
 
-test "and that of a part whose roof can't all be carried" {
+test "the support of a part whose roof can't all be carried is the plain version's" {
   check_with_plain(grooved_slot, each(:bed, :all))
 }

@@ -36,7 +36,7 @@ const self_supporting: List<Text> = [
   "box 10 10 10  move 0 0 4 box 30 0.3 2",
 ]
 
-test "other layers aren't, and get no support" {
+test "a part that holds itself up gets no support and no warning" {
   text = each(self_supporting)
   without = gcode_of(text, 200, solid)
   is_the_same = gcode_of(text, 200, solid, each(:bed, :all)) == without
@@ -84,7 +84,7 @@ test "a clamp's jaw is only held up if support may stand on the part" {
   expect (support_volume(gcode) / 1590.0).is_near(1.0, 0.01)
 }
 
-test "so is the top of a sealed hollow" {
+test "the top of a sealed hollow is only held up if support may stand on the part" {
   text = "subtract \{ box 14 14 14 sphere 4 }"
   (gcode, report) = gcode_of(text, 200, solid, :bed)
   expect report.unheld is not none and not gcode.contains("support")
@@ -138,7 +138,7 @@ test "a lid has a roof under all four sides of its rim" {
   }
 }
 
-test "a round lid has one all the way round" {
+test "a round lid has a roof under its rim all the way round" {
   (gcode, report) = gcode_of("cylinder 20 10  move 0 0 6 cylinder 21.9 2", 200, solid, :bed)
   roofs = support_in(gcode, 200)[49]
   expect report.unheld is none
@@ -226,7 +226,10 @@ test "support never fuses to the part, and never starts in midair" (
   check_support(text, height, supports)
 }
 
-test "nor does the support under a lip or a slot" (seed: u32, height: LayerHeight) {
+test "the support under a lip or a slot never fuses to the part, and never starts in midair" (
+  seed: u32,
+  height: LayerHeight,
+) {
   set_time_limit(120s)
   var rng = random.new(seed)
   check_support(random_lips(edit rng, height), height, [Supports.bed, :all][rng.below(2)])
@@ -275,7 +278,12 @@ fn apart(from: Int, to: Int, other_from: Int, other_to: Int) -> Int {
 
 // Returns the layers with a place that's held and has room for 0.3 mm all round, but has no line of
 // roof within 0.25 mm of it in the G-code.
-fn layers_in_midair(text: Str, height: LayerHeight, supports: Supports, gcode: Str) -> List<Int> {
+fn layers_missing_a_roof(
+  text: Str,
+  height: LayerHeight,
+  supports: Supports,
+  gcode: Str,
+) -> List<Int> {
   bounds = tight_bounds(tree_of(text))
   layers = plain.parts(tree_of(text), Grid.over(bounds, 50, height))
   (room, lines) = (plain.rooms(layers, bounds, supports), support_in(gcode, height))
@@ -303,7 +311,7 @@ test "a lip or a slot is held up, whichever way it runs" (seed: u32, height: Lay
   var rng = random.new(seed)
   (text, supports) = (random_lips(edit rng, height), [Supports.bed, :all][rng.below(2)])
   (gcode, report) = gcode_of(text, height, solid, supports)
-  expect layers_in_midair(text, height, supports, gcode) == []
+  expect layers_missing_a_roof(text, height, supports, gcode) == []
   expect supports is :bed or report.unheld is none
 }
 
@@ -314,24 +322,24 @@ test "any overhang with room all round has a roof, or is warned of" (
   set_time_limit(120s)
   (text, supports) = random_overhangs(seed, height)
   (gcode, report) = gcode_of(text, height, solid, supports) catch :too_thin { return }
-  in_midair = layers_in_midair(text, height, supports, gcode)
-  expect in_midair.all(n => {
-    report.unheld is some(warned) and warned.layers >= in_midair.size and warned.first <= n
+  missing = layers_missing_a_roof(text, height, supports, gcode)
+  expect missing.all(n => {
+    report.unheld is some(warned) and warned.layers >= missing.size and warned.first <= n
   })
 }
 
 test "where no extra line can carry a roof, that's the layer that's warned of" {
   (gcode, report) = gcode_of(grooved_slot, 200, solid, :all)
-  expect layers_in_midair(grooved_slot, 200, :all, gcode) == [9]
+  expect layers_missing_a_roof(grooved_slot, 200, :all, gcode) == [9]
   expect report.unheld == Flagged { layers: 1, first: 9 }
 }
 
 // The lower lip's roof leaves too little room for a pillar under the last line of the upper one's.
-test "a line that's left out isn't warned of, if the next is near enough" {
+test "a line of roof that's left out isn't warned of, if the next is near enough" {
   text = "box 12 4.89 2  move -0.65 2.4 0.2 box 8.8 5.67 0.4  move 0.3 1.73 0.4 box 12 6.22 0.4"
   supports = each(Supports.bed, :all)
   (gcode, report) = gcode_of(text, 200, solid, supports)
-  expect layers_in_midair(text, 200, supports, gcode) == [] and report.unheld is none
+  expect layers_missing_a_roof(text, 200, supports, gcode) == [] and report.unheld is none
 }
 
 // Takes the support out of each layer, and then leaves out the layers that have nothing else.
@@ -359,7 +367,10 @@ test "the part's own moves are the same with supports as without" (
   expect is_the_same and report.layers == bare_report.layers and report.gaps == bare_report.gaps
 }
 
-test "the layers that are warned of are the plain version's" (seed: u32, supports: Supports) {
+test "the layers whose overhangs are warned of are the plain version's" (
+  seed: u32,
+  supports: Supports,
+) {
   set_time_limit(120s)
   (text, _) = random_overhangs(seed, 200)
   (_, report) = gcode_of(text, 200, solid, supports) catch :too_thin { return }

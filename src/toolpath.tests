@@ -115,7 +115,7 @@ test "every move is over the part all the way, in any style" (seed: u32, style: 
   )
 }
 
-test "so are the most walls that there can be, and those around small holes and thin slits" {
+test "every move is over the part with 20 walls, and around small holes and thin slits" {
   (text, fewest_paths) = each(
     ("turn z 17 subtract \{ box 18 18 0.2  move 9 0 0 cylinder 0.3 1 }", 20),
     (
@@ -130,7 +130,7 @@ test "so are the most walls that there can be, and those around small holes and 
   expect check_every_move(root, Grid.over(tree.bounds(root), 50, 200), style) >= fewest_paths
 }
 
-test "so are the strokes in gaps that wind between small holes" (seed: u32) {
+test "every stroke is over the part, in gaps that wind between small holes" (seed: u32) {
   var rng = random.new(seed), text = "subtract \{ box 8 8 0.2"
   for _ in 0..rng.between(10, 50) {
     (x, y) = (8.0 * rng.float() - 4.0, 8.0 * rng.float() - 4.0)
