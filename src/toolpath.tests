@@ -43,24 +43,6 @@ test "there's skin under and over a cavity" {
   expect filled == [0, 1, 7, 8, 11, 12, 18, 19]
 }
 
-test "the nozzle stays within the part, by the whole tree's account" (seed: u32) {
-  var rng = random.new(seed)
-  root = tree_of(random_script(edit rng, 0.25))
-  if tree.bounds(root).is_empty() { return }
-  grid = Grid.over(tree.bounds(root), 50, 1500)
-  style = Style { walls: rng.between(1, 2), skin: rng.below(2), infill: rng.below(101) }
-  for Laid { layer, spots: path, .. } in paths_of(root, grid, style) {
-    for at in 1..path.size {
-      (a, b, share) = (path[at - 1], path[at], rng.below(101))
-
-      // A line is 8 samples wide, so a sample that's 2 to either side is still under it.
-      x = (Int(a.x) * share + Int(b.x) * (100 - share)) / 200 + rng.between(-2, 2)
-      y = (Int(a.y) * share + Int(b.y) * (100 - share)) / 200
-      expect tree.has(root, grid.point(x, y, layer))
-    }
-  }
-}
-
 // A line reaches 4 samples to each side. Smoothing and simplifying a wall may take up to 1.5 of
 // those, which leaves this many halves of a sample.
 const sure_reach = 5
@@ -105,14 +87,20 @@ fn check_every_move(root: [u8], grid: Grid, style: Style) -> Int {
 
 test "every move is over the part all the way, in any style" (seed: u32, style: Style) {
   var rng = random.new(seed)
-  root = tree_of(random_script(edit rng, 0.15 + 0.02 * F64(style.walls)))
-  bounds = tree.bounds(root)
-  if bounds.is_empty() { return }
-  _ = check_every_move(
-    root,
-    Grid.over(bounds, 50, (bounds.high.z - bounds.low.z).ceil_div(2)),
-    style,
-  )
+
+  // This part is large enough for the walls, and has only two layers.
+  large = tree_of(random_script(edit rng, 0.15 + 0.02 * F64(style.walls)))
+  bounds = tree.bounds(large)
+  if not bounds.is_empty() {
+    height = (bounds.high.z - bounds.low.z).ceil_div(2)
+    _ = check_every_move(large, Grid.over(bounds, 50, height), style)
+  }
+
+  // This one has more, with room for infill between its skins.
+  small = tree_of(random_script(edit rng, 0.25))
+  if tree.bounds(small).is_empty() { return }
+  sparse = Style { walls: rng.between(1, 2), skin: rng.below(2), infill: rng.below(101) }
+  _ = check_every_move(small, Grid.over(tree.bounds(small), 50, 1500), sparse)
 }
 
 test "every move is over the part with 20 walls, and around small holes and thin slits" {
