@@ -155,6 +155,9 @@ const inside_frame: u32 = (1 << (window_size - 1)) - 2
 data Window { center: Spot, rows: [u32; window_size], count: Int, needed: u32, frame: u64 }
 
 inline fn Follower.take_window(edit self, center: Spot, wall: Bitmap) -> Window {
+  // A gap is within the bounds. Without that fact, following one is 4% slower.
+  require center.x >= 0, center.y >= 0
+
   (x, y) = (center.x / 2 - reach, center.y / 2 - reach)
   var rows = [u32(0); window_size], count = 0, left: u64 = 0, right: u64 = 0
   var bottom: u64 = 0, top: u64 = 0, laid = 0
