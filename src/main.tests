@@ -39,6 +39,48 @@ test "info describes a model" with scenarios {
   })
 }
 
+const flange = """
+  # A flange with six bolt holes.
+  subtract \{
+    add \{
+      cylinder 20 4
+      move 0 0 6 cone 10 8 12
+    }
+    cylinder 5 40
+    ring 6 move 15 0 0 cylinder 1.6 10
+  }
+
+  """
+
+const flange_info =
+  "9 solids, 3 groups, 3 levels, 852 bytes\nbounds: x -20 to 20, y -20 to 20, z -2 to 12 mm\n"
+
+test "the README's flange goes from a script to a print" with scenarios {
+  with_tool(() => {
+    expect slice_script(flange) == CommandResult { stdout: "sliced 70 layers\n" }
+    expect run_command("info part.fts").stdout == flange_info
+    expect run_command("view part.fts -o flange.png") == CommandResult {}
+    expect run_command("print job").stdout
+      == "printed 70 layers in 0 h 20 min, with 1.35 m of filament (3.24 cm³)\n"
+  })
+}
+
+test "a newcomer's mistakes are refused, and leave the model as it was" with scenarios {
+  with_tool(() => {
+    build_script(flange)
+    expect run_command("slice part.fts -o part.fts")
+      == refusal("part.fts: the output would replace the input")
+    expect run_command("build - -o part.fts", input: "cylinder 20 4\nbox 10 0 10\n")
+      == refusal("-:2:8: expected a size above 0")
+    expect run_command("info part.fts").stdout == flange_info
+
+    expect run_command("slice washer.txt -o job") == refusal("washer.txt: it isn't a model file")
+    write_file("cut.fts", "FTS1 and then no tree\n")
+    expect run_command("slice cut.fts -o job")
+      == refusal("cut.fts: its checksum is wrong, so it's damaged or cut short")
+  })
+}
+
 test "a mistake in a script leaves the old model alone" with scenarios {
   with_tool(() => {
     before = read_file_bytes("washer.fts")
