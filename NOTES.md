@@ -62,8 +62,8 @@ These are the ones that neither SPEC.md nor README.md gives.
 
 ### Walls, gaps and infill
 - Each wall is a closed loop, so where a part is less than two lines wide, its sides overlap.
-- A gap's stroke goes down its middle, in every layer and at any infill. Strokes come after the walls,
-  and before the infill. With `--walls 1` there are none.
+- A gap's stroke goes down its middle, in every layer and at any infill. Strokes come after the
+  walls, and before the infill. With `--walls 1` there are none.
 - A gap that's under 1 mm long may stay empty. A stroke that would cover under 0.05 mm² is left out,
   and none is more than 0.5 mm wide. Where the next wall only just fits, as a row of dots, strokes go
   over it and add what it doesn't lay.
@@ -74,8 +74,8 @@ These are the ones that neither SPEC.md nor README.md gives.
   a sample.
 - An overhang is held if there's room directly under it, two layers down, and there's no room below
   layer 1. A held place needs a roof if there's room for 0.3 mm all round it, less a sample.
-- A roof reaches 2.25 to 2.55 mm beyond a held overhang, wherever there's room. Its lines run along y,
-  0.4 mm apart.
+- A roof reaches 2.25 to 2.55 mm beyond a held overhang, wherever there's room. Its lines run along
+  y, 0.4 mm apart.
 - Pillars are lines along x, and one of their usual rows goes through the sample at the middle of the
   bounds. They go down until they first have no room, and any roof on the way replaces them.
 - There's only an extra pillar where the usual rows leave a place without the roof that it needs.

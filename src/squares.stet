@@ -137,6 +137,7 @@ pub inline fn Squares.put_in_room<n>(edit self, column: Int, row: Int, square: [
 
   var some_have: u64 = 0, all_have = u64.max_value()
   for k in 0..n {
+    // These two are why an empty or a full square needs no slot of its own.
     invariant if some_have == 0 {
       every j in 0..k { square[j] == 0 }
     }
